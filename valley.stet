@@ -1,0 +1,1 @@
+// Routes rain through soil, streams and leaky timber dams to a village.

@@ -1,0 +1,41 @@
+// The weather that's rehearsed, and how it's counted in whole liters.
+
+import ./units { Index, Liters, Micrometers, Minutes, Percent, SquareMeters }
+
+// The rain that fell at one gauge, in each interval from the start of the storm.
+pub data Gauge { readings_um: List<Micrometers> }
+
+pub data Storm {
+  // Every gauge has the same number of readings. To move a storm across the valley, give the
+  // hillsides different gauges.
+  gauges: List<Gauge>,
+  minutes_per_reading: Minutes,
+  // How long to follow the water after the last reading.
+  minutes_after: Minutes,
+  // How full the soil is when the storm begins.
+  wet_percent: Percent,
+  evaporation_um_per_day: Micrometers,
+}
+
+const minutes_per_day = 24 * 60
+
+// Returns the rain that falls in one minute on an area that `gauge` stands for.
+pub fn Storm.rain(self, gauge: Index, area: SquareMeters, minute: Size) -> Liters {
+  // It's dry after the last reading.
+  depth = @gauges[gauge].readings_um.get(minute / @minutes_per_reading) else return 0
+  spread(liters_on(area, depth), @minutes_per_reading, minute)
+}
+
+// Returns the most that the air can take from an area in one minute.
+pub fn Storm.evaporation(self, area: SquareMeters, minute: Size) -> Liters {
+  spread(liters_on(area, @evaporation_um_per_day), minutes_per_day, minute)
+}
+
+pub fn liters_on(area: SquareMeters, depth: Micrometers) -> Liters { area * depth / 1000 }
+
+// Returns one minute's part of an amount that comes in every `period`. The parts differ by a liter
+// at most, and those of one period add up to the amount.
+pub fn spread(amount: Liters, period: Minutes, minute: Size) -> Liters {
+  elapsed = minute % period
+  amount * (elapsed + 1) / period - amount * elapsed / period
+}

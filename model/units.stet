@@ -1,0 +1,19 @@
+// The quantities that cross the interface. Their upper limits are far beyond any English valley,
+// and are there to catch a slip in the units and to keep the arithmetic from overflowing.
+
+pub type Liters = Int where 0 <= it
+pub type Percent = Int where 0 <= it <= 100
+
+// A position in one of the caller's lists, counted from 0.
+pub type Index = Int where 0 <= it
+
+// A length of time, of up to a year.
+pub type Minutes = Int where 1 <= it <= 525_600
+
+// A depth of rain or of evaporation. A millimeter is 1,000, and is a liter on each square meter.
+pub type Micrometers = Int where 0 <= it <= 1_000_000
+
+pub type SquareMeters = Int where 1 <= it <= 1_000_000_000
+
+// A depth or a height in millimeters, measured from the ground or from a stream's bed.
+pub type Millimeters = Int where 0 <= it <= 100_000

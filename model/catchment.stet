@@ -1,9 +1,33 @@
 // The map, as the caller describes it.
 
-import ./units { Index, Micrometers, Millimeters, Minutes, SquareMeters }
+import ./units {
+  Index, Level, Meters, Micrometers, Millimeters, Minutes, Roughness, SquareMeters,
+  WidthMillimeters,
+}
 
 // A point on a stream, by its distance from that stream's top.
-pub data Place { stream: Index, meters: Index }
+pub data Place { stream: Index, meters: Meters }
+
+// A stretch of water with one slope and one cross section: a rectangular channel, set in a flat
+// floodplain. Where either changes, begin another stream.
+pub data Stream {
+  // The rain that enters this stream counts toward this tributary. They're numbered from 0, and
+  // several streams can make up one.
+  tributary: Index,
+  // Where its foot meets another stream, or none if it leaves the map.
+  joins: Place?,
+  length_m: Meters,
+  // The level of the bed at each end.
+  top_mm: Level,
+  foot_mm: Level,
+  width_mm: WidthMillimeters,
+  // The depth at which it spills onto the floodplain.
+  bank_mm: Millimeters,
+  // The floodplain's width on both sides together.
+  floodplain_m: Meters,
+  roughness: Roughness,
+  floodplain_roughness: Roughness,
+}
 
 pub data Hillside {
   drains_to: Place,

@@ -17,3 +17,12 @@ pub type SquareMeters = Int where 1 <= it <= 1_000_000_000
 
 // A depth or a height in millimeters, measured from the ground or from a stream's bed.
 pub type Millimeters = Int where 0 <= it <= 100_000
+
+// A height in millimeters above the map's datum, such as sea level.
+pub type Level = Int where -1_000_000 <= it <= 10_000_000
+
+pub type WidthMillimeters = Int where 100 <= it <= 1_000_000
+pub type Meters = Int where 0 <= it <= 100_000
+
+// Manning's n, in thousandths. A clean beck is about 35, and a wooded floodplain 100.
+pub type Roughness = Int where 5 <= it <= 1000

@@ -5,6 +5,13 @@ import ./units {
   WidthMillimeters,
 }
 
+pub data Catchment {
+  streams: List<Stream>,
+  hillsides: List<Hillside>,
+  // Where the flow at the village is measured.
+  village: Place,
+}
+
 // A point on a stream, by its distance from that stream's top.
 pub data Place { stream: Index, meters: Meters }
 
@@ -42,4 +49,10 @@ pub data Hillside {
   runoff_minutes: Minutes,
   // The average time that it takes through the soil.
   seep_minutes: Minutes,
+}
+
+// Returns the level of the bed at a place.
+pub fn Catchment.bed(self, place: Place) -> Int {
+  stream = @streams[place.stream]
+  stream.top_mm - (stream.top_mm - stream.foot_mm) * place.meters / stream.length_m
 }

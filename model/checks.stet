@@ -1,0 +1,104 @@
+// Refuses a map or a storm whose parts don't fit together. Each single number has already been
+// tested against its type.
+
+import graph { Graph }
+import ./catchment { Catchment, Place }
+import ./storm { Storm, liters_on }
+import ./units { Index }
+
+// Why a map or a storm was refused. Each case holds the position of what's wrong in its list.
+pub type Problem =
+  | stream_has_no_length(Index)
+  | stream_does_not_fall(Index)
+  | stream_joins_off_map(Index)
+  | stream_joins_uphill(Index)
+  | stream_flows_in_circle(Index)
+  | stream_skips_tributary(Index)
+  | hillside_off_map(Index)
+  | hillside_has_no_gauge(Index)
+  | village_off_map
+  | no_readings
+  | gauge_is_uneven(Index)
+  | too_much_rain
+
+Problem is Shown {
+  fn text(self) -> Text {
+    match self {
+      :stream_has_no_length(i) => "stream {i} has no length"
+      :stream_does_not_fall(i) => "stream {i} doesn't fall from its top to its foot"
+      :stream_joins_off_map(i) => "stream {i} joins a place that isn't on any stream"
+      :stream_joins_uphill(i) => "stream {i} ends below the bed that it joins"
+      :stream_flows_in_circle(i) => "stream {i} flows back into itself"
+      :stream_skips_tributary(i) => "stream {i} skips a number in naming its tributary"
+      :hillside_off_map(i) => "hillside {i} drains to a place that isn't on any stream"
+      :hillside_has_no_gauge(i) => "hillside {i} names a gauge that the storm doesn't have"
+      :village_off_map => "the village isn't on any stream"
+      :no_readings => "the storm has no readings"
+      :gauge_is_uneven(i) => "gauge {i} doesn't have as many readings as gauge 0"
+      :too_much_rain => "the storm has more than {max_rain.with_commas()} liters of rain"
+    }
+  }
+}
+
+// A thousand cubic kilometers, which is several years of England's rain. All water comes from the
+// rain, so this keeps every count of liters from overflowing.
+const max_rain = 1_000_000_000_000_000
+
+pub fn check_catchment(catchment: Catchment) fails Problem {
+  check_streams(catchment)
+  for i, hillside in catchment.hillsides {
+    if not is_on_map(catchment, hillside.drains_to) { fail :hillside_off_map(i) }
+  }
+
+  if not is_on_map(catchment, catchment.village) { fail :village_off_map }
+}
+
+fn check_streams(catchment: Catchment) fails Problem {
+  tributaries = Set.of(catchment.streams.map(stream => stream.tributary))
+  for i, stream in catchment.streams {
+    if stream.length_m == 0 { fail :stream_has_no_length(i) }
+    if stream.top_mm <= stream.foot_mm { fail :stream_does_not_fall(i) }
+    if stream.tributary > 0 and not tributaries.has(stream.tributary - 1) {
+      fail :stream_skips_tributary(i)
+    }
+  }
+
+  for i, stream in catchment.streams {
+    place = stream.joins else continue
+    if not is_on_map(catchment, place) { fail :stream_joins_off_map(i) }
+    if stream.foot_mm < catchment.bed(place) { fail :stream_joins_uphill(i) }
+  }
+
+  _ = downstream_first(catchment)
+}
+
+// Returns the streams' positions, each after that of the stream that it joins.
+pub fn downstream_first(catchment: Catchment) -> List<u32> fails Problem {
+  joins = Graph.of(catchment.streams, (edit edges, stream) => {
+    if stream.joins is some(place) { edges.add(place.stream) }
+  })
+
+  joins.reverse_toposort() catch circle { fail :stream_flows_in_circle(circle.nodes[0]) }
+}
+
+fn is_on_map(catchment: Catchment, place: Place) -> Bool {
+  catchment.streams.get(place.stream) is some(stream) and place.meters <= stream.length_m
+}
+
+pub fn check_storm(storm: Storm, catchment: Catchment) fails Problem {
+  first = storm.gauges.first() else fail :no_readings
+  for i, gauge in storm.gauges {
+    if gauge.readings_um.size != first.readings_um.size { fail :gauge_is_uneven(i) }
+  }
+
+  if first.readings_um.is_empty() { fail :no_readings }
+
+  var rain = 0
+  for i, hillside in catchment.hillsides {
+    gauge = storm.gauges.get(hillside.gauge) else fail :hillside_has_no_gauge(i)
+    for depth in gauge.readings_um {
+      rain += liters_on(hillside.area_m2, depth)
+      if rain > max_rain { fail :too_much_rain }
+    }
+  }
+}

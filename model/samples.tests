@@ -1,0 +1,59 @@
+// Small maps and storms that the tests share.
+
+import ./catchment { Catchment, Hillside, Place, Stream }
+import ./storm { Gauge, Storm }
+
+pub fn at(stream: Int, meters: Int) -> Place { Place { stream, meters } }
+
+// It's 2 m wide and 1 m deep, and falls 1 in 100.
+pub fn beck(tributary: Int, length_m: Int, foot_mm: Int, joins: Place? = none) -> Stream {
+  Stream {
+    tributary,
+    joins,
+    length_m,
+    top_mm: foot_mm + length_m * 10,
+    foot_mm,
+    width_mm: 2000,
+    bank_mm: 1000,
+    floodplain_m: 18,
+    roughness: 40,
+    floodplain_roughness: 100,
+  }
+}
+
+// A square kilometer with no soil, so that 3.6 mm of rain an hour gives a cubic meter a second.
+pub fn bare_hill(drains_to: Place) -> Hillside {
+  Hillside {
+    drains_to,
+    gauge: 0,
+    area_m2: 1_000_000,
+    soil_mm: 0,
+    soak_um_per_hour: 20_000,
+    runoff_minutes: 20,
+    seep_minutes: 2000,
+  }
+}
+
+// One beck of a kilometer, with its foot at the datum and the village at its foot.
+pub fn one_beck() -> Catchment {
+  Catchment { streams: [beck(0, 1000, 0)], hillsides: [bare_hill(at(0, 0))], village: at(0, 1000) }
+}
+
+// A short beck and a long one, which meet 500 m above the foot of the village's own stream.
+pub fn fork() -> Catchment {
+  Catchment {
+    streams: [beck(0, 600, 5000, at(1, 0)), beck(2, 500, 0), beck(1, 7000, 5000, at(1, 0))],
+    hillsides: [bare_hill(at(0, 0)), bare_hill(at(2, 0))],
+    village: at(1, 250),
+  }
+}
+
+pub fn steady_rain(um_per_hour: Int, hours: Int, minutes_after: Int = 600) -> Storm {
+  Storm {
+    gauges: [Gauge { readings_um: List.filled(hours, um_per_hour) }],
+    minutes_per_reading: 60,
+    minutes_after,
+    wet_percent: 0,
+    evaporation_um_per_day: 0,
+  }
+}

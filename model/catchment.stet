@@ -56,3 +56,9 @@ pub fn Catchment.bed(self, place: Place) -> Int {
   stream = @streams[place.stream]
   stream.top_mm - (stream.top_mm - stream.foot_mm) * place.meters / stream.length_m
 }
+
+pub fn Catchment.tributary_count(self) -> Size {
+  var count = 0
+  for stream in @streams { count = max(count, stream.tributary + 1) }
+  count
+}

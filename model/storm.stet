@@ -19,6 +19,11 @@ pub data Storm {
 
 const minutes_per_day = 24 * 60
 
+// Returns how many minutes the rehearsal lasts.
+pub fn Storm.duration(self) -> Size {
+  @gauges[0].readings_um.size * @minutes_per_reading + @minutes_after
+}
+
 // Returns the rain that falls in one minute on an area that `gauge` stands for.
 pub fn Storm.rain(self, gauge: Index, area: SquareMeters, minute: Size) -> Liters {
   // It's dry after the last reading.

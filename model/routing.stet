@@ -1,0 +1,95 @@
+// Moves the storm's water down the valley, a minute at a time.
+
+import ./catchment { Catchment }
+import ./ground { Ground }
+import ./hydraulics { released }
+import ./mix { Mix }
+import ./network { Network }
+import ./report { Balance, Flow, Minute }
+import ./storm { Storm }
+import ./units { Liters }
+
+// Runs a storm from a dry start. The map and the storm have to have been checked.
+pub fn route(catchment: Catchment, network: Network, storm: Storm) -> List<Minute> {
+  claim every minute in result { minute.balance.adds_up() and minute.village.adds_up() }
+
+  inlets = catchment.hillsides.map(hillside => network.reach_at(hillside.drains_to))
+  village = network.reach_at(catchment.village)
+  var water = Water.dry(catchment, network), minutes = List<Minute>()
+  for minute in 0..storm.duration() {
+    water.rain_on(catchment, storm, minute, inlets)
+    flow = water.flow_down(network, village)
+    minutes.push(Minute { balance: water.balance(), village: flow })
+  }
+
+  minutes
+}
+
+// All of the rain so far. There's a Ground for each hillside, and a Mix for each pool.
+type Water {
+  grounds: List<Ground>,
+  pools: List<Mix>,
+  rain: Liters = 0,
+  evaporated: Liters = 0,
+  passed: Liters = 0,
+}
+  claim @rain == on_land(@grounds) + in_pools(@pools) + @evaporated + @passed
+
+spec fn on_land(grounds: [Ground]) -> Int {
+  grounds.sum(ground => ground.soil) + grounds.sum(ground => ground.surface)
+}
+
+spec fn in_pools(pools: [Mix]) -> Int { pools.sum(pool => pool.total) }
+
+fn Water.dry(catchment: Catchment, network: Network) -> Water {
+  Water {
+    grounds: List.filled(catchment.hillsides.size, Ground {}),
+    pools: List.filled(network.pools.size, Mix.empty(catchment.tributary_count())),
+  }
+}
+
+// `inlets` has the pool that each hillside drains to.
+fn Water.rain_on(edit self, catchment: Catchment, storm: Storm, minute: Size, inlets: [Size]) {
+  for i, hillside in catchment.hillsides {
+    exchange = @grounds[i].advance(hillside, storm, minute)
+    tributary = catchment.streams[hillside.drains_to.stream].tributary
+    @pools[inlets[i]].add(tributary, exchange.runoff + exchange.seepage)
+    @rain += exchange.rain
+    @evaporated += exchange.evaporated
+  }
+}
+
+// Lets each pool drain into the next, from the top down, and returns what left the village's.
+fn Water.flow_down(edit self, network: Network, village: Size) -> Flow {
+  claim result.adds_up()
+
+  var at_village: Flow? = none
+  for i, pool in reverse network.pools {
+    leaving = @pools[i].draw(released(@pools[i].total, held => pool.reach.flow(held)))
+    if i == village {
+      at_village = Flow { liters: leaving.total, shares: leaving.shares }
+    }
+
+    if pool.downstream is some(next) {
+      @pools[next].pour_in(leaving)
+    } else {
+      @passed += leaving.total
+    }
+  }
+
+  at_village else panic("the village is on one of the reaches")
+}
+
+// What's stored is counted afresh, and isn't worked out from what came and went.
+fn Water.balance(self) -> Balance {
+  claim result.adds_up()
+
+  Balance {
+    rain: @rain,
+    in_soil: @grounds.sum(ground => ground.soil),
+    on_hillsides: @grounds.sum(ground => ground.surface),
+    in_streams: @pools.sum(pool => pool.total),
+    evaporated: @evaporated,
+    passed_downstream: @passed,
+  }
+}

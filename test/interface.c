@@ -1,0 +1,89 @@
+// Tests the library as a C program sees it.
+#include <stdio.h>
+#include <stdlib.h>
+#include <string.h>
+
+#include "valley.h"
+
+#define EXPECT(condition)                                                 \
+  do {                                                                    \
+    if (!(condition)) {                                                   \
+      fprintf(stderr, "%s:%d: not %s\n", __FILE__, __LINE__, #condition); \
+      exit(1);                                                            \
+    }                                                                     \
+  } while (0)
+
+// One beck below a square kilometer of bare hill, in eight hours of rain that come to a cubic
+// meter a second. The lists point into the struct, so it's filled in where it lies.
+typedef struct {
+  valley_Stream stream;
+  valley_Hillside hillside;
+  valley_Catchment catchment;
+  int64_t reading;
+  valley_Gauge gauge;
+  valley_Storm storm;
+} Scene;
+
+static void set_up(Scene *s) {
+  s->stream = (valley_Stream){.length_m = 1000, .top_mm = 10000, .foot_mm = 0, .width_mm = 2000,
+                              .bank_mm = 1000, .floodplain_m = 18, .roughness = 40,
+                              .floodplain_roughness = 100};
+  s->hillside = (valley_Hillside){.area_m2 = 1000000, .runoff_minutes = 20, .seep_minutes = 2000};
+  s->catchment = (valley_Catchment){.streams = {&s->stream, 1, 0},
+                                    .hillsides = {&s->hillside, 1, 0},
+                                    .village = {.stream = 0, .meters = 1000}};
+  s->reading = 8 * 3600;
+  s->gauge = (valley_Gauge){.readings_um = {&s->reading, 1, 0}};
+  s->storm = (valley_Storm){.gauges = {&s->gauge, 1, 0}, .minutes_per_reading = 480,
+                            .minutes_after = 120};
+}
+
+static void test_every_liter_is_accounted_for(void) {
+  Scene s;
+  set_up(&s);
+  valley_ReportOrProblem result = valley_rehearse(&s.catchment, &s.storm);
+  EXPECT(result.kind == valley_ReportOrProblem_ok);
+
+  valley_MinuteList minutes = result.ok.minutes;
+  EXPECT(minutes.size == 600);
+  EXPECT(minutes.data[479].village.liters == 60000);
+  EXPECT(minutes.data[599].balance.rain == 28800000);
+  for (size_t i = 0; i < minutes.size; i++) {
+    valley_Balance b = minutes.data[i].balance;
+    EXPECT(b.rain == b.in_soil + b.on_hillsides + b.in_streams + b.evaporated + b.passed_downstream);
+    EXPECT(minutes.data[i].village.shares.size == 1);
+    EXPECT(minutes.data[i].village.shares.data[0] == minutes.data[i].village.liters);
+  }
+  valley_drop_Report(&result.ok);
+}
+
+static void test_a_bad_map_is_described(void) {
+  Scene s;
+  set_up(&s);
+  s.stream.foot_mm = 20000;
+  valley_ReportOrProblem result = valley_rehearse(&s.catchment, &s.storm);
+  EXPECT(result.kind == valley_ReportOrProblem_failed);
+  EXPECT(result.failed.kind == valley_Problem_stream_does_not_fall);
+
+  const char *expected = "stream 0 doesn't fall from its top to its foot";
+  valley_Text text = valley_describe(&result.failed);
+  EXPECT(text.size == strlen(expected) && memcmp(text.data, expected, text.size) == 0);
+  valley_drop_Text(&text);
+}
+
+static void test_a_number_out_of_range_stops_only_the_call(void) {
+  Scene s;
+  set_up(&s);
+  s.reading = -1;
+  valley_Heap heap = {0};
+  valley_ReportOrProblem result;
+  EXPECT(valley_try_rehearse(&heap, &s.catchment, &s.storm, &result) == valley_PANICKED);
+  EXPECT(strstr(valley_stopped(), "isn't a valid Micrometers"));
+  valley_free_heap(&heap);
+}
+
+int main(void) {
+  test_every_liter_is_accounted_for();
+  test_a_bad_map_is_described();
+  test_a_number_out_of_range_stops_only_the_call();
+}

@@ -2,6 +2,7 @@
 
 import ./model/catchment { Catchment }
 import ./model/checks { Problem, check_catchment, check_storm }
+import ./model/floods { find_floods, is_in_order, is_real, leaves_none_out }
 import ./model/network { Network }
 import ./model/report { Report }
 import ./model/routing { route }
@@ -13,9 +14,16 @@ export fn rehearse(catchment: Catchment, storm: Storm) -> Report fails Problem {
     every minute in result.minutes { minute.balance.adds_up() and minute.village.adds_up() }
   }
 
+  claim if succeeds {
+    result.floods.all(flood => is_real(flood, catchment.houses, result.minutes))
+      and leaves_none_out(result.floods, catchment.houses, result.minutes)
+      and is_in_order(result.floods)
+  }
+
   check_catchment(catchment)
   check_storm(storm, catchment)
-  Report { minutes: route(catchment, Network.new(catchment), storm) }
+  minutes = route(catchment, Network.new(catchment), storm)
+  Report { floods: find_floods(catchment.houses, minutes), minutes }
 }
 
 // Says what's wrong, in a sentence for the person who entered the map.

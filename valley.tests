@@ -1,3 +1,4 @@
+import ./model/catchment { House }
 import ./model/samples { at, bare_hill, fork, one_beck, steady_rain }
 
 fn is_near(actual: Int, expected: Int, within_by: Int) -> Bool {
@@ -10,7 +11,7 @@ test "in steady rain, a bare valley passes on as much as falls" {
   expect report.minutes[479].village.liters == 60_000
   expect report.minutes[479].balance.rain == 8 * 3_600_000
 
-  // The stream is 0.441 m deep at that flow, and 2 m by 1,000 m.
+  // The stream is 0.44 m deep at that flow, and 2 m by 1,000 m.
   expect is_near(report.minutes[479].balance.in_streams, 882_000, 2000)
 }
 
@@ -47,6 +48,24 @@ test "the near tributary arrives first, and in the end each gives its own rain" 
 test "water that enters below the village isn't counted there" {
   catchment = Catchment { ..one_beck(), hillsides: [bare_hill(at(0, 451))], village: at(0, 450) }
   expect rehearse(catchment, steady_rain(9000, 1)).minutes.all(minute => minute.village.liters == 0)
+}
+
+// A house on `one_beck`, whose doorstep is `above_mm` over the bed.
+fn house_at(meters: Int, above_mm: Int) -> House {
+  House { beside: at(0, meters), doorstep_mm: 10_000 - meters * 10 + above_mm }
+}
+
+test "doorsteps flood as the stream rises, and only those that it reaches" {
+  houses = [house_at(950, 430), house_at(420, 450), house_at(950, 200)]
+  report = rehearse(Catchment { ..one_beck(), houses }, steady_rain(3600, 8))
+  expect report.minutes[479].house_levels_mm == [500 + 440, 5800 + 440, 500 + 440]
+  expect report.minutes[479].village_level_mm == 440
+  expect report.floods.map(flood => (flood.house, flood.deepest_mm)) == [(2, 240), (0, 10)]
+}
+
+test "with no rain, not even the lowest doorstep floods" {
+  report = rehearse(Catchment { ..one_beck(), houses: [house_at(333, 0)] }, steady_rain(0, 1))
+  expect report.floods == []
 }
 
 test "a map or a storm that makes no sense is refused" {

@@ -8,6 +8,7 @@ import ./units {
 pub data Catchment {
   streams: List<Stream>,
   hillsides: List<Hillside>,
+  houses: List<House>,
   // Where the flow at the village is measured.
   village: Place,
 }
@@ -50,6 +51,8 @@ pub data Hillside {
   // The average time that it takes through the soil.
   seep_minutes: Minutes,
 }
+
+pub data House { beside: Place, doorstep_mm: Level }
 
 // Returns the level of the bed at a place.
 pub fn Catchment.bed(self, place: Place) -> Int {

@@ -16,6 +16,8 @@ pub type Problem =
   | stream_skips_tributary(Index)
   | hillside_off_map(Index)
   | hillside_has_no_gauge(Index)
+  | house_off_map(Index)
+  | house_below_bed(Index)
   | village_off_map
   | no_readings
   | gauge_is_uneven(Index)
@@ -32,6 +34,8 @@ Problem is Shown {
       :stream_skips_tributary(i) => "stream {i} skips a number in naming its tributary"
       :hillside_off_map(i) => "hillside {i} drains to a place that isn't on any stream"
       :hillside_has_no_gauge(i) => "hillside {i} names a gauge that the storm doesn't have"
+      :house_off_map(i) => "house {i} is beside a place that isn't on any stream"
+      :house_below_bed(i) => "house {i} has its doorstep below the stream's bed"
       :village_off_map => "the village isn't on any stream"
       :no_readings => "the storm has no readings"
       :gauge_is_uneven(i) => "gauge {i} doesn't have as many readings as gauge 0"
@@ -48,6 +52,13 @@ pub fn check_catchment(catchment: Catchment) fails Problem {
   check_streams(catchment)
   for i, hillside in catchment.hillsides {
     if not is_on_map(catchment, hillside.drains_to) { fail :hillside_off_map(i) }
+  }
+
+  for i, house in catchment.houses {
+    if not is_on_map(catchment, house.beside) { fail :house_off_map(i) }
+
+    // A dry stream's level is its bed, so such a house would be flooded with no rain at all.
+    if house.doorstep_mm < catchment.bed(house.beside) { fail :house_below_bed(i) }
   }
 
   if not is_on_map(catchment, catchment.village) { fail :village_off_map }

@@ -1,3 +1,4 @@
+import ./catchment { House }
 import ./samples { at, beck, fork, one_beck, steady_rain }
 import ./storm { Gauge }
 
@@ -42,6 +43,15 @@ test "everything has to be on a stream" {
   expect problem_after((edit c) => { c.village = at(1, 500) }) is none
   expect problem_after((edit c) => { c.village = at(1, 501) }) == :village_off_map
   expect problem_after((edit c) => c.streams.clear()) == :hillside_off_map(0)
+}
+
+test "a house has to be beside a stream, and above its bed" {
+  expect problem_after((edit c) => c.houses.push(House { beside: at(3, 0), doorstep_mm: 0 }))
+    == :house_off_map(0)
+  expect problem_after((edit c) => c.houses.push(House { beside: at(1, 100), doorstep_mm: 3999 }))
+    == :house_below_bed(0)
+  expect problem_after((edit c) => c.houses.push(House { beside: at(1, 100), doorstep_mm: 4000 }))
+    is none
 }
 
 test "every hillside needs a full set of readings" {

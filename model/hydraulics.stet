@@ -50,7 +50,12 @@ pub fn Reach.new(stream: Stream, length: Meters) -> Reach {
   }
 }
 
-pub fn Reach.depth(self, water: Liters) -> F64 {
+// This rounds down, so that rounding never floods a doorstep.
+pub fn Reach.depth_mm(self, water: Liters) -> Int {
+  (@depth(water) * 1000.0).floor().to_int() else panic("the limit on rain also limits depths")
+}
+
+fn Reach.depth(self, water: Liters) -> F64 {
   section = F64(water) / liters_per_cubic_meter / @length
   above_banks = section - @width * @bank
   if above_banks <= 0.0 { section / @width } else { @bank + above_banks / (@width + @floodplain) }

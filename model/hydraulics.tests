@@ -20,6 +20,7 @@ test "water fills the channel, and then spreads over the floodplain" {
   expect is_near(reach.depth(100_000), 0.5)
   expect is_near(reach.depth(200_000), 1.0)
   expect is_near(reach.depth(1_200_000), 1.5)
+  expect reach.depth_mm(100_199) == 500
 }
 
 test "flows agree with Manning's formula, worked by hand" {

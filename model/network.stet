@@ -11,6 +11,9 @@ const longest_reach_m = 100
 // `downstream` is none if the water leaves the map from here.
 pub data Pool { reach: Reach, downstream: Size? }
 
+// A place where the level is read.
+pub data Mark { pool: Size, bed_mm: Int }
+
 // Where on its stream a reach ends, and which pool it is.
 data Foot { meters: Meters, pool: Size }
 
@@ -60,4 +63,8 @@ pub fn Network.reach_at(self, place: Place) -> Size {
     else panic("a checked place is on its stream")
 
   foot.pool
+}
+
+pub fn Network.mark_at(self, catchment: Catchment, place: Place) -> Mark {
+  Mark { pool: @reach_at(place), bed_mm: catchment.bed(place) }
 }

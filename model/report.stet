@@ -1,13 +1,22 @@
 // What a rehearsal returns.
 
-import ./units { Liters }
+import ./units { Index, Liters }
 
 pub data Report {
   // How things stand at the end of each minute, from the start of the storm.
   minutes: List<Minute>,
+  // The houses that flood, in the order that they do.
+  floods: List<Flood>,
 }
 
-pub data Minute { balance: Balance, village: Flow }
+// Levels are above the map's datum, and a dry stream's level is its bed.
+pub data Minute {
+  balance: Balance,
+  village: Flow,
+  village_level_mm: Int,
+  // The level beside each of the map's houses.
+  house_levels_mm: List<Int>,
+}
 
 // Where the rain that has fallen so far is now.
 pub data Balance {
@@ -30,3 +39,12 @@ pub spec fn Balance.adds_up(self) -> Bool {
 pub data Flow { liters: Liters, shares: List<Liters> }
 
 pub spec fn Flow.adds_up(self) -> Bool { @liters == @shares.sum() }
+
+pub data Flood {
+  house: Index,
+  // The first minute in which the level beside the house exceeded its doorstep.
+  minute: Index,
+  // How far over the doorstep the water was then, and at its worst.
+  first_depth_mm: Int,
+  deepest_mm: Int,
+}

@@ -4,7 +4,7 @@ import ./catchment { Catchment }
 import ./ground { Ground }
 import ./hydraulics { released }
 import ./mix { Mix }
-import ./network { Network }
+import ./network { Mark, Network }
 import ./report { Balance, Flow, Minute }
 import ./storm { Storm }
 import ./units { Liters }
@@ -14,12 +14,18 @@ pub fn route(catchment: Catchment, network: Network, storm: Storm) -> List<Minut
   claim every minute in result { minute.balance.adds_up() and minute.village.adds_up() }
 
   inlets = catchment.hillsides.map(hillside => network.reach_at(hillside.drains_to))
-  village = network.reach_at(catchment.village)
+  village = network.mark_at(catchment, catchment.village)
+  houses = catchment.houses.map(house => network.mark_at(catchment, house.beside))
   var water = Water.dry(catchment, network), minutes = List<Minute>()
   for minute in 0..storm.duration() {
     water.rain_on(catchment, storm, minute, inlets)
-    flow = water.flow_down(network, village)
-    minutes.push(Minute { balance: water.balance(), village: flow })
+    flow = water.flow_down(network, village.pool)
+    minutes.push(Minute {
+      balance: water.balance(),
+      village: flow,
+      village_level_mm: water.level_at(village, network),
+      house_levels_mm: houses.map(house => water.level_at(house, network)),
+    })
   }
 
   minutes
@@ -78,6 +84,10 @@ fn Water.flow_down(edit self, network: Network, village: Size) -> Flow {
   }
 
   at_village else panic("the village is on one of the reaches")
+}
+
+fn Water.level_at(self, mark: Mark, network: Network) -> Int {
+  mark.bed_mm + network.pools[mark.pool].reach.depth_mm(@pools[mark.pool].total)
 }
 
 // What's stored is counted afresh, and isn't worked out from what came and went.

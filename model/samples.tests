@@ -1,6 +1,7 @@
 // Small maps and storms that the tests share.
 
 import ./catchment { Catchment, Hillside, Place, Stream }
+import ./report { Balance, Flow, Minute }
 import ./storm { Gauge, Storm }
 
 pub fn at(stream: Int, meters: Int) -> Place { Place { stream, meters } }
@@ -36,7 +37,12 @@ pub fn bare_hill(drains_to: Place) -> Hillside {
 
 // One beck of a kilometer, with its foot at the datum and the village at its foot.
 pub fn one_beck() -> Catchment {
-  Catchment { streams: [beck(0, 1000, 0)], hillsides: [bare_hill(at(0, 0))], village: at(0, 1000) }
+  Catchment {
+    streams: [beck(0, 1000, 0)],
+    hillsides: [bare_hill(at(0, 0))],
+    houses: [],
+    village: at(0, 1000),
+  }
 }
 
 // A short beck and a long one, which meet 500 m above the foot of the village's own stream.
@@ -44,6 +50,7 @@ pub fn fork() -> Catchment {
   Catchment {
     streams: [beck(0, 600, 5000, at(1, 0)), beck(2, 500, 0), beck(1, 7000, 5000, at(1, 0))],
     hillsides: [bare_hill(at(0, 0)), bare_hill(at(2, 0))],
+    houses: [],
     village: at(1, 250),
   }
 }
@@ -55,5 +62,21 @@ pub fn steady_rain(um_per_hour: Int, hours: Int, minutes_after: Int = 600) -> St
     minutes_after,
     wet_percent: 0,
     evaporation_um_per_day: 0,
+  }
+}
+
+pub fn quiet_minute() -> Minute {
+  Minute {
+    balance: Balance {
+      rain: 0,
+      in_soil: 0,
+      on_hillsides: 0,
+      in_streams: 0,
+      evaporated: 0,
+      passed_downstream: 0,
+    },
+    village: Flow { liters: 0, shares: [] },
+    village_level_mm: 0,
+    house_levels_mm: [],
   }
 }

@@ -1,0 +1,63 @@
+// Reads from the water levels which doorsteps flood, and in what order.
+
+import ./catchment { House }
+import ./report { Flood, Minute }
+
+// Whether the level beside a house exceeds its doorstep. Water that's just level with it doesn't.
+pub spec fn is_over_doorstep(houses: [House], house: Int, minute: Minute) -> Bool {
+  0 <= house < houses.size
+    and house < minute.house_levels_mm.size
+    and minute.house_levels_mm[house] > houses[house].doorstep_mm
+}
+
+// Whether a flood names the first minute in which the water was over that house's doorstep.
+pub spec fn is_real(flood: Flood, houses: [House], minutes: [Minute]) -> Bool {
+  flood.minute < minutes.size
+    and is_over_doorstep(houses, flood.house, minutes[flood.minute])
+    and every m in 0..flood.minute { not is_over_doorstep(houses, flood.house, minutes[m]) }
+}
+
+pub spec fn leaves_none_out(floods: [Flood], houses: [House], minutes: [Minute]) -> Bool {
+  every house in 0..houses.size {
+    floods.any(flood => flood.house == house)
+      or every minute in minutes { not is_over_doorstep(houses, house, minute) }
+  }
+}
+
+// Whether the floods are in order of time, with no house named twice.
+pub spec fn is_in_order(floods: [Flood]) -> Bool {
+  has_no_repeats(floods) and every i in 1..floods.size { floods[i - 1].minute <= floods[i].minute }
+}
+
+spec fn has_no_repeats(floods: [Flood]) -> Bool {
+  every house: Int { floods.count(flood => flood.house == house) <= 1 }
+}
+
+pub fn find_floods(houses: [House], minutes: [Minute]) -> List<Flood> {
+  claim every flood in result { is_real(flood, houses, minutes) }
+  claim leaves_none_out(result, houses, minutes)
+  claim is_in_order(result)
+
+  var floods = List<Flood>()
+  for house in 0..houses.size {
+    invariant has_no_repeats(floods) and every flood in floods { flood.house < house }
+
+    if flood_of(houses, house, minutes) is some(flood) { floods.push(flood) }
+  }
+
+  // Of two doorsteps that flood in the same minute, the water reached the deeper one first.
+  floods.sort_by(flood => (flood.minute, -flood.first_depth_mm))
+  floods
+}
+
+fn flood_of(houses: [House], house: Size, minutes: [Minute]) -> Flood? {
+  claim if result is some(flood) {
+    flood.house == house and is_real(flood, houses, minutes)
+  } else {
+    every minute in minutes { not is_over_doorstep(houses, house, minute) }
+  }
+
+  depths = minutes.map(minute => minute.house_levels_mm[house] - houses[house].doorstep_mm)
+  first = try depths.find_where(depth => depth > 0)
+  Flood { house, minute: first, first_depth_mm: depths[first], deepest_mm: try depths.max() }
+}

@@ -1,5 +1,5 @@
 import ./model/catchment { House }
-import ./model/samples { at, bare_hill, fork, one_beck, steady_rain }
+import ./model/samples { at, bare_hill, fork, log_dam, one_beck, steady_rain }
 
 fn is_near(actual: Int, expected: Int, within_by: Int) -> Bool {
   (actual - expected).abs() <= within_by
@@ -66,6 +66,37 @@ test "doorsteps flood as the stream rises, and only those that it reaches" {
 test "with no rain, not even the lowest doorstep floods" {
   report = rehearse(Catchment { ..one_beck(), houses: [house_at(333, 0)] }, steady_rain(0, 1))
   expect report.floods == []
+}
+
+fn highest_flow(report: Report) -> Int {
+  report.minutes.map(minute => minute.village.liters).max() else panic("there's always a minute")
+}
+
+test "a flow that fits under a dam isn't held at all" {
+  dammed = rehearse(Catchment { ..one_beck(), dams: [log_dam(at(0, 500))] }, steady_rain(1000, 4))
+  expect dammed.minutes.all(minute => minute.dams[0].held == 0)
+  expect dammed.minutes.map(minute => minute.village)
+    == rehearse(one_beck(), steady_rain(1000, 4)).minutes.map(minute => minute.village)
+}
+
+test "a dam takes the top off a short flood, and then empties" {
+  storm = steady_rain(4000, 1)
+  dammed = rehearse(Catchment { ..one_beck(), dams: [log_dam(at(0, 500))] }, storm)
+  expect highest_flow(dammed) * 10 < highest_flow(rehearse(one_beck(), storm)) * 7
+  expect dammed.minutes.all(minute => not minute.dams[0].is_overtopped)
+  expect dammed.minutes[659].dams[0].held == 0
+}
+
+test "a long flood fills a dam, and its pond backs up to a house above it but not one below" {
+  houses = [house_at(490, 1000), house_at(501, 1000), house_at(380, 1000)]
+  catchment = Catchment { ..one_beck(), dams: [log_dam(at(0, 500))], houses }
+  report = rehearse(catchment, steady_rain(7980, 12))
+
+  // That's 2.2167 cubic meters a second, which takes a depth of 1.2 m.
+  full = report.minutes[719]
+  expect full.dams[0].is_overtopped and full.dams[0].level_mm == full.house_levels_mm[0]
+  expect is_near(full.house_levels_mm[0], 5000 + 1200, 1)
+  expect report.floods.map(flood => flood.house) == [0]
 }
 
 test "a map or a storm that makes no sense is refused" {

@@ -1,13 +1,14 @@
 // The map, as the caller describes it.
 
 import ./units {
-  Index, Level, Meters, Micrometers, Millimeters, Minutes, Roughness, SquareMeters,
+  Index, Level, Meters, Micrometers, Millimeters, Minutes, Percent, Roughness, SquareMeters,
   WidthMillimeters,
 }
 
 pub data Catchment {
   streams: List<Stream>,
   hillsides: List<Hillside>,
+  dams: List<Dam>,
   houses: List<House>,
   // Where the flow at the village is measured.
   village: Place,
@@ -50,6 +51,20 @@ pub data Hillside {
   runoff_minutes: Minutes,
   // The average time that it takes through the soil.
   seep_minutes: Minutes,
+}
+
+// A leaky timber dam. Ordinary flows pass under it, and floods pond behind it.
+pub data Dam {
+  place: Place,
+  // The heights of the underside and the top of the timbers, above the bed.
+  gap_mm: Millimeters,
+  crest_mm: Millimeters,
+  // The length of the timbers. The gap under them is as wide as the stream.
+  span_mm: WidthMillimeters,
+  // How much of their face is open.
+  leak_percent: Percent,
+  // The average area of the pond, as it fills from the gap to the crest.
+  pond_m2: SquareMeters,
 }
 
 pub data House { beside: Place, doorstep_mm: Level }

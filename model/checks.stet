@@ -16,6 +16,8 @@ pub type Problem =
   | stream_skips_tributary(Index)
   | hillside_off_map(Index)
   | hillside_has_no_gauge(Index)
+  | dam_off_map(Index)
+  | dam_crest_too_low(Index)
   | house_off_map(Index)
   | house_below_bed(Index)
   | village_off_map
@@ -34,6 +36,8 @@ Problem is Shown {
       :stream_skips_tributary(i) => "stream {i} skips a number in naming its tributary"
       :hillside_off_map(i) => "hillside {i} drains to a place that isn't on any stream"
       :hillside_has_no_gauge(i) => "hillside {i} names a gauge that the storm doesn't have"
+      :dam_off_map(i) => "dam {i} isn't on any stream"
+      :dam_crest_too_low(i) => "dam {i} has a crest that's no higher than its gap"
       :house_off_map(i) => "house {i} is beside a place that isn't on any stream"
       :house_below_bed(i) => "house {i} has its doorstep below the stream's bed"
       :village_off_map => "the village isn't on any stream"
@@ -52,6 +56,11 @@ pub fn check_catchment(catchment: Catchment) fails Problem {
   check_streams(catchment)
   for i, hillside in catchment.hillsides {
     if not is_on_map(catchment, hillside.drains_to) { fail :hillside_off_map(i) }
+  }
+
+  for i, dam in catchment.dams {
+    if not is_on_map(catchment, dam.place) { fail :dam_off_map(i) }
+    if dam.crest_mm <= dam.gap_mm { fail :dam_crest_too_low(i) }
   }
 
   for i, house in catchment.houses {

@@ -1,5 +1,5 @@
-import ./catchment { House }
-import ./samples { at, beck, fork, one_beck, steady_rain }
+import ./catchment { Dam, House }
+import ./samples { at, beck, fork, log_dam, one_beck, steady_rain }
 import ./storm { Gauge }
 
 fn problem_after(change: fn(edit Catchment)) -> Problem? {
@@ -43,6 +43,12 @@ test "everything has to be on a stream" {
   expect problem_after((edit c) => { c.village = at(1, 500) }) is none
   expect problem_after((edit c) => { c.village = at(1, 501) }) == :village_off_map
   expect problem_after((edit c) => c.streams.clear()) == :hillside_off_map(0)
+}
+
+test "a dam has to be on a stream, and have some timber" {
+  expect problem_after((edit c) => c.dams.push(log_dam(at(0, 601)))) == :dam_off_map(0)
+  expect problem_after((edit c) => c.dams.push(Dam { ..log_dam(at(0, 9)), gap_mm: 1000 }))
+    == :dam_crest_too_low(0)
 }
 
 test "a house has to be beside a stream, and above its bed" {

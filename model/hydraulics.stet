@@ -1,7 +1,7 @@
 // How deep water stands and how fast it leaves. These are in meters and seconds, and are floats.
 // They only decide how many whole liters move, so their rounding can't make or lose any.
 
-import ./catchment { Stream }
+import ./catchment { Dam, Stream }
 import ./units { Liters, Meters }
 
 const liters_per_cubic_meter = 1000.0
@@ -50,10 +50,7 @@ pub fn Reach.new(stream: Stream, length: Meters) -> Reach {
   }
 }
 
-// This rounds down, so that rounding never floods a doorstep.
-pub fn Reach.depth_mm(self, water: Liters) -> Int {
-  (@depth(water) * 1000.0).floor().to_int() else panic("the limit on rain also limits depths")
-}
+pub fn Reach.depth_mm(self, water: Liters) -> Int { whole_millimeters(@depth(water)) }
 
 fn Reach.depth(self, water: Liters) -> F64 {
   section = F64(water) / liters_per_cubic_meter / @length
@@ -75,6 +72,65 @@ pub fn Reach.flow(self, water: Liters) -> F64 {
 // Manning's formula. The hydraulic radius is the section's area over its wetted perimeter.
 fn manning(ease: F64, section: F64, hydraulic_radius: F64) -> F64 {
   ease * section * (hydraulic_radius * hydraulic_radius).cbrt()
+}
+
+// The level water behind a barrier. It leaves by an opening at the bed, through the barrier's face
+// and over its crest. Heights are above the bed.
+pub type Pond {
+  bed_mm: Int,
+  area: F64,
+  // The depth at which water begins to be held.
+  sill: F64,
+  opening_width: F64,
+  opening_top: F64,
+  // The width of the face's leaks, if they were all side by side.
+  leak_width: F64,
+  crest: F64,
+  crest_width: F64,
+}
+
+pub fn Pond.behind_dam(dam: Dam, stream: Stream, bed_mm: Int) -> Pond {
+  Pond {
+    bed_mm,
+    area: F64(dam.pond_m2),
+    sill: thousandths(dam.gap_mm),
+    opening_width: thousandths(stream.width_mm),
+    opening_top: thousandths(dam.gap_mm),
+    leak_width: thousandths(dam.span_mm) * F64(dam.leak_percent) / 100.0,
+    crest: thousandths(dam.crest_mm),
+    crest_width: thousandths(dam.span_mm),
+  }
+}
+
+fn Pond.depth(self, water: Liters) -> F64 { @sill + F64(water) / liters_per_cubic_meter / @area }
+
+// Returns the level of the pond's surface, or none if it's empty.
+pub fn Pond.level_mm(self, water: Liters) -> Int? {
+  if water == 0 { none } else { @bed_mm + whole_millimeters(@depth(water)) }
+}
+
+pub fn Pond.is_overtopped(self, water: Liters) -> Bool { @depth(water) > @crest }
+
+pub fn Pond.flow(self, water: Liters) -> F64 {
+  depth = @depth(water)
+  over_bed = weir(depth)
+  over_opening = weir(depth - @opening_top)
+  over_crest = weir(depth - @crest)
+
+  // A slot passes what would flow over its bottom edge, less what would flow over its top.
+  through_opening = @opening_width * (over_bed - over_opening)
+  through_face = @leak_width * (over_opening - over_crest)
+  through_opening + through_face + @crest_width * over_crest
+}
+
+// The flow over each meter of a broad-crested weir, when the water stands `head` above it.
+fn weir(head: F64) -> F64 {
+  if head > 0.0 { 1.7 * head * head.sqrt() } else { 0.0 }
+}
+
+// This rounds down, so that rounding never floods a doorstep.
+fn whole_millimeters(depth: F64) -> Int {
+  (depth * 1000.0).floor().to_int() else panic("the limit on rain also limits depths")
 }
 
 fn thousandths(count: Int) -> F64 { F64(count) / 1000.0 }

@@ -1,21 +1,9 @@
-// It's 2 m wide and 1 m deep, and falls 1 in 100.
-const beck = Stream {
-  tributary: 0,
-  joins: none,
-  length_m: 1000,
-  top_mm: 10_000,
-  foot_mm: 0,
-  width_mm: 2000,
-  bank_mm: 1000,
-  floodplain_m: 18,
-  roughness: 40,
-  floodplain_roughness: 100,
-}
+import ./samples { at, beck, log_dam }
 
 fn is_near(actual: F64, expected: F64) -> Bool { (actual - expected).abs() < 0.001 }
 
 test "water fills the channel, and then spreads over the floodplain" {
-  reach = Reach.new(beck, 100)
+  reach = Reach.new(beck(0, 1000, 0), 100)
   expect reach.depth(0) == 0.0
   expect is_near(reach.depth(100_000), 0.5)
   expect is_near(reach.depth(200_000), 1.0)
@@ -24,7 +12,7 @@ test "water fills the channel, and then spreads over the floodplain" {
 }
 
 test "flows agree with Manning's formula, worked by hand" {
-  reach = Reach.new(beck, 100)
+  reach = Reach.new(beck(0, 1000, 0), 100)
   expect reach.flow(0) == 0.0
   expect is_near(reach.flow(100_000), 1.202)            // 2.5 * 1 * (1 / 3)^(2/3)
   expect is_near(reach.flow(200_000), 3.150)            // 2.5 * 2 * (2 / 4)^(2/3)
@@ -32,7 +20,7 @@ test "flows agree with Manning's formula, worked by hand" {
 }
 
 test "more water never flows more slowly" (water: u32, extra: u16) {
-  reach = Reach.new(beck, 100)
+  reach = Reach.new(beck(0, 1000, 0), 100)
   expect reach.flow(water) <= reach.flow(Int(water) + extra)
 }
 
@@ -44,7 +32,7 @@ test "a pool releases what its remaining water drives out" {
 }
 
 test "a very short reach settles without swinging" {
-  reach = Reach.new(beck, 1)
+  reach = Reach.new(beck(0, 1000, 0), 1)
   var water = 0, last = 0
   for _ in 0..10 {
     water += 60_000
@@ -55,4 +43,18 @@ test "a very short reach settles without swinging" {
   }
 
   expect last == 60_000
+}
+
+test "water passes under a dam, then through it, and then over it" {
+  pond = Pond.behind_dam(log_dam(at(0, 0)), beck(0, 1000, 0), 7000)
+  expect is_near(pond.flow(0), 0.304)  // 1.7 * 2 * 0.2^1.5
+  expect pond.level_mm(0) is none
+
+  // 1.7 * (2 * (0.6^1.5 - 0.4^1.5) + 0.25 * 0.4^1.5)
+  expect is_near(pond.flow(1_600_000), 0.8276)
+  expect pond.level_mm(1_602_000) == 7600
+
+  // 1.7 * (2 * (1.2^1.5 - 1) + 0.25 * (1 - 0.2^1.5) + 5 * 0.2^1.5)
+  expect is_near(pond.flow(4_000_000), 2.2167)
+  expect pond.is_overtopped(3_200_001) and not pond.is_overtopped(3_199_999)
 }

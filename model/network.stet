@@ -2,69 +2,119 @@
 
 import ./catchment { Catchment, Place }
 import ./checks { downstream_first }
-import ./hydraulics { Reach }
-import ./units { Meters }
+import ./hydraulics { Pond, Reach }
+import ./units { Liters, Meters }
 
 // Water is mixed evenly within a reach, so longer ones would smear a flood's peak.
 const longest_reach_m = 100
 
+pub type Shape = reach(Reach) | dam(Pond)
+
+// Returns the outflow in cubic meters a second.
+pub fn Shape.flow(self, water: Liters) -> F64 {
+  match self {
+    :reach(reach) => reach.flow(water)
+    :dam(pond) => pond.flow(water)
+  }
+}
+
 // `downstream` is none if the water leaves the map from here.
-pub data Pool { reach: Reach, downstream: Size? }
+pub data Pool { shape: Shape, downstream: Size? }
 
 // A place where the level is read.
-pub data Mark { pool: Size, bed_mm: Int }
+pub data Mark { pool: Size, reach: Reach, bed_mm: Int }
 
-// Where on its stream a reach ends, and which pool it is.
-data Foot { meters: Meters, pool: Size }
+pub data Barrier { pool: Size, pond: Pond }
 
-pub type Network {
+// The lists after `pools` are in the order of the map's own.
+pub data Network {
   // Each pool comes after the one that it drains into.
-  pub readonly pools: List<Pool>,
-  // For each stream, its reaches from the bottom up.
-  feet: List<List<Foot>>,
+  pools: List<Pool>,
+  // The pool that each hillside drains to.
+  inlets: List<Size>,
+  dams: List<Barrier>,
+  houses: List<Mark>,
+  village: Mark,
 }
 
 // The catchment has to have been checked.
 pub fn Network.new(catchment: Catchment) -> Network {
-  var network = Network { pools: [], feet: catchment.streams.map(_ => List<Foot>()) }
-  for index in downstream_first(catchment) { network.add_stream(catchment, index) }
-  network
+  var builder = Builder { feet: catchment.streams.map(_ => List<Foot>()) }
+  for index in downstream_first(catchment) { builder.add_stream(catchment, index) }
+
+  Network {
+    pools: builder.pools,
+    inlets: catchment.hillsides.map(hillside => builder.reach_at(hillside.drains_to)),
+    dams: builder.dams.sorted_by(((number, _)) => number).map(((_, barrier)) => barrier),
+    houses: catchment.houses.map(house => builder.mark_at(catchment, house.beside)),
+    village: builder.mark_at(catchment, catchment.village),
+  }
 }
 
-fn Network.add_stream(edit self, catchment: Catchment, index: Size) {
+// Where on its stream a reach ends, and which pool it is.
+data Foot { meters: Meters, pool: Size, reach: Reach }
+
+type Builder {
+  pools: List<Pool> = [],
+  // For each stream, its reaches from the bottom up.
+  feet: List<List<Foot>>,
+  // Each dam has its position in the map's list.
+  dams: List<(Size, Barrier)> = [],
+}
+
+fn Builder.add_stream(edit self, catchment: Catchment, index: Size) {
   stream = catchment.streams[index]
   cuts = cuts_in(catchment, index)
   var downstream = stream.joins.map(place => @reach_at(place))
   for i in reverse 1..cuts.size {
-    @feet[index].push(Foot { meters: cuts[i], pool: @pools.size })
-    @pools.push(Pool { reach: Reach.new(stream, cuts[i] - cuts[i - 1]), downstream })
-    downstream = @pools.size - 1
+    foot = Place { stream: index, meters: cuts[i] }
+    for number, dam in reverse catchment.dams {
+      if cut_for(dam.place) != foot { continue }
+      pond = Pond.behind_dam(dam, stream, catchment.bed(foot))
+      @dams.push((number, Barrier { pool: @add_above(edit downstream, :dam(pond)), pond }))
+    }
+
+    reach = Reach.new(stream, cuts[i] - cuts[i - 1])
+    pool = @add_above(edit downstream, :reach(reach))
+    @feet[index].push(Foot { meters: foot.meters, pool, reach })
   }
 }
 
-// Returns the ends of a stream's reaches, from the top down. One ends at the village, so that no
-// water from further down is counted there.
+// Adds a pool that drains into `top`, makes it the new top, and returns its position.
+fn Builder.add_above(edit self, edit top: Size?, shape: Shape) -> Size {
+  pool = @pools.size
+  @pools.push(Pool { shape, downstream: top })
+  top = pool
+  pool
+}
+
+// Returns the ends of a stream's reaches, from the top down. One ends at each dam, and one at the
+// village, so that no water from further down is counted there.
 fn cuts_in(catchment: Catchment, index: Size) -> List<Meters> {
   length = catchment.streams[index].length_m
   var cuts: List<Meters> = [length]
   for meters in 0..length by longest_reach_m { cuts.push(meters) }
-  if catchment.village.stream == index { cuts.push(cut_for(catchment.village)) }
+  for place in catchment.dams.map(dam => dam.place) + [catchment.village] {
+    if place.stream == index { cuts.push(cut_for(place).meters) }
+  }
+
   cuts.sort()
   cuts.dedup()
   cuts
 }
 
 // What's at the very top of a stream is moved down a meter, so that there's a reach to feed it.
-fn cut_for(place: Place) -> Meters { max(place.meters, 1) }
+fn cut_for(place: Place) -> Place { Place { ..place, meters: max(place.meters, 1) } }
 
-// Returns the pool of the reach that a place is in. At a cut, that's the one upstream.
-pub fn Network.reach_at(self, place: Place) -> Size {
-  foot = @feet[place.stream].last_where(foot => foot.meters >= place.meters)
+// Finds the reach that a place is in. At a cut, that's the one upstream.
+fn Builder.foot_below(self, place: Place) -> Foot {
+  @feet[place.stream].last_where(foot => foot.meters >= place.meters)
     else panic("a checked place is on its stream")
-
-  foot.pool
 }
 
-pub fn Network.mark_at(self, catchment: Catchment, place: Place) -> Mark {
-  Mark { pool: @reach_at(place), bed_mm: catchment.bed(place) }
+fn Builder.reach_at(self, place: Place) -> Size { @foot_below(place).pool }
+
+fn Builder.mark_at(self, catchment: Catchment, place: Place) -> Mark {
+  foot = @foot_below(place)
+  Mark { pool: foot.pool, reach: foot.reach, bed_mm: catchment.bed(place) }
 }

@@ -1,9 +1,10 @@
-import ./samples { at, beck, fork, one_beck }
+import ./samples { at, bare_hill, beck, fork, log_dam, one_beck }
 
 // Returns the pools that water passes through, from a place to the edge of the map.
-fn Network.way_down(self, place: Place) -> List<Size> {
-  var way: List<Size> = [@reach_at(place)]
-  while @pools[way[way.size - 1]].downstream is some(next) { way.push(next) }
+fn way_down(catchment: Catchment, place: Place) -> List<Size> {
+  network = Network.new(Catchment { ..catchment, hillsides: [bare_hill(place)] })
+  var way = copy network.inlets
+  while network.pools[way[way.size - 1]].downstream is some(next) { way.push(next) }
   way
 }
 
@@ -14,22 +15,29 @@ test "a stream is cut every 100 m, and at the village" {
 }
 
 test "a place at a cut is in the reach above it" {
-  network = Network.new(fork())
-  expect network.reach_at(at(1, 250)) == network.reach_at(at(1, 201))
-  expect network.way_down(at(1, 250))[1] == network.reach_at(at(1, 251))
-  expect network.reach_at(at(1, 0)) == network.reach_at(at(1, 100))
+  expect way_down(fork(), at(1, 250))[0] == way_down(fork(), at(1, 201))[0]
+  expect way_down(fork(), at(1, 250))[1] == way_down(fork(), at(1, 251))[0]
+  expect way_down(fork(), at(1, 0))[0] == way_down(fork(), at(1, 100))[0]
 }
 
 test "a tributary drains into the stream that it joins, and then off the map" {
-  network = Network.new(fork())
-  main = network.way_down(at(1, 0))
+  main = way_down(fork(), at(1, 0))
   expect main.size == 6
-  expect network.way_down(at(0, 0))[6..] == main
-  expect network.way_down(at(2, 0))[70..] == main
+  expect way_down(fork(), at(0, 0))[6..] == main
+  expect way_down(fork(), at(2, 0))[70..] == main
 }
 
 test "each pool comes after the one that it drains into" {
   for i, pool in Network.new(fork()).pools {
     if pool.downstream is some(next) { expect next < i }
+  }
+}
+
+test "a dam holds back what enters at or above it, and nothing from below" {
+  dams = [log_dam(at(0, 730)), log_dam(at(0, 0)), log_dam(at(0, 1000)), log_dam(at(0, 730))]
+  catchment = Catchment { ..one_beck(), dams }
+  ponds = Network.new(catchment).dams.map(dam => dam.pool)
+  for (meters, passed) in [(0, [1, 0, 3, 2][..]), (730, [0, 3, 2][..]), (731, [2][..])] {
+    expect way_down(catchment, at(0, meters)).filter_map(pool => ponds.find(pool)) == passed
   }
 }

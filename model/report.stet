@@ -16,7 +16,12 @@ pub data Minute {
   village_level_mm: Int,
   // The level beside each of the map's houses.
   house_levels_mm: List<Int>,
+  // The water behind each of the map's dams.
+  dams: List<Ponding>,
 }
+
+// The level is none while the stream passes freely, and nothing is held.
+pub data Ponding { held: Liters, level_mm: Int?, is_overtopped: Bool }
 
 // Where the rain that has fallen so far is now.
 pub data Balance {
@@ -24,7 +29,7 @@ pub data Balance {
   in_soil: Liters,
   // On its way over the ground to a stream.
   on_hillsides: Liters,
-  // This includes the floodplains.
+  // This includes the floodplains and the ponds.
   in_streams: Liters,
   evaporated: Liters,
   // Off the edge of the map.

@@ -4,27 +4,27 @@ import ./catchment { Catchment }
 import ./ground { Ground }
 import ./hydraulics { released }
 import ./mix { Mix }
-import ./network { Mark, Network }
+import ./network { Network }
 import ./report { Balance, Flow, Minute }
 import ./storm { Storm }
+import ./surface { Surface }
 import ./units { Liters }
 
 // Runs a storm from a dry start. The map and the storm have to have been checked.
 pub fn route(catchment: Catchment, network: Network, storm: Storm) -> List<Minute> {
   claim every minute in result { minute.balance.adds_up() and minute.village.adds_up() }
 
-  inlets = catchment.hillsides.map(hillside => network.reach_at(hillside.drains_to))
-  village = network.mark_at(catchment, catchment.village)
-  houses = catchment.houses.map(house => network.mark_at(catchment, house.beside))
   var water = Water.dry(catchment, network), minutes = List<Minute>()
   for minute in 0..storm.duration() {
-    water.rain_on(catchment, storm, minute, inlets)
-    flow = water.flow_down(network, village.pool)
+    water.rain_on(catchment, network, storm, minute)
+    village = water.flow_down(network)
+    surface = Surface.new(network, water.pools.map(pool => pool.total))
     minutes.push(Minute {
       balance: water.balance(),
-      village: flow,
-      village_level_mm: water.level_at(village, network),
-      house_levels_mm: houses.map(house => water.level_at(house, network)),
+      village,
+      village_level_mm: surface.level_at(network.village),
+      house_levels_mm: network.houses.map(house => surface.level_at(house)),
+      dams: network.dams.map(dam => surface.behind(dam)),
     })
   }
 
@@ -54,25 +54,24 @@ fn Water.dry(catchment: Catchment, network: Network) -> Water {
   }
 }
 
-// `inlets` has the pool that each hillside drains to.
-fn Water.rain_on(edit self, catchment: Catchment, storm: Storm, minute: Size, inlets: [Size]) {
+fn Water.rain_on(edit self, catchment: Catchment, network: Network, storm: Storm, minute: Size) {
   for i, hillside in catchment.hillsides {
     exchange = @grounds[i].advance(hillside, storm, minute)
     tributary = catchment.streams[hillside.drains_to.stream].tributary
-    @pools[inlets[i]].add(tributary, exchange.runoff + exchange.seepage)
+    @pools[network.inlets[i]].add(tributary, exchange.runoff + exchange.seepage)
     @rain += exchange.rain
     @evaporated += exchange.evaporated
   }
 }
 
 // Lets each pool drain into the next, from the top down, and returns what left the village's.
-fn Water.flow_down(edit self, network: Network, village: Size) -> Flow {
+fn Water.flow_down(edit self, network: Network) -> Flow {
   claim result.adds_up()
 
   var at_village: Flow? = none
   for i, pool in reverse network.pools {
-    leaving = @pools[i].draw(released(@pools[i].total, held => pool.reach.flow(held)))
-    if i == village {
+    leaving = @pools[i].draw(released(@pools[i].total, held => pool.shape.flow(held)))
+    if i == network.village.pool {
       at_village = Flow { liters: leaving.total, shares: leaving.shares }
     }
 
@@ -84,10 +83,6 @@ fn Water.flow_down(edit self, network: Network, village: Size) -> Flow {
   }
 
   at_village else panic("the village is on one of the reaches")
-}
-
-fn Water.level_at(self, mark: Mark, network: Network) -> Int {
-  mark.bed_mm + network.pools[mark.pool].reach.depth_mm(@pools[mark.pool].total)
 }
 
 // What's stored is counted afresh, and isn't worked out from what came and went.

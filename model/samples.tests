@@ -1,6 +1,6 @@
 // Small maps and storms that the tests share.
 
-import ./catchment { Catchment, Hillside, Place, Stream }
+import ./catchment { Catchment, Dam, Hillside, Place, Stream }
 import ./report { Balance, Flow, Minute }
 import ./storm { Gauge, Storm }
 
@@ -35,11 +35,17 @@ pub fn bare_hill(drains_to: Place) -> Hillside {
   }
 }
 
+// On a `beck`, 0.3 cubic meters a second pass under this.
+pub fn log_dam(place: Place) -> Dam {
+  Dam { place, gap_mm: 200, crest_mm: 1000, span_mm: 5000, leak_percent: 5, pond_m2: 4000 }
+}
+
 // One beck of a kilometer, with its foot at the datum and the village at its foot.
 pub fn one_beck() -> Catchment {
   Catchment {
     streams: [beck(0, 1000, 0)],
     hillsides: [bare_hill(at(0, 0))],
+    dams: [],
     houses: [],
     village: at(0, 1000),
   }
@@ -50,6 +56,7 @@ pub fn fork() -> Catchment {
   Catchment {
     streams: [beck(0, 600, 5000, at(1, 0)), beck(2, 500, 0), beck(1, 7000, 5000, at(1, 0))],
     hillsides: [bare_hill(at(0, 0)), bare_hill(at(2, 0))],
+    dams: [],
     houses: [],
     village: at(1, 250),
   }
@@ -78,5 +85,6 @@ pub fn quiet_minute() -> Minute {
     village: Flow { liters: 0, shares: [] },
     village_level_mm: 0,
     house_levels_mm: [],
+    dams: [],
   }
 }

@@ -1,5 +1,5 @@
 import ./model/catchment { House }
-import ./model/samples { at, bare_hill, fork, log_dam, one_beck, steady_rain }
+import ./model/samples { at, bare_hill, fork, log_dam, one_beck, pipe, steady_rain }
 
 fn is_near(actual: Int, expected: Int, within_by: Int) -> Bool {
   (actual - expected).abs() <= within_by
@@ -97,6 +97,45 @@ test "a long flood fills a dam, and its pond backs up to a house above it but no
   expect full.dams[0].is_overtopped and full.dams[0].level_mm == full.house_levels_mm[0]
   expect is_near(full.house_levels_mm[0], 5000 + 1200, 1)
   expect report.floods.map(flood => flood.house) == [0]
+}
+
+// A lane crosses `one_beck`, with a house just above it that's lower than the road.
+fn lane(debris_g_per_m3: Int) -> Catchment {
+  var catchment = Catchment {
+    ..one_beck(),
+    culverts: [pipe(at(0, 800))],
+    houses: [house_at(790, 1500)],
+  }
+
+  catchment.hillsides[0].debris_g_per_m3 = debris_g_per_m3
+  catchment
+}
+
+test "a storm that a clear culvert can take floods the house once debris chokes it" {
+  expect rehearse(lane(0), steady_rain(3600, 8)).floods == []
+
+  // By minute 200 about 10,000 cubic meters have arrived, with half of the 100 kg that blocks it.
+  report = rehearse(lane(5), steady_rain(3600, 8))
+  expect is_near(report.minutes[200].culverts[0].blocked_percent, 50, 1)
+  expect report.floods.map(flood => flood.house) == [0]
+
+  // A cubic meter a second stands 151 mm deep on 10 m of road.
+  choked = report.minutes[479].culverts[0]
+  expect choked.blocked_percent == 100 and choked.pond.is_overtopped
+  expect choked.pond.level_mm == 2000 + 2000 + 151
+}
+
+test "a dam keeps debris out of the culvert below it" {
+  report = rehearse(Catchment { ..lane(5), dams: [log_dam(at(0, 800))] }, steady_rain(3600, 8))
+  expect report.floods == [] and report.minutes[1079].culverts[0].blocked_percent == 0
+}
+
+test "a blocked culvert floods a house up a side stream too" {
+  var catchment = Catchment { ..fork(), culverts: [pipe(at(1, 10))] }
+  catchment.houses.push(House { beside: at(0, 590), doorstep_mm: 6800 })
+  expect rehearse(catchment, steady_rain(1800, 8)).floods == []
+  catchment.culverts[0].blocked_percent = 100
+  expect rehearse(catchment, steady_rain(1800, 8)).floods.size == 1
 }
 
 test "a map or a storm that makes no sense is refused" {

@@ -1,14 +1,15 @@
 // The map, as the caller describes it.
 
 import ./units {
-  Index, Level, Meters, Micrometers, Millimeters, Minutes, Percent, Roughness, SquareMeters,
-  WidthMillimeters,
+  GramsPerCubicMeter, Index, Kilograms, Level, Meters, Micrometers, Millimeters, Minutes, Percent,
+  Roughness, SquareMeters, WidthMillimeters,
 }
 
 pub data Catchment {
   streams: List<Stream>,
   hillsides: List<Hillside>,
   dams: List<Dam>,
+  culverts: List<Culvert>,
   houses: List<House>,
   // Where the flow at the village is measured.
   village: Place,
@@ -51,6 +52,8 @@ pub data Hillside {
   runoff_minutes: Minutes,
   // The average time that it takes through the soil.
   seep_minutes: Minutes,
+  // The debris that water running over the ground sweeps into the stream.
+  debris_g_per_m3: GramsPerCubicMeter,
 }
 
 // A leaky timber dam. Ordinary flows pass under it, and floods pond behind it.
@@ -65,6 +68,22 @@ pub data Dam {
   leak_percent: Percent,
   // The average area of the pond, as it fills from the gap to the crest.
   pond_m2: SquareMeters,
+}
+
+// A round pipe that carries a stream under a road. What it can't take ponds behind the road, and
+// then spills over it.
+pub data Culvert {
+  place: Place,
+  diameter_mm: WidthMillimeters,
+  // The height of the road above the bed, and the length of it that water spills over.
+  road_mm: Millimeters,
+  spill_mm: WidthMillimeters,
+  // The average area of the pond, as it fills from the bed to the road.
+  pond_m2: SquareMeters,
+  // How much of the pipe is blocked when the storm begins.
+  blocked_percent: Percent,
+  // The debris that would block the whole of a clear pipe.
+  chokes_at_kg: Kilograms,
 }
 
 pub data House { beside: Place, doorstep_mm: Level }

@@ -18,6 +18,8 @@ pub type Problem =
   | hillside_has_no_gauge(Index)
   | dam_off_map(Index)
   | dam_crest_too_low(Index)
+  | culvert_off_map(Index)
+  | culvert_road_too_low(Index)
   | house_off_map(Index)
   | house_below_bed(Index)
   | village_off_map
@@ -38,6 +40,8 @@ Problem is Shown {
       :hillside_has_no_gauge(i) => "hillside {i} names a gauge that the storm doesn't have"
       :dam_off_map(i) => "dam {i} isn't on any stream"
       :dam_crest_too_low(i) => "dam {i} has a crest that's no higher than its gap"
+      :culvert_off_map(i) => "culvert {i} isn't on any stream"
+      :culvert_road_too_low(i) => "culvert {i} has its road below the top of its pipe"
       :house_off_map(i) => "house {i} is beside a place that isn't on any stream"
       :house_below_bed(i) => "house {i} has its doorstep below the stream's bed"
       :village_off_map => "the village isn't on any stream"
@@ -49,7 +53,7 @@ Problem is Shown {
 }
 
 // A thousand cubic kilometers, which is several years of England's rain. All water comes from the
-// rain, so this keeps every count of liters from overflowing.
+// rain, so this keeps every count of liters, and of the debris in them, from overflowing.
 const max_rain = 1_000_000_000_000_000
 
 pub fn check_catchment(catchment: Catchment) fails Problem {
@@ -61,6 +65,11 @@ pub fn check_catchment(catchment: Catchment) fails Problem {
   for i, dam in catchment.dams {
     if not is_on_map(catchment, dam.place) { fail :dam_off_map(i) }
     if dam.crest_mm <= dam.gap_mm { fail :dam_crest_too_low(i) }
+  }
+
+  for i, culvert in catchment.culverts {
+    if not is_on_map(catchment, culvert.place) { fail :culvert_off_map(i) }
+    if culvert.road_mm < culvert.diameter_mm { fail :culvert_road_too_low(i) }
   }
 
   for i, house in catchment.houses {

@@ -1,5 +1,5 @@
-import ./catchment { Dam, House }
-import ./samples { at, beck, fork, log_dam, one_beck, steady_rain }
+import ./catchment { Culvert, Dam, House }
+import ./samples { at, beck, fork, log_dam, one_beck, pipe, steady_rain }
 import ./storm { Gauge }
 
 fn problem_after(change: fn(edit Catchment)) -> Problem? {
@@ -49,6 +49,14 @@ test "a dam has to be on a stream, and have some timber" {
   expect problem_after((edit c) => c.dams.push(log_dam(at(0, 601)))) == :dam_off_map(0)
   expect problem_after((edit c) => c.dams.push(Dam { ..log_dam(at(0, 9)), gap_mm: 1000 }))
     == :dam_crest_too_low(0)
+}
+
+test "a culvert has to be on a stream, and under its road" {
+  expect problem_after((edit c) => c.culverts.push(pipe(at(0, 601)))) == :culvert_off_map(0)
+  expect problem_after((edit c) => c.culverts.push(Culvert { ..pipe(at(0, 9)), road_mm: 999 }))
+    == :culvert_road_too_low(0)
+  expect problem_after((edit c) => c.culverts.push(Culvert { ..pipe(at(0, 9)), road_mm: 1000 }))
+    is none
 }
 
 test "a house has to be beside a stream, and above its bed" {

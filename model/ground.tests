@@ -10,6 +10,7 @@ const field = Hillside {
   soak_um_per_hour: 1_000_000,
   runoff_minutes: 1,
   seep_minutes: 525_600,
+  debris_g_per_m3: 0,
 }
 
 fn hour_of_rain(mm: Int, wet_percent: Percent) -> Storm {

@@ -1,8 +1,9 @@
 // How deep water stands and how fast it leaves. These are in meters and seconds, and are floats.
 // They only decide how many whole liters move, so their rounding can't make or lose any.
 
-import ./catchment { Dam, Stream }
-import ./units { Liters, Meters }
+import math { pi }
+import ./catchment { Culvert, Dam, Stream }
+import ./units { Liters, Meters, Percent }
 
 const liters_per_cubic_meter = 1000.0
 const seconds_per_minute = 60.0
@@ -100,6 +101,24 @@ pub fn Pond.behind_dam(dam: Dam, stream: Stream, bed_mm: Int) -> Pond {
     crest: thousandths(dam.crest_mm),
     crest_width: thousandths(dam.span_mm),
   }
+}
+
+// The pipe is treated as a rectangle with the same height and area.
+pub fn Pond.behind_culvert(culvert: Culvert, bed_mm: Int) -> Pond {
+  Pond {
+    bed_mm,
+    area: F64(culvert.pond_m2),
+    sill: 0.0,
+    opening_width: thousandths(culvert.diameter_mm) * pi / 4.0,
+    opening_top: thousandths(culvert.diameter_mm),
+    leak_width: 0.0,
+    crest: thousandths(culvert.road_mm),
+    crest_width: thousandths(culvert.spill_mm),
+  }
+}
+
+pub fn Pond.choked(self, blocked: Percent) -> Pond {
+  Pond { ..self, opening_width: @opening_width * F64(100 - blocked) / 100.0 }
 }
 
 fn Pond.depth(self, water: Liters) -> F64 { @sill + F64(water) / liters_per_cubic_meter / @area }

@@ -1,4 +1,4 @@
-import ./samples { at, beck, log_dam }
+import ./samples { at, beck, log_dam, pipe }
 
 fn is_near(actual: F64, expected: F64) -> Bool { (actual - expected).abs() < 0.001 }
 
@@ -57,4 +57,12 @@ test "water passes under a dam, then through it, and then over it" {
   // 1.7 * (2 * (1.2^1.5 - 1) + 0.25 * (1 - 0.2^1.5) + 5 * 0.2^1.5)
   expect is_near(pond.flow(4_000_000), 2.2167)
   expect pond.is_overtopped(3_200_001) and not pond.is_overtopped(3_199_999)
+}
+
+test "a culvert passes less as it chokes, until the only way is over the road" {
+  pond = Pond.behind_culvert(pipe(at(0, 0)), 0)
+  expect is_near(pond.flow(1_000_000), 2.441)  // 1.7 * pi / 4 * (2^1.5 - 1)
+  expect is_near(pond.choked(75).flow(1_000_000), 0.610)
+  expect pond.choked(100).flow(1_000_000) == 0.0
+  expect is_near(pond.choked(100).flow(1_125_000), 2.125)  // 1.7 * 10 * 0.25^1.5
 }

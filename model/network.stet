@@ -1,22 +1,14 @@
 // Cuts the map's streams into a tree of pools, each of which drains into the next.
 
-import ./catchment { Catchment, Place }
+import ./catchment { Catchment, Culvert, Place }
 import ./checks { downstream_first }
 import ./hydraulics { Pond, Reach }
-import ./units { Liters, Meters }
+import ./units { Meters }
 
 // Water is mixed evenly within a reach, so longer ones would smear a flood's peak.
 const longest_reach_m = 100
 
-pub type Shape = reach(Reach) | dam(Pond)
-
-// Returns the outflow in cubic meters a second.
-pub fn Shape.flow(self, water: Liters) -> F64 {
-  match self {
-    :reach(reach) => reach.flow(water)
-    :dam(pond) => pond.flow(water)
-  }
-}
+pub type Shape = reach(Reach) | dam(Pond) | culvert(Pond, Culvert)
 
 // `downstream` is none if the water leaves the map from here.
 pub data Pool { shape: Shape, downstream: Size? }
@@ -33,6 +25,7 @@ pub data Network {
   // The pool that each hillside drains to.
   inlets: List<Size>,
   dams: List<Barrier>,
+  culverts: List<Barrier>,
   houses: List<Mark>,
   village: Mark,
 }
@@ -45,10 +38,15 @@ pub fn Network.new(catchment: Catchment) -> Network {
   Network {
     pools: builder.pools,
     inlets: catchment.hillsides.map(hillside => builder.reach_at(hillside.drains_to)),
-    dams: builder.dams.sorted_by(((number, _)) => number).map(((_, barrier)) => barrier),
+    dams: in_map_order(builder.dams),
+    culverts: in_map_order(builder.culverts),
     houses: catchment.houses.map(house => builder.mark_at(catchment, house.beside)),
     village: builder.mark_at(catchment, catchment.village),
   }
+}
+
+fn in_map_order(numbered: [(Size, Barrier)]) -> List<Barrier> {
+  numbered.sorted_by(((number, _)) => number).map(((_, barrier)) => barrier)
 }
 
 // Where on its stream a reach ends, and which pool it is.
@@ -58,8 +56,9 @@ type Builder {
   pools: List<Pool> = [],
   // For each stream, its reaches from the bottom up.
   feet: List<List<Foot>>,
-  // Each dam has its position in the map's list.
+  // Each of these has its position in the map's list.
   dams: List<(Size, Barrier)> = [],
+  culverts: List<(Size, Barrier)> = [],
 }
 
 fn Builder.add_stream(edit self, catchment: Catchment, index: Size) {
@@ -68,10 +67,20 @@ fn Builder.add_stream(edit self, catchment: Catchment, index: Size) {
   var downstream = stream.joins.map(place => @reach_at(place))
   for i in reverse 1..cuts.size {
     foot = Place { stream: index, meters: cuts[i] }
+
+    // This builds from the bottom up, so a dam at the same place as a culvert shields it.
+    for number, culvert in reverse catchment.culverts {
+      if cut_for(culvert.place) != foot { continue }
+      pond = Pond.behind_culvert(culvert, catchment.bed(foot))
+      pool = @add_above(edit downstream, :culvert(pond, culvert))
+      @culverts.push((number, Barrier { pool, pond }))
+    }
+
     for number, dam in reverse catchment.dams {
       if cut_for(dam.place) != foot { continue }
       pond = Pond.behind_dam(dam, stream, catchment.bed(foot))
-      @dams.push((number, Barrier { pool: @add_above(edit downstream, :dam(pond)), pond }))
+      pool = @add_above(edit downstream, :dam(pond))
+      @dams.push((number, Barrier { pool, pond }))
     }
 
     reach = Reach.new(stream, cuts[i] - cuts[i - 1])
@@ -88,13 +97,14 @@ fn Builder.add_above(edit self, edit top: Size?, shape: Shape) -> Size {
   pool
 }
 
-// Returns the ends of a stream's reaches, from the top down. One ends at each dam, and one at the
-// village, so that no water from further down is counted there.
+// Returns the ends of a stream's reaches, from the top down. One ends at each dam and culvert, and
+// one at the village, so that no water from further down is counted there.
 fn cuts_in(catchment: Catchment, index: Size) -> List<Meters> {
   length = catchment.streams[index].length_m
   var cuts: List<Meters> = [length]
   for meters in 0..length by longest_reach_m { cuts.push(meters) }
-  for place in catchment.dams.map(dam => dam.place) + [catchment.village] {
+  barriers = catchment.dams.map(dam => dam.place) + catchment.culverts.map(culvert => culvert.place)
+  for place in barriers + [catchment.village] {
     if place.stream == index { cuts.push(cut_for(place).meters) }
   }
 

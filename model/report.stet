@@ -1,6 +1,6 @@
 // What a rehearsal returns.
 
-import ./units { Index, Liters }
+import ./units { Index, Liters, Percent }
 
 pub data Report {
   // How things stand at the end of each minute, from the start of the storm.
@@ -16,12 +16,16 @@ pub data Minute {
   village_level_mm: Int,
   // The level beside each of the map's houses.
   house_levels_mm: List<Int>,
-  // The water behind each of the map's dams.
+  // The water behind each of the map's dams and culverts.
   dams: List<Ponding>,
+  culverts: List<Crossing>,
 }
 
 // The level is none while the stream passes freely, and nothing is held.
 pub data Ponding { held: Liters, level_mm: Int?, is_overtopped: Bool }
+
+// If the pond is overtopped, water is running over the road.
+pub data Crossing { pond: Ponding, blocked_percent: Percent }
 
 // Where the rain that has fallen so far is now.
 pub data Balance {

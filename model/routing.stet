@@ -1,14 +1,15 @@
 // Moves the storm's water down the valley, a minute at a time.
 
 import ./catchment { Catchment }
+import ./debris { blocked_percent, swept_off, washed_on }
 import ./ground { Ground }
 import ./hydraulics { released }
 import ./mix { Mix }
-import ./network { Network }
-import ./report { Balance, Flow, Minute }
+import ./network { Network, Shape }
+import ./report { Balance, Crossing, Flow, Minute }
 import ./storm { Storm }
 import ./surface { Surface }
-import ./units { Liters }
+import ./units { Liters, Milligrams }
 
 // Runs a storm from a dry start. The map and the storm have to have been checked.
 pub fn route(catchment: Catchment, network: Network, storm: Storm) -> List<Minute> {
@@ -25,16 +26,25 @@ pub fn route(catchment: Catchment, network: Network, storm: Storm) -> List<Minut
       village_level_mm: surface.level_at(network.village),
       house_levels_mm: network.houses.map(house => surface.level_at(house)),
       dams: network.dams.map(dam => surface.behind(dam)),
+      culverts: List.filled_by(network.culverts.size, i => Crossing {
+        pond: surface.behind(network.culverts[i]),
+        blocked_percent: blocked_percent(
+          catchment.culverts[i],
+          water.debris[network.culverts[i].pool],
+        ),
+      }),
     })
   }
 
   minutes
 }
 
-// All of the rain so far. There's a Ground for each hillside, and a Mix for each pool.
+// All of the rain so far. There's a Ground for each hillside, and a Mix and some debris for each
+// pool.
 type Water {
   grounds: List<Ground>,
   pools: List<Mix>,
+  debris: List<Milligrams>,
   rain: Liters = 0,
   evaporated: Liters = 0,
   passed: Liters = 0,
@@ -51,6 +61,7 @@ fn Water.dry(catchment: Catchment, network: Network) -> Water {
   Water {
     grounds: List.filled(catchment.hillsides.size, Ground {}),
     pools: List.filled(network.pools.size, Mix.empty(catchment.tributary_count())),
+    debris: List.filled(network.pools.size, 0),
   }
 }
 
@@ -59,6 +70,7 @@ fn Water.rain_on(edit self, catchment: Catchment, network: Network, storm: Storm
     exchange = @grounds[i].advance(hillside, storm, minute)
     tributary = catchment.streams[hillside.drains_to.stream].tributary
     @pools[network.inlets[i]].add(tributary, exchange.runoff + exchange.seepage)
+    @debris[network.inlets[i]] += swept_off(hillside, exchange.runoff)
     @rain += exchange.rain
     @evaporated += exchange.evaporated
   }
@@ -70,19 +82,34 @@ fn Water.flow_down(edit self, network: Network) -> Flow {
 
   var at_village: Flow? = none
   for i, pool in reverse network.pools {
-    leaving = @pools[i].draw(released(@pools[i].total, held => pool.shape.flow(held)))
+    water = @pools[i].total
+    leaving = @pools[i].draw(outflow(pool.shape, water, @debris[i]))
+    afloat = washed_on(pool.shape, @debris[i], water, leaving.total)
+    @debris[i] -= afloat
     if i == network.village.pool {
       at_village = Flow { liters: leaving.total, shares: leaving.shares }
     }
 
     if pool.downstream is some(next) {
       @pools[next].pour_in(leaving)
+      @debris[next] += afloat
     } else {
       @passed += leaving.total
     }
   }
 
   at_village else panic("the village is on one of the reaches")
+}
+
+fn outflow(shape: Shape, water: Liters, debris: Milligrams) -> Liters {
+  match shape {
+    :reach(reach) => released(water, held => reach.flow(held))
+    :dam(pond) => released(water, held => pond.flow(held))
+    :culvert(clear, culvert) => {
+      pond = clear.choked(blocked_percent(culvert, debris))
+      released(water, held => pond.flow(held))
+    }
+  }
 }
 
 // What's stored is counted afresh, and isn't worked out from what came and went.

@@ -1,6 +1,6 @@
 // Small maps and storms that the tests share.
 
-import ./catchment { Catchment, Dam, Hillside, Place, Stream }
+import ./catchment { Catchment, Culvert, Dam, Hillside, Place, Stream }
 import ./report { Balance, Flow, Minute }
 import ./storm { Gauge, Storm }
 
@@ -32,6 +32,7 @@ pub fn bare_hill(drains_to: Place) -> Hillside {
     soak_um_per_hour: 20_000,
     runoff_minutes: 20,
     seep_minutes: 2000,
+    debris_g_per_m3: 0,
   }
 }
 
@@ -40,12 +41,26 @@ pub fn log_dam(place: Place) -> Dam {
   Dam { place, gap_mm: 200, crest_mm: 1000, span_mm: 5000, leak_percent: 5, pond_m2: 4000 }
 }
 
+// A pipe of a meter, under a road that's 2 m above the bed.
+pub fn pipe(place: Place) -> Culvert {
+  Culvert {
+    place,
+    diameter_mm: 1000,
+    road_mm: 2000,
+    spill_mm: 10_000,
+    pond_m2: 500,
+    blocked_percent: 0,
+    chokes_at_kg: 100,
+  }
+}
+
 // One beck of a kilometer, with its foot at the datum and the village at its foot.
 pub fn one_beck() -> Catchment {
   Catchment {
     streams: [beck(0, 1000, 0)],
     hillsides: [bare_hill(at(0, 0))],
     dams: [],
+    culverts: [],
     houses: [],
     village: at(0, 1000),
   }
@@ -57,6 +72,7 @@ pub fn fork() -> Catchment {
     streams: [beck(0, 600, 5000, at(1, 0)), beck(2, 500, 0), beck(1, 7000, 5000, at(1, 0))],
     hillsides: [bare_hill(at(0, 0)), bare_hill(at(2, 0))],
     dams: [],
+    culverts: [],
     houses: [],
     village: at(1, 250),
   }
@@ -86,5 +102,6 @@ pub fn quiet_minute() -> Minute {
     village_level_mm: 0,
     house_levels_mm: [],
     dams: [],
+    culverts: [],
   }
 }

@@ -16,7 +16,7 @@ pub fn Surface.new(network: Network, take held: List<Liters>) -> Surface {
     below = if pool.downstream is some(next) { backwater_mm[next] } else { none }
     own = match pool.shape {
       :reach(_) => none
-      :dam(pond) => pond.level_mm(held[i])
+      :dam(pond) | :culvert(pond, _) => pond.level_mm(held[i])
     }
 
     backwater_mm.push(if own is some(level) { higher(level, below) } else { below })

@@ -26,3 +26,8 @@ pub type Meters = Int where 0 <= it <= 100_000
 
 // Manning's n, in thousandths. A clean beck is about 35, and a wooded floodplain 100.
 pub type Roughness = Int where 5 <= it <= 1000
+
+// Weights of debris: branches, leaves and whatever else floats.
+pub type Milligrams = Int where 0 <= it
+pub type Kilograms = Int where 1 <= it <= 1_000_000_000
+pub type GramsPerCubicMeter = Int where 0 <= it <= 5000

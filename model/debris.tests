@@ -1,0 +1,22 @@
+import ./hydraulics { Pond, Reach }
+import ./samples { at, beck, log_dam, pipe }
+
+test "debris floats down a reach with its share of the water" {
+  reach = Shape.reach(Reach.new(beck(0, 1000, 0), 100))
+  expect washed_on(reach, 900, 3000, 1000) == 300
+  expect washed_on(reach, 900, 0, 0) == 0
+}
+
+test "a dam catches debris until it's overtopped, and a culvert always does" {
+  pond = Pond.behind_dam(log_dam(at(0, 0)), beck(0, 1000, 0), 0)
+  expect washed_on(:dam(pond), 900, 4_000_000, 1_000_000) == 0
+  expect washed_on(:dam(pond), 900, 5_000_000, 1_000_000) == 180
+  expect washed_on(:culvert(pond, pipe(at(0, 0))), 900, 5_000_000, 1_000_000) == 0
+}
+
+test "a culvert chokes in proportion to what it has caught, on top of what was there" {
+  culvert = Culvert { ..pipe(at(0, 0)), blocked_percent: 30, chokes_at_kg: 200 }
+  expect blocked_percent(culvert, 0) == 30
+  expect blocked_percent(culvert, 100_000_000) == 80
+  expect blocked_percent(culvert, 150_000_000) == 100
+}

@@ -68,8 +68,20 @@ test "with no rain, not even the lowest doorstep floods" {
   expect report.floods == []
 }
 
-fn highest_flow(report: Report) -> Int {
-  report.minutes.map(minute => minute.village.liters).max() else panic("there's always a minute")
+test "a short storm's peaks reach the village one after the other" {
+  report = rehearse(fork(), steady_rain(6000, 1))
+  [near, far, idle] = report.tributary_peaks else panic("the fork has three tributaries")
+  expect 60 <= near.minute < 70 and far.minute > near.minute + 45 and idle.liters == 0
+  expect report.peak.flow == report.minutes[report.peak.minute].village
+}
+
+test "a rehearsal has ended too soon if a flood is still on its way" {
+  expect not rehearse(fork(), steady_rain(6000, 1)).ended_too_soon
+
+  // The near tributary's peak has passed, and the far one hasn't reached the village at all.
+  early = rehearse(fork(), steady_rain(6000, 1, minutes_after: 15))
+  expect early.peak.minute < 70 and early.tributary_peaks[1].liters == 0
+  expect early.ended_too_soon
 }
 
 test "a flow that fits under a dam isn't held at all" {
@@ -82,7 +94,7 @@ test "a flow that fits under a dam isn't held at all" {
 test "a dam takes the top off a short flood, and then empties" {
   storm = steady_rain(4000, 1)
   dammed = rehearse(Catchment { ..one_beck(), dams: [log_dam(at(0, 500))] }, storm)
-  expect highest_flow(dammed) * 10 < highest_flow(rehearse(one_beck(), storm)) * 7
+  expect dammed.peak.flow.liters * 10 < rehearse(one_beck(), storm).peak.flow.liters * 7
   expect dammed.minutes.all(minute => not minute.dams[0].is_overtopped)
   expect dammed.minutes[659].dams[0].held == 0
 }

@@ -7,6 +7,13 @@ pub data Report {
   minutes: List<Minute>,
   // The houses that flood, in the order that they do.
   floods: List<Flood>,
+  // The highest flow at the village, with each tributary's share of it.
+  peak: Peak,
+  // Each tributary's own highest flow at the village.
+  tributary_peaks: List<TributaryPeak>,
+  // Whether water was still rising somewhere at the end. If so, there may be worse to come, so
+  // run the storm again with more `minutes_after`.
+  ended_too_soon: Bool,
 }
 
 // Levels are above the map's datum, and a dry stream's level is its bed.
@@ -19,6 +26,8 @@ pub data Minute {
   // The water behind each of the map's dams and culverts.
   dams: List<Ponding>,
   culverts: List<Crossing>,
+  // Whether any reach or pond gained water in this minute.
+  is_rising: Bool,
 }
 
 // The level is none while the stream passes freely, and nothing is held.
@@ -48,6 +57,10 @@ pub spec fn Balance.adds_up(self) -> Bool {
 pub data Flow { liters: Liters, shares: List<Liters> }
 
 pub spec fn Flow.adds_up(self) -> Bool { @liters == @shares.sum() }
+
+// If several minutes tie for a peak, it's the first.
+pub data Peak { minute: Index, flow: Flow }
+pub data TributaryPeak { minute: Index, liters: Liters }
 
 pub data Flood {
   house: Index,

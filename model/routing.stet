@@ -17,9 +17,12 @@ pub fn route(catchment: Catchment, network: Network, storm: Storm) -> List<Minut
 
   var water = Water.dry(catchment, network), minutes = List<Minute>()
   for minute in 0..storm.duration() {
+    before = water.held()
     water.rain_on(catchment, network, storm, minute)
     village = water.flow_down(network)
-    surface = Surface.new(network, water.pools.map(pool => pool.total))
+    held = water.held()
+    is_rising = has_gained(before, held)
+    surface = Surface.new(network, held)
     minutes.push(Minute {
       balance: water.balance(),
       village,
@@ -33,10 +36,19 @@ pub fn route(catchment: Catchment, network: Network, storm: Storm) -> List<Minut
           water.debris[network.culverts[i].pool],
         ),
       }),
+      is_rising,
     })
   }
 
   minutes
+}
+
+fn has_gained(before: [Liters], after: [Liters]) -> Bool {
+  for pool, liters in after {
+    if liters > before[pool] { return true }
+  }
+
+  false
 }
 
 // All of the rain so far. There's a Ground for each hillside, and a Mix and some debris for each
@@ -111,6 +123,8 @@ fn outflow(shape: Shape, water: Liters, debris: Milligrams) -> Liters {
     }
   }
 }
+
+fn Water.held(self) -> List<Liters> { @pools.map(pool => pool.total) }
 
 // What's stored is counted afresh, and isn't worked out from what came and went.
 fn Water.balance(self) -> Balance {

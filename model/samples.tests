@@ -3,6 +3,7 @@
 import ./catchment { Catchment, Culvert, Dam, Hillside, Place, Stream }
 import ./report { Balance, Flow, Minute }
 import ./storm { Gauge, Storm }
+import ./units { Liters }
 
 pub fn at(stream: Int, meters: Int) -> Place { Place { stream, meters } }
 
@@ -103,5 +104,14 @@ pub fn quiet_minute() -> Minute {
     house_levels_mm: [],
     dams: [],
     culverts: [],
+    is_rising: false,
   }
+}
+
+// Each row is a minute, with each tributary's flow at the village.
+pub fn minutes_of(rows: [List<Int>]) -> List<Minute> {
+  rows.map(row => Minute {
+    ..quiet_minute(),
+    village: Flow { liters: row.sum(), shares: row.map(liters => Liters(liters)) },
+  })
 }

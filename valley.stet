@@ -1,43 +1,75 @@
 // Routes rain through soil, streams and leaky timber dams to a village.
 
-import ./model/catchment { Catchment }
+import ./model/catchment { Catchment, Dam, House }
 import ./model/checks { Problem, check_catchment, check_storm }
+import ./model/coincidences { find_coincidences, slowed_tributaries }
 import ./model/floods { find_floods, is_in_order, is_real, leaves_none_out }
 import ./model/network { Network }
 import ./model/peaks { find_peak, find_tributary_peak, is_highest }
-import ./model/report { Report }
+import ./model/report { Report, Trial }
 import ./model/routing { route }
 import ./model/storm { Storm }
 
 // Runs a storm over the map, a minute at a time.
 export fn rehearse(catchment: Catchment, storm: Storm) -> Report fails Problem {
-  claim if succeeds {
-    every minute in result.minutes { minute.balance.adds_up() and minute.village.adds_up() }
-  }
-
-  claim if succeeds {
-    result.floods.all(flood => is_real(flood, catchment.houses, result.minutes))
-      and leaves_none_out(result.floods, catchment.houses, result.minutes)
-      and is_in_order(result.floods)
-  }
-
-  claim if succeeds {
-    is_highest(result.peak, result.minutes) and result.peak.flow.adds_up()
-  }
+  claim if succeeds { keeps_the_rules(result, catchment.houses) }
 
   check_catchment(catchment)
   check_storm(storm, catchment)
-  minutes = route(catchment, Network.new(catchment), storm)
-  tributary_peaks =
-    List.filled_by(catchment.tributary_count(), t => find_tributary_peak(minutes, t))
-  Report {
-    floods: find_floods(catchment.houses, minutes),
-    peak: find_peak(minutes),
-    ended_too_soon: minutes[minutes.size - 1].is_rising,
-    tributary_peaks,
-    minutes,
+  report_on(catchment, Network.new(catchment), storm)
+}
+
+// Runs a storm over the map as it is, and again with the proposed dams, and compares the two. The
+// proposed dams are numbered after the map's own, in the second report and in a Problem.
+export fn try_dams(catchment: Catchment, storm: Storm, proposed: [Dam]) -> Trial fails Problem {
+  claim if succeeds {
+    keeps_the_rules(result.before, catchment.houses)
+      and keeps_the_rules(result.after, catchment.houses)
+      and result.peak_change == result.after.peak.flow.liters - result.before.peak.flow.liters
+  }
+
+  dammed = Catchment { ..catchment, dams: catchment.dams + proposed }
+  check_catchment(dammed)
+  check_storm(storm, dammed)
+
+  // Both runs cut the streams at the same places, so that any difference is the dams' own doing.
+  before = report_on(catchment, Network.new(catchment, proposed.map(dam => dam.place)), storm)
+  network = Network.new(dammed)
+  after = report_on(dammed, network, storm)
+  is_slowed = slowed_tributaries(dammed, network, after, first_new_dam: catchment.dams.size)
+  Trial {
+    peak_change: after.peak.flow.liters - before.peak.flow.liters,
+    coincidences: find_coincidences(before, after, is_slowed),
+    before,
+    after,
   }
 }
 
 // Says what's wrong, in a sentence for the person who entered the map.
 export fn describe(problem: Problem) -> Text { "{problem}" }
+
+spec fn keeps_the_rules(report: Report, houses: [House]) -> Bool {
+  report.minutes.all(minute => minute.balance.adds_up() and minute.village.adds_up())
+    and report.floods.all(flood => is_real(flood, houses, report.minutes))
+    and leaves_none_out(report.floods, houses, report.minutes)
+    and is_in_order(report.floods)
+    and is_highest(report.peak, report.minutes)
+    and report.peak.flow.adds_up()
+}
+
+fn report_on(catchment: Catchment, network: Network, storm: Storm) -> Report {
+  claim keeps_the_rules(result, catchment.houses)
+
+  minutes = route(catchment, network, storm)
+  tributaries = catchment.tributary_count()
+  Report {
+    floods: find_floods(catchment.houses, minutes),
+    peak: find_peak(minutes),
+    tributary_peaks: List.filled_by(
+      tributaries,
+      tributary => find_tributary_peak(minutes, tributary),
+    ),
+    ended_too_soon: minutes[minutes.size - 1].is_rising,
+    minutes,
+  }
+}

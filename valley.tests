@@ -1,4 +1,4 @@
-import ./model/catchment { House }
+import ./model/catchment { Place }
 import ./model/samples { at, bare_hill, fork, log_dam, one_beck, pipe, steady_rain }
 
 fn is_near(actual: Int, expected: Int, within_by: Int) -> Bool {
@@ -148,6 +148,51 @@ test "a blocked culvert floods a house up a side stream too" {
   expect rehearse(catchment, steady_rain(1800, 8)).floods == []
   catchment.culverts[0].blocked_percent = 100
   expect rehearse(catchment, steady_rain(1800, 8)).floods.size == 1
+}
+
+// A dam that's big enough to hold the whole top of a short flood.
+fn big_dam(place: Place) -> Dam { Dam { ..log_dam(place), pond_m2: 9000, gap_mm: 300 } }
+
+test "slowing the near tributary brings its peak onto the far one's, and makes the flood worse" {
+  trial = try_dams(fork(), steady_rain(8000, 1), [big_dam(at(0, 450))])
+  expect trial.peak_change > 0
+  [coincidence] = trial.coincidences else panic("one pair coincides")
+  expect (coincidence.slowed, coincidence.other) == (0, 1)
+  expect coincidence.liters_after > 3 * coincidence.liters_before
+  expect trial.after.tributary_peaks[0].minute > trial.before.tributary_peaks[0].minute + 10
+}
+
+test "the same dam on the far tributary helps" {
+  trial = try_dams(fork(), steady_rain(8000, 1), [big_dam(at(2, 450))])
+  expect trial.peak_change < 0 and trial.coincidences == []
+}
+
+test "a dam on peaks that were already together in long rain makes no coincidence" {
+  expect try_dams(fork(), steady_rain(3600, 24), [log_dam(at(0, 450))]).coincidences == []
+}
+
+test "a dam that never holds water changes nothing, and nor does proposing none" {
+  trial = try_dams(fork(), steady_rain(500, 1), [log_dam(at(0, 437))])
+  expect trial.peak_change == 0 and trial.coincidences == []
+  expect trial.after.minutes.map(minute => minute.village)
+    == trial.before.minutes.map(minute => minute.village)
+
+  expect try_dams(lane(5), steady_rain(8000, 1), []).after
+    == rehearse(lane(5), steady_rain(8000, 1))
+}
+
+test "only new dams that hold water count as slowing a tributary" {
+  idle = Dam { ..log_dam(at(0, 450)), gap_mm: 900 }
+  dams = [log_dam(at(0, 300)), idle, log_dam(at(2, 6000))]
+  catchment = Catchment { ..fork(), dams }
+  report = rehearse(catchment, steady_rain(4000, 1))
+  expect slowed_tributaries(catchment, Network.new(catchment), report, 0) == [true, true, false]
+  expect slowed_tributaries(catchment, Network.new(catchment), report, 1) == [false, true, false]
+}
+
+test "a bad proposal is numbered after the map's own dams" {
+  catchment = Catchment { ..fork(), dams: [log_dam(at(0, 5))] }
+  expect try_dams(catchment, steady_rain(1, 1), [log_dam(at(7, 0))]) fails :dam_off_map(1)
 }
 
 test "a map or a storm that makes no sense is refused" {

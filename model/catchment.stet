@@ -99,3 +99,7 @@ pub fn Catchment.tributary_count(self) -> Size {
   for stream in @streams { count = max(count, stream.tributary + 1) }
   count
 }
+
+pub fn Catchment.tributary_of(self, hillside: Hillside) -> Index {
+  @streams[hillside.drains_to.stream].tributary
+}

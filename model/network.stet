@@ -30,10 +30,11 @@ pub data Network {
   village: Mark,
 }
 
-// The catchment has to have been checked.
-pub fn Network.new(catchment: Catchment) -> Network {
+// The catchment has to have been checked. The streams are also cut at `sites`, as if dams were
+// there.
+pub fn Network.new(catchment: Catchment, sites: [Place] = []) -> Network {
   var builder = Builder { feet: catchment.streams.map(_ => List<Foot>()) }
-  for index in downstream_first(catchment) { builder.add_stream(catchment, index) }
+  for index in downstream_first(catchment) { builder.add_stream(catchment, index, sites) }
 
   Network {
     pools: builder.pools,
@@ -61,9 +62,9 @@ type Builder {
   culverts: List<(Size, Barrier)> = [],
 }
 
-fn Builder.add_stream(edit self, catchment: Catchment, index: Size) {
+fn Builder.add_stream(edit self, catchment: Catchment, index: Size, sites: [Place]) {
   stream = catchment.streams[index]
-  cuts = cuts_in(catchment, index)
+  cuts = cuts_in(catchment, index, sites)
   var downstream = stream.joins.map(place => @reach_at(place))
   for i in reverse 1..cuts.size {
     foot = Place { stream: index, meters: cuts[i] }
@@ -99,12 +100,12 @@ fn Builder.add_above(edit self, edit top: Size?, shape: Shape) -> Size {
 
 // Returns the ends of a stream's reaches, from the top down. One ends at each dam and culvert, and
 // one at the village, so that no water from further down is counted there.
-fn cuts_in(catchment: Catchment, index: Size) -> List<Meters> {
+fn cuts_in(catchment: Catchment, index: Size, sites: [Place]) -> List<Meters> {
   length = catchment.streams[index].length_m
   var cuts: List<Meters> = [length]
   for meters in 0..length by longest_reach_m { cuts.push(meters) }
   barriers = catchment.dams.map(dam => dam.place) + catchment.culverts.map(culvert => culvert.place)
-  for place in barriers + [catchment.village] {
+  for place in barriers + sites + [catchment.village] {
     if place.stream == index { cuts.push(cut_for(place).meters) }
   }
 

@@ -9,9 +9,10 @@ fn way_down(catchment: Catchment, place: Place) -> List<Size> {
 }
 
 test "a stream is cut every 100 m, and at the village" {
-  expect cuts_in(fork(), 1) == [0, 100, 200, 250, 300, 400, 500]
+  expect cuts_in(fork(), 1, []) == [0, 100, 200, 250, 300, 400, 500]
   short = Catchment { ..one_beck(), streams: [beck(0, 130, 0)], village: at(0, 0) }
-  expect cuts_in(short, 0) == [0, 1, 100, 130]
+  expect cuts_in(short, 0, []) == [0, 1, 100, 130]
+  expect cuts_in(short, 0, [at(0, 100), at(0, 42), at(1, 50)]) == [0, 1, 42, 100, 130]
 }
 
 test "a place at a cut is in the reach above it" {

@@ -1,4 +1,4 @@
-// What a rehearsal returns.
+// What a rehearsal or a trial of dams returns.
 
 import ./units { Index, Liters, Percent }
 
@@ -69,4 +69,25 @@ pub data Flood {
   // How far over the doorstep the water was then, and at its worst.
   first_depth_mm: Int,
   deepest_mm: Int,
+}
+
+// The same storm, without some proposed dams and with them.
+pub data Trial {
+  before: Report,
+  after: Report,
+  // In liters a minute. It's positive if the dams make the village's peak higher.
+  peak_change: Int,
+  coincidences: List<Coincidence>,
+}
+
+// The proposed dams have held one tributary's flood back until another's peak arrives. In that
+// minute it runs at half of its own peak or more, and over a tenth higher than without them.
+pub data Coincidence {
+  slowed: Index,
+  other: Index,
+  // When the other's peak reaches the village.
+  minute: Index,
+  // The slowed tributary's flow at the village in that minute, without the dams and with them.
+  liters_before: Liters,
+  liters_after: Liters,
 }

@@ -80,8 +80,10 @@ fn Water.dry(catchment: Catchment, network: Network) -> Water {
 fn Water.rain_on(edit self, catchment: Catchment, network: Network, storm: Storm, minute: Size) {
   for i, hillside in catchment.hillsides {
     exchange = @grounds[i].advance(hillside, storm, minute)
-    tributary = catchment.streams[hillside.drains_to.stream].tributary
-    @pools[network.inlets[i]].add(tributary, exchange.runoff + exchange.seepage)
+    @pools[network.inlets[i]].add(
+      catchment.tributary_of(hillside),
+      exchange.runoff + exchange.seepage,
+    )
     @debris[network.inlets[i]] += swept_off(hillside, exchange.runoff)
     @rain += exchange.rain
     @evaporated += exchange.evaporated

@@ -1,0 +1,44 @@
+import ./peaks { find_peak, find_tributary_peak }
+import ./samples { minutes_of }
+
+// Each row is a minute, with each tributary's flow at the village.
+fn report_of(rows: [List<Int>]) -> Report {
+  minutes = minutes_of(rows)
+  Report {
+    floods: [],
+    peak: find_peak(minutes),
+    tributary_peaks: List.filled_by(rows[0].size, t => find_tributary_peak(minutes, t)),
+    ended_too_soon: false,
+    minutes,
+  }
+}
+
+// Tributary 0 peaks in the last minute, and tributary 2 is dry. `flows` are tributary 1's.
+fn beside_a_late_peak(flows: [Int]) -> Report {
+  report_of([[0, flows[0], 0], [0, flows[1], 0], [500, flows[2], 0]])
+}
+
+fn coincide(before: [Int], after: [Int]) -> Bool {
+  find_coincidences(beside_a_late_peak(before), beside_a_late_peak(after), [true, true, true]) != []
+}
+
+test "a slowed peak that lands on another is reported, if dams held it back" {
+  before = beside_a_late_peak([200, 50, 10])
+  after = beside_a_late_peak([60, 90, 100])
+  expect find_coincidences(before, after, [true, true, true])
+    == [Coincidence { slowed: 1, other: 0, minute: 2, liters_before: 10, liters_after: 100 }]
+  expect find_coincidences(before, after, [true, false, true]) == []
+}
+
+test "the slowed tributary has to be at half of its peak or more" {
+  expect coincide([200, 50, 10], [60, 100, 50])
+  expect not coincide([200, 50, 10], [60, 100, 49])
+}
+
+test "peaks that met already, or have been moved apart, aren't the dams' doing" {
+  expect coincide([0, 0, 100], [0, 0, 111])
+  expect not coincide([0, 0, 100], [0, 0, 110])
+  expect not coincide([0, 0, 100], [0, 0, 60])
+}
+
+test "a dry tributary has no peak to meet" { expect not coincide([10, 0, 0], [100, 0, 0]) }

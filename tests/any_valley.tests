@@ -1,0 +1,125 @@
+// Rehearses generated valleys, whose numbers go to the ends of their ranges.
+
+import /model/catchment { Catchment, Culvert, Dam, Hillside, House, Place, Stream }
+import /model/storm { Gauge, Storm }
+import /model/units { Micrometers, Percent }
+import /valley { rehearse, try_dams }
+
+// Moves a generated place onto one of the streams.
+fn onto(streams: [Stream], place: Place) -> Place {
+  stream = place.stream % streams.size
+  Place { stream, meters: place.meters % (streams[stream].length_m + 1) }
+}
+
+// Each stream begins above the one before, and joins an earlier one. They're short, to save time.
+fn stacked(drawn: [Stream]) -> List<Stream> {
+  var streams = List<Stream>(), foot_mm = 0
+  for i, stream in drawn {
+    top_mm = foot_mm + 1 + stream.top_mm.abs() % 1_000_000
+    streams.push(Stream {
+      ..stream,
+      tributary: i / 2,
+      joins: if i == 0 { none } else { stream.joins.map(place => onto(streams, place)) },
+      length_m: 1 + stream.length_m % 300,
+      top_mm,
+      foot_mm,
+    })
+
+    foot_mm = top_mm
+  }
+
+  streams
+}
+
+data Parts {
+  streams: [Stream; 4],
+  hillsides: [Hillside; 3],
+  dams: [Dam; 2],
+  culverts: [Culvert; 2],
+  houses: [(Place, u8); 3],
+  village: Place,
+}
+
+fn valley_of(parts: Parts) -> Catchment {
+  streams = stacked(parts.streams)
+  var catchment = Catchment {
+    streams,
+    hillsides: parts.hillsides.map(hillside => Hillside {
+      ..hillside,
+      drains_to: onto(streams, hillside.drains_to),
+      gauge: hillside.gauge % 2,
+    }),
+    dams: parts.dams.filter(dam => dam.gap_mm != dam.crest_mm).map(dam => Dam {
+      ..dam,
+      place: onto(streams, dam.place),
+      gap_mm: min(dam.gap_mm, dam.crest_mm),
+      crest_mm: max(dam.gap_mm, dam.crest_mm),
+    }),
+    culverts: parts.culverts.map(culvert => Culvert {
+      ..culvert,
+      place: onto(streams, culvert.place),
+      diameter_mm: min(culvert.diameter_mm, max(culvert.road_mm, 100)),
+      road_mm: max(culvert.road_mm, 100),
+    }),
+    houses: [],
+    village: onto(streams, parts.village),
+  }
+
+  for (place, above_mm) in parts.houses {
+    beside = onto(streams, place)
+    catchment.houses.push(House { beside, doorstep_mm: catchment.bed(beside) + above_mm })
+  }
+
+  catchment
+}
+
+data Weather { readings: [[Micrometers; 3]; 2], wet_percent: Percent, evaporation: Micrometers }
+
+fn storm_of(weather: Weather) -> Storm {
+  Storm {
+    gauges: weather.readings.map(row => Gauge { readings_um: row.map(depth => depth) }),
+    minutes_per_reading: 3,
+    minutes_after: 6,
+    wet_percent: weather.wet_percent,
+    evaporation_um_per_day: weather.evaporation,
+  }
+}
+
+test "the rain that's accounted for is what the gauges measured" (parts: Parts, weather: Weather) {
+  catchment = valley_of(parts)
+  measured = catchment.hillsides.sum(hillside => {
+    weather.readings[hillside.gauge].sum(depth => hillside.area_m2 * depth / 1000)
+  })
+
+  minutes = rehearse(catchment, storm_of(weather)).minutes
+  expect minutes.size == 15 and minutes[14].balance.rain == measured
+  expect minutes.sum(minute => minute.village.liters) <= measured
+  for minute in minutes {
+    expect minute.house_levels_mm.size == catchment.houses.size
+    expect minute.dams.sum(dam => dam.held) + minute.culverts.sum(culvert => culvert.pond.held)
+      <= minute.balance.in_streams
+  }
+}
+
+test "nobody is flooded without rain" (parts: Parts) {
+  dry = Weather { readings: [[0; 3]; 2], wet_percent: 100, evaporation: 0 }
+  report = rehearse(valley_of(parts), storm_of(dry))
+  expect report.floods == [] and report.peak.flow.liters == 0 and not report.ended_too_soon
+}
+
+test "a tributary is never blamed for another's rain" (parts: Parts, weather: Weather) {
+  var catchment = valley_of(parts)
+  catchment.hillsides.retain(hillside => hillside.drains_to.stream >= 2)
+  expect rehearse(catchment, storm_of(weather)).tributary_peaks[0].liters == 0
+}
+
+test "dams change where the rain is, and not how much" (parts: Parts, weather: Weather) {
+  catchment = valley_of(parts)
+  trial = try_dams(Catchment { ..catchment, dams: [] }, storm_of(weather), catchment.dams)
+  expect trial.after == rehearse(catchment, storm_of(weather))
+  for i, minute in trial.after.minutes {
+    before = trial.before.minutes[i].balance
+    expect minute.balance.in_streams + minute.balance.passed_downstream
+      == before.in_streams + before.passed_downstream
+  }
+}

@@ -1,0 +1,77 @@
+// Compares a rehearsal with a plain model of the same physics, which shares none of its code. The
+// model works in cubic meters, and steps forward a second at a time.
+
+import /model/catchment { Catchment }
+import /model/samples { at, log_dam, one_beck, steady_rain }
+import /valley { rehearse }
+
+// The outflow of 100 m of the sample beck.
+fn beck_flow(volume: F64) -> F64 {
+  if volume <= 200.0 {
+    depth = volume / 200.0
+    return 2.0 * depth * (depth / (1.0 + depth)).pow(2.0 / 3.0) * 0.1 / 0.04
+  }
+
+  over = (volume - 200.0) / 2000.0
+  channel = 2.0 * (1.0 + over) * ((1.0 + over) / 2.0).pow(2.0 / 3.0) * 0.1 / 0.04
+  channel + 18.0 * over.pow(5.0 / 3.0) * 0.1 / 0.1
+}
+
+// The outflow of the sample dam, as the sum of the jets from each centimeter of its height.
+fn dam_flow(volume: F64) -> F64 {
+  depth = 0.2 + volume / 4000.0
+  var flow = 0.0, centimeter = 0
+  while F64(centimeter) / 100.0 < depth {
+    bottom = F64(centimeter) / 100.0
+    top = min(bottom + 0.01, depth)
+    open_width = if centimeter < 20 { 2.0 } else if centimeter < 100 { 0.25 } else { 5.0 }
+    speed = (2.0 * 9.81 * (depth - (bottom + top) / 2.0)).sqrt()
+    flow += 0.576 * open_width * (top - bottom) * speed
+    centimeter += 1
+  }
+
+  flow
+}
+
+// Returns the cubic meters that pass the village in each minute of an hour's rain and three after.
+fn modeled(mm_of_rain: Int, has_dam: Bool) -> List<F64> {
+  var hill = 0.0, pond = 0.0, reaches = [0.0; 10], passed = List.filled(240, 0.0)
+  for second in 0..240 * 60 {
+    if second < 3600 { hill += F64(mm_of_rain) * 1000.0 / 3600.0 }
+    var flow = hill / 1200.0
+    hill -= flow
+    for i in 0..10 {
+      if has_dam and i == 5 {
+        pond += flow
+        flow = min(pond, dam_flow(pond))
+        pond -= flow
+      }
+
+      reaches[i] += flow
+      flow = beck_flow(reaches[i])
+      reaches[i] -= flow
+    }
+
+    passed[second / 60] += flow
+  }
+
+  passed
+}
+
+test "floods in the channel, on the floodplain and over a dam match the plain model" {
+  (mm_of_rain, has_dam) = (each(3, 10, 40), each(false, true))
+  catchment = Catchment { ..one_beck(), dams: if has_dam { [log_dam(at(0, 500))] } else { [] } }
+  report = rehearse(catchment, steady_rain(mm_of_rain * 1000, 1, minutes_after: 180))
+  expected = modeled(mm_of_rain, has_dam)
+  peak_minute = expected.find_max_by(flow => flow) else panic("the model has minutes")
+  expect (report.peak.minute - peak_minute).abs() <= 2
+  expect (F64(report.peak.flow.liters) / 1000.0 / expected[peak_minute] - 1.0).abs() < 0.02
+
+  // Over the whole flood, under 3% of the water passes in a different minute.
+  var misplaced = 0.0
+  for i, minute in report.minutes {
+    misplaced += (F64(minute.village.liters) / 1000.0 - expected[i]).abs() / 2.0
+  }
+
+  expect misplaced < 0.03 * F64(mm_of_rain) * 1000.0
+}

@@ -52,8 +52,9 @@ fn coincidence(before: Report, after: Report, slowed: Index, other: Index) -> Co
   liters_before = before.minutes[peak.minute].village.shares[slowed]
   liters_after = after.minutes[peak.minute].village.shares[slowed]
   is_in_flood = liters_after * 2 >= after.tributary_peaks[slowed].liters
+  is_worse = after.minutes[peak.minute].village.liters > before.peak.flow.liters
   has_grown = liters_after * 10 > liters_before * 11
-  if not (is_in_flood and has_grown) { return none }
+  if not (has_grown and (is_in_flood or is_worse)) { return none }
 
   Coincidence { slowed, other, minute: peak.minute, liters_before, liters_after }
 }

@@ -30,9 +30,14 @@ test "a slowed peak that lands on another is reported, if dams held it back" {
   expect find_coincidences(before, after, [true, false, true]) == []
 }
 
-test "the slowed tributary has to be at half of its peak or more" {
-  expect coincide([200, 50, 10], [60, 100, 50])
-  expect not coincide([200, 50, 10], [60, 100, 49])
+test "if the village is no worse off, the slowed tributary has to be at half of its peak" {
+  expect coincide([900, 50, 10], [60, 100, 50])
+  expect not coincide([900, 50, 10], [60, 100, 49])
+}
+
+test "even the tail of a slowed flood is reported if it raises the village's peak" {
+  expect coincide([600, 50, 10], [60, 400, 101])
+  expect not coincide([600, 50, 10], [60, 400, 100])
 }
 
 test "peaks that met already, or have been moved apart, aren't the dams' doing" {

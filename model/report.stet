@@ -81,7 +81,8 @@ pub data Trial {
 }
 
 // The proposed dams have held one tributary's flood back until another's peak arrives. In that
-// minute it runs at half of its own peak or more, and over a tenth higher than without them.
+// minute it runs over a tenth higher than without them, and either it's at half of its own peak or
+// more, or the village has more water than at any time without them.
 pub data Coincidence {
   slowed: Index,
   other: Index,

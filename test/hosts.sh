@@ -11,3 +11,13 @@ compile() {
 
 compile test/interface.c dist/interface
 dist/interface
+
+compile examples/wardens.c dist/wardens
+dist/wardens > dist/wardens.txt
+sed -n '/today/,/^$/p' dist/wardens.txt | grep -q 'Bridge Cottage floods'
+sed -n '/dams on Mill Sike/,/^$/p' dist/wardens.txt | grep -q 'Mill Sike now meets the peak of Moor'
+sed -n '/dams on Moor Beck/,$p' dist/wardens.txt | grep -q 'No house floods'
+
+status=0
+dist/wardens 5 lots 2> /dev/null || status=$?
+test "$status" = 2

@@ -21,3 +21,6 @@ sed -n '/dams on Moor Beck/,$p' dist/wardens.txt | grep -q 'No house floods'
 status=0
 dist/wardens 5 lots 2> /dev/null || status=$?
 test "$status" = 2
+
+compile test/large.c dist/large
+dist/large 1

@@ -1,17 +1,8 @@
 // Tests the library as a C program sees it.
-#include <stdio.h>
-#include <stdlib.h>
 #include <string.h>
 
+#include "expect.h"
 #include "valley.h"
-
-#define EXPECT(condition)                                                 \
-  do {                                                                    \
-    if (!(condition)) {                                                   \
-      fprintf(stderr, "%s:%d: not %s\n", __FILE__, __LINE__, #condition); \
-      exit(1);                                                            \
-    }                                                                     \
-  } while (0)
 
 // One beck below a square kilometer of bare hill, in eight hours of rain that come to a cubic
 // meter a second. The lists point into the struct, so it's filled in where it lies.
@@ -82,8 +73,19 @@ static void test_a_number_out_of_range_stops_only_the_call(void) {
   valley_free_heap(&heap);
 }
 
+static void test_a_storm_too_long_for_the_heap_stops_only_the_call(void) {
+  Scene s;
+  set_up(&s);
+  s.storm.minutes_after = 525600;
+  valley_Heap heap = {.limit = 1 << 20};
+  valley_ReportOrProblem result;
+  EXPECT(valley_try_rehearse(&heap, &s.catchment, &s.storm, &result) == valley_OUT_OF_MEMORY);
+  valley_free_heap(&heap);
+}
+
 int main(void) {
   test_every_liter_is_accounted_for();
   test_a_bad_map_is_described();
   test_a_number_out_of_range_stops_only_the_call();
+  test_a_storm_too_long_for_the_heap_stops_only_the_call();
 }

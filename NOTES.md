@@ -14,3 +14,27 @@
 4. The tributaries' shares add up to the flow at the village, and none is negative.
 5. We're told when dams would bring one tributary's peak onto another's, or raise the village's.
 6. A map or a storm that makes no sense is refused, and never given a plausible answer.
+
+## Other rules
+- Minutes count from 0, and each gives the state at its end.
+- Each reading is rounded down to whole liters on each hillside, and falls evenly over its interval.
+- Only the soil evaporates, and only the storm's own water in it.
+- Levels are rounded down to the millimeter. Water that's level with a doorstep doesn't flood it.
+- Houses that flood in the same minute are listed deepest first, and then in the caller's order.
+- A house has the depth of its whole reach, or the level of a pond further down if that's higher,
+  even one past a junction. Nothing such as a wall stands between it and the stream.
+- A pond raises the levels above it, but doesn't slow the streams or drown the outlets there.
+- A pond has upright sides and the area that the caller gives, however deep it gets.
+- Whatever is at the same place as a dam or a culvert is just upstream of it, and a dam is upstream
+  of a culvert. A dam, a culvert or the village at 0 m is put at 1 m.
+- Water joins a stream in the reach that contains its place, so it can enter up to 100 m early, but
+  never above a dam, a culvert or the village that it should be below.
+- Dams never break or clog. They catch all debris until they're overtopped, and then let it go.
+  Nothing clears a culvert during a storm.
+- Several streams may leave the map. Water that doesn't pass the village has no share there.
+- A trial's first report cuts the streams at the proposed sites too, so it can differ very slightly
+  from a plain rehearsal.
+- A slowed tributary coincides with another if, at the other's peak, it runs over a tenth higher
+  than without the dams, and either it's at half of its own peak or more, or the village has more
+  water than it ever did without them. The change in the peak is reported whether or not any do.
+- A doorstep below its stream's bed is refused, as is a storm of more than 10^15 liters.

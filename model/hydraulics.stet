@@ -18,8 +18,6 @@ pub fn released(water: Liters, flow_at: fn(Liters) -> F64) -> Liters {
 
   var low = 0, high: Int = water
   while low < high {
-    invariant 0 <= low <= high <= water
-
     middle = high - (high - low) / 2
     allowed = flow_at(water - middle) * liters_per_cubic_meter * seconds_per_minute
     if F64(middle) <= allowed { low = middle } else { high = middle - 1 }

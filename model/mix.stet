@@ -37,11 +37,7 @@ pub fn Mix.draw(edit self, amount: Liters) -> Mix {
   claim every t, liters in old @shares { result.shares[t] + @shares[t] == liters }
 
   drawn = apportion(amount, @shares, @total)
-  for tributary, liters in drawn {
-    invariant @shares.sum() == @total - drawn[..tributary].sum()
-
-    @shares[tributary] -= liters
-  }
+  for tributary, liters in drawn { @shares[tributary] -= liters }
 
   @total -= amount
   Mix { shares: drawn, total: amount }

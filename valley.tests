@@ -1,5 +1,5 @@
-import ./model/catchment { Place }
-import ./model/samples { at, bare_hill, fork, log_dam, one_beck, pipe, steady_rain }
+import ./model/catchment { Hillside, Place, Stream }
+import ./model/samples { at, bare_hill, beck, fork, log_dam, one_beck, pipe, steady_rain }
 
 fn is_near(actual: Int, expected: Int, within_by: Int) -> Bool {
   (actual - expected).abs() <= within_by
@@ -61,6 +61,32 @@ test "doorsteps flood as the stream rises, and only those that it reaches" {
   expect report.minutes[479].house_levels_mm == [500 + 440, 5800 + 440, 500 + 440]
   expect report.minutes[479].village_level_mm == 440
   expect report.floods.map(flood => (flood.house, flood.deepest_mm)) == [(2, 240), (0, 10)]
+}
+
+test "water deepens a stream from the very place where it enters, and is above whatever is there" {
+  // This falls a meter in each, so its water is too shallow to lie back to the place above.
+  place = at(0, each(0, 1, 2, 99, 100, 101, 149, 150))
+  var catchment = Catchment {
+    ..one_beck(),
+    streams: [Stream { ..beck(0, 150, 0), top_mm: 150_000 }],
+    hillsides: [Hillside { ..bare_hill(place), runoff_minutes: 1 }],
+    houses: List.filled_by(151, meters => House { beside: at(0, meters), doorstep_mm: 200_000 }),
+    village: each(place, at(0, 150)),
+  }
+
+  // A cubic meter a second runs 99 mm deep.
+  storm = steady_rain(3600, 1, minutes_after: 1)
+  steady = rehearse(catchment, storm).minutes[59]
+  expect steady.village.liters == 60_000
+  for meters, level in steady.house_levels_mm {
+    depth = level - catchment.bed(at(0, meters))
+    expect if meters < place.meters { depth == 0 } else { is_near(depth, 99, 1) }
+  }
+
+  catchment.dams.push(Dam { ..log_dam(place), pond_m2: 10 })
+  catchment.culverts.push(pipe(place))
+  barred = rehearse(catchment, storm).minutes[59]
+  expect barred.dams[0].held > 0 and barred.culverts[0].pond.held > 0
 }
 
 test "with no rain, not even the lowest doorstep floods" {

@@ -123,3 +123,50 @@ test "dams change where the rain is, and not how much" (parts: Parts, weather: W
       == before.in_streams + before.passed_downstream
   }
 }
+
+// The valley with a house at every meter, each with its doorstep on the bed.
+fn lined_with_houses(parts: Parts) -> Catchment {
+  var catchment = Catchment { ..valley_of(parts), houses: [] }
+  for stream in 0..catchment.streams.size {
+    for meters in 0..=catchment.streams[stream].length_m {
+      beside = Place { stream, meters }
+      catchment.houses.push(House { beside, doorstep_mm: catchment.bed(beside) })
+    }
+  }
+
+  catchment
+}
+
+// Finds the house at a place, in a valley that's lined with them.
+fn house_at(catchment: Catchment, place: Place) -> Int {
+  catchment.streams[..place.stream].sum(stream => stream.length_m + 1) + place.meters
+}
+
+// Returns the first place that water from both of two places runs through.
+fn where_they_meet(streams: [Stream], a: Place, b: Place) -> Place? {
+  if a.stream == b.stream { return Place { ..a, meters: max(a.meters, b.meters) } }
+
+  (earlier, later) = if a.stream < b.stream { (a, b) } else { (b, a) }
+  where_they_meet(streams, earlier, try streams[later.stream].joins)
+}
+
+test "water never lifts a place above it over its own level" (parts: Parts, weather: Weather) {
+  // The first hillside has a gauge to itself, so that its rain can be turned off.
+  var catchment = lined_with_houses(parts)
+  for i, edit hillside in catchment.hillsides { hillside.gauge = min(i, 1) }
+  wet = rehearse(catchment, storm_of(weather))
+  dry = rehearse(catchment, storm_of(Weather {
+    ..weather,
+    readings: [[0; 3], weather.readings[1]],
+  }))
+
+  for i, house in catchment.houses {
+    meeting = where_they_meet(catchment.streams, house.beside, catchment.hillsides[0].drains_to)
+    beside_water = meeting.map(place => house_at(catchment, place))
+    for m, minute in wet.minutes {
+      without = dry.minutes[m].house_levels_mm[i]
+      water = beside_water.map(other => minute.house_levels_mm[other]) else without
+      expect minute.house_levels_mm[i] <= max(without, water)
+    }
+  }
+}

@@ -14,6 +14,7 @@
 4. The tributaries' shares add up to the flow at the village, and none is negative.
 5. We're told when dams would bring one tributary's peak onto another's, or raise the village's.
 6. A map or a storm that makes no sense is refused, and never given a plausible answer.
+7. Water that enters below a house never lifts the level there above the level of that water itself.
 
 ## Other rules
 - Minutes count from 0, and each gives the state at its end.
@@ -27,8 +28,8 @@
 - A pond has upright sides and the area that the caller gives, however deep it gets.
 - Whatever is at the same place as a dam or a culvert is just upstream of it, and a dam is upstream
   of a culvert. A dam, a culvert or the village at 0 m is put at 1 m.
-- Water joins a stream in the reach that contains its place, so it can enter up to 100 m early, but
-  never above a dam, a culvert or the village that it should be below.
+- Water from a joining stream or a hillside deepens the stream from the place where it enters,
+  downward. A house at that very place has it, and so does the village.
 - Dams never break or clog. They catch all debris until they're overtopped, and then let it go.
   Nothing clears a culvert during a storm.
 - Several streams may leave the map. Water that doesn't pass the village has no share there.

@@ -50,6 +50,11 @@ test "water that enters below the village isn't counted there" {
   expect rehearse(catchment, steady_rain(9000, 1)).minutes.all(minute => minute.village.liters == 0)
 }
 
+test "a village at 0 m counts the water that enters at 1 m, where it's put" {
+  catchment = Catchment { ..one_beck(), hillsides: [bare_hill(at(0, 1))], village: at(0, 0) }
+  expect rehearse(catchment, steady_rain(3600, 8)).minutes[479].village.liters == 60_000
+}
+
 // A house on `one_beck`, whose doorstep is `above_mm` over the bed.
 fn house_at(meters: Int, above_mm: Int) -> House {
   House { beside: at(0, meters), doorstep_mm: 10_000 - meters * 10 + above_mm }

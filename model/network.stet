@@ -28,6 +28,8 @@ pub data Network {
   culverts: List<Barrier>,
   houses: List<Mark>,
   village: Mark,
+  // The pool whose outflow is the flow at the village.
+  village_pool: Size,
 }
 
 // The catchment has to have been checked. The streams are also cut at `sites`, as if dams were
@@ -43,6 +45,7 @@ pub fn Network.new(catchment: Catchment, sites: [Place] = []) -> Network {
     culverts: in_map_order(builder.culverts),
     houses: catchment.houses.map(house => builder.mark_at(catchment, house.beside)),
     village: builder.mark_at(catchment, catchment.village),
+    village_pool: builder.reach_at(cut_for(catchment.village)),
   }
 }
 
@@ -66,7 +69,7 @@ fn Builder.add_stream(edit self, catchment: Catchment, index: Size, sites: [Plac
   stream = catchment.streams[index]
   cuts = cuts_in(catchment, index, sites)
   var downstream = stream.joins.map(place => @reach_at(place))
-  for i in reverse 1..cuts.size {
+  for i in reverse 0..cuts.size {
     foot = Place { stream: index, meters: cuts[i] }
 
     // This builds from the bottom up, so a dam at the same place as a culvert shields it.
@@ -84,7 +87,8 @@ fn Builder.add_stream(edit self, catchment: Catchment, index: Size, sites: [Plac
       @dams.push((number, Barrier { pool, pond }))
     }
 
-    reach = Reach.new(stream, cuts[i] - cuts[i - 1])
+    // A reach that ends at the stream's very top still needs some length to hold water.
+    reach = Reach.new(stream, if i == 0 { max(cuts[i], 1) } else { cuts[i] - cuts[i - 1] })
     pool = @add_above(edit downstream, :reach(reach))
     @feet[index].push(Foot { meters: foot.meters, pool, reach })
   }
@@ -98,15 +102,21 @@ fn Builder.add_above(edit self, edit top: Size?, shape: Shape) -> Size {
   pool
 }
 
-// Returns the ends of a stream's reaches, from the top down. One ends at each dam and culvert, and
+// Returns the feet of a stream's reaches, from the top down. One ends at each dam and culvert, and
 // one at the village, so that no water from further down is counted there.
 fn cuts_in(catchment: Catchment, index: Size, sites: [Place]) -> List<Meters> {
   length = catchment.streams[index].length_m
   var cuts: List<Meters> = [length]
-  for meters in 0..length by longest_reach_m { cuts.push(meters) }
+  for meters in longest_reach_m..length by longest_reach_m { cuts.push(meters) }
   barriers = catchment.dams.map(dam => dam.place) + catchment.culverts.map(culvert => culvert.place)
   for place in barriers + sites + [catchment.village] {
     if place.stream == index { cuts.push(cut_for(place).meters) }
+  }
+
+  // Water deepens the whole of the reach that it enters, so the places above need another.
+  junctions = catchment.streams.filter_map(stream => stream.joins)
+  for place in junctions + catchment.hillsides.map(hillside => hillside.drains_to) {
+    if place.stream == index and place.meters > 0 { cuts.push(place.meters - 1) }
   }
 
   cuts.sort()

@@ -1,3 +1,4 @@
+import ./catchment { House }
 import ./samples { at, bare_hill, beck, fork, log_dam, one_beck }
 
 // Returns the pools that water passes through, from a place to the edge of the map.
@@ -9,16 +10,24 @@ fn way_down(catchment: Catchment, place: Place) -> List<Size> {
 }
 
 test "a stream is cut every 100 m, and at the village" {
-  expect cuts_in(fork(), 1, []) == [0, 100, 200, 250, 300, 400, 500]
+  expect cuts_in(fork(), 1, []) == [100, 200, 250, 300, 400, 500]
   short = Catchment { ..one_beck(), streams: [beck(0, 130, 0)], village: at(0, 0) }
-  expect cuts_in(short, 0, []) == [0, 1, 100, 130]
-  expect cuts_in(short, 0, [at(0, 100), at(0, 42), at(1, 50)]) == [0, 1, 42, 100, 130]
+  expect cuts_in(short, 0, []) == [1, 100, 130]
+  expect cuts_in(short, 0, [at(0, 100), at(0, 42), at(1, 50)]) == [1, 42, 100, 130]
+}
+
+test "a stream is cut just above each place where water enters" {
+  var catchment = Catchment { ..fork(), hillsides: [bare_hill(at(1, 1)), bare_hill(at(1, 250))] }
+  catchment.streams[0].joins = at(1, 90)
+  expect cuts_in(catchment, 1, []) == [0, 89, 100, 200, 249, 250, 300, 400, 500]
 }
 
 test "a place at a cut is in the reach above it" {
-  expect way_down(fork(), at(1, 250))[0] == way_down(fork(), at(1, 201))[0]
-  expect way_down(fork(), at(1, 250))[1] == way_down(fork(), at(1, 251))[0]
-  expect way_down(fork(), at(1, 0))[0] == way_down(fork(), at(1, 100))[0]
+  houses = [0, 100, 201, 250, 251].map(meters => House { beside: at(1, meters), doorstep_mm: 9000 })
+  network = Network.new(Catchment { ..fork(), houses })
+  pools = network.houses.map(house => house.pool)
+  expect pools[0] == pools[1] and pools[2] == pools[3]
+  expect network.pools[pools[3]].downstream == pools[4]
 }
 
 test "a tributary drains into the stream that it joins, and then off the map" {

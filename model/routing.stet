@@ -100,7 +100,7 @@ fn Water.flow_down(edit self, network: Network) -> Flow {
     leaving = @pools[i].draw(outflow(pool.shape, water, @debris[i]))
     afloat = washed_on(pool.shape, @debris[i], water, leaving.total)
     @debris[i] -= afloat
-    if i == network.village.pool {
+    if i == network.village_pool {
       at_village = Flow { liters: leaving.total, shares: leaving.shares }
     }
 

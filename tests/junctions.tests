@@ -9,6 +9,7 @@ import /valley { rehearse }
 const moor_beck = 0
 const mill_sike = 1
 const village_beck = 2
+const side_stream = 3
 
 fn example() -> Catchment {
   Catchment {
@@ -137,17 +138,73 @@ fn both_joining_at(meters: Int, houses: List<House>) -> Catchment {
   catchment
 }
 
+// Adds a stream with no hillside, which joins Village Beck at 200 m.
+fn with_side_stream(foot_mm: Int, houses: List<House>) -> Catchment {
+  var catchment = Catchment { ..example(), houses }
+  catchment.streams.push(Stream {
+    tributary: village_beck,
+    joins: at(village_beck, 200),
+    length_m: 300,
+    top_mm: 107_500,
+    foot_mm,
+    width_mm: 1000,
+    bank_mm: 600,
+    floodplain_m: 5,
+    roughness: 40,
+    floodplain_roughness: 80,
+  })
+
+  catchment
+}
+
 fn highest_levels(report: Report) -> List<Int> {
   List.filled_by(report.minutes[0].house_levels_mm.size, i => {
     report.minutes.map(minute => minute.house_levels_mm[i]).max() else panic("a report has minutes")
   })
 }
 
+fn expect_levels_about(report: Report, expected: [Int]) {
+  levels = highest_levels(report)
+  expect levels.size == expected.size
+  for i, level in levels { expect expected[i] - 15 <= level <= expected[i] + 15 }
+}
+
+fn has_peak_about(report: Report, liters: Int) -> Bool {
+  (report.peak.flow.liters - liters).abs() * 100 <= liters * 2
+}
+
 fn flooded(report: Report) -> List<Int> { report.floods.map(flood => Int(flood.house)).sorted() }
 
-test "a junction doesn't flood a doorstep above it that's higher than its water" {
-  catchment = both_joining_at(90, [house(village_beck, 10, 106_300)])
-  expect flooded(rehearse(catchment, example_storm())) == []
+test "above a junction, only a doorstep that's lower than its water floods" {
+  houses = [house(village_beck, 10, 106_300), house(village_beck, 10, 106_100)]
+  catchment = Catchment { ..both_joining_at(90, houses), village: at(village_beck, each(400, 90)) }
+  report = rehearse(catchment, example_storm())
+  expect_levels_about(report, [106_204, 106_204])
+  expect flooded(report) == [1]
+  expect has_peak_about(report, 320_000)
+  expect report.peak.flow.shares[moor_beck] > 0 and report.peak.flow.shares[mill_sike] > 0
+}
+
+test "a junction's water lies back up the main stream" {
+  report = rehearse(both_joining_at(101, [house(village_beck, 95, 106_000)]), example_storm())
+  expect_levels_about(report, [106_122])
+  expect flooded(report) == [0]
+}
+
+test "the main stream lies back up a side stream, as far as its level reaches" {
+  houses = [
+    house(side_stream, 295, 105_000),
+    house(village_beck, 200, 105_000),
+    house(side_stream, 100, 106_500),
+  ]
+  report = rehearse(with_side_stream(104_500, houses), example_storm())
+  expect_levels_about(report, [105_379, 105_379, 106_500])
+  expect highest_levels(report)[2] == 106_500 and flooded(report) == [0, 1]
+}
+
+test "a side stream that drops into the main one stays dry" {
+  report = rehearse(with_side_stream(105_600, [house(side_stream, 295, 105_632)]), example_storm())
+  expect highest_levels(report) == [105_632] and flooded(report) == []
 }
 
 test "a stream is dry well above the place that its hillside drains to" {

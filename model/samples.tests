@@ -1,6 +1,6 @@
 // Small maps and storms that the tests share.
 
-import ./catchment { Catchment, Culvert, Dam, Hillside, Place, Stream }
+import ./catchment { Catchment, Culvert, Dam, Hillside, House, Place, Stream }
 import ./report { Balance, Flow, Minute }
 import ./storm { Gauge, Storm }
 import ./units { Liters }
@@ -77,6 +77,25 @@ pub fn fork() -> Catchment {
     houses: [],
     village: at(1, 250),
   }
+}
+
+// Moves a generated place onto one of the streams.
+pub fn onto(streams: [Stream], place: Place) -> Place {
+  stream = place.stream % streams.size
+  Place { stream, meters: place.meters % (streams[stream].length_m + 1) }
+}
+
+// The valley with a house at every meter, each with its doorstep on the bed.
+pub fn lined_with_houses(valley: Catchment) -> Catchment {
+  var catchment = Catchment { ..valley, houses: [] }
+  for stream in 0..catchment.streams.size {
+    for meters in 0..=catchment.streams[stream].length_m {
+      beside = Place { stream, meters }
+      catchment.houses.push(House { beside, doorstep_mm: catchment.bed(beside) })
+    }
+  }
+
+  catchment
 }
 
 pub fn steady_rain(um_per_hour: Int, hours: Int, minutes_after: Int = 600) -> Storm {

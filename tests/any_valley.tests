@@ -1,15 +1,10 @@
 // Rehearses generated valleys, whose numbers go to the ends of their ranges.
 
 import /model/catchment { Catchment, Culvert, Dam, Hillside, House, Place, Stream }
+import /model/samples { lined_with_houses, onto }
 import /model/storm { Gauge, Storm }
 import /model/units { Micrometers, Percent }
 import /valley { rehearse, try_dams }
-
-// Moves a generated place onto one of the streams.
-fn onto(streams: [Stream], place: Place) -> Place {
-  stream = place.stream % streams.size
-  Place { stream, meters: place.meters % (streams[stream].length_m + 1) }
-}
 
 // Each stream begins above the one before, and joins an earlier one. They're short, to save time.
 fn stacked(drawn: [Stream]) -> List<Stream> {
@@ -124,19 +119,6 @@ test "dams change where the rain is, and not how much" (parts: Parts, weather: W
   }
 }
 
-// The valley with a house at every meter, each with its doorstep on the bed.
-fn lined_with_houses(parts: Parts) -> Catchment {
-  var catchment = Catchment { ..valley_of(parts), houses: [] }
-  for stream in 0..catchment.streams.size {
-    for meters in 0..=catchment.streams[stream].length_m {
-      beside = Place { stream, meters }
-      catchment.houses.push(House { beside, doorstep_mm: catchment.bed(beside) })
-    }
-  }
-
-  catchment
-}
-
 // Finds the house at a place, in a valley that's lined with them.
 fn house_at(catchment: Catchment, place: Place) -> Int {
   catchment.streams[..place.stream].sum(stream => stream.length_m + 1) + place.meters
@@ -152,7 +134,7 @@ fn where_they_meet(streams: [Stream], a: Place, b: Place) -> Place? {
 
 test "water never lifts a place above it over its own level" (parts: Parts, weather: Weather) {
   // The first hillside has a gauge to itself, so that its rain can be turned off.
-  var catchment = lined_with_houses(parts)
+  var catchment = lined_with_houses(valley_of(parts))
   for i, edit hillside in catchment.hillsides { hillside.gauge = min(i, 1) }
   wet = rehearse(catchment, storm_of(weather))
   dry = rehearse(catchment, storm_of(Weather {
@@ -167,6 +149,35 @@ test "water never lifts a place above it over its own level" (parts: Parts, weat
       without = dry.minutes[m].house_levels_mm[i]
       water = beside_water.map(other => minute.house_levels_mm[other]) else without
       expect minute.house_levels_mm[i] <= max(without, water)
+    }
+  }
+}
+
+test "no water further down ever stands above the level at a house" (
+  parts: Parts,
+  weather: Weather,
+) {
+  catchment = lined_with_houses(valley_of(parts))
+  minutes = rehearse(catchment, storm_of(weather)).minutes
+  for i, house in catchment.houses {
+    stream = catchment.streams[house.beside.stream]
+    next = if house.beside.meters < stream.length_m {
+      i + 1
+    } else {
+      house_at(catchment, stream.joins else continue)
+    }
+
+    for minute in minutes {
+      expect minute.house_levels_mm[i] >= minute.house_levels_mm[next]
+    }
+  }
+
+  barriers = catchment.dams.map(dam => dam.place) + catchment.culverts.map(culvert => culvert.place)
+  for minute in minutes {
+    expect minute.village_level_mm == minute.house_levels_mm[house_at(catchment, catchment.village)]
+    for i, pond in minute.dams + minute.culverts.map(culvert => culvert.pond) {
+      level = pond.level_mm else continue
+      expect minute.house_levels_mm[house_at(catchment, barriers[i])] >= level
     }
   }
 }

@@ -1,8 +1,10 @@
 // Compares a rehearsal with a plain model of the same physics, which shares none of its code. The
 // model works in cubic meters, and steps forward a second at a time.
 
-import /model/catchment { Catchment }
-import /model/samples { at, log_dam, one_beck, steady_rain }
+import /model/catchment { Catchment, Dam, Hillside, Place, Stream }
+import /model/samples {
+  at, bare_hill, beck, lined_with_houses, log_dam, one_beck, onto, steady_rain,
+}
 import /valley { rehearse }
 
 // The outflow of 100 m of the sample beck.
@@ -74,4 +76,77 @@ test "floods in the channel, on the floodplain and over a dam match the plain mo
   }
 
   expect misplaced < 0.03 * F64(mm_of_rain) * 1000.0
+}
+
+type Length = Int where 1 <= it <= 130
+type Tenths = Int where 1 <= it <= 10
+
+// Sample becks with their drops in millimeters, and hillsides with their flows in tenths of a cubic
+// meter a second.
+data Layout { becks: [(Length, Place, u8); 3], hillsides: [(Place, Tenths); 3], dams: [Place; 2] }
+
+fn valley_of(layout: Layout) -> Catchment {
+  var catchment = Catchment { ..one_beck(), streams: [], hillsides: [], village: at(0, 1) }
+  for i, (length, place, drop_mm) in layout.becks {
+    joins = if i == 0 { none } else { onto(catchment.streams, place) }
+    foot_mm = joins.map(junction => catchment.bed(junction) + drop_mm) else 0
+    catchment.streams.push(beck(0, length, foot_mm, joins))
+  }
+
+  for (place, tenths) in layout.hillsides {
+    hillside = bare_hill(onto(catchment.streams, place))
+    catchment.hillsides.push(Hillside { ..hillside, area_m2: tenths * 100_000, runoff_minutes: 1 })
+  }
+
+  // The ponds are small, so that they soon fill.
+  catchment.dams =
+    layout.dams.map(place => Dam { ..log_dam(onto(catchment.streams, place)), pond_m2: 10 })
+  lined_with_houses(catchment)
+}
+
+// Whether water runs from one place to the other, or they're the same.
+fn runs_to(streams: [Stream], from: Place, to: Place) -> Bool {
+  if from.stream == to.stream { return from.meters <= to.meters }
+  streams[from.stream].joins is some(junction) and runs_to(streams, junction, to)
+}
+
+// The depth of the sample beck at each flow in its channel, by tenths of a cubic meter a second.
+fn steady_depths_mm() -> List<Int> {
+  var depths = List<Int>(), depth_mm = 0
+  for tenths in 0..=30 {
+    while beck_flow(F64(depth_mm + 1) / 5.0) <= F64(tenths) / 10.0 { depth_mm += 1 }
+    depths.push(depth_mm)
+  }
+
+  depths
+}
+
+test "a steady level is the stream's own, or the highest water's further down" (layout: Layout) {
+  catchment = valley_of(layout)
+  steady = rehearse(catchment, steady_rain(3600, 1, minutes_after: 1)).minutes[59]
+  depths_mm = steady_depths_mm()
+
+  var waters = List<(Place, Int)>()
+  for house in catchment.houses {
+    above = catchment.hillsides.filter(
+      hillside => runs_to(catchment.streams, hillside.drains_to, house.beside)
+    )
+    tenths = above.sum(hillside => hillside.area_m2 / 100_000)
+    waters.push((house.beside, catchment.bed(house.beside) + depths_mm[tenths]))
+  }
+
+  for i, dam in catchment.dams {
+    level = steady.dams[i].level_mm else continue
+    waters.push((at(dam.place.stream, max(dam.place.meters, 1)), level))
+  }
+
+  for i, house in catchment.houses {
+    var expected = house.doorstep_mm
+    for (place, level) in waters {
+      if level > expected and runs_to(catchment.streams, house.beside, place) { expected = level }
+    }
+
+    // A reach holds whole liters, which is worth up to a millimeter in a short one.
+    expect expected <= steady.house_levels_mm[i] <= expected + 1
+  }
 }

@@ -15,6 +15,7 @@
 5. We're told when dams would bring one tributary's peak onto another's, or raise the village's.
 6. A map or a storm that makes no sense is refused, and never given a plausible answer.
 7. Water that enters below a house never lifts the level there above the level of that water itself.
+8. No house is reported dry while water further down its stream's way stands above its doorstep.
 
 ## Other rules
 - Minutes count from 0, and each gives the state at its end.
@@ -22,9 +23,11 @@
 - Only the soil evaporates, and only the storm's own water in it.
 - Levels are rounded down to the millimeter. Water that's level with a doorstep doesn't flood it.
 - Houses that flood in the same minute are listed deepest first, and then in the caller's order.
-- A house has the depth of its whole reach, or the level of a pond further down if that's higher,
-  even one past a junction. Nothing such as a wall stands between it and the stream.
-- A pond raises the levels above it, but doesn't slow the streams or drown the outlets there.
+- A house or the village has the depth of its whole reach, or the level of the highest water further
+  down its stream's way if that's higher, even past a junction. Nothing such as a wall stands between
+  it and the stream.
+- Water further down, in a pond or a stream, raises levels only. It moves no liters, slows no flow
+  and drowns no outlet. The level that's reported for a dam or a culvert is its own pond's.
 - A pond has upright sides and the area that the caller gives, however deep it gets.
 - Whatever is at the same place as a dam or a culvert is just upstream of it, and a dam is upstream
   of a culvert. A dam, a culvert or the village at 0 m is put at 1 m.

@@ -10,8 +10,13 @@ const longest_reach_m = 100
 
 pub type Shape = reach(Reach) | dam(Pond) | culvert(Pond, Culvert)
 
-// `downstream` is none if the water leaves the map from here.
-pub data Pool { shape: Shape, downstream: Size? }
+pub data Pool {
+  shape: Shape,
+  // This is none if the water leaves the map from here.
+  downstream: Size?,
+  // The highest of the places that take their depth from this pool, if any do.
+  top: Mark? = none,
+}
 
 // A place where the level is read.
 pub data Mark { pool: Size, reach: Reach, bed_mm: Int }
@@ -90,6 +95,8 @@ fn Builder.add_stream(edit self, catchment: Catchment, index: Size, sites: [Plac
     // A reach that ends at the stream's very top still needs some length to hold water.
     reach = Reach.new(stream, if i == 0 { max(cuts[i], 1) } else { cuts[i] - cuts[i - 1] })
     pool = @add_above(edit downstream, :reach(reach))
+    top = Place { stream: index, meters: if i == 0 { 0 } else { cuts[i - 1] + 1 } }
+    @pools[pool].top = Mark { pool, reach, bed_mm: catchment.bed(top) }
     @feet[index].push(Foot { meters: foot.meters, pool, reach })
   }
 }

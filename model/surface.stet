@@ -6,26 +6,34 @@ import ./units { Liters }
 
 pub type Surface {
   held: List<Liters>,
-  // For each pool, the level of the highest pond from there down, if any holds water.
+  // For each pool, the level of the highest water below it, if there's any.
   backwater_mm: List<Int?>,
 }
 
 pub fn Surface.new(network: Network, take held: List<Liters>) -> Surface {
-  var backwater_mm = List<Int?>()
-  for i, pool in network.pools {
-    below = if pool.downstream is some(next) { backwater_mm[next] } else { none }
-    own = match pool.shape {
-      :reach(_) => none
-      :dam(pond) | :culvert(pond, _) => pond.level_mm(held[i])
-    }
-
-    backwater_mm.push(if own is some(level) { higher(level, below) } else { below })
+  var surface = Surface { held, backwater_mm: [] }
+  for pool in network.pools {
+    below = if pool.downstream is some(next) { surface.highest_from(network, next) } else { none }
+    surface.backwater_mm.push(below)
   }
 
-  Surface { held, backwater_mm }
+  surface
 }
 
-// The level at a place is the stream's own, unless a pond further down has backed up above that.
+// Returns the level of the highest water in a pool or further down. A dry reach counts as its bed,
+// which lifts nothing, since a checked map never runs uphill.
+fn Surface.highest_from(self, network: Network, i: Size) -> Int? {
+  pool = network.pools[i]
+  stream_mm = if pool.top is some(top) { @level_at(top) } else { @backwater_mm[i] }
+  pond_mm = match pool.shape {
+    :reach(_) => none
+    :dam(pond) | :culvert(pond, _) => pond.level_mm(@held[i])
+  }
+
+  if pond_mm is some(level) { higher(level, stream_mm) } else { stream_mm }
+}
+
+// The level at a place is the stream's own, unless water further down stands higher.
 pub fn Surface.level_at(self, mark: Mark) -> Int {
   higher(mark.bed_mm + mark.reach.depth_mm(@held[mark.pool]), @backwater_mm[mark.pool])
 }

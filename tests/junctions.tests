@@ -1,10 +1,10 @@
 // Houses near the places where water enters, in the valley of examples/wardens.c.
 
-import /model/catchment { Catchment, Culvert, Hillside, House, Stream }
+import /model/catchment { Catchment, Culvert, Dam, Hillside, House, Stream }
 import /model/report { Report }
 import /model/samples { at, steady_rain }
 import /model/storm { Storm }
-import /valley { rehearse }
+import /valley { rehearse, try_dams }
 
 const moor_beck = 0
 const mill_sike = 1
@@ -125,6 +125,17 @@ fn example_storm() -> Storm {
   }
 }
 
+fn example_dam(stream: Int, meters: Int) -> Dam {
+  Dam {
+    place: at(stream, meters),
+    gap_mm: 350,
+    crest_mm: 1500,
+    span_mm: 8000,
+    leak_percent: 4,
+    pond_m2: 3500,
+  }
+}
+
 fn house(stream: Int, meters: Int, doorstep_mm: Int) -> House {
   House { beside: at(stream, meters), doorstep_mm }
 }
@@ -175,10 +186,18 @@ fn has_peak_about(report: Report, liters: Int) -> Bool {
 
 fn flooded(report: Report) -> List<Int> { report.floods.map(flood => Int(flood.house)).sorted() }
 
+// Rehearses the example's storm, and checks that a trial agrees about the valley as it is.
+fn rehearsed(catchment: Catchment) -> Report {
+  report = rehearse(catchment, example_storm())
+  trial = try_dams(catchment, example_storm(), [example_dam(village_beck, 50)])
+  expect_levels_about(trial.before, highest_levels(report))
+  report
+}
+
 test "above a junction, only a doorstep that's lower than its water floods" {
   houses = [house(village_beck, 10, 106_300), house(village_beck, 10, 106_100)]
   catchment = Catchment { ..both_joining_at(90, houses), village: at(village_beck, each(400, 90)) }
-  report = rehearse(catchment, example_storm())
+  report = rehearsed(catchment)
   expect_levels_about(report, [106_204, 106_204])
   expect flooded(report) == [1]
   expect has_peak_about(report, 320_000)
@@ -186,7 +205,7 @@ test "above a junction, only a doorstep that's lower than its water floods" {
 }
 
 test "a junction's water lies back up the main stream" {
-  report = rehearse(both_joining_at(101, [house(village_beck, 95, 106_000)]), example_storm())
+  report = rehearsed(both_joining_at(101, [house(village_beck, 95, 106_000)]))
   expect_levels_about(report, [106_122])
   expect flooded(report) == [0]
 }
@@ -197,18 +216,45 @@ test "the main stream lies back up a side stream, as far as its level reaches" {
     house(village_beck, 200, 105_000),
     house(side_stream, 100, 106_500),
   ]
-  report = rehearse(with_side_stream(104_500, houses), example_storm())
+  report = rehearsed(with_side_stream(104_500, houses))
   expect_levels_about(report, [105_379, 105_379, 106_500])
   expect highest_levels(report)[2] == 106_500 and flooded(report) == [0, 1]
 }
 
 test "a side stream that drops into the main one stays dry" {
-  report = rehearse(with_side_stream(105_600, [house(side_stream, 295, 105_632)]), example_storm())
+  report = rehearsed(with_side_stream(105_600, [house(side_stream, 295, 105_632)]))
   expect highest_levels(report) == [105_632] and flooded(report) == []
 }
 
 test "a stream is dry well above the place that its hillside drains to" {
   catchment = Catchment { ..example(), houses: [house(mill_sike, 10, 136_000)] }
-  report = rehearse(catchment, example_storm())
+  report = rehearsed(catchment)
   expect highest_levels(report) == [135_750] and flooded(report) == []
+}
+
+test "the example's own levels and peak" {
+  report = rehearsed(example())
+  expect_levels_about(report, [104_462, 104_462, 104_462, 105_379, 101_604])
+  expect has_peak_about(report, 319_625)
+}
+
+test "the example's dams raise the peak on Mill Sike, and lower it on Moor Beck" {
+  near = try_dams(example(), example_storm(), [500, 700, 900].map(m => example_dam(mill_sike, m)))
+  expect near.peak_change > 0
+  expect near.coincidences.any(pair => pair.slowed == mill_sike and pair.other == moor_beck)
+
+  far = try_dams(example(), example_storm(), [3000, 3200, 3400].map(m => example_dam(moor_beck, m)))
+  expect far.peak_change < 0
+}
+
+test "in a cloudburst too, a trial agrees with a rehearsal about the valley as it is" {
+  catchment = Catchment { ..example(), houses: [house(mill_sike, 102, 134_680)] }
+  storm = Storm {
+    ..steady_rain(10_000, 1, minutes_after: 30),
+    minutes_per_reading: 5,
+    wet_percent: 55,
+  }
+
+  trial = try_dams(catchment, storm, [example_dam(mill_sike, 105)])
+  expect_levels_about(trial.before, highest_levels(rehearse(catchment, storm)))
 }

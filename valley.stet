@@ -28,6 +28,9 @@ export fn try_dams(catchment: Catchment, storm: Storm, proposed: [Dam]) -> Trial
       and result.peak_change == result.after.peak.flow.liters - result.before.peak.flow.liters
   }
 
+  // What's proposed makes no difference to the report without it.
+  claim if succeeds { result.before == rehearse(catchment, storm) }
+
   dammed = Catchment { ..catchment, dams: catchment.dams + proposed }
   check_catchment(dammed)
   check_storm(storm, dammed)

@@ -111,6 +111,7 @@ test "a tributary is never blamed for another's rain" (parts: Parts, weather: We
 test "dams change where the rain is, and not how much" (parts: Parts, weather: Weather) {
   catchment = valley_of(parts)
   trial = try_dams(Catchment { ..catchment, dams: [] }, storm_of(weather), catchment.dams)
+  expect trial.before == rehearse(Catchment { ..catchment, dams: [] }, storm_of(weather))
   expect trial.after == rehearse(catchment, storm_of(weather))
   for i, minute in trial.after.minutes {
     before = trial.before.minutes[i].balance

@@ -16,6 +16,7 @@
 6. A map or a storm that makes no sense is refused, and never given a plausible answer.
 7. Water that enters below a house never lifts the level there above the level of that water itself.
 8. No house is reported dry while water further down its stream's way stands above its doorstep.
+9. Where a dam is proposed makes no difference to the levels reported without it.
 
 ## Other rules
 - Minutes count from 0, and each gives the state at its end.
@@ -35,9 +36,10 @@
   downward. A house at that very place has it, and so does the village.
 - Dams never break or clog. They catch all debris until they're overtopped, and then let it go.
   Nothing clears a culvert during a storm.
+- A proposed dam that never holds water changes nothing in its trial, but for the debris it catches.
 - Several streams may leave the map. Water that doesn't pass the village has no share there.
-- A trial's first report cuts the streams at the proposed sites too, so it can differ very slightly
-  from a plain rehearsal.
+- A dam takes its water from the foot of the reach that it stands in, so a flood comes to it up to
+  100 m late. Just below a dam, the stream has the depth of what the dam lets by.
 - A slowed tributary coincides with another if, at the other's peak, it runs over a tenth higher
   than without the dams, and either it's at half of its own peak or more, or the village has more
   water than it ever did without them. The change in the peak is reported whether or not any do.

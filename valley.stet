@@ -35,8 +35,7 @@ export fn try_dams(catchment: Catchment, storm: Storm, proposed: [Dam]) -> Trial
   check_catchment(dammed)
   check_storm(storm, dammed)
 
-  // Both runs cut the streams at the same places, so that any difference is the dams' own doing.
-  before = report_on(catchment, Network.new(catchment, proposed.map(dam => dam.place)), storm)
+  before = rehearse(catchment, storm)
   network = Network.new(dammed)
   after = report_on(dammed, network, storm)
   is_slowed = slowed_tributaries(dammed, network, after, first_new_dam: catchment.dams.size)

@@ -130,6 +130,15 @@ test "a dam takes the top off a short flood, and then empties" {
   expect dammed.minutes[659].dams[0].held == 0
 }
 
+test "a dam takes its water from the foot of its reach, which hardly changes the peak" {
+  peaks = [500, 501, 600].map(meters => {
+    catchment = Catchment { ..one_beck(), dams: [log_dam(at(0, meters))] }
+    rehearse(catchment, steady_rain(10_000, 1)).peak.flow.liters
+  })
+
+  expect peaks[1] == peaks[2] and is_near(peaks[1], peaks[0], peaks[0] / 200)
+}
+
 test "a long flood fills a dam, and its pond backs up to a house above it but not one below" {
   houses = [house_at(490, 1000), house_at(501, 1000), house_at(380, 1000)]
   catchment = Catchment { ..one_beck(), dams: [log_dam(at(0, 500))], houses }
@@ -140,6 +149,20 @@ test "a long flood fills a dam, and its pond backs up to a house above it but no
   expect full.dams[0].is_overtopped and full.dams[0].level_mm == full.house_levels_mm[0]
   expect is_near(full.house_levels_mm[0], 5000 + 1200, 1)
   expect report.floods.map(flood => flood.house) == [0]
+}
+
+test "just below a dam, a house and the village have only what it lets by" {
+  sealed = Dam { ..log_dam(at(0, 420)), gap_mm: 0, leak_percent: 0, pond_m2: 100_000 }
+  catchment = Catchment {
+    ..one_beck(),
+    dams: [log_dam(at(0, 440)), sealed],
+    houses: [house_at(420, 0), house_at(421, 0), house_at(441, 0)],
+    village: at(0, 450),
+  }
+
+  report = rehearse(catchment, steady_rain(3600, 8))
+  expect report.floods.map(flood => (flood.house, flood.deepest_mm)) == [(0, 440)]
+  expect report.peak.flow.liters == 0
 }
 
 // A lane crosses `one_beck`, with a house just above it that's lower than the road.
@@ -171,6 +194,12 @@ test "a storm that a clear culvert can take floods the house once debris chokes 
 test "a dam keeps debris out of the culvert below it" {
   report = rehearse(Catchment { ..lane(5), dams: [log_dam(at(0, 800))] }, steady_rain(3600, 8))
   expect report.floods == [] and report.minutes[1079].culverts[0].blocked_percent == 0
+}
+
+test "a dam catches debris even if it never holds water" {
+  trial = try_dams(lane(5), steady_rain(3600, 8), [Dam { ..log_dam(at(0, 437)), gap_mm: 900 }])
+  expect trial.after.minutes.all(minute => minute.dams[0].held == 0)
+  expect trial.before.floods.size == 1 and trial.after.floods == []
 }
 
 test "a blocked culvert floods a house up a side stream too" {

@@ -68,6 +68,19 @@ pub fn Reach.flow(self, water: Liters) -> F64 {
   in_channel + manning(@floodplain_ease, @floodplain * (depth - @bank), depth - @bank)
 }
 
+// Returns the fewest liters that the reach has to hold for `outflow` to leave it in a minute.
+pub fn Reach.held_at(self, outflow: Liters) -> Liters {
+  needed = F64(outflow) / liters_per_cubic_meter / seconds_per_minute
+  var low = 0, high: Int = outflow
+  while @flow(high) < needed { high *= 2 }
+  while low < high {
+    middle = low + (high - low) / 2
+    if @flow(middle) < needed { low = middle + 1 } else { high = middle }
+  }
+
+  low
+}
+
 // Manning's formula. The hydraulic radius is the section's area over its wetted perimeter.
 fn manning(ease: F64, section: F64, hydraulic_radius: F64) -> F64 {
   ease * section * (hydraulic_radius * hydraulic_radius).cbrt()

@@ -24,6 +24,13 @@ test "more water never flows more slowly" (water: u32, extra: u16) {
   expect reach.flow(water) <= reach.flow(Int(water) + extra)
 }
 
+test "a reach holds just enough to carry a flow" {
+  reach = Reach.new(beck(0, 1000, 0), 100)
+  expect reach.held_at(0) == 0
+  expect is_near(reach.depth(reach.held_at(1202 * 60)), 0.5)
+  expect is_near(reach.depth(reach.held_at((6191 + 5670) * 60)), 1.5)
+}
+
 test "a pool releases what its remaining water drives out" {
   // This outflow is 3 liters a minute for each liter that's held.
   expect released(1001, held => F64(held) / 20_000.0) == 750

@@ -25,7 +25,8 @@ pub data Barrier { pool: Size, pond: Pond }
 
 // The lists after `pools` are in the order of the map's own.
 pub data Network {
-  // Each pool comes after the one that it drains into.
+  // Each pool comes after the one that it drains into, and a pond just before the one that feeds
+  // it.
   pools: List<Pool>,
   // The pool that each hillside drains to.
   inlets: List<Size>,
@@ -37,20 +38,19 @@ pub data Network {
   village_pool: Size,
 }
 
-// The catchment has to have been checked. The streams are also cut at `sites`, as if dams were
-// there.
-pub fn Network.new(catchment: Catchment, sites: [Place] = []) -> Network {
+// The catchment has to have been checked.
+pub fn Network.new(catchment: Catchment) -> Network {
   var builder = Builder { feet: catchment.streams.map(_ => List<Foot>()) }
-  for index in downstream_first(catchment) { builder.add_stream(catchment, index, sites) }
+  for index in downstream_first(catchment) { builder.add_stream(catchment, index) }
 
   Network {
     pools: builder.pools,
-    inlets: catchment.hillsides.map(hillside => builder.reach_at(hillside.drains_to)),
+    inlets: catchment.hillsides.map(hillside => builder.pool_at(hillside.drains_to)),
     dams: in_map_order(builder.dams),
     culverts: in_map_order(builder.culverts),
     houses: catchment.houses.map(house => builder.mark_at(catchment, house.beside)),
     village: builder.mark_at(catchment, catchment.village),
-    village_pool: builder.reach_at(cut_for(catchment.village)),
+    village_pool: builder.pool_at(cut_for(catchment.village)),
   }
 }
 
@@ -58,24 +58,30 @@ fn in_map_order(numbered: [(Size, Barrier)]) -> List<Barrier> {
   numbered.sorted_by(((number, _)) => number).map(((_, barrier)) => barrier)
 }
 
-// Where on its stream a reach ends, and which pool it is.
+// The last of a run of places that take their depth from one pool. A run is a whole reach, unless
+// dams divide it.
 data Foot { meters: Meters, pool: Size, reach: Reach }
 
 type Builder {
   pools: List<Pool> = [],
-  // For each stream, its reaches from the bottom up.
+  // For each stream, its runs from the bottom up.
   feet: List<List<Foot>>,
   // Each of these has its position in the map's list.
   dams: List<(Size, Barrier)> = [],
   culverts: List<(Size, Barrier)> = [],
 }
 
-fn Builder.add_stream(edit self, catchment: Catchment, index: Size, sites: [Place]) {
+fn Builder.add_stream(edit self, catchment: Catchment, index: Size) {
   stream = catchment.streams[index]
-  cuts = cuts_in(catchment, index, sites)
-  var downstream = stream.joins.map(place => @reach_at(place))
+  cuts = cuts_in(catchment, index)
+  dams = dams_on(catchment, index)
+  var downstream = stream.joins.map(place => @pool_at(place))
   for i in reverse 0..cuts.size {
-    foot = Place { stream: index, meters: cuts[i] }
+    top = if i == 0 { 0 } else { cuts[i - 1] + 1 }
+    var foot = Place { stream: index, meters: cuts[i] }
+
+    // A reach that ends at the stream's very top still needs some length to hold water.
+    reach = Reach.new(stream, if i == 0 { max(cuts[i], 1) } else { cuts[i] - cuts[i - 1] })
 
     // This builds from the bottom up, so a dam at the same place as a culvert shields it.
     for number, culvert in reverse catchment.culverts {
@@ -85,20 +91,32 @@ fn Builder.add_stream(edit self, catchment: Catchment, index: Size, sites: [Plac
       @culverts.push((number, Barrier { pool, pond }))
     }
 
-    for number, dam in reverse catchment.dams {
-      if cut_for(dam.place) != foot { continue }
-      pond = Pond.behind_dam(dam, stream, catchment.bed(foot))
+    // The reach drains through each dam along it, and the places below one have what it lets by.
+    for (number, place) in reverse dams {
+      if not (top <= place.meters <= foot.meters) { continue }
+      pond = Pond.behind_dam(catchment.dams[number], stream, catchment.bed(place))
       pool = @add_above(edit downstream, :dam(pond))
       @dams.push((number, Barrier { pool, pond }))
+      if place != foot { @add_run(catchment, pool, reach, place.meters + 1, foot) }
+      foot = place
     }
 
-    // A reach that ends at the stream's very top still needs some length to hold water.
-    reach = Reach.new(stream, if i == 0 { max(cuts[i], 1) } else { cuts[i] - cuts[i - 1] })
     pool = @add_above(edit downstream, :reach(reach))
-    top = Place { stream: index, meters: if i == 0 { 0 } else { cuts[i - 1] + 1 } }
-    @pools[pool].top = Mark { pool, reach, bed_mm: catchment.bed(top) }
-    @feet[index].push(Foot { meters: foot.meters, pool, reach })
+    @add_run(catchment, pool, reach, top, foot)
   }
+}
+
+// Has the places from `top` down to `foot` take their depth from a pool.
+fn Builder.add_run(
+  edit self,
+  catchment: Catchment,
+  pool: Size,
+  reach: Reach,
+  top: Meters,
+  foot: Place,
+) {
+  @pools[pool].top = Mark { pool, reach, bed_mm: catchment.bed(Place { ..foot, meters: top }) }
+  @feet[foot.stream].push(Foot { meters: foot.meters, pool, reach })
 }
 
 // Adds a pool that drains into `top`, makes it the new top, and returns its position.
@@ -109,14 +127,25 @@ fn Builder.add_above(edit self, edit top: Size?, shape: Shape) -> Size {
   pool
 }
 
-// Returns the feet of a stream's reaches, from the top down. One ends at each dam and culvert, and
-// one at the village, so that no water from further down is counted there.
-fn cuts_in(catchment: Catchment, index: Size, sites: [Place]) -> List<Meters> {
+// Returns where a stream's dams stand, from the top down, each with its position in the map's list.
+fn dams_on(catchment: Catchment, index: Size) -> List<(Size, Place)> {
+  var dams = List<(Size, Place)>()
+  for number, dam in catchment.dams {
+    if dam.place.stream == index { dams.push((number, cut_for(dam.place))) }
+  }
+
+  dams.sorted_by(((_, place)) => place.meters)
+}
+
+// Returns the feet of a stream's reaches, from the top down. One ends at each culvert, and one at
+// the village, so that no water from further down is counted there.
+//
+// Dams make no cuts. Each cut sharpens a flood a little, and a trial would blame that on the dam.
+fn cuts_in(catchment: Catchment, index: Size) -> List<Meters> {
   length = catchment.streams[index].length_m
   var cuts: List<Meters> = [length]
   for meters in longest_reach_m..length by longest_reach_m { cuts.push(meters) }
-  barriers = catchment.dams.map(dam => dam.place) + catchment.culverts.map(culvert => culvert.place)
-  for place in barriers + sites + [catchment.village] {
+  for place in catchment.culverts.map(culvert => culvert.place) + [catchment.village] {
     if place.stream == index { cuts.push(cut_for(place).meters) }
   }
 
@@ -134,13 +163,13 @@ fn cuts_in(catchment: Catchment, index: Size, sites: [Place]) -> List<Meters> {
 // What's at the very top of a stream is moved down a meter, so that there's a reach to feed it.
 fn cut_for(place: Place) -> Place { Place { ..place, meters: max(place.meters, 1) } }
 
-// Finds the reach that a place is in. At a cut, that's the one upstream.
+// Finds the run that a place is in. At a cut, that's the one upstream.
 fn Builder.foot_below(self, place: Place) -> Foot {
   @feet[place.stream].last_where(foot => foot.meters >= place.meters)
     else panic("a checked place is on its stream")
 }
 
-fn Builder.reach_at(self, place: Place) -> Size { @foot_below(place).pool }
+fn Builder.pool_at(self, place: Place) -> Size { @foot_below(place).pool }
 
 fn Builder.mark_at(self, catchment: Catchment, place: Place) -> Mark {
   foot = @foot_below(place)

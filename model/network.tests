@@ -1,5 +1,5 @@
 import ./catchment { House }
-import ./samples { at, bare_hill, beck, fork, log_dam, one_beck }
+import ./samples { at, bare_hill, beck, fork, log_dam, one_beck, pipe }
 
 // Returns the pools that water passes through, from a place to the edge of the map.
 fn way_down(catchment: Catchment, place: Place) -> List<Size> {
@@ -10,16 +10,22 @@ fn way_down(catchment: Catchment, place: Place) -> List<Size> {
 }
 
 test "a stream is cut every 100 m, and at the village" {
-  expect cuts_in(fork(), 1, []) == [100, 200, 250, 300, 400, 500]
+  expect cuts_in(fork(), 1) == [100, 200, 250, 300, 400, 500]
   short = Catchment { ..one_beck(), streams: [beck(0, 130, 0)], village: at(0, 0) }
-  expect cuts_in(short, 0, []) == [1, 100, 130]
-  expect cuts_in(short, 0, [at(0, 100), at(0, 42), at(1, 50)]) == [1, 42, 100, 130]
+  expect cuts_in(short, 0) == [1, 100, 130]
+}
+
+test "a stream is cut at its culverts, and not at its dams" {
+  places = [at(1, 100), at(1, 42), at(0, 50)]
+  expect cuts_in(Catchment { ..fork(), culverts: places.map(pipe) }, 1)
+    == [42, 100, 200, 250, 300, 400, 500]
+  expect cuts_in(Catchment { ..fork(), dams: places.map(log_dam) }, 1) == cuts_in(fork(), 1)
 }
 
 test "a stream is cut just above each place where water enters" {
   var catchment = Catchment { ..fork(), hillsides: [bare_hill(at(1, 1)), bare_hill(at(1, 250))] }
   catchment.streams[0].joins = at(1, 90)
-  expect cuts_in(catchment, 1, []) == [0, 89, 100, 200, 249, 250, 300, 400, 500]
+  expect cuts_in(catchment, 1) == [0, 89, 100, 200, 249, 250, 300, 400, 500]
 }
 
 test "a place at a cut is in the reach above it" {
@@ -45,9 +51,9 @@ test "each pool comes after the one that it drains into" {
 
 test "a dam holds back what enters at or above it, and nothing from below" {
   dams = [log_dam(at(0, 730)), log_dam(at(0, 0)), log_dam(at(0, 1000)), log_dam(at(0, 730))]
-  catchment = Catchment { ..one_beck(), dams }
-  ponds = Network.new(catchment).dams.map(dam => dam.pool)
   for (meters, passed) in [(0, [1, 0, 3, 2][..]), (730, [0, 3, 2][..]), (731, [2][..])] {
+    catchment = Catchment { ..one_beck(), dams, hillsides: [bare_hill(at(0, meters))] }
+    ponds = Network.new(catchment).dams.map(dam => dam.pool)
     expect way_down(catchment, at(0, meters)).filter_map(pool => ponds.find(pool)) == passed
   }
 }

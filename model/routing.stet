@@ -22,7 +22,7 @@ pub fn route(catchment: Catchment, network: Network, storm: Storm) -> List<Minut
     village = water.flow_down(network)
     held = water.held()
     is_rising = has_gained(before, held)
-    surface = Surface.new(network, held)
+    surface = Surface.new(network, held, water.outflows)
     minutes.push(Minute {
       balance: water.balance(),
       village,
@@ -57,6 +57,8 @@ type Water {
   grounds: List<Ground>,
   pools: List<Mix>,
   debris: List<Milligrams>,
+  // What left each pool in the latest minute.
+  outflows: List<Liters>,
   rain: Liters = 0,
   evaporated: Liters = 0,
   passed: Liters = 0,
@@ -74,6 +76,7 @@ fn Water.dry(catchment: Catchment, network: Network) -> Water {
     grounds: List.filled(catchment.hillsides.size, Ground {}),
     pools: List.filled(network.pools.size, Mix.empty(catchment.tributary_count())),
     debris: List.filled(network.pools.size, 0),
+    outflows: List.filled(network.pools.size, 0),
   }
 }
 
@@ -100,6 +103,7 @@ fn Water.flow_down(edit self, network: Network) -> Flow {
     leaving = @pools[i].draw(outflow(pool.shape, water, @debris[i]))
     afloat = washed_on(pool.shape, @debris[i], water, leaving.total)
     @debris[i] -= afloat
+    @outflows[i] = leaving.total
     if i == network.village_pool {
       at_village = Flow { liters: leaving.total, shares: leaving.shares }
     }

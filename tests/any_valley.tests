@@ -1,7 +1,8 @@
 // Rehearses generated valleys, whose numbers go to the ends of their ranges.
 
 import /model/catchment { Catchment, Culvert, Dam, Hillside, House, Place, Stream }
-import /model/samples { lined_with_houses, onto }
+import /model/report { Minute }
+import /model/samples { lined_with_houses, log_dam, onto }
 import /model/storm { Gauge, Storm }
 import /model/units { Micrometers, Percent }
 import /valley { rehearse, try_dams }
@@ -117,6 +118,26 @@ test "dams change where the rain is, and not how much" (parts: Parts, weather: W
     before = trial.before.minutes[i].balance
     expect minute.balance.in_streams + minute.balance.passed_downstream
       == before.in_streams + before.passed_downstream
+  }
+}
+
+test "dams that never hold water change no level and no flow" (parts: Parts, weather: Weather) {
+  var catchment = lined_with_houses(valley_of(parts))
+  for edit hillside in catchment.hillsides {
+    hillside.area_m2 = 1 + hillside.area_m2 % 5000
+    hillside.debris_g_per_m3 = 0  // Even an empty dam catches debris.
+  }
+
+  // These gaps pass all that such small hillsides can give, even in the narrowest stream.
+  proposed = parts.houses.map(((place, _)) => Dam {
+    ..log_dam(onto(catchment.streams, place)),
+    gap_mm: 99_999,
+    crest_mm: 100_000,
+  })
+
+  trial = try_dams(catchment, storm_of(weather), proposed)
+  for i, minute in trial.after.minutes {
+    expect Minute { ..minute, dams: minute.dams[..catchment.dams.size] } == trial.before.minutes[i]
   }
 }
 

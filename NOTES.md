@@ -1,11 +1,9 @@
 # Notes
 
 ## Open questions
-- The spec gives no equations and no gauge records, so the model is a textbook one and hasn't been
-  calibrated against a real flood. Does the owner have a storm to check it against?
-- "Rainfall always equals the water stored, evaporated or passed downstream" leaves no room for
-  water that was there before the storm. So streams start dry, and wet ground is ground with less
-  room in it. Is a base flow wanted? For now, enter the rain of the days before.
+- A proposed dam that never holds water is meant to change nothing in its trial. But dams catch
+  debris even when they're empty, so such a dam can keep a culvert clear and lower the levels there.
+  Should debris float under an empty dam? For now it doesn't.
 
 ## Rules that must always hold
 1. Every liter of rain is stored, has evaporated or has passed downstream, at every minute.
@@ -20,6 +18,7 @@
 
 ## Other rules
 - Minutes count from 0, and each gives the state at its end.
+- Streams start dry, with no base flow, and wet ground is ground with less room in it.
 - Each reading is rounded down to whole liters on each hillside, and falls evenly over its interval.
 - Only the soil evaporates, and only the storm's own water in it.
 - Levels are rounded down to the millimeter. Water that's level with a doorstep doesn't flood it.

@@ -15,11 +15,11 @@ The arguments are millimeters of rain in each hour, and the default is one hour 
 draws the flood in a made-up village, and tries three dams on each of two tributaries. It prints,
 among other things:
 
-    With three dams on Mill Sike, the peak changes by +0.69 m3/s
-      Bridge Cottage floods at  3:28, up to 317 mm deep.
+    With three dams on Mill Sike, the peak changes by +0.68 m3/s
+      Bridge Cottage floods at  3:27, up to 305 mm deep.
       Warning: Mill Sike now meets the peak of Moor Beck, with 0.70 m3/s in place of 0.04.
 
-    With three dams on Moor Beck, the peak changes by -0.74 m3/s
+    With three dams on Moor Beck, the peak changes by -0.69 m3/s
       No house floods.
 
 ## Call it
@@ -51,8 +51,10 @@ take about 10 seconds and 80 MB, and the example's village takes a fifth of a se
 - **Soil** takes in rain in proportion to the room that it has left. The rest runs off, and both
   reach the stream after a lag.
 - **Streams** are cut into reaches of up to 100 m, which flow by Manning's formula and spill onto
-  a floodplain.
+  a floodplain. A new reach begins wherever another stream or a hillside enters.
 - **Dams and culverts** hold level ponds, which leave under, through and over them.
+- **The level** at a house or the village is its own stream's, or that of the highest water further
+  down if that's higher.
 - **Debris** is swept off by runoff and floats down. Dams catch it, and it chokes culverts.
 
 It hasn't been calibrated against a real flood, so use it to compare choices and not as a forecast.
@@ -68,12 +70,17 @@ These hold of every report that either call returns:
 - The tributaries' shares add up to the reported flow at the village, in every minute and at the
   peak, and none is negative. No minute's flow is higher than the peak.
 - A trial's change in the peak is the difference between its two reports' peaks.
+- A trial's report without the proposed dams is exactly what a rehearsal gives, wherever they are.
 
 ## What's only tested
 
 - That the rain which is counted is what the gauges measured, and goes to the right tributary.
 - The levels and flows themselves, which are compared with sums worked by hand and with a plain
   model. Also debris, how deep a house floods, and the order of those that flood in the same minute.
+- That no house is reported dry while water further down stands above its doorstep, and that water
+  which enters below a house never lifts the level there above its own. Both are tried at every
+  meter of generated valleys.
+- That a proposed dam which never holds water changes nothing, but for the debris that it catches.
 - Finding each tributary's own peak, the coincidences, and whether a rehearsal ended too soon.
 - That bad maps are refused and good ones aren't, and that the C interface passes all this on.
 

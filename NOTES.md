@@ -24,8 +24,8 @@
 - Levels are rounded down to the millimeter. Water that's level with a doorstep doesn't flood it.
 - Houses that flood in the same minute are listed deepest first, and then in the caller's order.
 - A house or the village has the depth of its whole reach, or the level of the highest water further
-  down its stream's way if that's higher, even past a junction. Nothing such as a wall stands between
-  it and the stream.
+  down its stream's way if that's higher, even past a junction. Nothing such as a wall stands
+  between it and the stream.
 - Water further down, in a pond or a stream, raises levels only. It moves no liters, slows no flow
   and drowns no outlet. The level that's reported for a dam or a culvert is its own pond's.
 - A pond has upright sides and the area that the caller gives, however deep it gets.

@@ -7,12 +7,12 @@ import ./model/floods { find_floods, is_in_order, is_real, leaves_none_out }
 import ./model/network { Network }
 import ./model/peaks { find_peak, find_tributary_peak, is_highest }
 import ./model/report { Report, Trial }
-import ./model/routing { route }
+import ./model/routing { rainfall, route }
 import ./model/storm { Storm }
 
 // Runs a storm over the map, a minute at a time.
 export fn rehearse(catchment: Catchment, storm: Storm) -> Report fails Problem {
-  claim if succeeds { keeps_the_rules(result, catchment.houses) }
+  claim if succeeds { keeps_the_rules(result, catchment, storm) }
 
   check_catchment(catchment)
   check_storm(storm, catchment)
@@ -23,8 +23,8 @@ export fn rehearse(catchment: Catchment, storm: Storm) -> Report fails Problem {
 // proposed dams are numbered after the map's own, in the second report and in a Problem.
 export fn try_dams(catchment: Catchment, storm: Storm, proposed: [Dam]) -> Trial fails Problem {
   claim if succeeds {
-    keeps_the_rules(result.before, catchment.houses)
-      and keeps_the_rules(result.after, catchment.houses)
+    keeps_the_rules(result.before, catchment, storm)
+      and keeps_the_rules(result.after, catchment, storm)
       and result.peak_change == result.after.peak.flow.liters - result.before.peak.flow.liters
   }
 
@@ -50,17 +50,32 @@ export fn try_dams(catchment: Catchment, storm: Storm, proposed: [Dam]) -> Trial
 // Says what's wrong, in a sentence for the person who entered the map.
 export fn describe(problem: Problem) -> Text { "{problem}" }
 
-spec fn keeps_the_rules(report: Report, houses: [House]) -> Bool {
-  report.minutes.all(minute => minute.balance.adds_up() and minute.village.adds_up())
-    and report.floods.all(flood => is_real(flood, houses, report.minutes))
+spec fn keeps_the_rules(report: Report, catchment: Catchment, storm: Storm) -> Bool {
+  accounts_for_the_rain(report, catchment, storm)
+    and lists_the_floods(report, catchment.houses)
+    and shares_out_the_flow(report)
+}
+
+spec fn accounts_for_the_rain(report: Report, catchment: Catchment, storm: Storm) -> Bool {
+  every m, minute in report.minutes {
+    minute.balance.rain == rainfall(catchment.hillsides, storm, m + 1) and minute.balance.adds_up()
+  }
+}
+
+spec fn lists_the_floods(report: Report, houses: [House]) -> Bool {
+  report.floods.all(flood => is_real(flood, houses, report.minutes))
     and leaves_none_out(report.floods, houses, report.minutes)
     and is_in_order(report.floods)
+}
+
+spec fn shares_out_the_flow(report: Report) -> Bool {
+  report.minutes.all(minute => minute.village.adds_up())
     and is_highest(report.peak, report.minutes)
     and report.peak.flow.adds_up()
 }
 
 fn report_on(catchment: Catchment, network: Network, storm: Storm) -> Report {
-  claim keeps_the_rules(result, catchment.houses)
+  claim keeps_the_rules(result, catchment, storm)
 
   minutes = route(catchment, network, storm)
   tributaries = catchment.tributary_count()

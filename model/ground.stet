@@ -13,6 +13,9 @@ pub data Exchange { rain: Liters, runoff: Liters, seepage: Liters, evaporated: L
 pub fn Ground.advance(edit self, hillside: Hillside, storm: Storm, minute: Size) -> Exchange {
   claim old (@soil + @surface) + result.rain
     == @soil + @surface + result.runoff + result.seepage + result.evaporated
+  claim result.rain
+    == storm.measured(hillside.gauge, hillside.area_m2, minute + 1)
+      - storm.measured(hillside.gauge, hillside.area_m2, minute)
 
   rain = storm.rain(hillside.gauge, hillside.area_m2, minute)
   fastest = spread(liters_on(hillside.area_m2, hillside.soak_um_per_hour), 60, minute)

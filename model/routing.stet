@@ -1,6 +1,6 @@
 // Moves the storm's water down the valley, a minute at a time.
 
-import ./catchment { Catchment }
+import ./catchment { Catchment, Hillside }
 import ./debris { blocked_percent, swept_off, washed_on }
 import ./ground { Ground }
 import ./hydraulics { released }
@@ -11,12 +11,22 @@ import ./storm { Storm }
 import ./surface { Surface }
 import ./units { Liters, Milligrams }
 
+// The liters that the gauges have measured on some hillsides, after some minutes.
+pub spec fn rainfall(hillsides: [Hillside], storm: Storm, elapsed: Int) -> Int {
+  hillsides.sum(hillside => storm.measured(hillside.gauge, hillside.area_m2, elapsed))
+}
+
 // Runs a storm from a dry start. The map and the storm have to have been checked.
 pub fn route(catchment: Catchment, network: Network, storm: Storm) -> List<Minute> {
   claim every minute in result { minute.balance.adds_up() and minute.village.adds_up() }
+  claim every m, minute in result {
+    minute.balance.rain == rainfall(catchment.hillsides, storm, m + 1)
+  }
 
   var water = Water.dry(catchment, network), minutes = List<Minute>()
   for minute in 0..storm.duration() {
+    invariant minutes.size == minute and water.rain == rainfall(catchment.hillsides, storm, minute)
+
     before = water.held()
     water.rain_on(catchment, network, storm, minute)
     village = water.flow_down(network)
@@ -81,7 +91,15 @@ fn Water.dry(catchment: Catchment, network: Network) -> Water {
 }
 
 fn Water.rain_on(edit self, catchment: Catchment, network: Network, storm: Storm, minute: Size) {
+  claim @rain - old @rain
+    == rainfall(catchment.hillsides, storm, minute + 1)
+      - rainfall(catchment.hillsides, storm, minute)
+
   for i, hillside in catchment.hillsides {
+    invariant @rain - old @rain
+      == rainfall(catchment.hillsides[..i], storm, minute + 1)
+        - rainfall(catchment.hillsides[..i], storm, minute)
+
     exchange = @grounds[i].advance(hillside, storm, minute)
     @pools[network.inlets[i]].add(
       catchment.tributary_of(hillside),
@@ -95,7 +113,7 @@ fn Water.rain_on(edit self, catchment: Catchment, network: Network, storm: Storm
 
 // Lets each pool drain into the next, from the top down, and returns what left the village's.
 fn Water.flow_down(edit self, network: Network) -> Flow {
-  claim result.adds_up()
+  claim result.adds_up() and @rain == old @rain
 
   var at_village: Flow? = none
   for i, pool in reverse network.pools {
@@ -134,7 +152,7 @@ fn Water.held(self) -> List<Liters> { @pools.map(pool => pool.total) }
 
 // What's stored is counted afresh, and isn't worked out from what came and went.
 fn Water.balance(self) -> Balance {
-  claim result.adds_up()
+  claim result.adds_up() and result.rain == @rain
 
   Balance {
     rain: @rain,

@@ -24,8 +24,24 @@ pub fn Storm.duration(self) -> Size {
   @gauges[0].readings_um.size * @minutes_per_reading + @minutes_after
 }
 
+// The liters that a gauge has measured on an area after some minutes: all of each reading that's
+// over, and the part of the present one that's in proportion to the time.
+pub spec fn Storm.measured(self, gauge: Int, area: Int, elapsed: Int) -> Int {
+  if not (0 <= gauge < @gauges.size and elapsed >= 0) { return 0 }
+
+  readings = @gauges[gauge].readings_um
+  finished = elapsed / @minutes_per_reading
+  if finished >= readings.size { return readings.sum(depth => area * depth / 1000) }
+
+  present = area * readings[finished] / 1000
+  readings[..finished].sum(depth => area * depth / 1000)
+    + present * (elapsed % @minutes_per_reading) / @minutes_per_reading
+}
+
 // Returns the rain that falls in one minute on an area that `gauge` stands for.
 pub fn Storm.rain(self, gauge: Index, area: SquareMeters, minute: Size) -> Liters {
+  claim result == @measured(gauge, area, minute + 1) - @measured(gauge, area, minute)
+
   // It's dry after the last reading.
   depth = @gauges[gauge].readings_um.get(minute / @minutes_per_reading) else return 0
   spread(liters_on(area, depth), @minutes_per_reading, minute)

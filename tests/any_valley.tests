@@ -90,7 +90,13 @@ test "the rain that's accounted for is what the gauges measured" (parts: Parts, 
   minutes = rehearse(catchment, storm_of(weather)).minutes
   expect minutes.size == 15 and minutes[14].balance.rain == measured
   expect minutes.sum(minute => minute.village.liters) <= measured
-  for minute in minutes {
+  for m, minute in minutes {
+    // Each reading lasts three minutes, and a third of it falls in each.
+    expect minute.balance.rain == catchment.hillsides.sum(hillside => {
+      liters = weather.readings[hillside.gauge].map(depth => hillside.area_m2 * depth / 1000)
+      [0, 1, 2].sum(i => liters[i] * (m + 1 - 3 * i).clamp(0, 3) / 3)
+    })
+
     expect minute.house_levels_mm.size == catchment.houses.size
     expect minute.dams.sum(dam => dam.held) + minute.culverts.sum(culvert => culvert.pond.held)
       <= minute.balance.in_streams

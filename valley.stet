@@ -24,14 +24,14 @@ export fn rehearse(catchment: Catchment, storm: Storm) -> Report fails Problem {
 export fn try_dams(catchment: Catchment, storm: Storm, proposed: [Dam]) -> Trial fails Problem {
   claim if succeeds {
     keeps_the_rules(result.before, catchment, storm)
-      and keeps_the_rules(result.after, catchment, storm)
+      and keeps_the_rules(result.after, catchment.with_dams(proposed), storm)
       and result.peak_change == result.after.peak.flow.liters - result.before.peak.flow.liters
   }
 
   // What's proposed makes no difference to the report without it.
   claim if succeeds { result.before == rehearse(catchment, storm) }
 
-  dammed = Catchment { ..catchment, dams: catchment.dams + proposed }
+  dammed = catchment.with_dams(proposed)
   check_catchment(dammed)
   check_storm(storm, dammed)
 
@@ -51,9 +51,18 @@ export fn try_dams(catchment: Catchment, storm: Storm, proposed: [Dam]) -> Trial
 export fn describe(problem: Problem) -> Text { "{problem}" }
 
 spec fn keeps_the_rules(report: Report, catchment: Catchment, storm: Storm) -> Bool {
-  accounts_for_the_rain(report, catchment, storm)
+  is_complete(report, catchment, storm)
+    and accounts_for_the_rain(report, catchment, storm)
     and lists_the_floods(report, catchment.houses)
     and shares_out_the_flow(report)
+}
+
+// The other rules would all hold of a report that had no minutes, or no levels in them.
+spec fn is_complete(report: Report, catchment: Catchment, storm: Storm) -> Bool {
+  storm.gauges.first() is some(gauge)
+    and report.minutes.size
+      == gauge.readings_um.size * storm.minutes_per_reading + storm.minutes_after
+    and report.minutes.all(minute => minute.covers(catchment))
 }
 
 spec fn accounts_for_the_rain(report: Report, catchment: Catchment, storm: Storm) -> Bool {
@@ -75,6 +84,7 @@ spec fn shares_out_the_flow(report: Report) -> Bool {
 }
 
 fn report_on(catchment: Catchment, network: Network, storm: Storm) -> Report {
+  proved require network.fits(catchment)
   claim keeps_the_rules(result, catchment, storm)
 
   minutes = route(catchment, network, storm)

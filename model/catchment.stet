@@ -88,6 +88,12 @@ pub data Culvert {
 
 pub data House { beside: Place, doorstep_mm: Level }
 
+pub fn Catchment.with_dams(self, proposed: [Dam]) -> Catchment {
+  claim result.dams == @dams + proposed and result == Catchment { ..self, dams: result.dams }
+
+  Catchment { ..self, dams: @dams + proposed }
+}
+
 // Returns the level of the bed at a place.
 pub fn Catchment.bed(self, place: Place) -> Int {
   stream = @streams[place.stream]
@@ -95,6 +101,9 @@ pub fn Catchment.bed(self, place: Place) -> Int {
 }
 
 pub fn Catchment.tributary_count(self) -> Size {
+  claim every stream in @streams { stream.tributary < result }
+  claim result == 0 or any stream in @streams { stream.tributary == result - 1 }
+
   var count = 0
   for stream in @streams { count = max(count, stream.tributary + 1) }
   count

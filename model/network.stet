@@ -38,24 +38,34 @@ pub data Network {
   village_pool: Size,
 }
 
+// Whether the network has each of the map's houses, dams and culverts.
+pub spec fn Network.fits(self, catchment: Catchment) -> Bool {
+  @houses.size == catchment.houses.size
+    and @dams.size == catchment.dams.size
+    and @culverts.size == catchment.culverts.size
+}
+
 // The catchment has to have been checked.
 pub fn Network.new(catchment: Catchment) -> Network {
-  var builder = Builder { feet: catchment.streams.map(_ => List<Foot>()) }
+  claim if succeeds { result.fits(catchment) }
+
+  var builder = Builder {
+    feet: catchment.streams.map(_ => List<Foot>()),
+    dams: List.filled(catchment.dams.size, none),
+    culverts: List.filled(catchment.culverts.size, none),
+  }
+
   for index in downstream_first(catchment) { builder.add_stream(catchment, index) }
 
   Network {
     pools: builder.pools,
     inlets: catchment.hillsides.map(hillside => builder.pool_at(hillside.drains_to)),
-    dams: in_map_order(builder.dams),
-    culverts: in_map_order(builder.culverts),
+    dams: builder.dams.map(dam => dam else panic("a checked dam is on its stream")),
+    culverts: builder.culverts.map(pipe => pipe else panic("a checked culvert is on its stream")),
     houses: catchment.houses.map(house => builder.mark_at(catchment, house.beside)),
     village: builder.mark_at(catchment, catchment.village),
     village_pool: builder.pool_at(cut_for(catchment.village)),
   }
-}
-
-fn in_map_order(numbered: [(Size, Barrier)]) -> List<Barrier> {
-  numbered.sorted_by(((number, _)) => number).map(((_, barrier)) => barrier)
 }
 
 // The last of a run of places that take their depth from one pool. A run is a whole reach, unless
@@ -66,9 +76,9 @@ type Builder {
   pools: List<Pool> = [],
   // For each stream, its runs from the bottom up.
   feet: List<List<Foot>>,
-  // Each of these has its position in the map's list.
-  dams: List<(Size, Barrier)> = [],
-  culverts: List<(Size, Barrier)> = [],
+  // These are in the map's order, and each is none until its stream has been added.
+  dams: List<Barrier?>,
+  culverts: List<Barrier?>,
 }
 
 fn Builder.add_stream(edit self, catchment: Catchment, index: Size) {
@@ -88,7 +98,7 @@ fn Builder.add_stream(edit self, catchment: Catchment, index: Size) {
       if cut_for(culvert.place) != foot { continue }
       pond = Pond.behind_culvert(culvert, catchment.bed(foot))
       pool = @add_above(edit downstream, :culvert(pond, culvert))
-      @culverts.push((number, Barrier { pool, pond }))
+      @culverts[number] = Barrier { pool, pond }
     }
 
     // The reach drains through each dam along it, and the places below one have what it lets by.
@@ -96,7 +106,7 @@ fn Builder.add_stream(edit self, catchment: Catchment, index: Size) {
       if not (top <= place.meters <= foot.meters) { continue }
       pond = Pond.behind_dam(catchment.dams[number], stream, catchment.bed(place))
       pool = @add_above(edit downstream, :dam(pond))
-      @dams.push((number, Barrier { pool, pond }))
+      @dams[number] = Barrier { pool, pond }
       if place != foot { @add_run(catchment, pool, reach, place.meters + 1, foot) }
       foot = place
     }

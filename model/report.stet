@@ -1,5 +1,6 @@
 // What a rehearsal or a trial of dams returns.
 
+import ./catchment { Catchment }
 import ./units { Index, Liters, Percent }
 
 pub data Report {
@@ -28,6 +29,14 @@ pub data Minute {
   culverts: List<Crossing>,
   // Whether any reach or pond gained water in this minute.
   is_rising: Bool,
+}
+
+// Whether a minute has an entry for each tributary, house, dam and culvert of the map.
+pub spec fn Minute.covers(self, catchment: Catchment) -> Bool {
+  @village.shares.size == catchment.tributary_count()
+    and @house_levels_mm.size == catchment.houses.size
+    and @dams.size == catchment.dams.size
+    and @culverts.size == catchment.culverts.size
 }
 
 // The level is none while the stream passes freely, and nothing is held.

@@ -18,6 +18,8 @@ pub spec fn rainfall(hillsides: [Hillside], storm: Storm, elapsed: Int) -> Int {
 
 // Runs a storm from a dry start. The map and the storm have to have been checked.
 pub fn route(catchment: Catchment, network: Network, storm: Storm) -> List<Minute> {
+  proved require network.fits(catchment)
+  claim result.size == storm.duration() and every minute in result { minute.covers(catchment) }
   claim every minute in result { minute.balance.adds_up() and minute.village.adds_up() }
   claim every m, minute in result {
     minute.balance.rain == rainfall(catchment.hillsides, storm, m + 1)
@@ -26,6 +28,7 @@ pub fn route(catchment: Catchment, network: Network, storm: Storm) -> List<Minut
   var water = Water.dry(catchment, network), minutes = List<Minute>()
   for minute in 0..storm.duration() {
     invariant minutes.size == minute and water.rain == rainfall(catchment.hillsides, storm, minute)
+    invariant water.has_shares_for(catchment.tributary_count())
 
     before = water.held()
     water.rain_on(catchment, network, storm, minute)
@@ -81,6 +84,10 @@ spec fn on_land(grounds: [Ground]) -> Int {
 
 spec fn in_pools(pools: [Mix]) -> Int { pools.sum(pool => pool.total) }
 
+spec fn Water.has_shares_for(self, tributaries: Int) -> Bool {
+  every pool in @pools { pool.shares.size == tributaries }
+}
+
 fn Water.dry(catchment: Catchment, network: Network) -> Water {
   Water {
     grounds: List.filled(catchment.hillsides.size, Ground {}),
@@ -91,6 +98,10 @@ fn Water.dry(catchment: Catchment, network: Network) -> Water {
 }
 
 fn Water.rain_on(edit self, catchment: Catchment, network: Network, storm: Storm, minute: Size) {
+  claim every n: Size {
+    if (old self).has_shares_for(n) { @has_shares_for(n) }
+  }
+
   claim @rain - old @rain
     == rainfall(catchment.hillsides, storm, minute + 1)
       - rainfall(catchment.hillsides, storm, minute)
@@ -114,6 +125,9 @@ fn Water.rain_on(edit self, catchment: Catchment, network: Network, storm: Storm
 // Lets each pool drain into the next, from the top down, and returns what left the village's.
 fn Water.flow_down(edit self, network: Network) -> Flow {
   claim result.adds_up() and @rain == old @rain
+  claim every n: Size {
+    if (old self).has_shares_for(n) { @has_shares_for(n) and result.shares.size == n }
+  }
 
   var at_village: Flow? = none
   for i, pool in reverse network.pools {

@@ -3,7 +3,7 @@
 import ./model/catchment { Catchment, Dam, House }
 import ./model/checks { Problem, check_catchment, check_storm }
 import ./model/coincidences { find_coincidences, slowed_tributaries }
-import ./model/floods { find_floods, is_in_order, is_real, leaves_none_out }
+import ./model/floods { find_floods, has_true_depths, is_in_order, is_real, leaves_none_out }
 import ./model/network { Network }
 import ./model/peaks { find_peak, find_tributary_peak, is_highest }
 import ./model/report { Report, Trial }
@@ -73,6 +73,7 @@ spec fn accounts_for_the_rain(report: Report, catchment: Catchment, storm: Storm
 
 spec fn lists_the_floods(report: Report, houses: [House]) -> Bool {
   report.floods.all(flood => is_real(flood, houses, report.minutes))
+    and report.floods.all(flood => has_true_depths(flood, houses, report.minutes))
     and leaves_none_out(report.floods, houses, report.minutes)
     and is_in_order(report.floods)
 }

@@ -25,3 +25,27 @@ test "houses are in order of time, then of depth, and then of the caller's list"
 }
 
 expect floods_at([], [[], []]) == []
+
+// With so few heights, houses often tie in both their minute and their depth.
+type Height = Int where 0 <= it <= 3
+
+test "the list is what a warden would write while watching the water" (
+  doorsteps: [Height; 5],
+  rows: [[Height; 5]; 4],
+) {
+  var seen = List<Flood>()
+  for minute, levels in rows {
+    for depth in [3, 2, 1] {
+      for house in 0..5 {
+        if levels[house] - doorsteps[house] != depth { continue }
+        if edit seen.first_where(flood => flood.house == house) is some(flood) {
+          flood.deepest_mm = max(flood.deepest_mm, depth)
+        } else {
+          seen.push(Flood { house, minute, first_depth_mm: depth, deepest_mm: depth })
+        }
+      }
+    }
+  }
+
+  expect floods_at(doorsteps.map(h => Int(h)), rows.map(row => row.map(h => Int(h)))) == seen
+}

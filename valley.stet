@@ -8,11 +8,14 @@ import ./model/network { Network }
 import ./model/peaks { find_peak, find_tributary_peak, is_highest }
 import ./model/report { Report, Trial }
 import ./model/routing { rainfall, route }
+import ./model/sense { is_map_problem, is_storm_problem, map_makes_sense, storm_makes_sense }
 import ./model/storm { Storm }
 
 // Runs a storm over the map, a minute at a time.
 export fn rehearse(catchment: Catchment, storm: Storm) -> Report fails Problem {
   claim if succeeds { keeps_the_rules(result, catchment, storm) }
+  claim if succeeds { makes_sense(catchment, storm) }
+  claim if fails problem { is_fair_refusal(problem, catchment, storm) }
 
   check_catchment(catchment)
   check_storm(storm, catchment)
@@ -26,6 +29,11 @@ export fn try_dams(catchment: Catchment, storm: Storm, proposed: [Dam]) -> Trial
     keeps_the_rules(result.before, catchment, storm)
       and keeps_the_rules(result.after, catchment.with_dams(proposed), storm)
       and result.peak_change == result.after.peak.flow.liters - result.before.peak.flow.liters
+  }
+
+  claim if succeeds { makes_sense(catchment.with_dams(proposed), storm) }
+  claim if fails problem {
+    is_fair_refusal(problem, catchment.with_dams(proposed), storm)
   }
 
   // What's proposed makes no difference to the report without it.
@@ -49,6 +57,16 @@ export fn try_dams(catchment: Catchment, storm: Storm, proposed: [Dam]) -> Trial
 
 // Says what's wrong, in a sentence for the person who entered the map.
 export fn describe(problem: Problem) -> Text { "{problem}" }
+
+spec fn makes_sense(catchment: Catchment, storm: Storm) -> Bool {
+  map_makes_sense(catchment) and storm_makes_sense(storm, catchment.hillsides)
+}
+
+// Whether the Problem is true, and is a reason to refuse. That's only tested of a circle.
+spec fn is_fair_refusal(problem: Problem, catchment: Catchment, storm: Storm) -> Bool {
+  (is_map_problem(problem, catchment) or is_storm_problem(problem, storm, catchment.hillsides))
+    and (problem is :stream_flows_in_circle(_) or not makes_sense(catchment, storm))
+}
 
 spec fn keeps_the_rules(report: Report, catchment: Catchment, storm: Storm) -> Bool {
   is_complete(report, catchment, storm)

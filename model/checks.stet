@@ -2,7 +2,11 @@
 // tested against its type.
 
 import graph { Graph }
-import ./catchment { Catchment, Place }
+import ./catchment { Catchment, Place, Stream }
+import ./sense {
+  is_map_problem, is_storm_problem, leaves_the_map, map_makes_sense, storm_makes_sense,
+  streams_make_sense, whole_rainfall,
+}
 import ./storm { Storm, liters_on }
 import ./units { Index }
 
@@ -57,6 +61,9 @@ Problem is Shown {
 const max_rain = 1_000_000_000_000_000
 
 pub fn check_catchment(catchment: Catchment) fails Problem {
+  claim if succeeds { map_makes_sense(catchment) }
+  claim if fails problem { is_map_problem(problem, catchment) }
+
   check_streams(catchment)
   for i, hillside in catchment.hillsides {
     if not is_on_map(catchment, hillside.drains_to) { fail :hillside_off_map(i) }
@@ -83,6 +90,9 @@ pub fn check_catchment(catchment: Catchment) fails Problem {
 }
 
 fn check_streams(catchment: Catchment) fails Problem {
+  claim if succeeds { streams_make_sense(catchment.streams) }
+  claim if fails problem { is_map_problem(problem, catchment) }
+
   tributaries = Set.of(catchment.streams.map(stream => stream.tributary))
   for i, stream in catchment.streams {
     if stream.length_m == 0 { fail :stream_has_no_length(i) }
@@ -103,11 +113,53 @@ fn check_streams(catchment: Catchment) fails Problem {
 
 // Returns the streams' positions, each after that of the stream that it joins.
 pub fn downstream_first(catchment: Catchment) -> List<u32> fails Problem {
-  joins = Graph.of(catchment.streams, (edit edges, stream) => {
-    if stream.joins is some(place) { edges.add(place.stream) }
-  })
+  spec streams = catchment.streams
+  claim if succeeds {
+    every i in 0..streams.size { leaves_the_map(streams, i, streams.size) }
+  }
 
-  joins.reverse_toposort() catch circle { fail :stream_flows_in_circle(circle.nodes[0]) }
+  claim if fails problem { problem is :stream_flows_in_circle(_) }
+
+  var joins = List<(Int, Int)>()
+  for i, stream in catchment.streams {
+    invariant every k in 0..i {
+      if streams[k].joins is some(place) { joins.has((k, place.stream)) }
+    }
+
+    if stream.joins is some(place) { joins.push((i, place.stream)) }
+  }
+
+  graph = Graph.from_edges(catchment.streams.size, joins) else panic("each joins one of the others")
+  order = graph.reverse_toposort() catch circle { fail :stream_flows_in_circle(circle.nodes[0]) }
+  prove every i in 0..order.size {
+    if streams[order[i]].joins is some(place) {
+      any k in 0..i { order[k] == place.stream }
+    }
+  }
+
+  prove every i in 0..order.size { leaves_the_map(streams, order[i], streams.size) } by {
+    leaves_in_order(streams, order, i, streams.size)
+  }
+
+  order
+}
+
+proof fn leaves_in_order(streams: [Stream], order: [u32], at: Int, junctions: Int) {
+  require 0 <= at < order.size and at <= junctions
+  require every i in 0..order.size {
+    order[i] < streams.size
+      and if streams[order[i]].joins is some(place) {
+        any k in 0..i { order[k] == place.stream }
+      }
+  }
+
+  claim leaves_the_map(streams, order[at], junctions)
+  decreases at
+
+  place = streams[order[at]].joins else return
+  prove every k in 0..at { leaves_the_map(streams, order[k], junctions - 1) } by {
+    leaves_in_order(streams, order, k, junctions - 1)
+  }
 }
 
 fn is_on_map(catchment: Catchment, place: Place) -> Bool {
@@ -115,6 +167,9 @@ fn is_on_map(catchment: Catchment, place: Place) -> Bool {
 }
 
 pub fn check_storm(storm: Storm, catchment: Catchment) fails Problem {
+  claim succeeds == storm_makes_sense(storm, catchment.hillsides)
+  claim if fails problem { is_storm_problem(problem, storm, catchment.hillsides) }
+
   first = storm.gauges.first() else fail :no_readings
   for i, gauge in storm.gauges {
     if gauge.readings_um.size != first.readings_um.size { fail :gauge_is_uneven(i) }
@@ -124,8 +179,15 @@ pub fn check_storm(storm: Storm, catchment: Catchment) fails Problem {
 
   var rain = 0
   for i, hillside in catchment.hillsides {
+    invariant rain == whole_rainfall(catchment.hillsides[..i], storm) and rain <= max_rain
+
     gauge = storm.gauges.get(hillside.gauge) else fail :hillside_has_no_gauge(i)
-    for depth in gauge.readings_um {
+    for k, depth in gauge.readings_um {
+      invariant rain <= max_rain
+      invariant rain
+        == whole_rainfall(catchment.hillsides[..i], storm)
+          + gauge.readings_um[..k].sum(earlier => hillside.area_m2 * earlier / 1000)
+
       rain += liters_on(hillside.area_m2, depth)
       if rain > max_rain { fail :too_much_rain }
     }

@@ -1,0 +1,144 @@
+// What the claims about refusals leave out: that a circle which is reported is real, and that
+// whatever passes the checks gets an answer and not a panic.
+
+import /model/catchment { Catchment, Culvert, Dam, Hillside, House, Place, Stream }
+import /model/checks { Problem }
+import /model/samples { at, bare_hill, beck, log_dam, one_beck, pipe, steady_rain }
+import /model/storm { Gauge, Storm }
+import /valley { rehearse, try_dams }
+
+fn refusal(catchment: Catchment, storm: Storm) -> Problem? {
+  _ = rehearse(catchment, storm) catch problem { return problem }
+  none
+}
+
+fn comes_back(streams: [Stream], start: Int) -> Bool {
+  var stream = start
+  for _ in streams {
+    place = streams[stream].joins else return false
+    stream = place.stream
+    if stream == start { return true }
+  }
+
+  false
+}
+
+const shower = Storm { ..steady_rain(1000, 1, minutes_after: 2), minutes_per_reading: 2 }
+
+test "of all the ways to join four streams, just those with a circle are refused" {
+  var answered = 0
+  for way in 0..625 {
+    // The feet are all level, so no junction runs uphill. A 4 is the edge of the map.
+    targets = [way % 5, way / 5 % 5, way / 25 % 5, way / 125]
+    streams = targets.map(target => beck(0, 2, 0, if target == 4 { none } else { at(target, 2) }))
+    match refusal(Catchment { ..one_beck(), streams, village: at(0, 2) }, shower) {
+      some(:stream_flows_in_circle(stream)) => expect comes_back(streams, stream)
+      other => {
+        expect other is none and not [0, 1, 2, 3].any(stream => comes_back(streams, stream))
+        answered += 1
+      }
+    }
+  }
+
+  // By Cayley's formula, that's the number of trees on the four streams and the edge.
+  expect answered == 125
+}
+
+// The numbers are tiny, so that a slip often lands on the very edge of what's allowed.
+type Tiny = Int where 0 <= it <= 3
+data Spot { stream: Tiny, meters: Tiny }
+
+type Slip =
+  | length(Tiny, Tiny)
+  | top(Tiny, Tiny)
+  | foot(Tiny, Tiny)
+  | tributary(Tiny, Tiny)
+  | junction(Tiny, Spot?)
+  | hillside(Spot, Tiny)
+  | dam(Spot, Tiny)
+  | culvert(Spot, Tiny)
+  | house(Spot, Tiny)
+  | village(Spot)
+  | gauge(Tiny)
+
+fn Spot.place(self) -> Place { at(@stream, @meters) }
+
+// Three streams of 2 m, of which two join the middle of the other.
+fn tiny_valley() -> Catchment {
+  main = Stream { ..beck(0, 2, 0), top_mm: 2 }
+  side = Stream { ..beck(1, 2, 1, at(1, 1)), top_mm: 3 }
+  Catchment { ..one_beck(), streams: [side, main, side], village: at(1, 2) }
+}
+
+fn make(slip: Slip, edit map: Catchment, edit storm: Storm) {
+  match slip {
+    :length(i, meters) => map.streams[i % 3].length_m = meters
+    :top(i, level) => map.streams[i % 3].top_mm = level
+    :foot(i, level) => map.streams[i % 3].foot_mm = level
+    :tributary(i, tributary) => map.streams[i % 3].tributary = tributary
+    :junction(i, spot) => map.streams[i % 3].joins = spot.map(joins => joins.place())
+    :hillside(spot, n) => map.hillsides.push(Hillside { ..bare_hill(spot.place()), gauge: n / 3 })
+    :dam(spot, crest_mm) => map.dams.push(Dam { ..log_dam(spot.place()), gap_mm: 0, crest_mm })
+    :culvert(spot, n) => map.culverts.push(Culvert { ..pipe(spot.place()), road_mm: 999 + n })
+    :house(spot, doorstep_mm) => map.houses.push(House { beside: spot.place(), doorstep_mm })
+    :village(spot) => map.village = spot.place()
+    :gauge(n) => storm.gauges.push(Gauge { readings_um: List.filled(n, 500) })
+  }
+}
+
+// Whether a place is on a stream, whose bed there is no higher than `level`.
+fn is_over_bed(streams: [Stream], place: Place, level: Int) -> Bool {
+  stream = streams.get(place.stream) else return false
+  left = stream.length_m - place.meters
+  left >= 0 and level * stream.length_m >= stream.top_mm * left + stream.foot_mm * place.meters
+}
+
+fn is_sensible(map: Catchment, storm: Storm) -> Bool {
+  tributaries = Set.of(map.streams.map(stream => stream.tributary))
+  places = [map.village]
+    + map.hillsides.map(hillside => hillside.drains_to)
+    + map.dams.map(dam => dam.place)
+    + map.culverts.map(culvert => culvert.place)
+
+  for stream in map.streams {
+    if stream.length_m == 0 or stream.foot_mm >= stream.top_mm { return false }
+    if stream.tributary >= tributaries.size { return false }
+    place = stream.joins else continue
+    if not is_over_bed(map.streams, place, stream.foot_mm) { return false }
+  }
+
+  not [0, 1, 2].any(stream => comes_back(map.streams, stream))
+    and places.all(place => is_over_bed(map.streams, place, 3))
+    and map.houses.all(house => is_over_bed(map.streams, house.beside, house.doorstep_mm))
+    and map.dams.all(dam => dam.crest_mm > dam.gap_mm)
+    and map.culverts.all(culvert => culvert.road_mm >= culvert.diameter_mm)
+    and map.hillsides.all(hillside => hillside.gauge < storm.gauges.size)
+    and storm.gauges.all(gauge => gauge.readings_um.size == 1)
+}
+
+test "a map with slips in it is answered if it still makes sense, and else refused" (
+  slips: [Slip; 12],
+) {
+  // A slip that's refused is taken back, so that the later ones are tried on a sensible map.
+  var map = tiny_valley(), storm = copy shower
+  for slip in slips {
+    var next_map = copy map, next_storm = copy storm
+    make(slip, edit next_map, edit next_storm)
+    problem = refusal(next_map, next_storm)
+    expect (problem is none) == is_sensible(next_map, next_storm)
+
+    undammed = Catchment { ..next_map, dams: [] }
+    if problem is some(reason) {
+      _ = try_dams(undammed, next_storm, next_map.dams) catch in_trial {
+        expect in_trial == reason
+        continue
+      }
+
+      panic("a trial answered what a rehearsal refused")
+    }
+
+    expect try_dams(undammed, next_storm, next_map.dams) succeeds
+    map = next_map
+    storm = next_storm
+  }
+}

@@ -4,6 +4,7 @@ import ./model/catchment { Catchment, Dam, House }
 import ./model/checks { Problem, check_catchment, check_storm }
 import ./model/coincidences { find_coincidences, slowed_tributaries }
 import ./model/floods { find_floods, has_true_depths, is_in_order, is_real, leaves_none_out }
+import ./model/layout { follows_the_map }
 import ./model/network { Network }
 import ./model/peaks { find_peak, find_tributary_peak, is_highest }
 import ./model/report { Report, Trial }
@@ -103,7 +104,7 @@ spec fn shares_out_the_flow(report: Report) -> Bool {
 }
 
 fn report_on(catchment: Catchment, network: Network, storm: Storm) -> Report {
-  proved require network.fits(catchment)
+  proved require follows_the_map(network, catchment)
   claim keeps_the_rules(result, catchment, storm)
 
   minutes = route(catchment, network, storm)

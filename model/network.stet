@@ -3,6 +3,8 @@
 import ./catchment { Catchment, Culvert, Place }
 import ./checks { downstream_first }
 import ./hydraulics { Pond, Reach }
+import ./layout { follows_the_map, has_no_inlet, is_at, is_inlet, is_laid_out, site_of, stands_at }
+import ./sense { has_place, map_makes_sense }
 import ./units { Meters }
 
 // Water is mixed evenly within a reach, so longer ones would smear a flood's peak.
@@ -14,8 +16,21 @@ pub data Pool {
   shape: Shape,
   // This is none if the water leaves the map from here.
   downstream: Size?,
-  // The highest of the places that take their depth from this pool, if any do.
+  // Where a reach begins, or where a pond's dam or culvert stands.
+  place: Place,
+  // The places from `top_m` down to this take their depth from this pool. Those are a whole reach,
+  // unless dams divide it.
+  foot_m: Meters,
+  // The highest of those places, if there are any.
   top: Mark? = none,
+}
+
+pub fn Pool.top_m(self) -> Int {
+  if @shape is :reach(_) { @place.meters } else { @place.meters + 1 }
+}
+
+pub fn Pool.has(self, place: Place) -> Bool {
+  place.stream == @place.stream and @top_m() <= place.meters <= @foot_m
 }
 
 // A place where the level is read.
@@ -38,24 +53,22 @@ pub data Network {
   village_pool: Size,
 }
 
-// Whether the network has each of the map's houses, dams and culverts.
-pub spec fn Network.fits(self, catchment: Catchment) -> Bool {
-  @houses.size == catchment.houses.size
-    and @dams.size == catchment.dams.size
-    and @culverts.size == catchment.culverts.size
-}
-
 // The catchment has to have been checked.
 pub fn Network.new(catchment: Catchment) -> Network {
-  claim if succeeds { result.fits(catchment) }
+  proved require map_makes_sense(catchment)
+  claim if succeeds { follows_the_map(result, catchment) }
 
   var builder = Builder {
-    feet: catchment.streams.map(_ => List<Foot>()),
+    firsts: List.filled(catchment.streams.size, none),
     dams: List.filled(catchment.dams.size, none),
     culverts: List.filled(catchment.culverts.size, none),
   }
 
-  for index in downstream_first(catchment) { builder.add_stream(catchment, index) }
+  for index in downstream_first(catchment) {
+    invariant builder.is_sound(catchment)
+
+    builder.add_stream(catchment, index)
+  }
 
   Network {
     pools: builder.pools,
@@ -68,77 +81,154 @@ pub fn Network.new(catchment: Catchment) -> Network {
   }
 }
 
-// The last of a run of places that take their depth from one pool. A run is a whole reach, unless
-// dams divide it.
-data Foot { meters: Meters, pool: Size, reach: Reach }
-
 type Builder {
   pools: List<Pool> = [],
-  // For each stream, its runs from the bottom up.
-  feet: List<List<Foot>>,
-  // These are in the map's order, and each is none until its stream has been added.
+  // These are in the map's order, and each is none until its stream has been added. `firsts` has
+  // the position of each stream's lowest pool.
+  firsts: List<Size?>,
   dams: List<Barrier?>,
   culverts: List<Barrier?>,
 }
 
+spec fn Builder.is_sound(self, map: Catchment) -> Bool {
+  is_laid_out(map, @pools)
+    and @pools.all(
+      pool => pool.place.stream < @firsts.size and @firsts[pool.place.stream] is not none
+    )
+    and @dams.size == map.dams.size
+    and @culverts.size == map.culverts.size
+    and every i, dam in @dams {
+      if dam is some(barrier) { stands_at(@pools, barrier, map.dams[i].place) }
+    }
+    and every i, culvert in @culverts {
+      if culvert is some(barrier) { stands_at(@pools, barrier, map.culverts[i].place) }
+    }
+}
+
+// Whether a stream has been built from its foot up to just below `meters`, and no further.
+spec fn Builder.is_up_to(self, map: Catchment, index: Int, meters: Int) -> Bool {
+  0 <= index < map.streams.size
+    and index < @firsts.size
+    and @firsts[index] is not none
+    and if @pools.last() is some(last) and last.place.stream == index {
+      last.top_m() == meters + 1
+    } else {
+      meters == map.streams[index].length_m and @pools.all(pool => pool.place.stream != index)
+    }
+}
+
 fn Builder.add_stream(edit self, catchment: Catchment, index: Size) {
+  require @firsts[index] is none
+  proved require map_makes_sense(catchment) and @is_sound(catchment)
+  claim @is_sound(catchment)
+
   stream = catchment.streams[index]
   cuts = cuts_in(catchment, index)
   dams = dams_on(catchment, index)
-  var downstream = stream.joins.map(place => @pool_at(place))
+  @firsts[index] = @pools.size
   for i in reverse 0..cuts.size {
-    top = if i == 0 { 0 } else { cuts[i - 1] + 1 }
-    var foot = Place { stream: index, meters: cuts[i] }
+    invariant @is_sound(catchment) and (i == 0 or @is_up_to(catchment, index, cuts[i - 1]))
+
+    top = Place { stream: index, meters: if i == 0 { 0 } else { cuts[i - 1] + 1 } }
 
     // A reach that ends at the stream's very top still needs some length to hold water.
     reach = Reach.new(stream, if i == 0 { max(cuts[i], 1) } else { cuts[i] - cuts[i - 1] })
 
     // This builds from the bottom up, so a dam at the same place as a culvert shields it.
-    for number, culvert in reverse catchment.culverts {
-      if cut_for(culvert.place) != foot { continue }
-      pond = Pond.behind_culvert(culvert, catchment.bed(foot))
-      pool = @add_above(edit downstream, :culvert(pond, culvert))
-      @culverts[number] = Barrier { pool, pond }
-    }
-
-    // The reach drains through each dam along it, and the places below one have what it lets by.
-    for (number, place) in reverse dams {
-      if not (top <= place.meters <= foot.meters) { continue }
-      pond = Pond.behind_dam(catchment.dams[number], stream, catchment.bed(place))
-      pool = @add_above(edit downstream, :dam(pond))
-      @dams[number] = Barrier { pool, pond }
-      if place != foot { @add_run(catchment, pool, reach, place.meters + 1, foot) }
-      foot = place
-    }
-
-    pool = @add_above(edit downstream, :reach(reach))
-    @add_run(catchment, pool, reach, top, foot)
+    @add_culverts(catchment, reach, Place { stream: index, meters: cuts[i] })
+    @add_reach(catchment, reach, dams, top, cuts[i])
   }
 }
 
-// Has the places from `top` down to `foot` take their depth from a pool.
-fn Builder.add_run(
-  edit self,
-  catchment: Catchment,
-  pool: Size,
-  reach: Reach,
-  top: Meters,
-  foot: Place,
-) {
-  @pools[pool].top = Mark { pool, reach, bed_mm: catchment.bed(Place { ..foot, meters: top }) }
-  @feet[foot.stream].push(Foot { meters: foot.meters, pool, reach })
+fn Builder.add_culverts(edit self, catchment: Catchment, reach: Reach, foot: Place) {
+  proved require @is_sound(catchment) and @is_up_to(catchment, foot.stream, foot.meters)
+  proved require has_place(catchment.streams, foot)
+  claim @is_sound(catchment) and @is_up_to(catchment, foot.stream, foot.meters)
+
+  for number, culvert in reverse catchment.culverts {
+    invariant @is_sound(catchment) and @is_up_to(catchment, foot.stream, foot.meters)
+
+    if cut_for(culvert.place) != foot { continue }
+    pond = Pond.behind_culvert(culvert, catchment.bed(foot))
+    pool = @add_pool(catchment, :culvert(pond, culvert), reach, foot, foot.meters)
+    @culverts[number] = Barrier { pool, pond }
+  }
 }
 
-// Adds a pool that drains into `top`, makes it the new top, and returns its position.
-fn Builder.add_above(edit self, edit top: Size?, shape: Shape) -> Size {
-  pool = @pools.size
-  @pools.push(Pool { shape, downstream: top })
-  top = pool
-  pool
+// The reach drains through each dam along it, and the places below one have what it lets by.
+fn Builder.add_reach(
+  edit self,
+  catchment: Catchment,
+  reach: Reach,
+  dams: [(Size, Place)],
+  top: Place,
+  foot_m: Meters,
+) {
+  proved require @is_sound(catchment) and @is_up_to(catchment, top.stream, foot_m)
+  proved require top.meters <= foot_m <= catchment.streams[top.stream].length_m
+  proved require has_no_inlet(catchment, top.stream, top.meters, foot_m)
+  proved require are_dams_on(catchment, top.stream, dams)
+  claim @is_sound(catchment) and @is_up_to(catchment, top.stream, top.meters - 1)
+
+  var left_m = foot_m
+  for (number, place) in reverse dams {
+    invariant @is_sound(catchment) and @is_up_to(catchment, top.stream, left_m)
+    invariant top.meters <= left_m <= foot_m
+
+    if not (top.meters <= place.meters <= left_m) { continue }
+    stream = catchment.streams[top.stream]
+    pond = Pond.behind_dam(catchment.dams[number], stream, catchment.bed(place))
+    pool = @add_pool(catchment, :dam(pond), reach, place, left_m)
+    @dams[number] = Barrier { pool, pond }
+    left_m = place.meters
+  }
+
+  _ = @add_pool(catchment, :reach(reach), reach, top, left_m)
+}
+
+// Adds a pool above those that its stream has so far, and returns its position.
+fn Builder.add_pool(
+  edit self,
+  catchment: Catchment,
+  shape: Shape,
+  reach: Reach,
+  place: Place,
+  foot_m: Meters,
+) -> Size {
+  proved require @is_sound(catchment) and @is_up_to(catchment, place.stream, foot_m)
+  proved require place.meters <= foot_m <= catchment.streams[place.stream].length_m
+  proved require has_no_inlet(catchment, place.stream, place.meters, foot_m)
+  claim @is_sound(catchment) and result == @pools.size - 1
+  claim @pools[result].place == place and identical(@pools[result].shape, shape)
+  claim @firsts == old @firsts
+
+  index = @pools.size
+  downstream: Size? = if @pools.last() is some(below) and below.place.stream == place.stream {
+    index - 1
+  } else {
+    catchment.streams[place.stream].joins.map(junction => @pool_at(junction))
+  }
+
+  var pool = Pool { shape, downstream, place, foot_m }
+  if pool.top_m() <= foot_m {
+    top = Place { ..place, meters: pool.top_m() }
+    pool.top = Mark { pool: index, reach, bed_mm: catchment.bed(top) }
+  }
+
+  @pools.push(pool)
+  index
+}
+
+spec fn are_dams_on(map: Catchment, index: Int, dams: [(Size, Place)]) -> Bool {
+  dams.all(((number, place)) => {
+    number < map.dams.size and place.stream == index and place == site_of(map.dams[number].place)
+  })
 }
 
 // Returns where a stream's dams stand, from the top down, each with its position in the map's list.
 fn dams_on(catchment: Catchment, index: Size) -> List<(Size, Place)> {
+  claim are_dams_on(catchment, index, result)
+
   var dams = List<(Size, Place)>()
   for number, dam in catchment.dams {
     if dam.place.stream == index { dams.push((number, cut_for(dam.place))) }
@@ -152,36 +242,78 @@ fn dams_on(catchment: Catchment, index: Size) -> List<(Size, Place)> {
 //
 // Dams make no cuts. Each cut sharpens a flood a little, and a trial would blame that on the dam.
 fn cuts_in(catchment: Catchment, index: Size) -> List<Meters> {
+  proved require map_makes_sense(catchment)
+  claim result.last() == catchment.streams[index].length_m
+  claim every j in 0..result.size {
+    every i in 0..j { result[i] < result[j] }
+  }
+
+  claim every meters in 1..=catchment.streams[index].length_m {
+    if is_inlet(catchment, index, meters) { result.has(meters - 1) }
+  }
+
   length = catchment.streams[index].length_m
   var cuts: List<Meters> = [length]
-  for meters in longest_reach_m..length by longest_reach_m { cuts.push(meters) }
-  for place in catchment.culverts.map(culvert => culvert.place) + [catchment.village] {
+  for meters in longest_reach_m..length by longest_reach_m {
+    invariant cuts.has(length) and cuts.all(cut => cut <= length)
+
+    cuts.push(meters)
+  }
+
+  sites = catchment.culverts.map(culvert => culvert.place) + [catchment.village]
+  prove every place in sites { has_place(catchment.streams, place) }
+  for place in sites {
+    invariant cuts.has(length) and cuts.all(cut => cut <= length)
+
     if place.stream == index { cuts.push(cut_for(place).meters) }
   }
 
   // Water deepens the whole of the reach that it enters, so the places above need another.
   junctions = catchment.streams.filter_map(stream => stream.joins)
-  for place in junctions + catchment.hillsides.map(hillside => hillside.drains_to) {
+  prove every place in junctions { has_place(catchment.streams, place) }
+  inlets = junctions + catchment.hillsides.map(hillside => hillside.drains_to)
+  prove every place in inlets { has_place(catchment.streams, place) }
+  prove every stream in catchment.streams {
+    if stream.joins is some(place) { inlets.has(place) }
+  }
+
+  prove every hillside in catchment.hillsides { inlets.has(hillside.drains_to) }
+  for i, place in inlets {
+    invariant cuts.has(length) and cuts.all(cut => cut <= length)
+    invariant every done in inlets[..i] {
+      if done.stream == index and done.meters > 0 { cuts.has(done.meters - 1) }
+    }
+
     if place.stream == index and place.meters > 0 { cuts.push(place.meters - 1) }
+  }
+
+  prove every meters in 1..=length {
+    if is_inlet(catchment, index, meters) { cuts.has(meters - 1) }
   }
 
   cuts.sort()
   cuts.dedup()
+  prove cuts.has(length) and cuts.all(cut => cut <= length)
   cuts
 }
 
 // What's at the very top of a stream is moved down a meter, so that there's a reach to feed it.
 fn cut_for(place: Place) -> Place { Place { ..place, meters: max(place.meters, 1) } }
 
-// Finds the run that a place is in. At a cut, that's the one upstream.
-fn Builder.foot_below(self, place: Place) -> Foot {
-  @feet[place.stream].last_where(foot => foot.meters >= place.meters)
-    else panic("a checked place is on its stream")
+// Finds the pool that a place takes its depth from. At a cut, that's the one upstream.
+fn Builder.pool_at(self, place: Place) -> Size {
+  claim result < @pools.size and @pools[result].has(place)
+
+  first = @firsts[place.stream] else panic("a stream is added after the one that it joins")
+  first
+    + (@pools[first..].find_where(pool => pool.has(place))
+      else panic("a checked place is on its stream"))
 }
 
-fn Builder.pool_at(self, place: Place) -> Size { @foot_below(place).pool }
-
 fn Builder.mark_at(self, catchment: Catchment, place: Place) -> Mark {
-  foot = @foot_below(place)
-  Mark { pool: foot.pool, reach: foot.reach, bed_mm: catchment.bed(place) }
+  claim is_at(catchment, @pools, result, place)
+
+  pool = @pool_at(place)
+  top = @pools[pool].top else panic("a pool that has a place has a highest one")
+  Mark { pool, reach: top.reach, bed_mm: catchment.bed(place) }
 }

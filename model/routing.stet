@@ -4,6 +4,7 @@ import ./catchment { Catchment, Hillside }
 import ./debris { blocked_percent, swept_off, washed_on }
 import ./ground { Ground }
 import ./hydraulics { released }
+import ./layout { follows_the_map }
 import ./mix { Mix }
 import ./network { Network, Shape }
 import ./report { Balance, Crossing, Flow, Minute }
@@ -18,7 +19,7 @@ pub spec fn rainfall(hillsides: [Hillside], storm: Storm, elapsed: Int) -> Int {
 
 // Runs a storm from a dry start. The map and the storm have to have been checked.
 pub fn route(catchment: Catchment, network: Network, storm: Storm) -> List<Minute> {
-  proved require network.fits(catchment)
+  proved require follows_the_map(network, catchment)
   claim result.size == storm.duration() and every minute in result { minute.covers(catchment) }
   claim every minute in result { minute.balance.adds_up() and minute.village.adds_up() }
   claim every m, minute in result {

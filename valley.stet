@@ -104,7 +104,7 @@ spec fn shares_out_the_flow(report: Report) -> Bool {
 }
 
 fn report_on(catchment: Catchment, network: Network, storm: Storm) -> Report {
-  proved require follows_the_map(network, catchment)
+  proved require map_makes_sense(catchment) and follows_the_map(network, catchment)
   claim keeps_the_rules(result, catchment, storm)
 
   minutes = route(catchment, network, storm)

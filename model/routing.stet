@@ -5,9 +5,11 @@ import ./debris { blocked_percent, swept_off, washed_on }
 import ./ground { Ground }
 import ./hydraulics { released }
 import ./layout { follows_the_map }
+import ./levels { levels_are_read, shows_the_surface }
 import ./mix { Mix }
 import ./network { Network, Shape }
 import ./report { Balance, Crossing, Flow, Minute }
+import ./sense { streams_make_sense }
 import ./storm { Storm }
 import ./surface { Surface }
 import ./units { Liters, Milligrams }
@@ -19,7 +21,7 @@ pub spec fn rainfall(hillsides: [Hillside], storm: Storm, elapsed: Int) -> Int {
 
 // Runs a storm from a dry start. The map and the storm have to have been checked.
 pub fn route(catchment: Catchment, network: Network, storm: Storm) -> List<Minute> {
-  proved require follows_the_map(network, catchment)
+  proved require streams_make_sense(catchment.streams) and follows_the_map(network, catchment)
   claim result.size == storm.duration() and every minute in result { minute.covers(catchment) }
   claim every minute in result { minute.balance.adds_up() and minute.village.adds_up() }
   claim every m, minute in result {
@@ -37,21 +39,7 @@ pub fn route(catchment: Catchment, network: Network, storm: Storm) -> List<Minut
     held = water.held()
     is_rising = has_gained(before, held)
     surface = Surface.new(network, held, water.outflows)
-    minutes.push(Minute {
-      balance: water.balance(),
-      village,
-      village_level_mm: surface.level_at(network.village),
-      house_levels_mm: network.houses.map(house => surface.level_at(house)),
-      dams: network.dams.map(dam => surface.behind(dam)),
-      culverts: List.filled_by(network.culverts.size, i => Crossing {
-        pond: surface.behind(network.culverts[i]),
-        blocked_percent: blocked_percent(
-          catchment.culverts[i],
-          water.debris[network.culverts[i].pool],
-        ),
-      }),
-      is_rising,
-    })
+    minutes.push(water.to_minute(catchment, network, surface, village, is_rising))
   }
 
   minutes
@@ -164,6 +152,39 @@ fn outflow(shape: Shape, water: Liters, debris: Milligrams) -> Liters {
 }
 
 fn Water.held(self) -> List<Liters> { @pools.map(pool => pool.total) }
+
+fn Water.to_minute(
+  self,
+  catchment: Catchment,
+  network: Network,
+  surface: Surface,
+  take village: Flow,
+  is_rising: Bool,
+) -> Minute {
+  spec pools = network.pools
+  proved require streams_make_sense(catchment.streams) and follows_the_map(network, catchment)
+  proved require surface.covers(pools)
+  claim result.balance.adds_up() and result.balance.rain == @rain and result.village == old village
+  claim result.house_levels_mm.size == catchment.houses.size
+  claim result.dams.size == catchment.dams.size and result.culverts.size == catchment.culverts.size
+  claim shows_the_surface(result, catchment, pools, surface)
+
+  minute = Minute {
+    balance: @balance(),
+    village,
+    village_level_mm: surface.level_at(network.village),
+    house_levels_mm: network.houses.map(house => surface.level_at(house)),
+    dams: network.dams.map(dam => surface.behind(dam)),
+    culverts: List.filled_by(network.culverts.size, i => Crossing {
+      pond: surface.behind(network.culverts[i]),
+      blocked_percent: blocked_percent(catchment.culverts[i], @debris[network.culverts[i].pool]),
+    }),
+    is_rising,
+  }
+
+  proof levels_are_read(minute, catchment, network, surface)
+  minute
+}
 
 // What's stored is counted afresh, and isn't worked out from what came and went.
 fn Water.balance(self) -> Balance {

@@ -1,0 +1,169 @@
+// The way that water takes down the map, and down the network's pools. The lemmas show that the two
+// are the same, so that a rule about pools is a rule about the places that the caller named.
+
+import ./catchment { Catchment, Place, Stream }
+import ./layout { is_a_stretch, is_inlet, is_laid_out, is_linked }
+import ./network { Pool }
+import ./sense { bed_level, leaves_the_map, streams_make_sense }
+
+// Whether water runs from one place to the other, or they're the same.
+pub spec fn runs_to(streams: [Stream], from: Place, to: Place) -> Bool {
+  runs_within(streams, from, to, streams.size)
+}
+
+spec fn runs_within(streams: [Stream], from: Place, to: Place, junctions: Int) -> Bool {
+  decreases junctions
+
+  if from.stream == to.stream and from.meters <= to.meters { return true }
+
+  stream = streams.get(from.stream) else return false
+  junction = stream.joins else return false
+  junctions > 0 and runs_within(streams, junction, to, junctions - 1)
+}
+
+// Whether what leaves one pool comes to the other, sooner or later.
+pub spec fn drains_into(pools: [Pool], from: Int, to: Int) -> Bool {
+  claim if result { 0 <= to < from < pools.size }
+  decreases from
+
+  pool = pools.get(from) else return false
+  next = pool.downstream else return false
+  next < from and (next == to or drains_into(pools, next, to))
+}
+
+// No pool that's further down a place's way is missed.
+pub proof fn way_is_drained(map: Catchment, pools: [Pool], a: Int, from: Place, b: Int, to: Place) {
+  require is_laid_out(map, pools) and 0 <= a < pools.size and 0 <= b < pools.size
+  require pools[a].has(from) and pools[b].place.stream == to.stream and to.meters <= pools[b].foot_m
+  require runs_to(map.streams, from, to)
+  claim drains_into(pools, a, b) or (a == b and from.meters <= to.meters)
+
+  drained_within(map, pools, a, from, b, to, map.streams.size)
+}
+
+proof fn drained_within(
+  map: Catchment,
+  pools: [Pool],
+  a: Int,
+  from: Place,
+  b: Int,
+  to: Place,
+  junctions: Int,
+) {
+  require is_laid_out(map, pools) and 0 <= a < pools.size and 0 <= b < pools.size
+  require pools[a].has(from) and pools[b].place.stream == to.stream and to.meters <= pools[b].foot_m
+  require runs_within(map.streams, from, to, junctions)
+  claim drains_into(pools, a, b) or (a == b and from.meters <= to.meters)
+  decreases junctions
+
+  if from.stream == to.stream and from.meters <= to.meters {
+    if a < b { down_one_stream(map, pools, b, a) }
+    if b < a { down_one_stream(map, pools, a, b) }
+    return
+  }
+
+  junction = map.streams[from.stream].joins else return
+  outlet = outlet_of(pools, a)
+  reaches_outlet(map, pools, a, junction)
+  drained_within(map, pools, outlet, junction, b, to, junctions - 1)
+  if outlet != b { drains_on(pools, a, outlet, b) }
+}
+
+proof fn down_one_stream(map: Catchment, pools: [Pool], upper: Int, lower: Int) {
+  require is_laid_out(map, pools) and 0 <= lower < upper < pools.size
+  require pools[upper].place.stream == pools[lower].place.stream
+  claim drains_into(pools, upper, lower) and pools[upper].foot_m < pools[lower].top_m()
+  decreases upper
+
+  prove is_linked(map, pools, upper) and is_a_stretch(map, pools[upper - 1], upper - 1)
+
+  if lower < upper - 1 { down_one_stream(map, pools, upper - 1, lower) }
+}
+
+// The pool that the foot of pool `i`'s stream drains into.
+spec fn outlet_of(pools: [Pool], i: Int) -> Int {
+  decreases i
+
+  pool = pools.get(i) else return 0
+  if i > 0 and pools[i - 1].place.stream == pool.place.stream { return outlet_of(pools, i - 1) }
+  pool.downstream else 0
+}
+
+proof fn reaches_outlet(map: Catchment, pools: [Pool], i: Int, junction: Place) {
+  require is_laid_out(map, pools) and 0 <= i < pools.size
+  require map.streams[pools[i].place.stream].joins == junction
+  claim drains_into(pools, i, outlet_of(pools, i)) and pools[outlet_of(pools, i)].has(junction)
+  decreases i
+
+  prove is_linked(map, pools, i)
+
+  if i > 0 and pools[i - 1].place.stream == pools[i].place.stream {
+    reaches_outlet(map, pools, i - 1, junction)
+  }
+}
+
+pub proof fn drains_on(pools: [Pool], a: Int, b: Int, c: Int) {
+  require drains_into(pools, a, b) and drains_into(pools, b, c)
+  claim drains_into(pools, a, c)
+  decreases a
+
+  if pools[a].downstream is some(next) and next != b { drains_on(pools, next, b, c) }
+}
+
+// The whole of each pool that a place drains into is further down its way.
+pub proof fn drains_down_the_way(
+  map: Catchment,
+  pools: [Pool],
+  a: Int,
+  from: Place,
+  b: Int,
+  to: Place,
+) {
+  require streams_make_sense(map.streams) and is_laid_out(map, pools) and drains_into(pools, a, b)
+  require pools[a].has(from)
+    and to.stream == pools[b].place.stream
+    and to.meters >= pools[b].place.meters
+  claim runs_to(map.streams, from, to)
+
+  prove is_a_stretch(map, pools[a], a)
+
+  down_the_way_within(map, pools, a, from, b, to, map.streams.size)
+}
+
+proof fn down_the_way_within(
+  map: Catchment,
+  pools: [Pool],
+  a: Int,
+  from: Place,
+  b: Int,
+  to: Place,
+  junctions: Int,
+) {
+  require is_laid_out(map, pools) and drains_into(pools, a, b)
+  require from.stream == pools[a].place.stream and from.meters <= pools[a].foot_m
+  require to.stream == pools[b].place.stream and to.meters >= pools[b].place.meters
+  require leaves_the_map(map.streams, from.stream, junctions)
+  claim runs_within(map.streams, from, to, junctions)
+  decreases a
+
+  next = pools[a].downstream else return
+  prove is_linked(map, pools, a) and is_a_stretch(map, pools[next], next)
+  if a > 0 and pools[a - 1].place.stream == from.stream {
+    if next != b {
+      down_the_way_within(map, pools, next, from, b, to, junctions)
+    }
+  } else if map.streams[from.stream].joins is some(junction) {
+    prove is_inlet(map, junction.stream, junction.meters)
+    prove junction.meters == pools[next].place.meters
+    if next != b {
+      down_the_way_within(map, pools, next, junction, b, to, junctions - 1)
+    }
+
+    prove runs_within(map.streams, junction, to, junctions - 1)
+  }
+}
+
+pub proof fn bed_falls(streams: [Stream], index: Int, upper_m: Int, lower_m: Int) {
+  require streams_make_sense(streams) and 0 <= upper_m <= lower_m
+  claim bed_level(streams, index, upper_m) >= bed_level(streams, index, lower_m)
+}

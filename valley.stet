@@ -5,6 +5,7 @@ import ./model/checks { Problem, check_catchment, check_storm }
 import ./model/coincidences { find_coincidences, slowed_tributaries }
 import ./model/floods { find_floods, has_true_depths, is_in_order, is_real, leaves_none_out }
 import ./model/layout { follows_the_map }
+import ./model/levels { has_water_above, lies_level }
 import ./model/network { Network }
 import ./model/peaks { find_peak, find_tributary_peak, is_highest }
 import ./model/report { Report, Trial }
@@ -73,6 +74,8 @@ spec fn keeps_the_rules(report: Report, catchment: Catchment, storm: Storm) -> B
   is_complete(report, catchment, storm)
     and accounts_for_the_rain(report, catchment, storm)
     and lists_the_floods(report, catchment.houses)
+    and report.minutes.all(minute => lies_level(minute, catchment))
+    and warns_every_house(report, catchment)
     and shares_out_the_flow(report)
 }
 
@@ -95,6 +98,17 @@ spec fn lists_the_floods(report: Report, houses: [House]) -> Bool {
     and report.floods.all(flood => has_true_depths(flood, houses, report.minutes))
     and leaves_none_out(report.floods, houses, report.minutes)
     and is_in_order(report.floods)
+}
+
+// Whenever water further down a house's way stands above its doorstep, it's been reported flooded.
+spec fn warns_every_house(report: Report, catchment: Catchment) -> Bool {
+  every i, house in catchment.houses {
+    every m, minute in report.minutes {
+      if has_water_above(minute, catchment, house.beside, house.doorstep_mm) {
+        report.floods.any(flood => flood.house == i and flood.minute <= m)
+      }
+    }
+  }
 }
 
 spec fn shares_out_the_flow(report: Report) -> Bool {

@@ -3,9 +3,39 @@
 import ./catchment { Catchment, Place }
 import ./layout { follows_the_map, site_of }
 import ./network { Network, Pool }
-import ./report { Minute }
-import ./sense { streams_make_sense }
+import ./report { Minute, Ponding }
+import ./sense { map_makes_sense, streams_make_sense }
 import ./surface { Surface, level_is_highest_water }
+import ./ways { runs_on, runs_to }
+
+// Whether any water that a minute reports, at a place or further down its way, is above `level`.
+pub spec fn has_water_above(minute: Minute, map: Catchment, place: Place, level: Int) -> Bool {
+  streams = map.streams
+  has_entries_for(minute, map)
+    and ((runs_to(streams, place, map.village) and minute.village_level_mm > level)
+      or any i, house in map.houses {
+        runs_to(streams, place, house.beside) and minute.house_levels_mm[i] > level
+      }
+      or any i, dam in map.dams {
+        runs_to(streams, place, site_of(dam.place)) and is_above(minute.dams[i], level)
+      }
+      or any i, culvert in map.culverts {
+        runs_to(streams, place, site_of(culvert.place)) and is_above(minute.culverts[i].pond, level)
+      })
+}
+
+spec fn is_above(pond: Ponding, level: Int) -> Bool {
+  pond.level_mm is some(water) and water > level
+}
+
+// Whether no house, and nor the village, has a level that's below some water further down.
+pub spec fn lies_level(minute: Minute, map: Catchment) -> Bool {
+  has_entries_for(minute, map)
+    and not has_water_above(minute, map, map.village, minute.village_level_mm)
+    and every i, house in map.houses {
+      not has_water_above(minute, map, house.beside, minute.house_levels_mm[i])
+    }
+}
 
 // Whether each house and the village has the level of the highest water at it or further down its
 // way, and each dam and culvert has the level of water that's where it stands.
@@ -66,5 +96,41 @@ pub proof fn levels_are_read(minute: Minute, map: Catchment, network: Network, s
       house.beside,
       minute.house_levels_mm[i],
     )
+  }
+}
+
+pub proof fn surface_lies_level(minute: Minute, map: Catchment, pools: [Pool], surface: Surface) {
+  require map_makes_sense(map) and shows_the_surface(minute, map, pools, surface)
+  claim lies_level(minute, map)
+
+  none_is_above(minute, map, pools, surface, map.village, minute.village_level_mm)
+  prove every i, house in map.houses {
+    not has_water_above(minute, map, house.beside, minute.house_levels_mm[i])
+  } by {
+    none_is_above(minute, map, pools, surface, house.beside, minute.house_levels_mm[i])
+  }
+}
+
+proof fn none_is_above(
+  minute: Minute,
+  map: Catchment,
+  pools: [Pool],
+  surface: Surface,
+  place: Place,
+  level: Int,
+) {
+  require streams_make_sense(map.streams) and place.stream < map.streams.size
+  require shows_the_surface(minute, map, pools, surface)
+  require surface.is_highest_water(map, pools, place, level)
+  claim not has_water_above(minute, map, place, level)
+
+  prove every middle: Place {
+    every below: Place {
+      if runs_to(map.streams, place, middle) and runs_to(map.streams, middle, below) {
+        runs_to(map.streams, place, below)
+      }
+    }
+  } by {
+    runs_on(map.streams, place, middle, below)
   }
 }

@@ -5,11 +5,11 @@ import ./debris { blocked_percent, swept_off, washed_on }
 import ./ground { Ground }
 import ./hydraulics { released }
 import ./layout { follows_the_map }
-import ./levels { levels_are_read, shows_the_surface }
+import ./levels { levels_are_read, lies_level, shows_the_surface, surface_lies_level }
 import ./mix { Mix }
 import ./network { Network, Shape }
 import ./report { Balance, Crossing, Flow, Minute }
-import ./sense { streams_make_sense }
+import ./sense { map_makes_sense }
 import ./storm { Storm }
 import ./surface { Surface }
 import ./units { Liters, Milligrams }
@@ -21,9 +21,10 @@ pub spec fn rainfall(hillsides: [Hillside], storm: Storm, elapsed: Int) -> Int {
 
 // Runs a storm from a dry start. The map and the storm have to have been checked.
 pub fn route(catchment: Catchment, network: Network, storm: Storm) -> List<Minute> {
-  proved require streams_make_sense(catchment.streams) and follows_the_map(network, catchment)
+  proved require map_makes_sense(catchment) and follows_the_map(network, catchment)
   claim result.size == storm.duration() and every minute in result { minute.covers(catchment) }
   claim every minute in result { minute.balance.adds_up() and minute.village.adds_up() }
+  claim every minute in result { lies_level(minute, catchment) }
   claim every m, minute in result {
     minute.balance.rain == rainfall(catchment.hillsides, storm, m + 1)
   }
@@ -162,12 +163,13 @@ fn Water.to_minute(
   is_rising: Bool,
 ) -> Minute {
   spec pools = network.pools
-  proved require streams_make_sense(catchment.streams) and follows_the_map(network, catchment)
+  proved require map_makes_sense(catchment) and follows_the_map(network, catchment)
   proved require surface.covers(pools)
   claim result.balance.adds_up() and result.balance.rain == @rain and result.village == old village
   claim result.house_levels_mm.size == catchment.houses.size
   claim result.dams.size == catchment.dams.size and result.culverts.size == catchment.culverts.size
   claim shows_the_surface(result, catchment, pools, surface)
+  claim lies_level(result, catchment)
 
   minute = Minute {
     balance: @balance(),
@@ -183,6 +185,7 @@ fn Water.to_minute(
   }
 
   proof levels_are_read(minute, catchment, network, surface)
+  proof surface_lies_level(minute, catchment, pools, surface)
   minute
 }
 

@@ -31,6 +31,28 @@ pub spec fn drains_into(pools: [Pool], from: Int, to: Int) -> Bool {
   next < from and (next == to or drains_into(pools, next, to))
 }
 
+pub proof fn runs_on(streams: [Stream], a: Place, b: Place, c: Place) {
+  require streams_make_sense(streams) and a.stream < streams.size
+  require runs_to(streams, a, b) and runs_to(streams, b, c)
+  claim runs_to(streams, a, c)
+
+  runs_on_within(streams, a, b, c, streams.size, streams.size)
+}
+
+proof fn runs_on_within(streams: [Stream], a: Place, b: Place, c: Place, first: Int, second: Int) {
+  require leaves_the_map(streams, a.stream, first)
+  require runs_within(streams, a, b, first) and runs_within(streams, b, c, second)
+  claim runs_within(streams, a, c, first)
+  decreases first
+
+  junction = streams[a.stream].joins else return
+  if not (a.stream == b.stream and a.meters <= b.meters) {
+    runs_on_within(streams, junction, b, c, first - 1, second)
+  } else if not (b.stream == c.stream and b.meters <= c.meters) {
+    runs_on_within(streams, junction, junction, c, first - 1, second - 1)
+  }
+}
+
 // No pool that's further down a place's way is missed.
 pub proof fn way_is_drained(map: Catchment, pools: [Pool], a: Int, from: Place, b: Int, to: Place) {
   require is_laid_out(map, pools) and 0 <= a < pools.size and 0 <= b < pools.size

@@ -5,7 +5,7 @@ import ./model/checks { Problem, check_catchment, check_storm }
 import ./model/coincidences { find_coincidences, slowed_tributaries }
 import ./model/floods { find_floods, has_true_depths, is_in_order, is_real, leaves_none_out }
 import ./model/layout { follows_the_map }
-import ./model/levels { has_water_above, lies_level }
+import ./model/levels { climbs_no_higher, has_water_above, lies_level }
 import ./model/network { Network }
 import ./model/peaks { find_peak, find_tributary_peak, is_highest }
 import ./model/report { Report, Trial }
@@ -75,6 +75,7 @@ spec fn keeps_the_rules(report: Report, catchment: Catchment, storm: Storm) -> B
     and accounts_for_the_rain(report, catchment, storm)
     and lists_the_floods(report, catchment.houses)
     and report.minutes.all(minute => lies_level(minute, catchment))
+    and report.minutes.all(minute => climbs_no_higher(minute, catchment))
     and warns_every_house(report, catchment)
     and shares_out_the_flow(report)
 }

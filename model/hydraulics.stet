@@ -49,7 +49,9 @@ pub fn Reach.new(stream: Stream, length: Meters) -> Reach {
   }
 }
 
-pub fn Reach.depth_mm(self, water: Liters) -> Int { whole_millimeters(@depth(water)) }
+pub fn Reach.depth_mm(self, water: Liters) -> Int {
+  if water == 0 { 0 } else { whole_millimeters(@depth(water)) }
+}
 
 fn Reach.depth(self, water: Liters) -> F64 {
   section = F64(water) / liters_per_cubic_meter / @length
@@ -70,9 +72,16 @@ pub fn Reach.flow(self, water: Liters) -> F64 {
 
 // Returns the fewest liters that the reach has to hold for `outflow` to leave it in a minute.
 pub fn Reach.held_at(self, outflow: Liters) -> Liters {
+  claim if outflow == 0 { result == 0 }
+
   needed = F64(outflow) / liters_per_cubic_meter / seconds_per_minute
   var low = 0, high: Int = outflow
-  while @flow(high) < needed { high *= 2 }
+  while @flow(high) < needed {
+    invariant outflow > 0 or high == 0
+
+    high *= 2
+  }
+
   while low < high {
     middle = low + (high - low) / 2
     if @flow(middle) < needed { low = middle + 1 } else { high = middle }

@@ -37,7 +37,7 @@ pub spec fn is_a_stretch(map: Catchment, pool: Pool, position: Int) -> Bool {
 }
 
 // Whether a pool drains into the next stretch down its stream, or from the stream's foot into the
-// one at its junction. A stream's pools are side by side in the list.
+// one at its junction. A stream's pools are side by side in the list, and the last is a reach.
 pub spec fn is_linked(map: Catchment, pools: [Pool], i: Int) -> Bool {
   pool = pools.get(i) else return false
   stream = map.streams.get(pool.place.stream) else return false
@@ -48,6 +48,7 @@ pub spec fn is_linked(map: Catchment, pools: [Pool], i: Int) -> Bool {
   }
 
   pool.foot_m == stream.length_m
+    and (i == 0 or pools[i - 1].shape is :reach(_))
     and every k in 0..i { pools[k].place.stream != pool.place.stream }
     and match stream.joins {
       some(junction) => pool.downstream is some(next) and next < i and pools[next].has(junction)
@@ -57,6 +58,24 @@ pub spec fn is_linked(map: Catchment, pools: [Pool], i: Int) -> Bool {
 
 pub spec fn is_laid_out(map: Catchment, pools: [Pool]) -> Bool {
   every i, pool in pools { is_a_stretch(map, pool, i) and is_linked(map, pools, i) }
+}
+
+pub spec fn ends_in_a_reach(pools: [Pool]) -> Bool {
+  pools.size == 0 or pools[pools.size - 1].shape is :reach(_)
+}
+
+// Whether each pool comes after the one that it drains into.
+pub spec fn drains_in_order(pools: [Pool]) -> Bool {
+  every i, pool in pools {
+    if pool.downstream is some(next) { next < i }
+  }
+}
+
+// Whether each pond comes just before the pool that feeds it.
+pub spec fn feeds_its_ponds(pools: [Pool]) -> Bool {
+  every i, pool in pools {
+    pool.shape is :reach(_) or (i + 1 < pools.size and pools[i + 1].downstream == i)
+  }
 }
 
 // Whether a mark has a place's own bed, and the pool that the place is in.
@@ -75,6 +94,7 @@ pub spec fn stands_at(pools: [Pool], barrier: Barrier, place: Place) -> Bool {
 pub spec fn follows_the_map(network: Network, map: Catchment) -> Bool {
   pools = network.pools
   is_laid_out(map, pools)
+    and feeds_its_ponds(pools)
     and network.inlets.size == map.hillsides.size
     and network.houses.size == map.houses.size
     and network.dams.size == map.dams.size

@@ -4,9 +4,9 @@ import ./catchment { Catchment, Place }
 import ./layout { follows_the_map, site_of }
 import ./network { Network, Pool }
 import ./report { Minute, Ponding }
-import ./sense { map_makes_sense, streams_make_sense }
+import ./sense { bed_level, has_place, map_makes_sense, streams_make_sense }
 import ./surface { Surface, level_is_highest_water }
-import ./ways { runs_on, runs_to }
+import ./ways { fed_is_watered, is_fed, is_watered, runs_on, runs_to, way_falls }
 
 // Whether any water that a minute reports, at a place or further down its way, is above `level`.
 pub spec fn has_water_above(minute: Minute, map: Catchment, place: Place, level: Int) -> Bool {
@@ -34,6 +34,36 @@ pub spec fn lies_level(minute: Minute, map: Catchment) -> Bool {
     and not has_water_above(minute, map, map.village, minute.village_level_mm)
     and every i, house in map.houses {
       not has_water_above(minute, map, house.beside, minute.house_levels_mm[i])
+    }
+}
+
+// Whether no hillside's water runs past any place on the way from `upper` until it comes to
+// `lower`.
+spec fn is_dry_until(map: Catchment, upper: Place, lower: Place) -> Bool {
+  every place: Place {
+    if runs_to(map.streams, upper, place) and is_watered(map, place) {
+      runs_to(map.streams, lower, place)
+    }
+  }
+}
+
+// Whether a house or the village that's above all of the water has only its bed, or that water's
+// level.
+pub spec fn climbs_no_higher(minute: Minute, map: Catchment) -> Bool {
+  has_entries_for(minute, map)
+    and is_no_higher(minute, map, map.village, minute.village_level_mm)
+    and every i, house in map.houses {
+      is_no_higher(minute, map, house.beside, minute.house_levels_mm[i])
+    }
+}
+
+spec fn is_no_higher(minute: Minute, map: Catchment, place: Place, level: Int) -> Bool {
+  if level <= bed_level(map.streams, place.stream, place.meters) { return true }
+
+  has_entries_for(minute, map)
+    and (not is_dry_until(map, place, map.village) or level <= minute.village_level_mm)
+    and every i, house in map.houses {
+      not is_dry_until(map, place, house.beside) or level <= minute.house_levels_mm[i]
     }
 }
 
@@ -132,5 +162,58 @@ proof fn none_is_above(
     }
   } by {
     runs_on(map.streams, place, middle, below)
+  }
+}
+
+pub proof fn surface_climbs_no_higher(
+  minute: Minute,
+  map: Catchment,
+  network: Network,
+  surface: Surface,
+) {
+  require map_makes_sense(map)
+    and follows_the_map(network, map)
+    and surface.is_dry_unless_fed(network)
+  require shows_the_surface(minute, map, network.pools, surface)
+  claim climbs_no_higher(minute, map)
+
+  stays_no_higher(minute, map, network, surface, map.village, minute.village_level_mm)
+  prove every i, house in map.houses {
+    is_no_higher(minute, map, house.beside, minute.house_levels_mm[i])
+  } by {
+    stays_no_higher(minute, map, network, surface, house.beside, minute.house_levels_mm[i])
+  }
+}
+
+proof fn stays_no_higher(
+  minute: Minute,
+  map: Catchment,
+  network: Network,
+  surface: Surface,
+  place: Place,
+  level: Int,
+) {
+  spec pools = network.pools
+
+  require streams_make_sense(map.streams) and has_place(map.streams, place)
+  require follows_the_map(network, map) and surface.is_dry_unless_fed(network)
+  require shows_the_surface(minute, map, pools, surface)
+  require surface.is_highest_water(map, pools, place, level)
+
+  claim is_no_higher(minute, map, place, level)
+
+  if level <= bed_level(map.streams, place.stream, place.meters) { return }
+
+  prove every below: Place {
+    if runs_to(map.streams, place, below) and surface.has_water(map, pools, below, level) {
+      is_watered(map, below)
+    }
+  } by {
+    way_falls(map.streams, place, below)
+    prove every i, pool in pools {
+      if is_fed(network, i) and (pool.has(below) or below == pool.place) { is_watered(map, below) }
+    } by {
+      fed_is_watered(map, network, i, below)
+    }
   }
 }

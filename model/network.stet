@@ -3,7 +3,10 @@
 import ./catchment { Catchment, Culvert, Place }
 import ./checks { downstream_first }
 import ./hydraulics { Pond, Reach }
-import ./layout { follows_the_map, has_no_inlet, is_at, is_inlet, is_laid_out, site_of, stands_at }
+import ./layout {
+  ends_in_a_reach, follows_the_map, has_no_inlet, is_at, is_inlet, is_laid_out, is_linked, site_of,
+  stands_at,
+}
 import ./sense { has_place, map_makes_sense }
 import ./units { Meters }
 
@@ -65,11 +68,12 @@ pub fn Network.new(catchment: Catchment) -> Network {
   }
 
   for index in downstream_first(catchment) {
-    invariant builder.is_sound(catchment)
+    invariant builder.is_sound(catchment) and ends_in_a_reach(builder.pools)
 
     builder.add_stream(catchment, index)
   }
 
+  prove every i in 1..builder.pools.size { is_linked(catchment, builder.pools, i) }
   Network {
     pools: builder.pools,
     inlets: catchment.hillsides.map(hillside => builder.pool_at(hillside.drains_to)),
@@ -113,14 +117,16 @@ spec fn Builder.is_up_to(self, map: Catchment, index: Int, meters: Int) -> Bool 
     and if @pools.last() is some(last) and last.place.stream == index {
       last.top_m() == meters + 1
     } else {
-      meters == map.streams[index].length_m and @pools.all(pool => pool.place.stream != index)
+      meters == map.streams[index].length_m
+        and @pools.all(pool => pool.place.stream != index)
+        and ends_in_a_reach(@pools)
     }
 }
 
 fn Builder.add_stream(edit self, catchment: Catchment, index: Size) {
   require @firsts[index] is none
-  proved require map_makes_sense(catchment) and @is_sound(catchment)
-  claim @is_sound(catchment)
+  proved require map_makes_sense(catchment) and @is_sound(catchment) and ends_in_a_reach(@pools)
+  claim @is_sound(catchment) and ends_in_a_reach(@pools)
 
   stream = catchment.streams[index]
   cuts = cuts_in(catchment, index)
@@ -128,6 +134,7 @@ fn Builder.add_stream(edit self, catchment: Catchment, index: Size) {
   @firsts[index] = @pools.size
   for i in reverse 0..cuts.size {
     invariant @is_sound(catchment) and (i == 0 or @is_up_to(catchment, index, cuts[i - 1]))
+    invariant ends_in_a_reach(@pools)
 
     top = Place { stream: index, meters: if i == 0 { 0 } else { cuts[i - 1] + 1 } }
 
@@ -169,6 +176,7 @@ fn Builder.add_reach(
   proved require has_no_inlet(catchment, top.stream, top.meters, foot_m)
   proved require are_dams_on(catchment, top.stream, dams)
   claim @is_sound(catchment) and @is_up_to(catchment, top.stream, top.meters - 1)
+  claim ends_in_a_reach(@pools)
 
   var left_m = foot_m
   for (number, place) in reverse dams {

@@ -4,8 +4,11 @@ import ./catchment { Catchment, Hillside }
 import ./debris { blocked_percent, swept_off, washed_on }
 import ./ground { Ground }
 import ./hydraulics { released }
-import ./layout { follows_the_map }
-import ./levels { levels_are_read, lies_level, shows_the_surface, surface_lies_level }
+import ./layout { drains_in_order, follows_the_map }
+import ./levels {
+  climbs_no_higher, levels_are_read, lies_level, shows_the_surface, surface_climbs_no_higher,
+  surface_lies_level,
+}
 import ./mix { Mix }
 import ./network { Network, Shape }
 import ./report { Balance, Crossing, Flow, Minute }
@@ -13,6 +16,7 @@ import ./sense { map_makes_sense }
 import ./storm { Storm }
 import ./surface { Surface }
 import ./units { Liters, Milligrams }
+import ./ways { feeds_the_next, is_fed }
 
 // The liters that the gauges have measured on some hillsides, after some minutes.
 pub spec fn rainfall(hillsides: [Hillside], storm: Storm, elapsed: Int) -> Int {
@@ -24,7 +28,10 @@ pub fn route(catchment: Catchment, network: Network, storm: Storm) -> List<Minut
   proved require map_makes_sense(catchment) and follows_the_map(network, catchment)
   claim result.size == storm.duration() and every minute in result { minute.covers(catchment) }
   claim every minute in result { minute.balance.adds_up() and minute.village.adds_up() }
-  claim every minute in result { lies_level(minute, catchment) }
+  claim every minute in result {
+    lies_level(minute, catchment) and climbs_no_higher(minute, catchment)
+  }
+
   claim every m, minute in result {
     minute.balance.rain == rainfall(catchment.hillsides, storm, m + 1)
   }
@@ -33,6 +40,7 @@ pub fn route(catchment: Catchment, network: Network, storm: Storm) -> List<Minut
   for minute in 0..storm.duration() {
     invariant minutes.size == minute and water.rain == rainfall(catchment.hillsides, storm, minute)
     invariant water.has_shares_for(catchment.tributary_count())
+    invariant water.is_dry_unless_fed(network)
 
     before = water.held()
     water.rain_on(catchment, network, storm, minute)
@@ -78,6 +86,14 @@ spec fn Water.has_shares_for(self, tributaries: Int) -> Bool {
   every pool in @pools { pool.shares.size == tributaries }
 }
 
+spec fn Water.is_dry_unless_fed(self, network: Network) -> Bool {
+  @pools.size == network.pools.size
+    and @outflows.size == @pools.size
+    and every i in 0..@pools.size {
+      is_fed(network, i) or (@pools[i].total == 0 and @outflows[i] == 0)
+    }
+}
+
 fn Water.dry(catchment: Catchment, network: Network) -> Water {
   Water {
     grounds: List.filled(catchment.hillsides.size, Ground {}),
@@ -88,6 +104,8 @@ fn Water.dry(catchment: Catchment, network: Network) -> Water {
 }
 
 fn Water.rain_on(edit self, catchment: Catchment, network: Network, storm: Storm, minute: Size) {
+  proved require @is_dry_unless_fed(network)
+  claim @is_dry_unless_fed(network)
   claim every n: Size {
     if (old self).has_shares_for(n) { @has_shares_for(n) }
   }
@@ -97,6 +115,7 @@ fn Water.rain_on(edit self, catchment: Catchment, network: Network, storm: Storm
       - rainfall(catchment.hillsides, storm, minute)
 
   for i, hillside in catchment.hillsides {
+    invariant @is_dry_unless_fed(network)
     invariant @rain - old @rain
       == rainfall(catchment.hillsides[..i], storm, minute + 1)
         - rainfall(catchment.hillsides[..i], storm, minute)
@@ -114,6 +133,8 @@ fn Water.rain_on(edit self, catchment: Catchment, network: Network, storm: Storm
 
 // Lets each pool drain into the next, from the top down, and returns what left the village's.
 fn Water.flow_down(edit self, network: Network) -> Flow {
+  proved require drains_in_order(network.pools) and @is_dry_unless_fed(network)
+  claim @is_dry_unless_fed(network)
   claim result.adds_up() and @rain == old @rain
   claim every n: Size {
     if (old self).has_shares_for(n) { @has_shares_for(n) and result.shares.size == n }
@@ -121,6 +142,8 @@ fn Water.flow_down(edit self, network: Network) -> Flow {
 
   var at_village: Flow? = none
   for i, pool in reverse network.pools {
+    invariant @is_dry_unless_fed(network)
+
     water = @pools[i].total
     leaving = @pools[i].draw(outflow(pool.shape, water, @debris[i]))
     afloat = washed_on(pool.shape, @debris[i], water, leaving.total)
@@ -131,6 +154,7 @@ fn Water.flow_down(edit self, network: Network) -> Flow {
     }
 
     if pool.downstream is some(next) {
+      proof if is_fed(network, i) { feeds_the_next(network, i, next) }
       @pools[next].pour_in(leaving)
       @debris[next] += afloat
     } else {
@@ -164,12 +188,12 @@ fn Water.to_minute(
 ) -> Minute {
   spec pools = network.pools
   proved require map_makes_sense(catchment) and follows_the_map(network, catchment)
-  proved require surface.covers(pools)
+  proved require surface.covers(pools) and surface.is_dry_unless_fed(network)
   claim result.balance.adds_up() and result.balance.rain == @rain and result.village == old village
   claim result.house_levels_mm.size == catchment.houses.size
   claim result.dams.size == catchment.dams.size and result.culverts.size == catchment.culverts.size
   claim shows_the_surface(result, catchment, pools, surface)
-  claim lies_level(result, catchment)
+  claim lies_level(result, catchment) and climbs_no_higher(result, catchment)
 
   minute = Minute {
     balance: @balance(),
@@ -186,6 +210,7 @@ fn Water.to_minute(
 
   proof levels_are_read(minute, catchment, network, surface)
   proof surface_lies_level(minute, catchment, pools, surface)
+  proof surface_climbs_no_higher(minute, catchment, network, surface)
   minute
 }
 

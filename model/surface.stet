@@ -1,12 +1,14 @@
 // Turns the liters in each pool into water levels.
 
 import ./catchment { Catchment, Place }
-import ./layout { is_a_stretch, is_at, is_laid_out }
+import ./layout { feeds_its_ponds, is_a_stretch, is_at, is_laid_out }
 import ./network { Barrier, Mark, Network, Pool }
 import ./report { Ponding }
 import ./sense { bed_level, streams_make_sense }
 import ./units { Liters }
-import ./ways { bed_falls, drains_down_the_way, drains_into, runs_to, way_is_drained }
+import ./ways {
+  bed_falls, drains_down_the_way, drains_into, feeds_the_next, is_fed, runs_to, way_is_drained,
+}
 
 pub type Surface {
   pub readonly held: List<Liters>,
@@ -20,7 +22,8 @@ pub type Surface {
 
 pub fn Surface.new(network: Network, take held: List<Liters>, outflows: [Liters]) -> Surface {
   require held.size == network.pools.size
-  claim result.covers(network.pools)
+  proved require feeds_its_ponds(network.pools) and are_empty_unless_fed(network, held, outflows)
+  claim result.covers(network.pools) and result.is_dry_unless_fed(network)
 
   depths_mm = stream_depths(network, held, outflows)
   ponds_mm = List.filled_by(network.pools.size, i => pond_level(network.pools[i], held[i]))
@@ -59,10 +62,19 @@ fn pond_level(pool: Pool, held: Liters) -> Int? {
 // A reach has one depth, down to the first of its dams that holds water back or lets some go. From
 // there on, the stream is as deep as it has to be to carry what leaves each dam.
 fn stream_depths(network: Network, held: [Liters], outflows: [Liters]) -> List<Int> {
+  proved require feeds_its_ponds(network.pools) and are_empty_unless_fed(network, held, outflows)
   claim result.size == held.size
+  claim every i, depth in result { is_fed(network, i) or depth == 0 }
 
   var depths_mm = List.filled(held.size, 0), unhindered: Liters? = none
   for i, pool in reverse network.pools {
+    invariant every k, depth in depths_mm { is_fed(network, k) or depth == 0 }
+    invariant (unhindered else 0) == 0 or is_fed(network, i)
+
+    proof if pool.shape is not :reach(_) and is_fed(network, i + 1) {
+      feeds_the_next(network, i + 1, i)
+    }
+
     if pool.shape is :reach(_) {
       unhindered = held[i]
     } else if held[i] > 0 or outflows[i] != outflows[i + 1] {
@@ -138,6 +150,17 @@ pub spec fn Surface.is_highest_water(
         }
       }
     }
+}
+
+pub spec fn are_empty_unless_fed(network: Network, held: [Liters], outflows: [Liters]) -> Bool {
+  held.size == network.pools.size
+    and outflows.size == held.size
+    and every i in 0..held.size { is_fed(network, i) or (held[i] == 0 and outflows[i] == 0) }
+}
+
+pub spec fn Surface.is_dry_unless_fed(self, network: Network) -> Bool {
+  (every i, depth in @depths_mm { is_fed(network, i) or depth == 0 })
+    and every i, pond in @ponds_mm { is_fed(network, i) or pond is none }
 }
 
 // Whether the surface has an entry for each pool, and the right backwater.

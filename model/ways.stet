@@ -2,8 +2,8 @@
 // are the same, so that a rule about pools is a rule about the places that the caller named.
 
 import ./catchment { Catchment, Place, Stream }
-import ./layout { is_a_stretch, is_inlet, is_laid_out, is_linked }
-import ./network { Pool }
+import ./layout { follows_the_map, is_a_stretch, is_inlet, is_laid_out, is_linked }
+import ./network { Network, Pool }
 import ./sense { bed_level, leaves_the_map, streams_make_sense }
 
 // Whether water runs from one place to the other, or they're the same.
@@ -29,6 +29,51 @@ pub spec fn drains_into(pools: [Pool], from: Int, to: Int) -> Bool {
   pool = pools.get(from) else return false
   next = pool.downstream else return false
   next < from and (next == to or drains_into(pools, next, to))
+}
+
+// Whether the water from some hillside runs past a place.
+pub spec fn is_watered(map: Catchment, place: Place) -> Bool {
+  map.hillsides.any(hillside => runs_to(map.streams, hillside.drains_to, place))
+}
+
+// Whether the water from some hillside runs through a pool.
+pub spec fn is_fed(network: Network, pool: Int) -> Bool {
+  network.inlets.any(inlet => inlet == pool or drains_into(network.pools, inlet, pool))
+}
+
+pub proof fn feeds_the_next(network: Network, pool: Int, next: Int) {
+  require 0 <= next < pool < network.pools.size and network.pools[pool].downstream == next
+  require is_fed(network, pool)
+  claim is_fed(network, next)
+
+  prove every inlet in network.inlets {
+    if drains_into(network.pools, inlet, pool) { drains_into(network.pools, inlet, next) }
+  } by {
+    drains_on(network.pools, inlet, pool, next)
+  }
+}
+
+// A hillside's water runs past every place in a pool that it feeds.
+pub proof fn fed_is_watered(map: Catchment, network: Network, pool: Int, place: Place) {
+  spec pools = network.pools
+
+  require streams_make_sense(map.streams)
+    and follows_the_map(network, map)
+    and 0 <= pool < pools.size
+  require place.stream == pools[pool].place.stream and place.meters >= pools[pool].place.meters
+  require is_fed(network, pool)
+
+  claim is_watered(map, place)
+
+  prove every i, inlet in network.inlets {
+    if inlet == pool or drains_into(pools, inlet, pool) {
+      runs_to(map.streams, map.hillsides[i].drains_to, place)
+    }
+  } by {
+    spec from = map.hillsides[i].drains_to
+    prove is_inlet(map, from.stream, from.meters) and is_a_stretch(map, pools[inlet], inlet)
+    if inlet != pool { drains_down_the_way(map, pools, inlet, from, pool, place) }
+  }
 }
 
 pub proof fn runs_on(streams: [Stream], a: Place, b: Place, c: Place) {
@@ -188,4 +233,26 @@ proof fn down_the_way_within(
 pub proof fn bed_falls(streams: [Stream], index: Int, upper_m: Int, lower_m: Int) {
   require streams_make_sense(streams) and 0 <= upper_m <= lower_m
   claim bed_level(streams, index, upper_m) >= bed_level(streams, index, lower_m)
+}
+
+pub proof fn way_falls(streams: [Stream], from: Place, to: Place) {
+  require streams_make_sense(streams) and runs_to(streams, from, to)
+  require from.stream < streams.size and from.meters <= streams[from.stream].length_m
+  claim bed_level(streams, from.stream, from.meters) >= bed_level(streams, to.stream, to.meters)
+
+  falls_within(streams, from, to, streams.size)
+}
+
+proof fn falls_within(streams: [Stream], from: Place, to: Place, junctions: Int) {
+  require streams_make_sense(streams) and runs_within(streams, from, to, junctions)
+  require from.stream < streams.size and from.meters <= streams[from.stream].length_m
+  claim bed_level(streams, from.stream, from.meters) >= bed_level(streams, to.stream, to.meters)
+  decreases junctions
+
+  if from.stream == to.stream and from.meters <= to.meters {
+    bed_falls(streams, from.stream, from.meters, to.meters)
+  } else if streams[from.stream].joins is some(junction) {
+    bed_falls(streams, from.stream, from.meters, streams[from.stream].length_m)
+    falls_within(streams, junction, to, junctions - 1)
+  }
 }

@@ -10,7 +10,7 @@ import ./levels {
   surface_lies_level,
 }
 import ./mix { Mix }
-import ./network { Network, Shape }
+import ./network { Network, Pool, Shape }
 import ./report { Balance, Crossing, Flow, Minute }
 import ./sense { map_makes_sense }
 import ./storm { Storm }
@@ -106,6 +106,9 @@ fn Water.dry(catchment: Catchment, network: Network) -> Water {
 fn Water.rain_on(edit self, catchment: Catchment, network: Network, storm: Storm, minute: Size) {
   proved require @is_dry_unless_fed(network)
   claim @is_dry_unless_fed(network)
+
+  // A hillside's water goes into no pool but its own.
+  claim every i, pool in @pools { network.inlets.has(i) or pool == (old @pools)[i] }
   claim every n: Size {
     if (old self).has_shares_for(n) { @has_shares_for(n) }
   }
@@ -140,15 +143,37 @@ fn Water.flow_down(edit self, network: Network) -> Flow {
     if (old self).has_shares_for(n) { @has_shares_for(n) and result.shares.size == n }
   }
 
+  // No liter goes upstream or skips a pool. Each gains just what leaves those that drain into it.
+  claim every i, pool in @pools {
+    pool.total + @outflows[i] == (old @pools)[i].total + inflow(network.pools, @outflows, i, 0)
+  }
+
+  claim @outflows.get(network.village_pool) == result.liters
+
   var at_village: Flow? = none
   for i, pool in reverse network.pools {
     invariant @is_dry_unless_fed(network)
+    invariant every k, mix in @pools {
+      mix.total + (if k >= i { @outflows[k] } else { 0 })
+        == (old @pools)[k].total + inflow(network.pools, @outflows, k, i)
+    }
+
+    invariant if at_village is some(flow) {
+      network.village_pool >= i and @outflows.get(network.village_pool) == flow.liters
+    }
 
     water = @pools[i].total
     leaving = @pools[i].draw(outflow(pool.shape, water, @debris[i]))
     afloat = washed_on(pool.shape, @debris[i], water, leaving.total)
     @debris[i] -= afloat
+    spec earlier = @outflows
     @outflows[i] = leaving.total
+    prove every k in 0..@pools.size {
+      inflow(network.pools, @outflows, k, i + 1) == inflow(network.pools, earlier, k, i + 1)
+    } by {
+      inflow_ignores_earlier(network.pools, @outflows, earlier, k, i + 1)
+    }
+
     if i == network.village_pool {
       at_village = Flow { liters: leaving.total, shares: leaving.shares }
     }
@@ -163,6 +188,21 @@ fn Water.flow_down(edit self, network: Network) -> Flow {
   }
 
   at_village else panic("the village is on one of the reaches")
+}
+
+// What comes into a pool from those that drain into it, counting only those from `first` on.
+spec fn inflow(pools: [Pool], outflows: [Liters], pool: Int, first: Int) -> Int {
+  decreases pools.size - first
+
+  if not (0 <= first < min(pools.size, outflows.size)) { return 0 }
+
+  rest = inflow(pools, outflows, pool, first + 1)
+  if pools[first].downstream is some(next) and next == pool { outflows[first] + rest } else { rest }
+}
+
+proof fn inflow_ignores_earlier(pools: [Pool], a: [Liters], b: [Liters], pool: Int, first: Int) {
+  require a.size == b.size and first >= 0 and every i in first..a.size { a[i] == b[i] }
+  claim inflow(pools, a, pool, first) == inflow(pools, b, pool, first)
 }
 
 fn outflow(shape: Shape, water: Liters, debris: Milligrams) -> Liters {

@@ -2,12 +2,14 @@
 
 import ./model/catchment { Catchment, Dam, House }
 import ./model/checks { Problem, check_catchment, check_storm }
-import ./model/coincidences { find_coincidences, slowed_tributaries }
+import ./model/coincidences {
+  find_coincidences, has_true_flows, is_held_back, meets_the_peak, times_listed, slowed_tributaries,
+}
 import ./model/floods { find_floods, has_true_depths, is_in_order, is_real, leaves_none_out }
 import ./model/layout { follows_the_map }
 import ./model/levels { climbs_no_higher, has_water_above, lies_level }
 import ./model/network { Network }
-import ./model/peaks { find_peak, find_tributary_peak, is_highest }
+import ./model/peaks { find_peak, find_tributary_peak, is_highest, is_tributary_peak, share_at }
 import ./model/report { Report, Trial }
 import ./model/routing { rainfall, route }
 import ./model/sense { is_map_problem, is_storm_problem, map_makes_sense, storm_makes_sense }
@@ -31,6 +33,14 @@ export fn try_dams(catchment: Catchment, storm: Storm, proposed: [Dam]) -> Trial
     keeps_the_rules(result.before, catchment, storm)
       and keeps_the_rules(result.after, catchment.with_dams(proposed), storm)
       and result.peak_change == result.after.peak.flow.liters - result.before.peak.flow.liters
+  }
+
+  claim if succeeds {
+    lists_the_coincidences(result, catchment.with_dams(proposed), catchment.dams.size)
+  }
+
+  claim if succeeds {
+    admits_a_worse_flood(result) and gives_no_false_alarm(result)
   }
 
   claim if succeeds { makes_sense(catchment.with_dams(proposed), storm) }
@@ -86,6 +96,7 @@ spec fn is_complete(report: Report, catchment: Catchment, storm: Storm) -> Bool 
     and report.minutes.size
       == gauge.readings_um.size * storm.minutes_per_reading + storm.minutes_after
     and report.minutes.all(minute => minute.covers(catchment))
+    and report.tributary_peaks.size == catchment.tributary_count()
 }
 
 spec fn accounts_for_the_rain(report: Report, catchment: Catchment, storm: Storm) -> Bool {
@@ -116,6 +127,43 @@ spec fn shares_out_the_flow(report: Report) -> Bool {
   report.minutes.all(minute => minute.village.adds_up())
     and is_highest(report.peak, report.minutes)
     and report.peak.flow.adds_up()
+    and every t, peak in report.tributary_peaks { is_tributary_peak(peak, report.minutes, t) }
+}
+
+// Whether a trial lists each pair of tributaries that the new dams make coincide, once, and no
+// other.
+spec fn lists_the_coincidences(trial: Trial, dammed: Catchment, first_new_dam: Int) -> Bool {
+  (before, after) = (trial.before, trial.after)
+  (every pair in trial.coincidences {
+    is_held_back(dammed, after, first_new_dam, pair.slowed)
+      and meets_the_peak(before, after, pair.slowed, pair.other)
+      and has_true_flows(pair, before, after)
+  })
+    and every slowed in 0..after.tributary_peaks.size {
+      every other in 0..after.tributary_peaks.size {
+        if is_held_back(dammed, after, first_new_dam, slowed)
+            and meets_the_peak(before, after, slowed, other) {
+          times_listed(trial.coincidences, slowed, other) == 1
+        }
+      }
+    }
+}
+
+// Whether a trial owns up to it if the dams give the village more water, in any minute, than it
+// ever had without them.
+spec fn admits_a_worse_flood(trial: Trial) -> Bool {
+  (trial.peak_change > 0) == any worse in trial.after.minutes {
+    every minute in trial.before.minutes { worse.village.liters > minute.village.liters }
+  }
+}
+
+// Whether the village really has more of each tributary that's blamed, in the minute that's named.
+spec fn gives_no_false_alarm(trial: Trial) -> Bool {
+  every pair in trial.coincidences {
+    share_at(trial.after.minutes, pair.minute, pair.slowed)
+        > share_at(trial.before.minutes, pair.minute, pair.slowed)
+      and share_at(trial.after.minutes, pair.minute, pair.other) > 0
+  }
 }
 
 fn report_on(catchment: Catchment, network: Network, storm: Storm) -> Report {
@@ -124,7 +172,7 @@ fn report_on(catchment: Catchment, network: Network, storm: Storm) -> Report {
 
   minutes = route(catchment, network, storm)
   tributaries = catchment.tributary_count()
-  Report {
+  report = Report {
     floods: find_floods(catchment.houses, minutes),
     peak: find_peak(minutes),
     tributary_peaks: List.filled_by(
@@ -134,4 +182,10 @@ fn report_on(catchment: Catchment, network: Network, storm: Storm) -> Report {
     ended_too_soon: minutes[minutes.size - 1].is_rising,
     minutes,
   }
+
+  // Together, these take a long search.
+  prove is_complete(report, catchment, storm) and accounts_for_the_rain(report, catchment, storm)
+  prove lists_the_floods(report, catchment.houses) and shares_out_the_flow(report)
+  prove warns_every_house(report, catchment)
+  report
 }

@@ -1,9 +1,64 @@
 // Finds the tributaries whose peaks would be brought together by new dams.
 
-import ./catchment { Catchment }
+import ./catchment { Catchment, Place }
+import ./layout { drains_in_order, follows_the_map, is_a_stretch, is_inlet, site_of }
 import ./network { Network }
+import ./peaks { share_at }
 import ./report { Coincidence, Report }
+import ./sense { streams_make_sense }
 import ./units { Index }
+import ./ways { drains_down_the_way, drains_into, runs_to, way_is_drained }
+
+spec fn holds_water(report: Report, dam: Int) -> Bool {
+  report.minutes.any(minute => minute.dams.get(dam) is some(pond) and pond.held > 0)
+}
+
+// Whether water from one of a tributary's hillsides runs to a new dam that holds some water back.
+pub spec fn is_held_back(
+  map: Catchment,
+  report: Report,
+  first_new_dam: Int,
+  tributary: Int,
+) -> Bool {
+  any hillside in map.hillsides {
+    map.streams.get(hillside.drains_to.stream) is some(stream)
+      and stream.tributary == tributary
+      and meets_a_pond(map, report, first_new_dam, hillside.drains_to)
+  }
+}
+
+spec fn meets_a_pond(map: Catchment, report: Report, first_new_dam: Int, place: Place) -> Bool {
+  any i, dam in map.dams {
+    i >= first_new_dam
+      and holds_water(report, i)
+      and runs_to(map.streams, place, site_of(dam.place))
+  }
+}
+
+// Whether a slowed tributary meets another's peak, by the rule in NOTES.md.
+pub spec fn meets_the_peak(before: Report, after: Report, slowed: Int, other: Int) -> Bool {
+  own = after.tributary_peaks.get(slowed) else return false
+  peak = after.tributary_peaks.get(other) else return false
+  minute = after.minutes.get(peak.minute) else return false
+  liters = share_at(after.minutes, peak.minute, slowed)
+  gained = liters - share_at(before.minutes, peak.minute, slowed)
+  slowed != other
+    and peak.liters > 0
+    and 10 * gained > liters - gained
+    and (liters >= own.liters - liters or minute.village.liters > before.peak.flow.liters)
+}
+
+// Whether a coincidence's minute and flows are those of the two reports.
+pub spec fn has_true_flows(pair: Coincidence, before: Report, after: Report) -> Bool {
+  after.tributary_peaks.get(pair.other) is some(peak)
+    and pair.minute == peak.minute
+    and pair.liters_before == share_at(before.minutes, pair.minute, pair.slowed)
+    and pair.liters_after == share_at(after.minutes, pair.minute, pair.slowed)
+}
+
+pub spec fn times_listed(found: [Coincidence], slowed: Int, other: Int) -> Int {
+  found.count(pair => pair.slowed == slowed and pair.other == other)
+}
 
 // Returns, for each tributary, whether any of its hillsides drains through a new dam that held
 // some water back.
@@ -13,29 +68,124 @@ pub fn slowed_tributaries(
   report: Report,
   first_new_dam: Size,
 ) -> List<Bool> {
-  var is_held = List.filled(network.pools.size, false)
-  for dam in first_new_dam..network.dams.size {
-    is_held[network.dams[dam].pool] = report.minutes.any(minute => minute.dams[dam].held > 0)
+  proved require streams_make_sense(catchment.streams) and follows_the_map(network, catchment)
+  claim result.size == catchment.tributary_count()
+  claim every t, is_slowed in result {
+    is_slowed == is_held_back(catchment, report, first_new_dam, t)
   }
 
-  for i, pool in network.pools {
-    if pool.downstream is some(next) and is_held[next] { is_held[i] = true }
-  }
-
+  is_held = held_pools(network, report, first_new_dam)
   var is_slowed = List.filled(catchment.tributary_count(), false)
   for i, hillside in catchment.hillsides {
+    invariant every t, is_set in is_slowed {
+      is_set == any done in catchment.hillsides[..i] {
+        catchment.streams.get(done.drains_to.stream) is some(stream)
+          and stream.tributary == t
+          and meets_a_pond(catchment, report, first_new_dam, done.drains_to)
+      }
+    }
+
+    prove every dam, barrier in network.dams {
+      is_or_feeds(network, network.inlets[i], barrier.pool)
+        == runs_to(catchment.streams, hillside.drains_to, site_of(catchment.dams[dam].place))
+    } by {
+      feeds_the_dams_on_its_way(catchment, network, i, dam)
+    }
+
+    prove is_held[network.inlets[i]]
+      == meets_a_pond(catchment, report, first_new_dam, hillside.drains_to)
     if is_held[network.inlets[i]] { is_slowed[catchment.tributary_of(hillside)] = true }
   }
 
   is_slowed
 }
 
+// Returns, for each pool, whether its water comes to a new dam that held some back.
+fn held_pools(network: Network, report: Report, first_new_dam: Size) -> List<Bool> {
+  proved require drains_in_order(network.pools)
+  claim result.size == network.pools.size
+  claim every i, is_held in result { is_held == feeds_a_pond(network, report, first_new_dam, i) }
+
+  var is_held = List.filled(network.pools.size, false)
+  for dam in first_new_dam..network.dams.size {
+    invariant every i, is_set in is_held {
+      is_set == any done in first_new_dam..dam {
+        holds_water(report, done) and network.dams[done].pool == i
+      }
+    }
+
+    if report.minutes.any(minute => minute.dams[dam].held > 0) {
+      is_held[network.dams[dam].pool] = true
+    }
+  }
+
+  spec is_pond = is_held
+  for i, pool in network.pools {
+    invariant is_held.size == is_pond.size and every k, is_set in is_held {
+      is_set == if k < i { feeds_a_pond(network, report, first_new_dam, k) } else { is_pond[k] }
+    }
+
+    if pool.downstream is some(next) and is_held[next] { is_held[i] = true }
+  }
+
+  is_held
+}
+
+spec fn feeds_a_pond(network: Network, report: Report, first_new_dam: Int, pool: Int) -> Bool {
+  any i, dam in network.dams {
+    i >= first_new_dam and holds_water(report, i) and is_or_feeds(network, pool, dam.pool)
+  }
+}
+
+spec fn is_or_feeds(network: Network, from: Int, to: Int) -> Bool {
+  from == to or drains_into(network.pools, from, to)
+}
+
+proof fn feeds_the_dams_on_its_way(map: Catchment, network: Network, hillside: Int, dam: Int) {
+  require streams_make_sense(map.streams) and follows_the_map(network, map)
+  require 0 <= hillside < map.hillsides.size and 0 <= dam < map.dams.size
+
+  spec (inlet, from) = (network.inlets[hillside], map.hillsides[hillside].drains_to)
+  spec (pond, site) = (network.dams[dam].pool, site_of(map.dams[dam].place))
+  claim is_or_feeds(network, inlet, pond) == runs_to(map.streams, from, site)
+
+  prove is_inlet(map, from.stream, from.meters) and is_a_stretch(map, network.pools[pond], pond)
+  if runs_to(map.streams, from, site) {
+    way_is_drained(map, network.pools, inlet, from, pond, site)
+  }
+
+  if drains_into(network.pools, inlet, pond) {
+    drains_down_the_way(map, network.pools, inlet, from, pond, site)
+  }
+}
+
 // `is_slowed` says for each tributary whether the dams held it back.
 pub fn find_coincidences(before: Report, after: Report, is_slowed: [Bool]) -> List<Coincidence> {
+  claim every pair in result {
+    pair.slowed < is_slowed.size
+      and is_slowed[pair.slowed]
+      and meets_the_peak(before, after, pair.slowed, pair.other)
+      and has_true_flows(pair, before, after)
+  }
+
+  claim every slowed in 0..is_slowed.size {
+    every other in 0..is_slowed.size {
+      if is_slowed[slowed] and meets_the_peak(before, after, slowed, other) {
+        times_listed(result, slowed, other) == 1
+      }
+    }
+  }
+
   var found = List<Coincidence>()
   for slowed in 0..is_slowed.size {
+    invariant every pair in found { pair.slowed < slowed }
+
     if not is_slowed[slowed] { continue }
     for other in 0..is_slowed.size {
+      invariant every pair in found {
+        pair.slowed < slowed or (pair.slowed == slowed and pair.other < other)
+      }
+
       if coincidence(before, after, slowed, other) is some(pair) { found.push(pair) }
     }
   }
@@ -46,6 +196,11 @@ pub fn find_coincidences(before: Report, after: Report, is_slowed: [Bool]) -> Li
 // This looks at flows, and not at how close the two highest minutes are. A flood that has been
 // through a pond has a long flat top, which can meet another peak well after its highest minute.
 fn coincidence(before: Report, after: Report, slowed: Index, other: Index) -> Coincidence? {
+  claim (result is not none) == meets_the_peak(before, after, slowed, other)
+  claim if result is some(pair) {
+    pair.slowed == slowed and pair.other == other and has_true_flows(pair, before, after)
+  }
+
   peak = after.tributary_peaks[other]
   if slowed == other or peak.liters == 0 { return none }
 

@@ -4,6 +4,10 @@
 - A proposed dam that never holds water is meant to change nothing in its trial. But dams catch
   debris even when they're empty, so such a dam can keep a culvert clear and lower the levels there.
   Should debris float under an empty dam? For now it doesn't.
+- Dams can raise the village's peak with no coincidence listed, since one is only looked for in the
+  minute of a tributary's own peak, and the worse flood may come between two peaks. Of 2,000 made-up
+  trials, 76 raised the peak and 24 of those listed none, with rises of up to 14%. The rise itself
+  is always reported. Should such a trial name a pair too? For now it doesn't.
 
 ## Rules that must always hold
 1. Every liter of rain is stored, has evaporated or has passed downstream, at every minute.
@@ -39,6 +43,8 @@
 - Several streams may leave the map. Water that doesn't pass the village has no share there.
 - A dam takes its water from the foot of the reach that it stands in, so a flood comes to it up to
   100 m late. Just below a dam, the stream has the depth of what the dam lets by.
+- A tributary is slowed if one of its hillsides drains through a proposed dam that holds some water
+  and is above the village.
 - A slowed tributary coincides with another if, at the other's peak, it runs over a tenth higher
   than without the dams, and either it's at half of its own peak or more, or the village has more
   water than it ever did without them. The change in the peak is reported whether or not any do.

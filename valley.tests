@@ -250,6 +250,25 @@ test "only new dams that hold water count as slowing a tributary" {
   expect slowed_tributaries(catchment, Network.new(catchment), report, 1) == [false, true, false]
 }
 
+test "a dam at the village or below it isn't blamed for what one further up has done" {
+  // Holding back the first beck shifts the other two a little, but they peaked together already.
+  catchment = Catchment {
+    ..one_beck(),
+    streams: [0, 1, 2].map(t => beck(t, 100, 2000, at(3, 0))) + [beck(3, 200, 0)],
+    hillsides: [0, 1, 2].map(t => Hillside {
+      ..bare_hill(at(t, 0)),
+      area_m2: 300_000,
+      runoff_minutes: 2,
+    }),
+    village: at(3, 100),
+  }
+
+  above = Dam { ..log_dam(at(0, 100)), pond_m2: 300, gap_mm: 100 }
+  below = Dam { ..log_dam(at(3, each(100, 150))), gap_mm: 10 }
+  storm = Storm { ..steady_rain(3000, 1, minutes_after: 80), minutes_per_reading: 10 }
+  expect try_dams(catchment, storm, [above, above, below]).coincidences == []
+}
+
 test "a bad proposal is numbered after the map's own dams" {
   catchment = Catchment { ..fork(), dams: [log_dam(at(0, 5))] }
   expect try_dams(catchment, steady_rain(1, 1), [log_dam(at(7, 0))]) fails :dam_off_map(1)

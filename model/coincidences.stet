@@ -13,7 +13,8 @@ spec fn holds_water(report: Report, dam: Int) -> Bool {
   report.minutes.any(minute => minute.dams.get(dam) is some(pond) and pond.held > 0)
 }
 
-// Whether water from one of a tributary's hillsides runs to a new dam that holds some water back.
+// Whether water from one of a tributary's hillsides runs to a new dam above the village that holds
+// some water back.
 pub spec fn is_held_back(
   map: Catchment,
   report: Report,
@@ -31,8 +32,15 @@ spec fn meets_a_pond(map: Catchment, report: Report, first_new_dam: Int, place: 
   any i, dam in map.dams {
     i >= first_new_dam
       and holds_water(report, i)
+      and is_above_village(map, dam.place)
       and runs_to(map.streams, place, site_of(dam.place))
   }
+}
+
+// A village that's at the same place as a dam is just upstream of it.
+spec fn is_above_village(map: Catchment, place: Place) -> Bool {
+  runs_to(map.streams, site_of(place), site_of(map.village))
+    and site_of(place) != site_of(map.village)
 }
 
 // Whether a slowed tributary meets another's peak, by the rule in NOTES.md.
@@ -61,7 +69,7 @@ pub spec fn times_listed(found: [Coincidence], slowed: Int, other: Int) -> Int {
 }
 
 // Returns, for each tributary, whether any of its hillsides drains through a new dam that held
-// some water back.
+// some water back from the village.
 pub fn slowed_tributaries(
   catchment: Catchment,
   network: Network,
@@ -72,6 +80,13 @@ pub fn slowed_tributaries(
   claim result.size == catchment.tributary_count()
   claim every t, is_slowed in result {
     is_slowed == is_held_back(catchment, report, first_new_dam, t)
+  }
+
+  prove every dam, barrier in network.dams {
+    is_or_feeds(network, barrier.pool, network.village_pool)
+      == is_above_village(catchment, catchment.dams[dam].place)
+  } by {
+    feeds_the_village_below(catchment, network, dam)
   }
 
   is_held = held_pools(network, report, first_new_dam)
@@ -100,7 +115,8 @@ pub fn slowed_tributaries(
   is_slowed
 }
 
-// Returns, for each pool, whether its water comes to a new dam that held some back.
+// Returns, for each pool, whether its water comes to a new dam that held some back from the
+// village.
 fn held_pools(network: Network, report: Report, first_new_dam: Size) -> List<Bool> {
   proved require drains_in_order(network.pools)
   claim result.size == network.pools.size
@@ -110,13 +126,15 @@ fn held_pools(network: Network, report: Report, first_new_dam: Size) -> List<Boo
   for dam in first_new_dam..network.dams.size {
     invariant every i, is_set in is_held {
       is_set == any done in first_new_dam..dam {
-        holds_water(report, done) and network.dams[done].pool == i
+        holds_water(report, done)
+          and is_or_feeds(network, network.dams[done].pool, network.village_pool)
+          and network.dams[done].pool == i
       }
     }
 
-    if report.minutes.any(minute => minute.dams[dam].held > 0) {
-      is_held[network.dams[dam].pool] = true
-    }
+    pool = network.dams[dam].pool
+    has_held = report.minutes.any(minute => minute.dams[dam].held > 0)
+    if has_held and passes_the_village(network, pool) { is_held[pool] = true }
   }
 
   spec is_pond = is_held
@@ -131,14 +149,51 @@ fn held_pools(network: Network, report: Report, first_new_dam: Size) -> List<Boo
   is_held
 }
 
+fn passes_the_village(network: Network, start: Size) -> Bool {
+  proved require drains_in_order(network.pools)
+  claim result == is_or_feeds(network, start, network.village_pool)
+
+  var pool = start
+  while pool != network.village_pool {
+    invariant is_or_feeds(network, pool, network.village_pool)
+      == is_or_feeds(network, start, network.village_pool)
+
+    pool = network.pools[pool].downstream else return false
+  }
+
+  true
+}
+
 spec fn feeds_a_pond(network: Network, report: Report, first_new_dam: Int, pool: Int) -> Bool {
   any i, dam in network.dams {
-    i >= first_new_dam and holds_water(report, i) and is_or_feeds(network, pool, dam.pool)
+    i >= first_new_dam
+      and holds_water(report, i)
+      and is_or_feeds(network, dam.pool, network.village_pool)
+      and is_or_feeds(network, pool, dam.pool)
   }
 }
 
 spec fn is_or_feeds(network: Network, from: Int, to: Int) -> Bool {
   from == to or drains_into(network.pools, from, to)
+}
+
+proof fn feeds_the_village_below(map: Catchment, network: Network, dam: Int) {
+  require streams_make_sense(map.streams)
+    and follows_the_map(network, map)
+    and 0 <= dam < map.dams.size
+
+  spec (pond, site) = (network.dams[dam].pool, site_of(map.dams[dam].place))
+  spec (pool, village) = (network.village_pool, site_of(map.village))
+  claim is_or_feeds(network, pond, pool) == is_above_village(map, map.dams[dam].place)
+
+  prove is_a_stretch(map, network.pools[pond], pond)
+  if site == village {
+    way_is_drained(map, network.pools, pool, village, pond, site)
+  } else if runs_to(map.streams, site, village) {
+    way_is_drained(map, network.pools, pond, site, pool, village)
+  } else if drains_into(network.pools, pond, pool) {
+    drains_down_the_way(map, network.pools, pond, site, pool, village)
+  }
 }
 
 proof fn feeds_the_dams_on_its_way(map: Catchment, network: Network, hillside: Int, dam: Int) {

@@ -19,7 +19,7 @@ pub spec fn has_no_inlet(map: Catchment, index: Int, top_m: Int, foot_m: Int) ->
   every meters in top_m + 1..=foot_m { not is_inlet(map, index, meters) }
 }
 
-// A dam or a culvert at 0 m is put at 1 m.
+// A dam, a culvert or the village at 0 m is put at 1 m.
 pub spec fn site_of(place: Place) -> Place { Place { ..place, meters: max(place.meters, 1) } }
 
 // Whether a pool is a stretch of its stream which takes in water only at its very top.
@@ -106,4 +106,6 @@ pub spec fn follows_the_map(network: Network, map: Catchment) -> Bool {
     and every i, dam in network.dams { stands_at(pools, dam, map.dams[i].place) }
     and every i, culvert in network.culverts { stands_at(pools, culvert, map.culverts[i].place) }
     and is_at(map, pools, network.village, map.village)
+    and network.village_pool < pools.size
+    and pools[network.village_pool].has(site_of(map.village))
 }

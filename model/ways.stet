@@ -101,7 +101,8 @@ proof fn runs_on_within(streams: [Stream], a: Place, b: Place, c: Place, first: 
 // No pool that's further down a place's way is missed.
 pub proof fn way_is_drained(map: Catchment, pools: [Pool], a: Int, from: Place, b: Int, to: Place) {
   require is_laid_out(map, pools) and 0 <= a < pools.size and 0 <= b < pools.size
-  require pools[a].has(from) and pools[b].place.stream == to.stream and to.meters <= pools[b].foot_m
+  require pools[a].has(from) or (from == pools[a].place and from != to)
+  require pools[b].place.stream == to.stream and to.meters <= pools[b].foot_m
   require runs_to(map.streams, from, to)
   claim drains_into(pools, a, b) or (a == b and from.meters <= to.meters)
 
@@ -118,7 +119,8 @@ proof fn drained_within(
   junctions: Int,
 ) {
   require is_laid_out(map, pools) and 0 <= a < pools.size and 0 <= b < pools.size
-  require pools[a].has(from) and pools[b].place.stream == to.stream and to.meters <= pools[b].foot_m
+  require pools[a].has(from) or (from == pools[a].place and from != to)
+  require pools[b].place.stream == to.stream and to.meters <= pools[b].foot_m
   require runs_within(map.streams, from, to, junctions)
   claim drains_into(pools, a, b) or (a == b and from.meters <= to.meters)
   decreases junctions
@@ -187,9 +189,8 @@ pub proof fn drains_down_the_way(
   to: Place,
 ) {
   require streams_make_sense(map.streams) and is_laid_out(map, pools) and drains_into(pools, a, b)
-  require pools[a].has(from)
-    and to.stream == pools[b].place.stream
-    and to.meters >= pools[b].place.meters
+  require from.stream == pools[a].place.stream and from.meters <= pools[a].foot_m
+  require to.stream == pools[b].place.stream and to.meters >= pools[b].place.meters
   claim runs_to(map.streams, from, to)
 
   prove is_a_stretch(map, pools[a], a)

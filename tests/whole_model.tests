@@ -6,7 +6,7 @@ import math { pi }
 import random
 import /model/catchment { Catchment, Culvert, Dam, Hillside, Place, Stream }
 import /model/report { Report }
-import /model/samples { at, beck, one_beck }
+import /model/samples { at, beck, lined_with_houses, one_beck }
 import /model/storm { Gauge, Storm }
 import /valley { rehearse }
 
@@ -23,7 +23,15 @@ fn Load.add(edit self, other: Load) {
 }
 
 type Kind = reach(Int, Int) | dam(Int) | culvert(Int) | village
-data Cell { kind: Kind, load: Load = Load {}, blocked_percent: Int = 0 }
+
+// `flow` is the cubic meters a second that left it in the latest step.
+data Cell {
+  stream: Int,
+  kind: Kind,
+  load: Load = Load {},
+  flow: F64 = 0.0,
+  blocked_percent: Int = 0,
+}
 
 fn meters(millimeters: Int) -> F64 { F64(millimeters) / 1000.0 }
 
@@ -36,13 +44,13 @@ fn cells_of(map: Catchment, stream: Int) -> List<Cell> {
   length = map.streams[stream].length_m
   var cells = List<Cell>(), along = List<Cell>(), top = 0
   for m in 0..=length {
-    if is_at(map.village, stream, m) { along.push(Cell { kind: :village }) }
+    if is_at(map.village, stream, m) { along.push(Cell { stream, kind: :village }) }
     for i, dam in map.dams {
-      if is_at(dam.place, stream, m) { along.push(Cell { kind: :dam(i) }) }
+      if is_at(dam.place, stream, m) { along.push(Cell { stream, kind: :dam(i) }) }
     }
 
     for i, culvert in map.culverts {
-      if is_at(culvert.place, stream, m) { along.push(Cell { kind: :culvert(i) }) }
+      if is_at(culvert.place, stream, m) { along.push(Cell { stream, kind: :culvert(i) }) }
     }
 
     is_foot = m == length
@@ -51,7 +59,7 @@ fn cells_of(map: Catchment, stream: Int) -> List<Cell> {
       or map.hillsides.any(hillside => hillside.drains_to == at(stream, m + 1))
       or map.streams.any(other => other.joins == at(stream, m + 1))
     if is_foot {
-      cells.push(Cell { kind: :reach(top, m) })
+      cells.push(Cell { stream, kind: :reach(top, m) })
       cells.append(replace(edit along, []))
       top = m + 1
     }
@@ -60,10 +68,16 @@ fn cells_of(map: Catchment, stream: Int) -> List<Cell> {
   cells
 }
 
+// Returns how deep a cross section of water stands within a stream's banks, and above them.
+fn depths(stream: Stream, section: F64) -> (F64, F64) {
+  width = meters(stream.width_mm)
+  in_banks = min(section / width, meters(stream.bank_mm))
+  (in_banks, max(section - in_banks * width, 0.0) / (width + F64(stream.floodplain_m)))
+}
+
 fn reach_flow(stream: Stream, length: F64, volume: F64) -> F64 {
-  (width, bank, plain) = (meters(stream.width_mm), meters(stream.bank_mm), F64(stream.floodplain_m))
-  in_banks = min(volume / length / width, bank)
-  over = (volume / length - in_banks * width).clamp(0.0, volume) / (width + plain)
+  (width, plain) = (meters(stream.width_mm), F64(stream.floodplain_m))
+  (in_banks, over) = depths(stream, volume / length)
   area = width * (in_banks + over)
   channel = area * (area / (width + 2.0 * in_banks)).pow(2.0 / 3.0) / meters(stream.roughness)
   fields = plain * over.pow(5.0 / 3.0) / meters(stream.floodplain_roughness)
@@ -130,6 +144,7 @@ fn drain(map: Catchment, stream: Stream, edit cell: Cell, seconds: F64) -> Load 
     cell.load.water[t] -= leaving.water[t]
   }
 
+  cell.flow = leaving.volume() / seconds
   leaving
 }
 
@@ -285,10 +300,13 @@ fn load_in(state: State, kind: Kind) -> Load {
 
 fn off_by(liters: Int, cubic_meters: F64) -> F64 { (F64(liters) - cubic_meters * 1000.0).abs() }
 
-fn bed_mm(map: Catchment, place: Place) -> F64 {
-  stream = map.streams[place.stream]
-  along = F64(max(place.meters, 1)) / F64(stream.length_m)
+fn bed_mm(stream: Stream, m: Int) -> F64 {
+  along = F64(m) / F64(stream.length_m)
   F64(stream.top_mm) * (1.0 - along) + F64(stream.foot_mm) * along
+}
+
+fn site_mm(map: Catchment, place: Place) -> F64 {
+  bed_mm(map.streams[place.stream], max(place.meters, 1))
 }
 
 // The library rounds a bed up to the millimeter, and a depth down.
@@ -322,7 +340,7 @@ test "in the same steps, each share, store and pond is the plain model's but for
       volume = load_in(state, :dam(i)).volume()
       expect off_by(minute.dams[i].held, volume) < drift
       level = minute.dams[i].level_mm else continue
-      expect is_about(level, bed_mm(map, dam.place) + 1000.0 * dam_depth(dam, volume))
+      expect is_about(level, site_mm(map, dam.place) + 1000.0 * dam_depth(dam, volume))
     }
 
     for i, culvert in map.culverts {
@@ -331,7 +349,78 @@ test "in the same steps, each share, store and pond is the plain model's but for
       expect -0.1 < choked_percent(culvert, load.debris) - F64(crossing.blocked_percent) < 1.1
       level = crossing.pond.level_mm else continue
       depth = load.volume() / F64(culvert.pond_m2)
-      expect is_about(level, bed_mm(map, culvert.place) + 1000.0 * depth)
+      expect is_about(level, site_mm(map, culvert.place) + 1000.0 * depth)
+    }
+  }
+}
+
+// The depth at which a stream carries a flow.
+fn depth_mm(stream: Stream, flow: F64) -> F64 {
+  var section = 0.0, step = 64.0
+  for _ in 0..26 {
+    if reach_flow(stream, 1.0, section + step) <= flow { section += step }
+    step /= 2.0
+  }
+
+  (in_banks, over) = depths(stream, section)
+  1000.0 * (in_banks + over)
+}
+
+// Returns the level at every meter of each stream. Each has the depth of the flow that passes it,
+// unless a pond there or the next meter down is higher.
+fn levels_mm(map: Catchment, state: State) -> List<List<F64>> {
+  var levels = List<List<F64>>()
+  for i, stream in map.streams {
+    var own = List.filled(stream.length_m + 1, 0.0), ponds = List<(Place, F64)>(), foot = 0
+    for cell in state.cells.filter(cell => cell.stream == i) {
+      var first = foot + 1
+      match cell.kind {
+        :reach(top, bottom) => {
+          first = top
+          foot = bottom
+        }
+        :dam(k) => {
+          dam = map.dams[k]
+          first = max(dam.place.meters, 1) + 1
+          if cell.load.volume() > 0.001 {
+            ponds.push((dam.place, dam_depth(dam, cell.load.volume())))
+          }
+        }
+        :culvert(k) => {
+          ponds.push((map.culverts[k].place, cell.load.volume() / F64(map.culverts[k].pond_m2)))
+        }
+        :village => {}
+      }
+
+      depth = depth_mm(stream, cell.flow)
+      for m in first..=foot { own[m] = bed_mm(stream, m) + depth }
+    }
+
+    var below = stream.joins.map(place => levels[place.stream][place.meters]) else 0.0
+    for m, edit level in reverse own {
+      for (place, depth) in ponds {
+        if is_at(place, i, m) { below = max(below, bed_mm(stream, m) + 1000.0 * depth) }
+      }
+
+      level = max(level, below)
+      below = level
+    }
+
+    levels.push(own)
+  }
+
+  levels
+}
+
+test "as a flood rises and falls, the level at every meter is the plain model's" {
+  var rng = random.new(each(0..30))
+  (map, storm) = (lined_with_houses(some_valley(edit rng)), some_storm(edit rng))
+  report = rehearse(map, storm)
+  states = modeled(map, storm, report, steps_a_minute: 1)
+  for m in 9..120 by 10 {
+    for house, level in levels_mm(map, states[m]).flat_map(levels => levels) {
+      // A liter is another millimeter in the shortest reach.
+      expect (F64(report.minutes[m].house_levels_mm[house]) - level).abs() < 2.5
     }
   }
 }

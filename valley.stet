@@ -3,7 +3,7 @@
 import ./model/catchment { Catchment, Dam, House }
 import ./model/checks { Problem, check_catchment, check_storm }
 import ./model/coincidences {
-  find_coincidences, has_true_flows, is_held_back, meets_the_peak, times_listed, slowed_tributaries,
+  find_coincidences, has_true_flows, is_held_back, meets_the_peak, slowed_tributaries, times_listed,
 }
 import ./model/floods { find_floods, has_true_depths, is_in_order, is_real, leaves_none_out }
 import ./model/layout { follows_the_map }
@@ -40,7 +40,7 @@ export fn try_dams(catchment: Catchment, storm: Storm, proposed: [Dam]) -> Trial
   }
 
   claim if succeeds {
-    admits_a_worse_flood(result) and gives_no_false_alarm(result)
+    admits_a_worse_flood(result) and blames_only_real_rises(result)
   }
 
   claim if succeeds { makes_sense(catchment.with_dams(proposed), storm) }
@@ -59,12 +59,20 @@ export fn try_dams(catchment: Catchment, storm: Storm, proposed: [Dam]) -> Trial
   network = Network.new(dammed)
   after = report_on(dammed, network, storm)
   is_slowed = slowed_tributaries(dammed, network, after, first_new_dam: catchment.dams.size)
-  Trial {
+  trial = Trial {
     peak_change: after.peak.flow.liters - before.peak.flow.liters,
     coincidences: find_coincidences(before, after, is_slowed),
     before,
     after,
   }
+
+  // Without these steps, the claim about coincidences takes a long search.
+  prove every pair in trial.coincidences {
+    is_held_back(dammed, trial.after, catchment.dams.size, pair.slowed)
+  }
+
+  prove lists_the_coincidences(trial, dammed, catchment.dams.size)
+  trial
 }
 
 // Says what's wrong, in a sentence for the person who entered the map.
@@ -158,7 +166,7 @@ spec fn admits_a_worse_flood(trial: Trial) -> Bool {
 }
 
 // Whether the village really has more of each tributary that's blamed, in the minute that's named.
-spec fn gives_no_false_alarm(trial: Trial) -> Bool {
+spec fn blames_only_real_rises(trial: Trial) -> Bool {
   every pair in trial.coincidences {
     share_at(trial.after.minutes, pair.minute, pair.slowed)
         > share_at(trial.before.minutes, pair.minute, pair.slowed)
@@ -185,7 +193,6 @@ fn report_on(catchment: Catchment, network: Network, storm: Storm) -> Report {
 
   // Together, these take a long search.
   prove is_complete(report, catchment, storm) and accounts_for_the_rain(report, catchment, storm)
-  prove lists_the_floods(report, catchment.houses) and shares_out_the_flow(report)
   prove warns_every_house(report, catchment)
   report
 }

@@ -131,11 +131,6 @@ pub fn downstream_first(catchment: Catchment) -> List<u32> fails Problem {
 
   graph = Graph.from_edges(catchment.streams.size, joins) else panic("each joins one of the others")
   order = graph.reverse_toposort() catch circle { fail :stream_flows_in_circle(circle.nodes[0]) }
-  prove every i in 0..order.size {
-    if streams[order[i]].joins is some(place) {
-      any k in 0..i { order[k] == place.stream }
-    }
-  }
 
   prove every i in 0..order.size { leaves_the_map(streams, order[i], streams.size) } by {
     leaves_in_order(streams, order, i, streams.size)

@@ -107,8 +107,6 @@ pub fn slowed_tributaries(
       feeds_the_dams_on_its_way(catchment, network, i, dam)
     }
 
-    prove is_held[network.inlets[i]]
-      == meets_a_pond(catchment, report, first_new_dam, hillside.drains_to)
     if is_held[network.inlets[i]] { is_slowed[catchment.tributary_of(hillside)] = true }
   }
 
@@ -154,12 +152,7 @@ fn passes_the_village(network: Network, start: Size) -> Bool {
   claim result == is_or_feeds(network, start, network.village_pool)
 
   var pool = start
-  while pool != network.village_pool {
-    invariant is_or_feeds(network, pool, network.village_pool)
-      == is_or_feeds(network, start, network.village_pool)
-
-    pool = network.pools[pool].downstream else return false
-  }
+  while pool != network.village_pool { pool = network.pools[pool].downstream else return false }
 
   true
 }
@@ -186,7 +179,6 @@ proof fn feeds_the_village_below(map: Catchment, network: Network, dam: Int) {
   spec (pool, village) = (network.village_pool, site_of(map.village))
   claim is_or_feeds(network, pond, pool) == is_above_village(map, map.dams[dam].place)
 
-  prove is_a_stretch(map, network.pools[pond], pond)
   if site == village {
     way_is_drained(map, network.pools, pool, village, pond, site)
   } else if runs_to(map.streams, site, village) {
@@ -237,10 +229,6 @@ pub fn find_coincidences(before: Report, after: Report, is_slowed: [Bool]) -> Li
 
     if not is_slowed[slowed] { continue }
     for other in 0..is_slowed.size {
-      invariant every pair in found {
-        pair.slowed < slowed or (pair.slowed == slowed and pair.other < other)
-      }
-
       if coincidence(before, after, slowed, other) is some(pair) { found.push(pair) }
     }
   }

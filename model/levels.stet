@@ -134,11 +134,6 @@ pub proof fn surface_lies_level(minute: Minute, map: Catchment, pools: [Pool], s
   claim lies_level(minute, map)
 
   none_is_above(minute, map, pools, surface, map.village, minute.village_level_mm)
-  prove every i, house in map.houses {
-    not has_water_above(minute, map, house.beside, minute.house_levels_mm[i])
-  } by {
-    none_is_above(minute, map, pools, surface, house.beside, minute.house_levels_mm[i])
-  }
 }
 
 proof fn none_is_above(

@@ -133,8 +133,8 @@ fn Builder.add_stream(edit self, catchment: Catchment, index: Size) {
   dams = dams_on(catchment, index)
   @firsts[index] = @pools.size
   for i in reverse 0..cuts.size {
+    // The stream has been built up to the foot of the next reach.
     invariant @is_sound(catchment) and (i == 0 or @is_up_to(catchment, index, cuts[i - 1]))
-    invariant ends_in_a_reach(@pools)
 
     top = Place { stream: index, meters: if i == 0 { 0 } else { cuts[i - 1] + 1 } }
 
@@ -262,30 +262,16 @@ fn cuts_in(catchment: Catchment, index: Size) -> List<Meters> {
 
   length = catchment.streams[index].length_m
   var cuts: List<Meters> = [length]
-  for meters in longest_reach_m..length by longest_reach_m {
-    invariant cuts.has(length) and cuts.all(cut => cut <= length)
-
-    cuts.push(meters)
-  }
+  for meters in longest_reach_m..length by longest_reach_m { cuts.push(meters) }
 
   sites = catchment.culverts.map(culvert => culvert.place) + [catchment.village]
-  prove every place in sites { has_place(catchment.streams, place) }
   for place in sites {
-    invariant cuts.has(length) and cuts.all(cut => cut <= length)
-
     if place.stream == index { cuts.push(cut_for(place).meters) }
   }
 
   // Water deepens the whole of the reach that it enters, so the places above need another.
   junctions = catchment.streams.filter_map(stream => stream.joins)
-  prove every place in junctions { has_place(catchment.streams, place) }
   inlets = junctions + catchment.hillsides.map(hillside => hillside.drains_to)
-  prove every place in inlets { has_place(catchment.streams, place) }
-  prove every stream in catchment.streams {
-    if stream.joins is some(place) { inlets.has(place) }
-  }
-
-  prove every hillside in catchment.hillsides { inlets.has(hillside.drains_to) }
   for i, place in inlets {
     invariant cuts.has(length) and cuts.all(cut => cut <= length)
     invariant every done in inlets[..i] {
@@ -301,7 +287,6 @@ fn cuts_in(catchment: Catchment, index: Size) -> List<Meters> {
 
   cuts.sort()
   cuts.dedup()
-  prove cuts.has(length) and cuts.all(cut => cut <= length)
   cuts
 }
 

@@ -40,7 +40,6 @@ pub fn route(catchment: Catchment, network: Network, storm: Storm) -> List<Minut
   for minute in 0..storm.duration() {
     invariant minutes.size == minute and water.rain == rainfall(catchment.hillsides, storm, minute)
     invariant water.has_shares_for(catchment.tributary_count())
-    invariant water.is_dry_unless_fed(network)
 
     before = water.held()
     water.rain_on(catchment, network, storm, minute)
@@ -118,11 +117,6 @@ fn Water.rain_on(edit self, catchment: Catchment, network: Network, storm: Storm
       - rainfall(catchment.hillsides, storm, minute)
 
   for i, hillside in catchment.hillsides {
-    invariant @is_dry_unless_fed(network)
-    invariant @rain - old @rain
-      == rainfall(catchment.hillsides[..i], storm, minute + 1)
-        - rainfall(catchment.hillsides[..i], storm, minute)
-
     exchange = @grounds[i].advance(hillside, storm, minute)
     @pools[network.inlets[i]].add(
       catchment.tributary_of(hillside),
@@ -152,7 +146,6 @@ fn Water.flow_down(edit self, network: Network) -> Flow {
 
   var at_village: Flow? = none
   for i, pool in reverse network.pools {
-    invariant @is_dry_unless_fed(network)
     invariant every k, mix in @pools {
       mix.total + (if k >= i { @outflows[k] } else { 0 })
         == (old @pools)[k].total + inflow(network.pools, @outflows, k, i)
@@ -166,13 +159,7 @@ fn Water.flow_down(edit self, network: Network) -> Flow {
     leaving = @pools[i].draw(outflow(pool.shape, water, @debris[i]))
     afloat = washed_on(pool.shape, @debris[i], water, leaving.total)
     @debris[i] -= afloat
-    spec earlier = @outflows
     @outflows[i] = leaving.total
-    prove every k in 0..@pools.size {
-      inflow(network.pools, @outflows, k, i + 1) == inflow(network.pools, earlier, k, i + 1)
-    } by {
-      inflow_ignores_earlier(network.pools, @outflows, earlier, k, i + 1)
-    }
 
     if i == network.village_pool {
       at_village = Flow { liters: leaving.total, shares: leaving.shares }
@@ -198,11 +185,6 @@ spec fn inflow(pools: [Pool], outflows: [Liters], pool: Int, first: Int) -> Int 
 
   rest = inflow(pools, outflows, pool, first + 1)
   if pools[first].downstream is some(next) and next == pool { outflows[first] + rest } else { rest }
-}
-
-proof fn inflow_ignores_earlier(pools: [Pool], a: [Liters], b: [Liters], pool: Int, first: Int) {
-  require a.size == b.size and first >= 0 and every i in first..a.size { a[i] == b[i] }
-  claim inflow(pools, a, pool, first) == inflow(pools, b, pool, first)
 }
 
 fn outflow(shape: Shape, water: Liters, debris: Milligrams) -> Liters {

@@ -6,9 +6,7 @@ import ./network { Barrier, Mark, Network, Pool }
 import ./report { Ponding }
 import ./sense { bed_level, streams_make_sense }
 import ./units { Liters }
-import ./ways {
-  bed_falls, drains_down_the_way, drains_into, feeds_the_next, is_fed, runs_to, way_is_drained,
-}
+import ./ways { drains_down_the_way, drains_into, feeds_the_next, is_fed, runs_to, way_is_drained }
 
 pub type Surface {
   pub readonly held: List<Liters>,
@@ -29,6 +27,7 @@ pub fn Surface.new(network: Network, take held: List<Liters>, outflows: [Liters]
   ponds_mm = List.filled_by(network.pools.size, i => pond_level(network.pools[i], held[i]))
   var backwater_mm = List<Int?>()
   for i, pool in network.pools {
+    // Each pool drains into an earlier one, whose backwater is already known.
     invariant backwater_mm.size == i
     invariant every k in 0..i {
       is_backwater(network.pools, depths_mm, ponds_mm, k, backwater_mm[k])
@@ -45,7 +44,6 @@ pub fn Surface.new(network: Network, take held: List<Liters>, outflows: [Liters]
       if ponds_mm[next] is some(level) { below = higher(level, below) }
     }
 
-    prove is_backwater(network.pools, depths_mm, ponds_mm, i, below)
     backwater_mm.push(below)
   }
 
@@ -68,7 +66,6 @@ fn stream_depths(network: Network, held: [Liters], outflows: [Liters]) -> List<I
 
   var depths_mm = List.filled(held.size, 0), unhindered: Liters? = none
   for i, pool in reverse network.pools {
-    invariant every k, depth in depths_mm { is_fed(network, k) or depth == 0 }
     invariant (unhindered else 0) == 0 or is_fed(network, i)
 
     proof if pool.shape is not :reach(_) and is_fed(network, i + 1) {
@@ -236,22 +233,10 @@ pub proof fn level_is_highest_water(
       }
     }
   } by {
-    prove is_a_stretch(map, pools[k], k)
     way_is_drained(map, pools, mark.pool, place, k, below)
-    if pools[k].has(below) {
-      bed_falls(map.streams, below.stream, pools[k].top_m(), below.meters)
-    }
-
-    if k == mark.pool {
-      bed_falls(map.streams, below.stream, place.meters, below.meters)
-    }
   }
 
-  if level == mark.bed_mm + depths[mark.pool] {
-    prove surface.has_water_in(map, pools[mark.pool], mark.pool, place, level)
-    prove runs_to(map.streams, place, place) and surface.has_water(map, pools, place, level)
-    return
-  }
+  if level == mark.bed_mm + depths[mark.pool] { return }
 
   prove every k in 0..mark.pool {
     if drains_into(pools, mark.pool, k) and highest_in(pools, depths, ponds, k) == level {
@@ -260,7 +245,6 @@ pub proof fn level_is_highest_water(
       }
     }
   } by {
-    prove is_a_stretch(map, pools[k], k)
     spec below = if ponds[k] == level {
       pools[k].place
     } else {
@@ -268,7 +252,5 @@ pub proof fn level_is_highest_water(
     }
 
     drains_down_the_way(map, pools, mark.pool, place, k, below)
-    prove surface.has_water_in(map, pools[k], k, below, level)
-    prove surface.has_water(map, pools, below, level)
   }
 }

@@ -127,7 +127,6 @@ proof fn drained_within(
 
   if from.stream == to.stream and from.meters <= to.meters {
     if a < b { down_one_stream(map, pools, b, a) }
-    if b < a { down_one_stream(map, pools, a, b) }
     return
   }
 
@@ -143,8 +142,6 @@ proof fn down_one_stream(map: Catchment, pools: [Pool], upper: Int, lower: Int) 
   require pools[upper].place.stream == pools[lower].place.stream
   claim drains_into(pools, upper, lower) and pools[upper].foot_m < pools[lower].top_m()
   decreases upper
-
-  prove is_linked(map, pools, upper) and is_a_stretch(map, pools[upper - 1], upper - 1)
 
   if lower < upper - 1 { down_one_stream(map, pools, upper - 1, lower) }
 }
@@ -163,8 +160,6 @@ proof fn reaches_outlet(map: Catchment, pools: [Pool], i: Int, junction: Place) 
   require map.streams[pools[i].place.stream].joins == junction
   claim drains_into(pools, i, outlet_of(pools, i)) and pools[outlet_of(pools, i)].has(junction)
   decreases i
-
-  prove is_linked(map, pools, i)
 
   if i > 0 and pools[i - 1].place.stream == pools[i].place.stream {
     reaches_outlet(map, pools, i - 1, junction)
@@ -193,8 +188,6 @@ pub proof fn drains_down_the_way(
   require to.stream == pools[b].place.stream and to.meters >= pools[b].place.meters
   claim runs_to(map.streams, from, to)
 
-  prove is_a_stretch(map, pools[a], a)
-
   down_the_way_within(map, pools, a, from, b, to, map.streams.size)
 }
 
@@ -215,25 +208,18 @@ proof fn down_the_way_within(
   decreases a
 
   next = pools[a].downstream else return
-  prove is_linked(map, pools, a) and is_a_stretch(map, pools[next], next)
   if a > 0 and pools[a - 1].place.stream == from.stream {
     if next != b {
       down_the_way_within(map, pools, next, from, b, to, junctions)
     }
   } else if map.streams[from.stream].joins is some(junction) {
+    // Water enters a pool only at its very top, so none of that pool is above the junction.
     prove is_inlet(map, junction.stream, junction.meters)
     prove junction.meters == pools[next].place.meters
     if next != b {
       down_the_way_within(map, pools, next, junction, b, to, junctions - 1)
     }
-
-    prove runs_within(map.streams, junction, to, junctions - 1)
   }
-}
-
-pub proof fn bed_falls(streams: [Stream], index: Int, upper_m: Int, lower_m: Int) {
-  require streams_make_sense(streams) and 0 <= upper_m <= lower_m
-  claim bed_level(streams, index, upper_m) >= bed_level(streams, index, lower_m)
 }
 
 pub proof fn way_falls(streams: [Stream], from: Place, to: Place) {
@@ -250,10 +236,8 @@ proof fn falls_within(streams: [Stream], from: Place, to: Place, junctions: Int)
   claim bed_level(streams, from.stream, from.meters) >= bed_level(streams, to.stream, to.meters)
   decreases junctions
 
-  if from.stream == to.stream and from.meters <= to.meters {
-    bed_falls(streams, from.stream, from.meters, to.meters)
-  } else if streams[from.stream].joins is some(junction) {
-    bed_falls(streams, from.stream, from.meters, streams[from.stream].length_m)
+  if from.stream == to.stream and from.meters <= to.meters { return }
+  if streams[from.stream].joins is some(junction) {
     falls_within(streams, junction, to, junctions - 1)
   }
 }

@@ -10,7 +10,8 @@
   is always reported. Should such a trial name a pair too? For now it doesn't.
 
 ## Rules that must always hold
-1. Every liter of rain is stored, has evaporated or has passed downstream, at every minute.
+1. Every liter that the gauges measured is stored, has evaporated or has passed downstream, at every
+   minute.
 2. A house is reported flooded only when the level beside it exceeds its doorstep.
 3. No house whose doorstep is exceeded is left out, and houses are listed in the order they flood.
 4. The tributaries' shares add up to the flow at the village, and none is negative.
@@ -19,6 +20,7 @@
 7. Water that enters below a house never lifts the level there above the level of that water itself.
 8. No house is reported dry while water further down its stream's way stands above its doorstep.
 9. Where a dam is proposed makes no difference to the levels reported without it.
+10. A report has every minute of the storm, and each minute has a level for every house.
 
 ## Other rules
 - Minutes count from 0, and each gives the state at its end.

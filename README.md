@@ -62,27 +62,68 @@ NOTES.md has its simplifications.
 
 ## What's proved
 
-These hold of every report that either call returns:
-- At every minute, the rain so far equals the water stored, evaporated or passed downstream, to
-  the liter.
-- A house is reported flooded only if the reported level beside it exceeds its doorstep, and at the
-  first minute that it does. Every such house is listed, once, in order of that minute.
+These hold of every call that returns. valley.stet has the claims.
+
+**Rain and shares**
+- A report has every minute of the storm, and each minute has an entry for every house, dam, culvert
+  and tributary.
+- At every minute, the rain so far is what the gauges have measured on the hillsides. It equals the
+  water stored, evaporated or passed downstream, to the liter.
 - The tributaries' shares add up to the reported flow at the village, in every minute and at the
-  peak, and none is negative. No minute's flow is higher than the peak.
-- A trial's change in the peak is the difference between its two reports' peaks.
-- A trial's report without the proposed dams is exactly what a rehearsal gives, wherever they are.
+  peak, and none is negative. The village's peak, and each tributary's own, is the first minute with
+  the highest flow.
+
+**Houses**
+- A house is reported flooded only if the reported level beside it exceeds its doorstep, and at the
+  first minute that it does. Every such house is listed, once.
+- The list is in order of that minute, then deepest first, and then in the caller's order. Its two
+  depths are how far the level is over the doorstep in that minute, and at its worst.
+- No house, and nor the village, has a level below one that's reported further down its stream's
+  way, for a house, the village, a dam or a culvert. So a house is listed by the minute in which any
+  of those stands above its doorstep.
+- If no hillside's water runs past any place from a house down to just above another house or the
+  village, the first house's level is no higher than its own bed or the other's level.
+
+**Trials**
+- The report without the proposed dams is exactly what a rehearsal gives, wherever they are.
+- The change in the peak is the difference between the two reports' peaks. It's positive exactly
+  when some minute with the dams has more water at the village than any minute without them.
+- The coincidences are exactly the pairs that the rules in NOTES.md pick out from the map and the
+  two reports. Each is listed once, with the reports' own minute and flows.
+
+**Refusals**
+- A map or a storm with any of the faults that a `Problem` can name is never answered.
+- What a `Problem` says is true of the thing that it names, so a sensible map and storm aren't
+  refused. The exception is a report of a circle, whose truth is only tested.
+
+Two more are proved of each minute's work inside the library, in model/routing.stet:
+- The level that's reported for a house or the village is exactly that of the highest water, in a
+  stream or a pond, at any meter from there down its way.
+- A reach or a pond gains water only from its own hillsides and from what drains into it. Hillsides
+  and other streams enter a reach only at its very top, so no liter reaches a place above where it
+  came in.
 
 ## What's only tested
 
-- That the rain which is counted is what the gauges measured, and goes to the right tributary.
-- The levels and flows themselves, which are compared with sums worked by hand and with a plain
-  model. Also debris, how deep a house floods, and the order of those that flood in the same minute.
-- That no house is reported dry while water further down stands above its doorstep, and that water
-  which enters below a house never lifts the level there above its own. Both are tried at every
-  meter of generated valleys.
-- That a proposed dam which never holds water changes nothing, but for the debris that it catches.
-- Finding each tributary's own peak, the coincidences, and whether a rehearsal ended too soon.
-- That bad maps are refused and good ones aren't, and that the C interface passes all this on.
+The proofs stop at the physics. They take as given how much soaks in, how much leaves each reach or
+pond in a minute, and how deep its water stands.
 
-Each number's range is checked on every call. Indexes and overflow are checked at run time where
-they aren't proved safe, and generated valleys with extreme numbers test that those checks hold.
+- Those amounts and depths, debris, and which tributary each liter is credited to. They're compared
+  with sums worked by hand, and with two plain models. One has soil, junctions, dams, culverts and
+  debris, and on 60 made-up valleys each share agrees with it to 20 liters a minute. On 30 of them,
+  the level at every meter is compared every ten minutes, and agrees to 2.5 mm.
+- That water which enters below a house never lifts the level there above its own, when the house's
+  stream has water in it too. It's tried at every meter of generated valleys.
+- That a proposed dam which never holds water changes nothing, but for the debris that it catches,
+  and that one below the village changes no peak and no coincidence.
+- That a circle which is reported is real. It's tried on every way to join four streams.
+- Whether a pond is overtopped, and whether a rehearsal ended too soon.
+- The words of `valley_describe`, for a few problems, and that the C interface passes all this on.
+
+## What's checked at run time
+
+Each number's range is checked on every call. So is that each stream is laid out only once, and that
+each house, dam, culvert, hillside and junction found its place on one. Indexes and overflow are
+checked where they aren't proved safe. If one of these checks fails, the call stops, so it isn't
+proved that a sensible map always gets an answer. Generated valleys, with extreme numbers and with
+tiny ones, test that it does.

@@ -191,6 +191,26 @@ test "a storm that a clear culvert can take floods the house once debris chokes 
   expect choked.pond.level_mm == 2000 + 2000 + 151
 }
 
+test "a rehearsal has ended too soon if debris is still on its way to choke a culvert" {
+  catchment = Catchment {
+    ..one_beck(),
+    streams: [beck(0, 4000, 0)],
+    hillsides: [Hillside { ..bare_hill(at(0, 0)), runoff_minutes: 120, debris_g_per_m3: 12 }],
+    culverts: [pipe(at(0, 3800))],
+    houses: [House { beside: at(0, 3790), doorstep_mm: 3600 }],
+    village: at(0, 4000),
+  }
+
+  whole = rehearse(catchment, steady_rain(9000, 1, minutes_after: 1200))
+  expect whole.floods.map(flood => (flood.minute, flood.deepest_mm)) == [(496, 415)]
+  expect not whole.ended_too_soon
+
+  // Three hours after the rain, the water is falling everywhere.
+  early = rehearse(catchment, steady_rain(9000, 1, minutes_after: 180))
+  expect early.floods == [] and not early.minutes[239].is_rising
+  expect early.ended_too_soon
+}
+
 test "a dam keeps debris out of the culvert below it" {
   report = rehearse(Catchment { ..lane(5), dams: [log_dam(at(0, 800))] }, steady_rain(3600, 8))
   expect report.floods == [] and report.minutes[1079].culverts[0].blocked_percent == 0

@@ -1,0 +1,99 @@
+// Cuts generated rehearsals short, and compares them with longer ones. A warden trusts one that
+// hasn't ended too soon to have shown the worst.
+
+import /model/catchment { Catchment, Culvert, Dam, Hillside, House }
+import /model/report { Minute, Report }
+import /model/samples { at, bare_hill, beck, log_dam, one_beck, pipe, steady_rain }
+import /model/storm { Storm }
+import /valley { rehearse }
+
+type Digit = Int where 0 <= it <= 9
+
+data Slope { soil: Digit, lag: Digit, debris: Digit }
+data Lane { blocked: Digit, pond: Digit }
+data Scene { slopes: [Slope; 2], lanes: [Lane; 2], crest: Digit?, rain: Digit }
+
+// A side stream joins a beck between two lanes, and may have a dam. There's a house above each.
+fn valley_of(scene: Scene) -> Catchment {
+  var catchment = Catchment {
+    ..one_beck(),
+    streams: [beck(0, 1000, 0), beck(1, 500, 3000, at(0, 700))],
+    hillsides: [],
+  }
+
+  for i, slope in scene.slopes {
+    catchment.hillsides.push(Hillside {
+      ..bare_hill(at(i, 0)),
+      soil_mm: slope.soil * 2,
+      runoff_minutes: 10 + slope.lag * 10,
+      seep_minutes: 200,
+      debris_g_per_m3: 3 + slope.debris * 3,
+    })
+  }
+
+  for i, lane in scene.lanes {
+    catchment.culverts.push(Culvert {
+      ..pipe(at(0, 600 + i * 300)),
+      blocked_percent: lane.blocked * 5,
+      pond_m2: 50 + lane.pond * 50,
+    })
+  }
+
+  if scene.crest is some(crest) {
+    catchment.dams.push(Dam {
+      ..log_dam(at(1, 250)),
+      gap_mm: 50,
+      crest_mm: 100 + crest * 50,
+      pond_m2: 500,
+    })
+  }
+
+  for beside in [at(0, 590), at(0, 890), at(1, 240)] {
+    catchment.houses.push(House { beside, doorstep_mm: catchment.bed(beside) + 1000 })
+  }
+
+  catchment
+}
+
+const rain_minutes = 20
+
+fn rehearsed(scene: Scene, minutes: Int) -> Report {
+  shower = steady_rain(5000 + scene.rain * 1000, 1, minutes_after: minutes - rain_minutes)
+  rehearse(valley_of(scene), Storm { ..shower, minutes_per_reading: rain_minutes })
+}
+
+// Returns the last minute in which the village or a house has more water than ever before.
+fn last_record(minutes: [Minute]) -> Int {
+  var highest = List.filled(minutes[0].house_levels_mm.size + 1, 0), last = 0
+  for m, minute in minutes {
+    for i, reading in minute.house_levels_mm + [minute.village.liters] {
+      if reading <= highest[i] { continue }
+      highest[i] = reading
+      last = m
+    }
+  }
+
+  last
+}
+
+test "a rehearsal that stops before the worst says that it ended too soon" (scene: Scene) {
+  minutes = rehearsed(scene, 300).minutes
+  worst = last_record(minutes)
+
+  // The hard places to stop are those where the water is falling everywhere.
+  lulls = List.filled_by(worst, m => m).filter(m => not minutes[m].is_rising)
+  stops = lulls.first_items(1).map(m => m) + lulls.last_items(1) + [worst - 1]
+  for m in stops {
+    if m >= rain_minutes { expect rehearsed(scene, m + 1).ended_too_soon }
+  }
+}
+
+test "a rehearsal that's long enough doesn't say that it ended too soon" (scene: Scene) {
+  var quick = scene
+  for edit slope in quick.slopes {
+    slope.soil = 0
+    slope.lag %= 2
+  }
+
+  expect not rehearsed(quick, 400).ended_too_soon
+}

@@ -21,6 +21,7 @@
 8. No house is reported dry while water further down its stream's way stands above its doorstep.
 9. Where a dam is proposed makes no difference to the levels reported without it.
 10. A report has every minute of the storm, and each minute has a level for every house.
+11. A rehearsal that stops before the worst says that it ended too soon.
 
 ## Other rules
 - Minutes count from 0, and each gives the state at its end.
@@ -40,7 +41,9 @@
 - Water from a joining stream or a hillside deepens the stream from the place where it enters,
   downward. A house at that very place has it, and so does the village.
 - Dams never break or clog. They catch all debris until they're overtopped, and then let it go.
-  Nothing clears a culvert during a storm.
+  A culvert catches all debris, even with water over its road, and nothing clears it during a storm.
+- A rehearsal has ended too soon if any water is still rising, or if the debris that's on its way to
+  a culvert would choke it by another whole percent.
 - A proposed dam that never holds water changes nothing in its trial, but for the debris it catches.
 - Several streams may leave the map. Water that doesn't pass the village has no share there.
 - A dam takes its water from the foot of the reach that it stands in, so a flood comes to it up to

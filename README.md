@@ -117,7 +117,9 @@ pond in a minute, and how deep its water stands.
 - That a proposed dam which never holds water changes nothing, but for the debris that it catches,
   and that one below the village changes no peak and no coincidence.
 - That a circle which is reported is real. It's tried on every way to join four streams.
-- Whether a pond is overtopped, and whether a rehearsal ended too soon.
+- Whether a pond is overtopped.
+- That a rehearsal which stops before the worst says that it ended too soon. It's tried by cutting
+  generated rehearsals short.
 - The words of `valley_describe`, for a few problems, and that the C interface passes all this on.
 
 ## What's checked at run time

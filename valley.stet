@@ -180,6 +180,9 @@ fn report_on(catchment: Catchment, network: Network, storm: Storm) -> Report {
 
   minutes = route(catchment, network, storm)
   tributaries = catchment.tributary_count()
+
+  // After the rain, water that's falling everywhere can only rise again behind a choking culvert.
+  last = minutes[minutes.size - 1]
   report = Report {
     floods: find_floods(catchment.houses, minutes),
     peak: find_peak(minutes),
@@ -187,7 +190,7 @@ fn report_on(catchment: Catchment, network: Network, storm: Storm) -> Report {
       tributaries,
       tributary => find_tributary_peak(minutes, tributary),
     ),
-    ended_too_soon: minutes[minutes.size - 1].is_rising,
+    ended_too_soon: last.is_rising or last.is_choking,
     minutes,
   }
 

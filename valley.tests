@@ -214,6 +214,7 @@ test "a rehearsal has ended too soon if debris is still on its way to choke a cu
 test "a dam keeps debris out of the culvert below it" {
   report = rehearse(Catchment { ..lane(5), dams: [log_dam(at(0, 800))] }, steady_rain(3600, 8))
   expect report.floods == [] and report.minutes[1079].culverts[0].blocked_percent == 0
+  expect report.minutes.all(minute => not minute.is_choking)
 }
 
 test "a dam catches debris even if it never holds water" {

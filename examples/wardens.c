@@ -118,7 +118,7 @@ static void print_report(const valley_Report *report) {
     print_time(flood->minute);
     printf(", up to %" PRId64 " mm deep.\n", flood->deepest_mm);
   }
-  if (report->ended_too_soon) puts("  Water was still rising at the end, so worse may follow.");
+  if (report->ended_too_soon) puts("  The rehearsal ended too soon, so worse may follow.");
 }
 
 static void print_balance(const valley_Balance *b) {

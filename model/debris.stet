@@ -17,14 +17,17 @@ pub fn washed_on(shape: Shape, debris: Milligrams, water: Liters, leaving: Liter
   require leaving <= water
   claim result <= debris
 
-  is_caught = match shape {
-    :reach(_) => false
-    :dam(pond) => not pond.is_overtopped(water - leaving)
-    :culvert(_, _) => true
-  }
-
-  if is_caught or leaving == 0 { return 0 }
+  if not lets_debris_by(shape, water - leaving, leaving) { return 0 }
   debris.mul_div(leaving, water, :floor) else never
+}
+
+// Whether debris moves on from a pool that's left with `held` after a minute's `outflow`.
+pub fn lets_debris_by(shape: Shape, held: Liters, outflow: Liters) -> Bool {
+  outflow > 0 and match shape {
+    :reach(_) => true
+    :dam(pond) => pond.is_overtopped(held)
+    :culvert(_, _) => false
+  }
 }
 
 pub fn blocked_percent(culvert: Culvert, caught: Milligrams) -> Percent {

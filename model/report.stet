@@ -12,8 +12,8 @@ pub data Report {
   peak: Peak,
   // Each tributary's own highest flow at the village.
   tributary_peaks: List<TributaryPeak>,
-  // Whether water was still rising somewhere at the end. If so, there may be worse to come, so
-  // run the storm again with more `minutes_after`.
+  // Whether water was still rising somewhere at the end, or a culvert was still choking. If so,
+  // there may be worse to come, so run the storm again with more `minutes_after`.
   ended_too_soon: Bool,
 }
 
@@ -29,6 +29,8 @@ pub data Minute {
   culverts: List<Crossing>,
   // Whether any reach or pond gained water in this minute.
   is_rising: Bool,
+  // Whether enough debris is on its way to a culvert to choke it further.
+  is_choking: Bool,
 }
 
 // Whether a minute has an entry for each tributary, house, dam and culvert of the map.

@@ -1,7 +1,7 @@
 // Moves the storm's water down the valley, a minute at a time.
 
 import ./catchment { Catchment, Hillside }
-import ./debris { blocked_percent, swept_off, washed_on }
+import ./debris { blocked_percent, lets_debris_by, swept_off, washed_on }
 import ./ground { Ground }
 import ./hydraulics { released }
 import ./layout { drains_in_order, follows_the_map }
@@ -200,6 +200,27 @@ fn outflow(shape: Shape, water: Liters, debris: Milligrams) -> Liters {
 
 fn Water.held(self) -> List<Liters> { @pools.map(pool => pool.total) }
 
+// Whether a culvert would be more choked if it had all of the debris that's on its way to it, in
+// the streams or in the water that's still running over the ground.
+fn Water.is_choking(self, catchment: Catchment, network: Network) -> Bool {
+  var debris = copy @debris
+  for i, hillside in catchment.hillsides {
+    debris[network.inlets[i]] += swept_off(hillside, @grounds[i].surface)
+  }
+
+  for i, pool in reverse network.pools {
+    if pool.shape is :culvert(_, culvert)
+        and blocked_percent(culvert, debris[i]) > blocked_percent(culvert, @debris[i]) {
+      return true
+    }
+
+    next = pool.downstream else continue
+    if lets_debris_by(pool.shape, @pools[i].total, @outflows[i]) { debris[next] += debris[i] }
+  }
+
+  false
+}
+
 fn Water.to_minute(
   self,
   catchment: Catchment,
@@ -228,6 +249,7 @@ fn Water.to_minute(
       blocked_percent: blocked_percent(catchment.culverts[i], @debris[network.culverts[i].pool]),
     }),
     is_rising,
+    is_choking: @is_choking(catchment, network),
   }
 
   proof levels_are_read(minute, catchment, network, surface)

@@ -124,6 +124,7 @@ pub fn quiet_minute() -> Minute {
     dams: [],
     culverts: [],
     is_rising: false,
+    is_choking: false,
   }
 }
 

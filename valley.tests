@@ -243,6 +243,24 @@ test "slowing the near tributary brings its peak onto the far one's, and makes t
   expect trial.after.tributary_peaks[0].minute > trial.before.tributary_peaks[0].minute + 10
 }
 
+test "two tributaries that meet in a worse flood between their own peaks coincide" {
+  var catchment = fork()
+  catchment.streams[2] = beck(1, 2300, 5000, at(1, 0))
+  catchment.hillsides[1].area_m2 = 2_000_000
+  for edit hillside in catchment.hillsides { hillside.runoff_minutes = 10 }
+  storm = Storm { ..steady_rain(4000, 1, minutes_after: 200), minutes_per_reading: 15 }
+  trial = try_dams(catchment, storm, [Dam { ..log_dam(at(0, 200)), gap_mm: 400, pond_m2: 2500 }])
+  expect trial.peak_change * 6 > trial.before.peak.flow.liters
+
+  // The near one is at over three quarters of its own peak, and the far one at over nine tenths.
+  (peak, own) = (trial.after.peak, trial.after.tributary_peaks)
+  expect own[0].minute < peak.minute < own[1].minute
+  expect peak.flow.shares[0] * 4 > own[0].liters * 3
+    and peak.flow.shares[1] * 10 > own[1].liters * 9
+  expect trial.coincidences.map(pair => (pair.slowed, pair.other, pair.minute))
+    == [(0, 1, peak.minute)]
+}
+
 test "the same dam on the far tributary helps" {
   trial = try_dams(fork(), steady_rain(8000, 1), [big_dam(at(2, 450))])
   expect trial.peak_change < 0 and trial.coincidences == []

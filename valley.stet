@@ -3,7 +3,8 @@
 import ./model/catchment { Catchment, Dam, House }
 import ./model/checks { Problem, check_catchment, check_storm }
 import ./model/coincidences {
-  find_coincidences, has_true_flows, is_held_back, meets_the_peak, slowed_tributaries, times_listed,
+  find_coincidences, has_true_flows, is_held_back, meets_the_peak, piles_onto, slowed_tributaries,
+  times_listed,
 }
 import ./model/floods { find_floods, has_true_depths, is_in_order, is_real, leaves_none_out }
 import ./model/layout { follows_the_map }
@@ -41,6 +42,10 @@ export fn try_dams(catchment: Catchment, storm: Storm, proposed: [Dam]) -> Trial
 
   claim if succeeds {
     admits_a_worse_flood(result) and blames_only_real_rises(result)
+  }
+
+  claim if succeeds {
+    explains_a_worse_flood(result, catchment.with_dams(proposed), catchment.dams.size)
   }
 
   claim if succeeds { makes_sense(catchment.with_dams(proposed), storm) }
@@ -162,6 +167,19 @@ spec fn lists_the_coincidences(trial: Trial, dammed: Catchment, first_new_dam: I
 spec fn admits_a_worse_flood(trial: Trial) -> Bool {
   (trial.peak_change > 0) == any worse in trial.after.minutes {
     every minute in trial.before.minutes { worse.village.liters > minute.village.liters }
+  }
+}
+
+// Whether a trial that raises the village's peak names each tributary that the new dams have piled
+// onto another's flood there.
+spec fn explains_a_worse_flood(trial: Trial, dammed: Catchment, first_new_dam: Int) -> Bool {
+  trial.peak_change <= 0 or every slowed in 0..trial.after.tributary_peaks.size {
+    every other in 0..trial.after.tributary_peaks.size {
+      if is_held_back(dammed, trial.after, first_new_dam, slowed)
+          and piles_onto(trial.before, trial.after, slowed, other) {
+        times_listed(trial.coincidences, slowed, other) == 1
+      }
+    }
   }
 }
 

@@ -56,6 +56,22 @@ pub spec fn meets_the_peak(before: Report, after: Report, slowed: Int, other: In
     and (liters >= own.liters - liters or minute.village.liters > before.peak.flow.liters)
 }
 
+// Whether, at the village's peak, two tributaries bring over a tenth more than they ever did
+// together without the dams. The other is at half of its own peak or more, and hasn't grown so much
+// itself.
+pub spec fn piles_onto(before: Report, after: Report, slowed: Int, other: Int) -> Bool {
+  peak = after.tributary_peaks.get(other) else return false
+  others = share_at(after.minutes, after.peak.minute, other)
+  together = share_at(after.minutes, after.peak.minute, slowed) + others
+  slowed != other
+    and 0 < peak.liters <= 2 * others
+    and 10 * others <= 11 * share_at(before.minutes, after.peak.minute, other)
+    and every m in 0..before.minutes.size {
+      10 * together
+        > 11 * (share_at(before.minutes, m, slowed) + share_at(before.minutes, m, other))
+    }
+}
+
 // Whether a coincidence's minute and flows are those of the two reports.
 pub spec fn has_true_flows(pair: Coincidence, before: Report, after: Report) -> Bool {
   after.tributary_peaks.get(pair.other) is some(peak)

@@ -4,10 +4,9 @@
 - A proposed dam that never holds water is meant to change nothing in its trial. But dams catch
   debris even when they're empty, so such a dam can keep a culvert clear and lower the levels there.
   Should debris float under an empty dam? For now it doesn't.
-- Dams can raise the village's peak with no coincidence listed, since one is only looked for in the
-  minute of a tributary's own peak, and the worse flood may come between two peaks. Of 2,000 made-up
-  trials, 76 raised the peak and 24 of those listed none, with rises of up to 14%. The rise itself
-  is always reported. Should such a trial name a pair too? For now it doesn't.
+- A small rise in the village's peak can come with no coincidence listed, since a slowed tributary
+  has to gain a tenth. In 10,000 made-up trials the largest such rise was 4%. The rise itself is
+  always reported. Should every rise name a pair? For now it doesn't.
 
 ## Rules that must always hold
 1. Every liter that the gauges measured is stored, has evaporated or has passed downstream, at every
@@ -50,7 +49,10 @@
   100 m late. Just below a dam, the stream has the depth of what the dam lets by.
 - A tributary is slowed if one of its hillsides drains through a proposed dam that holds some water
   and is above the village.
-- A slowed tributary coincides with another if, at the other's peak, it runs over a tenth higher
-  than without the dams, and either it's at half of its own peak or more, or the village has more
-  water than it ever did without them. The change in the peak is reported whether or not any do.
+- A slowed tributary coincides with another in the minute of the other's peak, or failing that of
+  the village's, if the dams have raised it. The change in the peak is reported whether or not any
+  do. In that minute:
+  - The other is at half of its own peak or more.
+  - The slowed one runs over a tenth higher than it did then without the dams.
+  - It's at half of its own peak too, or the village has more water than it ever did without them.
 - A doorstep below its stream's bed is refused, as is a storm of more than 10^15 liters.

@@ -90,6 +90,9 @@ These hold of every call that returns. valley.stet has the claims.
   when some minute with the dams has more water at the village than any minute without them.
 - The coincidences are exactly the pairs that the rules in NOTES.md pick out from the map and the
   two reports. Each is listed once, with the reports' own minute and flows.
+- If the dams raise the village's peak, and a slowed tributary and another bring over a tenth more
+  to it than they ever did together, the pair is listed. The other has to be at half of its own peak
+  or more, and not to have grown by over a tenth itself.
 
 **Refusals**
 - A map or a storm with any of the faults that a `Problem` can name is never answered.

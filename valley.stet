@@ -3,8 +3,8 @@
 import ./model/catchment { Catchment, Dam, House }
 import ./model/checks { Problem, check_catchment, check_storm }
 import ./model/coincidences {
-  find_coincidences, has_true_flows, is_held_back, meets_the_peak, piles_onto, slowed_tributaries,
-  times_listed,
+  find_coincidences, has_true_flows, is_held_back, meeting, piles_onto, piling_is_meeting,
+  slowed_tributaries, times_listed,
 }
 import ./model/floods { find_floods, has_true_depths, is_in_order, is_real, leaves_none_out }
 import ./model/layout { follows_the_map }
@@ -77,6 +77,16 @@ export fn try_dams(catchment: Catchment, storm: Storm, proposed: [Dam]) -> Trial
   }
 
   prove lists_the_coincidences(trial, dammed, catchment.dams.size)
+  prove every slowed in 0..trial.after.tributary_peaks.size {
+    every other in 0..trial.after.tributary_peaks.size {
+      if trial.peak_change > 0 and piles_onto(trial.before, trial.after, slowed, other) {
+        meeting(trial.before, trial.after, slowed, other) is not none
+      }
+    }
+  } by {
+    piling_is_meeting(trial.before, trial.after, slowed, other)
+  }
+
   trial
 }
 
@@ -148,14 +158,12 @@ spec fn shares_out_the_flow(report: Report) -> Bool {
 spec fn lists_the_coincidences(trial: Trial, dammed: Catchment, first_new_dam: Int) -> Bool {
   (before, after) = (trial.before, trial.after)
   (every pair in trial.coincidences {
-    is_held_back(dammed, after, first_new_dam, pair.slowed)
-      and meets_the_peak(before, after, pair.slowed, pair.other)
-      and has_true_flows(pair, before, after)
+    is_held_back(dammed, after, first_new_dam, pair.slowed) and has_true_flows(pair, before, after)
   })
     and every slowed in 0..after.tributary_peaks.size {
       every other in 0..after.tributary_peaks.size {
         if is_held_back(dammed, after, first_new_dam, slowed)
-            and meets_the_peak(before, after, slowed, other) {
+            and meeting(before, after, slowed, other) is not none {
           times_listed(trial.coincidences, slowed, other) == 1
         }
       }

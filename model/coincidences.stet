@@ -3,7 +3,7 @@
 import ./catchment { Catchment, Place }
 import ./layout { drains_in_order, follows_the_map, is_a_stretch, is_inlet, site_of }
 import ./network { Network }
-import ./peaks { share_at }
+import ./peaks { is_highest, share_at }
 import ./report { Coincidence, Report }
 import ./sense { streams_make_sense }
 import ./units { Index }
@@ -43,15 +43,28 @@ spec fn is_above_village(map: Catchment, place: Place) -> Bool {
     and site_of(place) != site_of(map.village)
 }
 
-// Whether a slowed tributary meets another's peak, by the rule in NOTES.md.
-pub spec fn meets_the_peak(before: Report, after: Report, slowed: Int, other: Int) -> Bool {
+// The minute in which a slowed tributary meets another's flood, by the rule in NOTES.md.
+pub spec fn meeting(before: Report, after: Report, slowed: Int, other: Int) -> Int? {
+  peak = try after.tributary_peaks.get(other)
+  if meets_in(before, after, slowed, other, peak.minute) { return peak.minute }
+
+  is_raised = after.peak.flow.liters > before.peak.flow.liters
+  if is_raised and meets_in(before, after, slowed, other, after.peak.minute) {
+    return after.peak.minute
+  }
+
+  none
+}
+
+spec fn meets_in(before: Report, after: Report, slowed: Int, other: Int, m: Int) -> Bool {
   own = after.tributary_peaks.get(slowed) else return false
   peak = after.tributary_peaks.get(other) else return false
-  minute = after.minutes.get(peak.minute) else return false
-  liters = share_at(after.minutes, peak.minute, slowed)
-  gained = liters - share_at(before.minutes, peak.minute, slowed)
+  minute = after.minutes.get(m) else return false
+  (liters, others) = (share_at(after.minutes, m, slowed), share_at(after.minutes, m, other))
+  gained = liters - share_at(before.minutes, m, slowed)
   slowed != other
-    and peak.liters > 0
+    and others > 0
+    and others >= peak.liters - others
     and 10 * gained > liters - gained
     and (liters >= own.liters - liters or minute.village.liters > before.peak.flow.liters)
 }
@@ -72,10 +85,19 @@ pub spec fn piles_onto(before: Report, after: Report, slowed: Int, other: Int) -
     }
 }
 
+pub proof fn piling_is_meeting(before: Report, after: Report, slowed: Int, other: Int) {
+  require is_highest(after.peak, after.minutes) and after.peak.flow.liters > before.peak.flow.liters
+  require before.minutes.size == after.minutes.size and 0 <= slowed < after.tributary_peaks.size
+  require piles_onto(before, after, slowed, other)
+  claim meeting(before, after, slowed, other) is not none
+
+  prove meets_in(before, after, slowed, other, after.peak.minute)
+}
+
 // Whether a coincidence's minute and flows are those of the two reports.
 pub spec fn has_true_flows(pair: Coincidence, before: Report, after: Report) -> Bool {
-  after.tributary_peaks.get(pair.other) is some(peak)
-    and pair.minute == peak.minute
+  meeting(before, after, pair.slowed, pair.other) is some(minute)
+    and pair.minute == minute
     and pair.liters_before == share_at(before.minutes, pair.minute, pair.slowed)
     and pair.liters_after == share_at(after.minutes, pair.minute, pair.slowed)
 }
@@ -225,15 +247,12 @@ proof fn feeds_the_dams_on_its_way(map: Catchment, network: Network, hillside: I
 // `is_slowed` says for each tributary whether the dams held it back.
 pub fn find_coincidences(before: Report, after: Report, is_slowed: [Bool]) -> List<Coincidence> {
   claim every pair in result {
-    pair.slowed < is_slowed.size
-      and is_slowed[pair.slowed]
-      and meets_the_peak(before, after, pair.slowed, pair.other)
-      and has_true_flows(pair, before, after)
+    pair.slowed < is_slowed.size and is_slowed[pair.slowed] and has_true_flows(pair, before, after)
   }
 
   claim every slowed in 0..is_slowed.size {
     every other in 0..is_slowed.size {
-      if is_slowed[slowed] and meets_the_peak(before, after, slowed, other) {
+      if is_slowed[slowed] and meeting(before, after, slowed, other) is not none {
         times_listed(result, slowed, other) == 1
       }
     }
@@ -242,9 +261,23 @@ pub fn find_coincidences(before: Report, after: Report, is_slowed: [Bool]) -> Li
   var found = List<Coincidence>()
   for slowed in 0..is_slowed.size {
     invariant every pair in found { pair.slowed < slowed }
+    invariant every done in 0..slowed {
+      every other in 0..is_slowed.size {
+        if is_slowed[done] and meeting(before, after, done, other) is not none {
+          times_listed(found, done, other) == 1
+        }
+      }
+    }
 
     if not is_slowed[slowed] { continue }
     for other in 0..is_slowed.size {
+      invariant every pair in found { (pair.slowed, pair.other) < (slowed, other) }
+      invariant every done in 0..other {
+        if meeting(before, after, slowed, done) is not none {
+          times_listed(found, slowed, done) == 1
+        }
+      }
+
       if coincidence(before, after, slowed, other) is some(pair) { found.push(pair) }
     }
   }
@@ -252,23 +285,54 @@ pub fn find_coincidences(before: Report, after: Report, is_slowed: [Bool]) -> Li
   found
 }
 
-// This looks at flows, and not at how close the two highest minutes are. A flood that has been
-// through a pond has a long flat top, which can meet another peak well after its highest minute.
+// A flood that's pushed onto another's can lift the village most between the two peaks.
 fn coincidence(before: Report, after: Report, slowed: Index, other: Index) -> Coincidence? {
-  claim (result is not none) == meets_the_peak(before, after, slowed, other)
+  claim (result is none) == (meeting(before, after, slowed, other) is none)
   claim if result is some(pair) {
     pair.slowed == slowed and pair.other == other and has_true_flows(pair, before, after)
   }
 
-  peak = after.tributary_peaks[other]
-  if slowed == other or peak.liters == 0 { return none }
+  if slowed == other { return none }
 
-  liters_before = before.minutes[peak.minute].village.shares[slowed]
-  liters_after = after.minutes[peak.minute].village.shares[slowed]
-  is_in_flood = liters_after * 2 >= after.tributary_peaks[slowed].liters
-  is_worse = after.minutes[peak.minute].village.liters > before.peak.flow.liters
+  at_its_peak = coincidence_in(before, after, slowed, other, after.tributary_peaks[other].minute)
+  if at_its_peak is not none or after.peak.flow.liters <= before.peak.flow.liters {
+    return at_its_peak
+  }
+
+  coincidence_in(before, after, slowed, other, after.peak.minute)
+}
+
+// This looks at flows, and not at how close the two highest minutes are. A flood that has been
+// through a pond has a long flat top, which can meet another peak well after its highest minute.
+fn coincidence_in(
+  before: Report,
+  after: Report,
+  slowed: Index,
+  other: Index,
+  minute: Index,
+) -> Coincidence? {
+  proved require slowed != other
+  claim (result is not none) == meets_in(before, after, slowed, other, minute)
+  claim if result is some(pair) {
+    pair.slowed == slowed
+      and pair.other == other
+      and pair.minute == minute
+      and pair.liters_before == share_at(before.minutes, minute, slowed)
+      and pair.liters_after == share_at(after.minutes, minute, slowed)
+  }
+
+  if not is_in_flood(after, other, minute) { return none }
+
+  liters_before = before.minutes[minute].village.shares[slowed]
+  liters_after = after.minutes[minute].village.shares[slowed]
+  is_worse = after.minutes[minute].village.liters > before.peak.flow.liters
   has_grown = liters_after * 10 > liters_before * 11
-  if not (has_grown and (is_in_flood or is_worse)) { return none }
+  if not (has_grown and (is_in_flood(after, slowed, minute) or is_worse)) { return none }
 
-  Coincidence { slowed, other, minute: peak.minute, liters_before, liters_after }
+  Coincidence { slowed, other, minute, liters_before, liters_after }
+}
+
+fn is_in_flood(report: Report, tributary: Index, minute: Index) -> Bool {
+  liters = report.minutes[minute].village.shares[tributary]
+  liters > 0 and liters * 2 >= report.tributary_peaks[tributary].liters
 }

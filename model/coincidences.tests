@@ -46,4 +46,19 @@ test "peaks that met already, or have been moved apart, aren't the dams' doing" 
   expect not coincide([0, 0, 100], [0, 0, 60])
 }
 
+test "at a peak that the dams have raised, the other tributary has to be at half of its own" {
+  others = each(249, 250)
+  before = report_of([[0, 600], [others, 100], [500, 0]])
+  after = report_of([[0, 300], [others, 400], [500, 0]])
+  pair = Coincidence { slowed: 1, other: 0, minute: 1, liters_before: 100, liters_after: 400 }
+  expect find_coincidences(before, after, [false, true]) == if others == 250 { [pair] } else { [] }
+}
+
+test "the village's peak is only looked at if the dams have raised it" {
+  after = report_of([[0, 300], [250, 400], [500, 0]])
+  earlier = each(649, 650)
+  before = report_of([[0, earlier], [250, 100], [500, 0]])
+  expect find_coincidences(before, after, [false, true]).is_empty() == (earlier == 650)
+}
+
 test "a dry tributary has no peak to meet" { expect not coincide([10, 0, 0], [100, 0, 0]) }

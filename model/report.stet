@@ -91,13 +91,14 @@ pub data Trial {
   coincidences: List<Coincidence>,
 }
 
-// The proposed dams have held one tributary's flood back until another's peak arrives. In that
-// minute it runs over a tenth higher than without them, and either it's at half of its own peak or
-// more, or the village has more water than at any time without them.
+// The proposed dams have held one tributary's flood back until another is at half of its peak or
+// more. In that minute it runs over a tenth higher than without them, and either it's at half of
+// its own peak too, or the village has more water than at any time without them.
 pub data Coincidence {
   slowed: Index,
   other: Index,
-  // When the other's peak reaches the village.
+  // When the other's peak reaches the village. If the two don't meet then, it's the village's own
+  // peak, which the dams have raised.
   minute: Index,
   // The slowed tributary's flow at the village in that minute, without the dams and with them.
   liters_before: Liters,

@@ -49,9 +49,14 @@ fn flows(report: Report, tributary: Int) -> List<Int> {
 
 fn highest(liters: [Int]) -> Int { liters.max() else panic("a report has minutes") }
 
+fn when_highest(liters: [Int]) -> Int {
+  liters.find(highest(liters)) else panic("the highest is among them")
+}
+
 // Returns the pairs that NOTES.md says coincide. Each dam here has one tributary to itself.
 fn plain_pairs(fork: Fork, trial: Trial) -> List<(Int, Int)> {
   worst_before = highest(trial.before.minutes.map(minute => minute.village.liters))
+  village = trial.after.minutes.map(minute => Int(minute.village.liters))
   var pairs = List<(Int, Int)>()
   for slowed in 0..3 {
     is_slowed = [0, 1].any(dam => {
@@ -63,11 +68,15 @@ fn plain_pairs(fork: Fork, trial: Trial) -> List<(Int, Int)> {
     for other in 0..3 {
       if not is_slowed or other == slowed { continue }
       others = flows(trial.after, other)
-      m = others.find(highest(others)) else panic("the highest is among them")
-      is_worse = trial.after.minutes[m].village.liters > worst_before
-      if now[m] > was[m] + was[m] / 10 and (now[m] >= highest(now).ceil_div(2) or is_worse) {
-        pairs.push((slowed, other))
-      }
+      var minutes: List<Int> = [when_highest(others)]
+      if highest(village) > worst_before { minutes.push(when_highest(village)) }
+      is_met = minutes.any(m => {
+        others[m] >= highest(others).ceil_div(2)
+          and now[m] > was[m] + was[m] / 10
+          and (now[m] >= highest(now).ceil_div(2) or village[m] > worst_before)
+      })
+
+      if is_met { pairs.push((slowed, other)) }
     }
   }
 
@@ -83,9 +92,7 @@ test "a trial's coincidences are those that a plain reading of the flows gives" 
   expect pairs_in(trial) == plain_pairs(fork, trial)
 }
 
-// A coincidence is only looked for in the minute of a tributary's own peak. NOTES.md asks if that's
-// enough.
-test "a worse flood is reported even if it comes between two peaks, and makes no coincidence" {
+test "a worse flood that comes between two peaks is reported, with the pairs that make it" {
   fork = Fork {
     slopes: [
       Slope { length: 0, area: 0, lag: 0 },
@@ -99,7 +106,9 @@ test "a worse flood is reported even if it comes between two peaks, and makes no
   trial = try_dams(valley_of(fork), storm_of(fork), dams_of(fork))
   peaks = trial.after.tributary_peaks
   expect peaks[0].minute < trial.after.peak.minute < peaks[1].minute
-  expect trial.peak_change * 20 > trial.before.peak.flow.liters and trial.coincidences == []
+  expect trial.peak_change * 20 > trial.before.peak.flow.liters
+  expect [1, 2].all(other => trial.after.peak.flow.shares[other] * 2 > peaks[other].liters)
+  expect pairs_in(trial) == [(0, 1), (0, 2)] and pairs_in(trial) == plain_pairs(fork, trial)
 }
 
 test "the order in which dams are proposed makes no difference" (fork: Fork) {

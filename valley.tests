@@ -270,6 +270,19 @@ test "a dam on peaks that were already together in long rain makes no coincidenc
   expect try_dams(fork(), steady_rain(3600, 24), [log_dam(at(0, 450))]).coincidences == []
 }
 
+test "dams that delay two tributaries alike aren't blamed for bringing them together" {
+  var catchment = Catchment { ..fork(), village: at(1, 500) }
+  catchment.streams[2] = beck(1, 600, 5000, at(1, 0))
+  below_both: List<Place> = [at(1, 100), at(1, 200), at(1, 300)]
+  on_each: List<Place> = [at(0, 200), at(0, 400), at(2, 200), at(2, 400)]
+  trial = try_dams(catchment, steady_rain(4000, 1), each(below_both, on_each).map(log_dam))
+
+  // The two are twins, so they peaked together already, and the dams take over 40% off the peak.
+  expect trial.before.tributary_peaks[0].minute == trial.before.tributary_peaks[1].minute
+  expect trial.peak_change * 10 < -4 * trial.before.peak.flow.liters
+  expect trial.coincidences == []
+}
+
 test "a dam that never holds water changes nothing, and nor does proposing none" {
   trial = try_dams(fork(), steady_rain(500, 1), [log_dam(at(0, 437))])
   expect trial.peak_change == 0 and trial.coincidences == []

@@ -44,6 +44,8 @@ export fn try_dams(catchment: Catchment, storm: Storm, proposed: [Dam]) -> Trial
     admits_a_worse_flood(result) and blames_only_real_rises(result)
   }
 
+  claim if succeeds { blames_no_old_meeting(result) }
+
   claim if succeeds {
     explains_a_worse_flood(result, catchment.with_dams(proposed), catchment.dams.size)
   }
@@ -197,6 +199,15 @@ spec fn blames_only_real_rises(trial: Trial) -> Bool {
     share_at(trial.after.minutes, pair.minute, pair.slowed)
         > share_at(trial.before.minutes, pair.minute, pair.slowed)
       and share_at(trial.after.minutes, pair.minute, pair.other) > 0
+  }
+}
+
+// Whether each tributary that's blamed really has more water to add to the other's flood than it
+// added to that one's peak without the dams, whenever that came.
+spec fn blames_no_old_meeting(trial: Trial) -> Bool {
+  every pair in trial.coincidences {
+    trial.before.tributary_peaks.get(pair.other) is some(peak)
+      and pair.liters_after > share_at(trial.before.minutes, peak.minute, pair.slowed)
   }
 }
 

@@ -15,6 +15,7 @@
 3. No house whose doorstep is exceeded is left out, and houses are listed in the order they flood.
 4. The tributaries' shares add up to the flow at the village, and none is negative.
 5. We're told when dams would bring one tributary's peak onto another's, or raise the village's.
+   They aren't blamed for two that met just as much without them.
 6. A map or a storm that makes no sense is refused, and never given a plausible answer.
 7. Water that enters below a house never lifts the level there above the level of that water itself.
 8. No house is reported dry while water further down its stream's way stands above its doorstep.
@@ -53,6 +54,7 @@
   the village's, if the dams have raised it. The change in the peak is reported whether or not any
   do. In that minute:
   - The other is at half of its own peak or more.
-  - The slowed one runs over a tenth higher than it did then without the dams.
+  - The slowed one runs over a tenth higher than it did without the dams, both then and at the
+    other's peak.
   - It's at half of its own peak too, or the village has more water than it ever did without them.
 - A doorstep below its stream's bed is refused, as is a storm of more than 10^15 liters.

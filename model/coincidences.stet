@@ -3,7 +3,7 @@
 import ./catchment { Catchment, Place }
 import ./layout { drains_in_order, follows_the_map, is_a_stretch, is_inlet, site_of }
 import ./network { Network }
-import ./peaks { is_highest, share_at }
+import ./peaks { is_highest, is_tributary_peak, share_at }
 import ./report { Coincidence, Report }
 import ./sense { streams_make_sense }
 import ./units { Index }
@@ -59,15 +59,18 @@ pub spec fn meeting(before: Report, after: Report, slowed: Int, other: Int) -> I
 spec fn meets_in(before: Report, after: Report, slowed: Int, other: Int, m: Int) -> Bool {
   own = after.tributary_peaks.get(slowed) else return false
   peak = after.tributary_peaks.get(other) else return false
+  old_peak = before.tributary_peaks.get(other) else return false
   minute = after.minutes.get(m) else return false
   (liters, others) = (share_at(after.minutes, m, slowed), share_at(after.minutes, m, other))
-  gained = liters - share_at(before.minutes, m, slowed)
   slowed != other
     and others > 0
     and others >= peak.liters - others
-    and 10 * gained > liters - gained
+    and is_a_tenth_over(liters, share_at(before.minutes, m, slowed))
+    and is_a_tenth_over(liters, share_at(before.minutes, old_peak.minute, slowed))
     and (liters >= own.liters - liters or minute.village.liters > before.peak.flow.liters)
 }
+
+spec fn is_a_tenth_over(liters: Int, base: Int) -> Bool { 10 * (liters - base) > base }
 
 // Whether, at the village's peak, two tributaries bring over a tenth more than they ever did
 // together without the dams. The other is at half of its own peak or more, and hasn't grown so much
@@ -88,6 +91,8 @@ pub spec fn piles_onto(before: Report, after: Report, slowed: Int, other: Int) -
 pub proof fn piling_is_meeting(before: Report, after: Report, slowed: Int, other: Int) {
   require is_highest(after.peak, after.minutes) and after.peak.flow.liters > before.peak.flow.liters
   require before.minutes.size == after.minutes.size and 0 <= slowed < after.tributary_peaks.size
+  require before.tributary_peaks.get(other) is some(peak)
+    and is_tributary_peak(peak, before.minutes, other)
   require piles_onto(before, after, slowed, other)
   claim meeting(before, after, slowed, other) is not none
 
@@ -326,7 +331,10 @@ fn coincidence_in(
   liters_before = before.minutes[minute].village.shares[slowed]
   liters_after = after.minutes[minute].village.shares[slowed]
   is_worse = after.minutes[minute].village.liters > before.peak.flow.liters
-  has_grown = liters_after * 10 > liters_before * 11
+
+  // The dams may have delayed the other too, and then the two may have met just as much before.
+  at_old_peak = before.minutes[before.tributary_peaks[other].minute].village.shares[slowed]
+  has_grown = liters_after * 10 > max(liters_before, at_old_peak) * 11
   if not (has_grown and (is_in_flood(after, slowed, minute) or is_worse)) { return none }
 
   Coincidence { slowed, other, minute, liters_before, liters_after }

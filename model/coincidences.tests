@@ -46,6 +46,13 @@ test "peaks that met already, or have been moved apart, aren't the dams' doing" 
   expect not coincide([0, 0, 100], [0, 0, 60])
 }
 
+test "if both are delayed, the slowed one has to add a tenth more to the other's peak than it did" {
+  liters = each(110, 111)
+  before = report_of([[500, 100], [0, 0]])
+  after = report_of([[0, 0], [300, liters]])
+  expect find_coincidences(before, after, [false, true]).is_empty() == (liters == 110)
+}
+
 test "at a peak that the dams have raised, the other tributary has to be at half of its own" {
   others = each(249, 250)
   before = report_of([[0, 600], [others, 100], [500, 0]])

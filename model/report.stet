@@ -92,8 +92,9 @@ pub data Trial {
 }
 
 // The proposed dams have held one tributary's flood back until another is at half of its peak or
-// more. In that minute it runs over a tenth higher than without them, and either it's at half of
-// its own peak too, or the village has more water than at any time without them.
+// more. It then runs over a tenth higher than it did without them, both in that minute and at the
+// other's peak. Either it's at half of its own peak too, or the village has more water than at any
+// time without them.
 pub data Coincidence {
   slowed: Index,
   other: Index,

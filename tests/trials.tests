@@ -70,9 +70,10 @@ fn plain_pairs(fork: Fork, trial: Trial) -> List<(Int, Int)> {
       others = flows(trial.after, other)
       var minutes: List<Int> = [when_highest(others)]
       if highest(village) > worst_before { minutes.push(when_highest(village)) }
+      old_peak = when_highest(flows(trial.before, other))
       is_met = minutes.any(m => {
         others[m] >= highest(others).ceil_div(2)
-          and now[m] > was[m] + was[m] / 10
+          and [was[m], was[old_peak]].all(liters => now[m] > liters + liters / 10)
           and (now[m] >= highest(now).ceil_div(2) or village[m] > worst_before)
       })
 

@@ -326,6 +326,13 @@ test "a bad proposal is numbered after the map's own dams" {
   expect try_dams(catchment, steady_rain(1, 1), [log_dam(at(7, 0))]) fails :dam_off_map(1)
 }
 
+test "a dam whose timbers don't reach across its stream is refused" {
+  short = Dam { ..log_dam(at(0, 500)), span_mm: each(400, 1999) }
+  expect try_dams(one_beck(), steady_rain(10_000, 2), [short]) fails _
+  expect rehearse(Catchment { ..one_beck(), dams: [short] }, steady_rain(10_000, 2)) fails _
+  expect try_dams(one_beck(), steady_rain(10_000, 2), [Dam { ..short, span_mm: 2000 }]) succeeds
+}
+
 test "a map or a storm that makes no sense is refused" {
   expect rehearse(
     Catchment { ..fork(), village: at(9, 0) },

@@ -1,7 +1,7 @@
 // What it means for a map and a storm to make sense, and for a Problem to be true of them. Only
 // claims use these, and they share no code with the checks.
 
-import ./catchment { Catchment, Hillside, Place, Stream }
+import ./catchment { Catchment, Dam, Hillside, Place, Stream }
 import ./checks { Problem }
 import ./storm { Storm }
 
@@ -45,11 +45,16 @@ pub spec fn streams_make_sense(streams: [Stream]) -> Bool {
   }
 }
 
+// Whether a dam is on a stream, and its timbers reach from one bank to the other.
+spec fn crosses_its_stream(streams: [Stream], dam: Dam) -> Bool {
+  has_place(streams, dam.place) and dam.span_mm >= streams[dam.place.stream].width_mm
+}
+
 pub spec fn map_makes_sense(map: Catchment) -> Bool {
   streams = map.streams
   streams_make_sense(streams)
     and map.hillsides.all(hillside => has_place(streams, hillside.drains_to))
-    and map.dams.all(dam => has_place(streams, dam.place) and dam.gap_mm < dam.crest_mm)
+    and map.dams.all(dam => crosses_its_stream(streams, dam) and dam.gap_mm < dam.crest_mm)
     and map.culverts.all(
       pipe => has_place(streams, pipe.place) and pipe.diameter_mm <= pipe.road_mm
     )

@@ -56,6 +56,7 @@ type Slip =
   | junction(Tiny, Spot?)
   | hillside(Spot, Tiny)
   | dam(Spot, Tiny)
+  | span(Spot, Tiny)
   | culvert(Spot, Tiny)
   | house(Spot, Tiny)
   | village(Spot)
@@ -79,6 +80,7 @@ fn make(slip: Slip, edit map: Catchment, edit storm: Storm) {
     :junction(i, spot) => map.streams[i % 3].joins = spot.map(joins => joins.place())
     :hillside(spot, n) => map.hillsides.push(Hillside { ..bare_hill(spot.place()), gauge: n / 3 })
     :dam(spot, crest_mm) => map.dams.push(Dam { ..log_dam(spot.place()), gap_mm: 0, crest_mm })
+    :span(spot, n) => map.dams.push(Dam { ..log_dam(spot.place()), span_mm: 1999 + n })
     :culvert(spot, n) => map.culverts.push(Culvert { ..pipe(spot.place()), road_mm: 999 + n })
     :house(spot, doorstep_mm) => map.houses.push(House { beside: spot.place(), doorstep_mm })
     :village(spot) => map.village = spot.place()
@@ -111,6 +113,7 @@ fn is_sensible(map: Catchment, storm: Storm) -> Bool {
     and places.all(place => is_over_bed(map.streams, place, 3))
     and map.houses.all(house => is_over_bed(map.streams, house.beside, house.doorstep_mm))
     and map.dams.all(dam => dam.crest_mm > dam.gap_mm)
+    and map.dams.all(dam => dam.span_mm >= map.streams[dam.place.stream].width_mm)
     and map.culverts.all(culvert => culvert.road_mm >= culvert.diameter_mm)
     and map.hillsides.all(hillside => hillside.gauge < storm.gauges.size)
     and storm.gauges.all(gauge => gauge.readings_um.size == 1)

@@ -57,4 +57,5 @@
   - The slowed one runs over a tenth higher than it did without the dams, both then and at the
     other's peak.
   - It's at half of its own peak too, or the village has more water than it ever did without them.
-- A doorstep below its stream's bed is refused, as is a storm of more than 10^15 liters.
+- A doorstep below its stream's bed is refused, as are a dam that's shorter than its stream is wide
+  and a storm of more than 10^15 liters.

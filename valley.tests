@@ -328,8 +328,9 @@ test "a bad proposal is numbered after the map's own dams" {
 
 test "a dam whose timbers don't reach across its stream is refused" {
   short = Dam { ..log_dam(at(0, 500)), span_mm: each(400, 1999) }
-  expect try_dams(one_beck(), steady_rain(10_000, 2), [short]) fails _
-  expect rehearse(Catchment { ..one_beck(), dams: [short] }, steady_rain(10_000, 2)) fails _
+  expect try_dams(one_beck(), steady_rain(10_000, 2), [short]) fails :dam_span_too_short(0)
+  dammed = Catchment { ..one_beck(), dams: [short] }
+  expect rehearse(dammed, steady_rain(10_000, 2)) fails :dam_span_too_short(0)
   expect try_dams(one_beck(), steady_rain(10_000, 2), [Dam { ..short, span_mm: 2000 }]) succeeds
 }
 

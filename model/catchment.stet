@@ -62,7 +62,8 @@ pub data Dam {
   // The heights of the underside and the top of the timbers, above the bed.
   gap_mm: Millimeters,
   crest_mm: Millimeters,
-  // The length of the timbers. The gap under them is as wide as the stream.
+  // The length of the timbers, which have to reach across the stream. The gap under them is as wide
+  // as the stream.
   span_mm: WidthMillimeters,
   // How much of their face is open.
   leak_percent: Percent,

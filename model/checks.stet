@@ -22,6 +22,7 @@ pub type Problem =
   | hillside_has_no_gauge(Index)
   | dam_off_map(Index)
   | dam_crest_too_low(Index)
+  | dam_span_too_short(Index)
   | culvert_off_map(Index)
   | culvert_road_too_low(Index)
   | house_off_map(Index)
@@ -44,6 +45,7 @@ Problem is Shown {
       :hillside_has_no_gauge(i) => "hillside {i} names a gauge that the storm doesn't have"
       :dam_off_map(i) => "dam {i} isn't on any stream"
       :dam_crest_too_low(i) => "dam {i} has a crest that's no higher than its gap"
+      :dam_span_too_short(i) => "dam {i} is shorter than its stream is wide"
       :culvert_off_map(i) => "culvert {i} isn't on any stream"
       :culvert_road_too_low(i) => "culvert {i} has its road below the top of its pipe"
       :house_off_map(i) => "house {i} is beside a place that isn't on any stream"
@@ -72,6 +74,7 @@ pub fn check_catchment(catchment: Catchment) fails Problem {
   for i, dam in catchment.dams {
     if not is_on_map(catchment, dam.place) { fail :dam_off_map(i) }
     if dam.crest_mm <= dam.gap_mm { fail :dam_crest_too_low(i) }
+    if dam.span_mm < catchment.streams[dam.place.stream].width_mm { fail :dam_span_too_short(i) }
   }
 
   for i, culvert in catchment.culverts {

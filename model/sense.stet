@@ -102,6 +102,9 @@ pub spec fn is_map_problem(problem: Problem, map: Catchment) -> Bool {
       map.hillsides.get(i) is some(hillside) and not has_place(streams, hillside.drains_to)
     :dam_off_map(i) => map.dams.get(i) is some(dam) and not has_place(streams, dam.place)
     :dam_crest_too_low(i) => map.dams.get(i) is some(dam) and dam.crest_mm <= dam.gap_mm
+    :dam_span_too_short(i) => map.dams.get(i) is some(dam)
+      and has_place(streams, dam.place)
+      and not crosses_its_stream(streams, dam)
     :culvert_off_map(i) => map.culverts.get(i) is some(pipe) and not has_place(streams, pipe.place)
     :culvert_road_too_low(i) =>
       map.culverts.get(i) is some(pipe) and pipe.road_mm < pipe.diameter_mm

@@ -50,6 +50,7 @@ fn valley_of(parts: Parts) -> Catchment {
       place: onto(streams, dam.place),
       gap_mm: min(dam.gap_mm, dam.crest_mm),
       crest_mm: max(dam.gap_mm, dam.crest_mm),
+      span_mm: max(dam.span_mm, streams[onto(streams, dam.place).stream].width_mm),
     }),
     culverts: parts.culverts.map(culvert => Culvert {
       ..culvert,
@@ -139,6 +140,7 @@ test "dams that never hold water change no level and no flow" (parts: Parts, wea
     ..log_dam(onto(catchment.streams, place)),
     gap_mm: 99_999,
     crest_mm: 100_000,
+    span_mm: 1_000_000,
   })
 
   trial = try_dams(catchment, storm_of(weather), proposed)

@@ -106,7 +106,6 @@ fn Water.rain_on(edit self, catchment: Catchment, network: Network, storm: Storm
   proved require @is_dry_unless_fed(network)
   claim @is_dry_unless_fed(network)
 
-  // A hillside's water goes into no pool but its own.
   claim every i, pool in @pools { network.inlets.has(i) or pool == (old @pools)[i] }
   claim every n: Size {
     if (old self).has_shares_for(n) { @has_shares_for(n) }
@@ -116,16 +115,34 @@ fn Water.rain_on(edit self, catchment: Catchment, network: Network, storm: Storm
     == rainfall(catchment.hillsides, storm, minute + 1)
       - rainfall(catchment.hillsides, storm, minute)
 
-  for i, hillside in catchment.hillsides {
-    exchange = @grounds[i].advance(hillside, storm, minute)
-    @pools[network.inlets[i]].add(
-      catchment.tributary_of(hillside),
-      exchange.runoff + exchange.seepage,
-    )
-    @debris[network.inlets[i]] += swept_off(hillside, exchange.runoff)
-    @rain += exchange.rain
-    @evaporated += exchange.evaporated
-  }
+  for i in 0..catchment.hillsides.size { @rain_on_hillside(catchment, network, storm, minute, i) }
+}
+
+fn Water.rain_on_hillside(
+  edit self,
+  catchment: Catchment,
+  network: Network,
+  storm: Storm,
+  minute: Size,
+  index: Size,
+) {
+  require index < catchment.hillsides.size and index < network.inlets.size
+  spec gauge = catchment.hillsides[index].gauge
+  spec area = catchment.hillsides[index].area_m2
+
+  // A hillside's water goes into no pool but its own.
+  claim every i, pool in @pools { i == network.inlets[index] or pool == (old @pools)[i] }
+  claim @pools.size == old @pools.size and @outflows == old @outflows
+  claim every i, pool in @pools { pool.shares.size == (old @pools)[i].shares.size }
+  claim @rain - old @rain
+    == storm.measured(gauge, area, minute + 1) - storm.measured(gauge, area, minute)
+
+  (hillside, inlet) = (catchment.hillsides[index], network.inlets[index])
+  exchange = @grounds[index].advance(hillside, storm, minute)
+  @pools[inlet].add(catchment.tributary_of(hillside), exchange.runoff + exchange.seepage)
+  @debris[inlet] += swept_off(hillside, exchange.runoff)
+  @rain += exchange.rain
+  @evaporated += exchange.evaporated
 }
 
 // Lets each pool drain into the next, from the top down, and returns what left the village's.

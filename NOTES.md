@@ -3,7 +3,18 @@
 ## Open questions
 - A proposed dam that never holds water is meant to change nothing in its trial. But dams catch
   debris even when they're empty, so such a dam can keep a culvert clear and lower the levels there.
-  Should debris float under an empty dam? For now it doesn't.
+  Timbers 3 m above the bed are credited with saving a house from 551 mm of water. Should debris
+  float under an empty dam? For now it doesn't.
+- Ponds don't drown the dams above them, so ponds that overlap each count in full. In one trial, a
+  dam takes 25% off the peak, and a second one a meter below it makes that 57%. Should such dams be
+  refused, or share a pond? For now the caller has to keep them apart.
+- A dam passes the same flow on any slope. So timbers 300 mm up can pond a steep stream that runs
+  205 mm deep, and timbers 500 mm up hold nothing of a flat one that runs a meter deep. Should a
+  dam begin to hold when the stream's own level reaches it? For now it doesn't.
+- Seepage and runoff are rounded up to whole liters each minute, so tiny hillsides drain too fast.
+  In drizzle, a square kilometer given as 10,000 plots has three times the peak that it has as one,
+  and as 100 plots 2% more. Are gardens to be entered one by one? For now it's assumed that they
+  aren't.
 - A small rise in the village's peak can come with no coincidence listed, since a slowed tributary
   has to gain a tenth. In 10,000 made-up trials the largest such rise was 4%. The rise itself is
   always reported. Should every rise name a pair? For now it doesn't.

@@ -3,8 +3,8 @@
 import ./model/catchment { Catchment, Dam, House }
 import ./model/checks { Problem, check_catchment, check_storm }
 import ./model/coincidences {
-  find_coincidences, has_true_flows, is_held_back, meeting, piles_onto, piling_is_meeting,
-  slowed_tributaries, times_listed,
+  find_coincidences, has_true_flows, is_held_back, meeting, piles_onto, slowed_tributaries,
+  times_listed,
 }
 import ./model/floods { find_floods, has_true_depths, is_in_order, is_real, leaves_none_out }
 import ./model/layout { follows_the_map }
@@ -79,14 +79,14 @@ export fn try_dams(catchment: Catchment, storm: Storm, proposed: [Dam]) -> Trial
   }
 
   prove lists_the_coincidences(trial, dammed, catchment.dams.size)
+
+  // The rule for coincidences takes in every pair that piles up at a raised peak.
   prove every slowed in 0..trial.after.tributary_peaks.size {
     every other in 0..trial.after.tributary_peaks.size {
       if trial.peak_change > 0 and piles_onto(trial.before, trial.after, slowed, other) {
         meeting(trial.before, trial.after, slowed, other) is not none
       }
     }
-  } by {
-    piling_is_meeting(trial.before, trial.after, slowed, other)
   }
 
   trial

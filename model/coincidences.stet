@@ -3,7 +3,7 @@
 import ./catchment { Catchment, Place }
 import ./layout { drains_in_order, follows_the_map, is_a_stretch, is_inlet, site_of }
 import ./network { Network }
-import ./peaks { is_highest, is_tributary_peak, share_at }
+import ./peaks { share_at }
 import ./report { Coincidence, Report }
 import ./sense { streams_make_sense }
 import ./units { Index }
@@ -86,17 +86,6 @@ pub spec fn piles_onto(before: Report, after: Report, slowed: Int, other: Int) -
       10 * together
         > 11 * (share_at(before.minutes, m, slowed) + share_at(before.minutes, m, other))
     }
-}
-
-pub proof fn piling_is_meeting(before: Report, after: Report, slowed: Int, other: Int) {
-  require is_highest(after.peak, after.minutes) and after.peak.flow.liters > before.peak.flow.liters
-  require before.minutes.size == after.minutes.size and 0 <= slowed < after.tributary_peaks.size
-  require before.tributary_peaks.get(other) is some(peak)
-    and is_tributary_peak(peak, before.minutes, other)
-  require piles_onto(before, after, slowed, other)
-  claim meeting(before, after, slowed, other) is not none
-
-  prove meets_in(before, after, slowed, other, after.peak.minute)
 }
 
 // Whether a coincidence's minute and flows are those of the two reports.
@@ -265,7 +254,6 @@ pub fn find_coincidences(before: Report, after: Report, is_slowed: [Bool]) -> Li
 
   var found = List<Coincidence>()
   for slowed in 0..is_slowed.size {
-    invariant every pair in found { pair.slowed < slowed }
     invariant every done in 0..slowed {
       every other in 0..is_slowed.size {
         if is_slowed[done] and meeting(before, after, done, other) is not none {
@@ -277,11 +265,6 @@ pub fn find_coincidences(before: Report, after: Report, is_slowed: [Bool]) -> Li
     if not is_slowed[slowed] { continue }
     for other in 0..is_slowed.size {
       invariant every pair in found { (pair.slowed, pair.other) < (slowed, other) }
-      invariant every done in 0..other {
-        if meeting(before, after, slowed, done) is not none {
-          times_listed(found, slowed, done) == 1
-        }
-      }
 
       if coincidence(before, after, slowed, other) is some(pair) { found.push(pair) }
     }

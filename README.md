@@ -93,8 +93,8 @@ These hold of every call that returns. valley.stet has the claims.
 - If the dams raise the village's peak, and a slowed tributary and another bring over a tenth more
   to it than they ever did together, the pair is listed. The other has to be at half of its own peak
   or more, and not to have grown by over a tenth itself.
-- A tributary that's listed adds more to the other's flood than it added to that one's peak without
-  the dams.
+- In each pair, the slowed tributary adds more to the other's flood than it added to that one's peak
+  without the dams.
 
 **Refusals**
 - A map or a storm with any of the faults that a `Problem` can name is never answered.

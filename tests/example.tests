@@ -1,0 +1,138 @@
+// The valley, the storm and the dam of examples/wardens.c.
+
+import /model/catchment { Catchment, Culvert, Dam, Hillside, House, Stream }
+import /model/samples { at, steady_rain }
+import /model/storm { Storm }
+
+pub const moor_beck = 0
+pub const mill_sike = 1
+pub const village_beck = 2
+
+pub fn example() -> Catchment {
+  Catchment {
+    streams: [
+      Stream {
+        tributary: moor_beck,
+        joins: at(village_beck, 0),
+        length_m: 7000,
+        top_mm: 190_000,
+        foot_mm: 106_000,
+        width_mm: 2500,
+        bank_mm: 900,
+        floodplain_m: 20,
+        roughness: 50,
+        floodplain_roughness: 100,
+      },
+      Stream {
+        tributary: mill_sike,
+        joins: at(village_beck, 0),
+        length_m: 1200,
+        top_mm: 136_000,
+        foot_mm: 106_000,
+        width_mm: 1500,
+        bank_mm: 700,
+        floodplain_m: 8,
+        roughness: 45,
+        floodplain_roughness: 100,
+      },
+      Stream {
+        tributary: village_beck,
+        joins: none,
+        length_m: 800,
+        top_mm: 106_000,
+        foot_mm: 100_000,
+        width_mm: 3500,
+        bank_mm: 1000,
+        floodplain_m: 15,
+        roughness: 35,
+        floodplain_roughness: 80,
+      },
+    ],
+    hillsides: [
+      Hillside {
+        drains_to: at(moor_beck, 0),
+        gauge: 0,
+        area_m2: 2_600_000,
+        soil_mm: 120,
+        soak_um_per_hour: 25_000,
+        runoff_minutes: 70,
+        seep_minutes: 6000,
+        debris_g_per_m3: 2,
+      },
+      Hillside {
+        drains_to: at(moor_beck, 1500),
+        gauge: 0,
+        area_m2: 900_000,
+        soil_mm: 180,
+        soak_um_per_hour: 40_000,
+        runoff_minutes: 60,
+        seep_minutes: 6000,
+        debris_g_per_m3: 10,
+      },
+      Hillside {
+        drains_to: at(mill_sike, 100),
+        gauge: 0,
+        area_m2: 1_200_000,
+        soil_mm: 90,
+        soak_um_per_hour: 15_000,
+        runoff_minutes: 15,
+        seep_minutes: 4000,
+        debris_g_per_m3: 3,
+      },
+      Hillside {
+        drains_to: at(village_beck, 150),
+        gauge: 0,
+        area_m2: 60_000,
+        soil_mm: 0,
+        soak_um_per_hour: 0,
+        runoff_minutes: 8,
+        seep_minutes: 1,
+        debris_g_per_m3: 0,
+      },
+    ],
+    dams: [],
+    culverts: [
+      Culvert {
+        place: at(village_beck, 500),
+        diameter_mm: 1800,
+        road_mm: 2600,
+        spill_mm: 12_000,
+        pond_m2: 1200,
+        blocked_percent: 0,
+        chokes_at_kg: 600,
+      },
+    ],
+    houses: [
+      house(village_beck, 490, 104_150),
+      house(village_beck, 450, 104_450),
+      house(village_beck, 420, 104_850),
+      house(village_beck, 200, 106_500),
+      house(village_beck, 700, 101_900),
+    ],
+    village: at(village_beck, 400),
+  }
+}
+
+// The example follows the water for a day, but every peak has passed after five hours.
+pub fn example_storm() -> Storm {
+  Storm {
+    ..steady_rain(22_000, 1, minutes_after: 300),
+    wet_percent: 55,
+    evaporation_um_per_day: 1000,
+  }
+}
+
+pub fn example_dam(stream: Int, meters: Int) -> Dam {
+  Dam {
+    place: at(stream, meters),
+    gap_mm: 350,
+    crest_mm: 1500,
+    span_mm: 8000,
+    leak_percent: 4,
+    pond_m2: 3500,
+  }
+}
+
+pub fn house(stream: Int, meters: Int, doorstep_mm: Int) -> House {
+  House { beside: at(stream, meters), doorstep_mm }
+}

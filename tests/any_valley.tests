@@ -4,7 +4,7 @@ import /model/catchment { Catchment, Culvert, Dam, Hillside, House, Place, Strea
 import /model/report { Minute }
 import /model/samples { lined_with_houses, log_dam, onto }
 import /model/storm { Gauge, Storm }
-import /model/units { Micrometers, Percent }
+import /model/units { Micrometers, Millimeters, Percent }
 import /valley { rehearse, try_dams }
 
 // Each stream begins above the one before, and joins an earlier one. They're short, to save time.
@@ -152,6 +152,34 @@ test "dams that never hold water change no level and no flow" (parts: Parts, wea
 // Finds the house at a place, in a valley that's lined with them.
 fn house_at(catchment: Catchment, place: Place) -> Int {
   catchment.streams[..place.stream].sum(stream => stream.length_m + 1) + place.meters
+}
+
+test "a dam that's just above the highest water holds none, and changes nothing" (
+  parts: Parts,
+  weather: Weather,
+) {
+  var catchment = lined_with_houses(valley_of(parts))
+  for edit hillside in catchment.hillsides {
+    hillside.area_m2 = 1 + hillside.area_m2 % 5000
+    hillside.debris_g_per_m3 = 0  // Even an empty dam catches debris.
+  }
+
+  minutes = rehearse(catchment, storm_of(weather)).minutes
+  var proposed = List<Dam>()
+  inlets = catchment.hillsides.map(hillside => hillside.drains_to)
+  for drawn in inlets + parts.houses.map(((place, _)) => onto(catchment.streams, place)) {
+    place = Place { ..drawn, meters: max(drawn.meters, 1) }
+    levels = minutes.map(minute => minute.house_levels_mm[house_at(catchment, place)])
+    depth = (levels.max() else panic("a report has minutes")) - catchment.bed(place)
+    crest_mm = Millimeters.of(depth + 2) else continue
+    proposed.push(Dam { ..log_dam(place), gap_mm: depth + 1, crest_mm, span_mm: 1_000_000 })
+  }
+
+  own = catchment.dams.size
+  for m, minute in try_dams(catchment, storm_of(weather), proposed).after.minutes {
+    expect minute.dams[own..].all(dam => dam.held == 0)
+    expect Minute { ..minute, dams: minute.dams[..own] } == minutes[m]
+  }
 }
 
 // Returns the first place that water from both of two places runs through.

@@ -8,9 +8,6 @@
 - Ponds don't drown the dams above them, so ponds that overlap each count in full. In one trial, a
   dam takes 25% off the peak, and a second one a meter below it makes that 57%. Should such dams be
   refused, or share a pond? For now the caller has to keep them apart.
-- A dam passes the same flow on any slope. So timbers 300 mm up can pond a steep stream that runs
-  205 mm deep, and timbers 500 mm up hold nothing of a flat one that runs a meter deep. Should a
-  dam begin to hold when the stream's own level reaches it? For now it doesn't.
 - Seepage and runoff are rounded up to whole liters each minute, so tiny hillsides drain too fast.
   In drizzle, a square kilometer given as 10,000 plots has three times the peak that it has as one,
   and as 100 plots 2% more. Are gardens to be entered one by one? For now it's assumed that they
@@ -33,6 +30,7 @@
 9. Where a dam is proposed makes no difference to the levels reported without it.
 10. A report has every minute of the storm, and each minute has a level for every house.
 11. A rehearsal that stops before the worst says that it ended too soon.
+12. A dam whose timbers the stream never reaches holds no water.
 
 ## Other rules
 - Minutes count from 0, and each gives the state at its end.
@@ -51,6 +49,9 @@
   of a culvert. A dam, a culvert or the village at 0 m is put at 1 m.
 - Water from a joining stream or a hillside deepens the stream from the place where it enters,
   downward. A house at that very place has it, and so does the village.
+- A dam lets by the greater of two flows: what its pond drives under, through and over it, and what
+  its stream carries when it runs as deep as the gap, counting the floodplain if that's above the
+  banks.
 - Dams never break or clog. They catch all debris until they're overtopped, and then let it go.
   A culvert catches all debris, even with water over its road, and nothing clears it during a storm.
 - A rehearsal has ended too soon if any water is still rising, or if the debris that's on its way to

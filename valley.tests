@@ -88,7 +88,7 @@ test "water deepens a stream from the very place where it enters, and is above w
     expect if meters < place.meters { depth == 0 } else { is_near(depth, 99, 1) }
   }
 
-  catchment.dams.push(Dam { ..log_dam(place), pond_m2: 10 })
+  catchment.dams.push(Dam { ..log_dam(place), gap_mm: 50, pond_m2: 10 })
   catchment.culverts.push(pipe(place))
   barred = rehearse(catchment, storm).minutes[59]
   expect barred.dams[0].held > 0 and barred.culverts[0].pond.held > 0

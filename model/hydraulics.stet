@@ -59,10 +59,11 @@ fn Reach.depth(self, water: Liters) -> F64 {
   if above_banks <= 0.0 { section / @width } else { @bank + above_banks / (@width + @floodplain) }
 }
 
+pub fn Reach.flow(self, water: Liters) -> F64 { @flow_at_depth(@depth(water)) }
+
 // The channel and the floodplain are worked out apart. As one section, the flow would drop as the
 // water first spread over the fields.
-pub fn Reach.flow(self, water: Liters) -> F64 {
-  depth = @depth(water)
+fn Reach.flow_at_depth(self, depth: F64) -> F64 {
   section = @width * depth
   in_channel = manning(@channel_ease, section, section / (@width + 2.0 * min(depth, @bank)))
   if depth <= @bank { return in_channel }
@@ -104,6 +105,8 @@ pub type Pond {
   sill: F64,
   opening_width: F64,
   opening_top: F64,
+  // What the stream can carry without touching the barrier, and so the least that's let by.
+  free_flow: F64,
   // The width of the face's leaks, if they were all side by side.
   leak_width: F64,
   crest: F64,
@@ -117,6 +120,7 @@ pub fn Pond.behind_dam(dam: Dam, stream: Stream, bed_mm: Int) -> Pond {
     sill: thousandths(dam.gap_mm),
     opening_width: thousandths(stream.width_mm),
     opening_top: thousandths(dam.gap_mm),
+    free_flow: Reach.new(stream, stream.length_m).flow_at_depth(thousandths(dam.gap_mm)),
     leak_width: thousandths(dam.span_mm) * F64(dam.leak_percent) / 100.0,
     crest: thousandths(dam.crest_mm),
     crest_width: thousandths(dam.span_mm),
@@ -131,6 +135,7 @@ pub fn Pond.behind_culvert(culvert: Culvert, bed_mm: Int) -> Pond {
     sill: 0.0,
     opening_width: thousandths(culvert.diameter_mm) * pi / 4.0,
     opening_top: thousandths(culvert.diameter_mm),
+    free_flow: 0.0,
     leak_width: 0.0,
     crest: thousandths(culvert.road_mm),
     crest_width: thousandths(culvert.spill_mm),
@@ -159,7 +164,7 @@ pub fn Pond.flow(self, water: Liters) -> F64 {
   // A slot passes what would flow over its bottom edge, less what would flow over its top.
   through_opening = @opening_width * (over_bed - over_opening)
   through_face = @leak_width * (over_opening - over_crest)
-  through_opening + through_face + @crest_width * over_crest
+  max(through_opening + through_face + @crest_width * over_crest, @free_flow)
 }
 
 // The flow over each meter of a broad-crested weir, when the water stands `head` above it.

@@ -66,6 +66,18 @@ test "water passes under a dam, then through it, and then over it" {
   expect pond.is_overtopped(3_200_001) and not pond.is_overtopped(3_199_999)
 }
 
+test "a dam lets by at least what its stream carries at the depth of the gap" {
+  steep = Stream { ..beck(0, 1000, 0), top_mm: 40_000 }
+  pond = Pond.behind_dam(log_dam(at(0, 0)), steep, 0)
+  expect is_near(pond.flow(0), 0.606)  // 5 * 0.4 * (0.4 / 2.4)^(2/3)
+  expect pond.flow(400_000) == pond.flow(0)
+  expect is_near(pond.flow(1_600_000), 0.8276)
+
+  // This gap is half a meter above the banks, so the floodplain counts too.
+  high = Dam { ..log_dam(at(0, 0)), gap_mm: 1500, crest_mm: 2000 }
+  expect is_near(Pond.behind_dam(high, beck(0, 1000, 0), 0).flow(0), 6.191 + 5.670)
+}
+
 test "a culvert passes less as it chokes, until the only way is over the road" {
   pond = Pond.behind_culvert(pipe(at(0, 0)), 0)
   expect is_near(pond.flow(1_000_000), 2.441)  // 1.7 * pi / 4 * (2^1.5 - 1)

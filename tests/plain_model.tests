@@ -19,7 +19,8 @@ fn beck_flow(volume: F64) -> F64 {
   channel + 18.0 * over.pow(5.0 / 3.0) * 0.1 / 0.1
 }
 
-// The outflow of the sample dam, as the sum of the jets from each centimeter of its height.
+// The outflow of the sample dam, as the sum of the jets from each centimeter of its height. It's
+// never less than the beck carries at the gap's depth of 200 mm.
 fn dam_flow(volume: F64) -> F64 {
   depth = 0.2 + volume / 4000.0
   var flow = 0.0, centimeter = 0
@@ -32,7 +33,7 @@ fn dam_flow(volume: F64) -> F64 {
     centimeter += 1
   }
 
-  flow
+  max(flow, beck_flow(40.0))
 }
 
 // Returns the cubic meters that pass the village in each minute of an hour's rain and three after.

@@ -103,9 +103,12 @@ fn flow_from(map: Catchment, stream: Stream, cell: Cell, volume: F64) -> F64 {
       dam = map.dams[i]
       (gap, crest, span) = (meters(dam.gap_mm), meters(dam.crest_mm), meters(dam.span_mm))
       depth = dam_depth(dam, volume)
-      slot(meters(stream.width_mm), 0.0, gap, depth)
+      ponded = slot(meters(stream.width_mm), 0.0, gap, depth)
         + slot(span * F64(dam.leak_percent) / 100.0, gap, crest, depth)
         + slot(span, crest, depth, depth)
+      over_banks = max(gap - meters(stream.bank_mm), 0.0)
+      section = meters(stream.width_mm) * gap + F64(stream.floodplain_m) * over_banks
+      max(ponded, reach_flow(stream, 1.0, section))
     }
     :culvert(i) => {
       culvert = map.culverts[i]

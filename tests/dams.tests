@@ -1,10 +1,11 @@
-// What dams are credited with, in the valley of examples/wardens.c.
+// What dams are credited with, mostly in the valley of examples/wardens.c.
 
-import /model/catchment { Catchment, Dam }
-import /model/report { Report }
+import /model/catchment { Catchment, Dam, Hillside, House }
+import /model/report { Minute, Report }
+import /model/samples { at, bare_hill, beck, log_dam, one_beck, pipe, steady_rain }
 import /model/storm { Gauge, Storm }
-import /valley { try_dams }
-import ./example { example, example_dam, example_storm, moor_beck }
+import /valley { rehearse, try_dams }
+import ./example { example, example_dam, example_storm, mill_sike, moor_beck, village_beck }
 
 // An hour's rain, which is followed for a day as in the example.
 fn storm_of(mm: Int) -> Storm {
@@ -37,4 +38,78 @@ test "dams on a steep beck hold only the top of a flood that reaches their timbe
   trial = try_dams(steep_valley(), storm_of(12), three_dams_from(moor_beck, 3000))
   expect trial.before.peak.flow.liters == 324_413
   expect_peak_about(trial.after, 241_500)
+}
+
+const bridge_cottage = 0
+const the_forge = 1
+
+fn blocked_at_the_end(report: Report) -> Int {
+  report.minutes[report.minutes.size - 1].culverts[0].blocked_percent
+}
+
+fn expect_only_flood(report: Report, house: Int, about_mm: Int) {
+  expect report.floods.map(flood => flood.house) == [house]
+  expect (report.floods[0].deepest_mm - about_mm).abs() <= 20
+}
+
+fn minutes_ponded(report: Report) -> List<Int> {
+  List.filled_by(report.minutes.size, m => m).filter(m => report.minutes[m].dams[0].held > 0)
+}
+
+test "timbers that the water never touches save no house" {
+  high = Dam { ..example_dam(village_beck, 300), gap_mm: 5000, crest_mm: 6000 }
+  trial = try_dams(example(), storm_of(22), [high])
+  expect blocked_at_the_end(trial.after) == 38
+  expect trial.after.floods.map(flood => (flood.house, flood.deepest_mm))
+    == [(bridge_cottage, 308), (the_forge, 8)]
+  expect trial.after.minutes.map(minute => Minute { ..minute, dams: [] }) == trial.before.minutes
+}
+
+test "a dam catches debris only while it holds water, and keeps it once it has drained" {
+  dam = Dam { ..example_dam(village_beck, 300), gap_mm: 800, crest_mm: 2500 }
+  report = try_dams(example(), storm_of(22), [dam]).after
+  ponded = minutes_ponded(report)
+  expect 45 <= ponded.size <= 55 and ponded.has(report.peak.minute)
+  expect report.minutes.all(minute => not minute.dams[0].is_overtopped)
+  expect_peak_about(report, 308_200)
+  expect (blocked_at_the_end(report) - 29).abs() <= 1
+  expect_only_flood(report, bridge_cottage, about_mm: 152)
+}
+
+test "debris that comes after a pond has drained chokes the culvert, and is warned of" {
+  catchment = Catchment {
+    ..one_beck(),
+    streams: [beck(0, 4000, 0)],
+    hillsides: [Hillside { ..bare_hill(at(0, 0)), runoff_minutes: 120, debris_g_per_m3: 30 }],
+    dams: [Dam { ..log_dam(at(0, 3000)), gap_mm: 300 }],
+    culverts: [pipe(at(0, 3800))],
+    houses: [House { beside: at(0, 3790), doorstep_mm: 3600 }],
+    village: at(0, 4000),
+  }
+
+  whole = rehearse(catchment, steady_rain(9000, 1, minutes_after: 1200))
+  ponded = minutes_ponded(whole)
+  expect 65 <= ponded[0] <= 75 and 187 <= ponded[ponded.size - 1] <= 197
+  expect blocked_at_the_end(whole) == 100 and not whole.ended_too_soon
+  expect_only_flood(whole, 0, about_mm: 317)
+  expect 11 * 60 < whole.floods[0].minute < 13 * 60
+
+  // Any of these minutes could be a shorter rehearsal's last.
+  expect whole.minutes[60..660].all(minute => minute.is_rising or minute.is_choking)
+  for minutes_after in [1, 60, 120, 130, 140, 300, 600] {
+    early = rehearse(catchment, steady_rain(9000, 1, minutes_after))
+    expect early.floods == [] and early.ended_too_soon
+  }
+}
+
+test "the example's dams flood a house from Mill Sike, and save them all from Moor Beck" {
+  near = try_dams(example(), storm_of(22), three_dams_from(mill_sike, 500))
+  expect_peak_about(near.after, 358_900)
+  expect near.coincidences.map(pair => (pair.slowed, pair.other)) == [(mill_sike, moor_beck)]
+  expect near.after.floods[0].house == bridge_cottage
+  expect (near.after.floods[0].deepest_mm - 312).abs() <= 20
+
+  far = try_dams(example(), storm_of(22), three_dams_from(moor_beck, 3000))
+  expect_peak_about(far.after, 276_900)
+  expect far.after.floods == []
 }

@@ -161,6 +161,11 @@ fn Water.flow_down(edit self, network: Network) -> Flow {
 
   claim @outflows.get(network.village_pool) == result.liters
 
+  // A dam that ends the minute empty has caught no debris in it, and has lost none.
+  claim every i, pool in network.pools {
+    if pool.shape is :dam(_) and @pools[i].total == 0 { @debris.get(i) == (old @debris).get(i) }
+  }
+
   var at_village: Flow? = none
   for i, pool in reverse network.pools {
     invariant every k, mix in @pools {

@@ -128,12 +128,12 @@ test "dams change where the rain is, and not how much" (parts: Parts, weather: W
   }
 }
 
-test "dams that never hold water change no level and no flow" (parts: Parts, weather: Weather) {
+test "dams that never hold water change no level, flow or blockage" (
+  parts: Parts,
+  weather: Weather,
+) {
   var catchment = lined_with_houses(valley_of(parts))
-  for edit hillside in catchment.hillsides {
-    hillside.area_m2 = 1 + hillside.area_m2 % 5000
-    hillside.debris_g_per_m3 = 0  // Even an empty dam catches debris.
-  }
+  for edit hillside in catchment.hillsides { hillside.area_m2 = 1 + hillside.area_m2 % 5000 }
 
   // These gaps pass all that such small hillsides can give, even in the narrowest stream.
   proposed = parts.houses.map(((place, _)) => Dam {
@@ -159,10 +159,7 @@ test "a dam that's just above the highest water holds none, and changes nothing"
   weather: Weather,
 ) {
   var catchment = lined_with_houses(valley_of(parts))
-  for edit hillside in catchment.hillsides {
-    hillside.area_m2 = 1 + hillside.area_m2 % 5000
-    hillside.debris_g_per_m3 = 0  // Even an empty dam catches debris.
-  }
+  for edit hillside in catchment.hillsides { hillside.area_m2 = 1 + hillside.area_m2 % 5000 }
 
   minutes = rehearse(catchment, storm_of(weather)).minutes
   var proposed = List<Dam>()

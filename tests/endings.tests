@@ -97,3 +97,36 @@ test "a rehearsal that's long enough doesn't say that it ended too soon" (scene:
 
   expect not rehearsed(quick, 400).ended_too_soon
 }
+
+// A dam on a long beck holds the top of the flood, and drains while debris is still coming down.
+data Tail { gap: Digit, lag: Digit, debris: Digit }
+
+fn rehearsed_tail(tail: Tail, minutes: Int) -> Report {
+  hillside = Hillside {
+    ..bare_hill(at(0, 0)),
+    runoff_minutes: 40 + tail.lag * 4,
+    debris_g_per_m3: 40 + tail.debris * 10,
+  }
+
+  catchment = Catchment {
+    ..one_beck(),
+    hillsides: [hillside],
+    dams: [
+      Dam { ..log_dam(at(0, 800)), gap_mm: 200 + tail.gap * 10, crest_mm: 3000, pond_m2: 300 },
+    ],
+    culverts: [pipe(at(0, 900))],
+    houses: [House { beside: at(0, 890), doorstep_mm: 2500 }],
+  }
+
+  shower = steady_rain(4000, 1, minutes_after: minutes - rain_minutes)
+  rehearse(catchment, Storm { ..shower, minutes_per_reading: rain_minutes })
+}
+
+test "a rehearsal that stops before a pond drains and lets debris by says so" (tail: Tail) {
+  minutes = rehearsed_tail(tail, 400).minutes
+  worst = last_record(minutes)
+  drained = minutes.find_last_where(minute => minute.dams[0].held > 0) else panic("it's a flood")
+  expect minutes[399].culverts[0].blocked_percent > minutes[drained].culverts[0].blocked_percent
+  for m in rain_minutes..worst { expect minutes[m].is_rising or minutes[m].is_choking }
+  expect rehearsed_tail(tail, drained).ended_too_soon
+}

@@ -1,10 +1,6 @@
 # Notes
 
 ## Open questions
-- A proposed dam that never holds water is meant to change nothing in its trial. But dams catch
-  debris even when they're empty, so such a dam can keep a culvert clear and lower the levels there.
-  Timbers 3 m above the bed are credited with saving a house from 551 mm of water. Should debris
-  float under an empty dam? For now it doesn't.
 - Ponds don't drown the dams above them, so ponds that overlap each count in full. In one trial, a
   dam takes 25% off the peak, and a second one a meter below it makes that 57%. Should such dams be
   refused, or share a pond? For now the caller has to keep them apart.
@@ -31,6 +27,8 @@
 10. A report has every minute of the storm, and each minute has a level for every house.
 11. A rehearsal that stops before the worst says that it ended too soon.
 12. A dam whose timbers the stream never reaches holds no water.
+13. A dam that never holds water changes no flow, no level and no culvert's blockage, even with
+    debris in the stream.
 
 ## Other rules
 - Minutes count from 0, and each gives the state at its end.
@@ -52,11 +50,14 @@
 - A dam lets by the greater of two flows: what its pond drives under, through and over it, and what
   its stream carries when it runs as deep as the gap, counting the floodplain if that's above the
   banks.
-- Dams never break or clog. They catch all debris until they're overtopped, and then let it go.
-  A culvert catches all debris, even with water over its road, and nothing clears it during a storm.
+- Dams never break or clog. Debris that comes to one in a minute that ends with its pond empty floats
+  on under it in that minute. Otherwise the dam catches it, and keeps it until it's overtopped, even
+  after the pond has drained.
+- A culvert catches all debris, even with water over its road, and nothing clears it during a storm.
 - A rehearsal has ended too soon if any water is still rising, or if the debris that's on its way to
-  a culvert would choke it by another whole percent.
-- A proposed dam that never holds water changes nothing in its trial, but for the debris it catches.
+  a culvert would choke it by another whole percent. All that no dam has caught yet counts, since a
+  pond may drain before it arrives, and so does what an overtopped dam has. None counts past a reach
+  that isn't flowing.
 - Several streams may leave the map. Water that doesn't pass the village has no share there.
 - A dam takes its water from the foot of the reach that it stands in, so a flood comes to it up to
   100 m late. Just below a dam, the stream has the depth of what the dam lets by.

@@ -55,7 +55,8 @@ take about 10 seconds and 80 MB, and the example's village takes a fifth of a se
 - **Dams and culverts** hold level ponds, which leave under, through and over them.
 - **The level** at a house or the village is its own stream's, or that of the highest water further
   down if that's higher.
-- **Debris** is swept off by runoff and floats down. Dams catch it, and it chokes culverts.
+- **Debris** is swept off by runoff and floats down. Dams catch it while they hold water, and it
+  chokes culverts.
 
 It hasn't been calibrated against a real flood, so use it to compare choices and not as a forecast.
 NOTES.md has its simplifications.
@@ -101,12 +102,13 @@ These hold of every call that returns. valley.stet has the claims.
 - What a `Problem` says is true of the thing that it names, so a sensible map and storm aren't
   refused. The exception is a report of a circle, whose truth is only tested.
 
-Two more are proved of each minute's work inside the library, in model/routing.stet:
+Three more are proved of each minute's work inside the library, in model/routing.stet:
 - The level that's reported for a house or the village is exactly that of the highest water, in a
   stream or a pond, at any meter from there down its way.
 - A reach or a pond gains water only from its own hillsides and from what drains into it. Hillsides
   and other streams enter a reach only at its very top, so no liter reaches a place above where it
   came in.
+- A dam whose pond ends a minute empty has just the debris that it had before that minute.
 
 ## What's only tested
 
@@ -119,8 +121,9 @@ pond in a minute, and how deep its water stands.
   the level at every meter is compared every ten minutes, and agrees to 2.5 mm.
 - That water which enters below a house never lifts the level there above its own, when the house's
   stream has water in it too. It's tried at every meter of generated valleys.
-- That a proposed dam which never holds water changes nothing, but for the debris that it catches,
-  and that one below the village changes no peak and no coincidence.
+- That a dam whose timbers the stream never reaches holds no water, and that one which never holds
+  water changes no flow, level or blockage. It's tried a millimeter above generated floods.
+- That a proposed dam below the village changes no peak and no coincidence.
 - That a circle which is reported is real. It's tried on every way to join four streams.
 - Whether a pond is overtopped.
 - That a rehearsal which stops before the worst says that it ended too soon. It's tried by cutting

@@ -214,13 +214,15 @@ test "a rehearsal has ended too soon if debris is still on its way to choke a cu
 test "a dam keeps debris out of the culvert below it" {
   report = rehearse(Catchment { ..lane(5), dams: [log_dam(at(0, 800))] }, steady_rain(3600, 8))
   expect report.floods == [] and report.minutes[1079].culverts[0].blocked_percent == 0
-  expect report.minutes.all(minute => not minute.is_choking)
+
+  // Debris counts as on its way until the dam has it.
+  expect report.minutes[240].is_choking and not report.ended_too_soon
 }
 
-test "a dam catches debris even if it never holds water" {
+test "a dam catches no debris if it never holds water" {
   trial = try_dams(lane(5), steady_rain(3600, 8), [Dam { ..log_dam(at(0, 437)), gap_mm: 900 }])
   expect trial.after.minutes.all(minute => minute.dams[0].held == 0)
-  expect trial.before.floods.size == 1 and trial.after.floods == []
+  expect trial.before.floods.size == 1 and trial.after.floods == trial.before.floods
 }
 
 test "a blocked culvert floods a house up a side stream too" {

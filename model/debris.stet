@@ -12,17 +12,39 @@ pub fn swept_off(hillside: Hillside, runoff: Liters) -> Milligrams {
   runoff * hillside.debris_g_per_m3
 }
 
-// Returns how much of a pool's debris goes with `leaving` of its `water`.
-pub fn washed_on(shape: Shape, debris: Milligrams, water: Liters, leaving: Liters) -> Milligrams {
-  require leaving <= water
+// Returns how much of a pool's debris goes with `leaving` of its `water`. `arrived` is the part
+// that came down to it in this minute.
+pub fn washed_on(
+  shape: Shape,
+  debris: Milligrams,
+  arrived: Milligrams,
+  water: Liters,
+  leaving: Liters,
+) -> Milligrams {
+  require leaving <= water and arrived <= debris
   claim result <= debris
 
-  if not lets_debris_by(shape, water - leaving, leaving) { return 0 }
+  if shape is :dam(_) and leaving == water { return arrived }
+  if not lets_debris_go(shape, water - leaving, leaving) { return 0 }
   debris.mul_div(leaving, water, :floor) else never
 }
 
-// Whether debris moves on from a pool that's left with `held` after a minute's `outflow`.
-pub fn lets_debris_by(shape: Shape, held: Liters, outflow: Liters) -> Bool {
+// Returns how much debris may yet go past a pool: of what it `has`, and of what's `coming` to it.
+pub fn may_pass(
+  shape: Shape,
+  has: Milligrams,
+  coming: Milligrams,
+  held: Liters,
+  outflow: Liters,
+) -> Milligrams {
+  if lets_debris_go(shape, held, outflow) { return has + coming }
+
+  // A dam's pond may have drained by the time that the debris comes to it.
+  if shape is :dam(_) { coming } else { 0 }
+}
+
+// Whether a pool that's left with `held` after a minute's `outflow` lets go of the debris it has.
+fn lets_debris_go(shape: Shape, held: Liters, outflow: Liters) -> Bool {
   outflow > 0 and match shape {
     :reach(_) => true
     :dam(pond) => pond.is_overtopped(held)

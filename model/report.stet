@@ -29,7 +29,8 @@ pub data Minute {
   culverts: List<Crossing>,
   // Whether any reach or pond gained water in this minute.
   is_rising: Bool,
-  // Whether enough debris is on its way to a culvert to choke it further.
+  // Whether enough debris is on its way to a culvert to choke it further. That includes
+  // debris above a dam, whose pond may drain before it arrives.
   is_choking: Bool,
 }
 

@@ -1,7 +1,7 @@
 // Moves the storm's water down the valley, a minute at a time.
 
 import ./catchment { Catchment, Hillside }
-import ./debris { blocked_percent, lets_debris_by, swept_off, washed_on }
+import ./debris { blocked_percent, may_pass, swept_off, washed_on }
 import ./ground { Ground }
 import ./hydraulics { released }
 import ./layout { drains_in_order, follows_the_map }
@@ -166,7 +166,7 @@ fn Water.flow_down(edit self, network: Network) -> Flow {
     if pool.shape is :dam(_) and @pools[i].total == 0 { @debris.get(i) == (old @debris).get(i) }
   }
 
-  var at_village: Flow? = none
+  var at_village: Flow? = none, arrived: List<Milligrams> = List.filled(@debris.size, 0)
   for i, pool in reverse network.pools {
     invariant every k, mix in @pools {
       mix.total + (if k >= i { @outflows[k] } else { 0 })
@@ -177,9 +177,17 @@ fn Water.flow_down(edit self, network: Network) -> Flow {
       network.village_pool >= i and @outflows.get(network.village_pool) == flow.liters
     }
 
+    invariant @debris.size == (old @debris).size and arrived.size == @debris.size
+    invariant every k in 0..min(i, @debris.size) { @debris[k] == (old @debris)[k] + arrived[k] }
+    invariant every k in i..@pools.size {
+      if network.pools[k].shape is :dam(_) and @pools[k].total == 0 {
+        @debris.get(k) == (old @debris).get(k)
+      }
+    }
+
     water = @pools[i].total
     leaving = @pools[i].draw(outflow(pool.shape, water, @debris[i]))
-    afloat = washed_on(pool.shape, @debris[i], water, leaving.total)
+    afloat = washed_on(pool.shape, @debris[i], arrived[i], water, leaving.total)
     @debris[i] -= afloat
     @outflows[i] = leaving.total
 
@@ -191,6 +199,7 @@ fn Water.flow_down(edit self, network: Network) -> Flow {
       proof if is_fed(network, i) { feeds_the_next(network, i, next) }
       @pools[next].pour_in(leaving)
       @debris[next] += afloat
+      arrived[next] += afloat
     } else {
       @passed += leaving.total
     }
@@ -225,19 +234,20 @@ fn Water.held(self) -> List<Liters> { @pools.map(pool => pool.total) }
 // Whether a culvert would be more choked if it had all of the debris that's on its way to it, in
 // the streams or in the water that's still running over the ground.
 fn Water.is_choking(self, catchment: Catchment, network: Network) -> Bool {
-  var debris = copy @debris
+  var coming: List<Milligrams> = List.filled(@debris.size, 0)
   for i, hillside in catchment.hillsides {
-    debris[network.inlets[i]] += swept_off(hillside, @grounds[i].surface)
+    coming[network.inlets[i]] += swept_off(hillside, @grounds[i].surface)
   }
 
   for i, pool in reverse network.pools {
+    debris = @debris[i]
     if pool.shape is :culvert(_, culvert)
-        and blocked_percent(culvert, debris[i]) > blocked_percent(culvert, @debris[i]) {
+        and blocked_percent(culvert, debris + coming[i]) > blocked_percent(culvert, debris) {
       return true
     }
 
     next = pool.downstream else continue
-    if lets_debris_by(pool.shape, @pools[i].total, @outflows[i]) { debris[next] += debris[i] }
+    coming[next] += may_pass(pool.shape, debris, coming[i], @pools[i].total, @outflows[i])
   }
 
   false

@@ -90,7 +90,7 @@ test "debris that comes after a pond has drained chokes the culvert, and is warn
   whole = rehearse(catchment, steady_rain(9000, 1, minutes_after: 1200))
   ponded = minutes_ponded(whole)
   expect 65 <= ponded[0] <= 75 and 187 <= ponded[ponded.size - 1] <= 197
-  expect blocked_at_the_end(whole) == 100 and not whole.ended_too_soon
+  expect blocked_at_the_end(whole) == 100
   expect_only_flood(whole, 0, about_mm: 317)
   expect 11 * 60 < whole.floods[0].minute < 13 * 60
 

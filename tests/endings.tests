@@ -57,9 +57,13 @@ fn valley_of(scene: Scene) -> Catchment {
 
 const rain_minutes = 20
 
-fn rehearsed(scene: Scene, minutes: Int) -> Report {
+fn storm_of(scene: Scene, minutes: Int) -> Storm {
   shower = steady_rain(5000 + scene.rain * 1000, 1, minutes_after: minutes - rain_minutes)
-  rehearse(valley_of(scene), Storm { ..shower, minutes_per_reading: rain_minutes })
+  Storm { ..shower, minutes_per_reading: rain_minutes }
+}
+
+fn rehearsed(scene: Scene, minutes: Int) -> Report {
+  rehearse(valley_of(scene), storm_of(scene, minutes))
 }
 
 // Returns the last minute in which the village or a house has more water than ever before.
@@ -95,7 +99,12 @@ test "a rehearsal that's long enough doesn't say that it ended too soon" (scene:
     slope.lag %= 2
   }
 
-  expect not rehearsed(quick, 400).ended_too_soon
+  // A last trickle can still bring a culvert its next percent, until the streams have stopped.
+  expect not rehearsed(quick, 1500).ended_too_soon
+
+  var sturdy = valley_of(quick)
+  for edit culvert in sturdy.culverts { culvert.chokes_at_kg = 1_000_000 }
+  expect not rehearse(sturdy, storm_of(quick, 400)).ended_too_soon
 }
 
 // A dam on a long beck holds the top of the flood, and drains while debris is still coming down.

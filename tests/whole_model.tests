@@ -121,8 +121,9 @@ fn flow_from(map: Catchment, stream: Stream, cell: Cell, volume: F64) -> F64 {
   }
 }
 
-// Lets out what flows in a step at the rate that the cell has at the step's end.
-fn drain(map: Catchment, stream: Stream, edit cell: Cell, seconds: F64) -> Load {
+// Lets out what flows in a step at the rate that the cell has at the step's end. `arrived` is the
+// debris that came from the cell above in this step.
+fn drain(map: Catchment, stream: Stream, edit cell: Cell, arrived: F64, seconds: F64) -> Load {
   volume = cell.load.volume()
   var part = 0.0, step = 0.5
   for _ in 0..26 {
@@ -141,6 +142,8 @@ fn drain(map: Catchment, stream: Stream, edit cell: Cell, seconds: F64) -> Load 
   }
 
   var leaving = Load { debris: if is_caught { 0.0 } else { cell.load.debris * part } }
+  is_empty = (1.0 - part) * volume < 0.001
+  if cell.kind is :dam(_) and is_empty { leaving.debris = arrived }
   cell.load.debris -= leaving.debris
   for t in 0..tributaries {
     leaving.water[t] = cell.load.water[t] * part
@@ -214,7 +217,7 @@ fn modeled(map: Catchment, storm: Storm, report: Report, steps_a_minute: Int) ->
             cell.blocked_percent = reported.culverts[k].blocked_percent
           }
 
-          carried = drain(map, stream, edit cell, 60.0 / F64(steps_a_minute))
+          carried = drain(map, stream, edit cell, carried.debris, 60.0 / F64(steps_a_minute))
           if cell.kind is :village { village.add(carried) }
         }
 

@@ -4,7 +4,7 @@ import /model/catchment { Catchment, Dam, Hillside, House }
 import /model/report { Minute, Report }
 import /model/samples { at, bare_hill, beck, log_dam, one_beck, pipe, steady_rain }
 import /model/storm { Gauge, Storm }
-import /valley { rehearse, try_dams }
+import /valley { describe, rehearse, try_dams }
 import ./example { example, example_dam, example_storm, mill_sike, moor_beck, village_beck }
 
 // An hour's rain, which is followed for a day as in the example.
@@ -112,4 +112,51 @@ test "the example's dams flood a house from Mill Sike, and save them all from Mo
   far = try_dams(example(), storm_of(22), three_dams_from(moor_beck, 3000))
   expect_peak_about(far.after, 276_900)
   expect far.after.floods == []
+}
+
+// Returns why two dams are refused, which mustn't depend on which of them are on the map already.
+fn refusal(first: Dam, second: Dam) -> Text? {
+  storm = example_storm()
+  dams: List<Dam> = [first, second]
+  own = each(0..=2)
+  catchment = Catchment { ..example(), dams: dams[..own] }
+  if own == 2 {
+    _ = rehearse(catchment, storm) catch problem { return describe(problem) }
+  } else {
+    _ = try_dams(catchment, storm, dams[own..]) catch problem { return describe(problem) }
+  }
+
+  none
+}
+
+fn on_moor_beck(meters: Int, crest_mm: Int = 1500) -> Dam {
+  Dam { ..example_dam(moor_beck, meters), crest_mm }
+}
+
+test "dams whose ponds overlap are refused, in either order" {
+  (upper, lower) = each(
+    (on_moor_beck(3000), on_moor_beck(3001)),
+    (on_moor_beck(3000), on_moor_beck(3000)),
+    (on_moor_beck(3000), on_moor_beck(3096, crest_mm: 1503)),
+    (on_moor_beck(6990), example_dam(village_beck, 10)),
+  )
+
+  problem = if each(true, false) { refusal(upper, lower) } else { refusal(lower, upper) }
+  expect problem == "dams 0 and 1 are so close that their ponds overlap"
+}
+
+test "a crest may be just level with the underside of the dam above" {
+  expect refusal(on_moor_beck(3000), on_moor_beck(3096, crest_mm: 1502)) is none
+}
+
+test "dams at one height don't overlap if neither is on the other's way" {
+  expect refusal(on_moor_beck(6990), example_dam(mill_sike, 1195)) is none
+}
+
+test "a dam may stand in a culvert's pond" {
+  report = try_dams(example(), example_storm(), [example_dam(village_beck, 495)]).after
+  underside = example().bed(at(village_beck, 495)) + 350
+  expect report.minutes.any(
+    minute => minute.culverts[0].pond.level_mm is some(level) and level > underside
+  )
 }

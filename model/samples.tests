@@ -85,6 +85,35 @@ pub fn onto(streams: [Stream], place: Place) -> Place {
   Place { stream, meters: place.meters % (streams[stream].length_m + 1) }
 }
 
+// Whether water runs from one place to the other, or they're the same.
+pub fn runs_to(streams: [Stream], from: Place, to: Place) -> Bool {
+  if from.stream == to.stream { return from.meters <= to.meters }
+  streams[from.stream].joins is some(junction) and runs_to(streams, junction, to)
+}
+
+// Whether one dam is on the other's way, and some height is within the timbers of both. If any is,
+// so is the one that's half a millimeter above one of their undersides.
+pub fn overlap(map: Catchment, a: Dam, b: Dam) -> Bool {
+  sites = [a, b].map(dam => at(dam.place.stream, max(dam.place.meters, 1)))
+  beds = sites.map(site => map.bed(site))
+  timbers = [(beds[0] + a.gap_mm, beds[0] + a.crest_mm), (beds[1] + b.gap_mm, beds[1] + b.crest_mm)]
+
+  (runs_to(map.streams, sites[0], sites[1]) or runs_to(map.streams, sites[1], sites[0]))
+    and timbers.any(((underside, _)) => {
+      timbers.all(((low, high)) => 2 * low < 2 * underside + 1 < 2 * high)
+    })
+}
+
+// Returns some proposed dams, less each that overlaps one of the map's or an earlier one.
+pub fn kept_apart(map: Catchment, proposed: [Dam]) -> List<Dam> {
+  var kept = List<Dam>()
+  for dam in proposed {
+    if not (map.dams + kept).any(other => overlap(map, dam, other)) { kept.push(dam) }
+  }
+
+  kept
+}
+
 // The valley with a house at every meter, each with its doorstep on the bed.
 pub fn lined_with_houses(valley: Catchment) -> Catchment {
   var catchment = Catchment { ..valley, houses: [] }

@@ -3,7 +3,9 @@
 
 import ./catchment { Catchment, Dam, Hillside, Place, Stream }
 import ./checks { Problem }
+import ./layout { site_of }
 import ./storm { Storm }
+import ./ways { runs_to }
 
 pub spec fn has_place(streams: [Stream], place: Place) -> Bool {
   place.stream < streams.size and place.meters <= streams[place.stream].length_m
@@ -50,11 +52,28 @@ spec fn crosses_its_stream(streams: [Stream], dam: Dam) -> Bool {
   has_place(streams, dam.place) and dam.span_mm >= streams[dam.place.stream].width_mm
 }
 
+// Whether one dam is at the other's place or further down its way, and some height lies strictly
+// between the underside and the crest of both.
+pub spec fn ponds_overlap(streams: [Stream], a: Dam, b: Dam) -> Bool {
+  (at_a, at_b) = (site_of(a.place), site_of(b.place))
+  bed_a = bed_level(streams, at_a.stream, at_a.meters)
+  bed_b = bed_level(streams, at_b.stream, at_b.meters)
+  (runs_to(streams, at_a, at_b) or runs_to(streams, at_b, at_a))
+    and max(bed_a + a.gap_mm, bed_b + b.gap_mm) < min(bed_a + a.crest_mm, bed_b + b.crest_mm)
+}
+
+pub spec fn dams_are_apart(streams: [Stream], dams: [Dam]) -> Bool {
+  every j in 0..dams.size {
+    every i in 0..j { not ponds_overlap(streams, dams[i], dams[j]) }
+  }
+}
+
 pub spec fn map_makes_sense(map: Catchment) -> Bool {
   streams = map.streams
   streams_make_sense(streams)
     and map.hillsides.all(hillside => has_place(streams, hillside.drains_to))
     and map.dams.all(dam => crosses_its_stream(streams, dam) and dam.gap_mm < dam.crest_mm)
+    and dams_are_apart(streams, map.dams)
     and map.culverts.all(
       pipe => has_place(streams, pipe.place) and pipe.diameter_mm <= pipe.road_mm
     )

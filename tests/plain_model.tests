@@ -1,9 +1,9 @@
 // Compares a rehearsal with a plain model of the same physics, which shares none of its code. The
 // model works in cubic meters, and steps forward a second at a time.
 
-import /model/catchment { Catchment, Dam, Hillside, Place, Stream }
+import /model/catchment { Catchment, Dam, Hillside, Place }
 import /model/samples {
-  at, bare_hill, beck, lined_with_houses, log_dam, one_beck, onto, steady_rain,
+  at, bare_hill, beck, lined_with_houses, log_dam, one_beck, onto, runs_to, steady_rain,
 }
 import /valley { rehearse }
 
@@ -103,12 +103,6 @@ fn valley_of(layout: Layout) -> Catchment {
   catchment.dams =
     layout.dams.map(place => Dam { ..log_dam(onto(catchment.streams, place)), pond_m2: 10 })
   lined_with_houses(catchment)
-}
-
-// Whether water runs from one place to the other, or they're the same.
-fn runs_to(streams: [Stream], from: Place, to: Place) -> Bool {
-  if from.stream == to.stream { return from.meters <= to.meters }
-  streams[from.stream].joins is some(junction) and runs_to(streams, junction, to)
 }
 
 // The depth of the sample beck at each flow in its channel, by tenths of a cubic meter a second.

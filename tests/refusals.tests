@@ -3,7 +3,9 @@
 
 import /model/catchment { Catchment, Culvert, Dam, Hillside, House, Place, Stream }
 import /model/checks { Problem }
-import /model/samples { at, bare_hill, beck, log_dam, one_beck, pipe, steady_rain }
+import /model/samples {
+  at, bare_hill, beck, kept_apart, log_dam, one_beck, overlap, pipe, steady_rain,
+}
 import /model/storm { Gauge, Storm }
 import /valley { rehearse, try_dams }
 
@@ -114,6 +116,7 @@ fn is_sensible(map: Catchment, storm: Storm) -> Bool {
     and map.houses.all(house => is_over_bed(map.streams, house.beside, house.doorstep_mm))
     and map.dams.all(dam => dam.crest_mm > dam.gap_mm)
     and map.dams.all(dam => dam.span_mm >= map.streams[dam.place.stream].width_mm)
+    and kept_apart(Catchment { ..map, dams: [] }, map.dams) == map.dams
     and map.culverts.all(culvert => culvert.road_mm >= culvert.diameter_mm)
     and map.hillsides.all(hillside => hillside.gauge < storm.gauges.size)
     and storm.gauges.all(gauge => gauge.readings_um.size == 1)
@@ -143,5 +146,20 @@ test "a map with slips in it is answered if it still makes sense, and else refus
     expect try_dams(undammed, next_storm, next_map.dams) succeeds
     map = next_map
     storm = next_storm
+  }
+}
+
+test "of all the pairs of tiny dams, just those that overlap are refused" {
+  valley = tiny_valley()
+  dams = List.filled_by(3 * 3 * 3 * 2, n => {
+    gap_mm = n / 9 % 3
+    Dam { ..log_dam(at(n % 3, n / 3 % 3)), gap_mm, crest_mm: gap_mm + 1 + n / 27 }
+  })
+
+  for a in dams {
+    for b in dams {
+      problem = refusal(Catchment { ..valley, dams: [a, b] }, shower)
+      expect (problem is not none) == overlap(valley, a, b)
+    }
   }
 }

@@ -16,8 +16,8 @@ draws the flood in a made-up village, and tries three dams on each of two tribut
 among other things:
 
     With three dams on Mill Sike, the peak changes by +0.68 m3/s
-      Bridge Cottage floods at  3:27, up to 305 mm deep.
-      Warning: Mill Sike now meets the peak of Moor Beck, with 0.70 m3/s in place of 0.04.
+      Bridge Cottage floods at  3:27, up to 312 mm deep.
+      Warning: Mill Sike now meets the peak of Moor Beck, with 0.72 m3/s in place of 0.04.
 
     With three dams on Moor Beck, the peak changes by -0.69 m3/s
       No house floods.

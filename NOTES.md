@@ -1,9 +1,6 @@
 # Notes
 
 ## Open questions
-- Ponds don't drown the dams above them, so ponds that overlap each count in full. In one trial, a
-  dam takes 25% off the peak, and a second one a meter below it makes that 57%. Should such dams be
-  refused, or share a pond? For now the caller has to keep them apart.
 - Seepage and runoff are rounded up to whole liters each minute, so tiny hillsides drain too fast.
   In drizzle, a square kilometer given as 10,000 plots has three times the peak that it has as one,
   and as 100 plots 2% more. Are gardens to be entered one by one? For now it's assumed that they
@@ -29,6 +26,7 @@
 12. A dam whose timbers the stream never reaches holds no water.
 13. A dam that never holds water changes no flow, no level and no culvert's blockage, even with
     debris in the stream.
+14. No map with two dams that overlap is answered, and no other is refused for overlapping.
 
 ## Other rules
 - Minutes count from 0, and each gives the state at its end.
@@ -72,3 +70,9 @@
   - It's at half of its own peak too, or the village has more water than it ever did without them.
 - A doorstep below its stream's bed is refused, as are a dam that's shorter than its stream is wide
   and a storm of more than 10^15 liters.
+- Two dams overlap if one is at the other's place or further down its stream's way, even past a
+  junction, and some height lies strictly between the underside and the crest of both. Those are
+  measured from the bed, rounded up to the millimeter, and a dam at 0 m counts as at 1 m here too.
+- The problem names the two dams, the lower number first. If several pairs overlap, it's any one of
+  them, and a map's other faults are reported first. A dam in a culvert's pond is accepted.
+- A `Problem` keeps its number in C when others are added.

@@ -101,6 +101,8 @@ These hold of every call that returns. valley.stet has the claims.
 - A map or a storm with any of the faults that a `Problem` can name is never answered.
 - What a `Problem` says is true of the thing that it names, so a sensible map and storm aren't
   refused. The exception is a report of a circle, whose truth is only tested.
+- So no map with two dams that overlap is answered, whether they're its own or proposed. One that's
+  refused for that has the two dams that are named, the lower number first, and they do overlap.
 
 Three more are proved of each minute's work inside the library, in model/routing.stet:
 - The level that's reported for a house or the village is exactly that of the highest water, in a

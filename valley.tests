@@ -155,7 +155,7 @@ test "just below a dam, a house and the village have only what it lets by" {
   sealed = Dam { ..log_dam(at(0, 420)), gap_mm: 0, leak_percent: 0, pond_m2: 100_000 }
   catchment = Catchment {
     ..one_beck(),
-    dams: [log_dam(at(0, 440)), sealed],
+    dams: [Dam { ..log_dam(at(0, 440)), gap_mm: 100, crest_mm: 200 }, sealed],
     houses: [house_at(420, 0), house_at(421, 0), house_at(441, 0)],
     village: at(0, 450),
   }
@@ -317,15 +317,26 @@ test "a dam at the village or below it isn't blamed for what one further up has 
     village: at(3, 100),
   }
 
-  above = Dam { ..log_dam(at(0, 100)), pond_m2: 300, gap_mm: 100 }
+  above = [10, 100].map(meters => Dam { ..log_dam(at(0, meters)), pond_m2: 300, gap_mm: 100 })
   below = Dam { ..log_dam(at(3, each(100, 150))), gap_mm: 10 }
   storm = Storm { ..steady_rain(3000, 1, minutes_after: 80), minutes_per_reading: 10 }
-  expect try_dams(catchment, storm, [above, above, below]).coincidences == []
+  expect try_dams(catchment, storm, above + [below]).coincidences == []
 }
 
 test "a bad proposal is numbered after the map's own dams" {
   catchment = Catchment { ..fork(), dams: [log_dam(at(0, 5))] }
   expect try_dams(catchment, steady_rain(1, 1), [log_dam(at(7, 0))]) fails :dam_off_map(1)
+}
+
+test "a proposal that overlaps one of the map's dams names both, even two junctions apart" {
+  catchment = Catchment {
+    ..one_beck(),
+    streams: [beck(0, 1000, 0), beck(0, 10, 10_000, at(0, 0)), beck(0, 10, 10_100, at(1, 0))],
+    dams: [log_dam(at(0, 900)), log_dam(at(0, 5))],
+  }
+
+  proposed = [log_dam(at(0, 500)), log_dam(at(2, 5))]
+  expect try_dams(catchment, steady_rain(1, 1), proposed) fails :dams_overlap(1, 3)
 }
 
 test "a dam whose timbers don't reach across its stream is refused" {

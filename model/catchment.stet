@@ -56,7 +56,8 @@ pub data Hillside {
   debris_g_per_m3: GramsPerCubicMeter,
 }
 
-// A leaky timber dam. Ordinary flows pass under it, and floods pond behind it.
+// A leaky timber dam. Ordinary flows pass under it, and floods pond behind it. Dams whose ponds
+// would overlap are refused, so enter those as one.
 pub data Dam {
   place: Place,
   // The heights of the underside and the top of the timbers, above the bed.

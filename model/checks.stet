@@ -3,6 +3,7 @@
 
 import graph { Graph }
 import ./catchment { Catchment, Place, Stream }
+import ./overlaps { find_overlap }
 import ./sense {
   is_map_problem, is_storm_problem, leaves_the_map, map_makes_sense, storm_makes_sense,
   streams_make_sense, whole_rainfall,
@@ -11,6 +12,7 @@ import ./storm { Storm, liters_on }
 import ./units { Index }
 
 // Why a map or a storm was refused. Each case holds the position of what's wrong in its list.
+// C programs know the cases by number, so a new one goes last.
 pub type Problem =
   | stream_has_no_length(Index)
   | stream_does_not_fall(Index)
@@ -31,6 +33,7 @@ pub type Problem =
   | no_readings
   | gauge_is_uneven(Index)
   | too_much_rain
+  | dams_overlap(Index, Index)
 
 Problem is Shown {
   fn text(self) -> Text {
@@ -54,6 +57,7 @@ Problem is Shown {
       :no_readings => "the storm has no readings"
       :gauge_is_uneven(i) => "gauge {i} doesn't have as many readings as gauge 0"
       :too_much_rain => "the storm has more than {max_rain.with_commas()} liters of rain"
+      :dams_overlap(a, b) => "dams {a} and {b} are so close that their ponds overlap"
     }
   }
 }
@@ -90,6 +94,7 @@ pub fn check_catchment(catchment: Catchment) fails Problem {
   }
 
   if not is_on_map(catchment, catchment.village) { fail :village_off_map }
+  if find_overlap(catchment) is some((a, b)) { fail :dams_overlap(a, b) }
 }
 
 fn check_streams(catchment: Catchment) fails Problem {

@@ -291,7 +291,7 @@ fn cuts_in(catchment: Catchment, index: Size) -> List<Meters> {
 }
 
 // What's at the very top of a stream is moved down a meter, so that there's a reach to feed it.
-fn cut_for(place: Place) -> Place { Place { ..place, meters: max(place.meters, 1) } }
+pub fn cut_for(place: Place) -> Place { Place { ..place, meters: max(place.meters, 1) } }
 
 // Finds the pool that a place takes its depth from. At a cut, that's the one upstream.
 fn Builder.pool_at(self, place: Place) -> Size {

@@ -1,4 +1,4 @@
-import ./catchment { House }
+import ./catchment { Dam, House }
 import ./samples { at, bare_hill, beck, fork, log_dam, one_beck, pipe }
 
 // Returns the pools that water passes through, from a place to the edge of the map.
@@ -16,9 +16,9 @@ test "a stream is cut every 100 m, and at the village" {
 }
 
 test "a stream is cut at its culverts, and not at its dams" {
-  places = [at(1, 100), at(1, 42), at(0, 50)]
+  places = [at(1, 100), at(1, 12), at(0, 50)]
   expect cuts_in(Catchment { ..fork(), culverts: places.map(pipe) }, 1)
-    == [42, 100, 200, 250, 300, 400, 500]
+    == [12, 100, 200, 250, 300, 400, 500]
   expect cuts_in(Catchment { ..fork(), dams: places.map(log_dam) }, 1) == cuts_in(fork(), 1)
 }
 
@@ -50,7 +50,8 @@ test "each pool comes after the one that it drains into" {
 }
 
 test "a dam holds back what enters at or above it, and nothing from below" {
-  dams = [log_dam(at(0, 730)), log_dam(at(0, 0)), log_dam(at(0, 1000)), log_dam(at(0, 730))]
+  low = Dam { ..log_dam(at(0, 730)), gap_mm: 100, crest_mm: 200 }
+  dams = [log_dam(at(0, 730)), log_dam(at(0, 0)), log_dam(at(0, 1000)), low]
   for (meters, passed) in [(0, [1, 0, 3, 2][..]), (730, [0, 3, 2][..]), (731, [2][..])] {
     catchment = Catchment { ..one_beck(), dams, hillsides: [bare_hill(at(0, meters))] }
     ponds = Network.new(catchment).dams.map(dam => dam.pool)

@@ -131,6 +131,8 @@ pub spec fn is_map_problem(problem: Problem, map: Catchment) -> Bool {
     :house_below_bed(i) =>
       map.houses.get(i) is some(house) and is_below_bed(streams, house.doorstep_mm, house.beside)
     :village_off_map => not has_place(streams, map.village)
+    :dams_overlap(a, b) =>
+      a < b < map.dams.size and ponds_overlap(streams, map.dams[a], map.dams[b])
     :hillside_has_no_gauge(_) | :no_readings | :gauge_is_uneven(_) | :too_much_rain => false
   }
 }

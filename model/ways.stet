@@ -11,7 +11,7 @@ pub spec fn runs_to(streams: [Stream], from: Place, to: Place) -> Bool {
   runs_within(streams, from, to, streams.size)
 }
 
-spec fn runs_within(streams: [Stream], from: Place, to: Place, junctions: Int) -> Bool {
+pub spec fn runs_within(streams: [Stream], from: Place, to: Place, junctions: Int) -> Bool {
   decreases junctions
 
   if from.stream == to.stream and from.meters <= to.meters { return true }

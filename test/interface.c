@@ -62,6 +62,25 @@ static void test_a_bad_map_is_described(void) {
   valley_drop_Text(&text);
 }
 
+static void test_overlapping_dams_are_both_named(void) {
+  Scene s;
+  set_up(&s);
+  valley_Dam dam = {.gap_mm = 200, .crest_mm = 1000, .span_mm = 5000, .pond_m2 = 4000};
+  valley_Dam dams[] = {dam, dam, dam};
+  dams[0].place.meters = 900;
+  dams[1].place.meters = 501;
+  dams[2].place.meters = 500;
+  valley_TrialOrProblem result = valley_try_dams(&s.catchment, &s.storm, (valley_DamSlice){dams, 3});
+  EXPECT(result.kind == valley_TrialOrProblem_failed);
+  EXPECT(result.failed.kind == valley_Problem_dams_overlap);
+  EXPECT(result.failed.dams_overlap.item0 == 1 && result.failed.dams_overlap.item1 == 2);
+}
+
+static void test_problems_keep_their_numbers(void) {
+  EXPECT(valley_Problem_stream_has_no_length == 0 && valley_Problem_dam_span_too_short == 10);
+  EXPECT(valley_Problem_too_much_rain == 18 && valley_Problem_dams_overlap == 19);
+}
+
 static void test_a_number_out_of_range_stops_only_the_call(void) {
   Scene s;
   set_up(&s);
@@ -86,6 +105,8 @@ static void test_a_storm_too_long_for_the_heap_stops_only_the_call(void) {
 int main(void) {
   test_every_liter_is_accounted_for();
   test_a_bad_map_is_described();
+  test_overlapping_dams_are_both_named();
+  test_problems_keep_their_numbers();
   test_a_number_out_of_range_stops_only_the_call();
   test_a_storm_too_long_for_the_heap_stops_only_the_call();
 }

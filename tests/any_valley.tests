@@ -2,7 +2,7 @@
 
 import /model/catchment { Catchment, Culvert, Dam, Hillside, House, Place, Stream }
 import /model/report { Minute }
-import /model/samples { lined_with_houses, log_dam, onto }
+import /model/samples { kept_apart, lined_with_houses, log_dam, onto }
 import /model/storm { Gauge, Storm }
 import /model/units { Micrometers, Millimeters, Percent }
 import /valley { rehearse, try_dams }
@@ -62,6 +62,7 @@ fn valley_of(parts: Parts) -> Catchment {
     village: onto(streams, parts.village),
   }
 
+  catchment.dams = kept_apart(Catchment { ..catchment, dams: [] }, catchment.dams)
   for (place, above_mm) in parts.houses {
     beside = onto(streams, place)
     catchment.houses.push(House { beside, doorstep_mm: catchment.bed(beside) + above_mm })
@@ -143,7 +144,7 @@ test "dams that never hold water change no level, flow or blockage" (
     span_mm: 1_000_000,
   })
 
-  trial = try_dams(catchment, storm_of(weather), proposed)
+  trial = try_dams(catchment, storm_of(weather), kept_apart(catchment, proposed))
   for i, minute in trial.after.minutes {
     expect Minute { ..minute, dams: minute.dams[..catchment.dams.size] } == trial.before.minutes[i]
   }
@@ -173,7 +174,8 @@ test "a dam that's just above the highest water holds none, and changes nothing"
   }
 
   own = catchment.dams.size
-  for m, minute in try_dams(catchment, storm_of(weather), proposed).after.minutes {
+  trial = try_dams(catchment, storm_of(weather), kept_apart(catchment, proposed))
+  for m, minute in trial.after.minutes {
     expect minute.dams[own..].all(dam => dam.held == 0)
     expect Minute { ..minute, dams: minute.dams[..own] } == minutes[m]
   }

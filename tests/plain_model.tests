@@ -3,7 +3,7 @@
 
 import /model/catchment { Catchment, Dam, Hillside, Place }
 import /model/samples {
-  at, bare_hill, beck, lined_with_houses, log_dam, one_beck, onto, runs_to, steady_rain,
+  at, bare_hill, beck, kept_apart, lined_with_houses, log_dam, one_beck, onto, runs_to, steady_rain,
 }
 import /valley { rehearse }
 
@@ -100,8 +100,11 @@ fn valley_of(layout: Layout) -> Catchment {
   }
 
   // The ponds are small, so that they soon fill.
-  catchment.dams =
-    layout.dams.map(place => Dam { ..log_dam(onto(catchment.streams, place)), pond_m2: 10 })
+  dams = layout.dams.map(place => Dam { ..log_dam(onto(catchment.streams, place)), pond_m2: 10 })
+
+  // A low dam can stand close below another, or at its very place.
+  low = Dam { ..dams[1], gap_mm: 100, crest_mm: 200 }
+  catchment.dams = kept_apart(catchment, dams + [low])
   lined_with_houses(catchment)
 }
 

@@ -159,7 +159,7 @@ test "of all the pairs of tiny dams, just those that overlap are refused" {
   for a in dams {
     for b in dams {
       problem = refusal(Catchment { ..valley, dams: [a, b] }, shower)
-      expect (problem is not none) == overlap(valley, a, b)
+      expect if overlap(valley, a, b) { problem == :dams_overlap(0, 1) } else { problem is none }
     }
   }
 }

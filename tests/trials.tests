@@ -30,11 +30,12 @@ fn valley_of(fork: Fork) -> Catchment {
   catchment
 }
 
+// Two on one branch are in the same reach, and just far enough apart.
 fn dams_of(fork: Fork) -> List<Dam> {
-  fork.proposals.map(proposal => Dam {
-    ..log_dam(at(proposal.branch, 100)),
-    pond_m2: 300 + proposal.pond * 300,
-    gap_mm: 100 + proposal.gap * 50,
+  List.filled_by(2, i => Dam {
+    ..log_dam(at(fork.proposals[i].branch, 10 + i * 90)),
+    pond_m2: 300 + fork.proposals[i].pond * 300,
+    gap_mm: 100 + fork.proposals[i].gap * 50,
   })
 }
 
@@ -113,8 +114,7 @@ test "a worse flood that comes between two peaks is reported, with the pairs tha
 }
 
 test "the order in which dams are proposed makes no difference" (fork: Fork) {
-  var dams = dams_of(fork)
-  dams[1].place.meters = 50  // At one place, the first in the list would be upstream.
+  dams = dams_of(fork)
   trial = try_dams(valley_of(fork), storm_of(fork), dams)
   other_way = try_dams(valley_of(fork), storm_of(fork), dams.reversed())
   expect (trial.peak_change, trial.coincidences) == (other_way.peak_change, other_way.coincidences)

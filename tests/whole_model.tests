@@ -6,7 +6,7 @@ import math { pi }
 import random
 import /model/catchment { Catchment, Culvert, Dam, Hillside, Place, Stream }
 import /model/report { Report }
-import /model/samples { at, beck, lined_with_houses, one_beck }
+import /model/samples { at, beck, kept_apart, lined_with_houses, one_beck }
 import /model/storm { Gauge, Storm }
 import /valley { rehearse }
 
@@ -267,14 +267,20 @@ fn some_valley(edit rng: random.Rng) -> Catchment {
   }
 
   map.village = at(0, map.streams[0].length_m - 10 * rng.below(2))
-  map.dams = List.filled_by(3, _ => Dam {
-    place: some_place(edit rng, map.streams),
-    gap_mm: between(edit rng, 50, 300),
-    crest_mm: between(edit rng, 600, 1500),
-    span_mm: between(edit rng, 3000, 8000),
-    leak_percent: rng.below(10),
-    pond_m2: between(edit rng, 200, 2000),
-  })
+  while map.dams.size < 3 {
+    dam = Dam {
+      place: some_place(edit rng, map.streams),
+      gap_mm: between(edit rng, 50, 300),
+      crest_mm: between(edit rng, 600, 1500),
+      span_mm: between(edit rng, 3000, 8000),
+      leak_percent: rng.below(10),
+      pond_m2: between(edit rng, 200, 2000),
+    }
+
+    // One that would overlap another is tried again as a low one, so that dams still share reaches.
+    low = Dam { ..dam, gap_mm: dam.gap_mm / 4, crest_mm: dam.crest_mm / 4 }
+    map.dams.extend(kept_apart(map, [dam, low]).first_items(1))
+  }
 
   map.culverts = List.filled_by(2, _ => Culvert {
     place: some_place(edit rng, map.streams),

@@ -1,14 +1,5 @@
 # Notes
 
-## Open questions
-- Seepage and runoff are rounded up to whole liters each minute, so tiny hillsides drain too fast.
-  In drizzle, a square kilometer given as 10,000 plots has three times the peak that it has as one,
-  and as 100 plots 2% more. Are gardens to be entered one by one? For now it's assumed that they
-  aren't.
-- A small rise in the village's peak can come with no coincidence listed, since a slowed tributary
-  has to gain a tenth. In 10,000 made-up trials the largest such rise was 4%. The rise itself is
-  always reported. Should every rise name a pair? For now it doesn't.
-
 ## Rules that must always hold
 1. Every liter that the gauges measured is stored, has evaporated or has passed downstream, at every
    minute.
@@ -32,6 +23,7 @@
 - Minutes count from 0, and each gives the state at its end.
 - Streams start dry, with no base flow, and wet ground is ground with less room in it.
 - Each reading is rounded down to whole liters on each hillside, and falls evenly over its interval.
+- Seepage and runoff are rounded up to whole liters each minute.
 - Only the soil evaporates, and only the storm's own water in it.
 - Levels are rounded down to the millimeter. Water that's level with a doorstep doesn't flood it.
 - Houses that flood in the same minute are listed deepest first, and then in the caller's order.
@@ -63,7 +55,7 @@
   and is above the village.
 - A slowed tributary coincides with another in the minute of the other's peak, or failing that of
   the village's, if the dams have raised it. The change in the peak is reported whether or not any
-  do. In that minute:
+  do, and a small rise needn't name a pair. In that minute:
   - The other is at half of its own peak or more.
   - The slowed one runs over a tenth higher than it did without the dams, both then and at the
     other's peak.

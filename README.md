@@ -59,7 +59,13 @@ take about 10 seconds and 80 MB, and the example's village takes a fifth of a se
   chokes culverts.
 
 It hasn't been calibrated against a real flood, so use it to compare choices and not as a forecast.
-NOTES.md has its simplifications.
+NOTES.md has its simplifications, and these are the limits to know when you enter a map:
+
+- Hillsides much under a hectare drain too fast in light rain, so don't enter gardens one by one.
+- Dams that overlap are refused, and are to be entered as one.
+- A dam's pond that lies in a culvert's is counted twice.
+- A dam on a flat stream may be credited with less than it does, since its timbers can stand in the
+  water and hold none.
 
 ## What's proved
 

@@ -467,3 +467,17 @@ test "those valleys often overtop dams, choke culverts and mix tributaries in a 
 
   expect overtopped >= 5 and choked >= 5 and mixed >= 5
 }
+
+test "some of those valleys have two dams in one reach" {
+  shared = List.filled_by(30, seed => seed).count(seed => {
+    var rng = random.new(seed)
+    map = some_valley(edit rng)
+    List.filled_by(4, stream => cells_of(map, stream)).any(cells => {
+      cells
+        .split_where(cell => cell.kind is :reach(_, _))
+        .any(along => along.count(cell => cell.kind is :dam(_)) > 1)
+    })
+  })
+
+  expect shared >= 5
+}

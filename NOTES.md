@@ -40,9 +40,9 @@
 - A dam lets by the greater of two flows: what its pond drives under, through and over it, and what
   its stream carries when it runs as deep as the gap, counting the floodplain if that's above the
   banks.
-- Dams never break or clog. Debris that comes to one in a minute that ends with its pond empty floats
-  on under it in that minute. Otherwise the dam catches it, and keeps it until it's overtopped, even
-  after the pond has drained.
+- Dams never break or clog. Debris that comes to one in a minute that ends with its pond empty
+  floats on under it in that minute. Otherwise the dam catches it, and keeps it until it's
+  overtopped, even after the pond has drained.
 - A culvert catches all debris, even with water over its road, and nothing clears it during a storm.
 - A rehearsal has ended too soon if any water is still rising, or if the debris that's on its way to
   a culvert would choke it by another whole percent. All that no dam has caught yet counts, since a

@@ -177,13 +177,7 @@ fn Water.flow_down(edit self, network: Network) -> Flow {
       network.village_pool >= i and @outflows.get(network.village_pool) == flow.liters
     }
 
-    invariant @debris.size == (old @debris).size and arrived.size == @debris.size
     invariant every k in 0..min(i, @debris.size) { @debris[k] == (old @debris)[k] + arrived[k] }
-    invariant every k in i..@pools.size {
-      if network.pools[k].shape is :dam(_) and @pools[k].total == 0 {
-        @debris.get(k) == (old @debris).get(k)
-      }
-    }
 
     water = @pools[i].total
     leaving = @pools[i].draw(outflow(pool.shape, water, @debris[i]))

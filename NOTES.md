@@ -18,6 +18,9 @@
 13. A dam that never holds water changes no flow, no level and no culvert's blockage, even with
     debris in the stream.
 14. No map with two dams that overlap is answered, and no other is refused for overlapping.
+15. At no stage of a plan is any house worse off, in any of its storms, than on the map as it is.
+16. A plan never spends more than the budget, or has two dams that overlap.
+17. In a plan, every site is either chosen once, or given a reason that's true.
 
 ## Other rules
 - Minutes count from 0, and each gives the state at its end.
@@ -68,3 +71,26 @@
 - The problem names the two dams, the lower number first. If several pairs overlap, it's any one of
   them, and a map's other faults are reported first. A dam in a culvert's pond is accepted.
 - A `Problem` keeps its number in C when others are added.
+- A house is worse off if its greatest depth over its doorstep is greater, by even a millimeter.
+  Water that rises and stays off the doorstep doesn't count. A trial gives the depths of the minutes
+  that it ran, even if it ended too soon.
+- A plan's round tries each site that's not yet chosen, with its dams after those of the chosen
+  ones. It passes a site over for the first of these that applies:
+  1. It overlaps a chosen site, and the earliest chosen of those is named.
+  2. It leaves a house worse off than on the map as it is. The first such storm is named, with its
+     first such house. A house may lose some of what an earlier stage gained for it.
+  3. With it, a storm ends too soon, and the first such storm is named.
+  4. It doesn't lower the harm any further.
+  5. It costs more than is left, and the harm that it would take off is given.
+- Of the rest, a round chooses the best, then the cheaper, then the earlier in the list. The rounds
+  end when there's none to choose. They're held once by harm taken off for each pound, compared
+  exactly, and once by harm taken off. The plan that leaves less harm is kept, or else the cheaper,
+  or else the first.
+- A plan names sites, storms and houses by their positions in the caller's lists, and lists the
+  sites that it passed over in that order.
+- A plan is refused for whatever a rehearsal of one of its storms or a trial of one of its sites
+  would be, with the same `Problem`. As in a trial, a site's dams are numbered after the map's own.
+  A fault of the map itself names no storm or site.
+- It's also refused if it has no storms, a site has no dams, or a storm ends too soon on the map as
+  it is. A weight, a cost or a budget that's out of range stops the call, as any other number does.
+- A plan whose harm is too great for a 64-bit number is refused. That takes floods kilometers deep.

@@ -6,7 +6,10 @@ import ./model/coincidences {
   find_coincidences, has_true_flows, is_held_back, meeting, piles_onto, slowed_tributaries,
   times_listed,
 }
-import ./model/floods { find_floods, has_true_depths, is_in_order, is_real, leaves_none_out }
+import ./model/floods {
+  compare_depths, find_floods, has_true_depths, is_greatest_depth, is_in_order, is_over_doorstep,
+  is_real, leaves_none_out,
+}
 import ./model/layout { follows_the_map }
 import ./model/levels { climbs_no_higher, has_water_above, lies_level }
 import ./model/network { Network }
@@ -45,6 +48,8 @@ export fn try_dams(catchment: Catchment, storm: Storm, proposed: [Dam]) -> Trial
   }
 
   claim if succeeds { blames_no_old_meeting(result) }
+  claim if succeeds { compares_the_houses(result, catchment.houses) }
+  claim if succeeds { admits_a_newly_flooded_house(result, catchment.houses) }
 
   claim if succeeds {
     explains_a_worse_flood(result, catchment.with_dams(proposed), catchment.dams.size)
@@ -66,9 +71,12 @@ export fn try_dams(catchment: Catchment, storm: Storm, proposed: [Dam]) -> Trial
   network = Network.new(dammed)
   after = report_on(dammed, network, storm)
   is_slowed = slowed_tributaries(dammed, network, after, first_new_dam: catchment.dams.size)
+  depths = compare_depths(catchment.houses, before.minutes, after.minutes)
   trial = Trial {
     peak_change: after.peak.flow.liters - before.peak.flow.liters,
     coincidences: find_coincidences(before, after, is_slowed),
+    is_any_worse_off: depths.any(house => house.after_mm > house.before_mm),
+    depths,
     before,
     after,
   }
@@ -208,6 +216,25 @@ spec fn blames_no_old_meeting(trial: Trial) -> Bool {
   every pair in trial.coincidences {
     trial.before.tributary_peaks.get(pair.other) is some(peak)
       and pair.liters_after > share_at(trial.before.minutes, peak.minute, pair.slowed)
+  }
+}
+
+// Whether a trial gives each house's two depths, and says whether any is deeper with the dams.
+spec fn compares_the_houses(trial: Trial, houses: [House]) -> Bool {
+  trial.depths.size == houses.size
+    and trial.is_any_worse_off == trial.depths.any(house => house.after_mm > house.before_mm)
+    and every i, house in trial.depths {
+      is_greatest_depth(house.before_mm, houses, i, trial.before.minutes)
+        and is_greatest_depth(house.after_mm, houses, i, trial.after.minutes)
+    }
+}
+
+// Whether a trial owns up to it if the dams bring water into a house that stayed dry without them.
+spec fn admits_a_newly_flooded_house(trial: Trial, houses: [House]) -> Bool {
+  trial.is_any_worse_off or every i in 0..houses.size {
+    if trial.after.minutes.any(minute => is_over_doorstep(houses, i, minute)) {
+      trial.before.minutes.any(minute => is_over_doorstep(houses, i, minute))
+    }
   }
 }
 

@@ -1,7 +1,8 @@
 // Reads from the water levels which doorsteps flood, and in what order.
 
 import ./catchment { House }
-import ./report { Flood, Minute }
+import ./report { Depths, Flood, Minute }
+import ./units { Depth }
 
 // How far the level beside a house is over its doorstep.
 spec fn depth_at(houses: [House], house: Int, minute: Minute) -> Int {
@@ -99,4 +100,32 @@ fn flood_of(houses: [House], house: Size, minutes: [Minute]) -> Flood? {
   depths = minutes.map(minute => minute.house_levels_mm[house] - houses[house].doorstep_mm)
   first = try depths.find_where(depth => depth > 0)
   Flood { house, minute: first, first_depth_mm: depths[first], deepest_mm: try depths.max() }
+}
+
+// Whether `depth` is the furthest that the water ever stood over a house's doorstep, or 0 if it
+// never did.
+pub spec fn is_greatest_depth(depth: Int, houses: [House], house: Int, minutes: [Minute]) -> Bool {
+  minutes.all(minute => depth_at(houses, house, minute) <= depth)
+    and (depth == 0 or minutes.any(minute => depth_at(houses, house, minute) == depth))
+}
+
+fn greatest_depth(houses: [House], house: Size, minutes: [Minute]) -> Depth {
+  claim is_greatest_depth(result, houses, house, minutes)
+
+  flood = flood_of(houses, house, minutes) else return 0
+  flood.deepest_mm
+}
+
+// Returns each house's greatest depth in two rehearsals of one storm.
+pub fn compare_depths(houses: [House], before: [Minute], after: [Minute]) -> List<Depths> {
+  claim result.size == houses.size
+  claim every house, depths in result {
+    is_greatest_depth(depths.before_mm, houses, house, before)
+      and is_greatest_depth(depths.after_mm, houses, house, after)
+  }
+
+  List.filled_by(houses.size, house => Depths {
+    before_mm: greatest_depth(houses, house, before),
+    after_mm: greatest_depth(houses, house, after),
+  })
 }

@@ -1,7 +1,7 @@
 // What a rehearsal or a trial of dams returns.
 
 import ./catchment { Catchment }
-import ./units { Index, Liters, Percent }
+import ./units { Depth, Index, Liters, Percent }
 
 pub data Report {
   // How things stand at the end of each minute, from the start of the storm.
@@ -90,7 +90,16 @@ pub data Trial {
   // In liters a minute. It's positive if the dams make the village's peak higher.
   peak_change: Int,
   coincidences: List<Coincidence>,
+  // For each of the map's houses.
+  depths: List<Depths>,
+  // Whether any house is deeper with the dams, by even a millimeter. That can be so though the
+  // village's peak is no higher.
+  is_any_worse_off: Bool,
 }
+
+// A house's greatest depth over its doorstep, without the dams and with them. It's 0 if the house
+// stays dry.
+pub data Depths { before_mm: Depth, after_mm: Depth }
 
 // The proposed dams have held one tributary's flood back until another is at half of its peak or
 // more. It then runs over a tenth higher than it did without them, both in that minute and at the

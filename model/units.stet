@@ -18,6 +18,9 @@ pub type SquareMeters = Int where 1 <= it <= 1_000_000_000
 // A depth or a height in millimeters, measured from the ground or from a stream's bed.
 pub type Millimeters = Int where 0 <= it <= 100_000
 
+// How far water stands over a doorstep, in millimeters.
+pub type Depth = Int where 0 <= it
+
 // A height in millimeters above the map's datum, such as sea level.
 pub type Level = Int where -1_000_000 <= it <= 10_000_000
 

@@ -1,7 +1,7 @@
 // What dams are credited with, mostly in the valley of examples/wardens.c.
 
 import /model/catchment { Catchment, Dam, Hillside, House }
-import /model/report { Minute, Report }
+import /model/report { Minute, Report, Trial }
 import /model/samples { at, bare_hill, beck, log_dam, one_beck, pipe, steady_rain }
 import /model/storm { Gauge, Storm }
 import /valley { describe, rehearse, try_dams }
@@ -159,4 +159,22 @@ test "a dam may stand in a culvert's pond" {
   expect report.minutes.any(
     minute => minute.culverts[0].pond.level_mm is some(level) and level > underside
   )
+}
+
+fn depths_with(trial: Trial) -> List<Int> { trial.depths.map(house => Int(house.after_mm)) }
+
+test "a dam that leaves the village's peak alone can still make a house worse off" {
+  trial = try_dams(example(), storm_of(22), [example_dam(village_beck, 710)])
+  expect trial.depths.map(house => Int(house.before_mm)) == [308, 8, 0, 0, 0]
+  expect depths_with(trial) == [308, 8, 0, 0, 371]
+  expect trial.peak_change == 0 and trial.is_any_worse_off
+}
+
+test "no house is worse off for being shallower, or just as deep" {
+  flight = try_dams(example(), storm_of(22), three_dams_from(moor_beck, 3000))
+  expect depths_with(flight) == [0, 0, 0, 0, 0] and not flight.is_any_worse_off
+
+  high = Dam { ..example_dam(village_beck, 300), gap_mm: 5000, crest_mm: 6000 }
+  idle = try_dams(example(), storm_of(22), [high])
+  expect depths_with(idle) == [308, 8, 0, 0, 0] and not idle.is_any_worse_off
 }

@@ -129,3 +129,11 @@ pub fn compare_depths(houses: [House], before: [Minute], after: [Minute]) -> Lis
     after_mm: greatest_depth(houses, house, after),
   })
 }
+
+// Returns each house's greatest depth over its doorstep.
+pub fn greatest_depths(houses: [House], minutes: [Minute]) -> List<Depth> {
+  claim result.size == houses.size
+  claim every house, depth in result { is_greatest_depth(depth, houses, house, minutes) }
+
+  List.filled_by(houses.size, house => greatest_depth(houses, house, minutes))
+}

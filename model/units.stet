@@ -34,3 +34,10 @@ pub type Roughness = Int where 5 <= it <= 1000
 pub type Milligrams = Int where 0 <= it
 pub type Kilograms = Int where 1 <= it <= 1_000_000_000
 pub type GramsPerCubicMeter = Int where 0 <= it <= 5000
+
+// How likely a storm is, beside the others in a plan.
+pub type Weight = Int where 1 <= it <= 1000
+
+// Each flooded house's greatest depth in millimeters plus 300, times its storm's weight, added up
+// over all houses and storms.
+pub type Harm = Int where 0 <= it

@@ -41,3 +41,7 @@ pub type Weight = Int where 1 <= it <= 1000
 // Each flooded house's greatest depth in millimeters plus 300, times its storm's weight, added up
 // over all houses and storms.
 pub type Harm = Int where 0 <= it
+
+// Money, in whole pounds. Nothing is built for free.
+pub type Pounds = Int where 0 <= it
+pub type Cost = Int where 1 <= it

@@ -1,0 +1,86 @@
+// One round of a plan, which tries each site that's left together with those that are chosen.
+
+import ./brief { Brief }
+import ./catchment { Catchment, Dam }
+import ./harm { Outcome, first_worse_off, harm_of, rehearse_all }
+import ./overlaps { find_overlap }
+import ./plan { PassedOver, Reason, Site, Stage }
+import ./units { Cost, Harm, Index, Pounds }
+
+// Each site is in one of the three lists.
+pub data Round { stages: List<Stage>, offers: List<Offer>, passed_over: List<PassedOver> }
+
+// A site that could be chosen next, and the harm that it would take off.
+pub data Offer { site: Index, cost: Cost, harm_off: Harm }
+
+// Holds the round that comes after some stages.
+pub fn Round.new(brief: Brief, take stages: List<Stage>) -> Round {
+  var offers = List<Offer>(), passed_over = List<PassedOver>()
+  for site in 0..brief.sites.size {
+    if stages.any(stage => stage.site == site) { continue }
+    offer = try_site(brief, stages, site) catch reason {
+      passed_over.push(PassedOver { site, reason })
+      continue
+    }
+
+    offers.push(offer)
+  }
+
+  Round { stages, offers, passed_over }
+}
+
+// Takes up one of this round's offers, and holds the next round.
+pub fn Round.choose(self, brief: Brief, offer: Offer) -> Round {
+  stage = Stage {
+    site: offer.site,
+    spent: spent(@stages) + offer.cost,
+    harm_left: harm_left(brief, @stages) - offer.harm_off,
+  }
+
+  Round.new(brief, @stages + [stage])
+}
+
+pub fn spent(stages: [Stage]) -> Pounds { stages.last()?.spent else 0 }
+
+pub fn harm_left(brief: Brief, stages: [Stage]) -> Harm {
+  stages.last()?.harm_left else brief.harm_today
+}
+
+// Returns the chosen sites' dams, in the order that they were chosen.
+pub fn dams_of(sites: [Site], stages: [Stage]) -> List<Dam> {
+  stages.flat_map(stage => sites[stage.site].dams)
+}
+
+fn try_site(brief: Brief, stages: [Stage], site: Index) -> Offer fails Reason {
+  for stage in stages {
+    if sites_overlap(brief.catchment, brief.sites[stage.site], brief.sites[site]) {
+      fail :overlaps(stage.site)
+    }
+  }
+
+  dammed =
+    rehearse_with(brief, stages, site) else panic("checked sites that don't overlap make sense")
+  if first_worse_off(brief.today, dammed) is some(house) { fail :leaves_worse_off(house) }
+  if dammed.find_where(outcome => outcome.ended_too_soon) is some(storm) {
+    fail :ends_too_soon(storm)
+  }
+
+  harm = harm_of(dammed) else panic("no house is worse off, so it's no more than today's")
+  harm_off = harm_left(brief, stages) - harm
+  if harm_off <= 0 { fail :lowers_no_harm }
+
+  cost = brief.sites[site].cost
+  if cost > brief.budget - spent(stages) { fail :costs_too_much(harm_off) }
+  Offer { site, cost, harm_off }
+}
+
+// A checked site's dams don't overlap each other, so any two that do are one from each.
+fn sites_overlap(catchment: Catchment, a: Site, b: Site) -> Bool {
+  find_overlap(Catchment { ..catchment, dams: a.dams + b.dams }) is not none
+}
+
+// Rehearses each storm with the chosen sites' dams, and then one more site's.
+fn rehearse_with(brief: Brief, stages: [Stage], site: Index) -> List<Outcome>? {
+  dams = dams_of(brief.sites, stages) + brief.sites[site].dams
+  rehearse_all(brief.catchment.with_dams(dams), brief.threats)
+}

@@ -1,7 +1,9 @@
 // Routes rain through soil, streams and leaky timber dams to a village.
 
+import ./model/brief { Brief, PlanProblem }
 import ./model/catchment { Catchment, Dam, House }
 import ./model/checks { Problem, check_catchment, check_storm }
+import ./model/choosing { choose_sites }
 import ./model/coincidences {
   find_coincidences, has_true_flows, is_held_back, meeting, piles_onto, slowed_tributaries,
   times_listed,
@@ -14,10 +16,13 @@ import ./model/layout { follows_the_map }
 import ./model/levels { climbs_no_higher, has_water_above, lies_level }
 import ./model/network { Network }
 import ./model/peaks { find_peak, find_tributary_peak, is_highest, is_tributary_peak, share_at }
+import ./model/plan { Effect, Plan, Site, Threat }
 import ./model/report { Report, Trial }
+import ./model/round { dams_of }
 import ./model/routing { rainfall, route }
 import ./model/sense { is_map_problem, is_storm_problem, map_makes_sense, storm_makes_sense }
 import ./model/storm { Storm }
+import ./model/units { Pounds }
 
 // Runs a storm over the map, a minute at a time.
 export fn rehearse(catchment: Catchment, storm: Storm) -> Report fails Problem {
@@ -100,8 +105,32 @@ export fn try_dams(catchment: Catchment, storm: Storm, proposed: [Dam]) -> Trial
   trial
 }
 
+// Chooses which sites to build with a budget, and in what order, so that no house is ever worse off
+// on the way. It rehearses every storm for every site in each round, so it can take minutes. Some
+// other mix of sites may do better.
+export fn plan_dams(catchment: Catchment, threats: [Threat], sites: [Site], budget: Pounds) -> Plan
+    fails PlanProblem {
+  brief = Brief.new(catchment, threats, sites, budget)
+  last = choose_sites(brief)
+  dams = dams_of(sites, last.stages)
+  Plan {
+    harm_today: brief.harm_today,
+    stages: last.stages,
+    passed_over: last.passed_over,
+    effects: threats.map(threat => effect_of(catchment, threat.storm, dams)),
+  }
+}
+
+fn effect_of(catchment: Catchment, storm: Storm, chosen: [Dam]) -> Effect {
+  trial = try_dams(catchment, storm, chosen) catch _ { panic("these have been rehearsed already") }
+  Effect { depths: trial.depths, peak_change: trial.peak_change, coincidences: trial.coincidences }
+}
+
 // Says what's wrong, in a sentence for the person who entered the map.
 export fn describe(problem: Problem) -> Text { "{problem}" }
+
+// The same, for a plan that was refused.
+export fn describe_plan_problem(problem: PlanProblem) -> Text { "{problem}" }
 
 spec fn makes_sense(catchment: Catchment, storm: Storm) -> Bool {
   map_makes_sense(catchment) and storm_makes_sense(storm, catchment.hillsides)

@@ -1,6 +1,7 @@
 // What a plan of dams is made from, and what it gives.
 
 import ./catchment { Dam }
+import ./report { Coincidence, Depths }
 import ./storm { Storm }
 import ./units { Cost, Harm, Index, Pounds, Weight }
 
@@ -10,6 +11,21 @@ pub data Threat { storm: Storm, weight: Weight }
 // One or more dams that are built together. Sites may overlap one another, as rival designs for one
 // place.
 pub data Site { dams: List<Dam>, cost: Cost }
+
+// Sites, storms and houses are named by their positions in the caller's lists.
+pub data Plan {
+  // The harm on the map as it is.
+  harm_today: Harm,
+  // The chosen sites, in the order to build them.
+  stages: List<Stage>,
+  // Every other site, in the caller's order, with why the last round passed it over.
+  passed_over: List<PassedOver>,
+  // For each storm, what all of the chosen sites do together.
+  effects: List<Effect>,
+}
+
+// These are the fields of a Trial of the chosen sites' dams, in the order that they were chosen.
+pub data Effect { depths: List<Depths>, peak_change: Int, coincidences: List<Coincidence> }
 
 // A chosen site, and how things stand once it and those before it are built.
 pub data Stage { site: Index, spent: Pounds, harm_left: Harm }

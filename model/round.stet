@@ -30,7 +30,7 @@ pub fn Round.new(brief: Brief, take stages: List<Stage>) -> Round {
 }
 
 // Takes up one of this round's offers, and holds the next round.
-pub fn Round.choose(self, brief: Brief, offer: Offer) -> Round {
+pub fn Round.choose(take self, brief: Brief, offer: Offer) -> Round {
   stage = Stage {
     site: offer.site,
     spent: spent(@stages) + offer.cost,

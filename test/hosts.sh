@@ -16,7 +16,9 @@ compile examples/wardens.c dist/wardens
 dist/wardens > dist/wardens.txt
 sed -n '/today/,/^$/p' dist/wardens.txt | grep -q 'Bridge Cottage floods'
 sed -n '/dams on Mill Sike/,/^$/p' dist/wardens.txt | grep -q 'Mill Sike now meets the peak of Moor'
-sed -n '/dams on Moor Beck/,$p' dist/wardens.txt | grep -q 'No house floods'
+sed -n '/dams on Mill Sike/,/^$/p' dist/wardens.txt | grep -q 'Bridge Cottage is 4 mm worse off'
+sed -n '/dams on Moor Beck/,/^$/p' dist/wardens.txt | grep -q 'No house floods'
+sed -n '/^A plan/,$p' dist/wardens.txt | diff test/plan.txt -
 
 status=0
 dist/wardens 5 lots 2> /dev/null || status=$?

@@ -76,6 +76,62 @@ static void test_overlapping_dams_are_both_named(void) {
   EXPECT(result.failed.dams_overlap.item0 == 1 && result.failed.dams_overlap.item1 == 2);
 }
 
+static void test_a_trial_says_that_a_house_is_worse_off(void) {
+  Scene s;
+  set_up(&s);
+  valley_House house = {.beside = {0, 500}, .doorstep_mm = 5500};
+  s.catchment.houses = (valley_HouseList){&house, 1, 0};
+  valley_Dam dam = {.place = {0, 500}, .gap_mm = 200, .crest_mm = 1000, .span_mm = 5000,
+                    .pond_m2 = 4000};
+  valley_TrialOrProblem result = valley_try_dams(&s.catchment, &s.storm, (valley_DamSlice){&dam, 1});
+  EXPECT(result.kind == valley_TrialOrProblem_ok && result.ok.is_any_worse_off);
+  EXPECT(result.ok.depths.size == 1 && result.ok.depths.data[0].before_mm == 0);
+  EXPECT(result.ok.depths.data[0].after_mm == result.ok.after.floods.data[0].deepest_mm);
+  valley_drop_Trial(&result.ok);
+}
+
+static void test_a_refused_plan_names_the_site_and_its_problem(void) {
+  Scene s;
+  set_up(&s);
+  valley_Dam near = {.place = {0, 500}, .crest_mm = 1000, .span_mm = 5000, .pond_m2 = 4000};
+  valley_Dam far = near;
+  far.place.meters = 1001;
+  valley_Site sites[] = {{.dams = {&near, 1, 0}, .cost = 1}, {.dams = {&far, 1, 0}, .cost = 1}};
+  valley_Threat threat = {.storm = s.storm, .weight = 1};
+  valley_PlanOrPlanProblem result =
+    valley_plan_dams(&s.catchment, (valley_ThreatSlice){&threat, 1}, (valley_SiteSlice){sites, 2}, 0);
+  EXPECT(result.kind == valley_PlanOrPlanProblem_failed);
+  EXPECT(result.failed.kind == valley_PlanProblem_in_site && result.failed.in_site.item0 == 1);
+  EXPECT(result.failed.in_site.item1.kind == valley_Problem_dam_off_map);
+
+  const char *expected = "with site 1, dam 0 isn't on any stream";
+  valley_Text text = valley_describe_plan_problem(&result.failed);
+  EXPECT(text.size == strlen(expected) && memcmp(text.data, expected, text.size) == 0);
+  valley_drop_Text(&text);
+}
+
+static valley_TryStatus status_of_plan(int64_t weight, int64_t cost, int64_t budget) {
+  Scene s;
+  set_up(&s);
+  valley_Dam dam = {.place = {0, 500}, .crest_mm = 1000, .span_mm = 5000, .pond_m2 = 4000};
+  valley_Site site = {.dams = {&dam, 1, 0}, .cost = cost};
+  valley_Threat threat = {.storm = s.storm, .weight = weight};
+  valley_Heap heap = {0};
+  valley_PlanOrPlanProblem result;
+  valley_TryStatus status = valley_try_plan_dams(
+    &heap, &s.catchment, (valley_ThreatSlice){&threat, 1}, (valley_SiteSlice){&site, 1}, budget,
+    &result);
+  valley_free_heap(&heap);
+  return status;
+}
+
+static void test_weights_costs_and_budgets_have_their_ranges(void) {
+  EXPECT(status_of_plan(1, 1, 0) == valley_RETURNED);
+  EXPECT(status_of_plan(1000, INT64_MAX, INT64_MAX) == valley_RETURNED);
+  EXPECT(status_of_plan(0, 1, 0) == valley_PANICKED && status_of_plan(1001, 1, 0) == valley_PANICKED);
+  EXPECT(status_of_plan(1, 0, 0) == valley_PANICKED && status_of_plan(1, 1, -1) == valley_PANICKED);
+}
+
 static void test_problems_keep_their_numbers(void) {
   EXPECT(valley_Problem_stream_has_no_length == 0 && valley_Problem_dam_span_too_short == 10);
   EXPECT(valley_Problem_too_much_rain == 18 && valley_Problem_dams_overlap == 19);
@@ -106,6 +162,9 @@ int main(void) {
   test_every_liter_is_accounted_for();
   test_a_bad_map_is_described();
   test_overlapping_dams_are_both_named();
+  test_a_trial_says_that_a_house_is_worse_off();
+  test_a_refused_plan_names_the_site_and_its_problem();
+  test_weights_costs_and_budgets_have_their_ranges();
   test_problems_keep_their_numbers();
   test_a_number_out_of_range_stops_only_the_call();
   test_a_storm_too_long_for_the_heap_stops_only_the_call();

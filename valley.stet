@@ -17,6 +17,9 @@ import ./model/levels { climbs_no_higher, has_water_above, lies_level }
 import ./model/network { Network }
 import ./model/peaks { find_peak, find_tributary_peak, is_highest, is_tributary_peak, share_at }
 import ./model/plan { Effect, Plan, Site, Threat }
+import ./model/promises {
+  accounts_for_sites, are_sound, can_be_planned, is_plan_problem, total_cost,
+}
 import ./model/report { Report, Trial }
 import ./model/round { dams_of }
 import ./model/routing { rainfall, route }
@@ -110,6 +113,17 @@ export fn try_dams(catchment: Catchment, storm: Storm, proposed: [Dam]) -> Trial
 // other mix of sites may do better.
 export fn plan_dams(catchment: Catchment, threats: [Threat], sites: [Site], budget: Pounds) -> Plan
     fails PlanProblem {
+  claim if succeeds {
+    Brief.new(catchment, threats, sites, budget) returns asked
+      and result.harm_today == asked.harm_today
+      and are_sound(result.stages, asked)
+      and accounts_for_sites(result.stages, result.passed_over, asked)
+  }
+
+  claim if succeeds { total_cost(sites, result.stages) <= budget }
+  claim if succeeds { can_be_planned(catchment, threats, sites) }
+  claim if fails problem { is_plan_problem(problem, catchment, threats, sites) }
+
   brief = Brief.new(catchment, threats, sites, budget)
   last = choose_sites(brief)
   dams = dams_of(sites, last.stages)

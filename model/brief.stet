@@ -4,6 +4,7 @@ import ./catchment { Catchment }
 import ./checks { Problem, check_catchment, check_storm }
 import ./harm { Outcome, harm_of, rehearse_all }
 import ./plan { Site, Threat }
+import ./promises { are_outcomes, can_be_planned, harm_in, is_plan_problem }
 import ./units { Harm, Index, Pounds }
 
 // Why a plan was refused. An Index is the position of the storm or the site that's at fault, and a
@@ -32,19 +33,31 @@ PlanProblem is Shown {
   }
 }
 
-pub data Brief {
-  catchment: Catchment,
-  threats: List<Threat>,
-  sites: List<Site>,
-  budget: Pounds,
+pub type Brief {
+  pub readonly catchment: Catchment,
+  pub readonly threats: List<Threat>,
+  pub readonly sites: List<Site>,
+  pub readonly budget: Pounds,
   // What the storms do on the map as it is.
-  today: List<Outcome>,
-  harm_today: Harm,
+  pub readonly today: List<Outcome>,
+  pub readonly harm_today: Harm,
 }
+  claim can_be_planned(@catchment, @threats, @sites)
+  claim are_outcomes(@today, @catchment, @threats) and @harm_today == harm_in(@today)
+  claim not @today.any(outcome => outcome.ended_too_soon)
 
 // Whatever can be refused without a rehearsal is looked for first, since those take time.
 pub fn Brief.new(catchment: Catchment, threats: [Threat], sites: [Site], budget: Pounds) -> Brief
     fails PlanProblem {
+  claim if succeeds {
+    result.catchment == catchment
+      and result.threats == threats
+      and result.sites == sites
+      and result.budget == budget
+  }
+
+  claim if fails problem { is_plan_problem(problem, catchment, threats, sites) }
+
   check_catchment(catchment) catch problem { fail :in_map(problem) }
   if threats.is_empty() { fail :no_storms }
   for i, threat in threats {

@@ -9,10 +9,14 @@ type Way = most_for_each_pound | most_harm
 
 // Returns the last round of the plan that's kept.
 pub fn choose_sites(brief: Brief) -> Round {
+  claim result.is_sound(brief) and result.offers.is_empty()
+
   // Rounds take long, so those in which both ways have chosen alike are only held once.
   var round = Round.new(brief, [])
   while best(round.offers, :most_for_each_pound) is some(offer)
       and best(round.offers, :most_harm) == offer {
+    invariant round.is_sound(brief)
+
     round = round.choose(brief, offer)
   }
 
@@ -23,8 +27,16 @@ pub fn choose_sites(brief: Brief) -> Round {
 
 // Goes on from a round until there's no site to choose.
 fn finish(brief: Brief, take from: Round, way: Way) -> Round {
+  proved require from.is_sound(brief)
+  claim result.is_sound(brief) and result.offers.is_empty()
+
   var round = from
-  while best(round.offers, way) is some(offer) { round = round.choose(brief, offer) }
+  while best(round.offers, way) is some(offer) {
+    invariant round.is_sound(brief)
+
+    round = round.choose(brief, offer)
+  }
+
   round
 }
 
@@ -34,6 +46,8 @@ fn standing(brief: Brief, round: Round) -> (Int, Int) {
 }
 
 fn best(offers: [Offer], way: Way) -> Offer? {
+  claim if result is some(offer) { offers.has(offer) } else { offers.is_empty() }
+
   var leader = try offers.first()
   for offer in offers {
     if beats(offer, leader, way) { leader = offer }

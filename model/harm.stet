@@ -4,6 +4,7 @@ import /valley { rehearse }
 import ./catchment { Catchment }
 import ./floods { greatest_depths }
 import ./plan { Threat, WorseOff }
+import ./promises { are_outcomes, harm_in, harm_to_house, is_first_worse_off, is_none_worse_off }
 import ./units { Depth, Harm, Weight }
 
 // All that a plan keeps of one storm's rehearsal.
@@ -11,8 +12,12 @@ pub data Outcome { weight: Weight, depths_mm: List<Depth>, ended_too_soon: Bool 
 
 // Rehearses each storm, or returns none if a rehearsal is refused.
 pub fn rehearse_all(catchment: Catchment, threats: [Threat]) -> List<Outcome>? {
+  claim if result is some(all) { are_outcomes(all, catchment, threats) }
+
   var outcomes = List<Outcome>()
-  for threat in threats {
+  for i, threat in threats {
+    invariant are_outcomes(outcomes, catchment, threats[..i])
+
     report = rehearse(catchment, threat.storm) catch _ { return none }
     outcomes.push(Outcome {
       weight: threat.weight,
@@ -30,9 +35,22 @@ const first_inch_mm = 300
 
 // Returns the harm of some storms, or none if it's too great to count.
 pub fn harm_of(outcomes: [Outcome]) -> Harm? {
+  claim if result is some(total) {
+    total == harm_in(outcomes)
+  } else {
+    harm_in(outcomes) > Int.max_value()
+  }
+
   var harm = i128(0)
-  for outcome in outcomes {
-    for depth in outcome.depths_mm {
+  for storm, outcome in outcomes {
+    invariant harm >= 0 and harm == harm_in(outcomes[..storm])
+
+    for house, depth in outcome.depths_mm {
+      invariant harm >= 0
+        and harm
+          == harm_in(outcomes[..storm])
+            + outcome.depths_mm[..house].sum(earlier => harm_to_house(earlier, outcome.weight))
+
       if depth > 0 { harm += (i128(depth) + first_inch_mm) * outcome.weight }
     }
   }
@@ -42,7 +60,15 @@ pub fn harm_of(outcomes: [Outcome]) -> Harm? {
 
 // Returns the first storm in which a house is deeper than it is today, with its first such house.
 pub fn first_worse_off(today: [Outcome], dammed: [Outcome]) -> WorseOff? {
+  claim if result is some(worse) {
+    is_first_worse_off(worse, today, dammed)
+  } else {
+    is_none_worse_off(today, dammed)
+  }
+
   for storm, outcome in dammed {
+    invariant is_none_worse_off(today, dammed[..storm])
+
     for house, depth in outcome.depths_mm {
       by_mm = depth - today[storm].depths_mm[house]
       if by_mm > 0 { return WorseOff { storm, house, by_mm } }

@@ -5,6 +5,11 @@ import ./catchment { Catchment, Dam }
 import ./harm { Outcome, first_worse_off, harm_of, rehearse_all }
 import ./overlaps { find_overlap }
 import ./plan { PassedOver, Reason, Site, Stage }
+import ./promises {
+  are_outcomes, are_sound, can_follow, clash, cost_of, harm_after, helps, is_true_reason,
+  total_cost,
+}
+import ./sense { dams_make_sense, streams_make_sense }
 import ./units { Cost, Harm, Index, Pounds }
 
 // Each site is in one of the three lists.
@@ -13,10 +18,49 @@ pub data Round { stages: List<Stage>, offers: List<Offer>, passed_over: List<Pas
 // A site that could be chosen next, and the harm that it would take off.
 pub data Offer { site: Index, cost: Cost, harm_off: Harm }
 
+pub spec fn Round.is_sound(self, brief: Brief) -> Bool {
+  are_sound(@stages, brief)
+    and @offers.all(
+      offer => offer.is_open(brief, @stages) and not @stages.any(stage => stage.site == offer.site)
+    )
+    and @passed_over.all(
+      passed => passed.site < brief.sites.size
+        and is_true_reason(passed.reason, brief, @stages, passed.site)
+    )
+    and every site in 0..brief.sites.size {
+      @stages.count(stage => stage.site == site)
+          + @offers.count(offer => offer.site == site)
+          + @passed_over.count(passed => passed.site == site)
+        == 1
+    }
+}
+
+// Whether none of the reasons applies to an offer's site, and its figures are true.
+pub spec fn Offer.is_open(self, brief: Brief, stages: [Stage]) -> Bool {
+  @site < brief.sites.size
+    and helps(brief, stages, @site, harm_after(brief, stages) - @harm_off)
+    and @cost == cost_of(brief.sites, @site)
+    and total_cost(brief.sites, stages) + @cost <= brief.budget
+}
+
 // Holds the round that comes after some stages.
 pub fn Round.new(brief: Brief, take stages: List<Stage>) -> Round {
+  proved require are_sound(stages, brief)
+  claim result.is_sound(brief)
+
   var offers = List<Offer>(), passed_over = List<PassedOver>()
   for site in 0..brief.sites.size {
+    invariant offers.all(
+      offer => offer.is_open(brief, stages) and not stages.any(stage => stage.site == offer.site)
+    )
+    invariant passed_over.all(
+      passed => passed.site < site and is_true_reason(passed.reason, brief, stages, passed.site)
+    )
+    invariant every other in 0..brief.sites.size {
+      offers.count(offer => offer.site == other) + passed_over.count(passed => passed.site == other)
+        == if other < site and not stages.any(stage => stage.site == other) { 1 } else { 0 }
+    }
+
     if stages.any(stage => stage.site == site) { continue }
     offer = try_site(brief, stages, site) catch reason {
       passed_over.push(PassedOver { site, reason })
@@ -26,11 +70,29 @@ pub fn Round.new(brief: Brief, take stages: List<Stage>) -> Round {
     offers.push(offer)
   }
 
+  prove every site in 0..brief.sites.size { stages.count(stage => stage.site == site) <= 1 } by {
+    is_chosen_once(stages, brief, site)
+  }
+
   Round { stages, offers, passed_over }
+}
+
+proof fn is_chosen_once(stages: [Stage], brief: Brief, site: Int) {
+  require every j in 0..stages.size {
+    every i in 0..j { stages[i].site != stages[j].site }
+  }
+
+  claim stages.count(stage => stage.site == site) <= 1
+  decreases stages.size
+
+  if stages.size > 0 { is_chosen_once(stages[..stages.size - 1], brief, site) }
 }
 
 // Takes up one of this round's offers, and holds the next round.
 pub fn Round.choose(take self, brief: Brief, offer: Offer) -> Round {
+  proved require @is_sound(brief) and @offers.has(offer)
+  claim result.is_sound(brief)
+
   stage = Stage {
     site: offer.site,
     spent: spent(@stages) + offer.cost,
@@ -52,6 +114,10 @@ pub fn dams_of(sites: [Site], stages: [Stage]) -> List<Dam> {
 }
 
 fn try_site(brief: Brief, stages: [Stage], site: Index) -> Offer fails Reason {
+  proved require are_sound(stages, brief) and site < brief.sites.size
+  claim if succeeds { result.site == site and result.is_open(brief, stages) }
+  claim if fails reason { is_true_reason(reason, brief, stages, site) }
+
   for stage in stages {
     if sites_overlap(brief.catchment, brief.sites[stage.site], brief.sites[site]) {
       fail :overlaps(stage.site)
@@ -76,11 +142,16 @@ fn try_site(brief: Brief, stages: [Stage], site: Index) -> Offer fails Reason {
 
 // A checked site's dams don't overlap each other, so any two that do are one from each.
 fn sites_overlap(catchment: Catchment, a: Site, b: Site) -> Bool {
+  spec streams = catchment.streams
+  proved require streams_make_sense(streams)
+  proved require dams_make_sense(streams, a.dams) and dams_make_sense(streams, b.dams)
+  claim result == clash(streams, a, b)
+
   find_overlap(Catchment { ..catchment, dams: a.dams + b.dams }) is not none
 }
 
 // Rehearses each storm with the chosen sites' dams, and then one more site's.
-fn rehearse_with(brief: Brief, stages: [Stage], site: Index) -> List<Outcome>? {
+pub fn rehearse_with(brief: Brief, stages: [Stage], site: Index) -> List<Outcome>? {
   dams = dams_of(brief.sites, stages) + brief.sites[site].dams
   rehearse_all(brief.catchment.with_dams(dams), brief.threats)
 }

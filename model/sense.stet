@@ -68,12 +68,16 @@ pub spec fn dams_are_apart(streams: [Stream], dams: [Dam]) -> Bool {
   }
 }
 
+pub spec fn dams_make_sense(streams: [Stream], dams: [Dam]) -> Bool {
+  dams.all(dam => crosses_its_stream(streams, dam) and dam.gap_mm < dam.crest_mm)
+    and dams_are_apart(streams, dams)
+}
+
 pub spec fn map_makes_sense(map: Catchment) -> Bool {
   streams = map.streams
   streams_make_sense(streams)
     and map.hillsides.all(hillside => has_place(streams, hillside.drains_to))
-    and map.dams.all(dam => crosses_its_stream(streams, dam) and dam.gap_mm < dam.crest_mm)
-    and dams_are_apart(streams, map.dams)
+    and dams_make_sense(streams, map.dams)
     and map.culverts.all(
       pipe => has_place(streams, pipe.place) and pipe.diameter_mm <= pipe.road_mm
     )

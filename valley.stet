@@ -18,12 +18,15 @@ import ./model/network { Network }
 import ./model/peaks { find_peak, find_tributary_peak, is_highest, is_tributary_peak, share_at }
 import ./model/plan { Effect, Plan, Site, Threat }
 import ./model/promises {
-  accounts_for_sites, are_sound, can_be_planned, is_plan_problem, total_cost,
+  accounts_for_sites, are_sound, chosen_dams, is_safe_at_every_stage, sound_stages_are_safe,
+  can_be_planned, is_plan_problem, total_cost,
 }
 import ./model/report { Report, Trial }
 import ./model/round { dams_of }
 import ./model/routing { rainfall, route }
-import ./model/sense { is_map_problem, is_storm_problem, map_makes_sense, storm_makes_sense }
+import ./model/sense {
+  dams_are_apart, is_map_problem, is_storm_problem, map_makes_sense, storm_makes_sense,
+}
 import ./model/storm { Storm }
 import ./model/units { Pounds }
 
@@ -120,12 +123,27 @@ export fn plan_dams(catchment: Catchment, threats: [Threat], sites: [Site], budg
       and accounts_for_sites(result.stages, result.passed_over, asked)
   }
 
+  claim if succeeds {
+    is_safe_at_every_stage(result.stages, catchment, threats, sites)
+  }
+
+  claim if succeeds {
+    dams_are_apart(catchment.streams, catchment.dams + chosen_dams(sites, result.stages))
+  }
+
+  claim if succeeds {
+    result.effects.size == threats.size and every i, effect in result.effects {
+      is_from_trial(effect, catchment, threats[i].storm, dams_of(sites, result.stages))
+    }
+  }
+
   claim if succeeds { total_cost(sites, result.stages) <= budget }
   claim if succeeds { can_be_planned(catchment, threats, sites) }
   claim if fails problem { is_plan_problem(problem, catchment, threats, sites) }
 
   brief = Brief.new(catchment, threats, sites, budget)
   last = choose_sites(brief)
+  proof sound_stages_are_safe(last.stages, brief)
   dams = dams_of(sites, last.stages)
   Plan {
     harm_today: brief.harm_today,
@@ -136,6 +154,9 @@ export fn plan_dams(catchment: Catchment, threats: [Threat], sites: [Site], budg
 }
 
 fn effect_of(catchment: Catchment, storm: Storm, chosen: [Dam]) -> Effect {
+  claim is_from_trial(result, catchment, storm, chosen)
+  claim dams_are_apart(catchment.streams, catchment.dams + chosen)
+
   trial = try_dams(catchment, storm, chosen) catch _ { panic("these have been rehearsed already") }
   Effect { depths: trial.depths, peak_change: trial.peak_change, coincidences: trial.coincidences }
 }
@@ -279,6 +300,13 @@ spec fn admits_a_newly_flooded_house(trial: Trial, houses: [House]) -> Bool {
       trial.before.minutes.any(minute => is_over_doorstep(houses, i, minute))
     }
   }
+}
+
+spec fn is_from_trial(effect: Effect, catchment: Catchment, storm: Storm, dams: [Dam]) -> Bool {
+  try_dams(catchment, storm, dams) returns trial
+    and effect.depths == trial.depths
+    and effect.peak_change == trial.peak_change
+    and effect.coincidences == trial.coincidences
 }
 
 fn report_on(catchment: Catchment, network: Network, storm: Storm) -> Report {

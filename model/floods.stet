@@ -5,7 +5,7 @@ import ./report { Depths, Flood, Minute }
 import ./units { Depth }
 
 // How far the level beside a house is over its doorstep.
-spec fn depth_at(houses: [House], house: Int, minute: Minute) -> Int {
+pub spec fn depth_at(houses: [House], house: Int, minute: Minute) -> Int {
   if not (0 <= house < houses.size and house < minute.house_levels_mm.size) { return 0 }
   minute.house_levels_mm[house] - houses[house].doorstep_mm
 }

@@ -4,7 +4,7 @@
 import /valley { rehearse }
 import ./brief { Brief, PlanProblem }
 import ./catchment { Catchment, Dam, Stream }
-import ./floods { is_greatest_depth }
+import ./floods { depth_at, is_greatest_depth }
 import ./harm { Outcome, rehearse_all }
 import ./plan { PassedOver, Reason, Site, Stage, Threat, WorseOff }
 import ./round { rehearse_with }
@@ -12,6 +12,7 @@ import ./sense {
   dams_make_sense, is_map_problem, is_storm_problem, map_makes_sense, ponds_overlap,
   storm_makes_sense,
 }
+import ./storm { Storm }
 import ./units { Index }
 
 // Whether an outcome is what a rehearsal of that storm on that map gives.
@@ -164,5 +165,90 @@ pub spec fn is_plan_problem(
       and rehearse(map, threat.storm) returns report
       and report.ended_too_soon
     :too_much_harm => rehearse_all(map, threats) is some(today) and harm_in(today) > Int.max_value()
+  }
+}
+
+// The chosen sites' dams, in the order that they were chosen.
+pub spec fn chosen_dams(sites: [Site], stages: [Stage]) -> [Dam] {
+  stages.flat_map(stage => dams_at(sites, stage.site))
+}
+
+pub spec fn dams_at(sites: [Site], site: Int) -> [Dam] {
+  if 0 <= site < sites.size { sites[site].dams } else { [] }
+}
+
+// Whether a map is today's, with some more dams.
+pub spec fn is_built(map: Catchment, today: Catchment, dams: [Dam]) -> Bool {
+  map.dams == today.dams + dams and map == Catchment { ..today, dams: map.dams }
+}
+
+// Whether a storm can be followed to its worst on both maps, and whenever it's over a doorstep on
+// the second, it's at least as high there at some time on the first.
+pub spec fn spares_every_house(today: Catchment, map: Catchment, storm: Storm) -> Bool {
+  rehearse(today, storm) returns before
+    and rehearse(map, storm) returns after
+    and not (before.ended_too_soon or after.ended_too_soon)
+    and every house in 0..today.houses.size {
+      every minute in after.minutes {
+        if depth_at(today.houses, house, minute) > 0 {
+          before.minutes.any(
+            other => depth_at(today.houses, house, other) >= depth_at(today.houses, house, minute)
+          )
+        }
+      }
+    }
+}
+
+// Whether the wardens could stop after any stage, and leave no house worse off in any storm.
+pub spec fn is_safe_at_every_stage(
+  stages: [Stage],
+  today: Catchment,
+  threats: [Threat],
+  sites: [Site],
+) -> Bool {
+  every k in 0..stages.size {
+    every map: Catchment {
+      if is_built(map, today, chosen_dams(sites, stages[..=k])) {
+        threats.all(threat => spares_every_house(today, map, threat.storm))
+      }
+    }
+  }
+}
+
+pub proof fn sound_stages_are_safe(stages: [Stage], brief: Brief) {
+  require are_sound(stages, brief)
+  claim is_safe_at_every_stage(stages, brief.catchment, brief.threats, brief.sites)
+
+  prove every k in 0..stages.size {
+    every map: Catchment {
+      if is_built(map, brief.catchment, chosen_dams(brief.sites, stages[..=k])) {
+        brief.threats.all(threat => spares_every_house(brief.catchment, map, threat.storm))
+      }
+    }
+  } by {
+    prove chosen_dams(brief.sites, stages[..=k])
+      == chosen_dams(brief.sites, stages[..k]) + dams_at(brief.sites, stages[k].site)
+    prove can_follow(stages[k], brief, stages[..k])
+    if rehearse_with(brief, stages[..k], stages[k].site) is some(dammed) {
+      prove are_outcomes(dammed, map, brief.threats)
+      no_deeper_is_spared(brief, map, dammed)
+    }
+  }
+}
+
+proof fn no_deeper_is_spared(brief: Brief, map: Catchment, dammed: [Outcome]) {
+  require map.houses == brief.catchment.houses and are_outcomes(dammed, map, brief.threats)
+  require is_none_worse_off(brief.today, dammed)
+    and not dammed.any(outcome => outcome.ended_too_soon)
+  claim brief.threats.all(threat => spares_every_house(brief.catchment, map, threat.storm))
+
+  prove every i in 0..brief.threats.size {
+    spares_every_house(brief.catchment, map, brief.threats[i].storm)
+  } by {
+    prove is_outcome(brief.today[i], brief.catchment, brief.threats[i])
+    prove is_outcome(dammed[i], map, brief.threats[i])
+    prove every house in 0..map.houses.size {
+      dammed[i].depths_mm[house] <= brief.today[i].depths_mm[house]
+    }
   }
 }

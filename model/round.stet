@@ -6,8 +6,8 @@ import ./harm { Outcome, first_worse_off, harm_of, rehearse_all }
 import ./overlaps { find_overlap }
 import ./plan { PassedOver, Reason, Site, Stage }
 import ./promises {
-  are_outcomes, are_sound, can_follow, clash, cost_of, harm_after, helps, is_true_reason,
-  total_cost,
+  are_outcomes, are_outcomes, are_sound, chosen_dams, dams_at, is_built, can_follow, clash, cost_of,
+  harm_after, helps, is_true_reason, total_cost,
 }
 import ./sense { dams_make_sense, streams_make_sense }
 import ./units { Cost, Harm, Index, Pounds }
@@ -110,6 +110,8 @@ pub fn harm_left(brief: Brief, stages: [Stage]) -> Harm {
 
 // Returns the chosen sites' dams, in the order that they were chosen.
 pub fn dams_of(sites: [Site], stages: [Stage]) -> List<Dam> {
+  claim result == chosen_dams(sites, stages)
+
   stages.flat_map(stage => sites[stage.site].dams)
 }
 
@@ -152,6 +154,18 @@ fn sites_overlap(catchment: Catchment, a: Site, b: Site) -> Bool {
 
 // Rehearses each storm with the chosen sites' dams, and then one more site's.
 pub fn rehearse_with(brief: Brief, stages: [Stage], site: Index) -> List<Outcome>? {
+  claim if result is some(dammed) {
+    every map: Catchment {
+      if is_built(
+        map,
+        brief.catchment,
+        chosen_dams(brief.sites, stages) + dams_at(brief.sites, site),
+      ) {
+        are_outcomes(dammed, map, brief.threats)
+      }
+    }
+  }
+
   dams = dams_of(brief.sites, stages) + brief.sites[site].dams
   rehearse_all(brief.catchment.with_dams(dams), brief.threats)
 }

@@ -18,8 +18,8 @@ import ./model/network { Network }
 import ./model/peaks { find_peak, find_tributary_peak, is_highest, is_tributary_peak, share_at }
 import ./model/plan { Effect, Plan, Site, Threat }
 import ./model/promises {
-  accounts_for_sites, are_sound, chosen_dams, is_safe_at_every_stage, sound_stages_are_safe,
-  can_be_planned, is_plan_problem, total_cost,
+  accounts_for_sites, are_sound, can_be_planned, chosen_dams, is_plan_problem,
+  is_safe_at_every_stage, sound_stages_are_safe, total_cost,
 }
 import ./model/report { Report, Trial }
 import ./model/round { dams_of }
@@ -77,6 +77,9 @@ export fn try_dams(catchment: Catchment, storm: Storm, proposed: [Dam]) -> Trial
   dammed = catchment.with_dams(proposed)
   check_catchment(dammed)
   check_storm(storm, dammed)
+
+  // Without this step, the claim about refusals takes a long search.
+  prove makes_sense(catchment, storm)
 
   before = rehearse(catchment, storm)
   network = Network.new(dammed)

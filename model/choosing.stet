@@ -31,12 +31,7 @@ fn finish(brief: Brief, take from: Round, way: Way) -> Round {
   claim result.is_sound(brief) and result.offers.is_empty()
 
   var round = from
-  while best(round.offers, way) is some(offer) {
-    invariant round.is_sound(brief)
-
-    round = round.choose(brief, offer)
-  }
-
+  while best(round.offers, way) is some(offer) { round = round.choose(brief, offer) }
   round
 }
 

@@ -4,7 +4,7 @@ import /valley { rehearse }
 import ./catchment { Catchment }
 import ./floods { greatest_depths }
 import ./plan { Threat, WorseOff }
-import ./promises { are_outcomes, harm_in, harm_to_house, is_first_worse_off, is_none_worse_off }
+import ./promises { are_outcomes, harm_in, is_first_worse_off, is_none_worse_off }
 import ./units { Depth, Harm, Weight }
 
 // All that a plan keeps of one storm's rehearsal.
@@ -15,9 +15,7 @@ pub fn rehearse_all(catchment: Catchment, threats: [Threat]) -> List<Outcome>? {
   claim if result is some(all) { are_outcomes(all, catchment, threats) }
 
   var outcomes = List<Outcome>()
-  for i, threat in threats {
-    invariant are_outcomes(outcomes, catchment, threats[..i])
-
+  for threat in threats {
     report = rehearse(catchment, threat.storm) catch _ { return none }
     outcomes.push(Outcome {
       weight: threat.weight,
@@ -42,15 +40,8 @@ pub fn harm_of(outcomes: [Outcome]) -> Harm? {
   }
 
   var harm = i128(0)
-  for storm, outcome in outcomes {
-    invariant harm >= 0 and harm == harm_in(outcomes[..storm])
-
-    for house, depth in outcome.depths_mm {
-      invariant harm >= 0
-        and harm
-          == harm_in(outcomes[..storm])
-            + outcome.depths_mm[..house].sum(earlier => harm_to_house(earlier, outcome.weight))
-
+  for outcome in outcomes {
+    for depth in outcome.depths_mm {
       if depth > 0 { harm += (i128(depth) + first_inch_mm) * outcome.weight }
     }
   }
@@ -67,8 +58,6 @@ pub fn first_worse_off(today: [Outcome], dammed: [Outcome]) -> WorseOff? {
   }
 
   for storm, outcome in dammed {
-    invariant is_none_worse_off(today, dammed[..storm])
-
     for house, depth in outcome.depths_mm {
       by_mm = depth - today[storm].depths_mm[house]
       if by_mm > 0 { return WorseOff { storm, house, by_mm } }

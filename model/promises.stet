@@ -16,7 +16,7 @@ import ./storm { Storm }
 import ./units { Index }
 
 // Whether an outcome is what a rehearsal of that storm on that map gives.
-pub spec fn is_outcome(outcome: Outcome, map: Catchment, threat: Threat) -> Bool {
+spec fn is_outcome(outcome: Outcome, map: Catchment, threat: Threat) -> Bool {
   rehearse(map, threat.storm) returns report
     and outcome.weight == threat.weight
     and outcome.ended_too_soon == report.ended_too_soon
@@ -35,7 +35,7 @@ pub spec fn harm_in(outcomes: [Outcome]) -> Int {
   outcomes.sum(outcome => outcome.depths_mm.sum(depth => harm_to_house(depth, outcome.weight)))
 }
 
-pub spec fn harm_to_house(depth: Int, weight: Int) -> Int {
+spec fn harm_to_house(depth: Int, weight: Int) -> Int {
   if depth > 0 { (depth + 300) * weight } else { 0 }
 }
 
@@ -113,7 +113,7 @@ pub spec fn is_true_reason(reason: Reason, brief: Brief, stages: [Stage], site: 
 }
 
 // Whether a stage can follow some others, and has the true figures.
-pub spec fn can_follow(stage: Stage, brief: Brief, earlier: [Stage]) -> Bool {
+spec fn can_follow(stage: Stage, brief: Brief, earlier: [Stage]) -> Bool {
   stage.site < brief.sites.size
     and not earlier.any(other => other.site == stage.site)
     and helps(brief, earlier, stage.site, stage.harm_left)
@@ -184,7 +184,7 @@ pub spec fn is_built(map: Catchment, today: Catchment, dams: [Dam]) -> Bool {
 
 // Whether a storm can be followed to its worst on both maps, and whenever it's over a doorstep on
 // the second, it's at least as high there at some time on the first.
-pub spec fn spares_every_house(today: Catchment, map: Catchment, storm: Storm) -> Bool {
+spec fn spares_every_house(today: Catchment, map: Catchment, storm: Storm) -> Bool {
   rehearse(today, storm) returns before
     and rehearse(map, storm) returns after
     and not (before.ended_too_soon or after.ended_too_soon)
@@ -226,11 +226,7 @@ pub proof fn sound_stages_are_safe(stages: [Stage], brief: Brief) {
       }
     }
   } by {
-    prove chosen_dams(brief.sites, stages[..=k])
-      == chosen_dams(brief.sites, stages[..k]) + dams_at(brief.sites, stages[k].site)
-    prove can_follow(stages[k], brief, stages[..k])
     if rehearse_with(brief, stages[..k], stages[k].site) is some(dammed) {
-      prove are_outcomes(dammed, map, brief.threats)
       no_deeper_is_spared(brief, map, dammed)
     }
   }
@@ -241,14 +237,4 @@ proof fn no_deeper_is_spared(brief: Brief, map: Catchment, dammed: [Outcome]) {
   require is_none_worse_off(brief.today, dammed)
     and not dammed.any(outcome => outcome.ended_too_soon)
   claim brief.threats.all(threat => spares_every_house(brief.catchment, map, threat.storm))
-
-  prove every i in 0..brief.threats.size {
-    spares_every_house(brief.catchment, map, brief.threats[i].storm)
-  } by {
-    prove is_outcome(brief.today[i], brief.catchment, brief.threats[i])
-    prove is_outcome(dammed[i], map, brief.threats[i])
-    prove every house in 0..map.houses.size {
-      dammed[i].depths_mm[house] <= brief.today[i].depths_mm[house]
-    }
-  }
 }

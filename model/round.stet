@@ -6,8 +6,8 @@ import ./harm { Outcome, first_worse_off, harm_of, rehearse_all }
 import ./overlaps { find_overlap }
 import ./plan { PassedOver, Reason, Site, Stage }
 import ./promises {
-  are_outcomes, are_outcomes, are_sound, chosen_dams, dams_at, is_built, can_follow, clash, cost_of,
-  harm_after, helps, is_true_reason, total_cost,
+  are_outcomes, are_sound, chosen_dams, clash, cost_of, dams_at, harm_after, helps, is_built,
+  is_true_reason, total_cost,
 }
 import ./sense { dams_make_sense, streams_make_sense }
 import ./units { Cost, Harm, Index, Pounds }
@@ -50,12 +50,6 @@ pub fn Round.new(brief: Brief, take stages: List<Stage>) -> Round {
 
   var offers = List<Offer>(), passed_over = List<PassedOver>()
   for site in 0..brief.sites.size {
-    invariant offers.all(
-      offer => offer.is_open(brief, stages) and not stages.any(stage => stage.site == offer.site)
-    )
-    invariant passed_over.all(
-      passed => passed.site < site and is_true_reason(passed.reason, brief, stages, passed.site)
-    )
     invariant every other in 0..brief.sites.size {
       offers.count(offer => offer.site == other) + passed_over.count(passed => passed.site == other)
         == if other < site and not stages.any(stage => stage.site == other) { 1 } else { 0 }
@@ -70,22 +64,8 @@ pub fn Round.new(brief: Brief, take stages: List<Stage>) -> Round {
     offers.push(offer)
   }
 
-  prove every site in 0..brief.sites.size { stages.count(stage => stage.site == site) <= 1 } by {
-    is_chosen_once(stages, brief, site)
-  }
-
+  prove every site in 0..brief.sites.size { stages.count(stage => stage.site == site) <= 1 }
   Round { stages, offers, passed_over }
-}
-
-proof fn is_chosen_once(stages: [Stage], brief: Brief, site: Int) {
-  require every j in 0..stages.size {
-    every i in 0..j { stages[i].site != stages[j].site }
-  }
-
-  claim stages.count(stage => stage.site == site) <= 1
-  decreases stages.size
-
-  if stages.size > 0 { is_chosen_once(stages[..stages.size - 1], brief, site) }
 }
 
 // Takes up one of this round's offers, and holds the next round.

@@ -78,14 +78,11 @@ export fn try_dams(catchment: Catchment, storm: Storm, proposed: [Dam]) -> Trial
   check_catchment(dammed)
   check_storm(storm, dammed)
 
-  // Without this step, the claim about refusals takes a long search.
-  prove makes_sense(catchment, storm)
-
   before = rehearse(catchment, storm)
   network = Network.new(dammed)
   after = report_on(dammed, network, storm)
   is_slowed = slowed_tributaries(dammed, network, after, first_new_dam: catchment.dams.size)
-  depths = compare_depths(catchment.houses, before.minutes, after.minutes)
+  depths = compare_depths(catchment.houses.size, before.floods, after.floods)
   trial = Trial {
     peak_change: after.peak.flow.liters - before.peak.flow.liters,
     coincidences: find_coincidences(before, after, is_slowed),

@@ -69,6 +69,9 @@ const max_rain = 1_000_000_000_000_000
 pub fn check_catchment(catchment: Catchment) fails Problem {
   claim if succeeds { map_makes_sense(catchment) }
   claim if fails problem { is_map_problem(problem, catchment) }
+  claim if fails problem {
+    problem is :stream_flows_in_circle(_) or not map_makes_sense(catchment)
+  }
 
   check_streams(catchment)
   for i, hillside in catchment.hillsides {

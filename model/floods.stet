@@ -109,31 +109,21 @@ pub spec fn is_greatest_depth(depth: Int, houses: [House], house: Int, minutes: 
     and (depth == 0 or minutes.any(minute => depth_at(houses, house, minute) == depth))
 }
 
-fn greatest_depth(houses: [House], house: Size, minutes: [Minute]) -> Depth {
-  claim is_greatest_depth(result, houses, house, minutes)
-
-  flood = flood_of(houses, house, minutes) else return 0
-  flood.deepest_mm
-}
-
-// Returns each house's greatest depth in two rehearsals of one storm.
-pub fn compare_depths(houses: [House], before: [Minute], after: [Minute]) -> List<Depths> {
-  claim result.size == houses.size
-  claim every house, depths in result {
-    is_greatest_depth(depths.before_mm, houses, house, before)
-      and is_greatest_depth(depths.after_mm, houses, house, after)
+// Returns each house's greatest depth over its doorstep, from a rehearsal's floods.
+pub fn greatest_depths(houses: Size, floods: [Flood]) -> List<Depth> {
+  claim result.size == houses
+  claim every house, depth in result {
+    floods.any(flood => flood.house == house and flood.deepest_mm == depth)
+      or (depth == 0 and floods.all(flood => flood.house != house))
   }
 
-  List.filled_by(houses.size, house => Depths {
-    before_mm: greatest_depth(houses, house, before),
-    after_mm: greatest_depth(houses, house, after),
-  })
+  var depths = List.filled(houses, Depth(0))
+  for flood in floods { depths[flood.house] = flood.deepest_mm }
+  depths
 }
 
-// Returns each house's greatest depth over its doorstep.
-pub fn greatest_depths(houses: [House], minutes: [Minute]) -> List<Depth> {
-  claim result.size == houses.size
-  claim every house, depth in result { is_greatest_depth(depth, houses, house, minutes) }
-
-  List.filled_by(houses.size, house => greatest_depth(houses, house, minutes))
+// The same, for two rehearsals of one storm.
+pub fn compare_depths(houses: Size, before: [Flood], after: [Flood]) -> List<Depths> {
+  (was, now) = (greatest_depths(houses, before), greatest_depths(houses, after))
+  List.filled_by(houses, house => Depths { before_mm: was[house], after_mm: now[house] })
 }

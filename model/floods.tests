@@ -51,12 +51,8 @@ test "the list is what a warden would write while watching the water" (
 }
 
 test "a house's greatest depth is its worst minute's, or 0 if the water stays off its doorstep" {
-  houses = List.filled(3, House { beside: at(0, 0), doorstep_mm: 500 })
-  minutes = [[520, 400, 500], [590, 499, 0], [0, 0, 501]].map(row => Minute {
-    ..quiet_minute(),
-    house_levels_mm: row,
-  })
-
-  depths = compare_depths(houses, minutes[..1], minutes)
+  doorsteps = [500, 500, 500]
+  rows: List<List<Int>> = [[520, 400, 500], [590, 499, 0], [0, 0, 501]]
+  depths = compare_depths(3, floods_at(doorsteps, rows[..1]), floods_at(doorsteps, rows))
   expect depths.map(house => (house.before_mm, house.after_mm)) == [(20, 90), (0, 0), (0, 1)]
 }

@@ -19,7 +19,7 @@ pub fn rehearse_all(catchment: Catchment, threats: [Threat]) -> List<Outcome>? {
     report = rehearse(catchment, threat.storm) catch _ { return none }
     outcomes.push(Outcome {
       weight: threat.weight,
-      depths_mm: greatest_depths(catchment.houses, report.minutes),
+      depths_mm: greatest_depths(catchment.houses.size, report.floods),
       ended_too_soon: report.ended_too_soon,
     })
   }

@@ -1,5 +1,6 @@
 // Rehearses a storm on a catchment far bigger than a village's, and checks the rules on what C
 // receives. It has 100 km of streams, 20 tributaries, 200 dams, 50 culverts and 1,000 houses.
+// It then plans for that storm, with all of the dams as one site.
 //
 //     large DAYS
 #include <stdlib.h>
@@ -67,6 +68,34 @@ static void check(const valley_Report *report) {
   for (size_t i = 0; i < wet; i++) EXPECT(is_wet[report->floods.data[i].house]);
 }
 
+// The site leaves some house worse off, and the rehearsal with its dams says which and by how much.
+static void check_plan(valley_Catchment catchment, valley_Storm storm, const valley_Report *dammed) {
+  valley_Site site = {.dams = catchment.dams, .cost = 1};
+  valley_Threat threat = {.storm = storm, .weight = 1000};
+  catchment.dams.size = 0;
+  valley_PlanOrPlanProblem result =
+    valley_plan_dams(&catchment, (valley_ThreatSlice){&threat, 1}, (valley_SiteSlice){&site, 1}, 1);
+  EXPECT(result.kind == valley_PlanOrPlanProblem_ok && result.ok.passed_over.size == 1);
+
+  int64_t deeper[HOUSES] = {0}, harm = 0;
+  for (size_t i = 0; i < dammed->floods.size; i++) {
+    deeper[dammed->floods.data[i].house] = dammed->floods.data[i].deepest_mm;
+  }
+  for (size_t house = 0; house < HOUSES; house++) {
+    int64_t today = result.ok.effects.data[0].depths.data[house].before_mm;
+    deeper[house] -= today;
+    if (today > 0) harm += (today + 300) * 1000;
+  }
+  EXPECT(result.ok.harm_today == harm);
+
+  valley_Reason reason = result.ok.passed_over.data[0].reason;
+  EXPECT(reason.kind == valley_Reason_leaves_worse_off);
+  valley_WorseOff worse = reason.leaves_worse_off;
+  EXPECT(worse.by_mm > 0 && worse.by_mm == deeper[worse.house]);
+  for (int64_t house = 0; house < worse.house; house++) EXPECT(deeper[house] <= 0);
+  valley_drop_Plan(&result.ok);
+}
+
 int main(int argc, char **argv) {
   EXPECT(argc == 2);
   int64_t readings[HOURS] = {1000, 2000, 4000, 6000, 9000, 14000, 9000, 6000, 4000, 2000, 1000, 0};
@@ -78,5 +107,6 @@ int main(int argc, char **argv) {
   valley_ReportOrProblem result = valley_rehearse(&catchment, &storm);
   EXPECT(result.kind == valley_ReportOrProblem_ok);
   check(&result.ok);
+  check_plan(catchment, storm, &result.ok);
   valley_drop_Report(&result.ok);
 }

@@ -1,8 +1,8 @@
 # Rain Down the Valley
 
 A library for C that routes rain through soil, streams and leaky timber dams to a village. Flood
-wardens can rehearse a storm with it, and see when slowing one tributary would bring its peak onto
-another's.
+wardens can rehearse a storm with it, see when slowing one tributary would bring its peak onto
+another's, and plan which dams to build with the money that they have.
 
 ## Try it
 
@@ -17,10 +17,23 @@ among other things:
 
     With three dams on Mill Sike, the peak changes by +0.68 m3/s
       Bridge Cottage floods at  3:27, up to 312 mm deep.
+      Warning: Bridge Cottage is 4 mm worse off.
       Warning: Mill Sike now meets the peak of Moor Beck, with 0.72 m3/s in place of 0.04.
 
     With three dams on Moor Beck, the peak changes by -0.69 m3/s
       No house floods.
+
+With no arguments, it then plans how to spend 2,300 pounds on five sites against three storms.
+test/plan.txt has all that it prints for the parish council, including:
+
+    Build in this order. No house is worse off than today at any stage.
+      1. With the dam at the head of Moor Beck, 1000 pounds are spent and the harm is 12075.
+      2. With the dam on Mill Sike, 1300 pounds are spent and the harm is 8892.
+      3. With the middle dam on Moor Beck, 2300 pounds are spent and the harm is 5350.
+
+    Left out
+      Not the dam by Weir House, since Weir House would be 223 mm worse off in the short storm.
+      Not the tall dam on Moor Beck, since it overlaps the middle dam on Moor Beck.
 
 ## Call it
 
@@ -30,21 +43,51 @@ its range. All numbers are whole, and flows are in liters a minute.
 | Function | What it returns |
 |-|-|
 | `valley_rehearse(catchment, storm)` | For each minute: the levels at the village, houses, dams and culverts, how choked each culvert is, each tributary's flow at the village, and where all of the rain is. Also the order in which doorsteps flood, and each tributary's share of the peak. |
-| `valley_try_dams(catchment, storm, proposed)` | Such a report without the proposed dams and one with them, the change in the peak, and the tributaries that the dams make coincide. |
+| `valley_try_dams(catchment, storm, proposed)` | Such a report without the proposed dams and one with them, the change in the peak, and the tributaries that the dams make coincide. Also each house's greatest depth both ways, and whether any is worse off. |
+| `valley_plan_dams(catchment, threats, sites, budget)` | The harm today, the sites to build in order, why each other site was passed over, and what the chosen dams do in each storm. |
 | `valley_describe(problem)` | Why a map or a storm was refused, in words. |
+| `valley_describe_plan_problem(problem)` | The same for a plan, with the storm or the site that's at fault. |
 
 A catchment is lists of streams, hillsides, dams, culverts and houses. Each stands at a *place*: a
 stream's position in its list, and the meters from that stream's top. The library keeps nothing
 between calls.
 
-A map whose parts don't fit, such as a stream that runs uphill, gives a `Problem`. A number outside
-its range, or a lack of memory, **aborts the process** in a plain call. To get a status instead, use
-the guarded forms `valley_try_rehearse` and `valley_try_try_dams`, as the example does. Free a plain
-call's result with `valley_drop_Report` or `valley_drop_Trial`, and a guarded one's with
+A map whose parts don't fit, such as a stream that runs uphill, gives a `Problem`, and a plan gives
+a `PlanProblem` that holds it. A number outside its range, or a lack of memory, **aborts the
+process** in a plain call. To get a status instead, use the guarded forms `valley_try_rehearse`,
+`valley_try_try_dams` and `valley_try_plan_dams`, as the example does. Free a plain call's result
+with `valley_drop_Report`, `valley_drop_Trial` or `valley_drop_Plan`, and a guarded one's with
 `valley_free_heap`.
 
 Time and memory grow with the map and the storm. Three days on 100 km of streams with 1,000 houses
 take about 10 seconds and 80 MB, and the example's village takes a fifth of a second for a day.
+
+## Plans
+
+A *threat* is a storm with a weight from 1 to 1,000 for how likely it is. A *site* is one or more
+dams that are built together, with a cost in whole pounds. A flooded house counts for its greatest
+depth in millimeters plus 300, and *harm* is the sum of that over all houses and storms, each times
+its storm's weight.
+
+Sites are chosen one in each round, from those that lower the harm, can be paid for and leave no
+house worse off than today. That's done once by the harm taken off for each pound and once by the
+harm taken off, and the better plan is kept. NOTES.md has the exact rules.
+
+**Some other mix may do better.** A plan doesn't try every mix, and never takes a site back. Two
+sites that only help together, or are only safe together, are never chosen, so enter such a pair as
+one site too. And a plan only protects the houses on the map, in the storms that it was given. It
+may raise the village's peak if no house is the worse for it.
+
+**A plan takes as long as many rehearsals,** on one core. Each round rehearses every storm for every
+site that's left, and there's one more round than there are sites chosen. So allow storms × sites ×
+rounds rehearsals, and up to twice that if the two ways choose differently. Memory is about that of
+one trial.
+
+| Map | Storms, of about a day | Sites | Chosen | Time |
+|-|-|-|-|-|
+| The example's village | 3 | 5 | 3 | 14 seconds |
+| The example's village | 1 | 50 | 5 | a minute |
+| 100 km of streams with 1,000 houses | 1 | 5 | 0 | 24 seconds |
 
 ## The model
 
@@ -102,6 +145,18 @@ These hold of every call that returns. valley.stet has the claims.
   or more, and not to have grown by over a tenth itself.
 - In each pair, the slowed tributary adds more to the other's flood than it added to that one's peak
   without the dams.
+- Each house's two depths are the furthest that the two reports' levels stand over its doorstep, or
+  0. A trial says that a house is worse off exactly when one is deeper with the dams.
+
+**Plans**
+- After each stage, a rehearsal of any of the plan's storms leaves no house deeper than on the map
+  as it is, and doesn't end too soon.
+- The chosen sites cost no more than the budget, and no two dams overlap, counting the map's own.
+- The harm today, and each stage's money and harm, are the true sums. Each stage lowers the harm.
+- Every site is either chosen once or passed over once. Its reason is the first that applies to it
+  together with all the chosen sites, and names the right site, storm, house and amount.
+- Each storm's depths, change in the peak and coincidences are exactly those of a trial of the
+  chosen dams, in order.
 
 **Refusals**
 - A map or a storm with any of the faults that a `Problem` can name is never answered.
@@ -109,6 +164,9 @@ These hold of every call that returns. valley.stet has the claims.
   refused. The exception is a report of a circle, whose truth is only tested.
 - So no map with two dams that overlap is answered, whether they're its own or proposed. One that's
   refused for that has the two dams that are named, the lower number first, and they do overlap.
+- Nor is a plan made with such a fault in its map, a storm or a site, with no storms, with a site
+  that has no dams, or with a storm that ends too soon. What a `PlanProblem` says is true of the
+  storm or the site that it names, with the same exception for a circle.
 
 Three more are proved of each minute's work inside the library, in model/routing.stet:
 - The level that's reported for a house or the village is exactly that of the highest water, in a
@@ -136,12 +194,16 @@ pond in a minute, and how deep its water stands.
 - Whether a pond is overtopped.
 - That a rehearsal which stops before the worst says that it ended too soon. It's tried by cutting
   generated rehearsals short.
-- The words of `valley_describe`, for a few problems, and that the C interface passes all this on.
+- That each round chooses the best site, ties included, and that the better of the two plans is
+  kept. Plans for 300 made-up valleys are compared with those made by hand from trials, and the
+  wardens' own cases are tests.
+- The words that describe a problem, for a few of them, and that the C interface passes all this on.
 
 ## What's checked at run time
 
 Each number's range is checked on every call. So is that each stream is laid out only once, and that
-each house, dam, culvert, hillside and junction found its place on one. Indexes and overflow are
-checked where they aren't proved safe. If one of these checks fails, the call stops, so it isn't
-proved that a sensible map always gets an answer. Generated valleys, with extreme numbers and with
-tiny ones, test that it does.
+each house, dam, culvert, hillside and junction found its place on one, and that none of a plan's
+own rehearsals is refused. Indexes and overflow are checked where they aren't proved safe. If one of
+these checks fails, the call stops, so it isn't proved that a sensible map always gets an answer.
+Generated valleys, with extreme numbers and with tiny ones, test that a rehearsal does, and the
+made-up valleys that a plan does.

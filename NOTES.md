@@ -1,5 +1,10 @@
 # Notes
 
+## Open question
+- Should a clearing that's due after a rehearsal's last minute count at all? The ticket only says to
+  accept it. It can let a pond go onto the houses below, so by rule 11 the rehearsal then says that
+  it ended too soon, and a plan for that storm is refused. Any other late clearing changes nothing.
+
 ## Rules that must always hold
 1. Every liter that the gauges measured is stored, has evaporated or has passed downstream, at every
    minute.
@@ -21,6 +26,8 @@
 15. At no stage of a plan is any house worse off, in any of its storms, than on the map as it is.
 16. A plan never spends more than the budget, or has two dams that overlap.
 17. In a plan, every site is either chosen once, or given a reason that's true.
+18. A clearing changes no level, flow or blockage in any earlier minute.
+19. Clearing a culvert in minute 0 gives the same report as having it clear on the map.
 
 ## Other rules
 - Minutes count from 0, and each gives the state at its end.
@@ -46,11 +53,23 @@
 - Dams never break or clog. Debris that comes to one in a minute that ends with its pond empty
   floats on under it in that minute. Otherwise the dam catches it, and keeps it until it's
   overtopped, even after the pond has drained.
-- A culvert catches all debris, even with water over its road, and nothing clears it during a storm.
+- A culvert catches all debris, even with water over its road, and keeps it until it's cleared.
+- A clearing makes a pipe wholly clear at the start of its minute, before any water moves. What
+  blocked it on the map and what it has caught are carted off. Debris that arrives from that minute
+  on chokes it afresh. Other culverts, and the debris that dams hold, aren't touched.
+- A clearing may be in any minute from 0 on. The list's order doesn't matter, and one that's listed
+  twice counts once. Every rehearsal of a storm makes its clearings, in a trial or a plan too.
+- A storm that clears a culvert which the map doesn't have is refused, whatever the minute. The
+  problem names the first such clearing, and a storm's other faults are reported first.
 - A rehearsal has ended too soon if any water is still rising, or if the debris that's on its way to
   a culvert would choke it by another whole percent. All that no dam has caught yet counts, since a
   pond may drain before it arrives, and so does what an overtopped dam has. None counts past a reach
   that isn't flowing.
+- It has also ended too soon if the clearings that are still to come could bring worse: more flow at
+  the village, a higher level there or at a house, or a fuller pond than in any of its minutes. So
+  it has if debris is on its way to choke a culvert after one of them. They're judged in their order
+  and at their intervals, but with no wait while no water is rising. So a distant one is judged by
+  the water that's there at the end, and a longer rehearsal may show that it does no harm.
 - Several streams may leave the map. Water that doesn't pass the village has no share there.
 - A dam takes its water from the foot of the reach that it stands in, so a flood comes to it up to
   100 m late. Just below a dam, the stream has the depth of what the dam lets by.

@@ -52,7 +52,17 @@ fn lets_debris_go(shape: Shape, held: Liters, outflow: Liters) -> Bool {
   }
 }
 
-pub fn blocked_percent(culvert: Culvert, caught: Milligrams) -> Percent {
-  per_percent = culvert.chokes_at_kg * milligrams_per_kilogram / 100
-  min(culvert.blocked_percent + caught / per_percent, 100)
+// What blocks a pipe when the storm begins counts as debris that it has already caught.
+pub fn debris_at_start(culvert: Culvert) -> Milligrams {
+  claim blocked_percent(culvert, result) == culvert.blocked_percent
+
+  culvert.blocked_percent * per_percent(culvert)
+}
+
+pub fn blocked_percent(culvert: Culvert, debris: Milligrams) -> Percent {
+  min(debris / per_percent(culvert), 100)
+}
+
+fn per_percent(culvert: Culvert) -> Milligrams {
+  culvert.chokes_at_kg * milligrams_per_kilogram / 100
 }

@@ -30,7 +30,8 @@ test "debris that's coming may pass any dam, and what's caught only one that's o
 
 test "a culvert chokes in proportion to what it has caught, on top of what was there" {
   culvert = Culvert { ..pipe(at(0, 0)), blocked_percent: 30, chokes_at_kg: 200 }
-  expect blocked_percent(culvert, 0) == 30
-  expect blocked_percent(culvert, 100_000_000) == 80
-  expect blocked_percent(culvert, 150_000_000) == 100
+  at_start = debris_at_start(culvert)
+  expect blocked_percent(culvert, at_start) == 30
+  expect blocked_percent(culvert, at_start + 100_000_000) == 80
+  expect blocked_percent(culvert, at_start + 150_000_000) == 100
 }

@@ -1,7 +1,7 @@
 // Moves the storm's water down the valley, a minute at a time.
 
 import ./catchment { Catchment, Hillside }
-import ./debris { blocked_percent, may_pass, swept_off, washed_on }
+import ./debris { blocked_percent, debris_at_start, may_pass, swept_off, washed_on }
 import ./ground { Ground }
 import ./hydraulics { released }
 import ./layout { drains_in_order, follows_the_map }
@@ -97,7 +97,11 @@ fn Water.dry(catchment: Catchment, network: Network) -> Water {
   Water {
     grounds: List.filled(catchment.hillsides.size, Ground {}),
     pools: List.filled(network.pools.size, Mix.empty(catchment.tributary_count())),
-    debris: List.filled(network.pools.size, 0),
+    debris: network.pools.map(pool => if pool.shape is :culvert(_, culvert) {
+      debris_at_start(culvert)
+    } else {
+      0
+    }),
     outflows: List.filled(network.pools.size, 0),
   }
 }

@@ -168,12 +168,12 @@ export fn describe(problem: Problem) -> Text { "{problem}" }
 export fn describe_plan_problem(problem: PlanProblem) -> Text { "{problem}" }
 
 spec fn makes_sense(catchment: Catchment, storm: Storm) -> Bool {
-  map_makes_sense(catchment) and storm_makes_sense(storm, catchment.hillsides)
+  map_makes_sense(catchment) and storm_makes_sense(storm, catchment)
 }
 
 // Whether the Problem is true, and is a reason to refuse. That's only tested of a circle.
 spec fn is_fair_refusal(problem: Problem, catchment: Catchment, storm: Storm) -> Bool {
-  (is_map_problem(problem, catchment) or is_storm_problem(problem, storm, catchment.hillsides))
+  (is_map_problem(problem, catchment) or is_storm_problem(problem, storm, catchment))
     and (problem is :stream_flows_in_circle(_) or not makes_sense(catchment, storm))
 }
 

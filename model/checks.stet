@@ -34,6 +34,7 @@ pub type Problem =
   | gauge_is_uneven(Index)
   | too_much_rain
   | dams_overlap(Index, Index)
+  | clearing_has_no_culvert(Index)
 
 Problem is Shown {
   fn text(self) -> Text {
@@ -58,6 +59,7 @@ Problem is Shown {
       :gauge_is_uneven(i) => "gauge {i} doesn't have as many readings as gauge 0"
       :too_much_rain => "the storm has more than {max_rain.with_commas()} liters of rain"
       :dams_overlap(a, b) => "dams {a} and {b} are so close that their ponds overlap"
+      :clearing_has_no_culvert(i) => "clearing {i} names a culvert that the map doesn't have"
     }
   }
 }
@@ -173,8 +175,8 @@ fn is_on_map(catchment: Catchment, place: Place) -> Bool {
 }
 
 pub fn check_storm(storm: Storm, catchment: Catchment) fails Problem {
-  claim succeeds == storm_makes_sense(storm, catchment.hillsides)
-  claim if fails problem { is_storm_problem(problem, storm, catchment.hillsides) }
+  claim succeeds == storm_makes_sense(storm, catchment)
+  claim if fails problem { is_storm_problem(problem, storm, catchment) }
 
   first = storm.gauges.first() else fail :no_readings
   for i, gauge in storm.gauges {
@@ -197,5 +199,9 @@ pub fn check_storm(storm: Storm, catchment: Catchment) fails Problem {
       rain += liters_on(hillside.area_m2, depth)
       if rain > max_rain { fail :too_much_rain }
     }
+  }
+
+  for i, clearing in storm.clearings {
+    if clearing.culvert >= catchment.culverts.size { fail :clearing_has_no_culvert(i) }
   }
 }

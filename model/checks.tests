@@ -1,5 +1,5 @@
 import ./catchment { Culvert, Dam, House }
-import ./samples { at, beck, fork, log_dam, one_beck, pipe, steady_rain }
+import ./samples { at, beck, fork, log_dam, one_beck, pipe, steady_rain, with_clearings }
 import ./storm { Gauge }
 
 fn problem_after(change: fn(edit Catchment)) -> Problem? {
@@ -84,4 +84,15 @@ test "rain that's too much to count is refused" {
   catchment.hillsides[0].area_m2 = 1_000_000_000
   check_storm(steady_rain(1_000_000, 1000), catchment)
   expect check_storm(steady_rain(1_000_000, 1001), catchment) fails :too_much_rain
+}
+
+test "every clearing needs a culvert, whatever its minute, and the first without one is named" {
+  (storm, minute) = (steady_rain(1000, 2), each(0, 120, Int.max_value()))
+  piped = Catchment { ..fork(), culverts: [pipe(at(0, 9)), pipe(at(1, 9))] }
+  check_storm(with_clearings(storm, [(1, minute), (0, minute)]), piped)
+
+  stray = with_clearings(storm, [(1, 5), (1, 5), (2, minute), (3, 0)])
+  expect check_storm(stray, piped) fails :clearing_has_no_culvert(2)
+  expect check_storm(stray, fork()) fails :clearing_has_no_culvert(0)
+  expect check_storm(Storm { ..stray, gauges: [] }, piped) fails :no_readings
 }

@@ -141,7 +141,7 @@ pub spec fn accounts_for_sites(stages: [Stage], passed_over: [PassedOver], brief
 pub spec fn can_be_planned(map: Catchment, threats: [Threat], sites: [Site]) -> Bool {
   map_makes_sense(map)
     and threats.size > 0
-    and threats.all(threat => storm_makes_sense(threat.storm, map.hillsides))
+    and threats.all(threat => storm_makes_sense(threat.storm, map))
     and sites.all(site => site.dams.size > 0 and dams_make_sense(map.streams, map.dams + site.dams))
 }
 
@@ -155,7 +155,7 @@ pub spec fn is_plan_problem(
   match problem {
     :in_map(fault) => is_map_problem(fault, map)
     :in_storm(i, fault) =>
-      threats.get(i) is some(threat) and is_storm_problem(fault, threat.storm, map.hillsides)
+      threats.get(i) is some(threat) and is_storm_problem(fault, threat.storm, map)
     :in_site(i, fault) => map_makes_sense(map)
       and sites.get(i) is some(site)
       and is_map_problem(fault, map.with_dams(site.dams))

@@ -15,7 +15,7 @@ import ./report { Balance, Crossing, Flow, Minute }
 import ./sense { map_makes_sense }
 import ./storm { Storm }
 import ./surface { Surface }
-import ./units { Liters, Milligrams }
+import ./units { Index, Liters, Milligrams }
 import ./ways { feeds_the_next, is_fed }
 
 // The liters that the gauges have measured on some hillsides, after some minutes.
@@ -40,6 +40,10 @@ pub fn route(catchment: Catchment, network: Network, storm: Storm) -> List<Minut
   for minute in 0..storm.duration() {
     invariant minutes.size == minute and water.rain == rainfall(catchment.hillsides, storm, minute)
     invariant water.has_shares_for(catchment.tributary_count())
+
+    for clearing in storm.clearings {
+      if clearing.minute == minute { water.clear(network, clearing.culvert) }
+    }
 
     before = water.held()
     water.rain_on(catchment, network, storm, minute)
@@ -104,6 +108,11 @@ fn Water.dry(catchment: Catchment, network: Network) -> Water {
     }),
     outflows: List.filled(network.pools.size, 0),
   }
+}
+
+// Carts off all that blocks one of the map's culverts.
+fn Water.clear(edit self, network: Network, culvert: Index) {
+  @debris[network.culverts[culvert].pool] = 0
 }
 
 fn Water.rain_on(edit self, catchment: Catchment, network: Network, storm: Storm, minute: Size) {

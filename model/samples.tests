@@ -2,7 +2,7 @@
 
 import ./catchment { Catchment, Culvert, Dam, Hillside, House, Place, Stream }
 import ./report { Balance, Flow, Minute }
-import ./storm { Gauge, Storm }
+import ./storm { Clearing, Gauge, Storm }
 import ./units { Liters }
 
 pub fn at(stream: Int, meters: Int) -> Place { Place { stream, meters } }
@@ -135,6 +135,11 @@ pub fn steady_rain(um_per_hour: Int, hours: Int, minutes_after: Int = 600) -> St
     wet_percent: 0,
     evaporation_um_per_day: 0,
   }
+}
+
+// Each clearing is a culvert and a minute.
+pub fn with_clearings(storm: Storm, rota: [(Int, Int)]) -> Storm {
+  Storm { ..storm, clearings: rota.map(((culvert, minute)) => Clearing { culvert, minute }) }
 }
 
 pub fn quiet_minute() -> Minute {

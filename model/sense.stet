@@ -97,12 +97,13 @@ pub spec fn rain_on_hillside(hillside: Hillside, storm: Storm) -> Int {
   gauge.readings_um.sum(depth => hillside.area_m2 * depth / 1000)
 }
 
-pub spec fn storm_makes_sense(storm: Storm, hillsides: [Hillside]) -> Bool {
+pub spec fn storm_makes_sense(storm: Storm, map: Catchment) -> Bool {
   storm.gauges.first() is some(first)
     and first.readings_um.size > 0
     and storm.gauges.all(gauge => gauge.readings_um.size == first.readings_um.size)
-    and hillsides.all(hillside => hillside.gauge < storm.gauges.size)
-    and whole_rainfall(hillsides, storm) <= 1_000_000_000_000_000
+    and map.hillsides.all(hillside => hillside.gauge < storm.gauges.size)
+    and whole_rainfall(map.hillsides, storm) <= 1_000_000_000_000_000
+    and storm.clearings.all(clearing => clearing.culvert < map.culverts.size)
 }
 
 // Whether the thing that a Problem names has the fault that it says. This takes the graph library's
@@ -138,16 +139,21 @@ pub spec fn is_map_problem(problem: Problem, map: Catchment) -> Bool {
     :dams_overlap(a, b) =>
       a < b < map.dams.size and ponds_overlap(streams, map.dams[a], map.dams[b])
     :hillside_has_no_gauge(_) | :no_readings | :gauge_is_uneven(_) | :too_much_rain => false
+    :clearing_has_no_culvert(_) => false
   }
 }
 
-pub spec fn is_storm_problem(problem: Problem, storm: Storm, hillsides: [Hillside]) -> Bool {
+pub spec fn is_storm_problem(problem: Problem, storm: Storm, map: Catchment) -> Bool {
+  hillsides = map.hillsides
   match problem {
     :no_readings => storm.gauges.all(gauge => gauge.readings_um.is_empty())
     :gauge_is_uneven(i) =>
       i < storm.gauges.size and storm.gauges[i].readings_um.size != storm.gauges[0].readings_um.size
     :hillside_has_no_gauge(i) => i < hillsides.size and hillsides[i].gauge >= storm.gauges.size
     :too_much_rain => whole_rainfall(hillsides, storm) > 1_000_000_000_000_000
+    :clearing_has_no_culvert(i) => i < storm.clearings.size
+      and storm.clearings[i].culvert >= map.culverts.size
+      and storm.clearings[..i].all(earlier => earlier.culvert < map.culverts.size)
     else => false
   }
 }

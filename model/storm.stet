@@ -5,6 +5,15 @@ import ./units { Index, Liters, Micrometers, Minutes, Percent, SquareMeters }
 // The rain that fell at one gauge, in each interval from the start of the storm.
 pub data Gauge { readings_um: List<Micrometers> }
 
+// Someone makes a culvert wholly clear at the start of a minute, before any water moves. All that
+// blocked it is carted off, and debris that arrives from then on chokes it afresh.
+pub data Clearing {
+  // Its position in the map's list.
+  culvert: Index,
+  // Counted from 0, as in a report. It may be after the rehearsal's last.
+  minute: Index,
+}
+
 pub data Storm {
   // Every gauge has the same number of readings. To move a storm across the valley, give the
   // hillsides different gauges.
@@ -15,6 +24,8 @@ pub data Storm {
   // How full the soil is when the storm begins.
   wet_percent: Percent,
   evaporation_um_per_day: Micrometers,
+  // These may be in any order, and one that's listed twice counts once.
+  clearings: List<Clearing> = [],
 }
 
 const minutes_per_day = 24 * 60

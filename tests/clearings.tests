@@ -1,0 +1,114 @@
+// Clears the culvert in the valley of examples/wardens.c, with the wardens' own storms and answers.
+
+import /model/catchment { Catchment, Culvert }
+import /model/floods { greatest_depths }
+import /model/plan { Site, Stage, Threat }
+import /model/report { Report }
+import /model/samples { at, with_clearings }
+import /model/storm { Gauge, Storm }
+import /valley { describe, plan_dams, rehearse, try_dams }
+import ./example { example, example_dam, example_storm, moor_beck, village_beck }
+
+fn storm_of(mm_each_hour: [Int]) -> Storm {
+  gauge = Gauge { readings_um: mm_each_hour.map(mm => mm * 1000) }
+  Storm { ..example_storm(), gauges: [gauge], minutes_after: 1440 }
+}
+
+const short = storm_of([22])
+const big = storm_of([35])
+const long = storm_of([6; 6])
+
+// The example's valley, with its culvert wholly blocked.
+fn stopped_up() -> Catchment {
+  var catchment = example()
+  catchment.culverts[0].blocked_percent = 100
+  catchment
+}
+
+fn depths(report: Report) -> List<Int> { greatest_depths(5, report.floods).map(mm => Int(mm)) }
+
+// How blocked a culvert is in each of some minutes, and then at the end.
+fn blockages(report: Report, culvert: Int, minutes: [Int]) -> List<Int> {
+  (minutes + [report.minutes.size - 1]).map(
+    m => Int(report.minutes[m].culverts[culvert].blocked_percent)
+  )
+}
+
+test "a clearing at the right time saves the houses, and one that's too early doesn't" {
+  left = rehearse(example(), short)
+  expect depths(left) == [308, 8, 0, 0, 0] and blockages(left, 0, []) == [38]
+
+  timely = rehearse(example(), with_clearings(short, [(0, 120)]))
+  expect timely.floods == [] and blockages(timely, 0, [119, 120]) == [13, 0, 25]
+
+  early = rehearse(example(), with_clearings(short, [(0, 60)]))
+  expect depths(early) == [207, 0, 0, 0, 0] and blockages(early, 0, []) == [34]
+}
+
+test "clearings may be in any order, and one that's listed twice counts once" {
+  report = rehearse(example(), with_clearings(short, [(0, 180), (0, 120), (0, 180)]))
+  expect report == rehearse(example(), with_clearings(short, [(0, 120), (0, 180)]))
+  expect report.floods == [] and blockages(report, 0, [179, 180]) == [8, 0, 16]
+}
+
+test "a clearing drains the pond past the house below it" {
+  expect depths(rehearse(example(), big)) == [985, 685, 285, 0, 6]
+  expect depths(rehearse(example(), with_clearings(big, [(0, 180)]))) == [929, 629, 229, 0, 12]
+}
+
+test "a clearing takes away what blocked the culvert on the map" {
+  expect rehearse(stopped_up(), with_clearings(short, [(0, 0)])) == rehearse(example(), short)
+
+  report = rehearse(stopped_up(), with_clearings(short, [(0, 120)]))
+  expect blockages(report, 0, [119, 120]) == [100, 0, 25]
+  expect depths(report) == [1070, 770, 370, 0, 0]
+}
+
+test "a clearing touches no other culvert, and what's taken out doesn't float on" {
+  var catchment = example()
+  catchment.culverts.push(Culvert {
+    ..catchment.culverts[0],
+    place: at(village_beck, 780),
+    blocked_percent: 10,
+  })
+
+  upper = rehearse(catchment, with_clearings(short, [(0, 120)]))
+  expect upper.minutes.all(minute => minute.culverts[1].blocked_percent == 10)
+  expect depths(upper) == [0, 0, 0, 0, 28]
+
+  lower = rehearse(catchment, with_clearings(short, [(1, 120)]))
+  expect lower.minutes[120..].all(minute => minute.culverts[1].blocked_percent == 0)
+  expect blockages(lower, 0, []) == [38]
+}
+
+test "a trial makes the clearings both without the dams and with them" {
+  storm = with_clearings(short, [(0, 120)])
+  trial = try_dams(example(), storm, [example_dam(village_beck, 710)])
+  expect depths(trial.before) == [0, 0, 0, 0, 0] and depths(trial.after) == [0, 0, 0, 0, 379]
+  expect trial.is_any_worse_off
+}
+
+test "a plan makes each storm's own clearings" {
+  threats = [
+    Threat { storm: with_clearings(short, [(0, 120)]), weight: 10 },
+    Threat { storm: long, weight: 5 },
+  ]
+
+  head = Site { dams: [example_dam(moor_beck, 1000)], cost: 1000 }
+  plan = plan_dams(example(), threats, [head], 1000)
+  expect plan.harm_today == 8120 and plan.effects[0].depths.all(house => house.before_mm == 0)
+  expect plan.stages == [Stage { site: 0, spent: 1000, harm_left: 2435 }]
+}
+
+test "a clearing with no culvert is refused, and in a plan that's its storm's fault" {
+  stray = with_clearings(short, [(0, 120), (1, 120), (2, 120)])
+  expect rehearse(example(), stray) fails :clearing_has_no_culvert(1)
+  expect try_dams(example(), stray, [example_dam(moor_beck, 1000)]) fails :clearing_has_no_culvert(
+    1
+  )
+
+  threats = [long, stray].map(storm => Threat { storm, weight: 1 })
+  expect plan_dams(example(), threats, [], 0) fails :in_storm(1, :clearing_has_no_culvert(1))
+  expect describe(:clearing_has_no_culvert(1))
+    == "clearing 1 names a culvert that the map doesn't have"
+}

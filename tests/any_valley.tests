@@ -3,7 +3,7 @@
 import /model/catchment { Catchment, Culvert, Dam, Hillside, House, Place, Stream }
 import /model/report { Minute }
 import /model/samples { kept_apart, lined_with_houses, log_dam, onto }
-import /model/storm { Gauge, Storm }
+import /model/storm { Clearing, Gauge, Storm }
 import /model/units { Micrometers, Millimeters, Percent }
 import /valley { rehearse, try_dams }
 
@@ -71,7 +71,17 @@ fn valley_of(parts: Parts) -> Catchment {
   catchment
 }
 
-data Weather { readings: [[Micrometers; 3]; 2], wet_percent: Percent, evaporation: Micrometers }
+type CulvertNumber = Int where 0 <= it <= 1
+
+// A storm lasts 15 minutes, so some of these are after its end.
+type RotaMinute = Int where 0 <= it <= 17
+
+data Weather {
+  readings: [[Micrometers; 3]; 2],
+  wet_percent: Percent,
+  evaporation: Micrometers,
+  rota: List<(CulvertNumber, RotaMinute)> = [],
+}
 
 fn storm_of(weather: Weather) -> Storm {
   Storm {
@@ -80,6 +90,7 @@ fn storm_of(weather: Weather) -> Storm {
     minutes_after: 6,
     wet_percent: weather.wet_percent,
     evaporation_um_per_day: weather.evaporation,
+    clearings: weather.rota.map(((culvert, minute)) => Clearing { culvert, minute }),
   }
 }
 
@@ -237,4 +248,36 @@ test "no water further down ever stands above the level at a house" (
       expect minute.house_levels_mm[house_at(catchment, barriers[i])] >= level
     }
   }
+}
+
+test "a clearing changes nothing in any earlier minute" (
+  parts: Parts,
+  weather: Weather,
+  culvert: CulvertNumber,
+  minute: RotaMinute,
+) {
+  var cleared = storm_of(weather)
+  cleared.clearings.push(Clearing { culvert, minute })
+  expect rehearse(valley_of(parts), cleared).minutes.first_items(minute)
+    == rehearse(valley_of(parts), storm_of(weather)).minutes.first_items(minute)
+}
+
+test "a clearing in minute 0 gives the report of a culvert that's clear on the map" (
+  parts: Parts,
+  weather: Weather,
+  culvert: CulvertNumber,
+) {
+  var cleared = storm_of(weather), clear = valley_of(parts)
+  cleared.clearings.push(Clearing { culvert, minute: 0 })
+  clear.culverts[culvert].blocked_percent = 0
+  expect rehearse(valley_of(parts), cleared) == rehearse(clear, storm_of(weather))
+}
+
+test "the order of the clearings doesn't matter, and nor does listing them twice" (
+  parts: Parts,
+  weather: Weather,
+) {
+  shuffled = Weather { ..weather, rota: weather.rota.reversed() + weather.rota.sorted() }
+  expect rehearse(valley_of(parts), storm_of(shuffled))
+    == rehearse(valley_of(parts), storm_of(weather))
 }

@@ -7,7 +7,7 @@ import random
 import /model/catchment { Catchment, Culvert, Dam, Hillside, Place, Stream }
 import /model/report { Report }
 import /model/samples { at, beck, kept_apart, lined_with_houses, one_beck }
-import /model/storm { Gauge, Storm }
+import /model/storm { Clearing, Gauge, Storm }
 import /valley { rehearse }
 
 const tributaries = 3
@@ -31,6 +31,7 @@ data Cell {
   load: Load = Load {},
   flow: F64 = 0.0,
   blocked_percent: Int = 0,
+  has_been_cleared: Bool = false,
 }
 
 fn meters(millimeters: Int) -> F64 { F64(millimeters) / 1000.0 }
@@ -91,8 +92,9 @@ fn slot(width: F64, bottom: F64, top: F64, depth: F64) -> F64 {
 
 fn dam_depth(dam: Dam, volume: F64) -> F64 { meters(dam.gap_mm) + volume / F64(dam.pond_m2) }
 
-fn choked_percent(culvert: Culvert, debris: F64) -> F64 {
-  min(F64(culvert.blocked_percent) + 100.0 * debris / F64(culvert.chokes_at_kg), 100.0)
+fn choked_percent(culvert: Culvert, cell: Cell) -> F64 {
+  from_before = if cell.has_been_cleared { 0.0 } else { F64(culvert.blocked_percent) }
+  min(from_before + 100.0 * cell.load.debris / F64(culvert.chokes_at_kg), 100.0)
 }
 
 // The cubic meters a second that would leave a cell, if it held `volume`.
@@ -195,6 +197,15 @@ fn modeled(map: Catchment, storm: Storm, report: Report, steps_a_minute: Int) ->
   var slopes = List.filled(map.hillsides.size, Slope {}), states = List<State>()
   var streams = List.filled_by(map.streams.size, i => cells_of(map, i))
   for minute, reported in report.minutes {
+    for edit cells in streams {
+      for edit cell in cells {
+        if cell.kind is :culvert(culvert) and storm.clearings.has(Clearing { culvert, minute }) {
+          cell.load.debris = 0.0
+          cell.has_been_cleared = true
+        }
+      }
+    }
+
     var village = Load {}
     for _ in 0..steps_a_minute {
       var entering = List<(Place, Load)>()
@@ -306,8 +317,12 @@ fn some_storm(edit rng: random.Rng) -> Storm {
   }
 }
 
-fn load_in(state: State, kind: Kind) -> Load {
-  (state.cells.first_where(cell => cell.kind == kind) else panic("each is on a stream")).load
+fn some_clearings(edit rng: random.Rng, count: Int) -> List<Clearing> {
+  List.filled_by(count, _ => Clearing { culvert: rng.below(2), minute: rng.below(120) })
+}
+
+fn cell_in(state: State, kind: Kind) -> Cell {
+  state.cells.first_where(cell => cell.kind == kind) else panic("each is on a stream")
 }
 
 fn off_by(liters: Int, cubic_meters: F64) -> F64 { (F64(liters) - cubic_meters * 1000.0).abs() }
@@ -334,7 +349,8 @@ fn total(volumes: [F64]) -> F64 {
 // is overtopped and lets its debris go, and the two would then rightly differ.
 test "in the same steps, each share, store and pond is the plain model's but for rounding" {
   var rng = random.new(each(0..60))
-  (map, storm) = (some_valley(edit rng), some_storm(edit rng))
+  (map, showers) = (some_valley(edit rng), some_storm(edit rng))
+  storm = Storm { ..showers, clearings: some_clearings(edit rng, each(0, 3)) }
   report = rehearse(map, storm)
   for m, state in modeled(map, storm, report, steps_a_minute: 1) {
     minute = report.minutes[m]
@@ -349,18 +365,18 @@ test "in the same steps, each share, store and pond is the plain model's but for
     expect off_by(balance.evaporated, total(slopes.map(slope => slope.evaporated))) < drift
     expect off_by(balance.in_streams, total(state.cells.map(cell => cell.load.volume()))) < drift
     for i, dam in map.dams {
-      volume = load_in(state, :dam(i)).volume()
+      volume = cell_in(state, :dam(i)).load.volume()
       expect off_by(minute.dams[i].held, volume) < drift
       level = minute.dams[i].level_mm else continue
       expect is_about(level, site_mm(map, dam.place) + 1000.0 * dam_depth(dam, volume))
     }
 
     for i, culvert in map.culverts {
-      (load, crossing) = (load_in(state, :culvert(i)), minute.culverts[i])
-      expect off_by(crossing.pond.held, load.volume()) < drift
-      expect -0.1 < choked_percent(culvert, load.debris) - F64(crossing.blocked_percent) < 1.1
+      (cell, crossing) = (cell_in(state, :culvert(i)), minute.culverts[i])
+      expect off_by(crossing.pond.held, cell.load.volume()) < drift
+      expect -0.1 < choked_percent(culvert, cell) - F64(crossing.blocked_percent) < 1.1
       level = crossing.pond.level_mm else continue
-      depth = load.volume() / F64(culvert.pond_m2)
+      depth = cell.load.volume() / F64(culvert.pond_m2)
       expect is_about(level, site_mm(map, culvert.place) + 1000.0 * depth)
     }
   }

@@ -23,7 +23,7 @@ import ./model/promises {
 }
 import ./model/report { Report, Trial }
 import ./model/round { dams_of }
-import ./model/routing { rainfall, route }
+import ./model/routing { Run, rainfall, route }
 import ./model/sense {
   dams_are_apart, is_map_problem, is_storm_problem, map_makes_sense, storm_makes_sense,
 }
@@ -313,11 +313,8 @@ fn report_on(catchment: Catchment, network: Network, storm: Storm) -> Report {
   proved require map_makes_sense(catchment) and follows_the_map(network, catchment)
   claim keeps_the_rules(result, catchment, storm)
 
-  minutes = route(catchment, network, storm)
+  Run { minutes, ended_too_soon } = route(catchment, network, storm)
   tributaries = catchment.tributary_count()
-
-  // After the rain, water that's falling everywhere can only rise again behind a choking culvert.
-  last = minutes[minutes.size - 1]
   report = Report {
     floods: find_floods(catchment.houses, minutes),
     peak: find_peak(minutes),
@@ -325,7 +322,7 @@ fn report_on(catchment: Catchment, network: Network, storm: Storm) -> Report {
       tributaries,
       tributary => find_tributary_peak(minutes, tributary),
     ),
-    ended_too_soon: last.is_rising or last.is_choking,
+    ended_too_soon,
     minutes,
   }
 

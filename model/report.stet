@@ -12,8 +12,9 @@ pub data Report {
   peak: Peak,
   // Each tributary's own highest flow at the village.
   tributary_peaks: List<TributaryPeak>,
-  // Whether water was still rising somewhere at the end, or a culvert was still choking. If so,
-  // there may be worse to come, so run the storm again with more `minutes_after`.
+  // Whether water was still rising somewhere at the end, a culvert was still choking, or a
+  // later clearing could let out a flood. If so, there may be worse to come, so run the storm again
+  // with more `minutes_after`.
   ended_too_soon: Bool,
 }
 

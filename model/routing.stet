@@ -11,11 +11,12 @@ import ./levels {
 }
 import ./mix { Mix }
 import ./network { Network, Pool, Shape }
+import ./records { Records }
 import ./report { Balance, Crossing, Flow, Minute }
 import ./sense { map_makes_sense }
 import ./storm { Storm }
 import ./surface { Surface }
-import ./units { Index, Liters, Milligrams }
+import ./units { Index, Liters, Milligrams, Percent }
 import ./ways { feeds_the_next, is_fed }
 
 // The liters that the gauges have measured on some hillsides, after some minutes.
@@ -23,16 +24,19 @@ pub spec fn rainfall(hillsides: [Hillside], storm: Storm, elapsed: Int) -> Int {
   hillsides.sum(hillside => storm.measured(hillside.gauge, hillside.area_m2, elapsed))
 }
 
+pub data Run { minutes: List<Minute>, ended_too_soon: Bool }
+
 // Runs a storm from a dry start. The map and the storm have to have been checked.
-pub fn route(catchment: Catchment, network: Network, storm: Storm) -> List<Minute> {
+pub fn route(catchment: Catchment, network: Network, storm: Storm) -> Run {
   proved require map_makes_sense(catchment) and follows_the_map(network, catchment)
-  claim result.size == storm.duration() and every minute in result { minute.covers(catchment) }
-  claim every minute in result { minute.balance.adds_up() and minute.village.adds_up() }
-  claim every minute in result {
+  claim result.minutes.size == storm.duration()
+  claim every minute in result.minutes { minute.covers(catchment) }
+  claim every minute in result.minutes { minute.balance.adds_up() and minute.village.adds_up() }
+  claim every minute in result.minutes {
     lies_level(minute, catchment) and climbs_no_higher(minute, catchment)
   }
 
-  claim every m, minute in result {
+  claim every m, minute in result.minutes {
     minute.balance.rain == rainfall(catchment.hillsides, storm, m + 1)
   }
 
@@ -45,16 +49,83 @@ pub fn route(catchment: Catchment, network: Network, storm: Storm) -> List<Minut
       if clearing.minute == minute { water.clear(network, clearing.culvert) }
     }
 
-    before = water.held()
-    water.rain_on(catchment, network, storm, minute)
-    village = water.flow_down(network)
-    held = water.held()
-    is_rising = has_gained(before, held)
-    surface = Surface.new(network, held, water.outflows)
-    minutes.push(water.to_minute(catchment, network, surface, village, is_rising))
+    minutes.push(water.advance(catchment, network, storm, minute))
   }
 
-  minutes
+  // After the rain, water that's falling everywhere can only rise again behind a choking culvert,
+  // or below one that's cleared.
+  last = minutes[minutes.size - 1]
+  ended_too_soon = last.is_rising
+    or last.is_choking
+    or water.may_be_worse_once_cleared(catchment, network, storm, minutes)
+  Run { minutes, ended_too_soon }
+}
+
+// Moves the water for one minute, and returns how things then stand.
+fn Water.advance(
+  edit self,
+  catchment: Catchment,
+  network: Network,
+  storm: Storm,
+  minute: Size,
+) -> Minute {
+  proved require map_makes_sense(catchment) and follows_the_map(network, catchment)
+  proved require @is_dry_unless_fed(network) and @has_shares_for(catchment.tributary_count())
+  claim @is_dry_unless_fed(network) and @has_shares_for(catchment.tributary_count())
+  claim result.covers(catchment) and result.balance.adds_up() and result.village.adds_up()
+  claim lies_level(result, catchment) and climbs_no_higher(result, catchment)
+  claim result.balance.rain == @rain
+  claim @rain - old @rain
+    == rainfall(catchment.hillsides, storm, minute + 1)
+      - rainfall(catchment.hillsides, storm, minute)
+
+  before = @held()
+  @rain_on(catchment, network, storm, minute)
+  village = @flow_down(network)
+  held = @held()
+  is_rising = has_gained(before, held)
+  surface = Surface.new(network, held, @outflows)
+  @to_minute(catchment, network, surface, village, is_rising)
+}
+
+// Whether the clearings that are due after some minutes could bring worse than any of those had.
+// In the last of them, nothing was rising or choking.
+//
+// A clearing may be years away, so there's no waiting while nothing rises. That errs toward a
+// warning, since there's no less water now than there would be then.
+fn Water.may_be_worse_once_cleared(
+  take self,
+  catchment: Catchment,
+  network: Network,
+  storm: Storm,
+  minutes: [Minute],
+) -> Bool {
+  proved require map_makes_sense(catchment) and follows_the_map(network, catchment)
+  proved require @is_dry_unless_fed(network) and @has_shares_for(catchment.tributary_count())
+
+  late = storm.clearings.filter(due => due.minute >= minutes.size).sorted_by(due => due.minute)
+  if late.is_empty() { return false }
+
+  records = Records.new(minutes)
+  var minute = minutes.size, may_rise = false
+  for i, clearing in late {
+    if @blockage(catchment, network, clearing.culvert) > 0 { may_rise = true }
+    @clear(network, clearing.culvert)
+
+    // Debris could hold back a flood here that would really come after the debris had gone.
+    if @is_choking(catchment, network) { return true }
+
+    wait = late.get(i + 1).map(next => next.minute - clearing.minute) else Int.max_value()
+    for _ in 0..wait {
+      if not may_rise { break }
+      state = @advance(catchment, network, storm, minute)
+      if state.is_choking or records.are_broken_by(state) { return true }
+      may_rise = state.is_rising
+      minute += 1
+    }
+  }
+
+  false
 }
 
 fn has_gained(before: [Liters], after: [Liters]) -> Bool {
@@ -113,6 +184,10 @@ fn Water.dry(catchment: Catchment, network: Network) -> Water {
 // Carts off all that blocks one of the map's culverts.
 fn Water.clear(edit self, network: Network, culvert: Index) {
   @debris[network.culverts[culvert].pool] = 0
+}
+
+fn Water.blockage(self, catchment: Catchment, network: Network, culvert: Index) -> Percent {
+  blocked_percent(catchment.culverts[culvert], @debris[network.culverts[culvert].pool])
 }
 
 fn Water.rain_on(edit self, catchment: Catchment, network: Network, storm: Storm, minute: Size) {
@@ -285,7 +360,7 @@ fn Water.to_minute(
     dams: network.dams.map(dam => surface.behind(dam)),
     culverts: List.filled_by(network.culverts.size, i => Crossing {
       pond: surface.behind(network.culverts[i]),
-      blocked_percent: blocked_percent(catchment.culverts[i], @debris[network.culverts[i].pool]),
+      blocked_percent: @blockage(catchment, network, i),
     }),
     is_rising,
     is_choking: @is_choking(catchment, network),

@@ -112,3 +112,38 @@ test "a clearing with no culvert is refused, and in a plan that's its storm's fa
   expect describe(:clearing_has_no_culvert(1))
     == "clearing 1 names a culvert that the map doesn't have"
 }
+
+// The short storm's minutes are 0 to 1,499.
+fn some_late_minute() -> Int { each(1500, 1501, 100_000, Int.max_value()) }
+
+test "a clearing after the end changes nothing, if it would let out less than the storm did" {
+  storm = with_clearings(short, [(0, some_late_minute())])
+  expect rehearse(example(), storm) == rehearse(example(), short)
+  expect rehearse(stopped_up(), storm) == rehearse(stopped_up(), short)
+}
+
+test "a rehearsal ends too soon if a clearing after it would let a pond go onto a house" {
+  // The pond is bigger than the example's, and Weir House is lower.
+  var catchment = stopped_up()
+  catchment.culverts[0].pond_m2 = 3000
+  catchment.houses[4].doorstep_mm -= 200
+  left = rehearse(catchment, short)
+  expect depths(left)[4] == 0 and not left.ended_too_soon
+
+  followed = with_clearings(Storm { ..short, minutes_after: 1800 }, [(0, 1500)])
+  whole = rehearse(catchment, followed)
+  expect depths(whole)[4] > 0 and not whole.ended_too_soon
+
+  storm = with_clearings(short, [(0, some_late_minute())])
+  expect rehearse(catchment, storm) == Report { ..left, ended_too_soon: true }
+  expect plan_dams(catchment, [Threat { storm, weight: 1 }], [], 0) fails :storm_ends_too_soon(0)
+}
+
+test "a plan can be made with a rota that goes on all year" {
+  hourly = List.filled_by(365 * 24, hour => (0, hour * 60))
+  head = Site { dams: [example_dam(moor_beck, 1000)], cost: 1000 }
+  year = Threat { storm: with_clearings(big, hourly), weight: 1 }
+  day = Threat { storm: with_clearings(big, hourly[..25]), weight: 1 }
+  plan = plan_dams(example(), [year], [head], 1000)
+  expect plan == plan_dams(example(), [day], [head], 1000) and plan.stages.size == 1
+}

@@ -3,7 +3,7 @@
 
 import /model/catchment { Catchment, Culvert, Dam, Hillside, House }
 import /model/report { Minute, Report }
-import /model/samples { at, bare_hill, beck, log_dam, one_beck, pipe, steady_rain }
+import /model/samples { at, bare_hill, beck, log_dam, one_beck, pipe, steady_rain, with_clearings }
 import /model/storm { Storm }
 import /valley { rehearse }
 
@@ -138,4 +138,70 @@ test "a rehearsal that stops before a pond drains and lets debris by says so" (t
   expect minutes[399].culverts[0].blocked_percent > minutes[drained].culverts[0].blocked_percent
   for m in rain_minutes..worst { expect minutes[m].is_rising or minutes[m].is_choking }
   expect rehearsed_tail(tail, drained).ended_too_soon
+}
+
+// Culverts that are badly blocked, and are cleared during a flood or well after it.
+data Visit { is_lower: Bool, hour: Digit, minute: Digit }
+data Chore { scene: Scene, open: [Digit; 2], sturdy: Bool, visits: [Visit; 3] }
+
+fn rehearsed_chore(chore: Chore, minutes: Int) -> Report {
+  var catchment = valley_of(chore.scene)
+  for i, edit culvert in catchment.culverts {
+    culvert.blocked_percent = min(120 - chore.open[i] * 10, 100)
+    culvert.pond_m2 *= 4
+    if chore.sturdy { culvert.chokes_at_kg = 1_000_000 }
+  }
+
+  rota = chore.visits.map(
+    visit => (if visit.is_lower { 1 } else { 0 }, visit.hour * 60 + visit.minute * 2)
+  )
+
+  rehearse(catchment, with_clearings(storm_of(chore.scene, minutes), rota))
+}
+
+test "a rehearsal that stops before a clearing brings the worst says so" (chore: Chore) {
+  minutes = rehearsed_chore(chore, 700).minutes
+  worst = last_record(minutes)
+
+  // The hard places to stop are the two ends of each spell in which nothing is rising or choking.
+  is_calm = minutes.map(minute => not (minute.is_rising or minute.is_choking))
+  for m in rain_minutes..worst {
+    if is_calm[m] and not (is_calm[m - 1] and is_calm[m + 1]) {
+      expect rehearsed_chore(chore, m + 1).ended_too_soon
+    }
+  }
+}
+
+// A beck with a house at its foot, below some culverts that are wholly blocked. A shower leaves
+// water standing behind them.
+fn rehearsed_ponds(culverts: [Culvert], rota: [(Int, Int)], minutes: Int) -> Report {
+  catchment = Catchment {
+    ..one_beck(),
+    hillsides: [Hillside { ..bare_hill(at(0, 0)), runoff_minutes: 60, debris_g_per_m3: 100 }],
+    culverts: culverts.map(culvert => Culvert { ..culvert, blocked_percent: 100 }),
+    houses: [House { beside: at(0, 1000), doorstep_mm: 1000 }],
+  }
+
+  shower = steady_rain(5000, 1, minutes_after: minutes - rain_minutes)
+  rehearse(catchment, with_clearings(Storm { ..shower, minutes_per_reading: rain_minutes }, rota))
+}
+
+test "a late clearing isn't taken for harmless because debris would choke the pipe again now" {
+  frail = [Culvert { ..pipe(at(0, 900)), chokes_at_kg: 1 }]
+  expect last_record(rehearsed_ponds(frail, [(0, 1500)], 1600).minutes) >= 1500
+  expect not rehearsed_ponds(frail, [], 120).ended_too_soon
+  expect rehearsed_ponds(frail, [(0, 1500)], 120).ended_too_soon
+}
+
+test "two late clearings bring the worst only if the second lets go the top of the first's flood" {
+  pipes =
+    [700, 900].map(meters => Culvert { ..pipe(at(0, meters)), diameter_mm: 500, spill_mm: 3000 })
+
+  in_turn = [(0, 2000), (1, 2006)]
+  expect last_record(rehearsed_ponds(pipes, in_turn, 2200).minutes) >= 2000
+  expect rehearsed_ponds(pipes, in_turn, 1500).ended_too_soon
+
+  harmless = [in_turn[..1], in_turn[1..], [(0, 2000), (1, 2000)]][each(0..3)]
+  expect last_record(rehearsed_ponds(pipes, harmless, 2200).minutes) < 1500
+  expect not rehearsed_ponds(pipes, harmless, 1500).ended_too_soon
 }

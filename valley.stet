@@ -21,6 +21,7 @@ import ./model/promises {
   accounts_for_sites, are_sound, can_be_planned, chosen_dams, is_plan_problem,
   is_safe_at_every_stage, sound_stages_are_safe, total_cost,
 }
+import ./model/replay { agree_until, is_replayed, replays_alike }
 import ./model/report { Report, Trial }
 import ./model/round { dams_of }
 import ./model/routing { Run, rainfall, route }
@@ -35,10 +36,27 @@ export fn rehearse(catchment: Catchment, storm: Storm) -> Report fails Problem {
   claim if succeeds { keeps_the_rules(result, catchment, storm) }
   claim if succeeds { makes_sense(catchment, storm) }
   claim if fails problem { is_fair_refusal(problem, catchment, storm) }
+  claim if succeeds {
+    Network.new(catchment) returns network
+      and every m, minute in result.minutes { is_replayed(minute, catchment, network, storm, m) }
+  }
 
   check_catchment(catchment)
   check_storm(storm, catchment)
   report_on(catchment, Network.new(catchment), storm)
+}
+
+// A clearing changes nothing in any earlier minute. Nor do the clearings' order and repeats change
+// any minute, since two such storms agree until the end.
+pub proof fn clearings_change_no_earlier_minute(catchment: Catchment, a: Storm, b: Storm, m: Size) {
+  require agree_until(a, b, m + 1)
+  claim if rehearse(catchment, a) returns one and rehearse(catchment, b) returns other {
+    one.minutes.get(m) == other.minutes.get(m)
+  }
+
+  if map_makes_sense(catchment) {
+    if Network.new(catchment) returns network { replays_alike(catchment, network, a, b, m) }
+  }
 }
 
 // Runs a storm over the map as it is, and again with the proposed dams, and compares the two. The
@@ -310,8 +328,9 @@ spec fn is_from_trial(effect: Effect, catchment: Catchment, storm: Storm, dams: 
 }
 
 fn report_on(catchment: Catchment, network: Network, storm: Storm) -> Report {
-  proved require map_makes_sense(catchment) and follows_the_map(network, catchment)
+  proved require makes_sense(catchment, storm) and follows_the_map(network, catchment)
   claim keeps_the_rules(result, catchment, storm)
+  claim every m, minute in result.minutes { is_replayed(minute, catchment, network, storm, m) }
 
   Run { minutes, ended_too_soon } = route(catchment, network, storm)
   tributaries = catchment.tributary_count()

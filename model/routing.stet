@@ -12,6 +12,7 @@ import ./levels {
 import ./mix { Mix }
 import ./network { Network, Pool, Shape }
 import ./records { Records }
+import ./replay { is_replayed, water_after }
 import ./report { Balance, Crossing, Flow, Minute }
 import ./sense { map_makes_sense }
 import ./storm { Storm }
@@ -40,16 +41,21 @@ pub fn route(catchment: Catchment, network: Network, storm: Storm) -> Run {
     minute.balance.rain == rainfall(catchment.hillsides, storm, m + 1)
   }
 
+  claim every m, minute in result.minutes { is_replayed(minute, catchment, network, storm, m) }
+
+  // The water only ever learns of the present minute's clearings.
+  weather = storm.without_clearings()
   var water = Water.dry(catchment, network), minutes = List<Minute>()
   for minute in 0..storm.duration() {
-    invariant minutes.size == minute and water.rain == rainfall(catchment.hillsides, storm, minute)
-    invariant water.has_shares_for(catchment.tributary_count())
+    invariant minutes.size == minute
+      and water.rain == rainfall(catchment.hillsides, weather, minute)
+    invariant water.fits(catchment, network) and water.has_shares_for(catchment.tributary_count())
+    invariant water_after(catchment, network, storm, minute) is some(same)
+      and identical(same, water)
+    invariant every m, done in minutes { is_replayed(done, catchment, network, storm, m) }
 
-    for clearing in storm.clearings {
-      if clearing.minute == minute { water.clear(network, clearing.culvert) }
-    }
-
-    minutes.push(water.advance(catchment, network, storm, minute))
+    water.clear_each(network, storm.clearings_in(minute, catchment.culverts.size))
+    minutes.push(water.advance(catchment, network, weather, minute))
   }
 
   // After the rain, water that's falling everywhere can only rise again behind a choking culvert,
@@ -62,17 +68,20 @@ pub fn route(catchment: Catchment, network: Network, storm: Storm) -> Run {
 }
 
 // Moves the water for one minute, and returns how things then stand.
-fn Water.advance(
+pub fn Water.advance(
   edit self,
   catchment: Catchment,
   network: Network,
   storm: Storm,
   minute: Size,
 ) -> Minute {
-  proved require map_makes_sense(catchment) and follows_the_map(network, catchment)
-  proved require @is_dry_unless_fed(network) and @has_shares_for(catchment.tributary_count())
-  claim @is_dry_unless_fed(network) and @has_shares_for(catchment.tributary_count())
-  claim result.covers(catchment) and result.balance.adds_up() and result.village.adds_up()
+  proved require @fits(catchment, network)
+  claim @fits(catchment, network)
+  claim if (old self).has_shares_for(catchment.tributary_count()) {
+    @has_shares_for(catchment.tributary_count()) and result.covers(catchment)
+  }
+
+  claim result.balance.adds_up() and result.village.adds_up()
   claim lies_level(result, catchment) and climbs_no_higher(result, catchment)
   claim result.balance.rain == @rain
   claim @rain - old @rain
@@ -100,8 +109,7 @@ fn Water.may_be_worse_once_cleared(
   storm: Storm,
   minutes: [Minute],
 ) -> Bool {
-  proved require map_makes_sense(catchment) and follows_the_map(network, catchment)
-  proved require @is_dry_unless_fed(network) and @has_shares_for(catchment.tributary_count())
+  proved require @fits(catchment, network)
 
   late = storm.clearings.filter(due => due.minute >= minutes.size).sorted_by(due => due.minute)
   if late.is_empty() { return false }
@@ -138,7 +146,7 @@ fn has_gained(before: [Liters], after: [Liters]) -> Bool {
 
 // All of the rain so far. There's a Ground for each hillside, and a Mix and some debris for each
 // pool.
-type Water {
+pub type Water {
   grounds: List<Ground>,
   pools: List<Mix>,
   debris: List<Milligrams>,
@@ -168,7 +176,12 @@ spec fn Water.is_dry_unless_fed(self, network: Network) -> Bool {
     }
 }
 
-fn Water.dry(catchment: Catchment, network: Network) -> Water {
+// Whether this water can be moved over a map.
+pub spec fn Water.fits(self, catchment: Catchment, network: Network) -> Bool {
+  map_makes_sense(catchment) and follows_the_map(network, catchment) and @is_dry_unless_fed(network)
+}
+
+pub fn Water.dry(catchment: Catchment, network: Network) -> Water {
   Water {
     grounds: List.filled(catchment.hillsides.size, Ground {}),
     pools: List.filled(network.pools.size, Mix.empty(catchment.tributary_count())),
@@ -178,6 +191,23 @@ fn Water.dry(catchment: Catchment, network: Network) -> Water {
       0
     }),
     outflows: List.filled(network.pools.size, 0),
+  }
+}
+
+// Clears the map's culverts that are due, and leaves all other debris and all water where it is.
+pub fn Water.clear_each(edit self, network: Network, are_due: [Bool]) {
+  claim identical(self, Water { ..old self, debris: @debris }) and @debris.size == old @debris.size
+  claim every pool, debris in @debris {
+    debris
+      == if any i, culvert in network.culverts { culvert.pool == pool and are_due.get(i) == true } {
+        0
+      } else {
+        (old @debris)[pool]
+      }
+  }
+
+  for culvert, is_due in are_due {
+    if is_due { @clear(network, culvert) }
   }
 }
 

@@ -35,6 +35,22 @@ pub fn Storm.duration(self) -> Size {
   @gauges[0].readings_um.size * @minutes_per_reading + @minutes_after
 }
 
+pub fn Storm.without_clearings(self) -> Storm { Storm { ..self, clearings: [] } }
+
+// Whether each of the map's culverts is cleared in a minute.
+pub spec fn Storm.due_in(self, minute: Int, culverts: Int) -> [Bool] {
+  range_list(0, culverts).map(
+    culvert => @clearings.any(clearing => clearing.culvert == culvert and clearing.minute == minute)
+  )
+}
+
+pub fn Storm.clearings_in(self, minute: Index, culverts: Size) -> List<Bool> {
+  claim result == @due_in(minute, culverts)
+
+  due = @clearings.filter(clearing => clearing.minute == minute)
+  List.filled_by(culverts, culvert => due.has(Clearing { culvert, minute }))
+}
+
 // The liters that a gauge has measured on an area after some minutes: all of each reading that's
 // over, and the part of the present one that's in proportion to the time.
 pub spec fn Storm.measured(self, gauge: Int, area: Int, elapsed: Int) -> Int {

@@ -91,6 +91,10 @@ pub spec fn stands_at(pools: [Pool], barrier: Barrier, place: Place) -> Bool {
     and pool.place == site_of(place)
 }
 
+pub spec fn is_a_culvert(pools: [Pool], barrier: Barrier) -> Bool {
+  pools.get(barrier.pool) is some(pool) and pool.shape is :culvert(_, _)
+}
+
 pub spec fn follows_the_map(network: Network, map: Catchment) -> Bool {
   pools = network.pools
   is_laid_out(map, pools)
@@ -105,6 +109,7 @@ pub spec fn follows_the_map(network: Network, map: Catchment) -> Bool {
     and every i, mark in network.houses { is_at(map, pools, mark, map.houses[i].beside) }
     and every i, dam in network.dams { stands_at(pools, dam, map.dams[i].place) }
     and every i, culvert in network.culverts { stands_at(pools, culvert, map.culverts[i].place) }
+    and network.culverts.all(culvert => is_a_culvert(pools, culvert))
     and is_at(map, pools, network.village, map.village)
     and network.village_pool < pools.size
     and pools[network.village_pool].has(site_of(map.village))

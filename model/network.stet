@@ -4,8 +4,8 @@ import ./catchment { Catchment, Culvert, Place }
 import ./checks { downstream_first }
 import ./hydraulics { Pond, Reach }
 import ./layout {
-  ends_in_a_reach, follows_the_map, has_no_inlet, is_at, is_inlet, is_laid_out, is_linked, site_of,
-  stands_at,
+  ends_in_a_reach, follows_the_map, has_no_inlet, is_a_culvert, is_at, is_inlet, is_laid_out,
+  is_linked, site_of, stands_at,
 }
 import ./sense { has_place, map_makes_sense }
 import ./units { Meters }
@@ -105,7 +105,9 @@ spec fn Builder.is_sound(self, map: Catchment) -> Bool {
       if dam is some(barrier) { stands_at(@pools, barrier, map.dams[i].place) }
     }
     and every i, culvert in @culverts {
-      if culvert is some(barrier) { stands_at(@pools, barrier, map.culverts[i].place) }
+      if culvert is some(barrier) {
+        stands_at(@pools, barrier, map.culverts[i].place) and is_a_culvert(@pools, barrier)
+      }
     }
 }
 

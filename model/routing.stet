@@ -4,7 +4,7 @@ import ./catchment { Catchment, Hillside }
 import ./debris { blocked_percent, debris_at_start, may_pass, swept_off, washed_on }
 import ./ground { Ground }
 import ./hydraulics { released }
-import ./layout { drains_in_order, follows_the_map }
+import ./layout { drains_in_order, follows_the_map, is_a_culvert }
 import ./levels {
   climbs_no_higher, levels_are_read, lies_level, shows_the_surface, surface_climbs_no_higher,
   surface_lies_level,
@@ -196,14 +196,17 @@ pub fn Water.dry(catchment: Catchment, network: Network) -> Water {
 
 // Clears the map's culverts that are due, and leaves all other debris and all water where it is.
 pub fn Water.clear_each(edit self, network: Network, are_due: [Bool]) {
-  claim identical(self, Water { ..old self, debris: @debris }) and @debris.size == old @debris.size
-  claim every pool, debris in @debris {
-    debris
-      == if any i, culvert in network.culverts { culvert.pool == pool and are_due.get(i) == true } {
-        0
-      } else {
-        (old @debris)[pool]
-      }
+  proved require network.culverts.all(culvert => is_a_culvert(network.pools, culvert))
+  claim identical(self, Water { ..old self, debris: @debris })
+  claim every i, is_due in are_due {
+    if is_due {
+      network.culverts.get(i) is some(culvert) and @debris.get(culvert.pool) == 0
+    }
+  }
+
+  // What's taken out doesn't float on, and no dam or reach loses any.
+  claim every i, pool in network.pools {
+    @debris.get(i) == (old @debris).get(i) or (pool.shape is :culvert(_, _) and @debris.get(i) == 0)
   }
 
   for culvert, is_due in are_due {

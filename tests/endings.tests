@@ -205,3 +205,23 @@ test "two late clearings bring the worst only if the second lets go the top of t
   expect last_record(rehearsed_ponds(pipes, harmless, 2200).minutes) < 1500
   expect not rehearsed_ponds(pipes, harmless, 1500).ended_too_soon
 }
+
+test "a rehearsal ends too soon if a later clearing would wash a dam's debris down to a culvert" {
+  catchment = Catchment {
+    ..one_beck(),
+    hillsides: [bare_hill(at(0, 0)), Hillside { ..bare_hill(at(0, 400)), debris_g_per_m3: 100 }],
+    dams: [Dam { ..log_dam(at(0, 600)), crest_mm: 400, pond_m2: 1000 }],
+    culverts: [
+      Culvert { ..pipe(at(0, 300)), blocked_percent: 100 },
+      Culvert { ..pipe(at(0, 900)), diameter_mm: 2000 },
+    ],
+  }
+
+  shower = Storm { ..steady_rain(4000, 1, minutes_after: 580), minutes_per_reading: rain_minutes }
+  expect not rehearse(catchment, with_clearings(shower, [(1, 500)])).ended_too_soon
+
+  storm = with_clearings(shower, [(1, 500), (0, 700)])
+  minutes = rehearse(catchment, Storm { ..storm, minutes_after: 880 }).minutes
+  expect minutes[899].culverts[1].blocked_percent > minutes[699].culverts[1].blocked_percent
+  expect rehearse(catchment, storm).ended_too_soon
+}

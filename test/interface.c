@@ -90,6 +90,33 @@ static void test_a_trial_says_that_a_house_is_worse_off(void) {
   valley_drop_Trial(&result.ok);
 }
 
+static void test_a_culvert_is_cleared_and_a_stray_clearing_is_named(void) {
+  Scene s;
+  set_up(&s);
+  valley_Culvert culvert = {.place = {0, 500}, .diameter_mm = 1000, .road_mm = 2000,
+                            .spill_mm = 10000, .pond_m2 = 500, .blocked_percent = 60,
+                            .chokes_at_kg = 100};
+  s.catchment.culverts = (valley_CulvertList){&culvert, 1, 0};
+  valley_Clearing rota[] = {{.culvert = 0, .minute = INT64_MAX}, {.culvert = 0, .minute = 120}};
+  s.storm.clearings = (valley_ClearingList){rota, 2, 0};
+  valley_ReportOrProblem result = valley_rehearse(&s.catchment, &s.storm);
+  EXPECT(result.kind == valley_ReportOrProblem_ok);
+  EXPECT(result.ok.minutes.data[119].culverts.data[0].blocked_percent == 60);
+  EXPECT(result.ok.minutes.data[120].culverts.data[0].blocked_percent == 0);
+  valley_drop_Report(&result.ok);
+
+  rota[1].culvert = 1;
+  result = valley_rehearse(&s.catchment, &s.storm);
+  EXPECT(result.kind == valley_ReportOrProblem_failed);
+  EXPECT(result.failed.kind == valley_Problem_clearing_has_no_culvert);
+  EXPECT(result.failed.clearing_has_no_culvert == 1);
+
+  rota[1] = (valley_Clearing){.culvert = 0, .minute = -1};
+  valley_Heap heap = {0};
+  EXPECT(valley_try_rehearse(&heap, &s.catchment, &s.storm, &result) == valley_PANICKED);
+  valley_free_heap(&heap);
+}
+
 static void test_a_refused_plan_names_the_site_and_its_problem(void) {
   Scene s;
   set_up(&s);
@@ -135,6 +162,7 @@ static void test_weights_costs_and_budgets_have_their_ranges(void) {
 static void test_problems_keep_their_numbers(void) {
   EXPECT(valley_Problem_stream_has_no_length == 0 && valley_Problem_dam_span_too_short == 10);
   EXPECT(valley_Problem_too_much_rain == 18 && valley_Problem_dams_overlap == 19);
+  EXPECT(valley_Problem_clearing_has_no_culvert == 20);
 }
 
 static void test_a_number_out_of_range_stops_only_the_call(void) {
@@ -163,6 +191,7 @@ int main(void) {
   test_a_bad_map_is_described();
   test_overlapping_dams_are_both_named();
   test_a_trial_says_that_a_house_is_worse_off();
+  test_a_culvert_is_cleared_and_a_stray_clearing_is_named();
   test_a_refused_plan_names_the_site_and_its_problem();
   test_weights_costs_and_budgets_have_their_ranges();
   test_problems_keep_their_numbers();

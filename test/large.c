@@ -1,6 +1,7 @@
 // Rehearses a storm on a catchment far bigger than a village's, and checks the rules on what C
 // receives. It has 100 km of streams, 20 tributaries, 200 dams, 50 culverts and 1,000 houses.
-// It then plans for that storm, with all of the dams as one site.
+// It then plans for that storm, with all of the dams as one site. Last, it rehearses the storm with
+// a year's rota, in which each culvert is cleared once a day.
 //
 //     large DAYS
 #include <stdlib.h>
@@ -96,6 +97,29 @@ static void check_plan(valley_Catchment catchment, valley_Storm storm, const val
   valley_drop_Plan(&result.ok);
 }
 
+// The first clearing is in the seventh hour, and they follow each other every 20 minutes.
+static void check_rota(valley_Catchment catchment, valley_Storm storm, const valley_Report *left) {
+  enum { VISITS = 365 * CULVERTS, FIRST = 6 * 60 };
+  static valley_Clearing rota[VISITS];
+  for (int i = 0; i < VISITS; i++) {
+    int culvert = i % CULVERTS, day = i / CULVERTS;
+    rota[i] = (valley_Clearing){.culvert = culvert, .minute = FIRST + day * 24 * 60 + culvert * 20};
+  }
+  storm.clearings = (valley_ClearingList){rota, VISITS, 0};
+  valley_ReportOrProblem result = valley_rehearse(&catchment, &storm);
+  EXPECT(result.kind == valley_ReportOrProblem_ok);
+  check(&result.ok);
+
+  const valley_Minute *minutes = result.ok.minutes.data;
+  for (int i = 0; i < FIRST; i++) {
+    EXPECT(minutes[i].village.liters == left->minutes.data[i].village.liters);
+  }
+  valley_Clearing last = rota[CULVERTS - 1];
+  EXPECT(minutes[last.minute - 1].culverts.data[last.culvert].blocked_percent > 0);
+  EXPECT(minutes[last.minute].culverts.data[last.culvert].blocked_percent == 0);
+  valley_drop_Report(&result.ok);
+}
+
 int main(int argc, char **argv) {
   EXPECT(argc == 2);
   int64_t readings[HOURS] = {1000, 2000, 4000, 6000, 9000, 14000, 9000, 6000, 4000, 2000, 1000, 0};
@@ -108,5 +132,6 @@ int main(int argc, char **argv) {
   EXPECT(result.kind == valley_ReportOrProblem_ok);
   check(&result.ok);
   check_plan(catchment, storm, &result.ok);
+  check_rota(catchment, storm, &result.ok);
   valley_drop_Report(&result.ok);
 }

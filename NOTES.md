@@ -66,10 +66,10 @@
   pond may drain before it arrives, and so does what an overtopped dam has. None counts past a reach
   that isn't flowing.
 - It has also ended too soon if the clearings that are still to come could bring worse: more flow at
-  the village, a higher level there or at a house, or a fuller pond than in any of its minutes. So
-  it has if debris is on its way to choke a culvert after one of them. They're judged in their order
-  and at their intervals, but with no wait while no water is rising. So a distant one is judged by
-  the water that's there at the end, and a longer rehearsal may show that it does no harm.
+  the village, a higher level there or at a house, or a fuller pond than in any of its minutes.
+  Debris that would be on its way to choke a culvert after one of them counts too. They're judged in
+  their order and at their intervals, but with no wait while no water is rising. So a distant one is
+  judged by the water that's there at the end, and a longer rehearsal may show that it does no harm.
 - Several streams may leave the map. Water that doesn't pass the village has no share there.
 - A dam takes its water from the foot of the reach that it stands in, so a flood comes to it up to
   100 m late. Just below a dam, the stream has the depth of what the dam lets by.

@@ -62,6 +62,28 @@ with `valley_drop_Report`, `valley_drop_Trial` or `valley_drop_Plan`, and a guar
 Time and memory grow with the map and the storm. Three days on 100 km of streams with 1,000 houses
 take about 10 seconds and 80 MB, and the example's village takes a fifth of a second for a day.
 
+## Clearing a culvert
+
+A storm can list *clearings*, to try sending someone down with a rake. Each names a culvert by its
+position in the map's list, and a minute, counted from 0 as in a report. This clears the example's
+culvert two hours into the storm, and again an hour later:
+
+    valley_Clearing rota[] = {{.culvert = 0, .minute = 120}, {.culvert = 0, .minute = 180}};
+    storm.clearings = (valley_ClearingList){.data = rota, .size = 2, .capacity = 0};
+
+For no clearings, leave that field zeroed. The pipe is wholly clear at the start of the minute, and
+debris that arrives from then on chokes it afresh. In the example's storm, going in minute 120 keeps
+every house dry. Minute 60 is too early, and Bridge Cottage still has 207 mm. Look below the culvert
+too, since that's where its pond goes.
+
+The list can be in any order. A trial makes the clearings both without the dams and with them, and a
+plan makes each storm's own. A clearing for a culvert that the map doesn't have is refused.
+
+One rota can serve for every storm, since a clearing may be after a rehearsal's last minute. That
+changes nothing, **unless it could let out a worse flood than the rehearsal has shown.** The report
+then has `ended_too_soon`, and a plan treats it as any storm that ends too soon. Follow the storm
+for longer, or leave that clearing out.
+
 ## Plans
 
 A *threat* is a storm with a weight from 1 to 1,000 for how likely it is. A *site* is one or more
@@ -99,7 +121,7 @@ one trial.
 - **The level** at a house or the village is its own stream's, or that of the highest water further
   down if that's higher.
 - **Debris** is swept off by runoff and floats down. Dams catch it while they hold water, and it
-  chokes culverts.
+  chokes culverts until they're cleared.
 
 It hasn't been calibrated against a real flood, so use it to compare choices and not as a forecast.
 NOTES.md has its simplifications, and these are the limits to know when you enter a map:
@@ -134,6 +156,11 @@ These hold of every call that returns. valley.stet has the claims.
 - If no hillside's water runs past any place from a house down to just above another house or the
   village, the first house's level is no higher than its own bed or the other's level.
 
+**Clearings**
+- Two storms with the same weather, and the same clearings up to some minute, give the same figures
+  for that minute. So a clearing changes no level, flow or blockage in any earlier minute, and the
+  list's order and repeats change none in any minute.
+
 **Trials**
 - The report without the proposed dams is exactly what a rehearsal gives, wherever they are.
 - The change in the peak is the difference between the two reports' peaks. It's positive exactly
@@ -164,17 +191,20 @@ These hold of every call that returns. valley.stet has the claims.
   refused. The exception is a report of a circle, whose truth is only tested.
 - So no map with two dams that overlap is answered, whether they're its own or proposed. One that's
   refused for that has the two dams that are named, the lower number first, and they do overlap.
+- A storm that's refused for a clearing is told the first one that has no culvert.
 - Nor is a plan made with such a fault in its map, a storm or a site, with no storms, with a site
   that has no dams, or with a storm that ends too soon. What a `PlanProblem` says is true of the
   storm or the site that it names, with the same exception for a circle.
 
-Three more are proved of each minute's work inside the library, in model/routing.stet:
+Four more are proved of each minute's work inside the library, in model/routing.stet:
 - The level that's reported for a house or the village is exactly that of the highest water, in a
   stream or a pond, at any meter from there down its way.
 - A reach or a pond gains water only from its own hillsides and from what drains into it. Hillsides
   and other streams enter a reach only at its very top, so no liter reaches a place above where it
   came in.
 - A dam whose pond ends a minute empty has just the debris that it had before that minute.
+- Clearing leaves no debris in a pipe that's due, and moves no water. It changes no debris in a
+  reach or behind a dam, and adds none to any culvert.
 
 ## What's only tested
 
@@ -189,11 +219,14 @@ pond in a minute, and how deep its water stands.
   stream has water in it too. It's tried at every meter of generated valleys.
 - That a dam whose timbers the stream never reaches holds no water, and that one which never holds
   water changes no flow, level or blockage. It's tried a millimeter above generated floods.
+- That clearing a culvert in minute 0 gives the report of one that's clear on the map. It's tried on
+  generated valleys. That a clearing is made in its own minute and leaves other culverts alone is
+  tested by the wardens' cases, and against the plain model, whose 60 valleys are also given three.
 - That a proposed dam below the village changes no peak and no coincidence.
 - That a circle which is reported is real. It's tried on every way to join four streams.
 - Whether a pond is overtopped.
 - That a rehearsal which stops before the worst says that it ended too soon. It's tried by cutting
-  generated rehearsals short.
+  generated rehearsals short, including some with clearings still to come.
 - That each round chooses the best site, ties included, and that the better of the two plans is
   kept. Plans for 300 made-up valleys are compared with those made by hand from trials, and the
   wardens' own cases are tests.

@@ -157,9 +157,9 @@ These hold of every call that returns. valley.stet has the claims.
   village, the first house's level is no higher than its own bed or the other's level.
 
 **Clearings**
-- Two storms with the same weather, and the same clearings up to some minute, give the same figures
-  for that minute. So a clearing changes no level, flow or blockage in any earlier minute, and the
-  list's order and repeats change none in any minute.
+- Two rehearsals of a map with the same weather, and the same clearings up to some minute, give the
+  same figures for that minute. So a clearing changes no level, flow or blockage in any earlier
+  minute, and the list's order and repeats change none in any minute.
 
 **Trials**
 - The report without the proposed dams is exactly what a rehearsal gives, wherever they are.
@@ -220,8 +220,9 @@ pond in a minute, and how deep its water stands.
 - That a dam whose timbers the stream never reaches holds no water, and that one which never holds
   water changes no flow, level or blockage. It's tried a millimeter above generated floods.
 - That clearing a culvert in minute 0 gives the report of one that's clear on the map. It's tried on
-  generated valleys. That a clearing is made in its own minute and leaves other culverts alone is
-  tested by the wardens' cases, and against the plain model, whose 60 valleys are also given three.
+  generated valleys.
+- That a clearing is made in its own minute, and leaves other culverts alone. The wardens' cases are
+  tests, and the plain model's 60 valleys are compared with clearings as well as without.
 - That a proposed dam below the village changes no peak and no coincidence.
 - That a circle which is reported is real. It's tried on every way to join four streams.
 - Whether a pond is overtopped.

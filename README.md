@@ -134,7 +134,9 @@ NOTES.md has its simplifications, and these are the limits to know when you ente
 
 ## What's proved
 
-These hold of every call that returns. valley.stet has the claims.
+These hold of every call that returns. valley.stet has the claims. They say that the answers follow
+from the model's own flows and levels, and not that those are right. They also cover just the
+minutes that were rehearsed. That `ended_too_soon` warns of any worse to come is only tested.
 
 **Rain and shares**
 - A report has every minute of the storm, and each minute has an entry for every house, dam, culvert
@@ -150,34 +152,35 @@ These hold of every call that returns. valley.stet has the claims.
   first minute that it does. Every such house is listed, once.
 - The list is in order of that minute, then deepest first, and then in the caller's order. Its two
   depths are how far the level is over the doorstep in that minute, and at its worst.
-- No house, and nor the village, has a level below one that's reported further down its stream's
-  way, for a house, the village, a dam or a culvert. So a house is listed by the minute in which any
-  of those stands above its doorstep.
-- If no hillside's water runs past any place from a house down to just above another house or the
-  village, the first house's level is no higher than its own bed or the other's level.
+- The level at a house or the village is never below a level that's reported downstream of it. So a
+  house is listed as soon as any of those is above its doorstep.
+- Water that backs up a dry stream stays level. If no hillside feeds the stretch from a house down
+  to another house or the village, the upper house has its bed's level, or at most the lower one's.
 
 **Clearings**
-- Two rehearsals of a map with the same weather, and the same clearings up to some minute, give the
-  same figures for that minute. So a clearing changes no level, flow or blockage in any earlier
-  minute, and the list's order and repeats change none in any minute.
+- In a rehearsal, a clearing changes no level, flow or blockage in any earlier minute.
+- The list's order and repeats change none of those in any minute. That they don't change
+  `ended_too_soon` is only tested.
 
 **Trials**
 - The report without the proposed dams is exactly what a rehearsal gives, wherever they are.
+- The report with them keeps the rules above for rain, shares and houses. That it's what a rehearsal
+  with those dams gives, with the storm's clearings made, is only tested.
 - The change in the peak is the difference between the two reports' peaks. It's positive exactly
   when some minute with the dams has more water at the village than any minute without them.
 - The coincidences are exactly the pairs that the rules in NOTES.md pick out from the map and the
   two reports. Each is listed once, with the reports' own minute and flows.
-- If the dams raise the village's peak, and a slowed tributary and another bring over a tenth more
-  to it than they ever did together, the pair is listed. The other has to be at half of its own peak
-  or more, and not to have grown by over a tenth itself.
-- In each pair, the slowed tributary adds more to the other's flood than it added to that one's peak
-  without the dams.
+- If the dams raise the village's peak by piling a slowed tributary onto another, the pair is
+  listed. That means that at the new peak, the two bring over a tenth more than they ever did
+  together, while the other is at half of its own peak or more and has grown by a tenth at most.
+- The dams aren't blamed for an old meeting. In each pair, the slowed tributary brings more than it
+  did at the other's peak without them.
 - Each house's two depths are the furthest that the two reports' levels stand over its doorstep, or
   0. A trial says that a house is worse off exactly when one is deeper with the dams.
 
 **Plans**
-- After each stage, a rehearsal of any of the plan's storms leaves no house deeper than on the map
-  as it is, and doesn't end too soon.
+- After each stage, a rehearsal of any of the plan's storms floods no house deeper than on the map
+  as it is. Neither of those rehearsals has `ended_too_soon`.
 - The chosen sites cost no more than the budget, and no two dams overlap, counting the map's own.
 - The harm today, and each stage's money and harm, are the true sums. Each stage lowers the harm.
 - Every site is either chosen once or passed over once. Its reason is the first that applies to it
@@ -186,15 +189,15 @@ These hold of every call that returns. valley.stet has the claims.
   chosen dams, in order.
 
 **Refusals**
-- A map or a storm with any of the faults that a `Problem` can name is never answered.
-- What a `Problem` says is true of the thing that it names, so a sensible map and storm aren't
-  refused. The exception is a report of a circle, whose truth is only tested.
-- So no map with two dams that overlap is answered, whether they're its own or proposed. One that's
-  refused for that has the two dams that are named, the lower number first, and they do overlap.
-- A storm that's refused for a clearing is told the first one that has no culvert.
-- Nor is a plan made with such a fault in its map, a storm or a site, with no storms, with a site
-  that has no dams, or with a storm that ends too soon. What a `PlanProblem` says is true of the
-  storm or the site that it names, with the same exception for a circle.
+- A map or a storm with any of the faults that a `Problem` can name is never answered. That includes
+  two dams that overlap, whether they're the map's own or proposed. A map with none of those faults
+  may still be one that the model gets wrong.
+- No plan is made with such a fault in its map, a storm or a site. Nor is one made with no storms,
+  with a site that has no dams, or with a storm that has `ended_too_soon` on the map as it is.
+- What a `Problem` or a `PlanProblem` says is true of the thing that it names, so nothing is refused
+  without cause. The exception is a report that a stream flows in a circle, which is only tested.
+- Two dams that overlap are named with the lower number first. Of several clearings that have no
+  culvert, the first is named.
 
 Four more are proved of each minute's work inside the library, in model/routing.stet:
 - The level that's reported for a house or the village is exactly that of the highest water, in a

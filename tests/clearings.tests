@@ -1,22 +1,12 @@
 // Clears the culvert in the valley of examples/wardens.c, with the wardens' own storms and answers.
 
 import /model/catchment { Catchment, Culvert }
-import /model/floods { greatest_depths }
 import /model/plan { Site, Stage, Threat }
 import /model/report { Report }
 import /model/samples { at, with_clearings }
-import /model/storm { Gauge, Storm }
+import /model/storm { Storm }
 import /valley { describe, plan_dams, rehearse, try_dams }
-import ./example { example, example_dam, example_storm, moor_beck, village_beck }
-
-fn storm_of(mm_each_hour: [Int]) -> Storm {
-  gauge = Gauge { readings_um: mm_each_hour.map(mm => mm * 1000) }
-  Storm { ..example_storm(), gauges: [gauge], minutes_after: 1440 }
-}
-
-const short = storm_of([22])
-const big = storm_of([35])
-const long = storm_of([6; 6])
+import ./example { big, depths, example, example_dam, long, moor_beck, short, village_beck }
 
 // The example's valley, with its culvert wholly blocked.
 fn stopped_up() -> Catchment {
@@ -24,8 +14,6 @@ fn stopped_up() -> Catchment {
   catchment.culverts[0].blocked_percent = 100
   catchment
 }
-
-fn depths(report: Report) -> List<Int> { greatest_depths(5, report.floods).map(mm => Int(mm)) }
 
 // How blocked a culvert is in each of some minutes, and then at the end.
 fn blockages(report: Report, culvert: Int, minutes: [Int]) -> List<Int> {

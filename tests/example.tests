@@ -1,8 +1,10 @@
-// The valley, the storm and the dam of examples/wardens.c.
+// The valley, the storms and the dam of examples/wardens.c.
 
 import /model/catchment { Catchment, Culvert, Dam, Hillside, House, Stream }
+import /model/floods { greatest_depths }
+import /model/report { Report }
 import /model/samples { at, steady_rain }
-import /model/storm { Storm }
+import /model/storm { Gauge, Storm }
 
 pub const moor_beck = 0
 pub const mill_sike = 1
@@ -121,6 +123,18 @@ pub fn example_storm() -> Storm {
     evaporation_um_per_day: 1000,
   }
 }
+
+fn followed_for_a_day(mm_each_hour: [Int]) -> Storm {
+  gauge = Gauge { readings_um: mm_each_hour.map(mm => mm * 1000) }
+  Storm { ..example_storm(), gauges: [gauge], minutes_after: 1440 }
+}
+
+pub const short = followed_for_a_day([22])
+pub const big = followed_for_a_day([35])
+pub const long = followed_for_a_day([6; 6])
+
+// The greatest depth over each of the five doorsteps.
+pub fn depths(report: Report) -> List<Int> { greatest_depths(5, report.floods).map(mm => Int(mm)) }
 
 pub fn example_dam(stream: Int, meters: Int) -> Dam {
   Dam {

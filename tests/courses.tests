@@ -1,0 +1,63 @@
+// Dams that are entered as courses, in the valley of examples/wardens.c.
+
+import /model/catchment { Catchment, Dam }
+import /model/plan { PassedOver, Plan, Site, Stage, Threat }
+import /model/report { Ponding }
+import /valley { plan_dams, rehearse, try_dams }
+import ./example { big, depths, example, example_dam, long, moor_beck, short }
+
+fn course(gap_mm: Int, crest_mm: Int) -> Dam {
+  Dam { ..example_dam(moor_beck, 3000), gap_mm, crest_mm }
+}
+
+fn built(dams: [Dam]) -> Catchment { example().with_dams(dams) }
+
+test "a dam floods the same houses in two courses, in either order, or in ten" {
+  two: List<Dam> = [course(350, 900), course(900, 1500)]
+  ten = List.filled_by(10, i => course(350 + 115 * i, 465 + 115 * i))
+  catchment = built([two, two.reversed(), ten][each(0..3)])
+  expect depths(rehearse(catchment, short)) == [201, 0, 0, 0, 0]
+  expect depths(rehearse(catchment, long)) == [609, 309, 0, 0, 0]
+}
+
+test "a proposed course raises a built dam, and has its own part of the pond" {
+  trial = try_dams(built([course(350, 1500)]), short, [course(1500, 2200)])
+  expect depths(trial.before)[0] == 201 and depths(trial.after)[0] == 43
+  expect trial.after.minutes[139].dams == [
+    Ponding { held: 4_025_000, level_mm: 156_328, is_overtopped: true },
+    Ponding { held: 2_898_436, level_mm: 156_328, is_overtopped: false },
+  ]
+}
+
+// Each site costs 1,000 pounds.
+fn plan_of(catchment: Catchment, threats: [Threat], dams: [Dam], budget: Int) -> Plan {
+  plan_dams(catchment, threats, dams.map(dam => Site { dams: [dam], cost: 1000 }), budget)
+}
+
+const only_short: List<Threat> = [Threat { storm: short, weight: 10 }]
+
+test "a plan raises a built dam" {
+  threats = only_short + [Threat { storm: big, weight: 2 }, Threat { storm: long, weight: 5 }]
+  plan = plan_of(built([course(350, 1500)]), threats, [course(1500, 2200)], 1000)
+  expect plan.harm_today == 18_172
+  expect plan.stages == [Stage { site: 0, spent: 1000, harm_left: 8876 }]
+}
+
+test "any other dam at the same place overlaps, even if the two share no height" {
+  next = course(900, 1500)
+  other = each(
+    course(1000, 1500),
+    course(800, 1500),
+    Dam { ..next, span_mm: 9000 },
+    Dam { ..next, leak_percent: 5 },
+    Dam { ..next, pond_m2: 3501 },
+  )
+
+  expect try_dams(built([course(350, 900)]), short, [other]) fails :dams_overlap(0, 1)
+}
+
+test "a plan passes over timbers that would hang above a chosen dam" {
+  plan = plan_of(example(), only_short, [course(350, 1500), course(1600, 2200)], 2000)
+  expect plan.stages.map(stage => Int(stage.site)) == [0]
+  expect plan.passed_over == [PassedOver { site: 1, reason: :overlaps(0) }]
+}

@@ -29,7 +29,7 @@ pub fn find_overlap(catchment: Catchment) -> (Index, Index)? {
   proved require dams.all(dam => has_place(streams, dam.place) and dam.gap_mm < dam.crest_mm)
   claim if result is none { dams_are_apart(streams, dams) }
   claim if result is some((a, b)) {
-    a < b < dams.size and ponds_overlap(streams, dams[a], dams[b])
+    a < b < dams.size and ponds_overlap(streams, dams, dams[a], dams[b])
   }
 
   timbers = catchment.dams.map(dam => timbers_of(catchment, dam))

@@ -62,14 +62,16 @@ pub spec fn is_first_worse_off(worse: WorseOff, today: [Outcome], dammed: [Outco
 }
 
 // Whether a dam of one site overlaps a dam of another.
-pub spec fn clash(streams: [Stream], a: Site, b: Site) -> Bool {
-  a.dams.any(one => b.dams.any(other => ponds_overlap(streams, one, other)))
+pub spec fn clash(streams: [Stream], among: [Dam], a: Site, b: Site) -> Bool {
+  a.dams.any(one => b.dams.any(other => ponds_overlap(streams, among, one, other)))
 }
 
-spec fn clashes_with(brief: Brief, stage: Stage, site: Int) -> Bool {
+// Whether a site overlaps that of one of some stages, once it and all of them are built.
+spec fn clashes_with(brief: Brief, stages: [Stage], stage: Stage, site: Int) -> Bool {
+  among = brief.catchment.dams + chosen_dams(brief.sites, stages) + dams_at(brief.sites, site)
   brief.sites.get(stage.site) is some(built)
     and brief.sites.get(site) is some(other)
-    and clash(brief.catchment.streams, built, other)
+    and clash(brief.catchment.streams, among, built, other)
 }
 
 pub spec fn cost_of(sites: [Site], site: Int) -> Int { sites.get(site)?.cost else 0 }
@@ -85,7 +87,7 @@ pub spec fn harm_after(brief: Brief, stages: [Stage]) -> Int {
 
 // Whether a site gets past the first four reasons, and leaves this much harm.
 pub spec fn helps(brief: Brief, stages: [Stage], site: Index, harm: Int) -> Bool {
-  not stages.any(stage => clashes_with(brief, stage, site))
+  not stages.any(stage => clashes_with(brief, stages, stage, site))
     and rehearse_with(brief, stages, site) is some(dammed)
     and is_none_worse_off(brief.today, dammed)
     and not dammed.any(outcome => outcome.ended_too_soon)
@@ -95,7 +97,7 @@ pub spec fn helps(brief: Brief, stages: [Stage], site: Index, harm: Int) -> Bool
 
 // Whether a reason is true of a site, together with some stages, and no earlier reason is.
 pub spec fn is_true_reason(reason: Reason, brief: Brief, stages: [Stage], site: Index) -> Bool {
-  if stages.first_where(stage => clashes_with(brief, stage, site)) is some(stage) {
+  if stages.first_where(stage => clashes_with(brief, stages, stage, site)) is some(stage) {
     return reason is :overlaps(other) and other == stage.site
   }
 

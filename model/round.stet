@@ -127,7 +127,7 @@ fn sites_overlap(catchment: Catchment, a: Site, b: Site) -> Bool {
   spec streams = catchment.streams
   proved require streams_make_sense(streams)
   proved require dams_make_sense(streams, a.dams) and dams_make_sense(streams, b.dams)
-  claim result == clash(streams, a, b)
+  claim result == clash(streams, a.dams + b.dams, a, b)
 
   find_overlap(Catchment { ..catchment, dams: a.dams + b.dams }) is not none
 }

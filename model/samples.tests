@@ -91,10 +91,28 @@ pub fn runs_to(streams: [Stream], from: Place, to: Place) -> Bool {
   streams[from.stream].joins is some(junction) and runs_to(streams, junction, to)
 }
 
-// Whether one dam is on the other's way, and some height is within the timbers of both. If any is,
-// so is the one that's half a millimeter above one of their undersides.
+// Where a dam or a culvert really stands.
+pub fn site(place: Place) -> Place { at(place.stream, max(place.meters, 1)) }
+
+// Whether one dam is a course that lies on the other, or on some of the map's that do.
+fn lies_on(map: Catchment, upper: Dam, lower: Dam) -> Bool {
+  next = Dam { ..lower, place: upper.place, gap_mm: lower.crest_mm, crest_mm: upper.crest_mm }
+  site(upper.place) == site(lower.place)
+    and (upper == next or map.dams.any(middle => {
+      lower.crest_mm == middle.gap_mm
+        and middle.crest_mm <= upper.gap_mm
+        and lies_on(map, middle, lower)
+        and lies_on(map, upper, middle)
+    }))
+}
+
+// Two dams at one place overlap unless they're courses of one. Others do if one is on the other's
+// way, and some height is within the timbers of both. If any is, so is the one that's half a
+// millimeter above one of their undersides.
 pub fn overlap(map: Catchment, a: Dam, b: Dam) -> Bool {
-  sites = [a, b].map(dam => at(dam.place.stream, max(dam.place.meters, 1)))
+  sites = [a, b].map(dam => site(dam.place))
+  if sites[0] == sites[1] { return not (lies_on(map, a, b) or lies_on(map, b, a)) }
+
   beds = sites.map(site => map.bed(site))
   timbers = [(beds[0] + a.gap_mm, beds[0] + a.crest_mm), (beds[1] + b.gap_mm, beds[1] + b.crest_mm)]
 
@@ -108,7 +126,8 @@ pub fn overlap(map: Catchment, a: Dam, b: Dam) -> Bool {
 pub fn kept_apart(map: Catchment, proposed: [Dam]) -> List<Dam> {
   var kept = List<Dam>()
   for dam in proposed {
-    if not (map.dams + kept).any(other => overlap(map, dam, other)) { kept.push(dam) }
+    so_far = map.with_dams(kept)
+    if not so_far.dams.any(other => overlap(so_far, dam, other)) { kept.push(dam) }
   }
 
   kept

@@ -54,7 +54,7 @@ spec fn crosses_its_stream(streams: [Stream], dam: Dam) -> Bool {
 
 // Whether one dam is at the other's place or further down its way, and some height lies strictly
 // between the underside and the crest of both.
-pub spec fn ponds_overlap(streams: [Stream], a: Dam, b: Dam) -> Bool {
+pub spec fn hold_the_same_water(streams: [Stream], a: Dam, b: Dam) -> Bool {
   (at_a, at_b) = (site_of(a.place), site_of(b.place))
   bed_a = bed_level(streams, at_a.stream, at_a.meters)
   bed_b = bed_level(streams, at_b.stream, at_b.meters)
@@ -62,10 +62,48 @@ pub spec fn ponds_overlap(streams: [Stream], a: Dam, b: Dam) -> Bool {
     and max(bed_a + a.gap_mm, bed_b + b.gap_mm) < min(bed_a + a.crest_mm, bed_b + b.crest_mm)
 }
 
-pub spec fn dams_are_apart(streams: [Stream], dams: [Dam]) -> Bool {
-  every j in 0..dams.size {
-    every i in 0..j { not ponds_overlap(streams, dams[i], dams[j]) }
+// Whether two dams are at one place, with the same span, openness and pond.
+pub spec fn are_alike(a: Dam, b: Dam) -> Bool {
+  site_of(a.place) == site_of(b.place)
+    and a.span_mm == b.span_mm
+    and a.leak_percent == b.leak_percent
+    and a.pond_m2 == b.pond_m2
+}
+
+// Whether a height is a dam's crest, or that of some like it which lie directly on it and on one
+// another.
+pub spec fn is_built_up_to(dams: [Dam], dam: Dam, height: Int) -> Bool {
+  claim if result { height >= dam.crest_mm }
+  decreases height
+
+  height == dam.crest_mm or any course in dams {
+    course.gap_mm < height
+      and course.crest_mm == height
+      and are_alike(dam, course)
+      and is_built_up_to(dams, dam, course.gap_mm)
   }
+}
+
+// Whether two dams are at one place, and aren't courses of one dam. Any courses between them are in
+// `among`.
+pub spec fn are_misfits(among: [Dam], a: Dam, b: Dam) -> Bool {
+  site_of(a.place) == site_of(b.place)
+    and not (are_alike(a, b)
+      and (is_built_up_to(among, a, b.gap_mm) or is_built_up_to(among, b, a.gap_mm)))
+}
+
+pub spec fn ponds_overlap(streams: [Stream], among: [Dam], a: Dam, b: Dam) -> Bool {
+  hold_the_same_water(streams, a, b) or are_misfits(among, a, b)
+}
+
+pub spec fn are_apart_among(streams: [Stream], among: [Dam], dams: [Dam]) -> Bool {
+  every j in 0..dams.size {
+    every i in 0..j { not ponds_overlap(streams, among, dams[i], dams[j]) }
+  }
+}
+
+pub spec fn dams_are_apart(streams: [Stream], dams: [Dam]) -> Bool {
+  are_apart_among(streams, dams, dams)
 }
 
 pub spec fn dams_make_sense(streams: [Stream], dams: [Dam]) -> Bool {
@@ -137,7 +175,7 @@ pub spec fn is_map_problem(problem: Problem, map: Catchment) -> Bool {
       map.houses.get(i) is some(house) and is_below_bed(streams, house.doorstep_mm, house.beside)
     :village_off_map => not has_place(streams, map.village)
     :dams_overlap(a, b) =>
-      a < b < map.dams.size and ponds_overlap(streams, map.dams[a], map.dams[b])
+      a < b < map.dams.size and ponds_overlap(streams, map.dams, map.dams[a], map.dams[b])
     :hillside_has_no_gauge(_) | :no_readings | :gauge_is_uneven(_) | :too_much_rain => false
     :clearing_has_no_culvert(_) => false
   }

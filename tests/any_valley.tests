@@ -27,7 +27,7 @@ fn stacked(drawn: [Stream]) -> List<Stream> {
   streams
 }
 
-data Parts {
+pub data Parts {
   streams: [Stream; 4],
   hillsides: [Hillside; 3],
   dams: [Dam; 2],
@@ -36,7 +36,7 @@ data Parts {
   village: Place,
 }
 
-fn valley_of(parts: Parts) -> Catchment {
+pub fn valley_of(parts: Parts) -> Catchment {
   streams = stacked(parts.streams)
   var catchment = Catchment {
     streams,
@@ -71,19 +71,19 @@ fn valley_of(parts: Parts) -> Catchment {
   catchment
 }
 
-type CulvertNumber = Int where 0 <= it <= 1
+pub type CulvertNumber = Int where 0 <= it <= 1
 
 // A storm lasts 15 minutes, so some of these are after its end.
-type RotaMinute = Int where 0 <= it <= 17
+pub type RotaMinute = Int where 0 <= it <= 17
 
-data Weather {
+pub data Weather {
   readings: [[Micrometers; 3]; 2],
   wet_percent: Percent,
   evaporation: Micrometers,
   rota: List<(CulvertNumber, RotaMinute)> = [],
 }
 
-fn storm_of(weather: Weather) -> Storm {
+pub fn storm_of(weather: Weather) -> Storm {
   Storm {
     gauges: weather.readings.map(row => Gauge { readings_um: row.map(depth => depth) }),
     minutes_per_reading: 3,

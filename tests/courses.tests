@@ -1,10 +1,14 @@
-// Dams that are entered as courses, in the valley of examples/wardens.c.
+// Dams that are entered as courses, in the valley of examples/wardens.c and in made-up ones.
 
+import random
 import /model/catchment { Catchment, Dam }
 import /model/plan { PassedOver, Plan, Site, Stage, Threat }
-import /model/report { Ponding }
+import /model/report { Minute, Ponding, Report }
+import /model/storm { Storm }
 import /valley { plan_dams, rehearse, try_dams }
+import ./any_valley { Parts, Weather, storm_of, valley_of }
 import ./example { big, depths, example, example_dam, long, moor_beck, short }
+import ./whole_model { some_storm, some_valley }
 
 fn course(gap_mm: Int, crest_mm: Int) -> Dam {
   Dam { ..example_dam(moor_beck, 3000), gap_mm, crest_mm }
@@ -60,4 +64,66 @@ test "a plan passes over timbers that would hang above a chosen dam" {
   plan = plan_of(example(), only_short, [course(350, 1500), course(1600, 2200)], 2000)
   expect plan.stages.map(stage => Int(stage.site)) == [0]
   expect plan.passed_over == [PassedOver { site: 1, reason: :overlaps(0) }]
+}
+
+// Cuts each dam at up to four heights, and returns the courses in no order, each with the position
+// of its dam.
+fn divided(dams: [Dam], edit rng: random.Rng) -> List<(Int, Dam)> {
+  var courses = List<(Int, Dam)>()
+  for i, dam in dams {
+    var heights = List.filled_by(4, _ => dam.gap_mm + rng.below(dam.crest_mm - dam.gap_mm))
+    heights.extend([dam.gap_mm, dam.crest_mm])
+    heights.sort()
+    heights.dedup()
+    for k in 1..heights.size {
+      var course = Dam { ..dam, gap_mm: heights[k - 1], crest_mm: heights[k] }
+      if dam.place.meters <= 1 { course.place.meters = rng.below(2) }
+      courses.push((i, course))
+    }
+  }
+
+  rng.shuffle(edit courses)
+  courses
+}
+
+fn without_dams(report: Report) -> Report {
+  Report { ..report, minutes: report.minutes.map(minute => Minute { ..minute, dams: [] }) }
+}
+
+// What a course reports of its dam's pond. A millimeter is a liter on each square meter.
+fn plain_part(course: Dam, dam: Dam, pond: Ponding) -> Ponding {
+  (floor, brim) =
+    ((course.gap_mm - dam.gap_mm) * dam.pond_m2, (course.crest_mm - dam.gap_mm) * dam.pond_m2)
+
+  is_top = course.crest_mm == dam.crest_mm
+  held = pond.held.clamp(floor, if is_top { Int.max_value() } else { brim }) - floor
+  Ponding {
+    held,
+    level_mm: if held > 0 { pond.level_mm } else { none },
+    is_overtopped: if is_top { pond.is_overtopped } else { pond.held > brim },
+  }
+}
+
+fn expect_the_same_in_courses(map: Catchment, storm: Storm, edit rng: random.Rng) {
+  courses = divided(map.dams, edit rng)
+  undammed = Catchment { ..map, dams: [] }
+  whole = try_dams(undammed, storm, map.dams)
+  trial = try_dams(undammed, storm, courses.map(((_, course)) => course))
+  expect without_dams(trial.after) == without_dams(whole.after)
+  expect trial.coincidences == whole.coincidences
+  for m, minute in trial.after.minutes {
+    ponds = whole.after.minutes[m].dams
+    expect minute.dams == courses.map(((i, course)) => plain_part(course, map.dams[i], ponds[i]))
+  }
+}
+
+test "however dams are divided, the valley has the same flood, and the courses share each pond" {
+  var rng = random.new(each(0..60))
+  (map, storm) = (some_valley(edit rng), some_storm(edit rng))
+  expect_the_same_in_courses(map, storm, edit rng)
+}
+
+test "that's so of any valley" (parts: Parts, weather: Weather, seed: u32) {
+  var rng = random.new(seed)
+  expect_the_same_in_courses(valley_of(parts), storm_of(weather), edit rng)
 }

@@ -90,11 +90,10 @@ fn reports_with(job: Job, sites: [Int]) -> List<Report> {
 
 // Returns the first of the three reasons that are nothing to do with harm or money.
 fn objection(job: Job, today: [Report], chosen: [Int], site: Int) -> Reason? {
+  map = job.catchment.with_dams(dams_at(job, chosen + [site]))
   for other in chosen {
     for dam in job.sites[site].dams {
-      if job.sites[other].dams.any(built => overlap(job.catchment, built, dam)) {
-        return :overlaps(other)
-      }
+      if job.sites[other].dams.any(built => overlap(map, built, dam)) { return :overlaps(other) }
     }
   }
 
@@ -194,4 +193,17 @@ test "plans are those made by hand, for every reason to pass over a site or to k
 
 test "a plan for any such valley is the one made by hand" (seed: u32) {
   _ = check_plan(job_of(seed))
+}
+
+// Every site is some timber at one place, so it may only fit once another has been chosen.
+test "a plan whose sites are courses is the one made by hand" {
+  seed = each(0..40)
+  var job = Job { ..job_of(seed), budget: 20 }, rng = random.new(seed)
+  for edit site in job.sites {
+    gap_mm = 100 + rng.below(4) * 50
+    crest_mm = gap_mm + 50 + rng.below(5) / 4 * 50
+    site.dams = [Dam { ..log_dam(at(1, 200)), gap_mm, crest_mm, pond_m2: 900 }]
+  }
+
+  _ = check_plan(job)
 }

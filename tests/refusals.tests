@@ -163,3 +163,24 @@ test "of all the pairs of tiny dams, just those that overlap are refused" {
     }
   }
 }
+
+test "dams at one place are answered only if they're courses of one" {
+  dams = List.filled_by(4 * 2 * 2, n => Dam {
+    ..log_dam(at(1, n % 2)),
+    gap_mm: n % 4,
+    crest_mm: n % 4 + 1 + n / 4 % 2,
+    pond_m2: 1 + n / 8,
+  })
+
+  first_two = [dams[each(0..16)], dams[each(0..16)]].map(dam => dam)
+  for last in dams {
+    valley = tiny_valley().with_dams(first_two + [last])
+    pairs =
+      [(0, 1), (0, 2), (1, 2)].filter(((a, b)) => overlap(valley, valley.dams[a], valley.dams[b]))
+
+    match refusal(valley, shower) {
+      some(:dams_overlap(a, b)) => expect pairs.has((a, b))
+      other => expect other is none and pairs == []
+    }
+  }
+}

@@ -252,7 +252,7 @@ fn some_place(edit rng: random.Rng, streams: [Stream]) -> Place {
 }
 
 // Four streams in three tributaries, with a hillside on each, three dams and two culverts.
-fn some_valley(edit rng: random.Rng) -> Catchment {
+pub fn some_valley(edit rng: random.Rng) -> Catchment {
   var map = Catchment { ..one_beck(), streams: [], hillsides: [] }
   for i in 0..4 {
     joins = if i == 0 { none } else { some_place(edit rng, map.streams) }
@@ -307,7 +307,7 @@ fn some_valley(edit rng: random.Rng) -> Catchment {
 }
 
 // An hour of showers, which differ between the two gauges, and an hour after.
-fn some_storm(edit rng: random.Rng) -> Storm {
+pub fn some_storm(edit rng: random.Rng) -> Storm {
   Storm {
     gauges: List.filled_by(2, _ => Gauge { readings_um: List.filled_by(4, _ => rng.below(8000)) }),
     minutes_per_reading: 15,

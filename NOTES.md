@@ -1,6 +1,9 @@
 # Notes
 
 ## Open question
+- Is a dam's top course overtopped when its pond is above its crest? The ticket's rule says so, but
+  its case 2 says that the upper course isn't, at a level of 156,328. That course's crest is at
+  156,200, and the same timber as one dam is overtopped then, so the library follows the rule.
 - Should a clearing that's due after a rehearsal's last minute count at all? The ticket only says to
   accept it. It can let a pond go onto the houses below, so by rule 11 the rehearsal then says that
   it ended too soon, and a plan for that storm is refused. Any other late clearing changes nothing.
@@ -28,6 +31,7 @@
 17. In a plan, every site is either chosen once, or given a reason that's true.
 18. A clearing changes no level, flow or blockage in any earlier minute.
 19. Clearing a culvert in minute 0 gives the same report as having it clear on the map.
+20. A dam gives the valley the same flows, levels and blockages however it's divided into courses.
 
 ## Other rules
 - Minutes count from 0, and each gives the state at its end.
@@ -84,9 +88,14 @@
   - It's at half of its own peak too, or the village has more water than it ever did without them.
 - A doorstep below its stream's bed is refused, as are a dam that's shorter than its stream is wide
   and a storm of more than 10^15 liters.
-- Two dams overlap if one is at the other's place or further down its stream's way, even past a
-  junction, and some height lies strictly between the underside and the crest of both. Those are
-  measured from the bed, rounded up to the millimeter, and a dam at 0 m counts as at 1 m here too.
+- Dams at one place that lie directly on one another, with the same span, openness and pond, are
+  courses of one dam, whether built or proposed. Each reports the liters from its underside up to
+  the next course, and the top one has the rest. One that holds water reports the pond's level, and
+  is overtopped if that's above its own crest, by even less than a millimeter.
+- Any other two dams at one place overlap. So do two if one is further down the other's way, even
+  past a junction, and some height lies strictly between the underside and the crest of both. Those
+  are measured from the bed, rounded up to the millimeter, and a dam at 0 m counts as at 1 m here too.
+- A trial's map has to make sense by itself, so a proposed course can't fill a gap in a built dam.
 - The problem names the two dams, the lower number first. If several pairs overlap, it's any one of
   them, and a map's other faults are reported first. A dam in a culvert's pond is accepted.
 - A `Problem` keeps its number in C when others are added.
@@ -95,7 +104,8 @@
   that it ran, even if it ended too soon.
 - A plan's round tries each site that's not yet chosen, with its dams after those of the chosen
   ones. It passes a site over for the first of these that applies:
-  1. It overlaps a chosen site, and the earliest chosen of those is named.
+  1. It overlaps a chosen site, and the earliest chosen of those is named. Two courses don't overlap
+     once those between them are built, chosen or in the site itself.
   2. It leaves a house worse off than on the map as it is. The first such storm is named, with its
      first such house. A house may lose some of what an earlier stage gained for it.
   3. With it, a storm ends too soon, and the first such storm is named.

@@ -127,7 +127,10 @@ It hasn't been calibrated against a real flood, so use it to compare choices and
 NOTES.md has its simplifications, and these are the limits to know when you enter a map:
 
 - Hillsides much under a hectare drain too fast in light rain, so don't enter gardens one by one.
-- Dams that overlap are refused, and are to be entered as one.
+- Dams that overlap are refused, and are to be entered as one. So are two at one place, unless
+  they're *courses* of one dam: they lie directly on one another, and have the same span, openness
+  and pond. To try raising a built dam, propose a course on top of it. Each of a plan's sites has to
+  fit the map by itself, so offer two more courses as one site.
 - A dam's pond that lies in a culvert's is counted twice.
 - A dam on a flat stream may be credited with less than it does, since its timbers can stand in the
   water and hold none.
@@ -190,8 +193,9 @@ minutes that were rehearsed. That `ended_too_soon` warns of any worse to come is
 
 **Refusals**
 - A map or a storm with any of the faults that a `Problem` can name is never answered. That includes
-  two dams that overlap, whether they're the map's own or proposed. A map with none of those faults
-  may still be one that the model gets wrong.
+  two dams that overlap, whether they're the map's own or proposed, and so any two at one place that
+  aren't courses of one dam. A map with none of those faults may still be one that the model gets
+  wrong.
 - No plan is made with such a fault in its map, a storm or a site. Nor is one made with no storms,
   with a site that has no dams, or with a storm that has `ended_too_soon` on the map as it is.
 - What a `Problem` or a `PlanProblem` says is true of the thing that it names, so nothing is refused
@@ -222,6 +226,8 @@ pond in a minute, and how deep its water stands.
   stream has water in it too. It's tried at every meter of generated valleys.
 - That a dam whose timbers the stream never reaches holds no water, and that one which never holds
   water changes no flow, level or blockage. It's tried a millimeter above generated floods.
+- That a dam gives the valley the same flows, levels and blockages however it's divided into
+  courses, and what each course reports. The dams of made-up and generated valleys are cut at random.
 - That clearing a culvert in minute 0 gives the report of one that's clear on the map. It's tried on
   generated valleys.
 - That a clearing is made in its own minute, and leaves other culverts alone. The wardens' cases are

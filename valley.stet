@@ -85,8 +85,11 @@ export fn try_dams(catchment: Catchment, storm: Storm, proposed: [Dam]) -> Trial
   }
 
   claim if succeeds { makes_sense(catchment.with_dams(proposed), storm) }
+
+  // The map has to make sense without the proposed dams too, so they can't fill a gap in its own.
   claim if fails problem {
     is_fair_refusal(problem, catchment.with_dams(proposed), storm)
+      or (problem is :dams_overlap(_, _) and is_fair_refusal(problem, catchment, storm))
   }
 
   // What's proposed makes no difference to the report without it.

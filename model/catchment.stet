@@ -56,8 +56,10 @@ pub data Hillside {
   debris_g_per_m3: GramsPerCubicMeter,
 }
 
-// A leaky timber dam. Ordinary flows pass under it, and floods pond behind it. Dams whose ponds
-// would overlap are refused, so enter those as one.
+// A leaky timber dam. Ordinary flows pass under it, and floods pond behind it. Dams at one place
+// that lie directly on one another, with the same span, openness and pond, are courses of one dam.
+// Any others at one place are refused, as are those whose ponds would overlap, so enter those as
+// one.
 pub data Dam {
   place: Place,
   // The heights of the underside and the top of the timbers, above the bed.

@@ -99,7 +99,7 @@ pub fn check_catchment(catchment: Catchment) fails Problem {
   }
 
   if not is_on_map(catchment, catchment.village) { fail :village_off_map }
-  if find_overlap(catchment) is some((a, b)) { fail :dams_overlap(a, b) }
+  if find_overlap(catchment, catchment.dams) is some((a, b)) { fail :dams_overlap(a, b) }
 }
 
 fn check_streams(catchment: Catchment) fails Problem {

@@ -107,7 +107,10 @@ pub proof fn levels_are_read(minute: Minute, map: Catchment, network: Network, s
   require has_entries_for(minute, map)
     and surface.is_level_at(network.village, minute.village_level_mm)
   require every i, mark in network.houses { surface.is_level_at(mark, minute.house_levels_mm[i]) }
-  require every i, dam in network.dams { minute.dams[i].level_mm == surface.ponds_mm[dam.pool] }
+  require every i, dam in network.dams {
+    minute.dams[i].level_mm is none or minute.dams[i].level_mm == surface.ponds_mm[dam.pool]
+  }
+
   require every i, culvert in network.culverts {
     minute.culverts[i].pond.level_mm == surface.ponds_mm[culvert.pool]
   }

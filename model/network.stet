@@ -2,6 +2,7 @@
 
 import ./catchment { Catchment, Culvert, Place }
 import ./checks { downstream_first }
+import ./courses { Layer, whole_dam }
 import ./hydraulics { Pond, Reach }
 import ./layout {
   ends_in_a_reach, follows_the_map, has_no_inlet, is_a_culvert, is_at, is_inlet, is_laid_out,
@@ -48,7 +49,9 @@ pub data Network {
   pools: List<Pool>,
   // The pool that each hillside drains to.
   inlets: List<Size>,
+  // Courses of one dam have the same barrier, and each has its own layer of the pond.
   dams: List<Barrier>,
+  layers: List<Layer>,
   culverts: List<Barrier>,
   houses: List<Mark>,
   village: Mark,
@@ -78,6 +81,7 @@ pub fn Network.new(catchment: Catchment) -> Network {
     pools: builder.pools,
     inlets: catchment.hillsides.map(hillside => builder.pool_at(hillside.drains_to)),
     dams: builder.dams.map(dam => dam else panic("a checked dam is on its stream")),
+    layers: catchment.dams.map(dam => Layer.new(dam, whole_dam(catchment.dams, dam))),
     culverts: builder.culverts.map(pipe => pipe else panic("a checked culvert is on its stream")),
     houses: catchment.houses.map(house => builder.mark_at(catchment, house.beside)),
     village: builder.mark_at(catchment, catchment.village),
@@ -187,9 +191,15 @@ fn Builder.add_reach(
 
     if not (top.meters <= place.meters <= left_m) { continue }
     stream = catchment.streams[top.stream]
-    pond = Pond.behind_dam(catchment.dams[number], stream, catchment.bed(place))
-    pool = @add_pool(catchment, :dam(pond), reach, place, left_m)
-    @dams[number] = Barrier { pool, pond }
+    dam = whole_dam(catchment.dams, catchment.dams[number])
+    pond = Pond.behind_dam(dam, stream, catchment.bed(place))
+
+    // A dam's courses come one after another, and only the first adds a pool.
+    if not (@pools.last() is some(last) and last.shape is :dam(_) and last.place == place) {
+      _ = @add_pool(catchment, :dam(pond), reach, place, left_m)
+    }
+
+    @dams[number] = Barrier { pool: @pools.size - 1, pond }
     left_m = place.meters
   }
 

@@ -50,11 +50,25 @@ test "each pool comes after the one that it drains into" {
 }
 
 test "a dam holds back what enters at or above it, and nothing from below" {
-  low = Dam { ..log_dam(at(0, 730)), gap_mm: 100, crest_mm: 200 }
+  low = Dam { ..log_dam(at(0, 735)), gap_mm: 100, crest_mm: 200 }
   dams = [log_dam(at(0, 730)), log_dam(at(0, 0)), log_dam(at(0, 1000)), low]
-  for (meters, passed) in [(0, [1, 0, 3, 2][..]), (730, [0, 3, 2][..]), (731, [2][..])] {
+  for (meters, passed) in [
+    (0, [1, 0, 3, 2][..]),
+    (730, [0, 3, 2][..]),
+    (731, [3, 2][..]),
+    (736, [2][..]),
+  ] {
     catchment = Catchment { ..one_beck(), dams, hillsides: [bare_hill(at(0, meters))] }
     ponds = Network.new(catchment).dams.map(dam => dam.pool)
     expect way_down(catchment, at(0, meters)).filter_map(pool => ponds.find(pool)) == passed
   }
+}
+
+test "courses of one dam have one pool, which is apart from that of a culvert at their place" {
+  place = at(0, each(0, 730, 1000))
+  low = Dam { ..log_dam(place), gap_mm: 100, crest_mm: 200 }
+  whole = Catchment { ..one_beck(), dams: [Dam { ..low, crest_mm: 1000 }], culverts: [pipe(place)] }
+  network = Network.new(Catchment { ..whole, dams: [log_dam(place), low] })
+  expect network.pools == Network.new(whole).pools
+  expect network.dams.all(dam => dam.pool == network.culverts[0].pool + 1)
 }

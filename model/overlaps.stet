@@ -2,9 +2,13 @@
 // credited with the same water.
 
 import ./catchment { Catchment, Dam, Place, Stream }
+import ./courses { find_misfits }
 import ./layout { site_of }
 import ./network { cut_for }
-import ./sense { dams_are_apart, has_place, leaves_the_map, ponds_overlap, streams_make_sense }
+import ./sense {
+  are_apart_among, has_place, hold_the_same_water, leaves_the_map, ponds_overlap,
+  streams_make_sense,
+}
 import ./units { Index }
 import ./ways { runs_to, runs_within }
 
@@ -21,18 +25,36 @@ fn share_a_height(a: Timbers, b: Timbers) -> Bool {
   a.underside_mm < b.crest_mm and b.underside_mm < a.crest_mm
 }
 
-// Returns the positions of two dams that overlap, the lower number first, if any do.
-pub fn find_overlap(catchment: Catchment) -> (Index, Index)? {
+// Returns the positions of two of `dams` that overlap, the lower number first, if any do. They may
+// be just some of the map's, and the rest then only count as courses between them.
+pub fn find_overlap(catchment: Catchment, dams: [Dam]) -> (Index, Index)? {
   spec streams = catchment.streams
-  spec dams = catchment.dams
   proved require streams_make_sense(streams)
+  proved require catchment.dams.all(dam => dam.gap_mm < dam.crest_mm)
   proved require dams.all(dam => has_place(streams, dam.place) and dam.gap_mm < dam.crest_mm)
-  claim if result is none { dams_are_apart(streams, dams) }
+  claim if result is none { are_apart_among(streams, catchment.dams, dams) }
   claim if result is some((a, b)) {
-    a < b < dams.size and ponds_overlap(streams, dams, dams[a], dams[b])
+    a < b < dams.size and ponds_overlap(streams, catchment.dams, dams[a], dams[b])
   }
 
-  timbers = catchment.dams.map(dam => timbers_of(catchment, dam))
+  find_shared_water(catchment, dams) else find_misfits(catchment.dams, dams)
+}
+
+fn find_shared_water(catchment: Catchment, dams: [Dam]) -> (Index, Index)? {
+  spec streams = catchment.streams
+  proved require streams_make_sense(streams)
+  proved require dams.all(dam => has_place(streams, dam.place) and dam.gap_mm < dam.crest_mm)
+  claim if result is none {
+    every j in 0..dams.size {
+      every i in 0..j { not hold_the_same_water(streams, dams[i], dams[j]) }
+    }
+  }
+
+  claim if result is some((a, b)) {
+    a < b < dams.size and hold_the_same_water(streams, dams[a], dams[b])
+  }
+
+  timbers = dams.map(dam => timbers_of(catchment, dam))
   on_stream = by_stream(timbers, catchment.streams.size)
   for upper in 0..timbers.size {
     invariant every i in 0..upper {

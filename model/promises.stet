@@ -62,12 +62,12 @@ pub spec fn is_first_worse_off(worse: WorseOff, today: [Outcome], dammed: [Outco
 }
 
 // Whether a dam of one site overlaps a dam of another.
-pub spec fn clash(streams: [Stream], among: [Dam], a: Site, b: Site) -> Bool {
+spec fn clash(streams: [Stream], among: [Dam], a: Site, b: Site) -> Bool {
   a.dams.any(one => b.dams.any(other => ponds_overlap(streams, among, one, other)))
 }
 
 // Whether a site overlaps that of one of some stages, once it and all of them are built.
-spec fn clashes_with(brief: Brief, stages: [Stage], stage: Stage, site: Int) -> Bool {
+pub spec fn clashes_with(brief: Brief, stages: [Stage], stage: Stage, site: Int) -> Bool {
   among = brief.catchment.dams + chosen_dams(brief.sites, stages) + dams_at(brief.sites, site)
   brief.sites.get(stage.site) is some(built)
     and brief.sites.get(site) is some(other)

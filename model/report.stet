@@ -25,7 +25,8 @@ pub data Minute {
   village_level_mm: Int,
   // The level beside each of the map's houses.
   house_levels_mm: List<Int>,
-  // The water behind each of the map's dams and culverts.
+  // The water behind each of the map's dams and culverts. A course of a dam has the liters from its
+  // underside up to the next course, and the top one has the rest.
   dams: List<Ponding>,
   culverts: List<Crossing>,
   // Whether any reach or pond gained water in this minute.

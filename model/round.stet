@@ -6,10 +6,10 @@ import ./harm { Outcome, first_worse_off, harm_of, rehearse_all }
 import ./overlaps { find_overlap }
 import ./plan { PassedOver, Reason, Site, Stage }
 import ./promises {
-  are_outcomes, are_sound, chosen_dams, clash, cost_of, dams_at, harm_after, helps, is_built,
+  are_outcomes, are_sound, chosen_dams, clashes_with, cost_of, dams_at, harm_after, helps, is_built,
   is_true_reason, total_cost,
 }
-import ./sense { dams_make_sense, streams_make_sense }
+import ./sense { fits_among_more }
 import ./units { Cost, Harm, Index, Pounds }
 
 // Each site is in one of the three lists.
@@ -100,10 +100,8 @@ fn try_site(brief: Brief, stages: [Stage], site: Index) -> Offer fails Reason {
   claim if succeeds { result.site == site and result.is_open(brief, stages) }
   claim if fails reason { is_true_reason(reason, brief, stages, site) }
 
-  for stage in stages {
-    if sites_overlap(brief.catchment, brief.sites[stage.site], brief.sites[site]) {
-      fail :overlaps(stage.site)
-    }
+  if stages.first_where(stage => sites_overlap(brief, stages, stage, site)) is some(stage) {
+    fail :overlaps(stage.site)
   }
 
   dammed =
@@ -122,14 +120,19 @@ fn try_site(brief: Brief, stages: [Stage], site: Index) -> Offer fails Reason {
   Offer { site, cost, harm_off }
 }
 
-// A checked site's dams don't overlap each other, so any two that do are one from each.
-fn sites_overlap(catchment: Catchment, a: Site, b: Site) -> Bool {
-  spec streams = catchment.streams
-  proved require streams_make_sense(streams)
-  proved require dams_make_sense(streams, a.dams) and dams_make_sense(streams, b.dams)
-  claim result == clash(streams, a.dams + b.dams, a, b)
+// Whether a site overlaps that of one of the stages. The map and the other stages matter too, since
+// they may have courses between the two.
+fn sites_overlap(brief: Brief, stages: [Stage], stage: Stage, site: Index) -> Bool {
+  proved require stages.has(stage) and stage.site < brief.sites.size and site < brief.sites.size
+  claim result == clashes_with(brief, stages, stage, site)
 
-  find_overlap(Catchment { ..catchment, dams: a.dams + b.dams }) is not none
+  (chosen, tried) = (brief.sites[stage.site].dams, brief.sites[site].dams)
+  built = brief.catchment.with_dams(dams_of(brief.sites, stages) + tried)
+
+  // A checked site's dams don't overlap each other, so any two that do are one from each.
+  proof fits_among_more(built.streams, brief.catchment.dams, chosen, built.dams)
+  proof fits_among_more(built.streams, brief.catchment.dams, tried, built.dams)
+  find_overlap(built, chosen + tried) is not none
 }
 
 // Rehearses each storm with the chosen sites' dams, and then one more site's.

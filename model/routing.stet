@@ -390,7 +390,10 @@ fn Water.to_minute(
     village,
     village_level_mm: surface.level_at(network.village),
     house_levels_mm: network.houses.map(house => surface.level_at(house)),
-    dams: network.dams.map(dam => surface.behind(dam)),
+    dams: List.filled_by(
+      network.dams.size,
+      i => network.layers[i].part_of(surface.behind(network.dams[i])),
+    ),
     culverts: List.filled_by(network.culverts.size, i => Crossing {
       pond: surface.behind(network.culverts[i]),
       blocked_percent: @blockage(catchment, network, i),

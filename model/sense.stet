@@ -106,9 +106,49 @@ pub spec fn dams_are_apart(streams: [Stream], dams: [Dam]) -> Bool {
   are_apart_among(streams, dams, dams)
 }
 
-pub spec fn dams_make_sense(streams: [Stream], dams: [Dam]) -> Bool {
+spec fn dams_fit(streams: [Stream], among: [Dam], dams: [Dam]) -> Bool {
   dams.all(dam => crosses_its_stream(streams, dam) and dam.gap_mm < dam.crest_mm)
-    and dams_are_apart(streams, dams)
+    and are_apart_among(streams, among, dams)
+}
+
+pub spec fn dams_make_sense(streams: [Stream], dams: [Dam]) -> Bool {
+  dams_fit(streams, dams, dams)
+}
+
+// A site that makes sense with the map's dams still fits together when more are built.
+pub proof fn fits_among_more(streams: [Stream], own: [Dam], site: [Dam], more: [Dam]) {
+  require dams_make_sense(streams, own + site)
+  require own.all(dam => more.has(dam)) and site.all(dam => more.has(dam))
+  claim dams_fit(streams, more, site)
+
+  spec checked = own + site
+  prove every dam in site {
+    every other in site {
+      if is_built_up_to(checked, dam, other.gap_mm) { is_built_up_to(more, dam, other.gap_mm) }
+    }
+  } by {
+    stays_built_up(checked, more, dam, other.gap_mm)
+  }
+
+  prove every j in 0..site.size {
+    every i in 0..j { not ponds_overlap(streams, checked, site[i], site[j]) }
+  } by {
+    prove not ponds_overlap(streams, checked, checked[own.size + i], checked[own.size + j])
+  }
+}
+
+proof fn stays_built_up(dams: [Dam], more: [Dam], dam: Dam, height: Int) {
+  require dams.all(course => more.has(course))
+  claim if is_built_up_to(dams, dam, height) { is_built_up_to(more, dam, height) }
+  decreases height
+
+  prove every course in dams {
+    if course.gap_mm < height and is_built_up_to(dams, dam, course.gap_mm) {
+      is_built_up_to(more, dam, course.gap_mm)
+    }
+  } by {
+    if course.gap_mm < height { stays_built_up(dams, more, dam, course.gap_mm) }
+  }
 }
 
 pub spec fn map_makes_sense(map: Catchment) -> Bool {

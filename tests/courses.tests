@@ -27,9 +27,11 @@ test "a dam floods the same houses in two courses, in either order, or in ten" {
 test "a proposed course raises a built dam, and has its own part of the pond" {
   trial = try_dams(built([course(350, 1500)]), short, [course(1500, 2200)])
   expect depths(trial.before)[0] == 201 and depths(trial.after)[0] == 43
+
+  // The bed is at 154,000, so the pond is 128 mm over the upper crest.
   expect trial.after.minutes[139].dams == [
     Ponding { held: 4_025_000, level_mm: 156_328, is_overtopped: true },
-    Ponding { held: 2_898_436, level_mm: 156_328, is_overtopped: false },
+    Ponding { held: 2_898_436, level_mm: 156_328, is_overtopped: true },
   ]
 }
 
@@ -64,6 +66,19 @@ test "a plan passes over timbers that would hang above a chosen dam" {
   plan = plan_of(example(), only_short, [course(350, 1500), course(1600, 2200)], 2000)
   expect plan.stages.map(stage => Int(stage.site)) == [0]
   expect plan.passed_over == [PassedOver { site: 1, reason: :overlaps(0) }]
+}
+
+test "a proposed course can't fill a gap in the map's own dam, which has no report without it" {
+  gapped = built([course(350, 700), course(900, 1500)])
+  expect try_dams(gapped, short, [course(700, 900)]) fails :dams_overlap(0, 1)
+}
+
+test "a plan builds a course once those between it and the first are chosen" {
+  set_time_limit(120s)
+  courses = [course(1500, 2200), course(1400, 1500), course(350, 1400)]
+  plan = plan_of(example(), only_short, courses, 3000)
+  expect plan.stages.map(stage => Int(stage.site)) == [2, 1, 0]
+  expect plan.effects[0].depths[0].after_mm == 43
 }
 
 // Cuts each dam at up to four heights, and returns the courses in no order, each with the position

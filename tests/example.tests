@@ -136,6 +136,11 @@ pub const long = followed_for_a_day([6; 6])
 // The greatest depth over each of the five doorsteps.
 pub fn depths(report: Report) -> List<Int> { greatest_depths(5, report.floods).map(mm => Int(mm)) }
 
+// Some of the wardens' depths may be out by 2 mm.
+pub fn expect_depths_about(report: Report, expected: [Int; 5]) {
+  for house, mm in depths(report) { expect expected[house] - 2 <= mm <= expected[house] + 2 }
+}
+
 pub fn example_dam(stream: Int, meters: Int) -> Dam {
   Dam {
     place: at(stream, meters),

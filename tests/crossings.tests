@@ -1,0 +1,49 @@
+// More crossings in the valley of examples/wardens.c, with the wardens' own storms and answers.
+
+import /model/catchment { Catchment, Culvert }
+import /model/report { Report }
+import /model/samples { at }
+import /valley { rehearse }
+import ./example { example, expect_depths_about, long, moor_beck, short }
+
+fn with_culvert(take culvert: Culvert) -> Catchment {
+  var catchment = example()
+  catchment.culverts.push(culvert)
+  catchment
+}
+
+fn blocked_at_the_end(report: Report) -> List<Int> {
+  report.minutes[report.minutes.size - 1].culverts.map(culvert => Int(culvert.blocked_percent))
+}
+
+const ford = Culvert {
+  place: at(moor_beck, 6000),
+  diameter_mm: 300,
+  road_mm: 300,
+  spill_mm: 12_000,
+  pond_m2: 1,
+  blocked_percent: 100,
+  chokes_at_kg: 1_000_000,
+}
+
+test "a ford keeps no debris from the village's culvert" {
+  report = rehearse(with_culvert(ford), short)
+  expect_depths_about(report, [308, 8, 0, 0, 0])
+  expect blocked_at_the_end(report) == [38, 100]
+}
+
+test "a field pipe catches debris only until it's choked and the beck runs over it" {
+  catchment = with_culvert(Culvert {
+    ..ford,
+    diameter_mm: 600,
+    road_mm: 1000,
+    pond_m2: 100,
+    blocked_percent: 0,
+    chokes_at_kg: 50,
+  })
+
+  report = rehearse(catchment, short)
+  expect_depths_about(report, [85, 0, 0, 0, 0])
+  expect blocked_at_the_end(report) == [29, 100]
+  expect_depths_about(rehearse(catchment, long), [238, 0, 0, 0, 0])
+}

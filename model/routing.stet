@@ -287,6 +287,15 @@ fn Water.flow_down(edit self, network: Network) -> Flow {
     if pool.shape is :dam(_) and @pools[i].total == 0 { @debris.get(i) == (old @debris).get(i) }
   }
 
+  // Nor has a culvert that was wholly blocked already, and has its pond over the road.
+  claim every i, pool in network.pools {
+    if pool.shape is :culvert(pond, culvert) and (old @debris).get(i) is some(caught) {
+      if blocked_percent(culvert, caught) == 100 and pond.is_overtopped(@pools[i].total) {
+        @debris.get(i) == caught
+      }
+    }
+  }
+
   var at_village: Flow? = none, arrived: List<Milligrams> = List.filled(@debris.size, 0)
   for i, pool in reverse network.pools {
     invariant every k, mix in @pools {

@@ -140,6 +140,38 @@ test "a rehearsal that stops before a pond drains and lets debris by says so" (t
   expect rehearsed_tail(tail, drained).ended_too_soon
 }
 
+// Debris is still coming off a slow hillside when the flood has passed, and has a ford to cross.
+fn rehearsed_ford(tail: Tail, minutes: Int) -> Report {
+  hillside = Hillside {
+    ..bare_hill(at(0, 0)),
+    runoff_minutes: 40 + tail.lag * 4,
+    debris_g_per_m3: 30 + tail.debris * 3,
+  }
+
+  ford = Culvert { ..pipe(at(0, 800)), diameter_mm: 100, road_mm: 100 + tail.gap * 10, pond_m2: 1 }
+  catchment = Catchment {
+    ..one_beck(),
+    hillsides: [hillside],
+    culverts: [Culvert { ..ford, blocked_percent: 100 }, pipe(at(0, 900))],
+    houses: [House { beside: at(0, 890), doorstep_mm: 2500 }],
+  }
+
+  shower = steady_rain(4000, 1, minutes_after: minutes - rain_minutes)
+  rehearse(catchment, Storm { ..shower, minutes_per_reading: rain_minutes })
+}
+
+test "a rehearsal that stops while debris has yet to cross a ford says so" (tail: Tail) {
+  minutes = rehearsed_ford(tail, 400).minutes
+  blocked = minutes.map(minute => minute.culverts[1].blocked_percent)
+  expect blocked[399] == 100
+  for m in rain_minutes..400 {
+    if blocked[m] < 100 { expect minutes[m].is_rising or minutes[m].is_choking }
+  }
+
+  lull = minutes.find_where(minute => not minute.is_rising) else panic("the flood passes")
+  expect lull < last_record(minutes) and rehearsed_ford(tail, lull + 1).ended_too_soon
+}
+
 // Culverts that are badly blocked, and are cleared during a flood or well after it.
 data Visit { is_lower: Bool, hour: Digit, minute: Digit }
 data Chore { scene: Scene, open: [Digit; 2], sturdy: Bool, visits: [Visit; 3] }

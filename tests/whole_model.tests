@@ -31,6 +31,7 @@ data Cell {
   load: Load = Load {},
   flow: F64 = 0.0,
   blocked_percent: Int = 0,
+  began_wholly_blocked: Bool = false,
   has_been_cleared: Bool = false,
 }
 
@@ -51,7 +52,9 @@ fn cells_of(map: Catchment, stream: Int) -> List<Cell> {
     }
 
     for i, culvert in map.culverts {
-      if is_at(culvert.place, stream, m) { along.push(Cell { stream, kind: :culvert(i) }) }
+      if is_at(culvert.place, stream, m) {
+        along.push(Cell { stream, kind: :culvert(i), blocked_percent: culvert.blocked_percent })
+      }
     }
 
     is_foot = m == length
@@ -146,6 +149,11 @@ fn drain(map: Catchment, stream: Stream, edit cell: Cell, arrived: F64, seconds:
   var leaving = Load { debris: if is_caught { 0.0 } else { cell.load.debris * part } }
   is_empty = (1.0 - part) * volume < 0.001
   if cell.kind is :dam(_) and is_empty { leaving.debris = arrived }
+  if cell.kind is :culvert(i) and cell.began_wholly_blocked {
+    depth = (1.0 - part) * volume / F64(map.culverts[i].pond_m2)
+    if depth > meters(map.culverts[i].road_mm) { leaving.debris = arrived }
+  }
+
   cell.load.debris -= leaving.debris
   for t in 0..tributaries {
     leaving.water[t] = cell.load.water[t] * part
@@ -201,8 +209,11 @@ fn modeled(map: Catchment, storm: Storm, report: Report, steps_a_minute: Int) ->
       for edit cell in cells {
         if cell.kind is :culvert(culvert) and storm.clearings.has(Clearing { culvert, minute }) {
           cell.load.debris = 0.0
+          cell.blocked_percent = 0
           cell.has_been_cleared = true
         }
+
+        cell.began_wholly_blocked = cell.blocked_percent == 100
       }
     }
 

@@ -57,7 +57,9 @@
 - Dams never break or clog. Debris that comes to one in a minute that ends with its pond empty
   floats on under it in that minute. Otherwise the dam catches it, and keeps it until it's
   overtopped, even after the pond has drained.
-- A culvert catches all debris, even with water over its road, and keeps it until it's cleared.
+- If a culvert begins a minute wholly blocked, and ends it with its own pond over the road, the
+  debris that came in that minute floats on. Otherwise it catches all debris. It keeps what it has
+  caught until it's cleared.
 - A clearing makes a pipe wholly clear at the start of its minute, before any water moves. What
   blocked it on the map and what it has caught are carted off. Debris that arrives from that minute
   on chokes it afresh. Other culverts, and the debris that dams hold, aren't touched.
@@ -68,7 +70,7 @@
 - A rehearsal has ended too soon if any water is still rising, or if the debris that's on its way to
   a culvert would choke it by another whole percent. All that no dam has caught yet counts, since a
   pond may drain before it arrives, and so does what an overtopped dam has. None counts past a reach
-  that isn't flowing.
+  that isn't flowing, or past a culvert unless it's wholly blocked with its own pond over the road.
 - It has also ended too soon if the clearings that are still to come could bring worse: more flow at
   the village, a higher level there or at a house, or a fuller pond than in any of its minutes.
   Debris that would be on its way to choke a culvert after one of them counts too. They're judged in

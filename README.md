@@ -121,7 +121,8 @@ one trial.
 - **The level** at a house or the village is its own stream's, or that of the highest water further
   down if that's higher.
 - **Debris** is swept off by runoff and floats down. Dams catch it while they hold water, and it
-  chokes culverts until they're cleared.
+  chokes culverts until they're cleared. It floats over one that's wholly blocked, once its pond
+  is over the road.
 
 It hasn't been calibrated against a real flood, so use it to compare choices and not as a forecast.
 NOTES.md has its simplifications, and these are the limits to know when you enter a map:
@@ -131,6 +132,8 @@ NOTES.md has its simplifications, and these are the limits to know when you ente
   they're *courses* of one dam: they lie directly on one another, and have the same span, openness
   and pond. To try raising a built dam, propose a course on top of it. Each of a plan's sites has to
   fit the map by itself, so offer two more courses as one site.
+- Even the widest culvert catches all debris until it's choked, so leave off the map a bridge that
+  lets debris by. Enter a ford as a culvert that's 100% blocked, with a low road and a tiny pond.
 - A dam's pond that lies in a culvert's is counted twice.
 - A dam on a flat stream may be credited with less than it does, since its timbers can stand in the
   water and hold none.
@@ -209,7 +212,8 @@ Four more are proved of each minute's work inside the library, in model/routing.
 - A reach or a pond gains water only from its own hillsides and from what drains into it. Hillsides
   and other streams enter a reach only at its very top, so no liter reaches a place above where it
   came in.
-- A dam whose pond ends a minute empty has just the debris that it had before that minute.
+- A dam whose pond ends a minute empty has just the debris that it had before that minute. So has a
+  culvert that began it wholly blocked, and ends it with its own pond over the road.
 - Clearing leaves no debris in a pipe that's due, and moves no water. It changes no debris in a
   reach or behind a dam, and adds none to any culvert.
 

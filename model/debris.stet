@@ -25,6 +25,7 @@ pub fn washed_on(
   claim result <= debris
 
   if shape is :dam(_) and leaving == water { return arrived }
+  if is_swamped(shape, debris - arrived, water - leaving) { return arrived }
   if not lets_debris_go(shape, water - leaving, leaving) { return 0 }
   debris.mul_div(leaving, water, :floor) else never
 }
@@ -40,7 +41,15 @@ pub fn may_pass(
   if lets_debris_go(shape, held, outflow) { return has + coming }
 
   // A dam's pond may have drained by the time that the debris comes to it.
-  if shape is :dam(_) { coming } else { 0 }
+  if shape is :dam(_) or is_swamped(shape, has, held) { coming } else { 0 }
+}
+
+// Whether a pool is a culvert that's wholly blocked by what it has `caught`, and has its own pond
+// over the road.
+fn is_swamped(shape: Shape, caught: Milligrams, held: Liters) -> Bool {
+  shape is :culvert(pond, culvert)
+    and blocked_percent(culvert, caught) == 100
+    and pond.is_overtopped(held)
 }
 
 // Whether a pool that's left with `held` after a minute's `outflow` lets go of the debris it has.

@@ -140,19 +140,23 @@ test "a rehearsal that stops before a pond drains and lets debris by says so" (t
   expect rehearsed_tail(tail, drained).ended_too_soon
 }
 
-// Debris is still coming off a slow hillside when the flood has passed, and has a ford to cross.
+// Debris is still coming off a slow hillside when a quick one's flood has passed, and has a ford to
+// cross.
 fn rehearsed_ford(tail: Tail, minutes: Int) -> Report {
   hillside = Hillside {
     ..bare_hill(at(0, 0)),
     runoff_minutes: 40 + tail.lag * 4,
-    debris_g_per_m3: 30 + tail.debris * 3,
+    debris_g_per_m3: 28 + tail.debris,
   }
 
-  ford = Culvert { ..pipe(at(0, 800)), diameter_mm: 100, road_mm: 100 + tail.gap * 10, pond_m2: 1 }
+  ford = Culvert { ..pipe(at(0, 899)), diameter_mm: 100, road_mm: 100 + tail.gap * 10, pond_m2: 1 }
   catchment = Catchment {
     ..one_beck(),
-    hillsides: [hillside],
-    culverts: [Culvert { ..ford, blocked_percent: 100 }, pipe(at(0, 900))],
+    hillsides: [hillside, Hillside { ..bare_hill(at(0, 0)), area_m2: 500_000, runoff_minutes: 5 }],
+    culverts: [
+      Culvert { ..ford, blocked_percent: 100 },
+      Culvert { ..pipe(at(0, 900)), diameter_mm: 1500, road_mm: 4000, pond_m2: 20 },
+    ],
     houses: [House { beside: at(0, 890), doorstep_mm: 2500 }],
   }
 

@@ -1,8 +1,8 @@
 // Short streams that are nearly level.
 
-import /model/catchment { Catchment, Stream }
+import /model/catchment { Catchment, Hillside, Stream }
 import /model/plan { PassedOver, Site, Threat, WorseOff }
-import /model/samples { at }
+import /model/samples { at, bare_hill, beck, lined_with_houses, one_beck, steady_rain }
 import /valley { plan_dams, rehearse }
 import ./example { big, example, example_dam, expect_depths_about, short, village_beck }
 
@@ -32,4 +32,34 @@ test "nor do they hide that a dam would flood it" {
   expect plan.passed_over
       is [PassedOver { site: 0, reason: :leaves_worse_off(WorseOff { storm: 0, house: 4, by_mm }) }]
     and 369 <= by_mm <= 373
+}
+
+type Piece = Int where 1 <= it <= 10
+type Grade = Int where 5 <= it <= 100
+
+// Some nearly level streams, each of which may drop into the next, and then 100 m that fall by
+// `grade` millimeters in each.
+data Terrace { pieces: [(Piece, u8); 4], grade: Grade }
+
+test "on up to 40 level meters, water stands little deeper than it does below" (terrace: Terrace) {
+  var streams: List<Stream> = [Stream { ..beck(0, 100, 0), top_mm: 100 * terrace.grade }]
+  for i, (length_m, drop_mm) in terrace.pieces {
+    foot_mm = streams[i].top_mm + drop_mm
+    streams.push(Stream { ..beck(0, length_m, foot_mm, at(i, 0)), top_mm: foot_mm + 1 })
+  }
+
+  hillside = Hillside { ..bare_hill(at(4, 0)), runoff_minutes: 1 }
+  catchment = lined_with_houses(Catchment {
+    ..one_beck(),
+    streams,
+    hillsides: [hillside],
+    village: at(0, 100),
+  })
+
+  steady = rehearse(catchment, steady_rain(3600, 1, minutes_after: 1)).minutes[59]
+  below = steady.village_level_mm
+  for i, house in catchment.houses {
+    depth = steady.house_levels_mm[i] - house.doorstep_mm
+    expect below - 1 <= depth and depth * 4 <= below * 5
+  }
 }

@@ -28,6 +28,7 @@ type Kind = reach(Int, Int) | dam(Int) | culvert(Int) | village
 data Cell {
   stream: Int,
   kind: Kind,
+  slope: F64 = 0.0,
   load: Load = Load {},
   flow: F64 = 0.0,
   blocked_percent: Int = 0,
@@ -39,6 +40,26 @@ fn meters(millimeters: Int) -> F64 { F64(millimeters) / 1000.0 }
 
 fn is_at(place: Place, stream: Int, m: Int) -> Bool {
   place.stream == stream and max(place.meters, 1) == m
+}
+
+fn own_slope(stream: Stream) -> F64 {
+  meters(stream.top_mm - stream.foot_mm) / F64(stream.length_m)
+}
+
+// Walks up to 100 m down from a stream's top, a meter at a time.
+fn flowing_slope(map: Catchment, stream: Int) -> F64 {
+  var place = at(stream, 0), falls = List<F64>()
+  while falls.size < 100 {
+    here = map.streams[place.stream]
+    if place.meters == here.length_m {
+      place = here.joins else break
+    } else {
+      falls.push(own_slope(here))
+      place.meters += 1
+    }
+  }
+
+  max(own_slope(map.streams[stream]), total(falls) / F64(falls.size))
 }
 
 // Returns what a stream's water passes, from the top down.
@@ -69,7 +90,8 @@ fn cells_of(map: Catchment, stream: Int) -> List<Cell> {
     }
   }
 
-  cells
+  slope = flowing_slope(map, stream)
+  cells.map(cell => Cell { ..cell, slope })
 }
 
 // Returns how deep a cross section of water stands within a stream's banks, and above them.
@@ -79,13 +101,13 @@ fn depths(stream: Stream, section: F64) -> (F64, F64) {
   (in_banks, max(section - in_banks * width, 0.0) / (width + F64(stream.floodplain_m)))
 }
 
-fn reach_flow(stream: Stream, length: F64, volume: F64) -> F64 {
+fn reach_flow(stream: Stream, slope: F64, length: F64, volume: F64) -> F64 {
   (width, plain) = (meters(stream.width_mm), F64(stream.floodplain_m))
   (in_banks, over) = depths(stream, volume / length)
   area = width * (in_banks + over)
   channel = area * (area / (width + 2.0 * in_banks)).pow(2.0 / 3.0) / meters(stream.roughness)
   fields = plain * over.pow(5.0 / 3.0) / meters(stream.floodplain_roughness)
-  (channel + fields) * (meters(stream.top_mm - stream.foot_mm) / F64(stream.length_m)).sqrt()
+  (channel + fields) * slope.sqrt()
 }
 
 // The flow through a slot between two heights, with water standing `depth` deep behind it.
@@ -103,7 +125,7 @@ fn choked_percent(culvert: Culvert, cell: Cell) -> F64 {
 // The cubic meters a second that would leave a cell, if it held `volume`.
 fn flow_from(map: Catchment, stream: Stream, cell: Cell, volume: F64) -> F64 {
   match cell.kind {
-    :reach(top, foot) => reach_flow(stream, F64(max(foot - max(top - 1, 0), 1)), volume)
+    :reach(top, foot) => reach_flow(stream, cell.slope, F64(max(foot - max(top - 1, 0), 1)), volume)
     :dam(i) => {
       dam = map.dams[i]
       (gap, crest, span) = (meters(dam.gap_mm), meters(dam.crest_mm), meters(dam.span_mm))
@@ -113,7 +135,7 @@ fn flow_from(map: Catchment, stream: Stream, cell: Cell, volume: F64) -> F64 {
         + slot(span, crest, depth, depth)
       over_banks = max(gap - meters(stream.bank_mm), 0.0)
       section = meters(stream.width_mm) * gap + F64(stream.floodplain_m) * over_banks
-      max(ponded, reach_flow(stream, 1.0, section))
+      max(ponded, reach_flow(stream, cell.slope, 1.0, section))
     }
     :culvert(i) => {
       culvert = map.culverts[i]
@@ -394,10 +416,10 @@ test "in the same steps, each share, store and pond is the plain model's but for
 }
 
 // The depth at which a stream carries a flow.
-fn depth_mm(stream: Stream, flow: F64) -> F64 {
+fn depth_mm(stream: Stream, slope: F64, flow: F64) -> F64 {
   var section = 0.0, step = 64.0
   for _ in 0..26 {
-    if reach_flow(stream, 1.0, section + step) <= flow { section += step }
+    if reach_flow(stream, slope, 1.0, section + step) <= flow { section += step }
     step /= 2.0
   }
 
@@ -431,7 +453,7 @@ fn levels_mm(map: Catchment, state: State) -> List<List<F64>> {
         :village => {}
       }
 
-      depth = depth_mm(stream, cell.flow)
+      depth = depth_mm(stream, cell.slope, cell.flow)
       for m in first..=foot { own[m] = bed_mm(stream, m) + depth }
     }
 

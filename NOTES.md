@@ -46,6 +46,9 @@
   between it and the stream.
 - Water further down, in a pond or a stream, raises levels only. It moves no liters, slows no flow
   and drowns no outlet. The level that's reported for a dam or a culvert is its own pond's.
+- A stream under 100 m long flows at the mean slope of the 100 m of its way that begin at its top,
+  if that's steeper than its own. That's as much of the way as the map has, without the drops at
+  junctions. It holds under the stream's dams too, and moves no bed.
 - A pond has upright sides and the area that the caller gives, however deep it gets.
 - Whatever is at the same place as a dam or a culvert is just upstream of it, and a dam is upstream
   of a culvert. A dam, a culvert or the village at 0 m is put at 1 m.

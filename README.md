@@ -116,7 +116,8 @@ one trial.
 - **Soil** takes in rain in proportion to the room that it has left. The rest runs off, and both
   reach the stream after a lag.
 - **Streams** are cut into reaches of up to 100 m, which flow by Manning's formula and spill onto
-  a floodplain. A new reach begins wherever another stream or a hillside enters.
+  a floodplain. A new reach begins wherever another stream or a hillside enters. A stream under
+  100 m long flows at the mean slope of the first 100 m of its way, if that's steeper than its own.
 - **Dams and culverts** hold level ponds, which leave under, through and over them.
 - **The level** at a house or the village is its own stream's, or that of the highest water further
   down if that's higher.
@@ -128,6 +129,8 @@ It hasn't been calibrated against a real flood, so use it to compare choices and
 NOTES.md has its simplifications, and these are the limits to know when you enter a map:
 
 - Hillsides much under a hectare drain too fast in light rain, so don't enter gardens one by one.
+- On a level stretch of about 100 m or more, the water still stands too deep, and may flood a house
+  that would stay dry. That's so however many streams it's entered as.
 - Dams that overlap are refused, and are to be entered as one. So are two at one place, unless
   they're *courses* of one dam: they lie directly on one another, and have the same span, openness
   and pond. To try raising a built dam, propose a course on top of it. Each of a plan's sites has to
@@ -226,6 +229,8 @@ pond in a minute, and how deep its water stands.
   with sums worked by hand, and with two plain models. One has soil, junctions, dams, culverts and
   debris, and on 60 made-up valleys each share agrees with it to 20 liters a minute. On 30 of them,
   the level at every meter is compared every ten minutes, and agrees to 2.5 mm.
+- The slope that a short stream flows at. On up to 40 generated meters that are nearly level, water
+  stands at most a quarter deeper than it does below them.
 - That water which enters below a house never lifts the level there above its own, when the house's
   stream has water in it too. It's tried at every meter of generated valleys.
 - That a dam whose timbers the stream never reaches holds no water, and that one which never holds

@@ -19,7 +19,8 @@ pub data Catchment {
 pub data Place { stream: Index, meters: Meters }
 
 // A stretch of water with one slope and one cross section: a rectangular channel, set in a flat
-// floodplain. Where either changes, begin another stream.
+// floodplain. Where either changes, begin another stream. One under 100 m long flows at the mean
+// slope of the first 100 m of its way, if that's steeper than its own.
 pub data Stream {
   // The rain that enters this stream counts toward this tributary. They're numbered from 0, and
   // several streams can make up one.

@@ -1,28 +1,28 @@
-import ./hydraulics { Pond, Reach }
-import ./samples { at, beck, log_dam, pipe }
+import ./hydraulics { Pond }
+import ./samples { at, beck_reach, log_dam, pipe }
 
 test "debris floats down a reach with its share of the water" {
-  reach = Shape.reach(Reach.new(beck(0, 1000, 0), 100))
+  reach = Shape.reach(beck_reach())
   expect washed_on(reach, 900, 100, 3000, 1000) == 300
   expect washed_on(reach, 900, 0, 0, 0) == 0
 }
 
 test "a dam catches debris until it's overtopped, and an open culvert always does" {
-  pond = Pond.behind_dam(log_dam(at(0, 0)), beck(0, 1000, 0), 0)
+  pond = Pond.behind_dam(log_dam(at(0, 0)), beck_reach(), 0)
   expect washed_on(:dam(pond), 900, 100, 4_000_000, 1_000_000) == 0
   expect washed_on(:dam(pond), 900, 100, 5_000_000, 1_000_000) == 180
   expect washed_on(:culvert(pond, pipe(at(0, 0))), 900, 100, 5_000_000, 1_000_000) == 0
 }
 
 test "what comes to an empty dam floats on, and what it caught earlier stays" {
-  pond = Pond.behind_dam(log_dam(at(0, 0)), beck(0, 1000, 0), 0)
+  pond = Pond.behind_dam(log_dam(at(0, 0)), beck_reach(), 0)
   expect washed_on(:dam(pond), 900, 100, 5000, 5000) == 100
   expect washed_on(:dam(pond), 900, 100, 5001, 5000) == 0
   expect washed_on(:culvert(pond, pipe(at(0, 0))), 900, 100, 5000, 5000) == 0
 }
 
 test "debris that's coming may pass any dam, and what's caught only one that's overtopped" {
-  pond = Pond.behind_dam(log_dam(at(0, 0)), beck(0, 1000, 0), 0)
+  pond = Pond.behind_dam(log_dam(at(0, 0)), beck_reach(), 0)
   expect may_pass(:dam(pond), 900, 100, each(0, 3_000_000), each(0, 5000)) == 100
   expect may_pass(:dam(pond), 900, 100, 4_000_000, 5000) == 1000
   expect may_pass(:culvert(pond, pipe(at(0, 0))), 900, 100, 4_000_000, 5000) == 0

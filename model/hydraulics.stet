@@ -3,7 +3,7 @@
 
 import math { pi }
 import ./catchment { Culvert, Dam, Stream }
-import ./units { Liters, Meters, Percent }
+import ./units { Index, Liters, Meters, Percent }
 
 const liters_per_cubic_meter = 1000.0
 const seconds_per_minute = 60.0
@@ -26,6 +26,32 @@ pub fn released(water: Liters, flow_at: fn(Liters) -> F64) -> Liters {
   low
 }
 
+// Water crosses a shorter stream than this on the slope of its own surface, which the way below
+// draws down.
+const slope_span_m = 100
+
+// Returns the slope that one of a checked map's streams flows at. That's its own, or the mean of
+// the first 100 m of its way if that's steeper. Drops at junctions don't count.
+pub fn flowing_slope(streams: [Stream], index: Index) -> F64 {
+  stream = streams[index]
+
+  // `further` is how much more the way falls than it would at the stream's own slope.
+  var span_m: Int = stream.length_m, further = 0.0, next = stream.joins
+  while span_m < slope_span_m and next is some(junction) {
+    below = streams[junction.stream]
+    meters = min(below.length_m - junction.meters, slope_span_m - span_m)
+    further += F64(meters) * (bed_slope(below) - bed_slope(stream))
+    span_m += meters
+    next = below.joins
+  }
+
+  bed_slope(stream) + max(further, 0.0) / F64(span_m)
+}
+
+fn bed_slope(stream: Stream) -> F64 {
+  thousandths(stream.top_mm - stream.foot_mm) / F64(stream.length_m)
+}
+
 // A short length of a stream, in which the water has one depth.
 pub type Reach {
   length: F64,
@@ -37,8 +63,7 @@ pub type Reach {
   floodplain_ease: F64,
 }
 
-pub fn Reach.new(stream: Stream, length: Meters) -> Reach {
-  slope = thousandths(stream.top_mm - stream.foot_mm) / F64(stream.length_m)
+pub fn Reach.new(stream: Stream, slope: F64, length: Meters) -> Reach {
   Reach {
     length: F64(length),
     width: thousandths(stream.width_mm),
@@ -113,14 +138,14 @@ pub type Pond {
   crest_width: F64,
 }
 
-pub fn Pond.behind_dam(dam: Dam, stream: Stream, bed_mm: Int) -> Pond {
+pub fn Pond.behind_dam(dam: Dam, reach: Reach, bed_mm: Int) -> Pond {
   Pond {
     bed_mm,
     area: F64(dam.pond_m2),
     sill: thousandths(dam.gap_mm),
-    opening_width: thousandths(stream.width_mm),
+    opening_width: reach.width,
     opening_top: thousandths(dam.gap_mm),
-    free_flow: Reach.new(stream, stream.length_m).flow_at_depth(thousandths(dam.gap_mm)),
+    free_flow: reach.flow_at_depth(thousandths(dam.gap_mm)),
     leak_width: thousandths(dam.span_mm) * F64(dam.leak_percent) / 100.0,
     crest: thousandths(dam.crest_mm),
     crest_width: thousandths(dam.span_mm),

@@ -3,7 +3,7 @@
 import ./catchment { Catchment, Culvert, Place }
 import ./checks { downstream_first }
 import ./courses { Layer, whole_dam }
-import ./hydraulics { Pond, Reach }
+import ./hydraulics { Pond, Reach, flowing_slope }
 import ./layout {
   ends_in_a_reach, follows_the_map, has_no_inlet, is_a_culvert, is_at, is_inlet, is_laid_out,
   is_linked, site_of, stands_at,
@@ -135,6 +135,7 @@ fn Builder.add_stream(edit self, catchment: Catchment, index: Size) {
   claim @is_sound(catchment) and ends_in_a_reach(@pools)
 
   stream = catchment.streams[index]
+  slope = flowing_slope(catchment.streams, index)
   cuts = cuts_in(catchment, index)
   dams = dams_on(catchment, index)
   @firsts[index] = @pools.size
@@ -145,7 +146,7 @@ fn Builder.add_stream(edit self, catchment: Catchment, index: Size) {
     top = Place { stream: index, meters: if i == 0 { 0 } else { cuts[i - 1] + 1 } }
 
     // A reach that ends at the stream's very top still needs some length to hold water.
-    reach = Reach.new(stream, if i == 0 { max(cuts[i], 1) } else { cuts[i] - cuts[i - 1] })
+    reach = Reach.new(stream, slope, if i == 0 { max(cuts[i], 1) } else { cuts[i] - cuts[i - 1] })
 
     // This builds from the bottom up, so a dam at the same place as a culvert shields it.
     @add_culverts(catchment, reach, Place { stream: index, meters: cuts[i] })
@@ -190,9 +191,8 @@ fn Builder.add_reach(
     invariant top.meters <= left_m <= foot_m
 
     if not (top.meters <= place.meters <= left_m) { continue }
-    stream = catchment.streams[top.stream]
     dam = whole_dam(catchment.dams, catchment.dams[number])
-    pond = Pond.behind_dam(dam, stream, catchment.bed(place))
+    pond = Pond.behind_dam(dam, reach, catchment.bed(place))
 
     // A dam's courses come one after another, and only the first adds a pool.
     if not (@pools.last() is some(last) and last.shape is :dam(_) and last.place == place) {

@@ -1,6 +1,7 @@
 // Small maps and storms that the tests share.
 
 import ./catchment { Catchment, Culvert, Dam, Hillside, House, Place, Stream }
+import ./hydraulics { Reach }
 import ./report { Balance, Flow, Minute }
 import ./storm { Clearing, Gauge, Storm }
 import ./units { Liters }
@@ -22,6 +23,9 @@ pub fn beck(tributary: Int, length_m: Int, foot_mm: Int, joins: Place? = none) -
     floodplain_roughness: 100,
   }
 }
+
+// A reach of a `beck`.
+pub fn beck_reach(length_m: Int = 100) -> Reach { Reach.new(beck(0, 1000, 0), 0.01, length_m) }
 
 // A square kilometer with no soil, so that 3.6 mm of rain an hour gives a cubic meter a second.
 pub fn bare_hill(drains_to: Place) -> Hillside {

@@ -1,10 +1,13 @@
 // More crossings in the valley of examples/wardens.c, with the wardens' own storms and answers.
 
 import /model/catchment { Catchment, Culvert }
+import /model/plan { Site, Threat }
 import /model/report { Report }
 import /model/samples { at }
-import /valley { rehearse }
-import ./example { example, expect_depths_about, long, moor_beck, short }
+import /valley { describe, describe_plan_problem, plan_dams, rehearse, try_dams }
+import ./example {
+  depths, example, example_dam, expect_depths_about, long, moor_beck, short, village_beck,
+}
 
 fn with_culvert(take culvert: Culvert) -> Catchment {
   var catchment = example()
@@ -46,4 +49,28 @@ test "a field pipe catches debris only until it's choked and the beck runs over 
   expect_depths_about(report, [85, 0, 0, 0, 0])
   expect blocked_at_the_end(report) == [29, 100]
   expect_depths_about(rehearse(catchment, long), [238, 0, 0, 0, 0])
+}
+
+fn with_relief_pipe(meters: Int) -> Catchment {
+  with_culvert(Culvert {
+    ..example().culverts[0],
+    place: at(village_beck, meters),
+    diameter_mm: 600,
+  })
+}
+
+test "two culverts at one place are refused, and in a plan that's no storm's or site's fault" {
+  (catchment, dam) = (with_relief_pipe(500), example_dam(moor_beck, 3000))
+  words = "culverts 0 and 1 are at the same place"
+  expect rehearse(catchment, short) fails problem and describe(problem) == words
+  expect try_dams(catchment, short, [dam]) fails problem and describe(problem) == words
+
+  (threat, site) = (Threat { storm: short, weight: 10 }, Site { dams: [dam], cost: 1000 })
+  expect plan_dams(catchment, [threat], [site], 1000) fails problem
+    and problem is :in_map(_)
+    and describe_plan_problem(problem) == words
+}
+
+test "two culverts a meter apart are answered" {
+  expect depths(rehearse(with_relief_pipe(501), short)) == [1025, 725, 325, 0, 0]
 }

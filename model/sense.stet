@@ -1,7 +1,7 @@
 // What it means for a map and a storm to make sense, and for a Problem to be true of them. Only
 // claims use these, and they share no code with the checks.
 
-import ./catchment { Catchment, Dam, Hillside, Place, Stream }
+import ./catchment { Catchment, Culvert, Dam, Hillside, Place, Stream }
 import ./checks { Problem }
 import ./layout { site_of }
 import ./storm { Storm }
@@ -151,6 +151,12 @@ proof fn stays_built_up(dams: [Dam], more: [Dam], dam: Dam, height: Int) {
   }
 }
 
+pub spec fn culverts_are_apart(culverts: [Culvert]) -> Bool {
+  every j in 0..culverts.size {
+    every i in 0..j { site_of(culverts[i].place) != site_of(culverts[j].place) }
+  }
+}
+
 pub spec fn map_makes_sense(map: Catchment) -> Bool {
   streams = map.streams
   streams_make_sense(streams)
@@ -159,6 +165,7 @@ pub spec fn map_makes_sense(map: Catchment) -> Bool {
     and map.culverts.all(
       pipe => has_place(streams, pipe.place) and pipe.diameter_mm <= pipe.road_mm
     )
+    and culverts_are_apart(map.culverts)
     and map.houses.all(house => has_place(streams, house.beside))
     and map.houses.all(house => not is_below_bed(streams, house.doorstep_mm, house.beside))
     and has_place(streams, map.village)

@@ -4,7 +4,7 @@
 import /model/catchment { Catchment, Culvert, Dam, Hillside, House, Place, Stream }
 import /model/checks { Problem }
 import /model/samples {
-  at, bare_hill, beck, kept_apart, log_dam, one_beck, overlap, pipe, steady_rain,
+  at, bare_hill, beck, kept_apart, log_dam, one_beck, overlap, pipe, site, steady_rain,
 }
 import /model/storm { Gauge, Storm }
 import /valley { rehearse, try_dams }
@@ -118,6 +118,7 @@ fn is_sensible(map: Catchment, storm: Storm) -> Bool {
     and map.dams.all(dam => dam.span_mm >= map.streams[dam.place.stream].width_mm)
     and kept_apart(Catchment { ..map, dams: [] }, map.dams) == map.dams
     and map.culverts.all(culvert => culvert.road_mm >= culvert.diameter_mm)
+    and Set.of(map.culverts.map(culvert => site(culvert.place))).size == map.culverts.size
     and map.hillsides.all(hillside => hillside.gauge < storm.gauges.size)
     and storm.gauges.all(gauge => gauge.readings_um.size == 1)
 }

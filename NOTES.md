@@ -32,6 +32,7 @@
 18. A clearing changes no level, flow or blockage in any earlier minute.
 19. Clearing a culvert in minute 0 gives the same report as having it clear on the map.
 20. A dam gives the valley the same flows, levels and blockages however it's divided into courses.
+21. No map with two culverts at one place is answered.
 
 ## Other rules
 - Minutes count from 0, and each gives the state at its end.
@@ -103,6 +104,8 @@
 - A trial's map has to make sense by itself, so a proposed course can't fill a gap in a built dam.
 - The problem names the two dams, the lower number first. If several pairs overlap, it's any one of
   them, and a map's other faults are reported first. A dam in a culvert's pond is accepted.
+- The problem for two culverts at one place names them in the same way, and one at 0 m counts as at
+  1 m. All of a map's other faults are reported first, even dams that overlap.
 - A `Problem` keeps its number in C when others are added.
 - A house is worse off if its greatest depth over its doorstep is greater, by even a millimeter.
   Water that rises and stays off the doorstep doesn't count. A trial gives the depths of the minutes

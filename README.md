@@ -137,6 +137,9 @@ NOTES.md has its simplifications, and these are the limits to know when you ente
   fit the map by itself, so offer two more courses as one site.
 - Even the widest culvert catches all debris until it's choked, so leave off the map a bridge that
   lets debris by. Enter a ford as a culvert that's 100% blocked, with a low road and a tiny pond.
+- Two culverts at one place are refused, since the map can't say which the debris would go to. Enter
+  such a crossing as one pipe of the same total area. That's rough, since two pipes don't fill or
+  choke as one does.
 - A dam's pond that lies in a culvert's is counted twice.
 - A dam on a flat stream may be credited with less than it does, since its timbers can stand in the
   water and hold none.
@@ -200,14 +203,14 @@ minutes that were rehearsed. That `ended_too_soon` warns of any worse to come is
 **Refusals**
 - A map or a storm with any of the faults that a `Problem` can name is never answered. That includes
   two dams that overlap, whether they're the map's own or proposed, and so any two at one place that
-  aren't courses of one dam. A map with none of those faults may still be one that the model gets
-  wrong.
+  aren't courses of one dam. It also includes two culverts at one place. A map with none of those
+  faults may still be one that the model gets wrong.
 - No plan is made with such a fault in its map, a storm or a site. Nor is one made with no storms,
   with a site that has no dams, or with a storm that has `ended_too_soon` on the map as it is.
 - What a `Problem` or a `PlanProblem` says is true of the thing that it names, so nothing is refused
   without cause. The exception is a report that a stream flows in a circle, which is only tested.
-- Two dams that overlap are named with the lower number first. Of several clearings that have no
-  culvert, the first is named.
+- Two dams that overlap, or two culverts at one place, are named with the lower number first. Of
+  several clearings that have no culvert, the first is named.
 
 Four more are proved of each minute's work inside the library, in model/routing.stet:
 - The level that's reported for a house or the village is exactly that of the highest water, in a

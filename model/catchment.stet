@@ -77,7 +77,8 @@ pub data Dam {
 
 // A round pipe that carries a stream under a road. What it can't take ponds behind the road, and
 // then spills over it. It catches all debris until it's wholly blocked with its pond over the road,
-// so leave off the map a bridge that lets debris by.
+// so leave off the map a bridge that lets debris by. Two at one place are refused, so enter those
+// as one pipe of the same total area.
 pub data Culvert {
   place: Place,
   diameter_mm: WidthMillimeters,

@@ -2,11 +2,12 @@
 // tested against its type.
 
 import graph { Graph }
-import ./catchment { Catchment, Place, Stream }
+import ./catchment { Catchment, Culvert, Place, Stream }
+import ./network { cut_for }
 import ./overlaps { find_overlap }
 import ./sense {
-  is_map_problem, is_storm_problem, leaves_the_map, map_makes_sense, storm_makes_sense,
-  streams_make_sense, whole_rainfall,
+  are_at_one_place, culverts_are_apart, is_map_problem, is_storm_problem, leaves_the_map,
+  map_makes_sense, storm_makes_sense, streams_make_sense, whole_rainfall,
 }
 import ./storm { Storm, liters_on }
 import ./units { Index }
@@ -35,6 +36,7 @@ pub type Problem =
   | too_much_rain
   | dams_overlap(Index, Index)
   | clearing_has_no_culvert(Index)
+  | culverts_at_one_place(Index, Index)
 
 Problem is Shown {
   fn text(self) -> Text {
@@ -60,6 +62,7 @@ Problem is Shown {
       :too_much_rain => "the storm has more than {max_rain.with_commas()} liters of rain"
       :dams_overlap(a, b) => "dams {a} and {b} are so close that their ponds overlap"
       :clearing_has_no_culvert(i) => "clearing {i} names a culvert that the map doesn't have"
+      :culverts_at_one_place(a, b) => "culverts {a} and {b} are at the same place"
     }
   }
 }
@@ -100,6 +103,20 @@ pub fn check_catchment(catchment: Catchment) fails Problem {
 
   if not is_on_map(catchment, catchment.village) { fail :village_off_map }
   if find_overlap(catchment, catchment.dams) is some((a, b)) { fail :dams_overlap(a, b) }
+  check_culverts_apart(catchment.culverts)
+}
+
+// The map can't say which of two pipes under one road the debris would go to.
+fn check_culverts_apart(culverts: [Culvert]) fails Problem {
+  claim succeeds == culverts_are_apart(culverts)
+  claim if fails problem {
+    problem is :culverts_at_one_place(a, b) and are_at_one_place(culverts, a, b)
+  }
+
+  sites = culverts.map(culvert => cut_for(culvert.place))
+  for i, site in sites {
+    if sites[..i].find(site) is some(earlier) { fail :culverts_at_one_place(earlier, i) }
+  }
 }
 
 fn check_streams(catchment: Catchment) fails Problem {

@@ -59,6 +59,14 @@ test "a culvert has to be on a stream, and under its road" {
     is none
 }
 
+test "two culverts at one place are named, unless the map has another fault" {
+  var piped = Catchment { ..fork(), culverts: [at(0, 1), at(1, 1), at(0, 2), at(1, 0)].map(pipe) }
+  expect check_catchment(piped) fails :culverts_at_one_place(1, 3)
+
+  piped.dams = [log_dam(at(0, 9)), log_dam(at(0, 10))]
+  expect check_catchment(piped) fails :dams_overlap(0, 1)
+}
+
 test "a house has to be beside a stream, and above its bed" {
   expect problem_after((edit c) => c.houses.push(House { beside: at(3, 0), doorstep_mm: 0 }))
     == :house_off_map(0)

@@ -151,9 +151,14 @@ proof fn stays_built_up(dams: [Dam], more: [Dam], dam: Dam, height: Int) {
   }
 }
 
+// Whether two culverts are at one place, and the lower number comes first.
+pub spec fn are_at_one_place(culverts: [Culvert], a: Int, b: Int) -> Bool {
+  0 <= a < b < culverts.size and site_of(culverts[a].place) == site_of(culverts[b].place)
+}
+
 pub spec fn culverts_are_apart(culverts: [Culvert]) -> Bool {
   every j in 0..culverts.size {
-    every i in 0..j { site_of(culverts[i].place) != site_of(culverts[j].place) }
+    every i in 0..j { not are_at_one_place(culverts, i, j) }
   }
 }
 
@@ -223,6 +228,7 @@ pub spec fn is_map_problem(problem: Problem, map: Catchment) -> Bool {
     :village_off_map => not has_place(streams, map.village)
     :dams_overlap(a, b) =>
       a < b < map.dams.size and ponds_overlap(streams, map.dams, map.dams[a], map.dams[b])
+    :culverts_at_one_place(a, b) => are_at_one_place(map.culverts, a, b)
     :hillside_has_no_gauge(_) | :no_readings | :gauge_is_uneven(_) | :too_much_rain => false
     :clearing_has_no_culvert(_) => false
   }

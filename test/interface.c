@@ -76,6 +76,22 @@ static void test_overlapping_dams_are_both_named(void) {
   EXPECT(result.failed.dams_overlap.item0 == 1 && result.failed.dams_overlap.item1 == 2);
 }
 
+static void test_culverts_at_one_place_are_both_named(void) {
+  Scene s;
+  set_up(&s);
+  valley_Culvert culvert = {.diameter_mm = 1000, .road_mm = 2000, .spill_mm = 10000, .pond_m2 = 500,
+                            .chokes_at_kg = 100};
+  valley_Culvert culverts[] = {culvert, culvert, culvert};
+  culverts[0].place.meters = 2;
+  culverts[1].place.meters = 1;
+  s.catchment.culverts = (valley_CulvertList){culverts, 3, 0};
+  valley_ReportOrProblem result = valley_rehearse(&s.catchment, &s.storm);
+  EXPECT(result.kind == valley_ReportOrProblem_failed);
+  EXPECT(result.failed.kind == valley_Problem_culverts_at_one_place);
+  EXPECT(result.failed.culverts_at_one_place.item0 == 1);
+  EXPECT(result.failed.culverts_at_one_place.item1 == 2);
+}
+
 static void test_a_trial_says_that_a_house_is_worse_off(void) {
   Scene s;
   set_up(&s);
@@ -163,6 +179,7 @@ static void test_problems_keep_their_numbers(void) {
   EXPECT(valley_Problem_stream_has_no_length == 0 && valley_Problem_dam_span_too_short == 10);
   EXPECT(valley_Problem_too_much_rain == 18 && valley_Problem_dams_overlap == 19);
   EXPECT(valley_Problem_clearing_has_no_culvert == 20);
+  EXPECT(valley_Problem_culverts_at_one_place == 21);
 }
 
 static void test_a_number_out_of_range_stops_only_the_call(void) {
@@ -190,6 +207,7 @@ int main(void) {
   test_every_liter_is_accounted_for();
   test_a_bad_map_is_described();
   test_overlapping_dams_are_both_named();
+  test_culverts_at_one_place_are_both_named();
   test_a_trial_says_that_a_house_is_worse_off();
   test_a_culvert_is_cleared_and_a_stray_clearing_is_named();
   test_a_refused_plan_names_the_site_and_its_problem();

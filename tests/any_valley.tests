@@ -2,7 +2,7 @@
 
 import /model/catchment { Catchment, Culvert, Dam, Hillside, House, Place, Stream }
 import /model/report { Minute }
-import /model/samples { kept_apart, lined_with_houses, log_dam, onto }
+import /model/samples { kept_apart, lined_with_houses, log_dam, onto, site }
 import /model/storm { Clearing, Gauge, Storm }
 import /model/units { Micrometers, Millimeters, Percent }
 import /valley { rehearse, try_dams }
@@ -60,6 +60,12 @@ pub fn valley_of(parts: Parts) -> Catchment {
     }),
     houses: [],
     village: onto(streams, parts.village),
+  }
+
+  // Two culverts at one place are refused, so one goes to the next stream.
+  first = catchment.culverts[0].place
+  if site(first) == site(catchment.culverts[1].place) {
+    catchment.culverts[1].place = onto(streams, Place { ..first, stream: first.stream + 1 })
   }
 
   catchment.dams = kept_apart(Catchment { ..catchment, dams: [] }, catchment.dams)

@@ -6,7 +6,7 @@ import math { pi }
 import random
 import /model/catchment { Catchment, Culvert, Dam, Hillside, Place, Stream }
 import /model/report { Report }
-import /model/samples { at, beck, kept_apart, lined_with_houses, one_beck }
+import /model/samples { at, beck, kept_apart, lined_with_houses, one_beck, site }
 import /model/storm { Clearing, Gauge, Storm }
 import /valley { rehearse }
 
@@ -335,6 +335,10 @@ pub fn some_valley(edit rng: random.Rng) -> Catchment {
     blocked_percent: rng.below(30),
     chokes_at_kg: between(edit rng, 30, 300),
   })
+
+  while site(map.culverts[0].place) == site(map.culverts[1].place) {
+    map.culverts[1].place = some_place(edit rng, map.streams)
+  }
 
   map
 }

@@ -74,3 +74,19 @@ test "two culverts at one place are refused, and in a plan that's no storm's or 
 test "two culverts a meter apart are answered" {
   expect depths(rehearse(with_relief_pipe(501), short)) == [1025, 725, 325, 0, 0]
 }
+
+test "a road that lies in the next culvert's pond is overtopped, and no water moves for it" {
+  var catchment = with_culvert(Culvert {
+    ..example().culverts[0],
+    place: at(village_beck, 470),
+    road_mm: 2000,
+    chokes_at_kg: 100_000,
+  })
+
+  catchment.culverts[0].blocked_percent = 80
+  report = rehearse(catchment, short)
+  expect depths(report) == [1004, 704, 304, 0, 0]
+  for m, minute in report.minutes {
+    expect minute.culverts[1].pond.is_overtopped == (48 <= m <= 293)
+  }
+}

@@ -13,7 +13,7 @@ import ./model/floods {
   is_real, leaves_none_out,
 }
 import ./model/layout { follows_the_map }
-import ./model/levels { climbs_no_higher, has_water_above, lies_level }
+import ./model/levels { climbs_no_higher, has_water_above, lies_level, warns_of_every_road }
 import ./model/network { Network }
 import ./model/peaks { find_peak, find_tributary_peak, is_highest, is_tributary_peak, share_at }
 import ./model/plan { Effect, Plan, Site, Threat }
@@ -205,6 +205,7 @@ spec fn keeps_the_rules(report: Report, catchment: Catchment, storm: Storm) -> B
     and report.minutes.all(minute => lies_level(minute, catchment))
     and report.minutes.all(minute => climbs_no_higher(minute, catchment))
     and warns_every_house(report, catchment)
+    and report.minutes.all(minute => warns_of_every_road(minute, catchment))
     and shares_out_the_flow(report)
 }
 

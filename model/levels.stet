@@ -1,6 +1,6 @@
 // The rules about the levels that a minute reports. Only claims use these.
 
-import ./catchment { Catchment, Place }
+import ./catchment { Catchment, Culvert, Place }
 import ./layout { follows_the_map, site_of }
 import ./network { Network, Pool }
 import ./report { Minute, Ponding }
@@ -35,6 +35,21 @@ pub spec fn lies_level(minute: Minute, map: Catchment) -> Bool {
     and every i, house in map.houses {
       not has_water_above(minute, map, house.beside, minute.house_levels_mm[i])
     }
+}
+
+// Whether each culvert is overtopped if any water, at its place or further down, is above its road.
+pub spec fn warns_of_every_road(minute: Minute, map: Catchment) -> Bool {
+  has_entries_for(minute, map)
+    and every i, culvert in map.culverts {
+      if has_water_above(minute, map, site_of(culvert.place), road_level(map, culvert)) {
+        minute.culverts[i].pond.is_overtopped
+      }
+    }
+}
+
+spec fn road_level(map: Catchment, culvert: Culvert) -> Int {
+  site = site_of(culvert.place)
+  bed_level(map.streams, site.stream, site.meters) + culvert.road_mm
 }
 
 // Whether no hillside's water runs past any place on the way from `upper` until it comes to

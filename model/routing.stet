@@ -7,7 +7,7 @@ import ./hydraulics { released }
 import ./layout { drains_in_order, follows_the_map, is_a_culvert }
 import ./levels {
   climbs_no_higher, levels_are_read, lies_level, shows_the_surface, surface_climbs_no_higher,
-  surface_lies_level,
+  surface_lies_level, warns_of_every_road,
 }
 import ./mix { Mix }
 import ./network { Network, Pool, Shape }
@@ -37,6 +37,7 @@ pub fn route(catchment: Catchment, network: Network, storm: Storm) -> Run {
     lies_level(minute, catchment) and climbs_no_higher(minute, catchment)
   }
 
+  claim every minute in result.minutes { warns_of_every_road(minute, catchment) }
   claim every m, minute in result.minutes {
     minute.balance.rain == rainfall(catchment.hillsides, storm, m + 1)
   }
@@ -83,6 +84,7 @@ pub fn Water.advance(
 
   claim result.balance.adds_up() and result.village.adds_up()
   claim lies_level(result, catchment) and climbs_no_higher(result, catchment)
+  claim warns_of_every_road(result, catchment)
   claim result.balance.rain == @rain
   claim @rain - old @rain
     == rainfall(catchment.hillsides, storm, minute + 1)
@@ -393,6 +395,7 @@ fn Water.to_minute(
   claim result.dams.size == catchment.dams.size and result.culverts.size == catchment.culverts.size
   claim shows_the_surface(result, catchment, pools, surface)
   claim lies_level(result, catchment) and climbs_no_higher(result, catchment)
+  claim warns_of_every_road(result, catchment)
 
   minute = Minute {
     balance: @balance(),

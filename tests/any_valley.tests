@@ -256,6 +256,27 @@ test "no water further down ever stands above the level at a house" (
   }
 }
 
+test "a road is overtopped just when its own pond, or the level beside it, is above it" (
+  parts: Parts,
+  weather: Weather,
+) {
+  catchment = lined_with_houses(valley_of(parts))
+  minutes = rehearse(catchment, storm_of(weather)).minutes
+  for i, culvert in catchment.culverts {
+    house = house_at(catchment, site(culvert.place))
+    road = catchment.houses[house].doorstep_mm + culvert.road_mm
+    brim = culvert.road_mm * culvert.pond_m2
+    for minute in minutes {
+      pond = minute.culverts[i].pond
+      if minute.house_levels_mm[house] > road or pond.held > brim {
+        expect pond.is_overtopped
+      } else if pond.held < brim {
+        expect not pond.is_overtopped
+      }
+    }
+  }
+}
+
 test "a clearing changes nothing in any earlier minute" (
   parts: Parts,
   weather: Weather,

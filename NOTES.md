@@ -33,6 +33,7 @@
 19. Clearing a culvert in minute 0 gives the same report as having it clear on the map.
 20. A dam gives the valley the same flows, levels and blockages however it's divided into courses.
 21. No map with two culverts at one place is answered.
+22. No road is under water without being reported as overtopped.
 
 ## Other rules
 - Minutes count from 0, and each gives the state at its end.
@@ -47,6 +48,8 @@
   between it and the stream.
 - Water further down, in a pond or a stream, raises levels only. It moves no liters, slows no flow
   and drowns no outlet. The level that's reported for a dam or a culvert is its own pond's.
+- A culvert is overtopped if its own pond is over its road, or a house at its place would have a
+  level above the road. The second moves no water or debris, and changes nothing else in its entry.
 - A stream under 100 m long flows at the mean slope of the 100 m of its way that begin at its top,
   if that's steeper than its own. That's as much of the way as the map has, without the drops at
   junctions. It holds under the stream's dams too, and moves no bed.

@@ -169,6 +169,10 @@ minutes that were rehearsed. That `ended_too_soon` warns of any worse to come is
 - Water that backs up a dry stream stays level. If no hillside feeds the stretch from a house down
   to another house or the village, the upper house has its bed's level, or at most the lower one's.
 
+**Roads**
+- A culvert is reported as overtopped in every minute in which a level that's reported at its place,
+  or downstream of it, is above its road. That includes a house's, the village's and any pond's.
+
 **Clearings**
 - In a rehearsal, a clearing changes no level, flow or blockage in any earlier minute.
 - The list's order and repeats change none of those in any minute. That they don't change
@@ -176,8 +180,8 @@ minutes that were rehearsed. That `ended_too_soon` warns of any worse to come is
 
 **Trials**
 - The report without the proposed dams is exactly what a rehearsal gives, wherever they are.
-- The report with them keeps the rules above for rain, shares and houses. That it's what a rehearsal
-  with those dams gives, with the storm's clearings made, is only tested.
+- The report with them keeps the rules above for rain, shares, houses and roads. That it's what a
+  rehearsal with those dams gives, with the storm's clearings made, is only tested.
 - The change in the peak is the difference between the two reports' peaks. It's positive exactly
   when some minute with the dams has more water at the village than any minute without them.
 - The coincidences are exactly the pairs that the rules in NOTES.md pick out from the map and the
@@ -246,7 +250,7 @@ pond in a minute, and how deep its water stands.
   tests, and the plain model's 60 valleys are compared with clearings as well as without.
 - That a proposed dam below the village changes no peak and no coincidence.
 - That a circle which is reported is real. It's tried on every way to join four streams.
-- Whether a pond is overtopped.
+- Whether a pond is overtopped, and that a road which isn't under water isn't reported so.
 - That a rehearsal which stops before the worst says that it ended too soon. It's tried by cutting
   generated rehearsals short, including some with clearings still to come.
 - That each round chooses the best site, ties included, and that the better of the two plans is

@@ -39,12 +39,11 @@ pub spec fn lies_level(minute: Minute, map: Catchment) -> Bool {
 
 // Whether each culvert is overtopped if any water, at its place or further down, is above its road.
 pub spec fn warns_of_every_road(minute: Minute, map: Catchment) -> Bool {
-  has_entries_for(minute, map)
-    and every i, culvert in map.culverts {
-      if has_water_above(minute, map, site_of(culvert.place), road_level(map, culvert)) {
-        minute.culverts[i].pond.is_overtopped
-      }
+  has_entries_for(minute, map) and every i, culvert in map.culverts {
+    if has_water_above(minute, map, site_of(culvert.place), road_level(map, culvert)) {
+      minute.culverts[i].pond.is_overtopped
     }
+  }
 }
 
 spec fn road_level(map: Catchment, culvert: Culvert) -> Int {
@@ -152,6 +151,31 @@ pub proof fn surface_lies_level(minute: Minute, map: Catchment, pools: [Pool], s
   claim lies_level(minute, map)
 
   none_is_above(minute, map, pools, surface, map.village, minute.village_level_mm)
+}
+
+pub proof fn no_road_is_missed(minute: Minute, map: Catchment, network: Network, surface: Surface) {
+  spec pools = network.pools
+
+  require map_makes_sense(map) and follows_the_map(network, map) and surface.covers(pools)
+  require shows_the_surface(minute, map, pools, surface)
+  require every i, culvert in map.culverts {
+    minute.culverts[i].pond.is_overtopped or any level: Int {
+      surface.is_level_at(network.roads[i], level) and level <= road_level(map, culvert)
+    }
+  }
+
+  claim warns_of_every_road(minute, map)
+
+  prove every i, culvert in map.culverts {
+    every level: Int {
+      if surface.is_level_at(network.roads[i], level) {
+        not has_water_above(minute, map, site_of(culvert.place), level)
+      }
+    }
+  } by {
+    level_is_highest_water(map, pools, surface, network.roads[i], site_of(culvert.place), level)
+    none_is_above(minute, map, pools, surface, site_of(culvert.place), level)
+  }
 }
 
 proof fn none_is_above(

@@ -53,6 +53,8 @@ pub data Network {
   dams: List<Barrier>,
   layers: List<Layer>,
   culverts: List<Barrier>,
+  // Where the level is read beside each culvert's road.
+  roads: List<Mark>,
   houses: List<Mark>,
   village: Mark,
   // The pool whose outflow is the flow at the village.
@@ -83,6 +85,7 @@ pub fn Network.new(catchment: Catchment) -> Network {
     dams: builder.dams.map(dam => dam else panic("a checked dam is on its stream")),
     layers: catchment.dams.map(dam => Layer.new(dam, whole_dam(catchment.dams, dam))),
     culverts: builder.culverts.map(pipe => pipe else panic("a checked culvert is on its stream")),
+    roads: catchment.culverts.map(culvert => builder.mark_at(catchment, cut_for(culvert.place))),
     houses: catchment.houses.map(house => builder.mark_at(catchment, house.beside)),
     village: builder.mark_at(catchment, catchment.village),
     village_pool: builder.pool_at(cut_for(catchment.village)),

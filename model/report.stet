@@ -47,7 +47,8 @@ pub spec fn Minute.covers(self, catchment: Catchment) -> Bool {
 // The level is none while the stream passes freely, and nothing is held.
 pub data Ponding { held: Liters, level_mm: Int?, is_overtopped: Bool }
 
-// If the pond is overtopped, water is running over the road.
+// If the pond is overtopped, the road is under water. That may be other water than the culvert's
+// own, such as the next one's pond, so the pond's level may be below the road, or none.
 pub data Crossing { pond: Ponding, blocked_percent: Percent }
 
 // Where the rain that has fallen so far is now.

@@ -6,8 +6,8 @@ import ./ground { Ground }
 import ./hydraulics { released }
 import ./layout { drains_in_order, follows_the_map, is_a_culvert }
 import ./levels {
-  climbs_no_higher, levels_are_read, lies_level, shows_the_surface, surface_climbs_no_higher,
-  surface_lies_level, warns_of_every_road,
+  climbs_no_higher, levels_are_read, lies_level, no_road_is_missed, shows_the_surface,
+  surface_climbs_no_higher, surface_lies_level, warns_of_every_road,
 }
 import ./mix { Mix }
 import ./network { Network, Pool, Shape }
@@ -407,7 +407,11 @@ fn Water.to_minute(
       i => network.layers[i].part_of(surface.behind(network.dams[i])),
     ),
     culverts: List.filled_by(network.culverts.size, i => Crossing {
-      pond: surface.behind(network.culverts[i]),
+      pond: surface.behind_road(
+        network.culverts[i],
+        network.roads[i],
+        catchment.culverts[i].road_mm,
+      ),
       blocked_percent: @blockage(catchment, network, i),
     }),
     is_rising,
@@ -417,6 +421,7 @@ fn Water.to_minute(
   proof levels_are_read(minute, catchment, network, surface)
   proof surface_lies_level(minute, catchment, pools, surface)
   proof surface_climbs_no_higher(minute, catchment, network, surface)
+  proof no_road_is_missed(minute, catchment, network, surface)
   minute
 }
 

@@ -5,7 +5,7 @@ import ./layout { feeds_its_ponds, is_a_stretch, is_at, is_laid_out }
 import ./network { Barrier, Mark, Network, Pool }
 import ./report { Ponding }
 import ./sense { bed_level, streams_make_sense }
-import ./units { Liters }
+import ./units { Liters, Millimeters }
 import ./ways { drains_down_the_way, drains_into, feeds_the_next, is_fed, runs_to, way_is_drained }
 
 pub type Surface {
@@ -99,6 +99,13 @@ pub fn Surface.behind(self, barrier: Barrier) -> Ponding {
     level_mm: @ponds_mm[barrier.pool],
     is_overtopped: barrier.pond.is_overtopped(held),
   }
+}
+
+// A road can be under water that isn't its own culvert's, such as the next one's pond.
+pub fn Surface.behind_road(self, culvert: Barrier, beside: Mark, road_mm: Millimeters) -> Ponding {
+  own = @behind(culvert)
+  is_covered = @level_at(beside) > beside.bed_mm + road_mm
+  Ponding { ..own, is_overtopped: own.is_overtopped or is_covered }
 }
 
 fn higher(level: Int, other: Int?) -> Int { max(level, other else level) }

@@ -4,9 +4,6 @@
 - Is a dam's top course overtopped when its pond is above its crest? The ticket's rule says so, but
   its case 2 says that the upper course isn't, at a level of 156,328. That course's crest is at
   156,200, and the same timber as one dam is overtopped then, so the library follows the rule.
-- Should a clearing that's due after a rehearsal's last minute count at all? The ticket only says to
-  accept it. It can let a pond go onto the houses below, so by rule 11 the rehearsal then says that
-  it ended too soon, and a plan for that storm is refused. Any other late clearing changes nothing.
 
 ## Rules that must always hold
 1. Every liter that the gauges measured is stored, has evaporated or has passed downstream, at every
@@ -83,6 +80,7 @@
   Debris that would be on its way to choke a culvert after one of them counts too. They're judged in
   their order and at their intervals, but with no wait while no water is rising. So a distant one is
   judged by the water that's there at the end, and a longer rehearsal may show that it does no harm.
+  Any other clearing after the last minute changes nothing.
 - Several streams may leave the map. Water that doesn't pass the village has no share there.
 - A dam takes its water from the foot of the reach that it stands in, so a flood comes to it up to
   100 m late. Just below a dam, the stream has the depth of what the dam lets by.

@@ -101,7 +101,7 @@
   is overtopped if that's above its own crest, by even less than a millimeter.
 - Any other two dams at one place overlap. So do two if one is further down the other's way, even
   past a junction, and some height lies strictly between the underside and the crest of both. Those
-  are measured from the bed, rounded up to the millimeter, and a dam at 0 m counts as at 1 m here too.
+  are measured from the bed, rounded up to the millimeter, and a dam at 0 m counts as at 1 m.
 - A trial's map has to make sense by itself, so a proposed course can't fill a gap in a built dam.
 - The problem names the two dams, the lower number first. If several pairs overlap, it's any one of
   them, and a map's other faults are reported first. A dam in a culvert's pond is accepted.

@@ -218,7 +218,8 @@ minutes that were rehearsed. That `ended_too_soon` warns of any worse to come is
 
 Four more are proved of each minute's work inside the library, in model/routing.stet:
 - The level that's reported for a house or the village is exactly that of the highest water, in a
-  stream or a pond, at any meter from there down its way.
+  stream or a pond, at any meter from there down its way. And a culvert is overtopped if any such
+  water is above its road, whether or not there's a house to show it.
 - A reach or a pond gains water only from its own hillsides and from what drains into it. Hillsides
   and other streams enter a reach only at its very top, so no liter reaches a place above where it
   came in.
@@ -243,7 +244,7 @@ pond in a minute, and how deep its water stands.
 - That a dam whose timbers the stream never reaches holds no water, and that one which never holds
   water changes no flow, level or blockage. It's tried a millimeter above generated floods.
 - That a dam gives the valley the same flows, levels and blockages however it's divided into
-  courses, and what each course reports. The dams of made-up and generated valleys are cut at random.
+  courses, and what each course reports. It's tried by cutting generated valleys' dams at random.
 - That clearing a culvert in minute 0 gives the report of one that's clear on the map. It's tried on
   generated valleys.
 - That a clearing is made in its own minute, and leaves other culverts alone. The wardens' cases are

@@ -106,6 +106,21 @@ pub spec fn shows_the_surface(
     }
 }
 
+// Whether each culvert is overtopped, or else no water at it or further down is above its road.
+pub spec fn shows_the_roads(
+  minute: Minute,
+  map: Catchment,
+  pools: [Pool],
+  surface: Surface,
+) -> Bool {
+  has_entries_for(minute, map) and every i, culvert in map.culverts {
+    minute.culverts[i].pond.is_overtopped or any level: Int {
+      surface.is_highest_water(map, pools, site_of(culvert.place), level)
+        and level <= road_level(map, culvert)
+    }
+  }
+}
+
 spec fn has_entries_for(minute: Minute, map: Catchment) -> Bool {
   minute.house_levels_mm.size == map.houses.size
     and minute.dams.size == map.dams.size
@@ -164,12 +179,13 @@ pub proof fn no_road_is_missed(minute: Minute, map: Catchment, network: Network,
     }
   }
 
-  claim warns_of_every_road(minute, map)
+  claim shows_the_roads(minute, map, pools, surface) and warns_of_every_road(minute, map)
 
   prove every i, culvert in map.culverts {
     every level: Int {
       if surface.is_level_at(network.roads[i], level) {
-        not has_water_above(minute, map, site_of(culvert.place), level)
+        surface.is_highest_water(map, pools, site_of(culvert.place), level)
+          and not has_water_above(minute, map, site_of(culvert.place), level)
       }
     }
   } by {

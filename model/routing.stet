@@ -6,8 +6,8 @@ import ./ground { Ground }
 import ./hydraulics { released }
 import ./layout { drains_in_order, follows_the_map, is_a_culvert }
 import ./levels {
-  climbs_no_higher, levels_are_read, lies_level, no_road_is_missed, shows_the_surface,
-  surface_climbs_no_higher, surface_lies_level, warns_of_every_road,
+  climbs_no_higher, levels_are_read, lies_level, no_road_is_missed, shows_the_roads,
+  shows_the_surface, surface_climbs_no_higher, surface_lies_level, warns_of_every_road,
 }
 import ./mix { Mix }
 import ./network { Network, Pool, Shape }
@@ -394,6 +394,7 @@ fn Water.to_minute(
   claim result.house_levels_mm.size == catchment.houses.size
   claim result.dams.size == catchment.dams.size and result.culverts.size == catchment.culverts.size
   claim shows_the_surface(result, catchment, pools, surface)
+  claim shows_the_roads(result, catchment, pools, surface)
   claim lies_level(result, catchment) and climbs_no_higher(result, catchment)
   claim warns_of_every_road(result, catchment)
 

@@ -129,12 +129,6 @@ pub proof fn fits_among_more(streams: [Stream], own: [Dam], site: [Dam], more: [
   } by {
     stays_built_up(checked, more, dam, other.gap_mm)
   }
-
-  prove every j in 0..site.size {
-    every i in 0..j { not ponds_overlap(streams, checked, site[i], site[j]) }
-  } by {
-    prove not ponds_overlap(streams, checked, checked[own.size + i], checked[own.size + j])
-  }
 }
 
 proof fn stays_built_up(dams: [Dam], more: [Dam], dam: Dam, height: Int) {

@@ -113,7 +113,8 @@ export fn try_dams(catchment: Catchment, storm: Storm, proposed: [Dam]) -> Trial
     after,
   }
 
-  // Without these steps, the claim about coincidences takes a long search.
+  // Without these steps, the claims about houses and coincidences take a long search.
+  prove compares_the_houses(trial, catchment.houses)
   prove every pair in trial.coincidences {
     is_held_back(dammed, trial.after, catchment.dams.size, pair.slowed)
   }

@@ -5,7 +5,7 @@ import /model/catchment { Catchment, Dam }
 import /model/plan { PassedOver, Plan, Site, Stage, Threat }
 import /model/report { Minute, Ponding, Report }
 import /model/storm { Storm }
-import /valley { plan_dams, rehearse, try_dams }
+import /valley { describe_plan_problem, plan_dams, rehearse, try_dams }
 import ./any_valley { Parts, Weather, storm_of, valley_of }
 import ./example { big, depths, example, example_dam, long, moor_beck, short }
 import ./whole_model { some_storm, some_valley }
@@ -35,6 +35,13 @@ test "a proposed course raises a built dam, and has its own part of the pond" {
   ]
 }
 
+test "a course that the pond hasn't reached holds nothing, and has no level" {
+  expect rehearse(built([course(350, 1500), course(1500, 2200)]), short).minutes[80].dams == [
+    Ponding { held: 2_998_902, level_mm: 155_206, is_overtopped: false },
+    Ponding { held: 0, level_mm: none, is_overtopped: false },
+  ]
+}
+
 // Each site costs 1,000 pounds.
 fn plan_of(catchment: Catchment, threats: [Threat], dams: [Dam], budget: Int) -> Plan {
   plan_dams(catchment, threats, dams.map(dam => Site { dams: [dam], cost: 1000 }), budget)
@@ -47,6 +54,19 @@ test "a plan raises a built dam" {
   plan = plan_of(built([course(350, 1500)]), threats, [course(1500, 2200)], 1000)
   expect plan.harm_today == 18_172
   expect plan.stages == [Stage { site: 0, spent: 1000, harm_left: 8876 }]
+}
+
+test "two more courses on a built dam have to be offered as one site" {
+  catchment = built([course(350, 1500)])
+  courses: List<Dam> = [course(1500, 1850), course(1850, 2200)]
+  singly = courses.map(dam => Site { dams: [dam], cost: 500 })
+  expect plan_dams(catchment, only_short, singly, 1000) fails problem
+    and describe_plan_problem(problem)
+      == "with site 1, dams 0 and 1 are so close that their ponds overlap"
+
+  plan = plan_dams(catchment, only_short, [Site { dams: courses, cost: 1000 }], 1000)
+  expect plan.harm_today == 5010
+  expect plan.stages == [Stage { site: 0, spent: 1000, harm_left: 3430 }]
 }
 
 test "any other dam at the same place overlaps, even if the two share no height" {

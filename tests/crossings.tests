@@ -3,7 +3,7 @@
 import /model/catchment { Catchment, Culvert }
 import /model/plan { Site, Threat }
 import /model/report { Report }
-import /model/samples { at }
+import /model/samples { at, with_clearings }
 import /valley { describe, describe_plan_problem, plan_dams, rehearse, try_dams }
 import ./example {
   depths, example, example_dam, expect_depths_about, long, moor_beck, short, village_beck,
@@ -35,20 +35,28 @@ test "a ford keeps no debris from the village's culvert" {
   expect blocked_at_the_end(report) == [38, 100]
 }
 
-test "a field pipe catches debris only until it's choked and the beck runs over it" {
-  catchment = with_culvert(Culvert {
-    ..ford,
-    diameter_mm: 600,
-    road_mm: 1000,
-    pond_m2: 100,
-    blocked_percent: 0,
-    chokes_at_kg: 50,
-  })
+const field_pipe = Culvert {
+  ..ford,
+  diameter_mm: 600,
+  road_mm: 1000,
+  pond_m2: 100,
+  blocked_percent: 0,
+  chokes_at_kg: 50,
+}
 
+test "a field pipe catches debris only until it's choked and the beck runs over it" {
+  catchment = with_culvert(field_pipe)
   report = rehearse(catchment, short)
   expect_depths_about(report, [85, 0, 0, 0, 0])
   expect blocked_at_the_end(report) == [29, 100]
   expect_depths_about(rehearse(catchment, long), [238, 0, 0, 0, 0])
+}
+
+test "a choked field pipe catches debris again once it's cleared" {
+  report = rehearse(with_culvert(field_pipe), with_clearings(short, [(1, 240)]))
+  expect report.minutes[239].culverts[1].blocked_percent == 100
+  expect report.minutes[240].culverts[1].blocked_percent == 0
+  expect blocked_at_the_end(report) == [25, 46] and depths(report) == [84, 0, 0, 0, 0]
 }
 
 fn with_relief_pipe(meters: Int) -> Catchment {

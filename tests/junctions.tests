@@ -1,11 +1,13 @@
 // Houses near the places where water enters, in the valley of examples/wardens.c.
 
 import /model/catchment { Catchment, House, Stream }
-import /model/report { Report }
+import /model/report { Flow, Report, TributaryPeak }
 import /model/samples { at, steady_rain }
-import /model/storm { Storm }
+import /model/storm { Gauge, Storm }
 import /valley { rehearse, try_dams }
-import ./example { example, example_dam, example_storm, house, mill_sike, moor_beck, village_beck }
+import ./example {
+  depths, example, example_dam, example_storm, house, mill_sike, moor_beck, short, village_beck,
+}
 
 const side_stream = 3
 
@@ -126,4 +128,31 @@ test "in a cloudburst too, a trial agrees with a rehearsal about the valley as i
 
   trial = try_dams(catchment, storm, [example_dam(mill_sike, 105)])
   expect_levels_about(trial.before, highest_levels(rehearse(catchment, storm)))
+}
+
+test "a storm that moves down the valley brings the two tributaries' floods together" {
+  var catchment = example()
+  for edit hillside in catchment.hillsides[2..] { hillside.gauge = 1 }
+  gauges: List<Gauge> = [
+    Gauge { readings_um: [22_000, 0, 0, 0] },
+    Gauge { readings_um: [0, 0, 0, 22_000] },
+  ]
+
+  report = rehearse(catchment, Storm { ..short, gauges })
+  expect report.peak.minute == 240
+  expect report.peak.flow == Flow { liters: 572_453, shares: [299_434, 251_389, 21_630] }
+  expect depths(report) == [974, 674, 274, 0, 34]
+}
+
+test "a stream that leaves the map has no share at the village, and nor do its dams any effect" {
+  var catchment = example()
+  catchment.streams[mill_sike].joins = none
+  report = rehearse(catchment, short)
+  expect report.peak.minute == 221
+  expect report.peak.flow == Flow { liters: 315_563, shares: [315_563, 0, 0] }
+  expect report.tributary_peaks[mill_sike] == TributaryPeak { minute: 0, liters: 0 }
+  expect depths(report) == [81, 0, 0, 0, 0]
+
+  trial = try_dams(catchment, short, [500, 700, 900].map(m => example_dam(mill_sike, m)))
+  expect trial.peak_change == 0 and trial.coincidences == [] and not trial.is_any_worse_off
 }

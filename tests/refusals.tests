@@ -7,11 +7,29 @@ import /model/samples {
   at, bare_hill, beck, kept_apart, log_dam, one_beck, overlap, pipe, site, steady_rain,
 }
 import /model/storm { Gauge, Storm }
-import /valley { rehearse, try_dams }
+import /valley { describe, rehearse, try_dams }
+import ./example { example, moor_beck, short }
 
 fn refusal(catchment: Catchment, storm: Storm) -> Problem? {
   _ = rehearse(catchment, storm) catch problem { return problem }
   none
+}
+
+fn words_after(slip: fn(edit Catchment, edit Storm)) -> Text? {
+  var catchment = example(), storm = copy short
+  slip(edit catchment, edit storm)
+  refusal(catchment, storm).map(describe)
+}
+
+test "a slip in the example's map or storm is refused, in words that name it" {
+  expect words_after((edit map, edit _) => { map.streams[moor_beck].foot_mm = 105_999 })
+    == "stream 0 ends below the bed that it joins"
+  expect words_after((edit map, edit _) => { map.culverts[0].road_mm = 1799 })
+    == "culvert 0 has its road below the top of its pipe"
+  expect words_after((edit map, edit _) => { map.houses[4].doorstep_mm = 100_749 })
+    == "house 4 has its doorstep below the stream's bed"
+  expect words_after((edit _, edit storm) => storm.gauges.push(Gauge { readings_um: [0, 0] }))
+    == "gauge 1 doesn't have as many readings as gauge 0"
 }
 
 fn comes_back(streams: [Stream], start: Int) -> Bool {

@@ -1,35 +1,35 @@
 // Routes rain through soil, streams and leaky timber dams to a village.
 
-import ./model/brief { Brief, PlanProblem }
-import ./model/catchment { Catchment, Dam, House }
-import ./model/checks { Problem, check_catchment, check_storm }
-import ./model/choosing { choose_sites }
-import ./model/coincidences {
-  find_coincidences, has_true_flows, is_held_back, meeting, piles_onto, slowed_tributaries,
-  times_listed,
-}
-import ./model/floods {
-  compare_depths, find_floods, has_true_depths, is_greatest_depth, is_in_order, is_over_doorstep,
-  is_real, leaves_none_out,
-}
-import ./model/layout { follows_the_map }
-import ./model/levels { climbs_no_higher, has_water_above, lies_level, warns_of_every_road }
-import ./model/network { Network }
-import ./model/peaks { find_peak, find_tributary_peak, is_highest, is_tributary_peak, share_at }
-import ./model/plan { Effect, Plan, Site, Threat }
-import ./model/promises {
+import ./checks/checks { Problem, check_catchment, check_storm }
+import ./claims/layout { follows_the_map }
+import ./claims/levels { climbs_no_higher, has_water_above, lies_level, warns_of_every_road }
+import ./claims/promises {
   accounts_for_sites, are_sound, can_be_planned, chosen_dams, is_plan_problem,
   is_safe_at_every_stage, sound_stages_are_safe, total_cost,
 }
-import ./model/replay { agree_until, is_replayed, replays_alike }
-import ./model/report { Report, Trial }
-import ./model/round { dams_of }
-import ./model/routing { Run, rainfall, route }
-import ./model/sense {
+import ./claims/replay { agree_until, is_replayed, replays_alike }
+import ./claims/sense {
   dams_are_apart, is_map_problem, is_storm_problem, map_makes_sense, storm_makes_sense,
 }
-import ./model/storm { Storm }
-import ./model/units { Pounds }
+import ./interface/catchment { Catchment, Dam, House }
+import ./interface/plan { Effect, Plan, Site, Threat }
+import ./interface/report { Report, Trial }
+import ./interface/storm { Storm }
+import ./interface/units { Pounds }
+import ./plans/brief { Brief, PlanProblem }
+import ./plans/choosing { choose_sites }
+import ./plans/round { dams_of }
+import ./water/coincidences {
+  find_coincidences, has_true_flows, is_held_back, meeting, piles_onto, slowed_tributaries,
+  times_listed,
+}
+import ./water/floods {
+  compare_depths, find_floods, has_true_depths, is_greatest_depth, is_in_order, is_over_doorstep,
+  is_real, leaves_none_out,
+}
+import ./water/network { Network }
+import ./water/peaks { find_peak, find_tributary_peak, is_highest, is_tributary_peak, share_at }
+import ./water/routing { Run, rainfall, route }
 
 // Runs a storm over the map, a minute at a time.
 export fn rehearse(catchment: Catchment, storm: Storm) -> Report fails Problem {

@@ -1,5 +1,5 @@
-import ./model/catchment { Hillside, Place, Stream }
-import ./model/samples { at, bare_hill, beck, fork, log_dam, one_beck, pipe, steady_rain }
+import ./interface/catchment { Hillside, Place, Stream }
+import ./tests/samples { at, bare_hill, beck, fork, log_dam, one_beck, pipe, steady_rain }
 
 fn is_near(actual: Int, expected: Int, within_by: Int) -> Bool {
   (actual - expected).abs() <= within_by

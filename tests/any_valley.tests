@@ -1,11 +1,11 @@
 // Rehearses generated valleys, whose numbers go to the ends of their ranges.
 
-import /model/catchment { Catchment, Culvert, Dam, Hillside, House, Place, Stream }
-import /model/report { Minute }
-import /model/samples { kept_apart, lined_with_houses, log_dam, onto, site }
-import /model/storm { Clearing, Gauge, Storm }
-import /model/units { Micrometers, Millimeters, Percent }
+import /interface/catchment { Catchment, Culvert, Dam, Hillside, House, Place, Stream }
+import /interface/report { Minute }
+import /interface/storm { Clearing, Gauge, Storm }
+import /interface/units { Micrometers, Millimeters, Percent }
 import /valley { rehearse, try_dams }
+import ./samples { kept_apart, lined_with_houses, log_dam, onto, site }
 
 // Each stream begins above the one before, and joins an earlier one. They're short, to save time.
 fn stacked(drawn: [Stream]) -> List<Stream> {

@@ -1,12 +1,12 @@
 // Clears the culvert in the valley of examples/wardens.c, with the wardens' own storms and answers.
 
-import /model/catchment { Catchment, Culvert }
-import /model/plan { Site, Stage, Threat }
-import /model/report { Report }
-import /model/samples { at, with_clearings }
-import /model/storm { Storm }
+import /interface/catchment { Catchment, Culvert }
+import /interface/plan { Site, Stage, Threat }
+import /interface/report { Report }
+import /interface/storm { Storm }
 import /valley { describe, plan_dams, rehearse, try_dams }
 import ./example { big, depths, example, example_dam, long, moor_beck, short, village_beck }
+import ./samples { at, with_clearings }
 
 // The example's valley, with its culvert wholly blocked.
 fn stopped_up() -> Catchment {

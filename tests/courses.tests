@@ -1,10 +1,10 @@
 // Dams that are entered as courses, in the valley of examples/wardens.c and in made-up ones.
 
 import random
-import /model/catchment { Catchment, Dam }
-import /model/plan { PassedOver, Plan, Site, Stage, Threat }
-import /model/report { Minute, Ponding, Report }
-import /model/storm { Storm }
+import /interface/catchment { Catchment, Dam }
+import /interface/plan { PassedOver, Plan, Site, Stage, Threat }
+import /interface/report { Minute, Ponding, Report }
+import /interface/storm { Storm }
 import /valley { describe_plan_problem, plan_dams, rehearse, try_dams }
 import ./any_valley { Parts, Weather, storm_of, valley_of }
 import ./example { big, depths, example, example_dam, long, moor_beck, short }

@@ -1,13 +1,13 @@
 // More crossings in the valley of examples/wardens.c, with the wardens' own storms and answers.
 
-import /model/catchment { Catchment, Culvert }
-import /model/plan { Site, Threat }
-import /model/report { Report }
-import /model/samples { at, with_clearings }
+import /interface/catchment { Catchment, Culvert }
+import /interface/plan { Site, Threat }
+import /interface/report { Report }
 import /valley { describe, describe_plan_problem, plan_dams, rehearse, try_dams }
 import ./example {
   depths, example, example_dam, expect_depths_about, long, moor_beck, short, village_beck,
 }
+import ./samples { at, with_clearings }
 
 fn with_culvert(take culvert: Culvert) -> Catchment {
   var catchment = example()

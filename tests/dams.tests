@@ -1,11 +1,11 @@
 // What dams are credited with, mostly in the valley of examples/wardens.c.
 
-import /model/catchment { Catchment, Dam, Hillside, House }
-import /model/report { Minute, Report, Trial }
-import /model/samples { at, bare_hill, beck, log_dam, one_beck, pipe, steady_rain }
-import /model/storm { Gauge, Storm }
+import /interface/catchment { Catchment, Dam, Hillside, House }
+import /interface/report { Minute, Report, Trial }
+import /interface/storm { Gauge, Storm }
 import /valley { describe, rehearse, try_dams }
 import ./example { example, example_dam, example_storm, mill_sike, moor_beck, village_beck }
+import ./samples { at, bare_hill, beck, log_dam, one_beck, pipe, steady_rain }
 
 // An hour's rain, which is followed for a day as in the example.
 fn storm_of(mm: Int) -> Storm {

@@ -1,11 +1,11 @@
 // Cuts generated rehearsals short, and compares them with longer ones. A warden trusts one that
 // hasn't ended too soon to have shown the worst.
 
-import /model/catchment { Catchment, Culvert, Dam, Hillside, House }
-import /model/report { Minute, Report }
-import /model/samples { at, bare_hill, beck, log_dam, one_beck, pipe, steady_rain, with_clearings }
-import /model/storm { Storm }
+import /interface/catchment { Catchment, Culvert, Dam, Hillside, House }
+import /interface/report { Minute, Report }
+import /interface/storm { Storm }
 import /valley { rehearse }
+import ./samples { at, bare_hill, beck, log_dam, one_beck, pipe, steady_rain, with_clearings }
 
 type Digit = Int where 0 <= it <= 9
 

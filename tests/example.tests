@@ -1,10 +1,10 @@
 // The valley, the storms and the dam of examples/wardens.c.
 
-import /model/catchment { Catchment, Culvert, Dam, Hillside, House, Stream }
-import /model/floods { greatest_depths }
-import /model/report { Report }
-import /model/samples { at, steady_rain }
-import /model/storm { Gauge, Storm }
+import /interface/catchment { Catchment, Culvert, Dam, Hillside, House, Stream }
+import /interface/report { Report }
+import /interface/storm { Gauge, Storm }
+import /water/floods { greatest_depths }
+import ./samples { at, steady_rain }
 
 pub const moor_beck = 0
 pub const mill_sike = 1

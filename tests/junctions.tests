@@ -1,13 +1,13 @@
 // Houses near the places where water enters, in the valley of examples/wardens.c.
 
-import /model/catchment { Catchment, House, Stream }
-import /model/report { Flow, Report, TributaryPeak }
-import /model/samples { at, steady_rain }
-import /model/storm { Gauge, Storm }
+import /interface/catchment { Catchment, House, Stream }
+import /interface/report { Flow, Report, TributaryPeak }
+import /interface/storm { Gauge, Storm }
 import /valley { rehearse, try_dams }
 import ./example {
   depths, example, example_dam, example_storm, house, mill_sike, moor_beck, short, village_beck,
 }
+import ./samples { at, steady_rain }
 
 const side_stream = 3
 

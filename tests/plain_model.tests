@@ -1,11 +1,11 @@
 // Compares a rehearsal with a plain model of the same physics, which shares none of its code. The
 // model works in cubic meters, and steps forward a second at a time.
 
-import /model/catchment { Catchment, Dam, Hillside, Place }
-import /model/samples {
+import /interface/catchment { Catchment, Dam, Hillside, Place }
+import /valley { rehearse }
+import ./samples {
   at, bare_hill, beck, kept_apart, lined_with_houses, log_dam, one_beck, onto, runs_to, steady_rain,
 }
-import /valley { rehearse }
 
 // The outflow of 100 m of the sample beck.
 fn beck_flow(volume: F64) -> F64 {

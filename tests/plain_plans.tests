@@ -2,12 +2,12 @@
 // at a time.
 
 import random
-import /model/catchment { Catchment, Dam, Hillside, House }
-import /model/plan { Effect, PassedOver, Plan, Reason, Site, Stage, Threat, WorseOff }
-import /model/report { Report }
-import /model/samples { at, bare_hill, beck, log_dam, one_beck, overlap, steady_rain }
-import /model/storm { Storm }
+import /interface/catchment { Catchment, Dam, Hillside, House }
+import /interface/plan { Effect, PassedOver, Plan, Reason, Site, Stage, Threat, WorseOff }
+import /interface/report { Report }
+import /interface/storm { Storm }
 import /valley { plan_dams, rehearse, try_dams }
+import ./samples { at, bare_hill, beck, log_dam, one_beck, overlap, steady_rain }
 
 data Job { catchment: Catchment, threats: List<Threat>, sites: List<Site>, budget: Int }
 

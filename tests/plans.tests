@@ -1,9 +1,9 @@
 // Plans for the valley of examples/wardens.c, with the wardens' own storms, sites and answers.
 
-import /model/catchment { Catchment, Dam }
-import /model/plan { Plan, Reason, Site, Threat, WorseOff }
-import /model/report { Depths }
-import /model/storm { Gauge, Storm }
+import /interface/catchment { Catchment, Dam }
+import /interface/plan { Plan, Reason, Site, Threat, WorseOff }
+import /interface/report { Depths }
+import /interface/storm { Gauge, Storm }
 import /valley { plan_dams }
 import ./example { example, example_dam, example_storm, mill_sike, moor_beck, village_beck }
 

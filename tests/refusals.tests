@@ -1,14 +1,14 @@
 // What the claims about refusals leave out: that a circle which is reported is real, and that
 // whatever passes the checks gets an answer and not a panic.
 
-import /model/catchment { Catchment, Culvert, Dam, Hillside, House, Place, Stream }
-import /model/checks { Problem }
-import /model/samples {
+import /checks/checks { Problem }
+import /interface/catchment { Catchment, Culvert, Dam, Hillside, House, Place, Stream }
+import /interface/storm { Gauge, Storm }
+import /valley { describe, rehearse, try_dams }
+import ./example { example, house, moor_beck, short }
+import ./samples {
   at, bare_hill, beck, kept_apart, log_dam, one_beck, overlap, pipe, site, steady_rain,
 }
-import /model/storm { Gauge, Storm }
-import /valley { describe, rehearse, try_dams }
-import ./example { example, moor_beck, short }
 
 fn refusal(catchment: Catchment, storm: Storm) -> Problem? {
   _ = rehearse(catchment, storm) catch problem { return problem }

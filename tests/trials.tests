@@ -1,11 +1,11 @@
 // Tries dams on generated forks, in storms that make real floods, and judges each trial as a warden
 // would, from the flows at the village.
 
-import /model/catchment { Catchment, Dam, Hillside }
-import /model/report { Report, Trial }
-import /model/samples { at, bare_hill, beck, log_dam, one_beck, steady_rain }
-import /model/storm { Storm }
+import /interface/catchment { Catchment, Dam, Hillside }
+import /interface/report { Report, Trial }
+import /interface/storm { Storm }
 import /valley { try_dams }
+import ./samples { at, bare_hill, beck, log_dam, one_beck, steady_rain }
 
 type Digit = Int where 0 <= it <= 9
 type Branch = Int where 0 <= it <= 2

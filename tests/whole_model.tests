@@ -4,11 +4,11 @@
 
 import math { pi }
 import random
-import /model/catchment { Catchment, Culvert, Dam, Hillside, Place, Stream }
-import /model/report { Report }
-import /model/samples { at, beck, kept_apart, lined_with_houses, one_beck, site }
-import /model/storm { Clearing, Gauge, Storm }
+import /interface/catchment { Catchment, Culvert, Dam, Hillside, Place, Stream }
+import /interface/report { Report }
+import /interface/storm { Clearing, Gauge, Storm }
 import /valley { rehearse }
+import ./samples { at, beck, kept_apart, lined_with_houses, one_beck, site }
 
 const tributaries = 3
 

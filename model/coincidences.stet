@@ -1,329 +1,0 @@
-// Finds the tributaries whose peaks would be brought together by new dams.
-
-import ./catchment { Catchment, Place }
-import ./layout { drains_in_order, follows_the_map, is_a_stretch, is_inlet, site_of }
-import ./network { Network }
-import ./peaks { share_at }
-import ./report { Coincidence, Report }
-import ./sense { streams_make_sense }
-import ./units { Index }
-import ./ways { drains_down_the_way, drains_into, runs_to, way_is_drained }
-
-spec fn holds_water(report: Report, dam: Int) -> Bool {
-  report.minutes.any(minute => minute.dams.get(dam) is some(pond) and pond.held > 0)
-}
-
-// Whether water from one of a tributary's hillsides runs to a new dam above the village that holds
-// some water back.
-pub spec fn is_held_back(
-  map: Catchment,
-  report: Report,
-  first_new_dam: Int,
-  tributary: Int,
-) -> Bool {
-  any hillside in map.hillsides {
-    map.streams.get(hillside.drains_to.stream) is some(stream)
-      and stream.tributary == tributary
-      and meets_a_pond(map, report, first_new_dam, hillside.drains_to)
-  }
-}
-
-spec fn meets_a_pond(map: Catchment, report: Report, first_new_dam: Int, place: Place) -> Bool {
-  any i, dam in map.dams {
-    i >= first_new_dam
-      and holds_water(report, i)
-      and is_above_village(map, dam.place)
-      and runs_to(map.streams, place, site_of(dam.place))
-  }
-}
-
-// A village that's at the same place as a dam is just upstream of it.
-spec fn is_above_village(map: Catchment, place: Place) -> Bool {
-  runs_to(map.streams, site_of(place), site_of(map.village))
-    and site_of(place) != site_of(map.village)
-}
-
-// The minute in which a slowed tributary meets another's flood, by the rule in NOTES.md.
-pub spec fn meeting(before: Report, after: Report, slowed: Int, other: Int) -> Int? {
-  peak = try after.tributary_peaks.get(other)
-  if meets_in(before, after, slowed, other, peak.minute) { return peak.minute }
-
-  is_raised = after.peak.flow.liters > before.peak.flow.liters
-  if is_raised and meets_in(before, after, slowed, other, after.peak.minute) {
-    return after.peak.minute
-  }
-
-  none
-}
-
-spec fn meets_in(before: Report, after: Report, slowed: Int, other: Int, m: Int) -> Bool {
-  own = after.tributary_peaks.get(slowed) else return false
-  peak = after.tributary_peaks.get(other) else return false
-  old_peak = before.tributary_peaks.get(other) else return false
-  minute = after.minutes.get(m) else return false
-  (liters, others) = (share_at(after.minutes, m, slowed), share_at(after.minutes, m, other))
-  slowed != other
-    and others > 0
-    and others >= peak.liters - others
-    and is_a_tenth_over(liters, share_at(before.minutes, m, slowed))
-    and is_a_tenth_over(liters, share_at(before.minutes, old_peak.minute, slowed))
-    and (liters >= own.liters - liters or minute.village.liters > before.peak.flow.liters)
-}
-
-spec fn is_a_tenth_over(liters: Int, base: Int) -> Bool { 10 * (liters - base) > base }
-
-// Whether, at the village's peak, two tributaries bring over a tenth more than they ever did
-// together without the dams. The other is at half of its own peak or more, and hasn't grown so much
-// itself.
-pub spec fn piles_onto(before: Report, after: Report, slowed: Int, other: Int) -> Bool {
-  peak = after.tributary_peaks.get(other) else return false
-  others = share_at(after.minutes, after.peak.minute, other)
-  together = share_at(after.minutes, after.peak.minute, slowed) + others
-  slowed != other
-    and 0 < peak.liters <= 2 * others
-    and 10 * others <= 11 * share_at(before.minutes, after.peak.minute, other)
-    and every m in 0..before.minutes.size {
-      10 * together
-        > 11 * (share_at(before.minutes, m, slowed) + share_at(before.minutes, m, other))
-    }
-}
-
-// Whether a coincidence's minute and flows are those of the two reports.
-pub spec fn has_true_flows(pair: Coincidence, before: Report, after: Report) -> Bool {
-  meeting(before, after, pair.slowed, pair.other) is some(minute)
-    and pair.minute == minute
-    and pair.liters_before == share_at(before.minutes, pair.minute, pair.slowed)
-    and pair.liters_after == share_at(after.minutes, pair.minute, pair.slowed)
-}
-
-pub spec fn times_listed(found: [Coincidence], slowed: Int, other: Int) -> Int {
-  found.count(pair => pair.slowed == slowed and pair.other == other)
-}
-
-// Returns, for each tributary, whether any of its hillsides drains through a new dam that held
-// some water back from the village.
-pub fn slowed_tributaries(
-  catchment: Catchment,
-  network: Network,
-  report: Report,
-  first_new_dam: Size,
-) -> List<Bool> {
-  proved require streams_make_sense(catchment.streams) and follows_the_map(network, catchment)
-  claim result.size == catchment.tributary_count()
-  claim every t, is_slowed in result {
-    is_slowed == is_held_back(catchment, report, first_new_dam, t)
-  }
-
-  prove every dam, barrier in network.dams {
-    is_or_feeds(network, barrier.pool, network.village_pool)
-      == is_above_village(catchment, catchment.dams[dam].place)
-  } by {
-    feeds_the_village_below(catchment, network, dam)
-  }
-
-  is_held = held_pools(network, report, first_new_dam)
-  var is_slowed = List.filled(catchment.tributary_count(), false)
-  for i, hillside in catchment.hillsides {
-    invariant every t, is_set in is_slowed {
-      is_set == any done in catchment.hillsides[..i] {
-        catchment.streams.get(done.drains_to.stream) is some(stream)
-          and stream.tributary == t
-          and meets_a_pond(catchment, report, first_new_dam, done.drains_to)
-      }
-    }
-
-    prove every dam, barrier in network.dams {
-      is_or_feeds(network, network.inlets[i], barrier.pool)
-        == runs_to(catchment.streams, hillside.drains_to, site_of(catchment.dams[dam].place))
-    } by {
-      feeds_the_dams_on_its_way(catchment, network, i, dam)
-    }
-
-    if is_held[network.inlets[i]] { is_slowed[catchment.tributary_of(hillside)] = true }
-  }
-
-  is_slowed
-}
-
-// Returns, for each pool, whether its water comes to a new dam that held some back from the
-// village.
-fn held_pools(network: Network, report: Report, first_new_dam: Size) -> List<Bool> {
-  proved require drains_in_order(network.pools)
-  claim result.size == network.pools.size
-  claim every i, is_held in result { is_held == feeds_a_pond(network, report, first_new_dam, i) }
-
-  var is_held = List.filled(network.pools.size, false)
-  for dam in first_new_dam..network.dams.size {
-    invariant every i, is_set in is_held {
-      is_set == any done in first_new_dam..dam {
-        holds_water(report, done)
-          and is_or_feeds(network, network.dams[done].pool, network.village_pool)
-          and network.dams[done].pool == i
-      }
-    }
-
-    pool = network.dams[dam].pool
-    has_held = report.minutes.any(minute => minute.dams[dam].held > 0)
-    if has_held and passes_the_village(network, pool) { is_held[pool] = true }
-  }
-
-  spec is_pond = is_held
-  for i, pool in network.pools {
-    invariant is_held.size == is_pond.size and every k, is_set in is_held {
-      is_set == if k < i { feeds_a_pond(network, report, first_new_dam, k) } else { is_pond[k] }
-    }
-
-    if pool.downstream is some(next) and is_held[next] { is_held[i] = true }
-  }
-
-  is_held
-}
-
-fn passes_the_village(network: Network, start: Size) -> Bool {
-  proved require drains_in_order(network.pools)
-  claim result == is_or_feeds(network, start, network.village_pool)
-
-  var pool = start
-  while pool != network.village_pool { pool = network.pools[pool].downstream else return false }
-
-  true
-}
-
-spec fn feeds_a_pond(network: Network, report: Report, first_new_dam: Int, pool: Int) -> Bool {
-  any i, dam in network.dams {
-    i >= first_new_dam
-      and holds_water(report, i)
-      and is_or_feeds(network, dam.pool, network.village_pool)
-      and is_or_feeds(network, pool, dam.pool)
-  }
-}
-
-spec fn is_or_feeds(network: Network, from: Int, to: Int) -> Bool {
-  from == to or drains_into(network.pools, from, to)
-}
-
-proof fn feeds_the_village_below(map: Catchment, network: Network, dam: Int) {
-  require streams_make_sense(map.streams)
-    and follows_the_map(network, map)
-    and 0 <= dam < map.dams.size
-
-  spec (pond, site) = (network.dams[dam].pool, site_of(map.dams[dam].place))
-  spec (pool, village) = (network.village_pool, site_of(map.village))
-  claim is_or_feeds(network, pond, pool) == is_above_village(map, map.dams[dam].place)
-
-  if site == village {
-    way_is_drained(map, network.pools, pool, village, pond, site)
-  } else if runs_to(map.streams, site, village) {
-    way_is_drained(map, network.pools, pond, site, pool, village)
-  } else if drains_into(network.pools, pond, pool) {
-    drains_down_the_way(map, network.pools, pond, site, pool, village)
-  }
-}
-
-proof fn feeds_the_dams_on_its_way(map: Catchment, network: Network, hillside: Int, dam: Int) {
-  require streams_make_sense(map.streams) and follows_the_map(network, map)
-  require 0 <= hillside < map.hillsides.size and 0 <= dam < map.dams.size
-
-  spec (inlet, from) = (network.inlets[hillside], map.hillsides[hillside].drains_to)
-  spec (pond, site) = (network.dams[dam].pool, site_of(map.dams[dam].place))
-  claim is_or_feeds(network, inlet, pond) == runs_to(map.streams, from, site)
-
-  prove is_inlet(map, from.stream, from.meters) and is_a_stretch(map, network.pools[pond], pond)
-  if runs_to(map.streams, from, site) {
-    way_is_drained(map, network.pools, inlet, from, pond, site)
-  }
-
-  if drains_into(network.pools, inlet, pond) {
-    drains_down_the_way(map, network.pools, inlet, from, pond, site)
-  }
-}
-
-// `is_slowed` says for each tributary whether the dams held it back.
-pub fn find_coincidences(before: Report, after: Report, is_slowed: [Bool]) -> List<Coincidence> {
-  claim every pair in result {
-    pair.slowed < is_slowed.size and is_slowed[pair.slowed] and has_true_flows(pair, before, after)
-  }
-
-  claim every slowed in 0..is_slowed.size {
-    every other in 0..is_slowed.size {
-      if is_slowed[slowed] and meeting(before, after, slowed, other) is not none {
-        times_listed(result, slowed, other) == 1
-      }
-    }
-  }
-
-  var found = List<Coincidence>()
-  for slowed in 0..is_slowed.size {
-    invariant every done in 0..slowed {
-      every other in 0..is_slowed.size {
-        if is_slowed[done] and meeting(before, after, done, other) is not none {
-          times_listed(found, done, other) == 1
-        }
-      }
-    }
-
-    if not is_slowed[slowed] { continue }
-    for other in 0..is_slowed.size {
-      invariant every pair in found { (pair.slowed, pair.other) < (slowed, other) }
-
-      if coincidence(before, after, slowed, other) is some(pair) { found.push(pair) }
-    }
-  }
-
-  found
-}
-
-// A flood that's pushed onto another's can lift the village most between the two peaks.
-fn coincidence(before: Report, after: Report, slowed: Index, other: Index) -> Coincidence? {
-  claim (result is none) == (meeting(before, after, slowed, other) is none)
-  claim if result is some(pair) {
-    pair.slowed == slowed and pair.other == other and has_true_flows(pair, before, after)
-  }
-
-  if slowed == other { return none }
-
-  at_its_peak = coincidence_in(before, after, slowed, other, after.tributary_peaks[other].minute)
-  if at_its_peak is not none or after.peak.flow.liters <= before.peak.flow.liters {
-    return at_its_peak
-  }
-
-  coincidence_in(before, after, slowed, other, after.peak.minute)
-}
-
-// This looks at flows, and not at how close the two highest minutes are. A flood that has been
-// through a pond has a long flat top, which can meet another peak well after its highest minute.
-fn coincidence_in(
-  before: Report,
-  after: Report,
-  slowed: Index,
-  other: Index,
-  minute: Index,
-) -> Coincidence? {
-  proved require slowed != other
-  claim (result is not none) == meets_in(before, after, slowed, other, minute)
-  claim if result is some(pair) {
-    pair.slowed == slowed
-      and pair.other == other
-      and pair.minute == minute
-      and pair.liters_before == share_at(before.minutes, minute, slowed)
-      and pair.liters_after == share_at(after.minutes, minute, slowed)
-  }
-
-  if not is_in_flood(after, other, minute) { return none }
-
-  liters_before = before.minutes[minute].village.shares[slowed]
-  liters_after = after.minutes[minute].village.shares[slowed]
-  is_worse = after.minutes[minute].village.liters > before.peak.flow.liters
-
-  // The dams may have delayed the other too, and then the two may have met just as much before.
-  at_old_peak = before.minutes[before.tributary_peaks[other].minute].village.shares[slowed]
-  has_grown = liters_after * 10 > max(liters_before, at_old_peak) * 11
-  if not (has_grown and (is_in_flood(after, slowed, minute) or is_worse)) { return none }
-
-  Coincidence { slowed, other, minute, liters_before, liters_after }
-}
-
-fn is_in_flood(report: Report, tributary: Index, minute: Index) -> Bool {
-  liters = report.minutes[minute].village.shares[tributary]
-  liters > 0 and liters * 2 >= report.tributary_peaks[tributary].liters
-}

@@ -1,194 +1,0 @@
-// Small maps and storms that the tests share.
-
-import ./catchment { Catchment, Culvert, Dam, Hillside, House, Place, Stream }
-import ./hydraulics { Reach }
-import ./report { Balance, Flow, Minute }
-import ./storm { Clearing, Gauge, Storm }
-import ./units { Liters }
-
-pub fn at(stream: Int, meters: Int) -> Place { Place { stream, meters } }
-
-// It's 2 m wide and 1 m deep, and falls 1 in 100.
-pub fn beck(tributary: Int, length_m: Int, foot_mm: Int, joins: Place? = none) -> Stream {
-  Stream {
-    tributary,
-    joins,
-    length_m,
-    top_mm: foot_mm + length_m * 10,
-    foot_mm,
-    width_mm: 2000,
-    bank_mm: 1000,
-    floodplain_m: 18,
-    roughness: 40,
-    floodplain_roughness: 100,
-  }
-}
-
-// A reach of a `beck`.
-pub fn beck_reach(length_m: Int = 100) -> Reach { Reach.new(beck(0, 1000, 0), 0.01, length_m) }
-
-// A square kilometer with no soil, so that 3.6 mm of rain an hour gives a cubic meter a second.
-pub fn bare_hill(drains_to: Place) -> Hillside {
-  Hillside {
-    drains_to,
-    gauge: 0,
-    area_m2: 1_000_000,
-    soil_mm: 0,
-    soak_um_per_hour: 20_000,
-    runoff_minutes: 20,
-    seep_minutes: 2000,
-    debris_g_per_m3: 0,
-  }
-}
-
-// On a `beck`, 0.3 cubic meters a second pass under this.
-pub fn log_dam(place: Place) -> Dam {
-  Dam { place, gap_mm: 200, crest_mm: 1000, span_mm: 5000, leak_percent: 5, pond_m2: 4000 }
-}
-
-// A pipe of a meter, under a road that's 2 m above the bed.
-pub fn pipe(place: Place) -> Culvert {
-  Culvert {
-    place,
-    diameter_mm: 1000,
-    road_mm: 2000,
-    spill_mm: 10_000,
-    pond_m2: 500,
-    blocked_percent: 0,
-    chokes_at_kg: 100,
-  }
-}
-
-// One beck of a kilometer, with its foot at the datum and the village at its foot.
-pub fn one_beck() -> Catchment {
-  Catchment {
-    streams: [beck(0, 1000, 0)],
-    hillsides: [bare_hill(at(0, 0))],
-    dams: [],
-    culverts: [],
-    houses: [],
-    village: at(0, 1000),
-  }
-}
-
-// A short beck and a long one, which meet 500 m above the foot of the village's own stream.
-pub fn fork() -> Catchment {
-  Catchment {
-    streams: [beck(0, 600, 5000, at(1, 0)), beck(2, 500, 0), beck(1, 7000, 5000, at(1, 0))],
-    hillsides: [bare_hill(at(0, 0)), bare_hill(at(2, 0))],
-    dams: [],
-    culverts: [],
-    houses: [],
-    village: at(1, 250),
-  }
-}
-
-// Moves a generated place onto one of the streams.
-pub fn onto(streams: [Stream], place: Place) -> Place {
-  stream = place.stream % streams.size
-  Place { stream, meters: place.meters % (streams[stream].length_m + 1) }
-}
-
-// Whether water runs from one place to the other, or they're the same.
-pub fn runs_to(streams: [Stream], from: Place, to: Place) -> Bool {
-  if from.stream == to.stream { return from.meters <= to.meters }
-  streams[from.stream].joins is some(junction) and runs_to(streams, junction, to)
-}
-
-// Where a dam or a culvert really stands.
-pub fn site(place: Place) -> Place { at(place.stream, max(place.meters, 1)) }
-
-// Whether one dam is a course that lies on the other, or on some of the map's that do.
-fn lies_on(map: Catchment, upper: Dam, lower: Dam) -> Bool {
-  next = Dam { ..lower, place: upper.place, gap_mm: lower.crest_mm, crest_mm: upper.crest_mm }
-  site(upper.place) == site(lower.place)
-    and (upper == next or map.dams.any(middle => {
-      lower.crest_mm == middle.gap_mm
-        and middle.crest_mm <= upper.gap_mm
-        and lies_on(map, middle, lower)
-        and lies_on(map, upper, middle)
-    }))
-}
-
-// Two dams at one place overlap unless they're courses of one. Others do if one is on the other's
-// way, and some height is within the timbers of both. If any is, so is the one that's half a
-// millimeter above one of their undersides.
-pub fn overlap(map: Catchment, a: Dam, b: Dam) -> Bool {
-  sites = [a, b].map(dam => site(dam.place))
-  if sites[0] == sites[1] { return not (lies_on(map, a, b) or lies_on(map, b, a)) }
-
-  beds = sites.map(site => map.bed(site))
-  timbers = [(beds[0] + a.gap_mm, beds[0] + a.crest_mm), (beds[1] + b.gap_mm, beds[1] + b.crest_mm)]
-
-  (runs_to(map.streams, sites[0], sites[1]) or runs_to(map.streams, sites[1], sites[0]))
-    and timbers.any(((underside, _)) => {
-      timbers.all(((low, high)) => 2 * low < 2 * underside + 1 < 2 * high)
-    })
-}
-
-// Returns some proposed dams, less each that overlaps one of the map's or an earlier one.
-pub fn kept_apart(map: Catchment, proposed: [Dam]) -> List<Dam> {
-  var kept = List<Dam>()
-  for dam in proposed {
-    so_far = map.with_dams(kept)
-    if not so_far.dams.any(other => overlap(so_far, dam, other)) { kept.push(dam) }
-  }
-
-  kept
-}
-
-// The valley with a house at every meter, each with its doorstep on the bed.
-pub fn lined_with_houses(valley: Catchment) -> Catchment {
-  var catchment = Catchment { ..valley, houses: [] }
-  for stream in 0..catchment.streams.size {
-    for meters in 0..=catchment.streams[stream].length_m {
-      beside = Place { stream, meters }
-      catchment.houses.push(House { beside, doorstep_mm: catchment.bed(beside) })
-    }
-  }
-
-  catchment
-}
-
-pub fn steady_rain(um_per_hour: Int, hours: Int, minutes_after: Int = 600) -> Storm {
-  Storm {
-    gauges: [Gauge { readings_um: List.filled(hours, um_per_hour) }],
-    minutes_per_reading: 60,
-    minutes_after,
-    wet_percent: 0,
-    evaporation_um_per_day: 0,
-  }
-}
-
-// Each clearing is a culvert and a minute.
-pub fn with_clearings(storm: Storm, rota: [(Int, Int)]) -> Storm {
-  Storm { ..storm, clearings: rota.map(((culvert, minute)) => Clearing { culvert, minute }) }
-}
-
-pub fn quiet_minute() -> Minute {
-  Minute {
-    balance: Balance {
-      rain: 0,
-      in_soil: 0,
-      on_hillsides: 0,
-      in_streams: 0,
-      evaporated: 0,
-      passed_downstream: 0,
-    },
-    village: Flow { liters: 0, shares: [] },
-    village_level_mm: 0,
-    house_levels_mm: [],
-    dams: [],
-    culverts: [],
-    is_rising: false,
-    is_choking: false,
-  }
-}
-
-// Each row is a minute, with each tributary's flow at the village.
-pub fn minutes_of(rows: [List<Int>]) -> List<Minute> {
-  rows.map(row => Minute {
-    ..quiet_minute(),
-    village: Flow { liters: row.sum(), shares: row.map(liters => Liters(liters)) },
-  })
-}

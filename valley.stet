@@ -2,16 +2,18 @@
 
 import ./checks/checks { Problem, check_catchment, check_storm }
 import ./claims/layout { follows_the_map }
-import ./claims/levels { climbs_no_higher, has_water_above, lies_level, warns_of_every_road }
 import ./claims/promises {
   accounts_for_sites, are_sound, can_be_planned, chosen_dams, is_plan_problem,
   is_safe_at_every_stage, sound_stages_are_safe, total_cost,
 }
 import ./claims/replay { agree_until, is_replayed, replays_alike }
-import ./claims/sense {
-  dams_are_apart, is_map_problem, is_storm_problem, map_makes_sense, storm_makes_sense,
+import ./claims/reports { accounts_for_the_rain, is_complete, keeps_the_rules, warns_every_house }
+import ./claims/sense { dams_are_apart, is_fair_refusal, makes_sense, map_makes_sense }
+import ./claims/trials {
+  admits_a_newly_flooded_house, admits_a_worse_flood, blames_no_old_meeting, blames_only_real_rises,
+  compares_the_houses, explains_a_worse_flood, lists_the_coincidences,
 }
-import ./interface/catchment { Catchment, Dam, House }
+import ./interface/catchment { Catchment, Dam }
 import ./interface/plan { Effect, Plan, Site, Threat }
 import ./interface/report { Report, Trial }
 import ./interface/storm { Storm }
@@ -20,16 +22,12 @@ import ./plans/brief { Brief, PlanProblem }
 import ./plans/choosing { choose_sites }
 import ./plans/round { dams_of }
 import ./water/coincidences {
-  find_coincidences, has_true_flows, is_held_back, meeting, piles_onto, slowed_tributaries,
-  times_listed,
+  find_coincidences, is_held_back, meeting, piles_onto, slowed_tributaries,
 }
-import ./water/floods {
-  compare_depths, find_floods, has_true_depths, is_greatest_depth, is_in_order, is_over_doorstep,
-  is_real, leaves_none_out,
-}
+import ./water/floods { compare_depths, find_floods }
 import ./water/network { Network }
-import ./water/peaks { find_peak, find_tributary_peak, is_highest, is_tributary_peak, share_at }
-import ./water/routing { Run, rainfall, route }
+import ./water/peaks { find_peak, find_tributary_peak }
+import ./water/routing { Run, route }
 
 // Runs a storm over the map, a minute at a time.
 export fn rehearse(catchment: Catchment, storm: Storm) -> Report fails Problem {
@@ -188,142 +186,6 @@ export fn describe(problem: Problem) -> Text { "{problem}" }
 
 // The same, for a plan that was refused.
 export fn describe_plan_problem(problem: PlanProblem) -> Text { "{problem}" }
-
-spec fn makes_sense(catchment: Catchment, storm: Storm) -> Bool {
-  map_makes_sense(catchment) and storm_makes_sense(storm, catchment)
-}
-
-// Whether the Problem is true, and is a reason to refuse. That's only tested of a circle.
-spec fn is_fair_refusal(problem: Problem, catchment: Catchment, storm: Storm) -> Bool {
-  (is_map_problem(problem, catchment) or is_storm_problem(problem, storm, catchment))
-    and (problem is :stream_flows_in_circle(_) or not makes_sense(catchment, storm))
-}
-
-spec fn keeps_the_rules(report: Report, catchment: Catchment, storm: Storm) -> Bool {
-  is_complete(report, catchment, storm)
-    and accounts_for_the_rain(report, catchment, storm)
-    and lists_the_floods(report, catchment.houses)
-    and report.minutes.all(minute => lies_level(minute, catchment))
-    and report.minutes.all(minute => climbs_no_higher(minute, catchment))
-    and warns_every_house(report, catchment)
-    and report.minutes.all(minute => warns_of_every_road(minute, catchment))
-    and shares_out_the_flow(report)
-}
-
-// The other rules would all hold of a report that had no minutes, or no levels in them.
-spec fn is_complete(report: Report, catchment: Catchment, storm: Storm) -> Bool {
-  storm.gauges.first() is some(gauge)
-    and report.minutes.size
-      == gauge.readings_um.size * storm.minutes_per_reading + storm.minutes_after
-    and report.minutes.all(minute => minute.covers(catchment))
-    and report.tributary_peaks.size == catchment.tributary_count()
-}
-
-spec fn accounts_for_the_rain(report: Report, catchment: Catchment, storm: Storm) -> Bool {
-  every m, minute in report.minutes {
-    minute.balance.rain == rainfall(catchment.hillsides, storm, m + 1) and minute.balance.adds_up()
-  }
-}
-
-spec fn lists_the_floods(report: Report, houses: [House]) -> Bool {
-  report.floods.all(flood => is_real(flood, houses, report.minutes))
-    and report.floods.all(flood => has_true_depths(flood, houses, report.minutes))
-    and leaves_none_out(report.floods, houses, report.minutes)
-    and is_in_order(report.floods)
-}
-
-// Whenever water further down a house's way stands above its doorstep, it's been reported flooded.
-spec fn warns_every_house(report: Report, catchment: Catchment) -> Bool {
-  every i, house in catchment.houses {
-    every m, minute in report.minutes {
-      if has_water_above(minute, catchment, house.beside, house.doorstep_mm) {
-        report.floods.any(flood => flood.house == i and flood.minute <= m)
-      }
-    }
-  }
-}
-
-spec fn shares_out_the_flow(report: Report) -> Bool {
-  report.minutes.all(minute => minute.village.adds_up())
-    and is_highest(report.peak, report.minutes)
-    and report.peak.flow.adds_up()
-    and every t, peak in report.tributary_peaks { is_tributary_peak(peak, report.minutes, t) }
-}
-
-// Whether a trial lists each pair of tributaries that the new dams make coincide, once, and no
-// other.
-spec fn lists_the_coincidences(trial: Trial, dammed: Catchment, first_new_dam: Int) -> Bool {
-  (before, after) = (trial.before, trial.after)
-  (every pair in trial.coincidences {
-    is_held_back(dammed, after, first_new_dam, pair.slowed) and has_true_flows(pair, before, after)
-  })
-    and every slowed in 0..after.tributary_peaks.size {
-      every other in 0..after.tributary_peaks.size {
-        if is_held_back(dammed, after, first_new_dam, slowed)
-            and meeting(before, after, slowed, other) is not none {
-          times_listed(trial.coincidences, slowed, other) == 1
-        }
-      }
-    }
-}
-
-// Whether a trial owns up to it if the dams give the village more water, in any minute, than it
-// ever had without them.
-spec fn admits_a_worse_flood(trial: Trial) -> Bool {
-  (trial.peak_change > 0) == any worse in trial.after.minutes {
-    every minute in trial.before.minutes { worse.village.liters > minute.village.liters }
-  }
-}
-
-// Whether a trial that raises the village's peak names each tributary that the new dams have piled
-// onto another's flood there.
-spec fn explains_a_worse_flood(trial: Trial, dammed: Catchment, first_new_dam: Int) -> Bool {
-  trial.peak_change <= 0 or every slowed in 0..trial.after.tributary_peaks.size {
-    every other in 0..trial.after.tributary_peaks.size {
-      if is_held_back(dammed, trial.after, first_new_dam, slowed)
-          and piles_onto(trial.before, trial.after, slowed, other) {
-        times_listed(trial.coincidences, slowed, other) == 1
-      }
-    }
-  }
-}
-
-// Whether the village really has more of each tributary that's blamed, in the minute that's named.
-spec fn blames_only_real_rises(trial: Trial) -> Bool {
-  every pair in trial.coincidences {
-    share_at(trial.after.minutes, pair.minute, pair.slowed)
-        > share_at(trial.before.minutes, pair.minute, pair.slowed)
-      and share_at(trial.after.minutes, pair.minute, pair.other) > 0
-  }
-}
-
-// Whether each tributary that's blamed really has more water to add to the other's flood than it
-// added to that one's peak without the dams, whenever that came.
-spec fn blames_no_old_meeting(trial: Trial) -> Bool {
-  every pair in trial.coincidences {
-    trial.before.tributary_peaks.get(pair.other) is some(peak)
-      and pair.liters_after > share_at(trial.before.minutes, peak.minute, pair.slowed)
-  }
-}
-
-// Whether a trial gives each house's two depths, and says whether any is deeper with the dams.
-spec fn compares_the_houses(trial: Trial, houses: [House]) -> Bool {
-  trial.depths.size == houses.size
-    and trial.is_any_worse_off == trial.depths.any(house => house.after_mm > house.before_mm)
-    and every i, house in trial.depths {
-      is_greatest_depth(house.before_mm, houses, i, trial.before.minutes)
-        and is_greatest_depth(house.after_mm, houses, i, trial.after.minutes)
-    }
-}
-
-// Whether a trial owns up to it if the dams bring water into a house that stayed dry without them.
-spec fn admits_a_newly_flooded_house(trial: Trial, houses: [House]) -> Bool {
-  trial.is_any_worse_off or every i in 0..houses.size {
-    if trial.after.minutes.any(minute => is_over_doorstep(houses, i, minute)) {
-      trial.before.minutes.any(minute => is_over_doorstep(houses, i, minute))
-    }
-  }
-}
 
 spec fn is_from_trial(effect: Effect, catchment: Catchment, storm: Storm, dams: [Dam]) -> Bool {
   try_dams(catchment, storm, dams) returns trial

@@ -1,4 +1,4 @@
-import ./interface/catchment { Hillside, Place, Stream }
+import ./interface/catchment { Hillside, House, Place, Stream }
 import ./tests/samples { at, bare_hill, beck, fork, log_dam, one_beck, pipe, steady_rain }
 
 fn is_near(actual: Int, expected: Int, within_by: Int) -> Bool {

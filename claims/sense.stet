@@ -242,3 +242,13 @@ pub spec fn is_storm_problem(problem: Problem, storm: Storm, map: Catchment) -> 
     else => false
   }
 }
+
+pub spec fn makes_sense(catchment: Catchment, storm: Storm) -> Bool {
+  map_makes_sense(catchment) and storm_makes_sense(storm, catchment)
+}
+
+// Whether the Problem is true, and is a reason to refuse. That's only tested of a circle.
+pub spec fn is_fair_refusal(problem: Problem, catchment: Catchment, storm: Storm) -> Bool {
+  (is_map_problem(problem, catchment) or is_storm_problem(problem, storm, catchment))
+    and (problem is :stream_flows_in_circle(_) or not makes_sense(catchment, storm))
+}

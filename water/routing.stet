@@ -6,9 +6,10 @@ import /claims/levels {
   shows_the_surface, surface_climbs_no_higher, surface_lies_level, warns_of_every_road,
 }
 import /claims/replay { is_replayed, water_after }
+import /claims/reports { rainfall }
 import /claims/sense { map_makes_sense }
 import /claims/ways { feeds_the_next, is_fed }
-import /interface/catchment { Catchment, Hillside }
+import /interface/catchment { Catchment }
 import /interface/report { Balance, Crossing, Flow, Minute }
 import /interface/storm { Storm }
 import /interface/units { Index, Liters, Milligrams, Percent }
@@ -19,11 +20,6 @@ import ./mix { Mix }
 import ./network { Network, Pool, Shape }
 import ./records { Records }
 import ./surface { Surface }
-
-// The liters that the gauges have measured on some hillsides, after some minutes.
-pub spec fn rainfall(hillsides: [Hillside], storm: Storm, elapsed: Int) -> Int {
-  hillsides.sum(hillside => storm.measured(hillside.gauge, hillside.area_m2, elapsed))
-}
 
 pub data Run { minutes: List<Minute>, ended_too_soon: Bool }
 

@@ -2,6 +2,7 @@
 
 import ./checks/checks { Problem, check_catchment, check_storm }
 import ./claims/layout { follows_the_map }
+import ./claims/meetings { is_held_back, meeting, piles_onto }
 import ./claims/promises {
   accounts_for_sites, are_sound, can_be_planned, chosen_dams, is_plan_problem,
   is_safe_at_every_stage, sound_stages_are_safe, total_cost,
@@ -21,9 +22,7 @@ import ./interface/units { Pounds }
 import ./plans/brief { Brief, PlanProblem }
 import ./plans/choosing { choose_sites }
 import ./plans/round { dams_of }
-import ./water/coincidences {
-  find_coincidences, is_held_back, meeting, piles_onto, slowed_tributaries,
-}
+import ./water/coincidences { find_coincidences, slowed_tributaries }
 import ./water/floods { compare_depths, find_floods }
 import ./water/network { Network }
 import ./water/peaks { find_peak, find_tributary_peak }

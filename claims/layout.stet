@@ -1,4 +1,4 @@
-// What it means for a network of pools to follow the map. Only claims use these.
+// What it means for a network of pools to follow the map.
 
 import /interface/catchment { Catchment, Place }
 import /water/network { Barrier, Mark, Network, Pool }

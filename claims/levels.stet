@@ -1,4 +1,4 @@
-// The rules about the levels that a minute reports. Only claims use these.
+// The rules about the levels that a minute reports.
 
 import /interface/catchment { Catchment, Culvert, Place }
 import /interface/report { Minute, Ponding }

@@ -1,5 +1,4 @@
-// What it means for a plan to keep its promises, and for its reasons and refusals to be true. Only
-// claims use these.
+// What it means for a plan to keep its promises, and for its reasons and refusals to be true.
 
 import /interface/catchment { Catchment, Dam, Stream }
 import /interface/plan { PassedOver, Reason, Site, Stage, Threat, WorseOff }
@@ -9,7 +8,7 @@ import /plans/brief { Brief, PlanProblem }
 import /plans/harm { Outcome, rehearse_all }
 import /plans/round { rehearse_with }
 import /valley { rehearse }
-import /water/floods { depth_at, is_greatest_depth }
+import ./doorsteps { depth_at, is_greatest_depth }
 import ./sense {
   dams_make_sense, is_map_problem, is_storm_problem, map_makes_sense, ponds_overlap,
   storm_makes_sense,

@@ -1,5 +1,5 @@
 // Each minute of a rehearsal follows from the weather and the clearings so far, and from nothing
-// else in the storm. Only claims use these.
+// else in the storm.
 
 import /interface/catchment { Catchment }
 import /interface/report { Minute }

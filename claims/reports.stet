@@ -3,8 +3,8 @@
 import /interface/catchment { Catchment, Hillside, House }
 import /interface/report { Report }
 import /interface/storm { Storm }
-import /water/floods { has_true_depths, is_in_order, is_real, leaves_none_out }
-import /water/peaks { is_highest, is_tributary_peak }
+import ./doorsteps { has_true_depths, is_in_order, is_real, leaves_none_out }
+import ./flows { is_highest, is_tributary_peak }
 import ./levels { climbs_no_higher, has_water_above, lies_level, warns_of_every_road }
 
 pub spec fn keeps_the_rules(report: Report, catchment: Catchment, storm: Storm) -> Bool {

@@ -1,5 +1,5 @@
-// What it means for a map and a storm to make sense, and for a Problem to be true of them. Only
-// claims use these, and they share no code with the checks.
+// What it means for a map and a storm to make sense, and for a Problem to be true of them. These
+// share no code with the checks.
 
 import /checks/checks { Problem }
 import /interface/catchment { Catchment, Culvert, Dam, Hillside, Place, Stream }

@@ -2,9 +2,9 @@
 
 import /interface/catchment { Catchment, House }
 import /interface/report { Trial }
-import /water/coincidences { has_true_flows, is_held_back, meeting, piles_onto, times_listed }
-import /water/floods { is_greatest_depth, is_over_doorstep }
-import /water/peaks { share_at }
+import ./doorsteps { is_greatest_depth, is_over_doorstep }
+import ./flows { share_at }
+import ./meetings { has_true_flows, is_held_back, meeting, piles_onto, times_listed }
 
 // Whether a trial lists each pair of tributaries that the new dams make coincide, once, and no
 // other.

@@ -1,104 +1,17 @@
 // Finds the tributaries whose peaks would be brought together by new dams.
 
+import /claims/flows { share_at }
 import /claims/layout { drains_in_order, follows_the_map, is_a_stretch, is_inlet, site_of }
+import /claims/meetings {
+  has_true_flows, holds_water, is_above_village, is_held_back, meeting, meets_a_pond, meets_in,
+  times_listed,
+}
 import /claims/sense { streams_make_sense }
 import /claims/ways { drains_down_the_way, drains_into, runs_to, way_is_drained }
-import /interface/catchment { Catchment, Place }
+import /interface/catchment { Catchment }
 import /interface/report { Coincidence, Report }
 import /interface/units { Index }
 import ./network { Network }
-import ./peaks { share_at }
-
-spec fn holds_water(report: Report, dam: Int) -> Bool {
-  report.minutes.any(minute => minute.dams.get(dam) is some(pond) and pond.held > 0)
-}
-
-// Whether water from one of a tributary's hillsides runs to a new dam above the village that holds
-// some water back.
-pub spec fn is_held_back(
-  map: Catchment,
-  report: Report,
-  first_new_dam: Int,
-  tributary: Int,
-) -> Bool {
-  any hillside in map.hillsides {
-    map.streams.get(hillside.drains_to.stream) is some(stream)
-      and stream.tributary == tributary
-      and meets_a_pond(map, report, first_new_dam, hillside.drains_to)
-  }
-}
-
-spec fn meets_a_pond(map: Catchment, report: Report, first_new_dam: Int, place: Place) -> Bool {
-  any i, dam in map.dams {
-    i >= first_new_dam
-      and holds_water(report, i)
-      and is_above_village(map, dam.place)
-      and runs_to(map.streams, place, site_of(dam.place))
-  }
-}
-
-// A village that's at the same place as a dam is just upstream of it.
-spec fn is_above_village(map: Catchment, place: Place) -> Bool {
-  runs_to(map.streams, site_of(place), site_of(map.village))
-    and site_of(place) != site_of(map.village)
-}
-
-// The minute in which a slowed tributary meets another's flood, by the rule in NOTES.md.
-pub spec fn meeting(before: Report, after: Report, slowed: Int, other: Int) -> Int? {
-  peak = try after.tributary_peaks.get(other)
-  if meets_in(before, after, slowed, other, peak.minute) { return peak.minute }
-
-  is_raised = after.peak.flow.liters > before.peak.flow.liters
-  if is_raised and meets_in(before, after, slowed, other, after.peak.minute) {
-    return after.peak.minute
-  }
-
-  none
-}
-
-spec fn meets_in(before: Report, after: Report, slowed: Int, other: Int, m: Int) -> Bool {
-  own = after.tributary_peaks.get(slowed) else return false
-  peak = after.tributary_peaks.get(other) else return false
-  old_peak = before.tributary_peaks.get(other) else return false
-  minute = after.minutes.get(m) else return false
-  (liters, others) = (share_at(after.minutes, m, slowed), share_at(after.minutes, m, other))
-  slowed != other
-    and others > 0
-    and others >= peak.liters - others
-    and is_a_tenth_over(liters, share_at(before.minutes, m, slowed))
-    and is_a_tenth_over(liters, share_at(before.minutes, old_peak.minute, slowed))
-    and (liters >= own.liters - liters or minute.village.liters > before.peak.flow.liters)
-}
-
-spec fn is_a_tenth_over(liters: Int, base: Int) -> Bool { 10 * (liters - base) > base }
-
-// Whether, at the village's peak, two tributaries bring over a tenth more than they ever did
-// together without the dams. The other is at half of its own peak or more, and hasn't grown so much
-// itself.
-pub spec fn piles_onto(before: Report, after: Report, slowed: Int, other: Int) -> Bool {
-  peak = after.tributary_peaks.get(other) else return false
-  others = share_at(after.minutes, after.peak.minute, other)
-  together = share_at(after.minutes, after.peak.minute, slowed) + others
-  slowed != other
-    and 0 < peak.liters <= 2 * others
-    and 10 * others <= 11 * share_at(before.minutes, after.peak.minute, other)
-    and every m in 0..before.minutes.size {
-      10 * together
-        > 11 * (share_at(before.minutes, m, slowed) + share_at(before.minutes, m, other))
-    }
-}
-
-// Whether a coincidence's minute and flows are those of the two reports.
-pub spec fn has_true_flows(pair: Coincidence, before: Report, after: Report) -> Bool {
-  meeting(before, after, pair.slowed, pair.other) is some(minute)
-    and pair.minute == minute
-    and pair.liters_before == share_at(before.minutes, pair.minute, pair.slowed)
-    and pair.liters_after == share_at(after.minutes, pair.minute, pair.slowed)
-}
-
-pub spec fn times_listed(found: [Coincidence], slowed: Int, other: Int) -> Int {
-  found.count(pair => pair.slowed == slowed and pair.other == other)
-}
 
 // Returns, for each tributary, whether any of its hillsides drains through a new dam that held
 // some water back from the village.

@@ -1,29 +1,8 @@
 // Finds the peak at the village, and when each tributary's own peak arrives there.
 
+import /claims/flows { is_highest, is_tributary_peak }
 import /interface/report { Minute, Peak, TributaryPeak }
 import /interface/units { Index }
-
-// Whether this is the flow of the minute that it names, no minute had more, and none before it as
-// much.
-pub spec fn is_highest(peak: Peak, minutes: [Minute]) -> Bool {
-  peak.minute < minutes.size
-    and peak.flow == minutes[peak.minute].village
-    and every minute in minutes { minute.village.liters <= peak.flow.liters }
-    and every m in 0..peak.minute { minutes[m].village.liters < peak.flow.liters }
-}
-
-// A tributary's flow at the village in one minute.
-pub spec fn share_at(minutes: [Minute], m: Int, tributary: Int) -> Int {
-  minute = minutes.get(m) else return 0
-  minute.village.shares.get(tributary) else 0
-}
-
-pub spec fn is_tributary_peak(peak: TributaryPeak, minutes: [Minute], tributary: Int) -> Bool {
-  peak.minute < minutes.size
-    and peak.liters == share_at(minutes, peak.minute, tributary)
-    and every m in 0..minutes.size { share_at(minutes, m, tributary) <= peak.liters }
-    and every m in 0..peak.minute { share_at(minutes, m, tributary) < peak.liters }
-}
 
 pub fn find_peak(minutes: [Minute]) -> Peak {
   claim is_highest(result, minutes)

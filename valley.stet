@@ -1,14 +1,13 @@
 // Routes rain through soil, streams and leaky timber dams to a village.
 
 import ./checks/checks { Problem, check_catchment, check_storm }
-import ./claims/layout { follows_the_map }
 import ./claims/meetings { is_held_back, meeting, piles_onto }
 import ./claims/promises {
   accounts_for_sites, are_sound, can_be_planned, chosen_dams, is_plan_problem,
   is_safe_at_every_stage, sound_stages_are_safe, total_cost,
 }
-import ./claims/replay { agree_until, is_replayed, replays_alike }
-import ./claims/reports { accounts_for_the_rain, is_complete, keeps_the_rules, warns_every_house }
+import ./claims/replay { agree_until, replays_alike }
+import ./claims/reports { keeps_the_rules }
 import ./claims/sense { dams_are_apart, is_fair_refusal, makes_sense, map_makes_sense }
 import ./claims/trials {
   admits_a_newly_flooded_house, admits_a_worse_flood, blames_no_old_meeting, blames_only_real_rises,
@@ -23,24 +22,20 @@ import ./plans/brief { Brief, PlanProblem }
 import ./plans/choosing { choose_sites }
 import ./plans/round { dams_of }
 import ./water/coincidences { find_coincidences, slowed_tributaries }
-import ./water/floods { compare_depths, find_floods }
+import ./water/floods { compare_depths }
 import ./water/network { Network }
-import ./water/peaks { find_peak, find_tributary_peak }
-import ./water/routing { Run, route }
+import ./water/rehearsal { report_on, run_rehearsal }
 
 // Runs a storm over the map, a minute at a time.
 export fn rehearse(catchment: Catchment, storm: Storm) -> Report fails Problem {
   claim if succeeds { keeps_the_rules(result, catchment, storm) }
   claim if succeeds { makes_sense(catchment, storm) }
   claim if fails problem { is_fair_refusal(problem, catchment, storm) }
-  claim if succeeds {
-    Network.new(catchment) returns network
-      and every m, minute in result.minutes { is_replayed(minute, catchment, network, storm, m) }
-  }
 
-  check_catchment(catchment)
-  check_storm(storm, catchment)
-  report_on(catchment, Network.new(catchment), storm)
+  // The promises of a plan are worded in terms of `run_rehearsal`, so this makes them the caller's.
+  claim if run_rehearsal(catchment, storm) returns report { succeeds and result == report }
+
+  run_rehearsal(catchment, storm)
 }
 
 // A clearing changes nothing in any earlier minute. Nor do the clearings' order and repeats change
@@ -191,28 +186,4 @@ spec fn is_from_trial(effect: Effect, catchment: Catchment, storm: Storm, dams: 
     and effect.depths == trial.depths
     and effect.peak_change == trial.peak_change
     and effect.coincidences == trial.coincidences
-}
-
-fn report_on(catchment: Catchment, network: Network, storm: Storm) -> Report {
-  proved require makes_sense(catchment, storm) and follows_the_map(network, catchment)
-  claim keeps_the_rules(result, catchment, storm)
-  claim every m, minute in result.minutes { is_replayed(minute, catchment, network, storm, m) }
-
-  Run { minutes, ended_too_soon } = route(catchment, network, storm)
-  tributaries = catchment.tributary_count()
-  report = Report {
-    floods: find_floods(catchment.houses, minutes),
-    peak: find_peak(minutes),
-    tributary_peaks: List.filled_by(
-      tributaries,
-      tributary => find_tributary_peak(minutes, tributary),
-    ),
-    ended_too_soon,
-    minutes,
-  }
-
-  // Together, these take a long search.
-  prove is_complete(report, catchment, storm) and accounts_for_the_rain(report, catchment, storm)
-  prove warns_every_house(report, catchment)
-  report
 }

@@ -7,7 +7,7 @@ import /interface/units { Index }
 import /plans/brief { Brief, PlanProblem }
 import /plans/harm { Outcome, rehearse_all }
 import /plans/round { rehearse_with }
-import /valley { rehearse }
+import /water/rehearsal { run_rehearsal }
 import ./doorsteps { depth_at, is_greatest_depth }
 import ./sense {
   dams_make_sense, is_map_problem, is_storm_problem, map_makes_sense, ponds_overlap,
@@ -16,7 +16,7 @@ import ./sense {
 
 // Whether an outcome is what a rehearsal of that storm on that map gives.
 spec fn is_outcome(outcome: Outcome, map: Catchment, threat: Threat) -> Bool {
-  rehearse(map, threat.storm) returns report
+  run_rehearsal(map, threat.storm) returns report
     and outcome.weight == threat.weight
     and outcome.ended_too_soon == report.ended_too_soon
     and outcome.depths_mm.size == map.houses.size
@@ -163,7 +163,7 @@ pub spec fn is_plan_problem(
     :no_storms => threats.is_empty()
     :site_has_no_dams(i) => sites.get(i) is some(site) and site.dams.is_empty()
     :storm_ends_too_soon(i) => threats.get(i) is some(threat)
-      and rehearse(map, threat.storm) returns report
+      and run_rehearsal(map, threat.storm) returns report
       and report.ended_too_soon
     :too_much_harm => rehearse_all(map, threats) is some(today) and harm_in(today) > Int.max_value()
   }
@@ -186,8 +186,8 @@ pub spec fn is_built(map: Catchment, today: Catchment, dams: [Dam]) -> Bool {
 // Whether a storm can be followed to its worst on both maps, and whenever it's over a doorstep on
 // the second, it's at least as high there at some time on the first.
 spec fn spares_every_house(today: Catchment, map: Catchment, storm: Storm) -> Bool {
-  rehearse(today, storm) returns before
-    and rehearse(map, storm) returns after
+  run_rehearsal(today, storm) returns before
+    and run_rehearsal(map, storm) returns after
     and not (before.ended_too_soon or after.ended_too_soon)
     and every house in 0..today.houses.size {
       every minute in after.minutes {

@@ -4,8 +4,8 @@ import /claims/promises { are_outcomes, harm_in, is_first_worse_off, is_none_wor
 import /interface/catchment { Catchment }
 import /interface/plan { Threat, WorseOff }
 import /interface/units { Depth, Harm, Weight }
-import /valley { rehearse }
 import /water/floods { greatest_depths }
+import /water/rehearsal { run_rehearsal }
 
 // All that a plan keeps of one storm's rehearsal.
 pub data Outcome { weight: Weight, depths_mm: List<Depth>, ended_too_soon: Bool }
@@ -16,7 +16,7 @@ pub fn rehearse_all(catchment: Catchment, threats: [Threat]) -> List<Outcome>? {
 
   var outcomes = List<Outcome>()
   for threat in threats {
-    report = rehearse(catchment, threat.storm) catch _ { return none }
+    report = run_rehearsal(catchment, threat.storm) catch _ { return none }
     outcomes.push(Outcome {
       weight: threat.weight,
       depths_mm: greatest_depths(catchment.houses.size, report.floods),

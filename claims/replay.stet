@@ -5,7 +5,8 @@ import /interface/catchment { Catchment }
 import /interface/report { Minute }
 import /interface/storm { Storm }
 import /water/network { Network }
-import /water/routing { Water }
+import /water/routing { advance }
+import /water/water { Water }
 
 // Whether two storms have the same weather, and the same clearings before a minute.
 pub spec fn agree_until(a: Storm, b: Storm, minute: Int) -> Bool {
@@ -60,7 +61,7 @@ fn step(
   proved require water.fits(catchment, network)
 
   water.clear_each(network, are_due)
-  minute = water.advance(catchment, network, weather, m)
+  minute = advance(edit water, catchment, network, weather, m)
   (water, minute)
 }
 

@@ -9,6 +9,7 @@ import /interface/catchment { Catchment, Place }
 import /interface/report { Ponding }
 import /interface/units { Liters, Millimeters }
 import ./network { Barrier, Mark, Network, Pool }
+import ./water { Water }
 
 pub type Surface {
   pub readonly held: List<Liters>,
@@ -20,12 +21,12 @@ pub type Surface {
   backwater_mm: List<Int?>,
 }
 
-pub fn Surface.new(network: Network, take held: List<Liters>, outflows: [Liters]) -> Surface {
-  require held.size == network.pools.size
-  proved require feeds_its_ponds(network.pools) and are_empty_unless_fed(network, held, outflows)
+pub fn Surface.new(network: Network, water: Water) -> Surface {
+  proved require feeds_its_ponds(network.pools) and water.is_dry_unless_fed(network)
   claim result.covers(network.pools) and result.is_dry_unless_fed(network)
 
-  depths_mm = stream_depths(network, held, outflows)
+  held = water.held()
+  depths_mm = stream_depths(network, water)
   ponds_mm = List.filled_by(network.pools.size, i => pond_level(network.pools[i], held[i]))
   var backwater_mm = List<Int?>()
   for i, pool in network.pools {
@@ -61,12 +62,12 @@ fn pond_level(pool: Pool, held: Liters) -> Int? {
 
 // A reach has one depth, down to the first of its dams that holds water back or lets some go. From
 // there on, the stream is as deep as it has to be to carry what leaves each dam.
-fn stream_depths(network: Network, held: [Liters], outflows: [Liters]) -> List<Int> {
-  proved require feeds_its_ponds(network.pools) and are_empty_unless_fed(network, held, outflows)
-  claim result.size == held.size
+fn stream_depths(network: Network, water: Water) -> List<Int> {
+  proved require feeds_its_ponds(network.pools) and water.is_dry_unless_fed(network)
+  claim result.size == network.pools.size
   claim every i, depth in result { is_fed(network, i) or depth == 0 }
 
-  var depths_mm = List.filled(held.size, 0), unhindered: Liters? = none
+  var depths_mm = List.filled(network.pools.size, 0), unhindered: Liters? = none
   for i, pool in reverse network.pools {
     invariant (unhindered else 0) == 0 or is_fed(network, i)
 
@@ -74,14 +75,15 @@ fn stream_depths(network: Network, held: [Liters], outflows: [Liters]) -> List<I
       feeds_the_next(network, i + 1, i)
     }
 
+    (held, outflow) = (water.pools[i].total, water.outflows[i])
     if pool.shape is :reach(_) {
-      unhindered = held[i]
-    } else if held[i] > 0 or outflows[i] != outflows[i + 1] {
+      unhindered = held
+    } else if held > 0 or outflow != water.outflows[i + 1] {
       unhindered = none
     }
 
     top = pool.top else continue
-    depths_mm[i] = top.reach.depth_mm(unhindered else top.reach.held_at(outflows[i]))
+    depths_mm[i] = top.reach.depth_mm(unhindered else top.reach.held_at(outflow))
   }
 
   depths_mm
@@ -156,12 +158,6 @@ pub spec fn Surface.is_highest_water(
         }
       }
     }
-}
-
-pub spec fn are_empty_unless_fed(network: Network, held: [Liters], outflows: [Liters]) -> Bool {
-  held.size == network.pools.size
-    and outflows.size == held.size
-    and every i in 0..held.size { is_fed(network, i) or (held[i] == 0 and outflows[i] == 0) }
 }
 
 pub spec fn Surface.is_dry_unless_fed(self, network: Network) -> Bool {

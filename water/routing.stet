@@ -11,10 +11,9 @@ import /claims/sense { map_makes_sense }
 import /interface/catchment { Catchment }
 import /interface/report { Balance, Crossing, Flow, Minute }
 import /interface/storm { Storm }
-import /interface/units { Liters, Milligrams }
-import ./debris { blocked_percent, may_pass, swept_off }
+import ./debris { blocked_percent }
+import ./ending { is_choking, is_rising, may_get_worse }
 import ./network { Network }
-import ./records { Records }
 import ./surface { Surface }
 import ./water { Water }
 
@@ -52,12 +51,7 @@ pub fn route(catchment: Catchment, network: Network, storm: Storm) -> Run {
     minutes.push(advance(edit water, catchment, network, weather, minute))
   }
 
-  // After the rain, water that's falling everywhere can only rise again behind a choking culvert,
-  // or below one that's cleared.
-  last = minutes[minutes.size - 1]
-  ended_too_soon = last.is_rising
-    or last.is_choking
-    or may_be_worse_once_cleared(water, catchment, network, storm, minutes)
+  ended_too_soon = may_get_worse(water, catchment, network, storm, minutes)
   Run { minutes, ended_too_soon }
 }
 
@@ -87,77 +81,7 @@ pub fn advance(
   water.rain_on(catchment, network, storm, minute)
   village = water.flow_down(network)
   surface = Surface.new(network, water)
-  is_rising = has_gained(before, surface.held)
-  to_minute(water, catchment, network, surface, village, is_rising)
-}
-
-// Whether the clearings that are due after some minutes could bring worse than any of those had.
-// In the last of them, nothing was rising or choking.
-//
-// A clearing may be years away, so there's no waiting while nothing rises. That errs toward a
-// warning, since there's no less water now than there would be then.
-fn may_be_worse_once_cleared(
-  take water: Water,
-  catchment: Catchment,
-  network: Network,
-  storm: Storm,
-  minutes: [Minute],
-) -> Bool {
-  proved require water.fits(catchment, network)
-
-  late = storm.clearings.filter(due => due.minute >= minutes.size).sorted_by(due => due.minute)
-  if late.is_empty() { return false }
-
-  records = Records.new(minutes)
-  var minute = minutes.size, may_rise = false
-  for i, clearing in late {
-    if water.blockage(catchment, network, clearing.culvert) > 0 { may_rise = true }
-    water.clear(network, clearing.culvert)
-
-    // Debris could hold back a flood here that would really come after the debris had gone.
-    if is_choking(water, catchment, network) { return true }
-
-    wait = late.get(i + 1).map(next => next.minute - clearing.minute) else Int.max_value()
-    for _ in 0..wait {
-      if not may_rise { break }
-      state = advance(edit water, catchment, network, storm, minute)
-      if state.is_choking or records.are_broken_by(state) { return true }
-      may_rise = state.is_rising
-      minute += 1
-    }
-  }
-
-  false
-}
-
-fn has_gained(before: [Liters], after: [Liters]) -> Bool {
-  for pool, liters in after {
-    if liters > before[pool] { return true }
-  }
-
-  false
-}
-
-// Whether a culvert would be more choked if it had all of the debris that's on its way to it, in
-// the streams or in the water that's still running over the ground.
-fn is_choking(water: Water, catchment: Catchment, network: Network) -> Bool {
-  var coming: List<Milligrams> = List.filled(water.debris.size, 0)
-  for i, hillside in catchment.hillsides {
-    coming[network.inlets[i]] += swept_off(hillside, water.grounds[i].surface)
-  }
-
-  for i, pool in reverse network.pools {
-    debris = water.debris[i]
-    if pool.shape is :culvert(_, culvert)
-        and blocked_percent(culvert, debris + coming[i]) > blocked_percent(culvert, debris) {
-      return true
-    }
-
-    next = pool.downstream else continue
-    coming[next] += may_pass(pool.shape, debris, coming[i], water.pools[i].total, water.outflows[i])
-  }
-
-  false
+  to_minute(water, catchment, network, surface, village, is_rising(before, surface.held))
 }
 
 fn to_minute(
@@ -166,7 +90,7 @@ fn to_minute(
   network: Network,
   surface: Surface,
   take village: Flow,
-  is_rising: Bool,
+  has_risen: Bool,
 ) -> Minute {
   spec pools = network.pools
   proved require map_makes_sense(catchment) and follows_the_map(network, catchment)
@@ -198,7 +122,7 @@ fn to_minute(
       ),
       blocked_percent: water.blockage(catchment, network, i),
     }),
-    is_rising,
+    is_rising: has_risen,
     is_choking: is_choking(water, catchment, network),
   }
 

@@ -216,7 +216,7 @@ minutes that were rehearsed. That `ended_too_soon` warns of any worse to come is
 - Two dams that overlap, or two culverts at one place, are named with the lower number first. Of
   several clearings that have no culvert, the first is named.
 
-Four more are proved of each minute's work inside the library, in water/routing.stet:
+Four more are proved of each minute's work inside the library, in water/:
 - The level that's reported for a house or the village is exactly that of the highest water, in a
   stream or a pond, at any meter from there down its way. And a culvert is overtopped if any such
   water is above its road, whether or not there's a house to show it.

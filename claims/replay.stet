@@ -4,6 +4,7 @@
 import /interface/catchment { Catchment }
 import /interface/report { Minute }
 import /interface/storm { Storm }
+import /water/clearings { clear_each }
 import /water/network { Network }
 import /water/routing { advance }
 import /water/water { Water }
@@ -60,7 +61,7 @@ fn step(
 ) -> (Water, Minute)? {
   proved require water.fits(catchment, network)
 
-  water.clear_each(network, are_due)
+  clear_each(edit water, network, are_due)
   minute = advance(edit water, catchment, network, weather, m)
   (water, minute)
 }

@@ -5,6 +5,7 @@ import /interface/catchment { Catchment }
 import /interface/report { Minute }
 import /interface/storm { Storm }
 import /interface/units { Liters, Milligrams }
+import ./clearings { clear }
 import ./debris { blocked_percent, may_pass, swept_off }
 import ./network { Network }
 import ./routing { advance }
@@ -78,7 +79,7 @@ fn may_be_worse_once_cleared(
   var minute = minutes.size, may_rise = false
   for i, clearing in late {
     if water.blockage(catchment, network, clearing.culvert) > 0 { may_rise = true }
-    water.clear(network, clearing.culvert)
+    clear(edit water, network, clearing.culvert)
 
     // Debris could hold back a flood here that would really come after the debris had gone.
     if is_choking(water, catchment, network) { return true }

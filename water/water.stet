@@ -1,6 +1,6 @@
 // Where the storm's water and debris are, and how they move in a minute.
 
-import /claims/layout { drains_in_order, follows_the_map, is_a_culvert }
+import /claims/layout { drains_in_order, follows_the_map }
 import /claims/reports { rainfall }
 import /claims/sense { map_makes_sense }
 import /claims/ways { feeds_the_next, is_fed }
@@ -50,6 +50,10 @@ pub spec fn Water.is_dry_unless_fed(self, network: Network) -> Bool {
 // Whether this water can be moved over a map.
 pub spec fn Water.fits(self, catchment: Catchment, network: Network) -> Bool {
   map_makes_sense(catchment) and follows_the_map(network, catchment) and @is_dry_unless_fed(network)
+}
+
+pub spec fn Water.differs_only_in_debris(self, other: Water) -> Bool {
+  identical(self, Water { ..other, debris: @debris })
 }
 
 pub fn Water.dry(catchment: Catchment, network: Network) -> Water {
@@ -207,27 +211,5 @@ fn outflow(shape: Shape, water: Liters, debris: Milligrams) -> Liters {
   }
 }
 
-// Carts off all that blocks one of the map's culverts.
-pub fn Water.clear(edit self, network: Network, culvert: Index) {
-  @debris[network.culverts[culvert].pool] = 0
-}
-
-// Clears the map's culverts that are due, and leaves all other debris and all water where it is.
-pub fn Water.clear_each(edit self, network: Network, are_due: [Bool]) {
-  proved require network.culverts.all(culvert => is_a_culvert(network.pools, culvert))
-  claim identical(self, Water { ..old self, debris: @debris })
-  claim every i, is_due in are_due {
-    if is_due {
-      network.culverts.get(i) is some(culvert) and @debris.get(culvert.pool) == 0
-    }
-  }
-
-  // What's taken out doesn't float on, and no dam or reach loses any.
-  claim every i, pool in network.pools {
-    @debris.get(i) == (old @debris).get(i) or (pool.shape is :culvert(_, _) and @debris.get(i) == 0)
-  }
-
-  for culvert, is_due in are_due {
-    if is_due { @clear(network, culvert) }
-  }
-}
+// Takes all of the debris in one pool off the map.
+pub fn Water.cart_off(edit self, pool: Size) { @debris[pool] = 0 }

@@ -9,7 +9,6 @@ import /claims/sense {
 import /interface/catchment { Catchment, Culvert, Place, Stream }
 import /interface/storm { Storm, liters_on }
 import /interface/units { Index }
-import /water/network { cut_for }
 import ./overlaps { find_overlap }
 
 // Why a map or a storm was refused. Each case holds the position of what's wrong in its list.
@@ -113,9 +112,9 @@ fn check_culverts_apart(culverts: [Culvert]) fails Problem {
     problem is :culverts_at_one_place(a, b) and are_at_one_place(culverts, a, b)
   }
 
-  sites = culverts.map(culvert => cut_for(culvert.place))
-  for i, site in sites {
-    if sites[..i].find(site) is some(earlier) { fail :culverts_at_one_place(earlier, i) }
+  spots = culverts.map(culvert => culvert.place.spot())
+  for i, spot in spots {
+    if spots[..i].find(spot) is some(earlier) { fail :culverts_at_one_place(earlier, i) }
   }
 }
 

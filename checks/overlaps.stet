@@ -9,15 +9,14 @@ import /claims/ways { runs_to, runs_within }
 import /interface/catchment { Catchment, Dam, Place, Stream }
 import /interface/units { Index }
 import /water/courses { find_misfits }
-import /water/network { cut_for }
 
 // Where a dam stands, and the levels between which it holds water.
-data Timbers { site: Place, underside_mm: Int, crest_mm: Int }
+data Timbers { spot: Place, underside_mm: Int, crest_mm: Int }
 
 fn timbers_of(catchment: Catchment, dam: Dam) -> Timbers {
-  site = cut_for(dam.place)
-  bed = catchment.bed(site)
-  Timbers { site, underside_mm: bed + dam.gap_mm, crest_mm: bed + dam.crest_mm }
+  spot = dam.place.spot()
+  bed = catchment.bed(spot)
+  Timbers { spot, underside_mm: bed + dam.gap_mm, crest_mm: bed + dam.crest_mm }
 }
 
 fn share_a_height(a: Timbers, b: Timbers) -> Bool {
@@ -72,7 +71,7 @@ spec fn overlaps_below(streams: [Stream], timbers: [Timbers], upper: Int, lower:
   upper != lower
     and timbers.get(upper) is some(above)
     and timbers.get(lower) is some(below)
-    and runs_to(streams, above.site, below.site)
+    and runs_to(streams, above.spot, below.spot)
     and share_a_height(above, below)
 }
 
@@ -84,22 +83,22 @@ fn find_below(
   upper: Size,
 ) -> Size? {
   proved require streams_make_sense(streams) and are_by_stream(on_stream, timbers)
-  proved require upper < timbers.size and timbers[upper].site.stream < streams.size
+  proved require upper < timbers.size and timbers[upper].spot.stream < streams.size
   claim if result is some(lower) { overlaps_below(streams, timbers, upper, lower) }
   claim if result is none {
     every lower in 0..timbers.size { not overlaps_below(streams, timbers, upper, lower) }
   }
 
   above = timbers[upper]
-  way = way_down(streams, above.site)
+  way = way_down(streams, above.spot)
   for i, entry in way {
     invariant every k, other in timbers {
-      k == upper or not (leads_to(way[..i], other.site) and share_a_height(above, other))
+      k == upper or not (leads_to(way[..i], other.spot) and share_a_height(above, other))
     }
 
     for lower in on_stream[entry.stream] {
       below = timbers[lower]
-      if lower != upper and entry.meters <= below.site.meters and share_a_height(above, below) {
+      if lower != upper and entry.meters <= below.spot.meters and share_a_height(above, below) {
         return lower
       }
     }
@@ -138,7 +137,7 @@ fn by_stream(timbers: [Timbers], streams: Size) -> List<List<Size>> {
   for i, dam in timbers {
     invariant are_by_stream(on_stream, timbers[..i])
 
-    on_stream[dam.site.stream].push(i)
+    on_stream[dam.spot.stream].push(i)
   }
 
   on_stream
@@ -146,9 +145,9 @@ fn by_stream(timbers: [Timbers], streams: Size) -> List<List<Size>> {
 
 spec fn are_by_stream(on_stream: [List<Size>], timbers: [Timbers]) -> Bool {
   (every i, dam in timbers {
-    dam.site.stream < on_stream.size and on_stream[dam.site.stream].has(i)
+    dam.spot.stream < on_stream.size and on_stream[dam.spot.stream].has(i)
   })
     and every stream, dams in on_stream {
-      every i in dams { i < timbers.size and timbers[i].site.stream == stream }
+      every i in dams { i < timbers.size and timbers[i].spot.stream == stream }
     }
 }

@@ -20,7 +20,7 @@ pub spec fn has_no_inlet(map: Catchment, index: Int, top_m: Int, foot_m: Int) ->
 }
 
 // A dam, a culvert or the village at 0 m is put at 1 m.
-pub spec fn site_of(place: Place) -> Place { Place { ..place, meters: max(place.meters, 1) } }
+pub spec fn spot_of(place: Place) -> Place { Place { ..place, meters: max(place.meters, 1) } }
 
 // Whether a pool is a stretch of its stream which takes in water only at its very top.
 pub spec fn is_a_stretch(map: Catchment, pool: Pool, position: Int) -> Bool {
@@ -88,7 +88,7 @@ pub spec fn is_at(map: Catchment, pools: [Pool], mark: Mark, place: Place) -> Bo
 pub spec fn stands_at(pools: [Pool], barrier: Barrier, place: Place) -> Bool {
   pools.get(barrier.pool) is some(pool)
     and pool.shape is not :reach(_)
-    and pool.place == site_of(place)
+    and pool.place == spot_of(place)
 }
 
 pub spec fn is_a_culvert(pools: [Pool], barrier: Barrier) -> Bool {
@@ -111,8 +111,8 @@ pub spec fn follows_the_map(network: Network, map: Catchment) -> Bool {
     and every i, dam in network.dams { stands_at(pools, dam, map.dams[i].place) }
     and every i, culvert in network.culverts { stands_at(pools, culvert, map.culverts[i].place) }
     and network.culverts.all(culvert => is_a_culvert(pools, culvert))
-    and every i, mark in network.roads { is_at(map, pools, mark, site_of(map.culverts[i].place)) }
+    and every i, mark in network.roads { is_at(map, pools, mark, spot_of(map.culverts[i].place)) }
     and is_at(map, pools, network.village, map.village)
     and network.village_pool < pools.size
-    and pools[network.village_pool].has(site_of(map.village))
+    and pools[network.village_pool].has(spot_of(map.village))
 }

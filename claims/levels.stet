@@ -4,7 +4,7 @@ import /interface/catchment { Catchment, Culvert, Place }
 import /interface/report { Minute, Ponding }
 import /water/network { Network, Pool }
 import /water/surface { Surface, level_is_highest_water }
-import ./layout { follows_the_map, site_of }
+import ./layout { follows_the_map, spot_of }
 import ./sense { bed_level, has_place, map_makes_sense, streams_make_sense }
 import ./ways { fed_is_watered, is_fed, is_watered, runs_on, runs_to, way_falls }
 
@@ -17,10 +17,10 @@ pub spec fn has_water_above(minute: Minute, map: Catchment, place: Place, level:
         runs_to(streams, place, house.beside) and minute.house_levels_mm[i] > level
       }
       or any i, dam in map.dams {
-        runs_to(streams, place, site_of(dam.place)) and is_above(minute.dams[i], level)
+        runs_to(streams, place, spot_of(dam.place)) and is_above(minute.dams[i], level)
       }
       or any i, culvert in map.culverts {
-        runs_to(streams, place, site_of(culvert.place)) and is_above(minute.culverts[i].pond, level)
+        runs_to(streams, place, spot_of(culvert.place)) and is_above(minute.culverts[i].pond, level)
       })
 }
 
@@ -40,15 +40,15 @@ pub spec fn lies_level(minute: Minute, map: Catchment) -> Bool {
 // Whether each culvert is overtopped if any water, at its place or further down, is above its road.
 pub spec fn warns_of_every_road(minute: Minute, map: Catchment) -> Bool {
   has_entries_for(minute, map) and every i, culvert in map.culverts {
-    if has_water_above(minute, map, site_of(culvert.place), road_level(map, culvert)) {
+    if has_water_above(minute, map, spot_of(culvert.place), road_level(map, culvert)) {
       minute.culverts[i].pond.is_overtopped
     }
   }
 }
 
 spec fn road_level(map: Catchment, culvert: Culvert) -> Int {
-  site = site_of(culvert.place)
-  bed_level(map.streams, site.stream, site.meters) + culvert.road_mm
+  spot = spot_of(culvert.place)
+  bed_level(map.streams, spot.stream, spot.meters) + culvert.road_mm
 }
 
 // Whether no hillside's water runs past any place on the way from `upper` until it comes to
@@ -96,12 +96,12 @@ pub spec fn shows_the_surface(
     }
     and every i, dam in map.dams {
       if minute.dams[i].level_mm is some(level) {
-        surface.has_water(map, pools, site_of(dam.place), level)
+        surface.has_water(map, pools, spot_of(dam.place), level)
       }
     }
     and every i, culvert in map.culverts {
       if minute.culverts[i].pond.level_mm is some(level) {
-        surface.has_water(map, pools, site_of(culvert.place), level)
+        surface.has_water(map, pools, spot_of(culvert.place), level)
       }
     }
 }
@@ -115,7 +115,7 @@ pub spec fn shows_the_roads(
 ) -> Bool {
   has_entries_for(minute, map) and every i, culvert in map.culverts {
     minute.culverts[i].pond.is_overtopped or any level: Int {
-      surface.is_highest_water(map, pools, site_of(culvert.place), level)
+      surface.is_highest_water(map, pools, spot_of(culvert.place), level)
         and level <= road_level(map, culvert)
     }
   }
@@ -184,13 +184,13 @@ pub proof fn no_road_is_missed(minute: Minute, map: Catchment, network: Network,
   prove every i, culvert in map.culverts {
     every level: Int {
       if surface.is_level_at(network.roads[i], level) {
-        surface.is_highest_water(map, pools, site_of(culvert.place), level)
-          and not has_water_above(minute, map, site_of(culvert.place), level)
+        surface.is_highest_water(map, pools, spot_of(culvert.place), level)
+          and not has_water_above(minute, map, spot_of(culvert.place), level)
       }
     }
   } by {
-    level_is_highest_water(map, pools, surface, network.roads[i], site_of(culvert.place), level)
-    none_is_above(minute, map, pools, surface, site_of(culvert.place), level)
+    level_is_highest_water(map, pools, surface, network.roads[i], spot_of(culvert.place), level)
+    none_is_above(minute, map, pools, surface, spot_of(culvert.place), level)
   }
 }
 

@@ -3,7 +3,7 @@
 import /interface/catchment { Catchment, Place }
 import /interface/report { Coincidence, Report }
 import ./flows { share_at }
-import ./layout { site_of }
+import ./layout { spot_of }
 import ./ways { runs_to }
 
 pub spec fn holds_water(report: Report, dam: Int) -> Bool {
@@ -30,14 +30,14 @@ pub spec fn meets_a_pond(map: Catchment, report: Report, first_new_dam: Int, pla
     i >= first_new_dam
       and holds_water(report, i)
       and is_above_village(map, dam.place)
-      and runs_to(map.streams, place, site_of(dam.place))
+      and runs_to(map.streams, place, spot_of(dam.place))
   }
 }
 
 // A village that's at the same place as a dam is just upstream of it.
 pub spec fn is_above_village(map: Catchment, place: Place) -> Bool {
-  runs_to(map.streams, site_of(place), site_of(map.village))
-    and site_of(place) != site_of(map.village)
+  runs_to(map.streams, spot_of(place), spot_of(map.village))
+    and spot_of(place) != spot_of(map.village)
 }
 
 // The minute in which a slowed tributary meets another's flood, by the rule in NOTES.md.

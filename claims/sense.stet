@@ -4,7 +4,7 @@
 import /checks/checks { Problem }
 import /interface/catchment { Catchment, Culvert, Dam, Hillside, Place, Stream }
 import /interface/storm { Storm }
-import ./layout { site_of }
+import ./layout { spot_of }
 import ./ways { runs_to }
 
 pub spec fn has_place(streams: [Stream], place: Place) -> Bool {
@@ -55,7 +55,7 @@ spec fn crosses_its_stream(streams: [Stream], dam: Dam) -> Bool {
 // Whether one dam is at the other's place or further down its way, and some height lies strictly
 // between the underside and the crest of both.
 pub spec fn hold_the_same_water(streams: [Stream], a: Dam, b: Dam) -> Bool {
-  (at_a, at_b) = (site_of(a.place), site_of(b.place))
+  (at_a, at_b) = (spot_of(a.place), spot_of(b.place))
   bed_a = bed_level(streams, at_a.stream, at_a.meters)
   bed_b = bed_level(streams, at_b.stream, at_b.meters)
   (runs_to(streams, at_a, at_b) or runs_to(streams, at_b, at_a))
@@ -64,7 +64,7 @@ pub spec fn hold_the_same_water(streams: [Stream], a: Dam, b: Dam) -> Bool {
 
 // Whether two dams are at one place, with the same span, openness and pond.
 pub spec fn are_alike(a: Dam, b: Dam) -> Bool {
-  site_of(a.place) == site_of(b.place)
+  spot_of(a.place) == spot_of(b.place)
     and a.span_mm == b.span_mm
     and a.leak_percent == b.leak_percent
     and a.pond_m2 == b.pond_m2
@@ -87,7 +87,7 @@ pub spec fn is_built_up_to(dams: [Dam], dam: Dam, height: Int) -> Bool {
 // Whether two dams are at one place, and aren't courses of one dam. Any courses between them are in
 // `among`.
 pub spec fn are_misfits(among: [Dam], a: Dam, b: Dam) -> Bool {
-  site_of(a.place) == site_of(b.place)
+  spot_of(a.place) == spot_of(b.place)
     and not (are_alike(a, b)
       and (is_built_up_to(among, a, b.gap_mm) or is_built_up_to(among, b, a.gap_mm)))
 }
@@ -147,7 +147,7 @@ proof fn stays_built_up(dams: [Dam], more: [Dam], dam: Dam, height: Int) {
 
 // Whether two culverts are at one place, and the lower number comes first.
 pub spec fn are_at_one_place(culverts: [Culvert], a: Int, b: Int) -> Bool {
-  0 <= a < b < culverts.size and site_of(culverts[a].place) == site_of(culverts[b].place)
+  0 <= a < b < culverts.size and spot_of(culverts[a].place) == spot_of(culverts[b].place)
 }
 
 pub spec fn culverts_are_apart(culverts: [Culvert]) -> Bool {

@@ -18,6 +18,10 @@ pub data Catchment {
 // A point on a stream, by its distance from that stream's top.
 pub data Place { stream: Index, meters: Meters }
 
+// Returns the spot where a dam, a culvert or the village at this place really stands. What's at the
+// very top of a stream is moved down a meter, so that there's a reach to feed it.
+pub fn Place.spot(self) -> Place { Place { ..self, meters: max(@meters, 1) } }
+
 // A stretch of water with one slope and one cross section: a rectangular channel, set in a flat
 // floodplain. Where either changes, begin another stream. One under 100 m long flows at the mean
 // slope of the first 100 m of its way, if that's steeper than its own.

@@ -5,7 +5,7 @@ import /interface/report { Minute }
 import /interface/storm { Clearing, Gauge, Storm }
 import /interface/units { Micrometers, Millimeters, Percent }
 import /valley { rehearse, try_dams }
-import ./samples { kept_apart, lined_with_houses, log_dam, onto, site }
+import ./samples { kept_apart, lined_with_houses, log_dam, onto, spot }
 
 // Each stream begins above the one before, and joins an earlier one. They're short, to save time.
 fn stacked(drawn: [Stream]) -> List<Stream> {
@@ -64,7 +64,7 @@ pub fn valley_of(parts: Parts) -> Catchment {
 
   // Two culverts at one place are refused, so one goes to the next stream.
   first = catchment.culverts[0].place
-  if site(first) == site(catchment.culverts[1].place) {
+  if spot(first) == spot(catchment.culverts[1].place) {
     catchment.culverts[1].place = onto(streams, Place { ..first, stream: first.stream + 1 })
   }
 
@@ -263,7 +263,7 @@ test "a road is overtopped just when its own pond, or the level beside it, is ab
   catchment = lined_with_houses(valley_of(parts))
   minutes = rehearse(catchment, storm_of(weather)).minutes
   for i, culvert in catchment.culverts {
-    house = house_at(catchment, site(culvert.place))
+    house = house_at(catchment, spot(culvert.place))
     road = catchment.houses[house].doorstep_mm + culvert.road_mm
     brim = culvert.road_mm * culvert.pond_m2
     for minute in minutes {

@@ -7,7 +7,7 @@ import /interface/storm { Gauge, Storm }
 import /valley { describe, rehearse, try_dams }
 import ./example { example, house, moor_beck, short }
 import ./samples {
-  at, bare_hill, beck, kept_apart, log_dam, one_beck, overlap, pipe, site, steady_rain,
+  at, bare_hill, beck, kept_apart, log_dam, one_beck, overlap, pipe, spot, steady_rain,
 }
 
 fn refusal(catchment: Catchment, storm: Storm) -> Problem? {
@@ -66,23 +66,23 @@ test "of all the ways to join four streams, just those with a circle are refused
 
 // The numbers are tiny, so that a slip often lands on the very edge of what's allowed.
 type Tiny = Int where 0 <= it <= 3
-data Spot { stream: Tiny, meters: Tiny }
+data TinyPlace { stream: Tiny, meters: Tiny }
 
 type Slip =
   | length(Tiny, Tiny)
   | top(Tiny, Tiny)
   | foot(Tiny, Tiny)
   | tributary(Tiny, Tiny)
-  | junction(Tiny, Spot?)
-  | hillside(Spot, Tiny)
-  | dam(Spot, Tiny)
-  | span(Spot, Tiny)
-  | culvert(Spot, Tiny)
-  | house(Spot, Tiny)
-  | village(Spot)
+  | junction(Tiny, TinyPlace?)
+  | hillside(TinyPlace, Tiny)
+  | dam(TinyPlace, Tiny)
+  | span(TinyPlace, Tiny)
+  | culvert(TinyPlace, Tiny)
+  | house(TinyPlace, Tiny)
+  | village(TinyPlace)
   | gauge(Tiny)
 
-fn Spot.place(self) -> Place { at(@stream, @meters) }
+fn TinyPlace.place(self) -> Place { at(@stream, @meters) }
 
 // Three streams of 2 m, of which two join the middle of the other.
 fn tiny_valley() -> Catchment {
@@ -97,13 +97,13 @@ fn make(slip: Slip, edit map: Catchment, edit storm: Storm) {
     :top(i, level) => map.streams[i % 3].top_mm = level
     :foot(i, level) => map.streams[i % 3].foot_mm = level
     :tributary(i, tributary) => map.streams[i % 3].tributary = tributary
-    :junction(i, spot) => map.streams[i % 3].joins = spot.map(joins => joins.place())
-    :hillside(spot, n) => map.hillsides.push(Hillside { ..bare_hill(spot.place()), gauge: n / 3 })
-    :dam(spot, crest_mm) => map.dams.push(Dam { ..log_dam(spot.place()), gap_mm: 0, crest_mm })
-    :span(spot, n) => map.dams.push(Dam { ..log_dam(spot.place()), span_mm: 1999 + n })
-    :culvert(spot, n) => map.culverts.push(Culvert { ..pipe(spot.place()), road_mm: 999 + n })
-    :house(spot, doorstep_mm) => map.houses.push(House { beside: spot.place(), doorstep_mm })
-    :village(spot) => map.village = spot.place()
+    :junction(i, tiny) => map.streams[i % 3].joins = tiny.map(joins => joins.place())
+    :hillside(tiny, n) => map.hillsides.push(Hillside { ..bare_hill(tiny.place()), gauge: n / 3 })
+    :dam(tiny, crest_mm) => map.dams.push(Dam { ..log_dam(tiny.place()), gap_mm: 0, crest_mm })
+    :span(tiny, n) => map.dams.push(Dam { ..log_dam(tiny.place()), span_mm: 1999 + n })
+    :culvert(tiny, n) => map.culverts.push(Culvert { ..pipe(tiny.place()), road_mm: 999 + n })
+    :house(tiny, doorstep_mm) => map.houses.push(House { beside: tiny.place(), doorstep_mm })
+    :village(tiny) => map.village = tiny.place()
     :gauge(n) => storm.gauges.push(Gauge { readings_um: List.filled(n, 500) })
   }
 }
@@ -136,7 +136,7 @@ fn is_sensible(map: Catchment, storm: Storm) -> Bool {
     and map.dams.all(dam => dam.span_mm >= map.streams[dam.place.stream].width_mm)
     and kept_apart(Catchment { ..map, dams: [] }, map.dams) == map.dams
     and map.culverts.all(culvert => culvert.road_mm >= culvert.diameter_mm)
-    and Set.of(map.culverts.map(culvert => site(culvert.place))).size == map.culverts.size
+    and Set.of(map.culverts.map(culvert => spot(culvert.place))).size == map.culverts.size
     and map.hillsides.all(hillside => hillside.gauge < storm.gauges.size)
     and storm.gauges.all(gauge => gauge.readings_um.size == 1)
 }

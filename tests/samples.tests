@@ -96,12 +96,12 @@ pub fn runs_to(streams: [Stream], from: Place, to: Place) -> Bool {
 }
 
 // Where a dam or a culvert really stands.
-pub fn site(place: Place) -> Place { at(place.stream, max(place.meters, 1)) }
+pub fn spot(place: Place) -> Place { at(place.stream, max(place.meters, 1)) }
 
 // Whether one dam is a course that lies on the other, or on some of the map's that do.
 fn lies_on(map: Catchment, upper: Dam, lower: Dam) -> Bool {
   next = Dam { ..lower, place: upper.place, gap_mm: lower.crest_mm, crest_mm: upper.crest_mm }
-  site(upper.place) == site(lower.place)
+  spot(upper.place) == spot(lower.place)
     and (upper == next or map.dams.any(middle => {
       lower.crest_mm == middle.gap_mm
         and middle.crest_mm <= upper.gap_mm
@@ -114,13 +114,13 @@ fn lies_on(map: Catchment, upper: Dam, lower: Dam) -> Bool {
 // way, and some height is within the timbers of both. If any is, so is the one that's half a
 // millimeter above one of their undersides.
 pub fn overlap(map: Catchment, a: Dam, b: Dam) -> Bool {
-  sites = [a, b].map(dam => site(dam.place))
-  if sites[0] == sites[1] { return not (lies_on(map, a, b) or lies_on(map, b, a)) }
+  spots = [a, b].map(dam => spot(dam.place))
+  if spots[0] == spots[1] { return not (lies_on(map, a, b) or lies_on(map, b, a)) }
 
-  beds = sites.map(site => map.bed(site))
+  beds = spots.map(spot => map.bed(spot))
   timbers = [(beds[0] + a.gap_mm, beds[0] + a.crest_mm), (beds[1] + b.gap_mm, beds[1] + b.crest_mm)]
 
-  (runs_to(map.streams, sites[0], sites[1]) or runs_to(map.streams, sites[1], sites[0]))
+  (runs_to(map.streams, spots[0], spots[1]) or runs_to(map.streams, spots[1], spots[0]))
     and timbers.any(((underside, _)) => {
       timbers.all(((low, high)) => 2 * low < 2 * underside + 1 < 2 * high)
     })

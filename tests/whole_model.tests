@@ -8,7 +8,7 @@ import /interface/catchment { Catchment, Culvert, Dam, Hillside, Place, Stream }
 import /interface/report { Report }
 import /interface/storm { Clearing, Gauge, Storm }
 import /valley { rehearse }
-import ./samples { at, beck, kept_apart, lined_with_houses, one_beck, site }
+import ./samples { at, beck, kept_apart, lined_with_houses, one_beck, spot }
 
 const tributaries = 3
 
@@ -336,7 +336,7 @@ pub fn some_valley(edit rng: random.Rng) -> Catchment {
     chokes_at_kg: between(edit rng, 30, 300),
   })
 
-  while site(map.culverts[0].place) == site(map.culverts[1].place) {
+  while spot(map.culverts[0].place) == spot(map.culverts[1].place) {
     map.culverts[1].place = some_place(edit rng, map.streams)
   }
 
@@ -369,7 +369,7 @@ fn bed_mm(stream: Stream, m: Int) -> F64 {
   F64(stream.top_mm) * (1.0 - along) + F64(stream.foot_mm) * along
 }
 
-fn site_mm(map: Catchment, place: Place) -> F64 {
+fn spot_mm(map: Catchment, place: Place) -> F64 {
   bed_mm(map.streams[place.stream], max(place.meters, 1))
 }
 
@@ -405,7 +405,7 @@ test "in the same steps, each share, store and pond is the plain model's but for
       volume = cell_in(state, :dam(i)).load.volume()
       expect off_by(minute.dams[i].held, volume) < drift
       level = minute.dams[i].level_mm else continue
-      expect is_about(level, site_mm(map, dam.place) + 1000.0 * dam_depth(dam, volume))
+      expect is_about(level, spot_mm(map, dam.place) + 1000.0 * dam_depth(dam, volume))
     }
 
     for i, culvert in map.culverts {
@@ -414,7 +414,7 @@ test "in the same steps, each share, store and pond is the plain model's but for
       expect -0.1 < choked_percent(culvert, cell) - F64(crossing.blocked_percent) < 1.1
       level = crossing.pond.level_mm else continue
       depth = cell.load.volume() / F64(culvert.pond_m2)
-      expect is_about(level, site_mm(map, culvert.place) + 1000.0 * depth)
+      expect is_about(level, spot_mm(map, culvert.place) + 1000.0 * depth)
     }
   }
 }

@@ -1,7 +1,7 @@
 // Finds the tributaries whose peaks would be brought together by new dams.
 
 import /claims/flows { share_at }
-import /claims/layout { drains_in_order, follows_the_map, is_a_stretch, is_inlet, site_of }
+import /claims/layout { drains_in_order, follows_the_map, is_a_stretch, is_inlet, spot_of }
 import /claims/meetings {
   has_true_flows, holds_water, is_above_village, is_held_back, meeting, meets_a_pond, meets_in,
   times_listed,
@@ -47,7 +47,7 @@ pub fn slowed_tributaries(
 
     prove every dam, barrier in network.dams {
       is_or_feeds(network, network.inlets[i], barrier.pool)
-        == runs_to(catchment.streams, hillside.drains_to, site_of(catchment.dams[dam].place))
+        == runs_to(catchment.streams, hillside.drains_to, spot_of(catchment.dams[dam].place))
     } by {
       feeds_the_dams_on_its_way(catchment, network, i, dam)
     }
@@ -120,16 +120,16 @@ proof fn feeds_the_village_below(map: Catchment, network: Network, dam: Int) {
     and follows_the_map(network, map)
     and 0 <= dam < map.dams.size
 
-  spec (pond, site) = (network.dams[dam].pool, site_of(map.dams[dam].place))
-  spec (pool, village) = (network.village_pool, site_of(map.village))
+  spec (pond, spot) = (network.dams[dam].pool, spot_of(map.dams[dam].place))
+  spec (pool, village) = (network.village_pool, spot_of(map.village))
   claim is_or_feeds(network, pond, pool) == is_above_village(map, map.dams[dam].place)
 
-  if site == village {
-    way_is_drained(map, network.pools, pool, village, pond, site)
-  } else if runs_to(map.streams, site, village) {
-    way_is_drained(map, network.pools, pond, site, pool, village)
+  if spot == village {
+    way_is_drained(map, network.pools, pool, village, pond, spot)
+  } else if runs_to(map.streams, spot, village) {
+    way_is_drained(map, network.pools, pond, spot, pool, village)
   } else if drains_into(network.pools, pond, pool) {
-    drains_down_the_way(map, network.pools, pond, site, pool, village)
+    drains_down_the_way(map, network.pools, pond, spot, pool, village)
   }
 }
 
@@ -138,16 +138,16 @@ proof fn feeds_the_dams_on_its_way(map: Catchment, network: Network, hillside: I
   require 0 <= hillside < map.hillsides.size and 0 <= dam < map.dams.size
 
   spec (inlet, from) = (network.inlets[hillside], map.hillsides[hillside].drains_to)
-  spec (pond, site) = (network.dams[dam].pool, site_of(map.dams[dam].place))
-  claim is_or_feeds(network, inlet, pond) == runs_to(map.streams, from, site)
+  spec (pond, spot) = (network.dams[dam].pool, spot_of(map.dams[dam].place))
+  claim is_or_feeds(network, inlet, pond) == runs_to(map.streams, from, spot)
 
   prove is_inlet(map, from.stream, from.meters) and is_a_stretch(map, network.pools[pond], pond)
-  if runs_to(map.streams, from, site) {
-    way_is_drained(map, network.pools, inlet, from, pond, site)
+  if runs_to(map.streams, from, spot) {
+    way_is_drained(map, network.pools, inlet, from, pond, spot)
   }
 
   if drains_into(network.pools, inlet, pond) {
-    drains_down_the_way(map, network.pools, inlet, from, pond, site)
+    drains_down_the_way(map, network.pools, inlet, from, pond, spot)
   }
 }
 

@@ -5,13 +5,12 @@ import /claims/sense { are_misfits, is_built_up_to }
 import /interface/catchment { Dam }
 import /interface/report { Ponding }
 import /interface/units { Index, Liters }
-import ./network { cut_for }
 
 // Returns the whole of the dam that one of a checked map's is a course of.
 pub fn whole_dam(dams: [Dam], course: Dam) -> Dam {
   var whole = course
   for other in dams {
-    if cut_for(other.place) != cut_for(course.place) { continue }
+    if other.place.spot() != course.place.spot() { continue }
     whole.gap_mm = min(whole.gap_mm, other.gap_mm)
     whole.crest_mm = max(whole.crest_mm, other.crest_mm)
   }
@@ -66,7 +65,7 @@ pub fn find_misfits(among: [Dam], dams: [Dam]) -> (Index, Index)? {
 
     crests = crests_from(among, lower)
     for k, upper in dams {
-      if k == i or cut_for(upper.place) != cut_for(lower.place) { continue }
+      if k == i or upper.place.spot() != lower.place.spot() { continue }
       if upper.gap_mm < lower.gap_mm { continue }
       if not (is_like(lower, upper) and crests.has(upper.gap_mm)) { return (min(i, k), max(i, k)) }
     }
@@ -95,6 +94,6 @@ fn crests_from(among: [Dam], dam: Dam) -> Set<Int> {
 }
 
 fn is_like(a: Dam, b: Dam) -> Bool {
-  cut_for(a.place) == cut_for(b.place)
+  a.place.spot() == b.place.spot()
     and (a.span_mm, a.leak_percent, a.pond_m2) == (b.span_mm, b.leak_percent, b.pond_m2)
 }

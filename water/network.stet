@@ -3,7 +3,7 @@
 import /checks/checks { downstream_first }
 import /claims/layout {
   ends_in_a_reach, follows_the_map, has_no_inlet, is_a_culvert, is_at, is_inlet, is_laid_out,
-  is_linked, site_of, stands_at,
+  is_linked, spot_of, stands_at,
 }
 import /claims/sense { has_place, map_makes_sense }
 import /interface/catchment { Catchment, Culvert, Place }
@@ -85,10 +85,10 @@ pub fn Network.new(catchment: Catchment) -> Network {
     dams: builder.dams.map(dam => dam else panic("a checked dam is on its stream")),
     layers: catchment.dams.map(dam => Layer.new(dam, whole_dam(catchment.dams, dam))),
     culverts: builder.culverts.map(pipe => pipe else panic("a checked culvert is on its stream")),
-    roads: catchment.culverts.map(culvert => builder.mark_at(catchment, cut_for(culvert.place))),
+    roads: catchment.culverts.map(culvert => builder.mark_at(catchment, culvert.place.spot())),
     houses: catchment.houses.map(house => builder.mark_at(catchment, house.beside)),
     village: builder.mark_at(catchment, catchment.village),
-    village_pool: builder.pool_at(cut_for(catchment.village)),
+    village_pool: builder.pool_at(catchment.village.spot()),
   }
 }
 
@@ -165,7 +165,7 @@ fn Builder.add_culverts(edit self, catchment: Catchment, reach: Reach, foot: Pla
   for number, culvert in reverse catchment.culverts {
     invariant @is_sound(catchment) and @is_up_to(catchment, foot.stream, foot.meters)
 
-    if cut_for(culvert.place) != foot { continue }
+    if culvert.place.spot() != foot { continue }
     pond = Pond.behind_culvert(culvert, catchment.bed(foot))
     pool = @add_pool(catchment, :culvert(pond, culvert), reach, foot, foot.meters)
     @culverts[number] = Barrier { pool, pond }
@@ -244,7 +244,7 @@ fn Builder.add_pool(
 
 spec fn are_dams_on(map: Catchment, index: Int, dams: [(Size, Place)]) -> Bool {
   dams.all(((number, place)) => {
-    number < map.dams.size and place.stream == index and place == site_of(map.dams[number].place)
+    number < map.dams.size and place.stream == index and place == spot_of(map.dams[number].place)
   })
 }
 
@@ -254,7 +254,7 @@ fn dams_on(catchment: Catchment, index: Size) -> List<(Size, Place)> {
 
   var dams = List<(Size, Place)>()
   for number, dam in catchment.dams {
-    if dam.place.stream == index { dams.push((number, cut_for(dam.place))) }
+    if dam.place.stream == index { dams.push((number, dam.place.spot())) }
   }
 
   dams.sorted_by(((_, place)) => place.meters)
@@ -279,9 +279,8 @@ fn cuts_in(catchment: Catchment, index: Size) -> List<Meters> {
   var cuts: List<Meters> = [length]
   for meters in longest_reach_m..length by longest_reach_m { cuts.push(meters) }
 
-  sites = catchment.culverts.map(culvert => culvert.place) + [catchment.village]
-  for place in sites {
-    if place.stream == index { cuts.push(cut_for(place).meters) }
+  for place in catchment.culverts.map(culvert => culvert.place) + [catchment.village] {
+    if place.stream == index { cuts.push(place.spot().meters) }
   }
 
   // Water deepens the whole of the reach that it enters, so the places above need another.
@@ -304,9 +303,6 @@ fn cuts_in(catchment: Catchment, index: Size) -> List<Meters> {
   cuts.dedup()
   cuts
 }
-
-// What's at the very top of a stream is moved down a meter, so that there's a reach to feed it.
-pub fn cut_for(place: Place) -> Place { Place { ..place, meters: max(place.meters, 1) } }
 
 // Finds the pool that a place takes its depth from. At a cut, that's the one upstream.
 fn Builder.pool_at(self, place: Place) -> Size {

@@ -1,6 +1,7 @@
 // Routes rain through soil, streams and leaky timber dams to a village.
 
 import ./checks/checks { Problem, check_catchment, check_storm }
+import ./claims/apart { no_two_overlap }
 import ./claims/meetings { is_held_back, meeting, piles_onto }
 import ./claims/promises {
   accounts_for_sites, are_sound, can_be_planned, chosen_dams, is_plan_problem,
@@ -8,7 +9,7 @@ import ./claims/promises {
 }
 import ./claims/replay { agree_until, replays_alike }
 import ./claims/reports { keeps_the_rules }
-import ./claims/sense { dams_are_apart, is_fair_refusal, makes_sense, map_makes_sense }
+import ./claims/sense { is_fair_refusal, makes_sense, map_makes_sense }
 import ./claims/trials {
   admits_a_newly_flooded_house, admits_a_worse_flood, blames_no_old_meeting, blames_only_real_rises,
   compares_the_houses, explains_a_worse_flood, lists_the_coincidences,
@@ -142,7 +143,8 @@ export fn plan_dams(catchment: Catchment, threats: [Threat], sites: [Site], budg
   }
 
   claim if succeeds {
-    dams_are_apart(catchment.streams, catchment.dams + chosen_dams(sites, result.stages))
+    dams = catchment.dams + chosen_dams(sites, result.stages)
+    no_two_overlap(catchment.streams, dams, built: dams)
   }
 
   claim if succeeds {
@@ -169,7 +171,7 @@ export fn plan_dams(catchment: Catchment, threats: [Threat], sites: [Site], budg
 
 fn effect_of(catchment: Catchment, storm: Storm, chosen: [Dam]) -> Effect {
   claim is_from_trial(result, catchment, storm, chosen)
-  claim dams_are_apart(catchment.streams, catchment.dams + chosen)
+  claim no_two_overlap(catchment.streams, catchment.dams + chosen, built: catchment.dams + chosen)
 
   trial = try_dams(catchment, storm, chosen) catch _ { panic("these have been rehearsed already") }
   Effect { depths: trial.depths, peak_change: trial.peak_change, coincidences: trial.coincidences }

@@ -101,7 +101,10 @@ pub fn check_catchment(catchment: Catchment) fails Problem {
   }
 
   if not is_on_map(catchment, catchment.village) { fail :village_off_map }
-  if find_overlap(catchment, catchment.dams) is some((a, b)) { fail :dams_overlap(a, b) }
+  if find_overlap(catchment.streams, catchment.dams, built: catchment.dams) is some((a, b)) {
+    fail :dams_overlap(a, b)
+  }
+
   check_culverts_apart(catchment.culverts)
 }
 

@@ -1,21 +1,19 @@
 // Finds dams whose ponds overlap. A pond doesn't drown the dam above it, so each of those would be
 // credited with the same water.
 
-import /claims/sense {
-  are_apart_among, has_place, hold_the_same_water, leaves_the_map, ponds_overlap,
-  streams_make_sense,
-}
+import /claims/apart { hold_the_same_water, no_two_overlap, ponds_overlap }
+import /claims/sense { has_place, leaves_the_map, streams_make_sense }
 import /claims/ways { runs_to, runs_within }
-import /interface/catchment { Catchment, Dam, Place, Stream }
+import /interface/catchment { Dam, Place, Stream }
 import /interface/units { Index }
-import /water/courses { find_misfits }
+import ./misfits { find_misfits }
 
 // Where a dam stands, and the levels between which it holds water.
 data Timbers { spot: Place, underside_mm: Int, crest_mm: Int }
 
-fn timbers_of(catchment: Catchment, dam: Dam) -> Timbers {
+fn timbers_of(streams: [Stream], dam: Dam) -> Timbers {
   spot = dam.place.spot()
-  bed = catchment.bed(spot)
+  bed = streams[spot.stream].bed(spot.meters)
   Timbers { spot, underside_mm: bed + dam.gap_mm, crest_mm: bed + dam.crest_mm }
 }
 
@@ -23,23 +21,22 @@ fn share_a_height(a: Timbers, b: Timbers) -> Bool {
   a.underside_mm < b.crest_mm and b.underside_mm < a.crest_mm
 }
 
-// Returns the positions of two of `dams` that overlap, the lower number first, if any do. They may
-// be just some of the map's, and the rest then only count as courses between them.
-pub fn find_overlap(catchment: Catchment, dams: [Dam]) -> (Index, Index)? {
-  spec streams = catchment.streams
+// Returns the positions of two of `dams` that overlap, the lower number first, if any do. `built`
+// is every dam that would be standing. Those aren't checked, and only matter as courses that may
+// lie between two of `dams`.
+pub fn find_overlap(streams: [Stream], dams: [Dam], built: [Dam]) -> (Index, Index)? {
   proved require streams_make_sense(streams)
-  proved require catchment.dams.all(dam => dam.gap_mm < dam.crest_mm)
   proved require dams.all(dam => has_place(streams, dam.place) and dam.gap_mm < dam.crest_mm)
-  claim if result is none { are_apart_among(streams, catchment.dams, dams) }
+  proved require built.all(dam => dam.gap_mm < dam.crest_mm)
+  claim if result is none { no_two_overlap(streams, dams, built) }
   claim if result is some((a, b)) {
-    a < b < dams.size and ponds_overlap(streams, catchment.dams, dams[a], dams[b])
+    a < b < dams.size and ponds_overlap(streams, built, dams[a], dams[b])
   }
 
-  find_shared_water(catchment, dams) else find_misfits(catchment.dams, dams)
+  find_shared_water(streams, dams) else find_misfits(dams, built)
 }
 
-fn find_shared_water(catchment: Catchment, dams: [Dam]) -> (Index, Index)? {
-  spec streams = catchment.streams
+fn find_shared_water(streams: [Stream], dams: [Dam]) -> (Index, Index)? {
   proved require streams_make_sense(streams)
   proved require dams.all(dam => has_place(streams, dam.place) and dam.gap_mm < dam.crest_mm)
   claim if result is none {
@@ -52,14 +49,14 @@ fn find_shared_water(catchment: Catchment, dams: [Dam]) -> (Index, Index)? {
     a < b < dams.size and hold_the_same_water(streams, dams[a], dams[b])
   }
 
-  timbers = dams.map(dam => timbers_of(catchment, dam))
-  on_stream = by_stream(timbers, catchment.streams.size)
+  timbers = dams.map(dam => timbers_of(streams, dam))
+  on_stream = by_stream(timbers, streams.size)
   for upper in 0..timbers.size {
     invariant every i in 0..upper {
       every k in 0..timbers.size { not overlaps_below(streams, timbers, i, k) }
     }
 
-    lower = find_below(catchment.streams, timbers, on_stream, upper) else continue
+    lower = find_below(streams, timbers, on_stream, upper) else continue
     return (min(upper, lower), max(upper, lower))
   }
 

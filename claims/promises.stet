@@ -8,10 +8,10 @@ import /plans/brief { Brief, PlanProblem }
 import /plans/harm { Outcome, rehearse_all }
 import /plans/round { rehearse_with }
 import /water/rehearsal { run_rehearsal }
+import ./apart { ponds_overlap }
 import ./doorsteps { depth_at, is_greatest_depth }
 import ./sense {
-  dams_make_sense, is_map_problem, is_storm_problem, map_makes_sense, ponds_overlap,
-  storm_makes_sense,
+  dams_make_sense, is_map_problem, is_storm_problem, map_makes_sense, storm_makes_sense,
 }
 
 // Whether an outcome is what a rehearsal of that storm on that map gives.
@@ -61,16 +61,16 @@ pub spec fn is_first_worse_off(worse: WorseOff, today: [Outcome], dammed: [Outco
 }
 
 // Whether a dam of one site overlaps a dam of another.
-spec fn clash(streams: [Stream], among: [Dam], a: Site, b: Site) -> Bool {
-  a.dams.any(one => b.dams.any(other => ponds_overlap(streams, among, one, other)))
+spec fn clash(streams: [Stream], built: [Dam], a: Site, b: Site) -> Bool {
+  a.dams.any(one => b.dams.any(other => ponds_overlap(streams, built, one, other)))
 }
 
 // Whether a site overlaps that of one of some stages, once it and all of them are built.
 pub spec fn clashes_with(brief: Brief, stages: [Stage], stage: Stage, site: Int) -> Bool {
-  among = brief.catchment.dams + chosen_dams(brief.sites, stages) + dams_at(brief.sites, site)
-  brief.sites.get(stage.site) is some(built)
+  built = brief.catchment.dams + chosen_dams(brief.sites, stages) + dams_at(brief.sites, site)
+  brief.sites.get(stage.site) is some(chosen)
     and brief.sites.get(site) is some(other)
-    and clash(brief.catchment.streams, among, built, other)
+    and clash(brief.catchment.streams, built, chosen, other)
 }
 
 pub spec fn cost_of(sites: [Site], site: Int) -> Int { sites.get(site)?.cost else 0 }

@@ -4,8 +4,8 @@
 import /checks/checks { Problem }
 import /interface/catchment { Catchment, Culvert, Dam, Hillside, Place, Stream }
 import /interface/storm { Storm }
+import ./apart { no_two_overlap, ponds_overlap }
 import ./layout { spot_of }
-import ./ways { runs_to }
 
 pub spec fn has_place(streams: [Stream], place: Place) -> Bool {
   place.stream < streams.size and place.meters <= streams[place.stream].length_m
@@ -48,101 +48,13 @@ pub spec fn streams_make_sense(streams: [Stream]) -> Bool {
 }
 
 // Whether a dam is on a stream, and its timbers reach from one bank to the other.
-spec fn crosses_its_stream(streams: [Stream], dam: Dam) -> Bool {
+pub spec fn crosses_its_stream(streams: [Stream], dam: Dam) -> Bool {
   has_place(streams, dam.place) and dam.span_mm >= streams[dam.place.stream].width_mm
 }
 
-// Whether one dam is at the other's place or further down its way, and some height lies strictly
-// between the underside and the crest of both.
-pub spec fn hold_the_same_water(streams: [Stream], a: Dam, b: Dam) -> Bool {
-  (at_a, at_b) = (spot_of(a.place), spot_of(b.place))
-  bed_a = bed_level(streams, at_a.stream, at_a.meters)
-  bed_b = bed_level(streams, at_b.stream, at_b.meters)
-  (runs_to(streams, at_a, at_b) or runs_to(streams, at_b, at_a))
-    and max(bed_a + a.gap_mm, bed_b + b.gap_mm) < min(bed_a + a.crest_mm, bed_b + b.crest_mm)
-}
-
-// Whether two dams are at one place, with the same span, openness and pond.
-pub spec fn are_alike(a: Dam, b: Dam) -> Bool {
-  spot_of(a.place) == spot_of(b.place)
-    and a.span_mm == b.span_mm
-    and a.leak_percent == b.leak_percent
-    and a.pond_m2 == b.pond_m2
-}
-
-// Whether a height is a dam's crest, or that of some like it which lie directly on it and on one
-// another.
-pub spec fn is_built_up_to(dams: [Dam], dam: Dam, height: Int) -> Bool {
-  claim if result { height >= dam.crest_mm }
-  decreases height
-
-  height == dam.crest_mm or any course in dams {
-    course.gap_mm < height
-      and course.crest_mm == height
-      and are_alike(dam, course)
-      and is_built_up_to(dams, dam, course.gap_mm)
-  }
-}
-
-// Whether two dams are at one place, and aren't courses of one dam. Any courses between them are in
-// `among`.
-pub spec fn are_misfits(among: [Dam], a: Dam, b: Dam) -> Bool {
-  spot_of(a.place) == spot_of(b.place)
-    and not (are_alike(a, b)
-      and (is_built_up_to(among, a, b.gap_mm) or is_built_up_to(among, b, a.gap_mm)))
-}
-
-pub spec fn ponds_overlap(streams: [Stream], among: [Dam], a: Dam, b: Dam) -> Bool {
-  hold_the_same_water(streams, a, b) or are_misfits(among, a, b)
-}
-
-pub spec fn are_apart_among(streams: [Stream], among: [Dam], dams: [Dam]) -> Bool {
-  every j in 0..dams.size {
-    every i in 0..j { not ponds_overlap(streams, among, dams[i], dams[j]) }
-  }
-}
-
-pub spec fn dams_are_apart(streams: [Stream], dams: [Dam]) -> Bool {
-  are_apart_among(streams, dams, dams)
-}
-
-spec fn dams_fit(streams: [Stream], among: [Dam], dams: [Dam]) -> Bool {
-  dams.all(dam => crosses_its_stream(streams, dam) and dam.gap_mm < dam.crest_mm)
-    and are_apart_among(streams, among, dams)
-}
-
 pub spec fn dams_make_sense(streams: [Stream], dams: [Dam]) -> Bool {
-  dams_fit(streams, dams, dams)
-}
-
-// A site that makes sense with the map's dams still fits together when more are built.
-pub proof fn fits_among_more(streams: [Stream], own: [Dam], site: [Dam], more: [Dam]) {
-  require dams_make_sense(streams, own + site)
-  require own.all(dam => more.has(dam)) and site.all(dam => more.has(dam))
-  claim dams_fit(streams, more, site)
-
-  spec checked = own + site
-  prove every dam in site {
-    every other in site {
-      if is_built_up_to(checked, dam, other.gap_mm) { is_built_up_to(more, dam, other.gap_mm) }
-    }
-  } by {
-    stays_built_up(checked, more, dam, other.gap_mm)
-  }
-}
-
-proof fn stays_built_up(dams: [Dam], more: [Dam], dam: Dam, height: Int) {
-  require dams.all(course => more.has(course))
-  claim if is_built_up_to(dams, dam, height) { is_built_up_to(more, dam, height) }
-  decreases height
-
-  prove every course in dams {
-    if course.gap_mm < height and is_built_up_to(dams, dam, course.gap_mm) {
-      is_built_up_to(more, dam, course.gap_mm)
-    }
-  } by {
-    if course.gap_mm < height { stays_built_up(dams, more, dam, course.gap_mm) }
-  }
+  dams.all(dam => crosses_its_stream(streams, dam) and dam.gap_mm < dam.crest_mm)
+    and no_two_overlap(streams, dams, built: dams)
 }
 
 // Whether two culverts are at one place, and the lower number comes first.

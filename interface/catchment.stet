@@ -106,9 +106,10 @@ pub fn Catchment.with_dams(self, proposed: [Dam]) -> Catchment {
 }
 
 // Returns the level of the bed at a place.
-pub fn Catchment.bed(self, place: Place) -> Int {
-  stream = @streams[place.stream]
-  stream.top_mm - (stream.top_mm - stream.foot_mm) * place.meters / stream.length_m
+pub fn Catchment.bed(self, place: Place) -> Int { @streams[place.stream].bed(place.meters) }
+
+pub fn Stream.bed(self, meters: Meters) -> Int {
+  @top_mm - (@top_mm - @foot_mm) * meters / @length_m
 }
 
 pub fn Catchment.tributary_count(self) -> Size {

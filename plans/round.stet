@@ -1,11 +1,11 @@
 // One round of a plan, which tries each site that's left together with those that are chosen.
 
 import /checks/overlaps { find_overlap }
+import /claims/apart { stay_apart }
 import /claims/promises {
   are_outcomes, are_sound, chosen_dams, clashes_with, cost_of, dams_at, harm_after, helps, is_built,
   is_true_reason, total_cost,
 }
-import /claims/sense { fits_among_more }
 import /interface/catchment { Catchment, Dam }
 import /interface/plan { PassedOver, Reason, Site, Stage }
 import /interface/units { Cost, Harm, Index, Pounds }
@@ -127,12 +127,13 @@ fn sites_overlap(brief: Brief, stages: [Stage], stage: Stage, site: Index) -> Bo
   claim result == clashes_with(brief, stages, stage, site)
 
   (chosen, tried) = (brief.sites[stage.site].dams, brief.sites[site].dams)
-  built = brief.catchment.with_dams(dams_of(brief.sites, stages) + tried)
+  map = brief.catchment
+  built = map.dams + dams_of(brief.sites, stages) + tried
 
   // A checked site's dams don't overlap each other, so any two that do are one from each.
-  proof fits_among_more(built.streams, brief.catchment.dams, chosen, built.dams)
-  proof fits_among_more(built.streams, brief.catchment.dams, tried, built.dams)
-  find_overlap(built, chosen + tried) is not none
+  proof stay_apart(map.streams, map.dams, chosen, built)
+  proof stay_apart(map.streams, map.dams, tried, built)
+  find_overlap(map.streams, chosen + tried, built) is not none
 }
 
 // Rehearses each storm with the chosen sites' dams, and then one more site's.

@@ -103,15 +103,16 @@ pub spec fn follows_the_map(network: Network, map: Catchment) -> Bool {
     and network.houses.size == map.houses.size
     and network.dams.size == map.dams.size
     and network.culverts.size == map.culverts.size
-    and network.roads.size == map.culverts.size
     and every i, inlet in network.inlets {
       inlet < pools.size and pools[inlet].has(map.hillsides[i].drains_to)
     }
     and every i, mark in network.houses { is_at(map, pools, mark, map.houses[i].beside) }
-    and every i, dam in network.dams { stands_at(pools, dam, map.dams[i].place) }
-    and every i, culvert in network.culverts { stands_at(pools, culvert, map.culverts[i].place) }
-    and network.culverts.all(culvert => is_a_culvert(pools, culvert))
-    and every i, mark in network.roads { is_at(map, pools, mark, spot_of(map.culverts[i].place)) }
+    and every i, dam in network.dams { stands_at(pools, dam.barrier, map.dams[i].place) }
+    and every i, road in network.culverts {
+      stands_at(pools, road.barrier, map.culverts[i].place)
+        and is_a_culvert(pools, road.barrier)
+        and is_at(map, pools, road.beside, spot_of(map.culverts[i].place))
+    }
     and is_at(map, pools, network.village, map.village)
     and network.village_pool < pools.size
     and pools[network.village_pool].has(spot_of(map.village))

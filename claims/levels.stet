@@ -137,11 +137,11 @@ pub proof fn levels_are_read(minute: Minute, map: Catchment, network: Network, s
     and surface.is_level_at(network.village, minute.village_level_mm)
   require every i, mark in network.houses { surface.is_level_at(mark, minute.house_levels_mm[i]) }
   require every i, dam in network.dams {
-    minute.dams[i].level_mm is none or minute.dams[i].level_mm == surface.ponds_mm[dam.pool]
+    minute.dams[i].level_mm is none or minute.dams[i].level_mm == surface.ponds_mm[dam.barrier.pool]
   }
 
   require every i, culvert in network.culverts {
-    minute.culverts[i].pond.level_mm == surface.ponds_mm[culvert.pool]
+    minute.culverts[i].pond.level_mm == surface.ponds_mm[culvert.barrier.pool]
   }
 
   claim shows_the_surface(minute, map, pools, surface)
@@ -175,7 +175,7 @@ pub proof fn no_road_is_missed(minute: Minute, map: Catchment, network: Network,
   require shows_the_surface(minute, map, pools, surface)
   require every i, culvert in map.culverts {
     minute.culverts[i].pond.is_overtopped or any level: Int {
-      surface.is_level_at(network.roads[i], level) and level <= road_level(map, culvert)
+      surface.is_level_at(network.culverts[i].beside, level) and level <= road_level(map, culvert)
     }
   }
 
@@ -183,13 +183,20 @@ pub proof fn no_road_is_missed(minute: Minute, map: Catchment, network: Network,
 
   prove every i, culvert in map.culverts {
     every level: Int {
-      if surface.is_level_at(network.roads[i], level) {
+      if surface.is_level_at(network.culverts[i].beside, level) {
         surface.is_highest_water(map, pools, spot_of(culvert.place), level)
           and not has_water_above(minute, map, spot_of(culvert.place), level)
       }
     }
   } by {
-    level_is_highest_water(map, pools, surface, network.roads[i], spot_of(culvert.place), level)
+    level_is_highest_water(
+      map,
+      pools,
+      surface,
+      network.culverts[i].beside,
+      spot_of(culvert.place),
+      level,
+    )
     none_is_above(minute, map, pools, surface, spot_of(culvert.place), level)
   }
 }

@@ -7,11 +7,11 @@ import ./water { Water }
 
 // Clears the map's culverts that are due, and leaves all other debris and all water where it is.
 pub fn clear_each(edit water: Water, network: Network, are_due: [Bool]) {
-  proved require network.culverts.all(culvert => is_a_culvert(network.pools, culvert))
+  proved require network.culverts.all(culvert => is_a_culvert(network.pools, culvert.barrier))
   claim water.differs_only_in_debris(old water)
   claim every i, is_due in are_due {
     if is_due {
-      network.culverts.get(i) is some(culvert) and water.debris.get(culvert.pool) == 0
+      network.culverts.get(i) is some(culvert) and water.debris.get(culvert.barrier.pool) == 0
     }
   }
 
@@ -28,5 +28,5 @@ pub fn clear_each(edit water: Water, network: Network, are_due: [Bool]) {
 
 // Carts off all that blocks one of the map's culverts.
 pub fn clear(edit water: Water, network: Network, culvert: Index) {
-  water.cart_off(network.culverts[culvert].pool)
+  water.cart_off(network.culverts[culvert].barrier.pool)
 }

@@ -27,8 +27,8 @@ pub fn slowed_tributaries(
     is_slowed == is_held_back(catchment, report, first_new_dam, t)
   }
 
-  prove every dam, barrier in network.dams {
-    is_or_feeds(network, barrier.pool, network.village_pool)
+  prove every dam, course in network.dams {
+    is_or_feeds(network, course.barrier.pool, network.village_pool)
       == is_above_village(catchment, catchment.dams[dam].place)
   } by {
     feeds_the_village_below(catchment, network, dam)
@@ -45,8 +45,8 @@ pub fn slowed_tributaries(
       }
     }
 
-    prove every dam, barrier in network.dams {
-      is_or_feeds(network, network.inlets[i], barrier.pool)
+    prove every dam, course in network.dams {
+      is_or_feeds(network, network.inlets[i], course.barrier.pool)
         == runs_to(catchment.streams, hillside.drains_to, spot_of(catchment.dams[dam].place))
     } by {
       feeds_the_dams_on_its_way(catchment, network, i, dam)
@@ -70,12 +70,12 @@ fn held_pools(network: Network, report: Report, first_new_dam: Size) -> List<Boo
     invariant every i, is_set in is_held {
       is_set == any done in first_new_dam..dam {
         holds_water(report, done)
-          and is_or_feeds(network, network.dams[done].pool, network.village_pool)
-          and network.dams[done].pool == i
+          and is_or_feeds(network, network.dams[done].barrier.pool, network.village_pool)
+          and network.dams[done].barrier.pool == i
       }
     }
 
-    pool = network.dams[dam].pool
+    pool = network.dams[dam].barrier.pool
     has_held = report.minutes.any(minute => minute.dams[dam].held > 0)
     if has_held and passes_the_village(network, pool) { is_held[pool] = true }
   }
@@ -106,8 +106,8 @@ spec fn feeds_a_pond(network: Network, report: Report, first_new_dam: Int, pool:
   any i, dam in network.dams {
     i >= first_new_dam
       and holds_water(report, i)
-      and is_or_feeds(network, dam.pool, network.village_pool)
-      and is_or_feeds(network, pool, dam.pool)
+      and is_or_feeds(network, dam.barrier.pool, network.village_pool)
+      and is_or_feeds(network, pool, dam.barrier.pool)
   }
 }
 
@@ -120,7 +120,7 @@ proof fn feeds_the_village_below(map: Catchment, network: Network, dam: Int) {
     and follows_the_map(network, map)
     and 0 <= dam < map.dams.size
 
-  spec (pond, spot) = (network.dams[dam].pool, spot_of(map.dams[dam].place))
+  spec (pond, spot) = (network.dams[dam].barrier.pool, spot_of(map.dams[dam].place))
   spec (pool, village) = (network.village_pool, spot_of(map.village))
   claim is_or_feeds(network, pond, pool) == is_above_village(map, map.dams[dam].place)
 
@@ -138,7 +138,7 @@ proof fn feeds_the_dams_on_its_way(map: Catchment, network: Network, hillside: I
   require 0 <= hillside < map.hillsides.size and 0 <= dam < map.dams.size
 
   spec (inlet, from) = (network.inlets[hillside], map.hillsides[hillside].drains_to)
-  spec (pond, spot) = (network.dams[dam].pool, spot_of(map.dams[dam].place))
+  spec (pond, spot) = (network.dams[dam].barrier.pool, spot_of(map.dams[dam].place))
   claim is_or_feeds(network, inlet, pond) == runs_to(map.streams, from, spot)
 
   prove is_inlet(map, from.stream, from.meters) and is_a_stretch(map, network.pools[pond], pond)

@@ -39,16 +39,9 @@ pub fn read_minute(
     village,
     village_level_mm: surface.level_at(network.village),
     house_levels_mm: network.houses.map(house => surface.level_at(house)),
-    dams: List.filled_by(
-      network.dams.size,
-      i => network.layers[i].part_of(surface.behind(network.dams[i])),
-    ),
+    dams: network.dams.map(course => surface.behind_course(course)),
     culverts: List.filled_by(network.culverts.size, i => Crossing {
-      pond: surface.behind_road(
-        network.culverts[i],
-        network.roads[i],
-        catchment.culverts[i].road_mm,
-      ),
+      pond: surface.behind_road(network.culverts[i], catchment.culverts[i].road_mm),
       blocked_percent: water.blockage(catchment, network, i),
     }),
     is_rising: has_risen,

@@ -3,12 +3,12 @@
 import /checks/checks { downstream_first }
 import /claims/layout {
   ends_in_a_reach, follows_the_map, has_no_inlet, is_a_culvert, is_at, is_inlet, is_laid_out,
-  is_linked, spot_of, stands_at,
+  is_linked, stands_at,
 }
 import /claims/sense { has_place, map_makes_sense }
 import /interface/catchment { Catchment, Culvert, Place }
 import /interface/units { Meters }
-import ./courses { Layer, whole_dam }
+import ./courses { Layer, WholeDam, whole_dams_on }
 import ./hydraulics { Pond, Reach, flowing_slope }
 
 // Water is mixed evenly within a reach, so longer ones would smear a flood's peak.
@@ -42,6 +42,13 @@ pub data Mark { pool: Size, reach: Reach, bed_mm: Int }
 
 pub data Barrier { pool: Size, pond: Pond }
 
+// One of the map's dams. Courses of one dam have the same barrier, and each has its own layer of
+// the pond.
+pub data Course { barrier: Barrier, layer: Layer }
+
+// One of the map's culverts, and where the level is read beside its road.
+pub data Road { barrier: Barrier, beside: Mark }
+
 // The lists after `pools` are in the order of the map's own.
 pub data Network {
   // Each pool comes after the one that it drains into, and a pond just before the one that feeds
@@ -49,12 +56,8 @@ pub data Network {
   pools: List<Pool>,
   // The pool that each hillside drains to.
   inlets: List<Size>,
-  // Courses of one dam have the same barrier, and each has its own layer of the pond.
-  dams: List<Barrier>,
-  layers: List<Layer>,
-  culverts: List<Barrier>,
-  // Where the level is read beside each culvert's road.
-  roads: List<Mark>,
+  dams: List<Course>,
+  culverts: List<Road>,
   houses: List<Mark>,
   village: Mark,
   // The pool whose outflow is the flow at the village.
@@ -83,9 +86,10 @@ pub fn Network.new(catchment: Catchment) -> Network {
     pools: builder.pools,
     inlets: catchment.hillsides.map(hillside => builder.pool_at(hillside.drains_to)),
     dams: builder.dams.map(dam => dam else panic("a checked dam is on its stream")),
-    layers: catchment.dams.map(dam => Layer.new(dam, whole_dam(catchment.dams, dam))),
-    culverts: builder.culverts.map(pipe => pipe else panic("a checked culvert is on its stream")),
-    roads: catchment.culverts.map(culvert => builder.mark_at(catchment, culvert.place.spot())),
+    culverts: List.filled_by(catchment.culverts.size, i => Road {
+      barrier: builder.culverts[i] else panic("a checked culvert is on its stream"),
+      beside: builder.mark_at(catchment, catchment.culverts[i].place.spot()),
+    }),
     houses: catchment.houses.map(house => builder.mark_at(catchment, house.beside)),
     village: builder.mark_at(catchment, catchment.village),
     village_pool: builder.pool_at(catchment.village.spot()),
@@ -97,7 +101,7 @@ type Builder {
   // These are in the map's order, and each is none until its stream has been added. `firsts` has
   // the position of each stream's lowest pool.
   firsts: List<Size?>,
-  dams: List<Barrier?>,
+  dams: List<Course?>,
   culverts: List<Barrier?>,
 }
 
@@ -109,7 +113,7 @@ spec fn Builder.is_sound(self, map: Catchment) -> Bool {
     and @dams.size == map.dams.size
     and @culverts.size == map.culverts.size
     and every i, dam in @dams {
-      if dam is some(barrier) { stands_at(@pools, barrier, map.dams[i].place) }
+      if dam is some(course) { stands_at(@pools, course.barrier, map.dams[i].place) }
     }
     and every i, culvert in @culverts {
       if culvert is some(barrier) {
@@ -140,7 +144,7 @@ fn Builder.add_stream(edit self, catchment: Catchment, index: Size) {
   stream = catchment.streams[index]
   slope = flowing_slope(catchment.streams, index)
   cuts = cuts_in(catchment, index)
-  dams = dams_on(catchment, index)
+  dams = whole_dams_on(catchment.dams, index)
   @firsts[index] = @pools.size
   for i in reverse 0..cuts.size {
     // The stream has been built up to the foot of the next reach.
@@ -177,33 +181,31 @@ fn Builder.add_reach(
   edit self,
   catchment: Catchment,
   reach: Reach,
-  dams: [(Size, Place)],
+  dams: [WholeDam],
   top: Place,
   foot_m: Meters,
 ) {
   proved require @is_sound(catchment) and @is_up_to(catchment, top.stream, foot_m)
   proved require top.meters <= foot_m <= catchment.streams[top.stream].length_m
   proved require has_no_inlet(catchment, top.stream, top.meters, foot_m)
-  proved require are_dams_on(catchment, top.stream, dams)
+  proved require dams.all(whole => whole.is_on(catchment.dams, top.stream))
   claim @is_sound(catchment) and @is_up_to(catchment, top.stream, top.meters - 1)
   claim ends_in_a_reach(@pools)
 
   var left_m = foot_m
-  for (number, place) in reverse dams {
+  for whole in reverse dams {
     invariant @is_sound(catchment) and @is_up_to(catchment, top.stream, left_m)
     invariant top.meters <= left_m <= foot_m
 
-    if not (top.meters <= place.meters <= left_m) { continue }
-    dam = whole_dam(catchment.dams, catchment.dams[number])
-    pond = Pond.behind_dam(dam, reach, catchment.bed(place))
-
-    // A dam's courses come one after another, and only the first adds a pool.
-    if not (@pools.last() is some(last) and last.shape is :dam(_) and last.place == place) {
-      _ = @add_pool(catchment, :dam(pond), reach, place, left_m)
+    spot = whole.dam.place
+    if not (top.meters <= spot.meters <= left_m) { continue }
+    pond = Pond.behind_dam(whole.dam, reach, catchment.bed(spot))
+    barrier = Barrier { pool: @add_pool(catchment, :dam(pond), reach, spot, left_m), pond }
+    for number in whole.courses {
+      @dams[number] = Course { barrier, layer: Layer.new(catchment.dams[number], whole.dam) }
     }
 
-    @dams[number] = Barrier { pool: @pools.size - 1, pond }
-    left_m = place.meters
+    left_m = spot.meters
   }
 
   _ = @add_pool(catchment, :reach(reach), reach, top, left_m)
@@ -240,24 +242,6 @@ fn Builder.add_pool(
 
   @pools.push(pool)
   index
-}
-
-spec fn are_dams_on(map: Catchment, index: Int, dams: [(Size, Place)]) -> Bool {
-  dams.all(((number, place)) => {
-    number < map.dams.size and place.stream == index and place == spot_of(map.dams[number].place)
-  })
-}
-
-// Returns where a stream's dams stand, from the top down, each with its position in the map's list.
-fn dams_on(catchment: Catchment, index: Size) -> List<(Size, Place)> {
-  claim are_dams_on(catchment, index, result)
-
-  var dams = List<(Size, Place)>()
-  for number, dam in catchment.dams {
-    if dam.place.stream == index { dams.push((number, dam.place.spot())) }
-  }
-
-  dams.sorted_by(((_, place)) => place.meters)
 }
 
 // Returns the feet of a stream's reaches, from the top down. One ends at each culvert, and one at

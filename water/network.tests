@@ -59,7 +59,7 @@ test "a dam holds back what enters at or above it, and nothing from below" {
     (736, [2][..]),
   ] {
     catchment = Catchment { ..one_beck(), dams, hillsides: [bare_hill(at(0, meters))] }
-    ponds = Network.new(catchment).dams.map(dam => dam.pool)
+    ponds = Network.new(catchment).dams.map(dam => dam.barrier.pool)
     expect way_down(catchment, at(0, meters)).filter_map(pool => ponds.find(pool)) == passed
   }
 }
@@ -70,5 +70,5 @@ test "courses of one dam have one pool, which is apart from that of a culvert at
   whole = Catchment { ..one_beck(), dams: [Dam { ..low, crest_mm: 1000 }], culverts: [pipe(place)] }
   network = Network.new(Catchment { ..whole, dams: [log_dam(place), low] })
   expect network.pools == Network.new(whole).pools
-  expect network.dams.all(dam => dam.pool == network.culverts[0].pool + 1)
+  expect network.dams.all(dam => dam.barrier.pool == network.culverts[0].barrier.pool + 1)
 }

@@ -8,7 +8,7 @@ import /claims/ways {
 import /interface/catchment { Catchment, Place }
 import /interface/report { Ponding }
 import /interface/units { Liters, Millimeters }
-import ./network { Barrier, Mark, Network, Pool }
+import ./network { Barrier, Course, Mark, Network, Pool, Road }
 import ./water { Water }
 
 pub type Surface {
@@ -96,7 +96,7 @@ pub fn Surface.level_at(self, mark: Mark) -> Int {
   higher(mark.bed_mm + @depths_mm[mark.pool], @backwater_mm[mark.pool])
 }
 
-pub fn Surface.behind(self, barrier: Barrier) -> Ponding {
+fn Surface.behind(self, barrier: Barrier) -> Ponding {
   held = @held[barrier.pool]
   Ponding {
     held,
@@ -105,10 +105,14 @@ pub fn Surface.behind(self, barrier: Barrier) -> Ponding {
   }
 }
 
+pub fn Surface.behind_course(self, course: Course) -> Ponding {
+  course.layer.part_of(@behind(course.barrier))
+}
+
 // A road can be under water that isn't its own culvert's, such as the next one's pond.
-pub fn Surface.behind_road(self, culvert: Barrier, beside: Mark, road_mm: Millimeters) -> Ponding {
-  own = @behind(culvert)
-  is_covered = @level_at(beside) > beside.bed_mm + road_mm
+pub fn Surface.behind_road(self, road: Road, road_mm: Millimeters) -> Ponding {
+  own = @behind(road.barrier)
+  is_covered = @level_at(road.beside) > road.beside.bed_mm + road_mm
   Ponding { ..own, is_overtopped: own.is_overtopped or is_covered }
 }
 

@@ -72,7 +72,7 @@ pub fn Water.dry(catchment: Catchment, network: Network) -> Water {
 pub fn Water.held(self) -> List<Liters> { @pools.map(pool => pool.total) }
 
 pub fn Water.blockage(self, catchment: Catchment, network: Network, culvert: Index) -> Percent {
-  blocked_percent(catchment.culverts[culvert], @debris[network.culverts[culvert].pool])
+  blocked_percent(catchment.culverts[culvert], @debris[network.culverts[culvert].barrier.pool])
 }
 
 pub fn Water.rain_on(

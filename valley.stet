@@ -33,7 +33,7 @@ export fn rehearse(catchment: Catchment, storm: Storm) -> Report fails Problem {
   claim if succeeds { makes_sense(catchment, storm) }
   claim if fails problem { is_fair_refusal(problem, catchment, storm) }
 
-  // The promises of a plan are worded in terms of `run_rehearsal`, so this makes them the caller's.
+  // What a plan promises of `run_rehearsal` is therefore true of this too.
   claim if run_rehearsal(catchment, storm) returns report { succeeds and result == report }
 
   run_rehearsal(catchment, storm)

@@ -12,6 +12,34 @@ pub fn swept_off(hillside: Hillside, runoff: Liters) -> Milligrams {
   runoff * hillside.debris_g_per_m3
 }
 
+// Which debris a pool lets by.
+type Passage =
+  // Both what it has and what arrives, which go with the water.
+  | everything
+  // What arrives floats on, and what it caught earlier stays.
+  | arrivals
+  // It catches all that arrives, but only for as long as it has a pond.
+  | nothing_until_drained
+  | nothing
+
+// Returns what a pool lets by, if it had `caught` some debris, and is left with `held` after a
+// minute's `outflow`.
+fn passage(shape: Shape, caught: Milligrams, held: Liters, outflow: Liters) -> Passage {
+  match shape {
+    :reach(_) => if outflow > 0 { :everything } else { :nothing }
+
+    // With no pond, the stream runs under the timbers and doesn't touch what's lodged on them.
+    :dam(_) if held == 0 => :arrivals
+    :dam(pond) if outflow > 0 and pond.is_overtopped(held) => :everything
+    :dam(_) => :nothing_until_drained
+
+    // A pipe that's wholly blocked draws nothing in, so debris follows the water over the road.
+    :culvert(pond, culvert)
+      if blocked_percent(culvert, caught) == 100 and pond.is_overtopped(held) => :arrivals
+    :culvert(_, _) => :nothing
+  }
+}
+
 // Returns how much of a pool's debris goes with `leaving` of its `water`. `arrived` is the part
 // that came down to it in this minute.
 pub fn washed_on(
@@ -24,13 +52,18 @@ pub fn washed_on(
   require leaving <= water and arrived <= debris
   claim result <= debris
 
-  if shape is :dam(_) and leaving == water { return arrived }
-  if is_swamped(shape, debris - arrived, water - leaving) { return arrived }
-  if not lets_debris_go(shape, water - leaving, leaving) { return 0 }
-  debris.mul_div(leaving, water, :floor) else never
+  match passage(shape, debris - arrived, water - leaving, leaving) {
+    :everything => debris.mul_div(leaving, water, :floor) else never
+    :arrivals => arrived
+    :nothing_until_drained | :nothing => 0
+  }
 }
 
-// Returns how much debris may yet go past a pool: of what it `has`, and of what's `coming` to it.
+// Forecasts how much debris may yet go past a pool: of what it `has`, and of what's `coming` to it.
+//
+// This looks further ahead than the one minute of `washed_on`, so it differs in two ways. All that
+// goes with the water counts, and not just a minute's share. And a dam isn't relied on to catch
+// what's coming, since its pond may have drained by then.
 pub fn may_pass(
   shape: Shape,
   has: Milligrams,
@@ -38,26 +71,10 @@ pub fn may_pass(
   held: Liters,
   outflow: Liters,
 ) -> Milligrams {
-  if lets_debris_go(shape, held, outflow) { return has + coming }
-
-  // A dam's pond may have drained by the time that the debris comes to it.
-  if shape is :dam(_) or is_swamped(shape, has, held) { coming } else { 0 }
-}
-
-// Whether a pool is a culvert that's wholly blocked by what it has `caught`, and has its own pond
-// over the road.
-fn is_swamped(shape: Shape, caught: Milligrams, held: Liters) -> Bool {
-  shape is :culvert(pond, culvert)
-    and blocked_percent(culvert, caught) == 100
-    and pond.is_overtopped(held)
-}
-
-// Whether a pool that's left with `held` after a minute's `outflow` lets go of the debris it has.
-fn lets_debris_go(shape: Shape, held: Liters, outflow: Liters) -> Bool {
-  outflow > 0 and match shape {
-    :reach(_) => true
-    :dam(pond) => pond.is_overtopped(held)
-    :culvert(_, _) => false
+  match passage(shape, has, held, outflow) {
+    :everything => has + coming
+    :arrivals | :nothing_until_drained => coming
+    :nothing => 0
   }
 }
 

@@ -24,7 +24,7 @@ among other things:
       No house floods.
 
 With no arguments, it then plans how to spend 2,300 pounds on five sites against three storms.
-test/plan.txt has all that it prints for the parish council, including:
+test/c/plan.txt has all that it prints for the parish council, including:
 
     Build in this order. No house is worse off than today at any stage.
       1. With the dam at the head of Moor Beck, 1000 pounds are spent and the harm is 12075.

@@ -1,5 +1,5 @@
 import ./interface/catchment { Hillside, House, Place, Stream }
-import ./tests/samples { at, bare_hill, beck, fork, log_dam, one_beck, pipe, steady_rain }
+import ./test/support/samples { at, bare_hill, beck, fork, log_dam, one_beck, pipe, steady_rain }
 
 fn is_near(actual: Int, expected: Int, within_by: Int) -> Bool {
   (actual - expected).abs() <= within_by

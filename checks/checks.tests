@@ -1,6 +1,8 @@
 import /interface/catchment { Dam, House }
 import /interface/storm { Gauge }
-import /tests/samples { at, beck, fork, log_dam, one_beck, pipe, steady_rain, with_clearings }
+import /test/support/samples {
+  at, beck, fork, log_dam, one_beck, pipe, steady_rain, with_clearings,
+}
 
 fn problem_after(change: fn(edit Catchment)) -> Problem? {
   var catchment = fork()

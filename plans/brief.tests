@@ -1,6 +1,6 @@
 import /interface/catchment { Hillside, House, Stream }
 import /interface/storm { Storm }
-import /tests/samples { at, bare_hill, beck, log_dam, one_beck, steady_rain }
+import /test/support/samples { at, bare_hill, beck, log_dam, one_beck, steady_rain }
 
 const shower = Threat { storm: steady_rain(3600, 1, minutes_after: 60), weight: 1 }
 

@@ -1,5 +1,5 @@
 import /interface/catchment { House }
-import /tests/samples { at, one_beck, steady_rain }
+import /test/support/samples { at, one_beck, steady_rain }
 
 fn outcome(weight: Weight, depths_mm: [Int]) -> Outcome {
   Outcome { weight, depths_mm: depths_mm.map(depth => Depth(depth)), ended_too_soon: false }

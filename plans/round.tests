@@ -1,7 +1,7 @@
 import /interface/catchment { House }
 import /interface/plan { Threat, WorseOff }
 import /interface/storm { Storm }
-import /tests/samples { at, log_dam, one_beck, steady_rain }
+import /test/support/samples { at, log_dam, one_beck, steady_rain }
 
 // Twenty minutes of rain flood the house at the foot of the beck. The other is beside a place for a
 // pond, and stays dry without one.

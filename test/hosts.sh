@@ -17,7 +17,7 @@ expect_line() {
   }
 }
 
-compile test/interface.c dist/interface
+compile test/c/interface.c dist/interface
 dist/interface
 
 compile examples/wardens.c dist/wardens
@@ -26,7 +26,7 @@ expect_line 'valley is today' 'Bridge Cottage floods'
 expect_line 'dams on Mill Sike' 'Mill Sike now meets the peak of Moor'
 expect_line 'dams on Mill Sike' 'Bridge Cottage is 4 mm worse off'
 expect_line 'dams on Moor Beck' 'No house floods'
-sed -n '/^A plan/,$p' dist/wardens.txt | diff test/plan.txt -
+sed -n '/^A plan/,$p' dist/wardens.txt | diff test/c/plan.txt -
 
 dist/wardens 2 20 2 > dist/wardens.txt
 expect_line 'valley is today' 'The peak is 5.72 m3/s at  2:25.'
@@ -44,5 +44,5 @@ status=0
 dist/wardens 5 lots 2> /dev/null || status=$?
 test "$status" = 2
 
-compile test/large.c dist/large
+compile test/c/large.c dist/large
 dist/large 1

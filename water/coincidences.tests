@@ -1,4 +1,4 @@
-import /tests/samples { minutes_of }
+import /test/support/samples { minutes_of }
 import ./peaks { find_peak, find_tributary_peak }
 
 // Each row is a minute, with each tributary's flow at the village.

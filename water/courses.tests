@@ -1,4 +1,4 @@
-import /tests/samples { at, log_dam }
+import /test/support/samples { at, log_dam }
 
 fn course(meters: Int, gap_mm: Int, crest_mm: Int) -> Dam {
   Dam { ..log_dam(at(0, meters)), gap_mm, crest_mm }

@@ -1,4 +1,4 @@
-import /tests/samples { at, beck_reach, log_dam, pipe }
+import /test/support/samples { at, beck_reach, log_dam, pipe }
 import ./hydraulics { Pond }
 
 test "debris floats down a reach with its share of the water" {

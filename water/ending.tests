@@ -1,5 +1,5 @@
 import /interface/report { Crossing, Flow, Ponding }
-import /tests/samples { quiet_minute }
+import /test/support/samples { quiet_minute }
 
 fn pond(held: Int) -> Ponding { Ponding { held, level_mm: none, is_overtopped: false } }
 

@@ -1,4 +1,4 @@
-import /tests/samples { at, quiet_minute }
+import /test/support/samples { at, quiet_minute }
 
 // Each row of levels is a minute, and has a level for each doorstep.
 fn floods_at(doorsteps: [Int], levels: [List<Int>]) -> List<Flood> {

@@ -1,4 +1,4 @@
-import /tests/samples { at, beck, beck_reach, log_dam, pipe }
+import /test/support/samples { at, beck, beck_reach, log_dam, pipe }
 
 fn is_near(actual: F64, expected: F64) -> Bool { (actual - expected).abs() < 0.001 }
 

@@ -1,5 +1,5 @@
 import /interface/catchment { Dam, House }
-import /tests/samples { at, bare_hill, beck, fork, log_dam, one_beck, pipe }
+import /test/support/samples { at, bare_hill, beck, fork, log_dam, one_beck, pipe }
 
 // Returns the pools that water passes through, from a place to the edge of the map.
 fn way_down(catchment: Catchment, place: Place) -> List<Size> {

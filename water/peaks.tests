@@ -1,5 +1,5 @@
 import /interface/report { Flow }
-import /tests/samples { minutes_of }
+import /test/support/samples { minutes_of }
 
 test "the village's peak needn't be any tributary's" {
   minutes = minutes_of([[9, 0], [7, 6], [1, 8]])

@@ -3,11 +3,11 @@
 import /interface/catchment { Catchment, House, Stream }
 import /interface/report { Flow, Report, TributaryPeak }
 import /interface/storm { Gauge, Storm }
-import /valley { rehearse, try_dams }
-import ./example {
+import /test/support/example {
   depths, example, example_dam, example_storm, house, mill_sike, moor_beck, short, village_beck,
 }
-import ./samples { at, steady_rain }
+import /test/support/samples { at, steady_rain }
+import /valley { rehearse, try_dams }
 
 const side_stream = 3
 

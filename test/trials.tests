@@ -4,8 +4,8 @@
 import /interface/catchment { Catchment, Dam, Hillside }
 import /interface/report { Report, Trial }
 import /interface/storm { Storm }
+import /test/support/samples { at, bare_hill, beck, log_dam, one_beck, steady_rain }
 import /valley { try_dams }
-import ./samples { at, bare_hill, beck, log_dam, one_beck, steady_rain }
 
 type Digit = Int where 0 <= it <= 9
 type Branch = Int where 0 <= it <= 2

@@ -4,11 +4,11 @@
 import /checks/checks { Problem }
 import /interface/catchment { Catchment, Culvert, Dam, Hillside, House, Place, Stream }
 import /interface/storm { Gauge, Storm }
-import /valley { describe, rehearse, try_dams }
-import ./example { example, house, moor_beck, short }
-import ./samples {
+import /test/support/example { example, house, moor_beck, short }
+import /test/support/samples {
   at, bare_hill, beck, kept_apart, log_dam, one_beck, overlap, pipe, spot, steady_rain,
 }
+import /valley { describe, rehearse, try_dams }
 
 fn refusal(catchment: Catchment, storm: Storm) -> Problem? {
   _ = rehearse(catchment, storm) catch problem { return problem }

@@ -4,8 +4,10 @@ import /interface/catchment { Catchment, Dam }
 import /interface/plan { Plan, Reason, Site, Threat, WorseOff }
 import /interface/report { Depths }
 import /interface/storm { Gauge, Storm }
+import /test/support/example {
+  example, example_dam, example_storm, mill_sike, moor_beck, village_beck,
+}
 import /valley { plan_dams }
-import ./example { example, example_dam, example_storm, mill_sike, moor_beck, village_beck }
 
 fn threat(mm_each_hour: [Int], weight: Int, minutes_after: Int = 1440) -> Threat {
   gauge = Gauge { readings_um: mm_each_hour.map(mm => mm * 1000) }

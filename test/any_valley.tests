@@ -4,8 +4,8 @@ import /interface/catchment { Catchment, Culvert, Dam, Hillside, House, Place, S
 import /interface/report { Minute }
 import /interface/storm { Clearing, Gauge, Storm }
 import /interface/units { Micrometers, Millimeters, Percent }
+import /test/support/samples { kept_apart, lined_with_houses, log_dam, onto, spot }
 import /valley { rehearse, try_dams }
-import ./samples { kept_apart, lined_with_houses, log_dam, onto, spot }
 
 // Each stream begins above the one before, and joins an earlier one. They're short, to save time.
 fn stacked(drawn: [Stream]) -> List<Stream> {

@@ -4,9 +4,11 @@ import /interface/catchment { Catchment, Culvert }
 import /interface/plan { Site, Stage, Threat }
 import /interface/report { Report }
 import /interface/storm { Storm }
+import /test/support/example {
+  big, depths, example, example_dam, long, moor_beck, short, village_beck,
+}
+import /test/support/samples { at, with_clearings }
 import /valley { describe, plan_dams, rehearse, try_dams }
-import ./example { big, depths, example, example_dam, long, moor_beck, short, village_beck }
-import ./samples { at, with_clearings }
 
 // The example's valley, with its culvert wholly blocked.
 fn stopped_up() -> Catchment {

@@ -7,8 +7,8 @@ import random
 import /interface/catchment { Catchment, Culvert, Dam, Hillside, Place, Stream }
 import /interface/report { Report }
 import /interface/storm { Clearing, Gauge, Storm }
+import /test/support/samples { at, beck, kept_apart, lined_with_houses, one_beck, spot }
 import /valley { rehearse }
-import ./samples { at, beck, kept_apart, lined_with_houses, one_beck, spot }
 
 const tributaries = 3
 

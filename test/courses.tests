@@ -5,10 +5,10 @@ import /interface/catchment { Catchment, Dam }
 import /interface/plan { PassedOver, Plan, Site, Stage, Threat }
 import /interface/report { Minute, Ponding, Report }
 import /interface/storm { Storm }
+import /test/plain/whole_valley { some_storm, some_valley }
+import /test/support/example { big, depths, example, example_dam, long, moor_beck, short }
 import /valley { describe_plan_problem, plan_dams, rehearse, try_dams }
 import ./any_valley { Parts, Weather, storm_of, valley_of }
-import ./example { big, depths, example, example_dam, long, moor_beck, short }
-import ./whole_model { some_storm, some_valley }
 
 fn course(gap_mm: Int, crest_mm: Int) -> Dam {
   Dam { ..example_dam(moor_beck, 3000), gap_mm, crest_mm }

@@ -2,9 +2,9 @@
 
 import /interface/catchment { Catchment, Hillside, Stream }
 import /interface/plan { PassedOver, Site, Threat, WorseOff }
+import /test/support/example { big, example, example_dam, expect_depths_about, short, village_beck }
+import /test/support/samples { at, bare_hill, beck, lined_with_houses, one_beck, steady_rain }
 import /valley { plan_dams, rehearse }
-import ./example { big, example, example_dam, expect_depths_about, short, village_beck }
-import ./samples { at, bare_hill, beck, lined_with_houses, one_beck, steady_rain }
 
 // The example's valley, where Village Beck falls just a millimeter in some meters from 720 on.
 fn with_level_stretch(length_m: Int) -> Catchment {

@@ -3,11 +3,11 @@
 import /interface/catchment { Catchment, Culvert }
 import /interface/plan { Site, Threat }
 import /interface/report { Report }
-import /valley { describe, describe_plan_problem, plan_dams, rehearse, try_dams }
-import ./example {
+import /test/support/example {
   depths, example, example_dam, expect_depths_about, long, moor_beck, short, village_beck,
 }
-import ./samples { at, with_clearings }
+import /test/support/samples { at, with_clearings }
+import /valley { describe, describe_plan_problem, plan_dams, rehearse, try_dams }
 
 fn with_culvert(take culvert: Culvert) -> Catchment {
   var catchment = example()

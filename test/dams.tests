@@ -3,9 +3,11 @@
 import /interface/catchment { Catchment, Dam, Hillside, House }
 import /interface/report { Minute, Report, Trial }
 import /interface/storm { Gauge, Storm }
+import /test/support/example {
+  example, example_dam, example_storm, mill_sike, moor_beck, village_beck,
+}
+import /test/support/samples { at, bare_hill, beck, log_dam, one_beck, pipe, steady_rain }
 import /valley { describe, rehearse, try_dams }
-import ./example { example, example_dam, example_storm, mill_sike, moor_beck, village_beck }
-import ./samples { at, bare_hill, beck, log_dam, one_beck, pipe, steady_rain }
 
 // An hour's rain, which is followed for a day as in the example.
 fn storm_of(mm: Int) -> Storm {

@@ -4,8 +4,10 @@
 import /interface/catchment { Catchment, Culvert, Dam, Hillside, House }
 import /interface/report { Minute, Report }
 import /interface/storm { Storm }
+import /test/support/samples {
+  at, bare_hill, beck, log_dam, one_beck, pipe, steady_rain, with_clearings,
+}
 import /valley { rehearse }
-import ./samples { at, bare_hill, beck, log_dam, one_beck, pipe, steady_rain, with_clearings }
 
 type Digit = Int where 0 <= it <= 9
 

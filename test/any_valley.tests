@@ -1,112 +1,23 @@
 // Rehearses generated valleys, whose numbers go to the ends of their ranges.
 
-import /interface/catchment { Catchment, Culvert, Dam, Hillside, House, Place, Stream }
+import /interface/catchment { Catchment, Dam, Place, Stream }
 import /interface/report { Minute }
-import /interface/storm { Clearing, Gauge, Storm }
-import /interface/units { Micrometers, Millimeters, Percent }
-import /test/support/samples { kept_apart, lined_with_houses, log_dam, onto, spot }
+import /interface/storm { Clearing }
+import /interface/units { Millimeters }
+import /test/plain/overlaps { kept_apart, spot }
+import /test/support/generators {
+  CulvertNumber, Parts, RotaMinute, Weather, any_storm, any_valley, onto,
+}
+import /test/support/samples { lined_with_houses, log_dam }
 import /valley { rehearse, try_dams }
 
-// Each stream begins above the one before, and joins an earlier one. They're short, to save time.
-fn stacked(drawn: [Stream]) -> List<Stream> {
-  var streams = List<Stream>(), foot_mm = 0
-  for i, stream in drawn {
-    top_mm = foot_mm + 1 + stream.top_mm.abs() % 1_000_000
-    streams.push(Stream {
-      ..stream,
-      tributary: i / 2,
-      joins: if i == 0 { none } else { stream.joins.map(place => onto(streams, place)) },
-      length_m: 1 + stream.length_m % 300,
-      top_mm,
-      foot_mm,
-    })
-
-    foot_mm = top_mm
-  }
-
-  streams
-}
-
-pub data Parts {
-  streams: [Stream; 4],
-  hillsides: [Hillside; 3],
-  dams: [Dam; 2],
-  culverts: [Culvert; 2],
-  houses: [(Place, u8); 3],
-  village: Place,
-}
-
-pub fn valley_of(parts: Parts) -> Catchment {
-  streams = stacked(parts.streams)
-  var catchment = Catchment {
-    streams,
-    hillsides: parts.hillsides.map(hillside => Hillside {
-      ..hillside,
-      drains_to: onto(streams, hillside.drains_to),
-      gauge: hillside.gauge % 2,
-    }),
-    dams: parts.dams.filter(dam => dam.gap_mm != dam.crest_mm).map(dam => Dam {
-      ..dam,
-      place: onto(streams, dam.place),
-      gap_mm: min(dam.gap_mm, dam.crest_mm),
-      crest_mm: max(dam.gap_mm, dam.crest_mm),
-      span_mm: max(dam.span_mm, streams[onto(streams, dam.place).stream].width_mm),
-    }),
-    culverts: parts.culverts.map(culvert => Culvert {
-      ..culvert,
-      place: onto(streams, culvert.place),
-      diameter_mm: min(culvert.diameter_mm, max(culvert.road_mm, 100)),
-      road_mm: max(culvert.road_mm, 100),
-    }),
-    houses: [],
-    village: onto(streams, parts.village),
-  }
-
-  // Two culverts at one place are refused, so one goes to the next stream.
-  first = catchment.culverts[0].place
-  if spot(first) == spot(catchment.culverts[1].place) {
-    catchment.culverts[1].place = onto(streams, Place { ..first, stream: first.stream + 1 })
-  }
-
-  catchment.dams = kept_apart(Catchment { ..catchment, dams: [] }, catchment.dams)
-  for (place, above_mm) in parts.houses {
-    beside = onto(streams, place)
-    catchment.houses.push(House { beside, doorstep_mm: catchment.bed(beside) + above_mm })
-  }
-
-  catchment
-}
-
-pub type CulvertNumber = Int where 0 <= it <= 1
-
-// A storm lasts 15 minutes, so some of these are after its end.
-pub type RotaMinute = Int where 0 <= it <= 17
-
-pub data Weather {
-  readings: [[Micrometers; 3]; 2],
-  wet_percent: Percent,
-  evaporation: Micrometers,
-  rota: List<(CulvertNumber, RotaMinute)> = [],
-}
-
-pub fn storm_of(weather: Weather) -> Storm {
-  Storm {
-    gauges: weather.readings.map(row => Gauge { readings_um: row.map(depth => depth) }),
-    minutes_per_reading: 3,
-    minutes_after: 6,
-    wet_percent: weather.wet_percent,
-    evaporation_um_per_day: weather.evaporation,
-    clearings: weather.rota.map(((culvert, minute)) => Clearing { culvert, minute }),
-  }
-}
-
 test "the rain that's accounted for is what the gauges measured" (parts: Parts, weather: Weather) {
-  catchment = valley_of(parts)
+  catchment = any_valley(parts)
   measured = catchment.hillsides.sum(hillside => {
     weather.readings[hillside.gauge].sum(depth => hillside.area_m2 * depth / 1000)
   })
 
-  minutes = rehearse(catchment, storm_of(weather)).minutes
+  minutes = rehearse(catchment, any_storm(weather)).minutes
   expect minutes.size == 15 and minutes[14].balance.rain == measured
   expect minutes.sum(minute => minute.village.liters) <= measured
   for m, minute in minutes {
@@ -124,21 +35,21 @@ test "the rain that's accounted for is what the gauges measured" (parts: Parts, 
 
 test "nobody is flooded without rain" (parts: Parts) {
   dry = Weather { readings: [[0; 3]; 2], wet_percent: 100, evaporation: 0 }
-  report = rehearse(valley_of(parts), storm_of(dry))
+  report = rehearse(any_valley(parts), any_storm(dry))
   expect report.floods == [] and report.peak.flow.liters == 0 and not report.ended_too_soon
 }
 
 test "a tributary is never blamed for another's rain" (parts: Parts, weather: Weather) {
-  var catchment = valley_of(parts)
+  var catchment = any_valley(parts)
   catchment.hillsides.retain(hillside => hillside.drains_to.stream >= 2)
-  expect rehearse(catchment, storm_of(weather)).tributary_peaks[0].liters == 0
+  expect rehearse(catchment, any_storm(weather)).tributary_peaks[0].liters == 0
 }
 
 test "dams change where the rain is, and not how much" (parts: Parts, weather: Weather) {
-  catchment = valley_of(parts)
-  trial = try_dams(Catchment { ..catchment, dams: [] }, storm_of(weather), catchment.dams)
-  expect trial.before == rehearse(Catchment { ..catchment, dams: [] }, storm_of(weather))
-  expect trial.after == rehearse(catchment, storm_of(weather))
+  catchment = any_valley(parts)
+  trial = try_dams(Catchment { ..catchment, dams: [] }, any_storm(weather), catchment.dams)
+  expect trial.before == rehearse(Catchment { ..catchment, dams: [] }, any_storm(weather))
+  expect trial.after == rehearse(catchment, any_storm(weather))
   for i, minute in trial.after.minutes {
     before = trial.before.minutes[i].balance
     expect minute.balance.in_streams + minute.balance.passed_downstream
@@ -150,7 +61,7 @@ test "dams that never hold water change no level, flow or blockage" (
   parts: Parts,
   weather: Weather,
 ) {
-  var catchment = lined_with_houses(valley_of(parts))
+  var catchment = lined_with_houses(any_valley(parts))
   for edit hillside in catchment.hillsides { hillside.area_m2 = 1 + hillside.area_m2 % 5000 }
 
   // These gaps pass all that such small hillsides can give, even in the narrowest stream.
@@ -161,7 +72,7 @@ test "dams that never hold water change no level, flow or blockage" (
     span_mm: 1_000_000,
   })
 
-  trial = try_dams(catchment, storm_of(weather), kept_apart(catchment, proposed))
+  trial = try_dams(catchment, any_storm(weather), kept_apart(catchment, proposed))
   for i, minute in trial.after.minutes {
     expect Minute { ..minute, dams: minute.dams[..catchment.dams.size] } == trial.before.minutes[i]
   }
@@ -176,10 +87,10 @@ test "a dam that's just above the highest water holds none, and changes nothing"
   parts: Parts,
   weather: Weather,
 ) {
-  var catchment = lined_with_houses(valley_of(parts))
+  var catchment = lined_with_houses(any_valley(parts))
   for edit hillside in catchment.hillsides { hillside.area_m2 = 1 + hillside.area_m2 % 5000 }
 
-  minutes = rehearse(catchment, storm_of(weather)).minutes
+  minutes = rehearse(catchment, any_storm(weather)).minutes
   var proposed = List<Dam>()
   inlets = catchment.hillsides.map(hillside => hillside.drains_to)
   for drawn in inlets + parts.houses.map(((place, _)) => onto(catchment.streams, place)) {
@@ -191,7 +102,7 @@ test "a dam that's just above the highest water holds none, and changes nothing"
   }
 
   own = catchment.dams.size
-  trial = try_dams(catchment, storm_of(weather), kept_apart(catchment, proposed))
+  trial = try_dams(catchment, any_storm(weather), kept_apart(catchment, proposed))
   for m, minute in trial.after.minutes {
     expect minute.dams[own..].all(dam => dam.held == 0)
     expect Minute { ..minute, dams: minute.dams[..own] } == minutes[m]
@@ -208,10 +119,10 @@ fn where_they_meet(streams: [Stream], a: Place, b: Place) -> Place? {
 
 test "water never lifts a place above it over its own level" (parts: Parts, weather: Weather) {
   // The first hillside has a gauge to itself, so that its rain can be turned off.
-  var catchment = lined_with_houses(valley_of(parts))
+  var catchment = lined_with_houses(any_valley(parts))
   for i, edit hillside in catchment.hillsides { hillside.gauge = min(i, 1) }
-  wet = rehearse(catchment, storm_of(weather))
-  dry = rehearse(catchment, storm_of(Weather {
+  wet = rehearse(catchment, any_storm(weather))
+  dry = rehearse(catchment, any_storm(Weather {
     ..weather,
     readings: [[0; 3], weather.readings[1]],
   }))
@@ -231,8 +142,8 @@ test "no water further down ever stands above the level at a house" (
   parts: Parts,
   weather: Weather,
 ) {
-  catchment = lined_with_houses(valley_of(parts))
-  minutes = rehearse(catchment, storm_of(weather)).minutes
+  catchment = lined_with_houses(any_valley(parts))
+  minutes = rehearse(catchment, any_storm(weather)).minutes
   for i, house in catchment.houses {
     stream = catchment.streams[house.beside.stream]
     next = if house.beside.meters < stream.length_m {
@@ -260,8 +171,8 @@ test "a road is overtopped just when its own pond, or the level beside it, is ab
   parts: Parts,
   weather: Weather,
 ) {
-  catchment = lined_with_houses(valley_of(parts))
-  minutes = rehearse(catchment, storm_of(weather)).minutes
+  catchment = lined_with_houses(any_valley(parts))
+  minutes = rehearse(catchment, any_storm(weather)).minutes
   for i, culvert in catchment.culverts {
     house = house_at(catchment, spot(culvert.place))
     road = catchment.houses[house].doorstep_mm + culvert.road_mm
@@ -283,10 +194,10 @@ test "a clearing changes nothing in any earlier minute" (
   culvert: CulvertNumber,
   minute: RotaMinute,
 ) {
-  var cleared = storm_of(weather)
+  var cleared = any_storm(weather)
   cleared.clearings.push(Clearing { culvert, minute })
-  expect rehearse(valley_of(parts), cleared).minutes.first_items(minute)
-    == rehearse(valley_of(parts), storm_of(weather)).minutes.first_items(minute)
+  expect rehearse(any_valley(parts), cleared).minutes.first_items(minute)
+    == rehearse(any_valley(parts), any_storm(weather)).minutes.first_items(minute)
 }
 
 test "a clearing in minute 0 gives the report of a culvert that's clear on the map" (
@@ -294,10 +205,10 @@ test "a clearing in minute 0 gives the report of a culvert that's clear on the m
   weather: Weather,
   culvert: CulvertNumber,
 ) {
-  var cleared = storm_of(weather), clear = valley_of(parts)
+  var cleared = any_storm(weather), clear = any_valley(parts)
   cleared.clearings.push(Clearing { culvert, minute: 0 })
   clear.culverts[culvert].blocked_percent = 0
-  expect rehearse(valley_of(parts), cleared) == rehearse(clear, storm_of(weather))
+  expect rehearse(any_valley(parts), cleared) == rehearse(clear, any_storm(weather))
 }
 
 test "the order of the clearings doesn't matter, and nor does listing them twice" (
@@ -305,6 +216,6 @@ test "the order of the clearings doesn't matter, and nor does listing them twice
   weather: Weather,
 ) {
   shuffled = Weather { ..weather, rota: weather.rota.reversed() + weather.rota.sorted() }
-  expect rehearse(valley_of(parts), storm_of(shuffled))
-    == rehearse(valley_of(parts), storm_of(weather))
+  expect rehearse(any_valley(parts), any_storm(shuffled))
+    == rehearse(any_valley(parts), any_storm(weather))
 }

@@ -5,10 +5,9 @@ import /interface/catchment { Catchment, Dam }
 import /interface/plan { PassedOver, Plan, Site, Stage, Threat }
 import /interface/report { Minute, Ponding, Report }
 import /interface/storm { Storm }
-import /test/plain/whole_valley { some_storm, some_valley }
 import /test/support/example { big, depths, example, example_dam, long, moor_beck, short }
+import /test/support/generators { Parts, Weather, any_storm, any_valley, some_storm, some_valley }
 import /valley { describe_plan_problem, plan_dams, rehearse, try_dams }
-import ./any_valley { Parts, Weather, storm_of, valley_of }
 
 fn course(gap_mm: Int, crest_mm: Int) -> Dam {
   Dam { ..example_dam(moor_beck, 3000), gap_mm, crest_mm }
@@ -160,5 +159,5 @@ test "however dams are divided, the valley has the same flood, and the courses s
 
 test "that's so of any valley" (parts: Parts, weather: Weather, seed: u32) {
   var rng = random.new(seed)
-  expect_the_same_in_courses(valley_of(parts), storm_of(weather), edit rng)
+  expect_the_same_in_courses(any_valley(parts), any_storm(weather), edit rng)
 }

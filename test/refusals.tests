@@ -4,10 +4,9 @@
 import /checks/checks { Problem }
 import /interface/catchment { Catchment, Culvert, Dam, Hillside, House, Place, Stream }
 import /interface/storm { Gauge, Storm }
+import /test/plain/overlaps { kept_apart, overlap, spot }
 import /test/support/example { example, house, moor_beck, short }
-import /test/support/samples {
-  at, bare_hill, beck, kept_apart, log_dam, one_beck, overlap, pipe, spot, steady_rain,
-}
+import /test/support/samples { at, bare_hill, beck, log_dam, one_beck, pipe, steady_rain }
 import /valley { describe, rehearse, try_dams }
 
 fn refusal(catchment: Catchment, storm: Storm) -> Problem? {

@@ -2,10 +2,12 @@
 // model works in cubic meters, and steps forward a second at a time.
 
 import /interface/catchment { Catchment, Dam, Hillside, Place }
+import /test/support/generators { onto }
 import /test/support/samples {
-  at, bare_hill, beck, kept_apart, lined_with_houses, log_dam, one_beck, onto, runs_to, steady_rain,
+  at, bare_hill, beck, lined_with_houses, log_dam, one_beck, steady_rain,
 }
 import /valley { rehearse }
+import ./overlaps { kept_apart, runs_to }
 
 // The outflow of 100 m of the sample beck.
 fn beck_flow(volume: F64) -> F64 {

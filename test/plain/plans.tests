@@ -6,8 +6,9 @@ import /interface/catchment { Catchment, Dam, Hillside, House }
 import /interface/plan { Effect, PassedOver, Plan, Reason, Site, Stage, Threat, WorseOff }
 import /interface/report { Report }
 import /interface/storm { Storm }
-import /test/support/samples { at, bare_hill, beck, log_dam, one_beck, overlap, steady_rain }
+import /test/support/samples { at, bare_hill, beck, log_dam, one_beck, steady_rain }
 import /valley { plan_dams, rehearse, try_dams }
+import ./overlaps { overlap }
 
 data Job { catchment: Catchment, threats: List<Threat>, sites: List<Site>, budget: Int }
 

@@ -6,8 +6,9 @@ import math { pi }
 import random
 import /interface/catchment { Catchment, Culvert, Dam, Hillside, Place, Stream }
 import /interface/report { Report }
-import /interface/storm { Clearing, Gauge, Storm }
-import /test/support/samples { at, beck, kept_apart, lined_with_houses, one_beck, spot }
+import /interface/storm { Clearing, Storm }
+import /test/support/generators { some_clearings, some_storm, some_valley }
+import /test/support/samples { at, lined_with_houses }
 import /valley { rehearse }
 
 const tributaries = 3
@@ -273,89 +274,6 @@ fn modeled(map: Catchment, storm: Storm, report: Report, steps_a_minute: Int) ->
   }
 
   states
-}
-
-fn between(edit rng: random.Rng, low: Int, high: Int) -> Int { low + rng.below(high - low + 1) }
-
-// Half of all places are in the last 40 m of a stream, so that things often share a reach.
-fn some_place(edit rng: random.Rng, streams: [Stream]) -> Place {
-  stream = rng.below(streams.size)
-  length = streams[stream].length_m
-  at(stream, if rng.below(2) == 0 { rng.below(length + 1) } else { length - 10 * rng.below(5) })
-}
-
-// Four streams in three tributaries, with a hillside on each, three dams and two culverts.
-pub fn some_valley(edit rng: random.Rng) -> Catchment {
-  var map = Catchment { ..one_beck(), streams: [], hillsides: [] }
-  for i in 0..4 {
-    joins = if i == 0 { none } else { some_place(edit rng, map.streams) }
-    foot_mm = joins.map(junction => map.streams[junction.stream].top_mm) else 0
-    map.streams.push(Stream {
-      ..beck(i % tributaries, between(edit rng, 50, 250), foot_mm, joins),
-      top_mm: foot_mm + between(edit rng, 300, 4000),
-      width_mm: between(edit rng, 1000, 3000),
-      bank_mm: between(edit rng, 300, 1000),
-      roughness: between(edit rng, 30, 60),
-    })
-
-    map.hillsides.push(Hillside {
-      drains_to: at(i, rng.below(3) * 20),
-      gauge: i % 2,
-      area_m2: between(edit rng, 200_000, 600_000),
-      soil_mm: rng.below(5) * 10,
-      soak_um_per_hour: between(edit rng, 5000, 40_000),
-      runoff_minutes: between(edit rng, 10, 30),
-      seep_minutes: between(edit rng, 100, 600),
-      debris_g_per_m3: between(edit rng, 5, 40),
-    })
-  }
-
-  map.village = at(0, map.streams[0].length_m - 10 * rng.below(2))
-  while map.dams.size < 3 {
-    dam = Dam {
-      place: some_place(edit rng, map.streams),
-      gap_mm: between(edit rng, 50, 300),
-      crest_mm: between(edit rng, 600, 1500),
-      span_mm: between(edit rng, 3000, 8000),
-      leak_percent: rng.below(10),
-      pond_m2: between(edit rng, 200, 2000),
-    }
-
-    // One that would overlap another is tried again as a low one, so that dams still share reaches.
-    low = Dam { ..dam, gap_mm: dam.gap_mm / 4, crest_mm: dam.crest_mm / 4 }
-    map.dams.extend(kept_apart(map, [dam, low]).first_items(1))
-  }
-
-  map.culverts = List.filled_by(2, _ => Culvert {
-    place: some_place(edit rng, map.streams),
-    diameter_mm: between(edit rng, 600, 1500),
-    road_mm: between(edit rng, 1500, 2500),
-    spill_mm: between(edit rng, 5000, 12_000),
-    pond_m2: between(edit rng, 200, 1000),
-    blocked_percent: rng.below(30),
-    chokes_at_kg: between(edit rng, 30, 300),
-  })
-
-  while spot(map.culverts[0].place) == spot(map.culverts[1].place) {
-    map.culverts[1].place = some_place(edit rng, map.streams)
-  }
-
-  map
-}
-
-// An hour of showers, which differ between the two gauges, and an hour after.
-pub fn some_storm(edit rng: random.Rng) -> Storm {
-  Storm {
-    gauges: List.filled_by(2, _ => Gauge { readings_um: List.filled_by(4, _ => rng.below(8000)) }),
-    minutes_per_reading: 15,
-    minutes_after: 60,
-    wet_percent: rng.below(80),
-    evaporation_um_per_day: rng.below(5000),
-  }
-}
-
-fn some_clearings(edit rng: random.Rng, count: Int) -> List<Clearing> {
-  List.filled_by(count, _ => Clearing { culvert: rng.below(2), minute: rng.below(120) })
 }
 
 fn cell_in(state: State, kind: Kind) -> Cell {

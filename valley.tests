@@ -1,5 +1,7 @@
 import ./interface/catchment { Hillside, House, Place, Stream }
-import ./test/support/samples { at, bare_hill, beck, fork, log_dam, one_beck, pipe, steady_rain }
+import ./test/support/samples {
+  at, bare_hill, beck, fork, log_dam, one_beck, pipe, shower, steady_rain,
+}
 
 fn is_near(actual: Int, expected: Int, within_by: Int) -> Bool {
   (actual - expected).abs() <= within_by
@@ -250,7 +252,7 @@ test "two tributaries that meet in a worse flood between their own peaks coincid
   catchment.streams[2] = beck(1, 2300, 5000, at(1, 0))
   catchment.hillsides[1].area_m2 = 2_000_000
   for edit hillside in catchment.hillsides { hillside.runoff_minutes = 10 }
-  storm = Storm { ..steady_rain(4000, 1, minutes_after: 200), minutes_per_reading: 15 }
+  storm = shower(4000, minutes: 15, minutes_after: 200)
   trial = try_dams(catchment, storm, [Dam { ..log_dam(at(0, 200)), gap_mm: 400, pond_m2: 2500 }])
   expect trial.peak_change * 6 > trial.before.peak.flow.liters
 
@@ -319,7 +321,7 @@ test "a dam at the village or below it isn't blamed for what one further up has 
 
   above = [10, 100].map(meters => Dam { ..log_dam(at(0, meters)), pond_m2: 300, gap_mm: 100 })
   below = Dam { ..log_dam(at(3, each(100, 150))), gap_mm: 10 }
-  storm = Storm { ..steady_rain(3000, 1, minutes_after: 80), minutes_per_reading: 10 }
+  storm = shower(3000, minutes: 10, minutes_after: 80)
   expect try_dams(catchment, storm, above + [below]).coincidences == []
 }
 

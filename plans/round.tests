@@ -1,7 +1,6 @@
 import /interface/catchment { House }
 import /interface/plan { Threat, WorseOff }
-import /interface/storm { Storm }
-import /test/support/samples { at, log_dam, one_beck, steady_rain }
+import /test/support/samples { at, log_dam, one_beck, shower }
 
 // Twenty minutes of rain flood the house at the foot of the beck. The other is beside a place for a
 // pond, and stays dry without one.
@@ -14,7 +13,7 @@ fn brief_of(sites: [Site], budget: Int) -> Brief {
     ],
   }
 
-  storm = Storm { ..steady_rain(2000, 1, minutes_after: 120), minutes_per_reading: 20 }
+  storm = shower(2000, minutes: 20, minutes_after: 120)
   Brief.new(catchment, [Threat { storm, weight: 1 }], sites, budget)
 }
 

@@ -5,7 +5,8 @@ import /interface/plan { Site, Stage, Threat }
 import /interface/report { Report }
 import /interface/storm { Storm }
 import /test/support/example {
-  big, depths, example, example_dam, long, moor_beck, short, village_beck,
+  big, depths, example, example_dam, long, long_threat, moor_beck, short, short_threat,
+  village_beck,
 }
 import /test/support/samples { at, with_clearings }
 import /valley { describe, plan_dams, rehearse, try_dams }
@@ -79,11 +80,7 @@ test "a trial makes the clearings both without the dams and with them" {
 }
 
 test "a plan makes each storm's own clearings" {
-  threats = [
-    Threat { storm: with_clearings(short, [(0, 120)]), weight: 10 },
-    Threat { storm: long, weight: 5 },
-  ]
-
+  threats = [Threat { ..short_threat, storm: with_clearings(short, [(0, 120)]) }, long_threat]
   head = Site { dams: [example_dam(moor_beck, 1000)], cost: 1000 }
   plan = plan_dams(example(), threats, [head], 1000)
   expect plan.harm_today == 8120 and plan.effects[0].depths.all(house => house.before_mm == 0)

@@ -5,7 +5,9 @@ import /interface/catchment { Catchment, Dam }
 import /interface/plan { PassedOver, Plan, Site, Stage, Threat }
 import /interface/report { Minute, Ponding, Report }
 import /interface/storm { Storm }
-import /test/support/example { big, depths, example, example_dam, long, moor_beck, short }
+import /test/support/example {
+  big_threat, depths, example, example_dam, long, long_threat, moor_beck, short, short_threat,
+}
 import /test/support/generators { Parts, Weather, any_storm, any_valley, some_storm, some_valley }
 import /valley { describe_plan_problem, plan_dams, rehearse, try_dams }
 
@@ -46,10 +48,8 @@ fn plan_of(catchment: Catchment, threats: [Threat], dams: [Dam], budget: Int) ->
   plan_dams(catchment, threats, dams.map(dam => Site { dams: [dam], cost: 1000 }), budget)
 }
 
-const only_short: List<Threat> = [Threat { storm: short, weight: 10 }]
-
 test "a plan raises a built dam" {
-  threats = only_short + [Threat { storm: big, weight: 2 }, Threat { storm: long, weight: 5 }]
+  threats = [short_threat, big_threat, long_threat]
   plan = plan_of(built([course(350, 1500)]), threats, [course(1500, 2200)], 1000)
   expect plan.harm_today == 18_172
   expect plan.stages == [Stage { site: 0, spent: 1000, harm_left: 8876 }]
@@ -59,11 +59,11 @@ test "two more courses on a built dam have to be offered as one site" {
   catchment = built([course(350, 1500)])
   courses: List<Dam> = [course(1500, 1850), course(1850, 2200)]
   singly = courses.map(dam => Site { dams: [dam], cost: 500 })
-  expect plan_dams(catchment, only_short, singly, 1000) fails problem
+  expect plan_dams(catchment, [short_threat], singly, 1000) fails problem
     and describe_plan_problem(problem)
       == "with site 1, dams 0 and 1 are so close that their ponds overlap"
 
-  plan = plan_dams(catchment, only_short, [Site { dams: courses, cost: 1000 }], 1000)
+  plan = plan_dams(catchment, [short_threat], [Site { dams: courses, cost: 1000 }], 1000)
   expect plan.harm_today == 5010
   expect plan.stages == [Stage { site: 0, spent: 1000, harm_left: 3430 }]
 }
@@ -82,7 +82,7 @@ test "any other dam at the same place overlaps, even if the two share no height"
 }
 
 test "a plan passes over timbers that would hang above a chosen dam" {
-  plan = plan_of(example(), only_short, [course(350, 1500), course(1600, 2200)], 2000)
+  plan = plan_of(example(), [short_threat], [course(350, 1500), course(1600, 2200)], 2000)
   expect plan.stages.map(stage => Int(stage.site)) == [0]
   expect plan.passed_over == [PassedOver { site: 1, reason: :overlaps(0) }]
 }
@@ -95,7 +95,7 @@ test "a proposed course can't fill a gap in the map's own dam, which has no repo
 test "a plan builds a course once those between it and the first are chosen" {
   set_time_limit(120s)
   courses = [course(1500, 2200), course(1400, 1500), course(350, 1400)]
-  plan = plan_of(example(), only_short, courses, 3000)
+  plan = plan_of(example(), [short_threat], courses, 3000)
   expect plan.stages.map(stage => Int(stage.site)) == [2, 1, 0]
   expect plan.effects[0].depths[0].after_mm == 43
 }

@@ -1,10 +1,11 @@
 // More crossings in the valley of examples/wardens.c, with the wardens' own storms and answers.
 
 import /interface/catchment { Catchment, Culvert }
-import /interface/plan { Site, Threat }
+import /interface/plan { Site }
 import /interface/report { Report }
 import /test/support/example {
-  depths, example, example_dam, expect_depths_about, long, moor_beck, short, village_beck,
+  depths, example, example_dam, expect_depths_about, long, moor_beck, short, short_threat,
+  village_beck,
 }
 import /test/support/samples { at, with_clearings }
 import /valley { describe, describe_plan_problem, plan_dams, rehearse, try_dams }
@@ -73,8 +74,8 @@ test "two culverts at one place are refused, and in a plan that's no storm's or 
   expect rehearse(catchment, short) fails problem and describe(problem) == words
   expect try_dams(catchment, short, [dam]) fails problem and describe(problem) == words
 
-  (threat, site) = (Threat { storm: short, weight: 10 }, Site { dams: [dam], cost: 1000 })
-  expect plan_dams(catchment, [threat], [site], 1000) fails problem
+  site = Site { dams: [dam], cost: 1000 }
+  expect plan_dams(catchment, [short_threat], [site], 1000) fails problem
     and problem is :in_map(_)
     and describe_plan_problem(problem) == words
 }

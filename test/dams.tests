@@ -2,21 +2,12 @@
 
 import /interface/catchment { Catchment, Dam, Hillside, House }
 import /interface/report { Minute, Report, Trial }
-import /interface/storm { Gauge, Storm }
 import /test/support/example {
-  example, example_dam, example_storm, mill_sike, moor_beck, village_beck,
+  example, example_dam, mill_sike, moor_beck, short, short_for_six_hours, three_dams_from,
+  village_beck, wardens_storm,
 }
 import /test/support/samples { at, bare_hill, beck, log_dam, one_beck, pipe, steady_rain }
 import /valley { describe, rehearse, try_dams }
-
-// An hour's rain, which is followed for a day as in the example.
-fn storm_of(mm: Int) -> Storm {
-  Storm { ..example_storm(), gauges: [Gauge { readings_um: [mm * 1000] }], minutes_after: 24 * 60 }
-}
-
-fn three_dams_from(stream: Int, meters: Int) -> List<Dam> {
-  [0, 200, 400].map(further => example_dam(stream, meters + further))
-}
 
 fn expect_peak_about(report: Report, liters: Int) {
   expect (report.peak.flow.liters - liters).abs() * 200 <= liters
@@ -30,14 +21,14 @@ fn steep_valley() -> Catchment {
 }
 
 test "dams on a steep beck hold none of a flood that runs below their timbers" {
-  trial = try_dams(steep_valley(), storm_of(5), three_dams_from(moor_beck, 3000))
+  trial = try_dams(steep_valley(), wardens_storm([5]), three_dams_from(moor_beck, 3000))
   expect trial.before.peak.flow.liters == 102_394
   expect trial.peak_change == 0 and trial.coincidences == []
   expect trial.after.minutes.all(minute => minute.dams.all(dam => dam.held == 0))
 }
 
 test "dams on a steep beck hold only the top of a flood that reaches their timbers" {
-  trial = try_dams(steep_valley(), storm_of(12), three_dams_from(moor_beck, 3000))
+  trial = try_dams(steep_valley(), wardens_storm([12]), three_dams_from(moor_beck, 3000))
   expect trial.before.peak.flow.liters == 324_413
   expect_peak_about(trial.after, 241_500)
 }
@@ -60,7 +51,7 @@ fn minutes_ponded(report: Report) -> List<Int> {
 
 test "timbers that the water never touches save no house" {
   high = Dam { ..example_dam(village_beck, 300), gap_mm: 5000, crest_mm: 6000 }
-  trial = try_dams(example(), storm_of(22), [high])
+  trial = try_dams(example(), short, [high])
   expect blocked_at_the_end(trial.after) == 38
   expect trial.after.floods.map(flood => (flood.house, flood.deepest_mm))
     == [(bridge_cottage, 308), (the_forge, 8)]
@@ -69,7 +60,7 @@ test "timbers that the water never touches save no house" {
 
 test "a dam catches debris only while it holds water, and keeps it once it has drained" {
   dam = Dam { ..example_dam(village_beck, 300), gap_mm: 800, crest_mm: 2500 }
-  report = try_dams(example(), storm_of(22), [dam]).after
+  report = try_dams(example(), short, [dam]).after
   ponded = minutes_ponded(report)
   expect 45 <= ponded.size <= 55 and ponded.has(report.peak.minute)
   expect report.minutes.all(minute => not minute.dams[0].is_overtopped)
@@ -105,20 +96,20 @@ test "debris that comes after a pond has drained chokes the culvert, and is warn
 }
 
 test "the example's dams flood a house from Mill Sike, and save them all from Moor Beck" {
-  near = try_dams(example(), storm_of(22), three_dams_from(mill_sike, 500))
+  near = try_dams(example(), short, three_dams_from(mill_sike, 500))
   expect_peak_about(near.after, 358_900)
   expect near.coincidences.map(pair => (pair.slowed, pair.other)) == [(mill_sike, moor_beck)]
   expect near.after.floods[0].house == bridge_cottage
   expect (near.after.floods[0].deepest_mm - 312).abs() <= 20
 
-  far = try_dams(example(), storm_of(22), three_dams_from(moor_beck, 3000))
+  far = try_dams(example(), short, three_dams_from(moor_beck, 3000))
   expect_peak_about(far.after, 276_900)
   expect far.after.floods == []
 }
 
 // Returns why two dams are refused, which mustn't depend on which of them are on the map already.
 fn refusal(first: Dam, second: Dam) -> Text? {
-  storm = example_storm()
+  storm = short_for_six_hours
   dams: List<Dam> = [first, second]
   own = each(0..=2)
   catchment = Catchment { ..example(), dams: dams[..own] }
@@ -156,7 +147,7 @@ test "dams at one height don't overlap if neither is on the other's way" {
 }
 
 test "a dam may stand in a culvert's pond" {
-  report = try_dams(example(), example_storm(), [example_dam(village_beck, 495)]).after
+  report = try_dams(example(), short_for_six_hours, [example_dam(village_beck, 495)]).after
   underside = example().bed(at(village_beck, 495)) + 350
   expect report.minutes.any(
     minute => minute.culverts[0].pond.level_mm is some(level) and level > underside
@@ -166,17 +157,17 @@ test "a dam may stand in a culvert's pond" {
 fn depths_with(trial: Trial) -> List<Int> { trial.depths.map(house => Int(house.after_mm)) }
 
 test "a dam that leaves the village's peak alone can still make a house worse off" {
-  trial = try_dams(example(), storm_of(22), [example_dam(village_beck, 710)])
+  trial = try_dams(example(), short, [example_dam(village_beck, 710)])
   expect trial.depths.map(house => Int(house.before_mm)) == [308, 8, 0, 0, 0]
   expect depths_with(trial) == [308, 8, 0, 0, 371]
   expect trial.peak_change == 0 and trial.is_any_worse_off
 }
 
 test "no house is worse off for being shallower, or just as deep" {
-  flight = try_dams(example(), storm_of(22), three_dams_from(moor_beck, 3000))
+  flight = try_dams(example(), short, three_dams_from(moor_beck, 3000))
   expect depths_with(flight) == [0, 0, 0, 0, 0] and not flight.is_any_worse_off
 
   high = Dam { ..example_dam(village_beck, 300), gap_mm: 5000, crest_mm: 6000 }
-  idle = try_dams(example(), storm_of(22), [high])
+  idle = try_dams(example(), short, [high])
   expect depths_with(idle) == [308, 8, 0, 0, 0] and not idle.is_any_worse_off
 }

@@ -5,7 +5,7 @@ import /interface/catchment { Catchment, Culvert, Dam, Hillside, House }
 import /interface/report { Minute, Report }
 import /interface/storm { Storm }
 import /test/support/samples {
-  at, bare_hill, beck, log_dam, one_beck, pipe, steady_rain, with_clearings,
+  at, bare_hill, beck, log_dam, one_beck, pipe, shower, with_clearings,
 }
 import /valley { rehearse }
 
@@ -59,10 +59,10 @@ fn valley_of(scene: Scene) -> Catchment {
 
 const rain_minutes = 20
 
-fn storm_of(scene: Scene, minutes: Int) -> Storm {
-  shower = steady_rain(5000 + scene.rain * 1000, 1, minutes_after: minutes - rain_minutes)
-  Storm { ..shower, minutes_per_reading: rain_minutes }
-}
+// A shower whose rehearsal has this many `minutes` in all.
+fn shower_until(um: Int, minutes: Int) -> Storm { shower(um, rain_minutes, minutes - rain_minutes) }
+
+fn storm_of(scene: Scene, minutes: Int) -> Storm { shower_until(5000 + scene.rain * 1000, minutes) }
 
 fn rehearsed(scene: Scene, minutes: Int) -> Report {
   rehearse(valley_of(scene), storm_of(scene, minutes))
@@ -129,8 +129,7 @@ fn rehearsed_tail(tail: Tail, minutes: Int) -> Report {
     houses: [House { beside: at(0, 890), doorstep_mm: 2500 }],
   }
 
-  shower = steady_rain(4000, 1, minutes_after: minutes - rain_minutes)
-  rehearse(catchment, Storm { ..shower, minutes_per_reading: rain_minutes })
+  rehearse(catchment, shower_until(4000, minutes))
 }
 
 test "a rehearsal that stops before a pond drains and lets debris by says so" (tail: Tail) {
@@ -162,8 +161,7 @@ fn rehearsed_ford(tail: Tail, minutes: Int) -> Report {
     houses: [House { beside: at(0, 890), doorstep_mm: 2500 }],
   }
 
-  shower = steady_rain(4000, 1, minutes_after: minutes - rain_minutes)
-  rehearse(catchment, Storm { ..shower, minutes_per_reading: rain_minutes })
+  rehearse(catchment, shower_until(4000, minutes))
 }
 
 test "a rehearsal that stops while debris has yet to cross a ford says so" (tail: Tail) {
@@ -220,8 +218,7 @@ fn rehearsed_ponds(culverts: [Culvert], rota: [(Int, Int)], minutes: Int) -> Rep
     houses: [House { beside: at(0, 1000), doorstep_mm: 1000 }],
   }
 
-  shower = steady_rain(5000, 1, minutes_after: minutes - rain_minutes)
-  rehearse(catchment, with_clearings(Storm { ..shower, minutes_per_reading: rain_minutes }, rota))
+  rehearse(catchment, with_clearings(shower_until(5000, minutes), rota))
 }
 
 test "a late clearing isn't taken for harmless because debris would choke the pipe again now" {
@@ -255,10 +252,10 @@ test "a rehearsal ends too soon if a later clearing would wash a dam's debris do
     ],
   }
 
-  shower = Storm { ..steady_rain(4000, 1, minutes_after: 580), minutes_per_reading: rain_minutes }
-  expect not rehearse(catchment, with_clearings(shower, [(1, 500)])).ended_too_soon
+  rain = shower_until(4000, 600)
+  expect not rehearse(catchment, with_clearings(rain, [(1, 500)])).ended_too_soon
 
-  storm = with_clearings(shower, [(1, 500), (0, 700)])
+  storm = with_clearings(rain, [(1, 500), (0, 700)])
   minutes = rehearse(catchment, Storm { ..storm, minutes_after: 880 }).minutes
   expect minutes[899].culverts[1].blocked_percent > minutes[699].culverts[1].blocked_percent
   expect rehearse(catchment, storm).ended_too_soon

@@ -4,7 +4,8 @@ import /interface/catchment { Catchment, House, Stream }
 import /interface/report { Flow, Report, TributaryPeak }
 import /interface/storm { Gauge, Storm }
 import /test/support/example {
-  depths, example, example_dam, example_storm, house, mill_sike, moor_beck, short, village_beck,
+  depths, example, example_dam, house, mill_sike, moor_beck, short, short_for_six_hours,
+  three_dams_from, village_beck,
 }
 import /test/support/samples { at, steady_rain }
 import /valley { rehearse, try_dams }
@@ -59,8 +60,8 @@ fn flooded(report: Report) -> List<Int> { report.floods.map(flood => Int(flood.h
 
 // Rehearses the example's storm, and checks that a trial agrees about the valley as it is.
 fn rehearsed(catchment: Catchment) -> Report {
-  report = rehearse(catchment, example_storm())
-  trial = try_dams(catchment, example_storm(), [example_dam(village_beck, 50)])
+  report = rehearse(catchment, short_for_six_hours)
+  trial = try_dams(catchment, short_for_six_hours, [example_dam(village_beck, 50)])
   expect_levels_about(trial.before, highest_levels(report))
   report
 }
@@ -110,11 +111,11 @@ test "the example's own levels and peak" {
 }
 
 test "the example's dams raise the peak on Mill Sike, and lower it on Moor Beck" {
-  near = try_dams(example(), example_storm(), [500, 700, 900].map(m => example_dam(mill_sike, m)))
+  near = try_dams(example(), short_for_six_hours, three_dams_from(mill_sike, 500))
   expect near.peak_change > 0
   expect near.coincidences.any(pair => pair.slowed == mill_sike and pair.other == moor_beck)
 
-  far = try_dams(example(), example_storm(), [3000, 3200, 3400].map(m => example_dam(moor_beck, m)))
+  far = try_dams(example(), short_for_six_hours, three_dams_from(moor_beck, 3000))
   expect far.peak_change < 0
 }
 
@@ -153,6 +154,6 @@ test "a stream that leaves the map has no share at the village, and nor do its d
   expect report.tributary_peaks[mill_sike] == TributaryPeak { minute: 0, liters: 0 }
   expect depths(report) == [81, 0, 0, 0, 0]
 
-  trial = try_dams(catchment, short, [500, 700, 900].map(m => example_dam(mill_sike, m)))
+  trial = try_dams(catchment, short, three_dams_from(mill_sike, 500))
   expect trial.peak_change == 0 and trial.coincidences == [] and not trial.is_any_worse_off
 }

@@ -6,7 +6,7 @@ import /interface/catchment { Catchment, Culvert, Dam, Hillside, House, Place, S
 import /interface/storm { Gauge, Storm }
 import /test/plain/overlaps { kept_apart, overlap, spot }
 import /test/support/example { example, house, moor_beck, short }
-import /test/support/samples { at, bare_hill, beck, log_dam, one_beck, pipe, steady_rain }
+import /test/support/samples { at, bare_hill, beck, log_dam, one_beck, pipe, shower }
 import /valley { describe, rehearse, try_dams }
 
 fn refusal(catchment: Catchment, storm: Storm) -> Problem? {
@@ -42,7 +42,7 @@ fn comes_back(streams: [Stream], start: Int) -> Bool {
   false
 }
 
-const shower = Storm { ..steady_rain(1000, 1, minutes_after: 2), minutes_per_reading: 2 }
+const drizzle = shower(1000, minutes: 2, minutes_after: 2)
 
 test "of all the ways to join four streams, just those with a circle are refused" {
   var answered = 0
@@ -50,7 +50,7 @@ test "of all the ways to join four streams, just those with a circle are refused
     // The feet are all level, so no junction runs uphill. A 4 is the edge of the map.
     targets = [way % 5, way / 5 % 5, way / 25 % 5, way / 125]
     streams = targets.map(target => beck(0, 2, 0, if target == 4 { none } else { at(target, 2) }))
-    match refusal(Catchment { ..one_beck(), streams, village: at(0, 2) }, shower) {
+    match refusal(Catchment { ..one_beck(), streams, village: at(0, 2) }, drizzle) {
       some(:stream_flows_in_circle(stream)) => expect comes_back(streams, stream)
       other => {
         expect other is none and not [0, 1, 2, 3].any(stream => comes_back(streams, stream))
@@ -144,7 +144,7 @@ test "a map with slips in it is answered if it still makes sense, and else refus
   slips: [Slip; 12],
 ) {
   // A slip that's refused is taken back, so that the later ones are tried on a sensible map.
-  var map = tiny_valley(), storm = copy shower
+  var map = tiny_valley(), storm = copy drizzle
   for slip in slips {
     var next_map = copy map, next_storm = copy storm
     make(slip, edit next_map, edit next_storm)
@@ -176,7 +176,7 @@ test "of all the pairs of tiny dams, just those that overlap are refused" {
 
   for a in dams {
     for b in dams {
-      problem = refusal(Catchment { ..valley, dams: [a, b] }, shower)
+      problem = refusal(Catchment { ..valley, dams: [a, b] }, drizzle)
       expect if overlap(valley, a, b) { problem == :dams_overlap(0, 1) } else { problem is none }
     }
   }
@@ -196,7 +196,7 @@ test "dams at one place are answered only if they're courses of one" {
     pairs =
       [(0, 1), (0, 2), (1, 2)].filter(((a, b)) => overlap(valley, valley.dams[a], valley.dams[b]))
 
-    match refusal(valley, shower) {
+    match refusal(valley, drizzle) {
       some(:dams_overlap(a, b)) => expect pairs.has((a, b))
       other => expect other is none and pairs == []
     }

@@ -1,8 +1,10 @@
 // Short streams that are nearly level.
 
 import /interface/catchment { Catchment, Hillside, Stream }
-import /interface/plan { PassedOver, Site, Threat, WorseOff }
-import /test/support/example { big, example, example_dam, expect_depths_about, short, village_beck }
+import /interface/plan { PassedOver, Site, WorseOff }
+import /test/support/example {
+  big, example, example_dam, expect_depths_about, short, short_threat, village_beck,
+}
 import /test/support/samples { at, bare_hill, beck, lined_with_houses, one_beck, steady_rain }
 import /valley { plan_dams, rehearse }
 
@@ -27,7 +29,7 @@ test "a few level meters of beck don't flood the house above them" {
 
 test "nor do they hide that a dam would flood it" {
   site = Site { dams: [example_dam(village_beck, 710)], cost: 1000 }
-  plan = plan_dams(with_level_stretch(10), [Threat { storm: short, weight: 10 }], [site], 1000)
+  plan = plan_dams(with_level_stretch(10), [short_threat], [site], 1000)
   expect plan.stages == []
   expect plan.passed_over
       is [PassedOver { site: 0, reason: :leaves_worse_off(WorseOff { storm: 0, house: 4, by_mm }) }]

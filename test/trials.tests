@@ -4,7 +4,7 @@
 import /interface/catchment { Catchment, Dam, Hillside }
 import /interface/report { Report, Trial }
 import /interface/storm { Storm }
-import /test/support/samples { at, bare_hill, beck, log_dam, one_beck, steady_rain }
+import /test/support/samples { at, bare_hill, beck, log_dam, one_beck, shower }
 import /valley { try_dams }
 
 type Digit = Int where 0 <= it <= 9
@@ -41,7 +41,7 @@ fn dams_of(fork: Fork) -> List<Dam> {
 
 // Ten minutes of rain, whose floods have all peaked within the hour and a half.
 fn storm_of(fork: Fork) -> Storm {
-  Storm { ..steady_rain(2000 + fork.rain * 500, 1, minutes_after: 80), minutes_per_reading: 10 }
+  shower(2000 + fork.rain * 500, minutes: 10, minutes_after: 80)
 }
 
 fn flows(report: Report, tributary: Int) -> List<Int> {

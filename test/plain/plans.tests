@@ -5,8 +5,7 @@ import random
 import /interface/catchment { Catchment, Dam, Hillside, House }
 import /interface/plan { Effect, PassedOver, Plan, Reason, Site, Stage, Threat, WorseOff }
 import /interface/report { Report }
-import /interface/storm { Storm }
-import /test/support/samples { at, bare_hill, beck, log_dam, one_beck, steady_rain }
+import /test/support/samples { at, bare_hill, beck, log_dam, one_beck, shower }
 import /valley { plan_dams, rehearse, try_dams }
 import ./overlaps { overlap }
 
@@ -60,11 +59,8 @@ fn job_of(seed: Int) -> Job {
 
   var threats = List<Threat>()
   for _ in 0..2 {
-    rain = steady_rain(500 + rng.below(1000), 1, minutes_after: 25)
-    threats.push(Threat {
-      storm: Storm { ..rain, minutes_per_reading: 5 },
-      weight: 1 + rng.below(1000),
-    })
+    storm = shower(500 + rng.below(1000), minutes: 5, minutes_after: 25)
+    threats.push(Threat { storm, weight: 1 + rng.below(1000) })
   }
 
   Job { catchment, threats, sites, budget: rng.below(9) }

@@ -1,10 +1,11 @@
 // The valley, the storms and the dam of examples/wardens.c.
 
 import /interface/catchment { Catchment, Culvert, Dam, Hillside, House, Stream }
+import /interface/plan { Threat }
 import /interface/report { Report }
 import /interface/storm { Gauge, Storm }
 import /water/floods { greatest_depths }
-import ./samples { at, steady_rain }
+import ./samples { at }
 
 pub const moor_beck = 0
 pub const mill_sike = 1
@@ -115,23 +116,27 @@ pub fn example() -> Catchment {
   }
 }
 
-// The example follows the water for a day, but every peak has passed after five hours.
-pub fn example_storm() -> Storm {
+// Hourly rain, with the example's wetness and evaporation. The example follows it for a day.
+pub fn wardens_storm(mm_each_hour: [Int], minutes_after: Int = 1440) -> Storm {
   Storm {
-    ..steady_rain(22_000, 1, minutes_after: 300),
+    gauges: [Gauge { readings_um: mm_each_hour.map(mm => mm * 1000) }],
+    minutes_per_reading: 60,
+    minutes_after,
     wet_percent: 55,
     evaporation_um_per_day: 1000,
   }
 }
 
-fn followed_for_a_day(mm_each_hour: [Int]) -> Storm {
-  gauge = Gauge { readings_um: mm_each_hour.map(mm => mm * 1000) }
-  Storm { ..example_storm(), gauges: [gauge], minutes_after: 1440 }
-}
+pub const short = wardens_storm([22])
+pub const big = wardens_storm([35])
+pub const long = wardens_storm([6; 6])
 
-pub const short = followed_for_a_day([22])
-pub const big = followed_for_a_day([35])
-pub const long = followed_for_a_day([6; 6])
+// This is quicker to rehearse than `short`, and every peak has passed by its end.
+pub const short_for_six_hours = wardens_storm([22], minutes_after: 300)
+
+pub const short_threat = Threat { storm: short, weight: 10 }
+pub const big_threat = Threat { storm: big, weight: 2 }
+pub const long_threat = Threat { storm: long, weight: 5 }
 
 // The greatest depth over each of the five doorsteps.
 pub fn depths(report: Report) -> List<Int> { greatest_depths(5, report.floods).map(mm => Int(mm)) }
@@ -150,6 +155,10 @@ pub fn example_dam(stream: Int, meters: Int) -> Dam {
     leak_percent: 4,
     pond_m2: 3500,
   }
+}
+
+pub fn three_dams_from(stream: Int, meters: Int) -> List<Dam> {
+  [0, 200, 400].map(further => example_dam(stream, meters + further))
 }
 
 pub fn house(stream: Int, meters: Int, doorstep_mm: Int) -> House {

@@ -106,6 +106,11 @@ pub fn steady_rain(um_per_hour: Int, hours: Int, minutes_after: Int = 600) -> St
   }
 }
 
+// One reading of `um`, which falls in some `minutes`.
+pub fn shower(um: Int, minutes: Int, minutes_after: Int) -> Storm {
+  Storm { ..steady_rain(um, 1, minutes_after), minutes_per_reading: minutes }
+}
+
 // Each clearing is a culvert and a minute.
 pub fn with_clearings(storm: Storm, rota: [(Int, Int)]) -> Storm {
   Storm { ..storm, clearings: rota.map(((culvert, minute)) => Clearing { culvert, minute }) }

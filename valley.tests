@@ -1,10 +1,7 @@
 import ./interface/catchment { Hillside, House, Place, Stream }
+import ./test/support/readings { is_near }
 import ./test/support/samples {
   at, bare_hill, beck, fork, log_dam, one_beck, pipe, shower, steady_rain,
-}
-
-fn is_near(actual: Int, expected: Int, within_by: Int) -> Bool {
-  (actual - expected).abs() <= within_by
 }
 
 test "in steady rain, a bare valley passes on as much as falls" {

@@ -1,5 +1,6 @@
 import /interface/catchment { House }
 import /interface/plan { Threat, WorseOff }
+import /test/support/readings { reasons }
 import /test/support/samples { at, log_dam, one_beck, shower }
 
 // Twenty minutes of rain flood the house at the foot of the beck. The other is beside a place for a
@@ -21,10 +22,6 @@ fn site_at(meters: [Int], cost: Int = 10) -> Site {
   Site { dams: meters.map(m => Dam { ..log_dam(at(0, m)), pond_m2: 1000 }), cost }
 }
 
-fn reasons(round: Round) -> List<(Int, Reason)> {
-  round.passed_over.map(passed => (Int(passed.site), passed.reason))
-}
-
 test "a site is offered if it helps and can be paid for, and otherwise has a reason" {
   beside_house = Dam { ..log_dam(at(0, 800)), gap_mm: 50, pond_m2: 500 }
   tight = Dam { ..log_dam(at(0, 300)), gap_mm: 0, leak_percent: 0, pond_m2: 20_000 }
@@ -38,8 +35,9 @@ test "a site is offered if it helps and can be paid for, and otherwise has a rea
   ]
   round = Round.new(brief_of(sites, budget: 10), [])
   expect round.offers.map(offer => Int(offer.site)) == [0]
-  expect reasons(round)[0] is (1, :leaves_worse_off(WorseOff { storm: 0, house: 1, .. }))
-  expect reasons(round)[1..] == [
+  expect reasons(round.passed_over)[0]
+    is (1, :leaves_worse_off(WorseOff { storm: 0, house: 1, .. }))
+  expect reasons(round.passed_over)[1..] == [
     (2, :ends_too_soon(0)),
     (3, :lowers_no_harm),
     (4, :costs_too_much(round.offers[0].harm_off)),
@@ -63,5 +61,5 @@ test "a site that overlaps two names the one that was chosen first, and not the 
   brief = brief_of([site_at([100]), site_at([300]), site_at([101, 301])], budget: 20)
   first = Round.new(brief, [])
   second = first.choose(brief, first.offers[1])
-  expect reasons(second.choose(brief, second.offers[0])) == [(2, :overlaps(1))]
+  expect reasons(second.choose(brief, second.offers[0]).passed_over) == [(2, :overlaps(1))]
 }

@@ -5,9 +5,9 @@ import /interface/plan { Site, Stage, Threat }
 import /interface/report { Report }
 import /interface/storm { Storm }
 import /test/support/example {
-  big, depths, example, example_dam, long, long_threat, moor_beck, short, short_threat,
-  village_beck,
+  big, example, example_dam, long, long_threat, moor_beck, short, short_threat, village_beck,
 }
+import /test/support/readings { depths }
 import /test/support/samples { at, with_clearings }
 import /valley { describe, plan_dams, rehearse, try_dams }
 

@@ -6,9 +6,10 @@ import /interface/plan { PassedOver, Plan, Site, Stage, Threat }
 import /interface/report { Minute, Ponding, Report }
 import /interface/storm { Storm }
 import /test/support/example {
-  big_threat, depths, example, example_dam, long, long_threat, moor_beck, short, short_threat,
+  big_threat, example, example_dam, long, long_threat, moor_beck, short, short_threat,
 }
 import /test/support/generators { Parts, Weather, any_storm, any_valley, some_storm, some_valley }
+import /test/support/readings { depths }
 import /valley { describe_plan_problem, plan_dams, rehearse, try_dams }
 
 fn course(gap_mm: Int, crest_mm: Int) -> Dam {

@@ -2,11 +2,10 @@
 
 import /interface/catchment { Catchment, Culvert }
 import /interface/plan { Site }
-import /interface/report { Report }
 import /test/support/example {
-  depths, example, example_dam, expect_depths_about, long, moor_beck, short, short_threat,
-  village_beck,
+  example, example_dam, long, moor_beck, short, short_threat, village_beck,
 }
+import /test/support/readings { blocked_at_the_end, depths, expect_depths_about }
 import /test/support/samples { at, with_clearings }
 import /valley { describe, describe_plan_problem, plan_dams, rehearse, try_dams }
 
@@ -14,10 +13,6 @@ fn with_culvert(take culvert: Culvert) -> Catchment {
   var catchment = example()
   catchment.culverts.push(culvert)
   catchment
-}
-
-fn blocked_at_the_end(report: Report) -> List<Int> {
-  report.minutes[report.minutes.size - 1].culverts.map(culvert => Int(culvert.blocked_percent))
 }
 
 const ford = Culvert {

@@ -6,12 +6,9 @@ import /test/support/example {
   example, example_dam, mill_sike, moor_beck, short, short_for_six_hours, three_dams_from,
   village_beck, wardens_storm,
 }
+import /test/support/readings { blocked_at_the_end, expect_peak_about, is_near }
 import /test/support/samples { at, bare_hill, beck, log_dam, one_beck, pipe, steady_rain }
 import /valley { describe, rehearse, try_dams }
-
-fn expect_peak_about(report: Report, liters: Int) {
-  expect (report.peak.flow.liters - liters).abs() * 200 <= liters
-}
 
 // Moor Beck falls 6 in 100.
 fn steep_valley() -> Catchment {
@@ -36,10 +33,6 @@ test "dams on a steep beck hold only the top of a flood that reaches their timbe
 const bridge_cottage = 0
 const the_forge = 1
 
-fn blocked_at_the_end(report: Report) -> Int {
-  report.minutes[report.minutes.size - 1].culverts[0].blocked_percent
-}
-
 fn expect_only_flood(report: Report, house: Int, about_mm: Int) {
   expect report.floods.map(flood => flood.house) == [house]
   expect (report.floods[0].deepest_mm - about_mm).abs() <= 20
@@ -52,7 +45,7 @@ fn minutes_ponded(report: Report) -> List<Int> {
 test "timbers that the water never touches save no house" {
   high = Dam { ..example_dam(village_beck, 300), gap_mm: 5000, crest_mm: 6000 }
   trial = try_dams(example(), short, [high])
-  expect blocked_at_the_end(trial.after) == 38
+  expect blocked_at_the_end(trial.after) == [38]
   expect trial.after.floods.map(flood => (flood.house, flood.deepest_mm))
     == [(bridge_cottage, 308), (the_forge, 8)]
   expect trial.after.minutes.map(minute => Minute { ..minute, dams: [] }) == trial.before.minutes
@@ -65,7 +58,7 @@ test "a dam catches debris only while it holds water, and keeps it once it has d
   expect 45 <= ponded.size <= 55 and ponded.has(report.peak.minute)
   expect report.minutes.all(minute => not minute.dams[0].is_overtopped)
   expect_peak_about(report, 308_200)
-  expect (blocked_at_the_end(report) - 29).abs() <= 1
+  expect is_near(blocked_at_the_end(report)[0], 29, 1)
   expect_only_flood(report, bridge_cottage, about_mm: 152)
 }
 
@@ -83,7 +76,7 @@ test "debris that comes after a pond has drained chokes the culvert, and is warn
   whole = rehearse(catchment, steady_rain(9000, 1, minutes_after: 1200))
   ponded = minutes_ponded(whole)
   expect 65 <= ponded[0] <= 75 and 187 <= ponded[ponded.size - 1] <= 197
-  expect blocked_at_the_end(whole) == 100
+  expect blocked_at_the_end(whole) == [100]
   expect_only_flood(whole, 0, about_mm: 317)
   expect 11 * 60 < whole.floods[0].minute < 13 * 60
 

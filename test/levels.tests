@@ -4,9 +4,10 @@ import /interface/catchment { Catchment, House, Stream }
 import /interface/report { Flow, Report, TributaryPeak }
 import /interface/storm { Gauge, Storm }
 import /test/support/example {
-  depths, example, example_dam, house, mill_sike, moor_beck, short, short_for_six_hours,
-  three_dams_from, village_beck,
+  example, example_dam, house, mill_sike, moor_beck, short, short_for_six_hours, three_dams_from,
+  village_beck,
 }
+import /test/support/readings { depths, expect_peak_about }
 import /test/support/samples { at, steady_rain }
 import /valley { rehearse, try_dams }
 
@@ -52,10 +53,6 @@ fn expect_levels_about(report: Report, expected: [Int]) {
   for i, level in levels { expect expected[i] - 15 <= level <= expected[i] + 15 }
 }
 
-fn has_peak_about(report: Report, liters: Int) -> Bool {
-  (report.peak.flow.liters - liters).abs() * 100 <= liters * 2
-}
-
 fn flooded(report: Report) -> List<Int> { report.floods.map(flood => Int(flood.house)).sorted() }
 
 // Rehearses the example's storm, and checks that a trial agrees about the valley as it is.
@@ -72,7 +69,7 @@ test "above a junction, only a doorstep that's lower than its water floods" {
   report = rehearsed(catchment)
   expect_levels_about(report, [106_204, 106_204])
   expect flooded(report) == [1]
-  expect has_peak_about(report, 320_000)
+  expect_peak_about(report, 320_000, within_thousandths: 20)
   expect report.peak.flow.shares[moor_beck] > 0 and report.peak.flow.shares[mill_sike] > 0
 }
 
@@ -107,7 +104,7 @@ test "a stream is dry well above the place that its hillside drains to" {
 test "the example's own levels and peak" {
   report = rehearsed(example())
   expect_levels_about(report, [104_462, 104_462, 104_462, 105_379, 101_604])
-  expect has_peak_about(report, 319_625)
+  expect_peak_about(report, 319_625)
 }
 
 test "the example's dams raise the peak on Mill Sike, and lower it on Moor Beck" {

@@ -7,6 +7,7 @@ import /test/support/example {
   big_threat, example, example_dam, long_threat, mill_sike, moor_beck, short_threat, village_beck,
   wardens_storm,
 }
+import /test/support/readings { reasons }
 import /valley { plan_dams }
 
 const mid_dam = example_dam(moor_beck, 3000)
@@ -41,10 +42,6 @@ fn stages(plan: Plan) -> List<(Int, Int, Int)> {
   plan.stages.map(stage => (Int(stage.site), Int(stage.spent), Int(stage.harm_left)))
 }
 
-fn reasons(plan: Plan) -> List<(Int, Reason)> {
-  plan.passed_over.map(passed => (Int(passed.site), passed.reason))
-}
-
 fn weir_house_worse(storm: Int, by_mm: Int) -> Reason {
   :leaves_worse_off(WorseOff { storm, house: 4, by_mm })
 }
@@ -63,7 +60,7 @@ test "a site that's passed over at first is chosen once it's safe, and a tie kee
   )
   expect plan.harm_today == 23_602
   expect stages(plan) == [(3, 1000, 12_075), (1, 1300, 8892), (0, 2300, 5350)]
-  expect reasons(plan) == [(2, weir_house_worse(0, 223)), (4, :overlaps(0))]
+  expect reasons(plan.passed_over) == [(2, weir_house_worse(0, 223)), (4, :overlaps(0))]
   expect plan.effects.map(effect => effect.depths.map(house => Int(house.before_mm)))
     == [[308, 8, 0, 0, 0], [985, 685, 285, 0, 6], [662, 362, 0, 0, 0]]
   expect depths_after(plan) == [[0, 0, 0, 0, 0], [925, 625, 225, 0, 0], [0, 0, 0, 0, 0]]
@@ -80,7 +77,7 @@ test "with a pound less, the second way leaves less harm and is kept" {
     2299,
   )
   expect stages(plan) == [(3, 1000, 12_075), (0, 2000, 8752)]
-  expect reasons(plan)
+  expect reasons(plan.passed_over)
     == [(1, :costs_too_much(3402)), (2, weir_house_worse(0, 217)), (4, :overlaps(0))]
 }
 
@@ -95,18 +92,18 @@ test "a site that raises the village's peak is chosen if it helps the houses" {
 
 test "a site that lowers the harm isn't chosen if one house is 3 mm worse off in one storm" {
   plan = plan_dams(example(), [short_threat, big_threat, long_threat], [mill], 300)
-  expect stages(plan) == [] and reasons(plan) == [(0, weir_house_worse(1, 3))]
+  expect stages(plan) == [] and reasons(plan.passed_over) == [(0, weir_house_worse(1, 3))]
 }
 
 test "rival designs for a chosen site are passed over" {
   set_time_limit(120s)
   enough = plan_dams(example(), [short_threat], [mid, flight, mid, high], 2400)
   expect enough.harm_today == 9160 and stages(enough) == [(1, 2400, 0)]
-  expect reasons(enough) == [(0, :overlaps(1)), (2, :overlaps(1)), (3, :lowers_no_harm)]
+  expect reasons(enough.passed_over) == [(0, :overlaps(1)), (2, :overlaps(1)), (3, :lowers_no_harm)]
 
   less = plan_dams(example(), [short_threat], [mid, flight, mid, high], 2399)
   expect stages(less) == [(0, 1000, 5010)]
-  expect reasons(less) == [(1, :overlaps(0)), (2, :overlaps(0)), (3, :lowers_no_harm)]
+  expect reasons(less.passed_over) == [(1, :overlaps(0)), (2, :overlaps(0)), (3, :lowers_no_harm)]
 }
 
 test "of two sites that would leave no harm, the cheaper is chosen" {
@@ -116,7 +113,7 @@ test "of two sites that would leave no harm, the cheaper is chosen" {
 test "a dam whose pond is still filling is only chosen if the storm is followed for longer" {
   set_time_limit(120s)
   plan = plan_dams(example(), [short_threat], [tight], 1000)
-  expect stages(plan) == [] and reasons(plan) == [(0, :ends_too_soon(0))]
+  expect stages(plan) == [] and reasons(plan.passed_over) == [(0, :ends_too_soon(0))]
 
   followed = Threat { ..short_threat, storm: wardens_storm([22], minutes_after: 14_400) }
   expect stages(plan_dams(example(), [followed], [tight], 1000)) == [(0, 1000, 0)]
@@ -126,13 +123,13 @@ test "nothing is chosen if there's no harm, no money or no site" {
   light =
     plan_dams(example(), [Threat { storm: wardens_storm([12]), weight: 1 }], [head, mill], 9000)
   expect light.harm_today == 0 and stages(light) == []
-  expect reasons(light) == [(0, :lowers_no_harm), (1, :lowers_no_harm)]
+  expect reasons(light.passed_over) == [(0, :lowers_no_harm), (1, :lowers_no_harm)]
 
   poor = plan_dams(example(), [short_threat], [head], 0)
-  expect stages(poor) == [] and reasons(poor) == [(0, :costs_too_much(5080))]
+  expect stages(poor) == [] and reasons(poor.passed_over) == [(0, :costs_too_much(5080))]
 
   bare = plan_dams(example(), [short_threat], [], 9000)
-  expect bare.harm_today == 9160 and stages(bare) == [] and reasons(bare) == []
+  expect bare.harm_today == 9160 and stages(bare) == [] and reasons(bare.passed_over) == []
   expect bare.effects[0].depths
     == [308, 8, 0, 0, 0].map(mm => Depths { before_mm: mm, after_mm: mm })
   expect bare.effects[0].peak_change == 0

@@ -2,9 +2,8 @@
 
 import /interface/catchment { Catchment, Hillside, Stream }
 import /interface/plan { PassedOver, Site, WorseOff }
-import /test/support/example {
-  big, example, example_dam, expect_depths_about, short, short_threat, village_beck,
-}
+import /test/support/example { big, example, example_dam, short, short_threat, village_beck }
+import /test/support/readings { expect_depths_about }
 import /test/support/samples { at, bare_hill, beck, lined_with_houses, one_beck, steady_rain }
 import /valley { plan_dams, rehearse }
 

@@ -2,9 +2,7 @@
 
 import /interface/catchment { Catchment, Culvert, Dam, Hillside, House, Stream }
 import /interface/plan { Threat }
-import /interface/report { Report }
 import /interface/storm { Gauge, Storm }
-import /water/floods { greatest_depths }
 import ./samples { at }
 
 pub const moor_beck = 0
@@ -137,14 +135,6 @@ pub const short_for_six_hours = wardens_storm([22], minutes_after: 300)
 pub const short_threat = Threat { storm: short, weight: 10 }
 pub const big_threat = Threat { storm: big, weight: 2 }
 pub const long_threat = Threat { storm: long, weight: 5 }
-
-// The greatest depth over each of the five doorsteps.
-pub fn depths(report: Report) -> List<Int> { greatest_depths(5, report.floods).map(mm => Int(mm)) }
-
-// Some of the wardens' depths may be out by 2 mm.
-pub fn expect_depths_about(report: Report, expected: [Int; 5]) {
-  for house, mm in depths(report) { expect expected[house] - 2 <= mm <= expected[house] + 2 }
-}
 
 pub fn example_dam(stream: Int, meters: Int) -> Dam {
   Dam {

@@ -8,7 +8,7 @@ import /test/support/example {
   village_beck,
 }
 import /test/support/readings { depths, expect_peak_about }
-import /test/support/samples { at, steady_rain }
+import /test/support/samples { at, shower }
 import /valley { rehearse, try_dams }
 
 const side_stream = 3
@@ -55,18 +55,10 @@ fn expect_levels_about(report: Report, expected: [Int]) {
 
 fn flooded(report: Report) -> List<Int> { report.floods.map(flood => Int(flood.house)).sorted() }
 
-// Rehearses the example's storm, and checks that a trial agrees about the valley as it is.
-fn rehearsed(catchment: Catchment) -> Report {
-  report = rehearse(catchment, short_for_six_hours)
-  trial = try_dams(catchment, short_for_six_hours, [example_dam(village_beck, 50)])
-  expect_levels_about(trial.before, highest_levels(report))
-  report
-}
-
 test "above a junction, only a doorstep that's lower than its water floods" {
   houses = [house(village_beck, 10, 106_300), house(village_beck, 10, 106_100)]
   catchment = Catchment { ..both_joining_at(90, houses), village: at(village_beck, each(400, 90)) }
-  report = rehearsed(catchment)
+  report = rehearse(catchment, short_for_six_hours)
   expect_levels_about(report, [106_204, 106_204])
   expect flooded(report) == [1]
   expect_peak_about(report, 320_000, within_thousandths: 20)
@@ -74,7 +66,7 @@ test "above a junction, only a doorstep that's lower than its water floods" {
 }
 
 test "a junction's water lies back up the main stream" {
-  report = rehearsed(both_joining_at(101, [house(village_beck, 95, 106_000)]))
+  report = rehearse(both_joining_at(101, [house(village_beck, 95, 106_000)]), short_for_six_hours)
   expect_levels_about(report, [106_122])
   expect flooded(report) == [0]
 }
@@ -85,24 +77,25 @@ test "the main stream lies back up a side stream, as far as its level reaches" {
     house(village_beck, 200, 105_000),
     house(side_stream, 100, 106_500),
   ]
-  report = rehearsed(with_side_stream(104_500, houses))
+  report = rehearse(with_side_stream(104_500, houses), short_for_six_hours)
   expect_levels_about(report, [105_379, 105_379, 106_500])
   expect highest_levels(report)[2] == 106_500 and flooded(report) == [0, 1]
 }
 
 test "a side stream that drops into the main one stays dry" {
-  report = rehearsed(with_side_stream(105_600, [house(side_stream, 295, 105_632)]))
+  report =
+    rehearse(with_side_stream(105_600, [house(side_stream, 295, 105_632)]), short_for_six_hours)
   expect highest_levels(report) == [105_632] and flooded(report) == []
 }
 
 test "a stream is dry well above the place that its hillside drains to" {
   catchment = Catchment { ..example(), houses: [house(mill_sike, 10, 136_000)] }
-  report = rehearsed(catchment)
+  report = rehearse(catchment, short_for_six_hours)
   expect highest_levels(report) == [135_750] and flooded(report) == []
 }
 
 test "the example's own levels and peak" {
-  report = rehearsed(example())
+  report = rehearse(example(), short_for_six_hours)
   expect_levels_about(report, [104_462, 104_462, 104_462, 105_379, 101_604])
   expect_peak_about(report, 319_625)
 }
@@ -118,14 +111,9 @@ test "the example's dams raise the peak on Mill Sike, and lower it on Moor Beck"
 
 test "in a cloudburst too, a trial agrees with a rehearsal about the valley as it is" {
   catchment = Catchment { ..example(), houses: [house(mill_sike, 102, 134_680)] }
-  storm = Storm {
-    ..steady_rain(10_000, 1, minutes_after: 30),
-    minutes_per_reading: 5,
-    wet_percent: 55,
-  }
-
+  storm = Storm { ..shower(10_000, minutes: 5, minutes_after: 30), wet_percent: 55 }
   trial = try_dams(catchment, storm, [example_dam(mill_sike, 105)])
-  expect_levels_about(trial.before, highest_levels(rehearse(catchment, storm)))
+  expect trial.before == rehearse(catchment, storm)
 }
 
 test "a storm that moves down the valley brings the two tributaries' floods together" {

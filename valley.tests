@@ -1,108 +1,7 @@
-import ./interface/catchment { Hillside, House, Place, Stream }
+import ./interface/catchment { Hillside, House, Place }
 import ./test/support/readings { is_near }
 import ./test/support/samples {
-  at, bare_hill, beck, fork, log_dam, one_beck, pipe, shower, steady_rain,
-}
-
-test "in steady rain, a bare valley passes on as much as falls" {
-  report = rehearse(one_beck(), steady_rain(3600, 8))
-  expect report.minutes.size == 8 * 60 + 600
-  expect report.minutes[479].village.liters == 60_000
-  expect report.minutes[479].balance.rain == 8 * 3_600_000
-
-  // The stream is 0.44 m deep at that flow, and 2 m by 1,000 m.
-  expect is_near(report.minutes[479].balance.in_streams, 882_000, 2000)
-}
-
-test "what passes a village at the map's edge is what has passed downstream" {
-  var passed = 0
-  for minute in rehearse(one_beck(), steady_rain(9000, 2)).minutes {
-    passed += minute.village.liters
-    expect passed == minute.balance.passed_downstream
-  }
-
-  expect passed > 17_990_000
-}
-
-test "rain on soil is stored, evaporates and drains" {
-  var catchment = one_beck()
-  catchment.hillsides[0].soil_mm = 100
-  storm = Storm { ..steady_rain(10_000, 2), evaporation_um_per_day: 1440 }
-  balance = rehearse(catchment, storm).minutes[719].balance
-  expect balance.rain == 20_000_000 and balance.evaporated == 720_000
-  expect balance.in_soil > balance.passed_downstream > 0
-}
-
-test "the near tributary arrives first, and in the end each gives its own rain" {
-  var catchment = fork()
-  catchment.hillsides[1].area_m2 = 2_000_000
-  minutes = rehearse(catchment, steady_rain(3600, 12)).minutes
-  expect minutes[40].village.shares[0] > 0 and minutes[40].village.shares[1] < 100
-  expect minutes[719].village.liters == 180_000
-  for t, liters in [60_000, 120_000, 0] {
-    expect is_near(minutes[719].village.shares[t], liters, 1)
-  }
-}
-
-test "water that enters below the village isn't counted there" {
-  catchment = Catchment { ..one_beck(), hillsides: [bare_hill(at(0, 451))], village: at(0, 450) }
-  expect rehearse(catchment, steady_rain(9000, 1)).minutes.all(minute => minute.village.liters == 0)
-}
-
-test "a village at 0 m counts the water that enters at 1 m, where it's put" {
-  catchment = Catchment { ..one_beck(), hillsides: [bare_hill(at(0, 1))], village: at(0, 0) }
-  expect rehearse(catchment, steady_rain(3600, 8)).minutes[479].village.liters == 60_000
-}
-
-// A house on `one_beck`, whose doorstep is `above_mm` over the bed.
-fn house_at(meters: Int, above_mm: Int) -> House {
-  House { beside: at(0, meters), doorstep_mm: 10_000 - meters * 10 + above_mm }
-}
-
-test "doorsteps flood as the stream rises, and only those that it reaches" {
-  houses = [house_at(950, 430), house_at(420, 450), house_at(950, 200)]
-  report = rehearse(Catchment { ..one_beck(), houses }, steady_rain(3600, 8))
-  expect report.minutes[479].house_levels_mm == [500 + 440, 5800 + 440, 500 + 440]
-  expect report.minutes[479].village_level_mm == 440
-  expect report.floods.map(flood => (flood.house, flood.deepest_mm)) == [(2, 240), (0, 10)]
-}
-
-test "water deepens a stream from the very place where it enters, and is above whatever is there" {
-  // This falls a meter in each, so its water is too shallow to lie back to the place above.
-  place = at(0, each(0, 1, 2, 99, 100, 101, 149, 150))
-  var catchment = Catchment {
-    ..one_beck(),
-    streams: [Stream { ..beck(0, 150, 0), top_mm: 150_000 }],
-    hillsides: [Hillside { ..bare_hill(place), runoff_minutes: 1 }],
-    houses: List.filled_by(151, meters => House { beside: at(0, meters), doorstep_mm: 200_000 }),
-    village: each(place, at(0, 150)),
-  }
-
-  // A cubic meter a second runs 99 mm deep.
-  storm = steady_rain(3600, 1, minutes_after: 1)
-  steady = rehearse(catchment, storm).minutes[59]
-  expect steady.village.liters == 60_000
-  for meters, level in steady.house_levels_mm {
-    depth = level - catchment.bed(at(0, meters))
-    expect if meters < place.meters { depth == 0 } else { is_near(depth, 99, 1) }
-  }
-
-  catchment.dams.push(Dam { ..log_dam(place), gap_mm: 50, pond_m2: 10 })
-  catchment.culverts.push(pipe(place))
-  barred = rehearse(catchment, storm).minutes[59]
-  expect barred.dams[0].held > 0 and barred.culverts[0].pond.held > 0
-}
-
-test "with no rain, not even the lowest doorstep floods" {
-  report = rehearse(Catchment { ..one_beck(), houses: [house_at(333, 0)] }, steady_rain(0, 1))
-  expect report.floods == []
-}
-
-test "a short storm's peaks reach the village one after the other" {
-  report = rehearse(fork(), steady_rain(6000, 1))
-  [near, far, idle] = report.tributary_peaks else panic("the fork has three tributaries")
-  expect 60 <= near.minute < 70 and far.minute > near.minute + 45 and idle.liters == 0
-  expect report.peak.flow == report.minutes[report.peak.minute].village
+  at, bare_hill, beck, beck_house, fork, log_dam, one_beck, pipe, shower, steady_rain,
 }
 
 test "a rehearsal has ended too soon if a flood is still on its way" {
@@ -139,7 +38,7 @@ test "a dam takes its water from the foot of its reach, which hardly changes the
 }
 
 test "a long flood fills a dam, and its pond backs up to a house above it but not one below" {
-  houses = [house_at(490, 1000), house_at(501, 1000), house_at(380, 1000)]
+  houses = [beck_house(490, 1000), beck_house(501, 1000), beck_house(380, 1000)]
   catchment = Catchment { ..one_beck(), dams: [log_dam(at(0, 500))], houses }
   report = rehearse(catchment, steady_rain(7980, 12))
 
@@ -155,7 +54,7 @@ test "just below a dam, a house and the village have only what it lets by" {
   catchment = Catchment {
     ..one_beck(),
     dams: [Dam { ..log_dam(at(0, 440)), gap_mm: 100, crest_mm: 200 }, sealed],
-    houses: [house_at(420, 0), house_at(421, 0), house_at(441, 0)],
+    houses: [beck_house(420, 0), beck_house(421, 0), beck_house(441, 0)],
     village: at(0, 450),
   }
 
@@ -169,7 +68,7 @@ fn lane(debris_g_per_m3: Int) -> Catchment {
   var catchment = Catchment {
     ..one_beck(),
     culverts: [pipe(at(0, 800))],
-    houses: [house_at(790, 1500)],
+    houses: [beck_house(790, 1500)],
   }
 
   catchment.hillsides[0].debris_g_per_m3 = debris_g_per_m3

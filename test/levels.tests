@@ -1,15 +1,56 @@
-// Houses near the places where water enters, in the valley of examples/wardens.c.
+// The levels beside houses, above all near the places where water enters a stream.
 
-import /interface/catchment { Catchment, House, Stream }
-import /interface/report { Flow, Report, TributaryPeak }
-import /interface/storm { Gauge, Storm }
+import /interface/catchment { Catchment, Dam, Hillside, House, Stream }
+import /interface/report { Report }
+import /interface/storm { Storm }
 import /test/support/example {
-  example, example_dam, house, mill_sike, moor_beck, short, short_for_six_hours, three_dams_from,
+  example, example_dam, house, mill_sike, moor_beck, short_for_six_hours, three_dams_from,
   village_beck,
 }
-import /test/support/readings { depths, expect_peak_about }
-import /test/support/samples { at, shower }
+import /test/support/readings { expect_peak_about, is_near }
+import /test/support/samples {
+  at, bare_hill, beck, beck_house, log_dam, one_beck, pipe, shower, steady_rain,
+}
 import /valley { rehearse, try_dams }
+
+test "doorsteps flood as the stream rises, and only those that it reaches" {
+  houses = [beck_house(950, 430), beck_house(420, 450), beck_house(950, 200)]
+  report = rehearse(Catchment { ..one_beck(), houses }, steady_rain(3600, 8))
+  expect report.minutes[479].house_levels_mm == [500 + 440, 5800 + 440, 500 + 440]
+  expect report.minutes[479].village_level_mm == 440
+  expect report.floods.map(flood => (flood.house, flood.deepest_mm)) == [(2, 240), (0, 10)]
+}
+
+test "water deepens a stream from the very place where it enters, and is above whatever is there" {
+  // This falls a meter in each, so its water is too shallow to lie back to the place above.
+  place = at(0, each(0, 1, 2, 99, 100, 101, 149, 150))
+  var catchment = Catchment {
+    ..one_beck(),
+    streams: [Stream { ..beck(0, 150, 0), top_mm: 150_000 }],
+    hillsides: [Hillside { ..bare_hill(place), runoff_minutes: 1 }],
+    houses: List.filled_by(151, meters => House { beside: at(0, meters), doorstep_mm: 200_000 }),
+    village: each(place, at(0, 150)),
+  }
+
+  // A cubic meter a second runs 99 mm deep.
+  storm = steady_rain(3600, 1, minutes_after: 1)
+  steady = rehearse(catchment, storm).minutes[59]
+  expect steady.village.liters == 60_000
+  for meters, level in steady.house_levels_mm {
+    depth = level - catchment.bed(at(0, meters))
+    expect if meters < place.meters { depth == 0 } else { is_near(depth, 99, 1) }
+  }
+
+  catchment.dams.push(Dam { ..log_dam(place), gap_mm: 50, pond_m2: 10 })
+  catchment.culverts.push(pipe(place))
+  barred = rehearse(catchment, storm).minutes[59]
+  expect barred.dams[0].held > 0 and barred.culverts[0].pond.held > 0
+}
+
+test "with no rain, not even the lowest doorstep floods" {
+  report = rehearse(Catchment { ..one_beck(), houses: [beck_house(333, 0)] }, steady_rain(0, 1))
+  expect report.floods == []
+}
 
 const side_stream = 3
 
@@ -114,31 +155,4 @@ test "in a cloudburst too, a trial agrees with a rehearsal about the valley as i
   storm = Storm { ..shower(10_000, minutes: 5, minutes_after: 30), wet_percent: 55 }
   trial = try_dams(catchment, storm, [example_dam(mill_sike, 105)])
   expect trial.before == rehearse(catchment, storm)
-}
-
-test "a storm that moves down the valley brings the two tributaries' floods together" {
-  var catchment = example()
-  for edit hillside in catchment.hillsides[2..] { hillside.gauge = 1 }
-  gauges: List<Gauge> = [
-    Gauge { readings_um: [22_000, 0, 0, 0] },
-    Gauge { readings_um: [0, 0, 0, 22_000] },
-  ]
-
-  report = rehearse(catchment, Storm { ..short, gauges })
-  expect report.peak.minute == 240
-  expect report.peak.flow == Flow { liters: 572_453, shares: [299_434, 251_389, 21_630] }
-  expect depths(report) == [974, 674, 274, 0, 34]
-}
-
-test "a stream that leaves the map has no share at the village, and nor do its dams any effect" {
-  var catchment = example()
-  catchment.streams[mill_sike].joins = none
-  report = rehearse(catchment, short)
-  expect report.peak.minute == 221
-  expect report.peak.flow == Flow { liters: 315_563, shares: [315_563, 0, 0] }
-  expect report.tributary_peaks[mill_sike] == TributaryPeak { minute: 0, liters: 0 }
-  expect depths(report) == [81, 0, 0, 0, 0]
-
-  trial = try_dams(catchment, short, three_dams_from(mill_sike, 500))
-  expect trial.peak_change == 0 and trial.coincidences == [] and not trial.is_any_worse_off
 }

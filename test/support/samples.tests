@@ -71,6 +71,11 @@ pub fn one_beck() -> Catchment {
   }
 }
 
+// A house on `one_beck`, whose doorstep is `above_mm` over the bed.
+pub fn beck_house(meters: Int, above_mm: Int) -> House {
+  House { beside: at(0, meters), doorstep_mm: 10_000 - meters * 10 + above_mm }
+}
+
 // A short beck and a long one, which meet 500 m above the foot of the village's own stream.
 pub fn fork() -> Catchment {
   Catchment {

@@ -1,13 +1,35 @@
-// More crossings in the valley of examples/wardens.c, with the wardens' own storms and answers.
+// How culverts choke and flood their roads, on one beck and in the valley of examples/wardens.c.
 
-import /interface/catchment { Catchment, Culvert }
+import /interface/catchment { Catchment, Culvert, House }
 import /interface/plan { Site }
 import /test/support/example {
   example, example_dam, long, moor_beck, short, short_threat, village_beck,
 }
-import /test/support/readings { blocked_at_the_end, depths, expect_depths_about }
-import /test/support/samples { at, with_clearings }
+import /test/support/readings { blocked_at_the_end, depths, expect_depths_about, is_near }
+import /test/support/samples { at, fork, lane, pipe, steady_rain, with_clearings }
 import /valley { describe, describe_plan_problem, plan_dams, rehearse, try_dams }
+
+test "a storm that a clear culvert can take floods the house once debris chokes it" {
+  expect rehearse(lane(0), steady_rain(3600, 8)).floods == []
+
+  // By minute 200 about 10,000 cubic meters have arrived, with half of the 100 kg that blocks it.
+  report = rehearse(lane(5), steady_rain(3600, 8))
+  expect is_near(report.minutes[200].culverts[0].blocked_percent, 50, 1)
+  expect report.floods.map(flood => flood.house) == [0]
+
+  // A cubic meter a second stands 151 mm deep on 10 m of road.
+  choked = report.minutes[479].culverts[0]
+  expect choked.blocked_percent == 100 and choked.pond.is_overtopped
+  expect choked.pond.level_mm == 2000 + 2000 + 151
+}
+
+test "a blocked culvert floods a house up a side stream too" {
+  var catchment = Catchment { ..fork(), culverts: [pipe(at(1, 10))] }
+  catchment.houses.push(House { beside: at(0, 590), doorstep_mm: 6800 })
+  expect rehearse(catchment, steady_rain(1800, 8)).floods == []
+  catchment.culverts[0].blocked_percent = 100
+  expect rehearse(catchment, steady_rain(1800, 8)).floods.size == 1
+}
 
 fn with_culvert(take culvert: Culvert) -> Catchment {
   var catchment = example()

@@ -1,4 +1,4 @@
-// What dams are credited with, mostly in the valley of examples/wardens.c.
+// What dams hold back and catch, on one beck and in the valley of examples/wardens.c.
 
 import /interface/catchment { Catchment, Dam, Hillside, House }
 import /interface/report { Minute, Report, Trial }
@@ -7,8 +7,74 @@ import /test/support/example {
   village_beck, wardens_storm,
 }
 import /test/support/readings { blocked_at_the_end, expect_peak_about, is_near }
-import /test/support/samples { at, bare_hill, beck, log_dam, one_beck, pipe, steady_rain }
+import /test/support/samples {
+  at, bare_hill, beck, beck_house, lane, log_dam, one_beck, pipe, steady_rain,
+}
 import /valley { describe, rehearse, try_dams }
+
+test "a flow that fits under a dam isn't held at all" {
+  dammed = rehearse(Catchment { ..one_beck(), dams: [log_dam(at(0, 500))] }, steady_rain(1000, 4))
+  expect dammed.minutes.all(minute => minute.dams[0].held == 0)
+  expect dammed.minutes.map(minute => minute.village)
+    == rehearse(one_beck(), steady_rain(1000, 4)).minutes.map(minute => minute.village)
+}
+
+test "a dam takes the top off a short flood, and then empties" {
+  storm = steady_rain(4000, 1)
+  dammed = rehearse(Catchment { ..one_beck(), dams: [log_dam(at(0, 500))] }, storm)
+  expect dammed.peak.flow.liters * 10 < rehearse(one_beck(), storm).peak.flow.liters * 7
+  expect dammed.minutes.all(minute => not minute.dams[0].is_overtopped)
+  expect dammed.minutes[659].dams[0].held == 0
+}
+
+test "a dam takes its water from the foot of its reach, which hardly changes the peak" {
+  peaks = [500, 501, 600].map(meters => {
+    catchment = Catchment { ..one_beck(), dams: [log_dam(at(0, meters))] }
+    rehearse(catchment, steady_rain(10_000, 1)).peak.flow.liters
+  })
+
+  expect peaks[1] == peaks[2] and is_near(peaks[1], peaks[0], peaks[0] / 200)
+}
+
+test "a long flood fills a dam, and its pond backs up to a house above it but not one below" {
+  houses = [beck_house(490, 1000), beck_house(501, 1000), beck_house(380, 1000)]
+  catchment = Catchment { ..one_beck(), dams: [log_dam(at(0, 500))], houses }
+  report = rehearse(catchment, steady_rain(7980, 12))
+
+  // That's 2.2167 cubic meters a second, which takes a depth of 1.2 m.
+  full = report.minutes[719]
+  expect full.dams[0].is_overtopped and full.dams[0].level_mm == full.house_levels_mm[0]
+  expect is_near(full.house_levels_mm[0], 5000 + 1200, 1)
+  expect report.floods.map(flood => flood.house) == [0]
+}
+
+test "just below a dam, a house and the village have only what it lets by" {
+  sealed = Dam { ..log_dam(at(0, 420)), gap_mm: 0, leak_percent: 0, pond_m2: 100_000 }
+  catchment = Catchment {
+    ..one_beck(),
+    dams: [Dam { ..log_dam(at(0, 440)), gap_mm: 100, crest_mm: 200 }, sealed],
+    houses: [beck_house(420, 0), beck_house(421, 0), beck_house(441, 0)],
+    village: at(0, 450),
+  }
+
+  report = rehearse(catchment, steady_rain(3600, 8))
+  expect report.floods.map(flood => (flood.house, flood.deepest_mm)) == [(0, 440)]
+  expect report.peak.flow.liters == 0
+}
+
+test "a dam keeps debris out of the culvert below it" {
+  report = rehearse(Catchment { ..lane(5), dams: [log_dam(at(0, 800))] }, steady_rain(3600, 8))
+  expect report.floods == [] and report.minutes[1079].culverts[0].blocked_percent == 0
+
+  // Debris counts as on its way until the dam has it.
+  expect report.minutes[240].is_choking and not report.ended_too_soon
+}
+
+test "a dam catches no debris if it never holds water" {
+  trial = try_dams(lane(5), steady_rain(3600, 8), [Dam { ..log_dam(at(0, 437)), gap_mm: 900 }])
+  expect trial.after.minutes.all(minute => minute.dams[0].held == 0)
+  expect trial.before.floods.size == 1 and trial.after.floods == trial.before.floods
+}
 
 // Moor Beck falls 6 in 100.
 fn steep_valley() -> Catchment {

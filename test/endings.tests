@@ -1,13 +1,42 @@
-// Cuts generated rehearsals short, and compares them with longer ones. A warden trusts one that
-// hasn't ended too soon to have shown the worst.
+// Cuts rehearsals short, and compares them with longer ones. A warden trusts one that hasn't ended
+// too soon to have shown the worst.
 
 import /interface/catchment { Catchment, Culvert, Dam, Hillside, House }
 import /interface/report { Minute, Report }
 import /interface/storm { Storm }
 import /test/support/samples {
-  at, bare_hill, beck, log_dam, one_beck, pipe, shower, with_clearings,
+  at, bare_hill, beck, fork, log_dam, one_beck, pipe, shower, steady_rain, with_clearings,
 }
 import /valley { rehearse }
+
+test "a rehearsal has ended too soon if a flood is still on its way" {
+  expect not rehearse(fork(), steady_rain(6000, 1)).ended_too_soon
+
+  // The near tributary's peak has passed, and the far one hasn't reached the village at all.
+  early = rehearse(fork(), steady_rain(6000, 1, minutes_after: 15))
+  expect early.peak.minute < 70 and early.tributary_peaks[1].liters == 0
+  expect early.ended_too_soon
+}
+
+test "a rehearsal has ended too soon if debris is still on its way to choke a culvert" {
+  catchment = Catchment {
+    ..one_beck(),
+    streams: [beck(0, 4000, 0)],
+    hillsides: [Hillside { ..bare_hill(at(0, 0)), runoff_minutes: 120, debris_g_per_m3: 12 }],
+    culverts: [pipe(at(0, 3800))],
+    houses: [House { beside: at(0, 3790), doorstep_mm: 3600 }],
+    village: at(0, 4000),
+  }
+
+  whole = rehearse(catchment, steady_rain(9000, 1, minutes_after: 1200))
+  expect whole.floods.map(flood => (flood.minute, flood.deepest_mm)) == [(496, 415)]
+  expect not whole.ended_too_soon
+
+  // Three hours after the rain, the water is falling everywhere.
+  early = rehearse(catchment, steady_rain(9000, 1, minutes_after: 180))
+  expect early.floods == [] and not early.minutes[239].is_rising
+  expect early.ended_too_soon
+}
 
 type Digit = Int where 0 <= it <= 9
 

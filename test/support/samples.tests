@@ -76,6 +76,18 @@ pub fn beck_house(meters: Int, above_mm: Int) -> House {
   House { beside: at(0, meters), doorstep_mm: 10_000 - meters * 10 + above_mm }
 }
 
+// A lane crosses `one_beck`, with a house just above it that's lower than the road.
+pub fn lane(debris_g_per_m3: Int) -> Catchment {
+  var catchment = Catchment {
+    ..one_beck(),
+    culverts: [pipe(at(0, 800))],
+    houses: [beck_house(790, 1500)],
+  }
+
+  catchment.hillsides[0].debris_g_per_m3 = debris_g_per_m3
+  catchment
+}
+
 // A short beck and a long one, which meet 500 m above the foot of the village's own stream.
 pub fn fork() -> Catchment {
   Catchment {

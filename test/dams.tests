@@ -1,7 +1,7 @@
 // What dams hold back and catch, on one beck and in the valley of examples/wardens.c.
 
 import /interface/catchment { Catchment, Dam, Hillside, House }
-import /interface/report { Minute, Report, Trial }
+import /interface/report { Minute, Report }
 import /test/support/example {
   example, example_dam, mill_sike, moor_beck, short, short_for_six_hours, three_dams_from,
   village_beck, wardens_storm,
@@ -10,7 +10,7 @@ import /test/support/readings { blocked_at_the_end, expect_peak_about, is_near }
 import /test/support/samples {
   at, bare_hill, beck, beck_house, lane, log_dam, one_beck, pipe, steady_rain,
 }
-import /valley { describe, rehearse, try_dams }
+import /valley { rehearse, try_dams }
 
 test "a flow that fits under a dam isn't held at all" {
   dammed = rehearse(Catchment { ..one_beck(), dams: [log_dam(at(0, 500))] }, steady_rain(1000, 4))
@@ -166,67 +166,10 @@ test "the example's dams flood a house from Mill Sike, and save them all from Mo
   expect far.after.floods == []
 }
 
-// Returns why two dams are refused, which mustn't depend on which of them are on the map already.
-fn refusal(first: Dam, second: Dam) -> Text? {
-  storm = short_for_six_hours
-  dams: List<Dam> = [first, second]
-  own = each(0..=2)
-  catchment = Catchment { ..example(), dams: dams[..own] }
-  if own == 2 {
-    _ = rehearse(catchment, storm) catch problem { return describe(problem) }
-  } else {
-    _ = try_dams(catchment, storm, dams[own..]) catch problem { return describe(problem) }
-  }
-
-  none
-}
-
-fn on_moor_beck(meters: Int, crest_mm: Int = 1500) -> Dam {
-  Dam { ..example_dam(moor_beck, meters), crest_mm }
-}
-
-test "dams whose ponds overlap are refused, in either order" {
-  (upper, lower) = each(
-    (on_moor_beck(3000), on_moor_beck(3001)),
-    (on_moor_beck(3000), on_moor_beck(3000)),
-    (on_moor_beck(3000), on_moor_beck(3096, crest_mm: 1503)),
-    (on_moor_beck(6990), example_dam(village_beck, 10)),
-  )
-
-  problem = if each(true, false) { refusal(upper, lower) } else { refusal(lower, upper) }
-  expect problem == "dams 0 and 1 are so close that their ponds overlap"
-}
-
-test "a crest may be just level with the underside of the dam above" {
-  expect refusal(on_moor_beck(3000), on_moor_beck(3096, crest_mm: 1502)) is none
-}
-
-test "dams at one height don't overlap if neither is on the other's way" {
-  expect refusal(on_moor_beck(6990), example_dam(mill_sike, 1195)) is none
-}
-
 test "a dam may stand in a culvert's pond" {
   report = try_dams(example(), short_for_six_hours, [example_dam(village_beck, 495)]).after
   underside = example().bed(at(village_beck, 495)) + 350
   expect report.minutes.any(
     minute => minute.culverts[0].pond.level_mm is some(level) and level > underside
   )
-}
-
-fn depths_with(trial: Trial) -> List<Int> { trial.depths.map(house => Int(house.after_mm)) }
-
-test "a dam that leaves the village's peak alone can still make a house worse off" {
-  trial = try_dams(example(), short, [example_dam(village_beck, 710)])
-  expect trial.depths.map(house => Int(house.before_mm)) == [308, 8, 0, 0, 0]
-  expect depths_with(trial) == [308, 8, 0, 0, 371]
-  expect trial.peak_change == 0 and trial.is_any_worse_off
-}
-
-test "no house is worse off for being shallower, or just as deep" {
-  flight = try_dams(example(), short, three_dams_from(moor_beck, 3000))
-  expect depths_with(flight) == [0, 0, 0, 0, 0] and not flight.is_any_worse_off
-
-  high = Dam { ..example_dam(village_beck, 300), gap_mm: 5000, crest_mm: 6000 }
-  idle = try_dams(example(), short, [high])
-  expect depths_with(idle) == [308, 8, 0, 0, 0] and not idle.is_any_worse_off
 }

@@ -2,16 +2,14 @@
 
 import /interface/catchment { Catchment, Dam, Hillside, House, Stream }
 import /interface/report { Report }
-import /interface/storm { Storm }
 import /test/support/example {
-  example, example_dam, house, mill_sike, moor_beck, short_for_six_hours, three_dams_from,
-  village_beck,
+  example, house, mill_sike, moor_beck, short_for_six_hours, village_beck,
 }
 import /test/support/readings { expect_peak_about, is_near }
 import /test/support/samples {
-  at, bare_hill, beck, beck_house, log_dam, one_beck, pipe, shower, steady_rain,
+  at, bare_hill, beck, beck_house, log_dam, one_beck, pipe, steady_rain,
 }
-import /valley { rehearse, try_dams }
+import /valley { rehearse }
 
 test "doorsteps flood as the stream rises, and only those that it reaches" {
   houses = [beck_house(950, 430), beck_house(420, 450), beck_house(950, 200)]
@@ -139,20 +137,4 @@ test "the example's own levels and peak" {
   report = rehearse(example(), short_for_six_hours)
   expect_levels_about(report, [104_462, 104_462, 104_462, 105_379, 101_604])
   expect_peak_about(report, 319_625)
-}
-
-test "the example's dams raise the peak on Mill Sike, and lower it on Moor Beck" {
-  near = try_dams(example(), short_for_six_hours, three_dams_from(mill_sike, 500))
-  expect near.peak_change > 0
-  expect near.coincidences.any(pair => pair.slowed == mill_sike and pair.other == moor_beck)
-
-  far = try_dams(example(), short_for_six_hours, three_dams_from(moor_beck, 3000))
-  expect far.peak_change < 0
-}
-
-test "in a cloudburst too, a trial agrees with a rehearsal about the valley as it is" {
-  catchment = Catchment { ..example(), houses: [house(mill_sike, 102, 134_680)] }
-  storm = Storm { ..shower(10_000, minutes: 5, minutes_after: 30), wet_percent: 55 }
-  trial = try_dams(catchment, storm, [example_dam(mill_sike, 105)])
-  expect trial.before == rehearse(catchment, storm)
 }

@@ -1,17 +1,31 @@
-// What the claims about refusals leave out: that a circle which is reported is real, and that
-// whatever passes the checks gets an answer and not a panic.
+// Which maps and storms are refused, and in what words. That includes what the claims leave out:
+// that a circle which is reported is real, and that whatever passes the checks gets an answer and
+// not a panic.
 
 import /checks/checks { Problem }
 import /interface/catchment { Catchment, Culvert, Dam, Hillside, House, Place, Stream }
 import /interface/storm { Gauge, Storm }
 import /test/plain/overlaps { kept_apart, overlap, spot }
-import /test/support/example { example, house, moor_beck, short }
-import /test/support/samples { at, bare_hill, beck, log_dam, one_beck, pipe, shower }
+import /test/support/example {
+  example, example_dam, house, mill_sike, moor_beck, short, short_for_six_hours, village_beck,
+}
+import /test/support/samples {
+  at, bare_hill, beck, fork, log_dam, one_beck, pipe, shower, steady_rain,
+}
 import /valley { describe, rehearse, try_dams }
 
 fn refusal(catchment: Catchment, storm: Storm) -> Problem? {
   _ = rehearse(catchment, storm) catch problem { return problem }
   none
+}
+
+test "a map or a storm that makes no sense is refused" {
+  expect rehearse(
+    Catchment { ..fork(), village: at(9, 0) },
+    steady_rain(1, 1),
+  ) fails :village_off_map
+  expect rehearse(fork(), steady_rain(1, 0)) fails :no_readings
+  expect describe(:hillside_off_map(3)) == "hillside 3 drains to a place that isn't on any stream"
 }
 
 fn words_after(slip: fn(edit Catchment, edit Storm)) -> Text? {
@@ -29,6 +43,74 @@ test "a slip in the example's map or storm is refused, in words that name it" {
     == "house 4 has its doorstep below the stream's bed"
   expect words_after((edit _, edit storm) => storm.gauges.push(Gauge { readings_um: [0, 0] }))
     == "gauge 1 doesn't have as many readings as gauge 0"
+}
+
+test "a bad proposal is numbered after the map's own dams" {
+  catchment = Catchment { ..fork(), dams: [log_dam(at(0, 5))] }
+  expect try_dams(catchment, steady_rain(1, 1), [log_dam(at(7, 0))]) fails :dam_off_map(1)
+}
+
+test "a dam whose timbers don't reach across its stream is refused" {
+  stub = Dam { ..log_dam(at(0, 500)), span_mm: each(400, 1999) }
+  expect try_dams(one_beck(), steady_rain(10_000, 2), [stub]) fails :dam_span_too_short(0)
+  dammed = Catchment { ..one_beck(), dams: [stub] }
+  expect rehearse(dammed, steady_rain(10_000, 2)) fails :dam_span_too_short(0)
+  expect try_dams(one_beck(), steady_rain(10_000, 2), [Dam { ..stub, span_mm: 2000 }]) succeeds
+}
+
+test "a proposal that overlaps one of the map's dams names both, even two junctions apart" {
+  catchment = Catchment {
+    ..one_beck(),
+    streams: [beck(0, 1000, 0), beck(0, 10, 10_000, at(0, 0)), beck(0, 10, 10_100, at(1, 0))],
+    dams: [log_dam(at(0, 900)), log_dam(at(0, 5))],
+  }
+
+  proposed = [log_dam(at(0, 500)), log_dam(at(2, 5))]
+  expect try_dams(catchment, steady_rain(1, 1), proposed) fails :dams_overlap(1, 3)
+}
+
+// Returns why two dams are refused, which mustn't depend on which of them are on the map already.
+fn refusal_of_dams(first: Dam, second: Dam) -> Text? {
+  storm = short_for_six_hours
+  dams: List<Dam> = [first, second]
+  own = each(0..=2)
+  catchment = Catchment { ..example(), dams: dams[..own] }
+  if own == 2 {
+    _ = rehearse(catchment, storm) catch problem { return describe(problem) }
+  } else {
+    _ = try_dams(catchment, storm, dams[own..]) catch problem { return describe(problem) }
+  }
+
+  none
+}
+
+fn on_moor_beck(meters: Int, crest_mm: Int = 1500) -> Dam {
+  Dam { ..example_dam(moor_beck, meters), crest_mm }
+}
+
+test "dams whose ponds overlap are refused, in either order" {
+  (upper, lower) = each(
+    (on_moor_beck(3000), on_moor_beck(3001)),
+    (on_moor_beck(3000), on_moor_beck(3000)),
+    (on_moor_beck(3000), on_moor_beck(3096, crest_mm: 1503)),
+    (on_moor_beck(6990), example_dam(village_beck, 10)),
+  )
+
+  problem = if each(true, false) {
+    refusal_of_dams(upper, lower)
+  } else {
+    refusal_of_dams(lower, upper)
+  }
+
+  expect problem == "dams 0 and 1 are so close that their ponds overlap"
+}
+
+test "a crest may be just level with the underside of the dam above" {
+  expect refusal_of_dams(on_moor_beck(3000), on_moor_beck(3096, crest_mm: 1502)) is none
+}
+
+test "dams at one height don't overlap if neither is on the other's way" {
+  expect refusal_of_dams(on_moor_beck(6990), example_dam(mill_sike, 1195)) is none
 }
 
 fn comes_back(streams: [Stream], start: Int) -> Bool {

@@ -1,19 +1,39 @@
 # Rain Down the Valley
 
-A library for C that routes rain through soil, streams and leaky timber dams to a village. Flood
-wardens can rehearse a storm with it, see when slowing one tributary would bring its peak onto
-another's, and plan which dams to build with the money that they have.
+This is a library for C programs, written in Stet, that helps a village's flood wardens to decide
+where leaky timber dams would help. Your program keeps the map and the rainfall. The library routes
+the rain through soil, streams, dams and culverts, and says how high the water comes, which doorsteps
+flood in what order, and how much of the peak each tributary brings.
 
-## Try it
+Its main job is to *rehearse* a storm on a map. It can also hold a *trial* of some proposed dams,
+which shows when slowing one tributary would bring its peak onto another's. And it can *plan* which
+dams to build with the money that the wardens have.
+
+It hasn't been calibrated against a real flood, so use it to compare choices and not as a forecast.
+Please read [its limits](#limits) before you enter a map.
+
+## Rehearse a storm
+
+You need `stet` and a C compiler. From this folder, these commands build the library and the example
+in examples/wardens.c, and rehearse three hours with 2, 20 and 2 mm of rain in a made-up village:
 
     stet release valley.stet --lib c -o out
     cc -O2 -iquote out examples/wardens.c out/valley_rt.c out/valley_try.c out/libvalley.a -pthread -o out/wardens
-    out/wardens
     out/wardens 2 20 2
 
-The arguments are millimeters of rain in each hour, and the default is one hour of 22. The program
-draws the flood in a made-up village, and tries three dams on each of two tributaries. It prints,
-among other things:
+The program draws the flood, and then says what happens in the valley as it is today:
+
+    The peak is 5.72 m3/s at  2:25.
+      # Moor Beck    gives  47% of it, and has its own peak at  4:44.
+      o Mill Sike    gives  52% of it, and has its own peak at  2:08.
+      . Village Beck gives   1% of it, and has its own peak at  1:39.
+    The culvert ends 41% blocked.
+    Bridge Cottage floods at  4:33, up to 409 mm deep.
+    The Forge floods at  4:47, up to 109 mm deep.
+    114240000 liters of rain = 31746498 stored + 5287500 evaporated + 77206002 passed downstream.
+
+It goes on to try three dams on each of two tributaries. If you run `out/wardens` with no arguments,
+the storm is one hour of 22 mm, and those trials include these lines:
 
     With three dams on Mill Sike, the peak changes by +0.68 m3/s
       Bridge Cottage floods at  3:27, up to 312 mm deep.
@@ -23,8 +43,8 @@ among other things:
     With three dams on Moor Beck, the peak changes by -0.69 m3/s
       No house floods.
 
-With no arguments, it then plans how to spend 2,300 pounds on five sites against three storms.
-test/c/plan.txt has all that it prints for the parish council, including:
+With no arguments, it also plans how to spend 2,300 pounds on five sites against three storms.
+test/c/plan.txt has all that it prints for the parish council, and this is the heart of it:
 
     Build in this order. No house is worse off than today at any stage.
       1. With the dam at the head of Moor Beck, 1000 pounds are spent and the harm is 12075.
@@ -35,10 +55,10 @@ test/c/plan.txt has all that it prints for the parish council, including:
       Not the dam by Weir House, since Weir House would be 223 mm worse off in the short storm.
       Not the tall dam on Moor Beck, since it overlaps the middle dam on Moor Beck.
 
-## Call it
+## Call it from your own program
 
 Start from examples/wardens.c. The build writes out/valley.h, which explains each field and gives
-its range. All numbers are whole, and flows are in liters a minute.
+its range. All numbers are whole, flows are in liters a minute, and minutes count from 0.
 
 | Function | What it returns |
 |-|-|
@@ -76,8 +96,9 @@ debris that arrives from then on chokes it afresh. In the example's storm, going
 every house dry. Minute 60 is too early, and Bridge Cottage still has 207 mm. Look below the culvert
 too, since that's where its pond goes.
 
-The list can be in any order. A trial makes the clearings both without the dams and with them, and a
-plan makes each storm's own. A clearing for a culvert that the map doesn't have is refused.
+The list can be in any order, and a clearing that's listed twice counts once. A trial makes the
+clearings both without the dams and with them, and a plan makes each storm's own. A clearing for a
+culvert that the map doesn't have is refused.
 
 One rota can serve for every storm, since a clearing may be after a rehearsal's last minute. That
 changes nothing, **unless it could let out a worse flood than the rehearsal has shown.** The report
@@ -111,7 +132,7 @@ one trial.
 | The example's village | 1 | 50 | 5 | a minute |
 | 100 km of streams with 1,000 houses | 1 | 5 | 0 | 24 seconds |
 
-## The model
+## How the water moves
 
 - **Soil** takes in rain in proportion to the room that it has left. The rest runs off, and both
   reach the stream after a lag.
@@ -125,143 +146,149 @@ one trial.
   chokes culverts until they're cleared. It floats over one that's wholly blocked, once its pond
   is over the road.
 
-It hasn't been calibrated against a real flood, so use it to compare choices and not as a forecast.
-NOTES.md has its simplifications, and these are the limits to know when you enter a map:
+NOTES.md has the exact rules and the simplifications.
 
+## Limits
+
+The model gets some maps wrong, and doesn't warn you of it:
+
+- The same beck in shorter pieces floods deeper, so a house that's barely dry may not be. In the
+  example's hour of 22 mm, Bridge Cottage has 308 mm. That becomes 368 with Moor Beck in 50 m pieces,
+  and 413 with 10 m pieces.
+- On a level stretch of about 100 m or more, the water stands too deep, and may flood a house that
+  would stay dry. That's so however many streams it's entered as.
 - Hillsides much under a hectare drain too fast in light rain, so don't enter gardens one by one.
-- On a level stretch of about 100 m or more, the water still stands too deep, and may flood a house
-  that would stay dry. That's so however many streams it's entered as.
-- Dams that overlap are refused, and are to be entered as one. So are two at one place, unless
-  they're *courses* of one dam: they lie directly on one another, and have the same span, openness
-  and pond. To try raising a built dam, propose a course on top of it. Each of a plan's sites has to
-  fit the map by itself, so offer two more courses as one site.
-- Even the widest culvert catches all debris until it's choked, so leave off the map a bridge that
-  lets debris by. Enter a ford as a culvert that's 100% blocked, with a low road and a tiny pond.
-- Two culverts at one place are refused, since the map can't say which the debris would go to. Enter
-  such a crossing as one pipe of the same total area. That's rough, since two pipes don't fill or
-  choke as one does.
-- A dam's pond that lies in a culvert's is counted twice.
+- No water goes round a low dam, so a log on the bed is credited with too much.
 - A dam on a flat stream may be credited with less than it does, since its timbers can stand in the
   water and hold none.
+- Dams a meter or two apart, at different heights, have their pond counted twice. Enter them as
+  courses at one place.
+- A dam may stand in a culvert's pond, but the pond that they share is counted twice.
+- Even the widest culvert catches all debris until it's choked, so leave off the map a bridge that
+  lets debris by. Enter a ford as a culvert that's 100% blocked, with a low road and a tiny pond.
+- `ended_too_soon` doesn't warn that a tributary's own peak is still to come, if nothing else would
+  be worse.
 
-## What's proved
+Two things are refused, and have to be entered in another way:
 
-These hold of every call that returns. valley.stet has the claims. They say that the answers follow
-from the model's own flows and levels, and not that those are right. They also cover just the
-minutes that were rehearsed. That `ended_too_soon` warns of any worse to come is only tested.
+- Dams that overlap are to be entered as one. Two at one place overlap unless they're *courses* of
+  one dam, which lie directly on one another and have the same span, openness and pond. To try
+  raising a built dam, propose a course on top of it. Each of a plan's sites has to fit the map by
+  itself, so offer two more courses as one site.
+- Two culverts at one place are to be entered as one pipe of the same total area, since the map can't
+  say which the debris would go to. That's rough, since two pipes don't fill or choke as one does.
 
-**Rain and shares**
-- A report has every minute of the storm, and each minute has an entry for every house, dam, culvert
-  and tributary.
-- At every minute, the rain so far is what the gauges have measured on the hillsides. It equals the
-  water stored, evaporated or passed downstream, to the liter.
-- The tributaries' shares add up to the reported flow at the village, in every minute and at the
-  peak, and none is negative. The village's peak, and each tributary's own, is the first minute with
-  the highest flow.
+## What's proved, and what's only tested
 
-**Houses**
-- A house is reported flooded only if the reported level beside it exceeds its doorstep, and at the
-  first minute that it does. Every such house is listed, once.
-- The list is in order of that minute, then deepest first, and then in the caller's order. Its two
-  depths are how far the level is over the doorstep in that minute, and at its worst.
-- The level at a house or the village is never below a level that's reported downstream of it. So a
-  house is listed as soon as any of those is above its doorstep.
-- Water that backs up a dry stream stays level. If no hillside feeds the stretch from a house down
-  to another house or the village, the upper house has its bed's level, or at most the lower one's.
+In short, the bookkeeping is proved and the physics is only tested. What's proved holds for every map
+and storm, in every call that returns, and covers just the minutes that were rehearsed. It says that
+the answers follow from the model's own flows and levels, and not that those are right. The claims
+are on the exports in valley.stet, and a few about each minute's work are beside the code in water/.
+To check it all, run `stet prove --thorough` and then `stet test --thorough --scripts`.
 
-**Roads**
-- A culvert is reported as overtopped in every minute in which a level that's reported at its place,
-  or downstream of it, is above its road. That includes a house's, the village's and any pond's.
+### Where the rain goes
 
-**Clearings**
-- In a rehearsal, a clearing changes no level, flow or blockage in any earlier minute.
-- The list's order and repeats change none of those in any minute. That they don't change
-  `ended_too_soon` is only tested.
+**It's proved** that no liter is made or lost. At every minute, the rain so far is what the gauges
+have measured on the hillsides, and it equals the water stored, evaporated or passed downstream. A
+reach or a pond gains water only from its own hillsides and from what drains into it, and no liter
+reaches a place above where it came in. The tributaries' shares add up to the flow at the village, in
+every minute and at the peak, and none is negative. The village's peak, and each tributary's own, is
+the first minute with the highest flow. A report has every minute of the storm, with an entry for
+every house, dam, culvert and tributary.
 
-**Trials**
-- The report without the proposed dams is exactly what a rehearsal gives, wherever they are.
-- The report with them keeps the rules above for rain, shares, houses and roads. That it's what a
-  rehearsal with those dams gives, with the storm's clearings made, is only tested.
-- The change in the peak is the difference between the two reports' peaks. It's positive exactly
-  when some minute with the dams has more water at the village than any minute without them.
-- The coincidences are exactly the pairs that the rules in NOTES.md pick out from the map and the
-  two reports. Each is listed once, with the reports' own minute and flows.
-- If the dams raise the village's peak by piling a slowed tributary onto another, the pair is
-  listed. That means that at the new peak, the two bring over a tenth more than they ever did
-  together, while the other is at half of its own peak or more and has grown by a tenth at most.
-- The dams aren't blamed for an old meeting. In each pair, the slowed tributary brings more than it
-  did at the other's peak without them.
-- Each house's two depths are the furthest that the two reports' levels stand over its doorstep, or
-  0. A trial says that a house is worse off exactly when one is deeper with the dams.
+**It's only tested** how much soaks in, how much leaves each reach or pond, how deep the water stands,
+how debris moves, and which tributary each liter is credited to. Those are compared with sums worked
+by hand, and with two plain models. One has soil, junctions, dams, culverts and debris. On 60 made-up
+valleys each share agrees with it to 20 liters a minute, and on 30 the level at every meter agrees to
+2.5 mm every ten minutes. The slope that a short stream flows at is only tested too: on up to 40
+nearly level meters, water stands at most a quarter deeper than it does below them.
 
-**Plans**
-- After each stage, a rehearsal of any of the plan's storms floods no house deeper than on the map
-  as it is. Neither of those rehearsals has `ended_too_soon`.
-- The chosen sites cost no more than the budget, and no two dams overlap, counting the map's own.
-- The harm today, and each stage's money and harm, are the true sums. Each stage lowers the harm.
-- Every site is either chosen once or passed over once. Its reason is the first that applies to it
-  together with all the chosen sites, and names the right site, storm, house and amount.
-- Each storm's depths, change in the peak and coincidences are exactly those of a trial of the
-  chosen dams, in order.
+### Which houses and roads flood
 
-**Refusals**
-- A map or a storm with any of the faults that a `Problem` can name is never answered. That includes
-  two dams that overlap, whether they're the map's own or proposed, and so any two at one place that
-  aren't courses of one dam. It also includes two culverts at one place. A map with none of those
-  faults may still be one that the model gets wrong.
-- No plan is made with such a fault in its map, a storm or a site. Nor is one made with no storms,
-  with a site that has no dams, or with a storm that has `ended_too_soon` on the map as it is.
-- What a `Problem` or a `PlanProblem` says is true of the thing that it names, so nothing is refused
-  without cause. The exception is a report that a stream flows in a circle, which is only tested.
-- Two dams that overlap, or two culverts at one place, are named with the lower number first. Of
-  several clearings that have no culvert, the first is named.
+**It's proved** that a house is listed as flooded exactly when the level beside it exceeds its
+doorstep. It's listed once, with the first minute that this happens, and with its depth then and at
+its worst. The list is in order of that minute, then deepest first, and then in the caller's order.
 
-Four more are proved of each minute's work inside the library, in water/:
-- The level that's reported for a house or the village is exactly that of the highest water, in a
-  stream or a pond, at any meter from there down its way. And a culvert is overtopped if any such
-  water is above its road, whether or not there's a house to show it.
-- A reach or a pond gains water only from its own hillsides and from what drains into it. Hillsides
-  and other streams enter a reach only at its very top, so no liter reaches a place above where it
-  came in.
-- A dam whose pond ends a minute empty has just the debris that it had before that minute. So has a
-  culvert that began it wholly blocked, and ends it with its own pond over the road.
-- Clearing leaves no debris in a pipe that's due, and moves no water. It changes no debris in a
-  reach or behind a dam, and adds none to any culvert.
+The level at a house or the village is proved to be that of the highest water, in a stream or a pond,
+at any meter from there down its way. So a house is listed as soon as any such water is above its
+doorstep, and a culvert is reported as overtopped whenever any is above its road. Water that backs up
+a dry stream stays level: if no hillside feeds the stretch from a house down to another house or the
+village, the upper house has its bed's level, or at most the lower one's.
 
-## What's only tested
+**It's only tested** that water which enters below a house never lifts the level there above its own
+when the house's stream has water in it too. So is whether a pond is overtopped, and that a road
+which isn't under water isn't reported so.
 
-The proofs stop at the physics. They take as given how much soaks in, how much leaves each reach or
-pond in a minute, and how deep its water stands.
+### Dams, debris and clearings
 
-- Those amounts and depths, debris, and which tributary each liter is credited to. They're compared
-  with sums worked by hand, and with two plain models. One has soil, junctions, dams, culverts and
-  debris, and on 60 made-up valleys each share agrees with it to 20 liters a minute. On 30 of them,
-  the level at every meter is compared every ten minutes, and agrees to 2.5 mm.
-- The slope that a short stream flows at. On up to 40 generated meters that are nearly level, water
-  stands at most a quarter deeper than it does below them.
-- That water which enters below a house never lifts the level there above its own, when the house's
-  stream has water in it too. It's tried at every meter of generated valleys.
-- That a dam whose timbers the stream never reaches holds no water, and that one which never holds
-  water changes no flow, level or blockage. It's tried a millimeter above generated floods.
-- That a dam gives the valley the same flows, levels and blockages however it's divided into
-  courses, and what each course reports. It's tried by cutting generated valleys' dams at random.
-- That clearing a culvert in minute 0 gives the report of one that's clear on the map. It's tried on
-  generated valleys.
-- That a clearing is made in its own minute, and leaves other culverts alone. The wardens' cases are
-  tests, and the plain model's 60 valleys are compared with clearings as well as without.
-- That a proposed dam below the village changes no peak and no coincidence.
-- That a circle which is reported is real. It's tried on every way to join four streams.
-- Whether a pond is overtopped, and that a road which isn't under water isn't reported so.
-- That a rehearsal which stops before the worst says that it ended too soon. It's tried by cutting
-  generated rehearsals short, including some with clearings still to come.
-- That each round chooses the best site, ties included, and that the better of the two plans is
-  kept. Plans for 300 made-up valleys are compared with those made by hand from trials, and the
-  wardens' own cases are tests.
-- The words that describe a problem, for a few of them, and that the C interface passes all this on.
+**It's proved** that a dam whose pond ends a minute empty has just the debris that it had before. So
+has a culvert that began the minute wholly blocked, and ends it with its own pond over the road.
+Clearing leaves no debris in a pipe that's due, moves no water, changes no debris in a reach or behind
+a dam, and adds none to any culvert. A clearing changes no level, flow or blockage in any earlier
+minute, and the list's order and repeats change none in any minute.
 
-## What's checked at run time
+**It's only tested,** on generated valleys, that a dam whose timbers the stream never reaches holds
+no water, and that one which never holds water changes no flow, level or blockage. So is that a dam
+acts the same however it's divided into courses, and what each course reports. For clearings, it's
+only tested that each is made in its own minute and leaves other culverts alone, and that one in
+minute 0 gives the report of a culvert that's clear on the map.
 
-Each number's range is checked on every call. So is that each stream is laid out only once, and that
+### Ending too soon
+
+**It's only tested** that a rehearsal which stops before the worst has `ended_too_soon`, and that the
+clearings' order and repeats don't change that. The tests cut generated rehearsals short, including
+some with clearings still to come.
+
+### Trials
+
+**It's proved** that the report without the proposed dams is exactly what a rehearsal gives, and that
+the report with them keeps the rules above for rain, houses and roads. The change in the peak is the
+difference between the two reports' peaks, so it's positive exactly when some minute with the dams has
+more water at the village than any minute without them. Each house's two depths are the furthest that
+the two reports' levels stand over its doorstep, or 0, and a trial says that a house is worse off
+exactly when one is deeper with the dams.
+
+The coincidences are proved to be exactly the pairs that the rules in NOTES.md pick out, each listed
+once with the reports' own minute and flows. The dams aren't blamed for an old meeting, since in each
+pair the slowed tributary brings more than it did at the other's peak without them. And if the dams
+raise the village's peak by piling a slowed tributary onto another, the pair is listed. Piling means
+that at the new peak the two bring over a tenth more than they ever did together, while the other is
+at half of its own peak or more and has grown by a tenth at most.
+
+**It's only tested** that the report with the dams is what a rehearsal with them gives, with the
+storm's clearings made, and that a dam below the village changes no peak and no coincidence.
+
+### Plans
+
+**It's proved** that the wardens can stop after any stage. A rehearsal of any of the plan's storms
+then floods no house deeper than on the map as it is, and neither rehearsal has `ended_too_soon`. The
+chosen sites cost no more than the budget, and no two dams overlap, counting the map's own. The harm
+today, and each stage's money and harm, are the true sums, and each stage lowers the harm. Every site
+is either chosen once or passed over once. Its reason is the first that applies to it together with
+all the chosen sites, and names the right site, storm, house and amount. Each storm's depths, change
+in the peak and coincidences are exactly those of a trial of the chosen dams, in order.
+
+**It's only tested** that each round chooses the best site, ties included, and that the better of the
+two plans is kept. Plans for 300 made-up valleys are compared with those made by hand from trials.
+
+### Refusals
+
+**It's proved** that a map or a storm with any of the faults that a `Problem` can name is never
+answered. That includes two culverts at one place, and two dams that overlap, whether they're the
+map's own or proposed. No plan is made with such a fault in its map, a storm or a site. Nor is one
+made with no storms, with a site that has no dams, or with a storm that has `ended_too_soon` on the
+map as it is.
+
+Except for a stream that flows in a circle, what a `Problem` or a `PlanProblem` says is proved to be
+true of the thing that it names, so nothing is refused without cause. A pair of dams or culverts is
+named with the lower number first, and of several clearings that have no culvert, the first is named.
+
+**It's only tested** that a circle which is reported is real, on every way to join four streams. So
+are the words that describe some of the problems, and that the C interface passes all of this on.
+
+### What's checked on every call
+
+Each number's range is checked. So is that each stream is laid out only once, and that
 each house, dam, culvert, hillside and junction found its place on one, and that none of a plan's
 own rehearsals is refused. Indexes and overflow are checked where they aren't proved safe. If one of
 these checks fails, the call stops, so it isn't proved that a sensible map always gets an answer.

@@ -1,9 +1,11 @@
-// Short streams that are nearly level.
+// Short streams, above all those that are nearly level.
 
 import /interface/catchment { Catchment, Hillside, Stream }
 import /interface/plan { PassedOver, Site, WorseOff }
-import /test/support/example { big, example, example_dam, short, short_threat, village_beck }
-import /test/support/readings { expect_depths_about }
+import /test/support/example {
+  big, example, example_dam, moor_beck, short, short_threat, village_beck,
+}
+import /test/support/readings { depths, expect_depths_about }
 import /test/support/samples { at, bare_hill, beck, lined_with_houses, one_beck, steady_rain }
 import /valley { plan_dams, rehearse }
 
@@ -33,6 +35,38 @@ test "nor do they hide that a dam would flood it" {
   expect plan.passed_over
       is [PassedOver { site: 0, reason: :leaves_worse_off(WorseOff { storm: 0, house: 4, by_mm }) }]
     and 369 <= by_mm <= 373
+}
+
+// The example's valley, with Moor Beck entered as streams of one length. The first keeps its
+// number.
+fn with_moor_beck_in_pieces(length_m: Int) -> Catchment {
+  var catchment = example(), last = moor_beck
+  whole = example().streams[moor_beck]
+  for meters in 0..whole.length_m by length_m {
+    piece = Stream {
+      ..whole,
+      length_m,
+      top_mm: whole.bed(meters),
+      foot_mm: whole.bed(meters + length_m),
+    }
+
+    if meters == 0 {
+      catchment.streams[moor_beck] = piece
+      continue
+    }
+
+    catchment.streams[last].joins = at(catchment.streams.size, 0)
+    last = catchment.streams.size
+    catchment.streams.push(piece)
+    if meters == 1500 { catchment.hillsides[1].drains_to = at(last, 0) }
+  }
+
+  catchment
+}
+
+test "the same beck in shorter pieces floods deeper, by as much as README.md warns" {
+  (length_m, cottage_mm) = each((50, 368), (10, 413))
+  expect depths(rehearse(with_moor_beck_in_pieces(length_m), short))[0] == cottage_mm
 }
 
 type Piece = Int where 1 <= it <= 10

@@ -11,9 +11,9 @@
 5. Water that enters below a house never lifts the level there above the level of that water itself.
 6. No road is under water without being reported as overtopped.
 7. A rehearsal that stops before the worst says that it ended too soon.
-8. A map or a storm that makes no sense is refused, and never given a plausible answer. That includes
-   a map with two culverts at one place, or with two dams that overlap. No other map is refused for
-   overlapping.
+8. A map or a storm that makes no sense is refused, and never given a plausible answer. That
+   includes a map with two culverts at one place, or with two dams that overlap. No other map is
+   refused for overlapping.
 9. A dam whose timbers the stream never reaches holds no water. A dam that never holds water changes
    no flow, no level and no culvert's blockage, even with debris in the stream.
 10. A dam gives the valley the same flows, levels and blockages however it's divided into courses.
@@ -37,7 +37,8 @@
 - Water from a joining stream or a hillside deepens the stream from the place where it enters,
   downward. A house at that very place has it, and so does the village.
 - The mean slope that a short stream may flow at is taken from its top, over as much of the 100 m as
-  the map has, without the drops at junctions. It holds under the stream's dams too, and moves no bed.
+  the map has, without the drops at junctions. It holds under the stream's dams too, and moves no
+  bed.
 - Several streams may leave the map. Water that doesn't pass the village has no share there.
 
 ### Levels
@@ -45,8 +46,8 @@
 - A house or the village has the depth of its whole reach. Nothing such as a wall stands between it
   and the stream.
 - Higher water further down, in a pond or a stream and even past a junction, raises levels only, and
-  may overtop a road. It moves no liters or debris, slows no flow and drowns no outlet. The level and
-  the liters that are reported for a dam or a culvert are its own pond's.
+  may overtop a road. It moves no liters or debris, slows no flow and drowns no outlet. The level
+  and the liters that are reported for a dam or a culvert are its own pond's.
 - A culvert is overtopped if its own pond is over its road, or a house at its place would have a
   level above the road.
 
@@ -63,11 +64,11 @@
   next course, and the top one has the rest. One that holds water reports the pond's level, and is
   overtopped if that's above its own crest, by even less than a millimeter.
 - Two dams at one place overlap unless they're courses of one dam. Two at different places overlap
-  if one is further down the other's way, even past a junction, and some height lies strictly between
-  the underside and the crest of both. Those are measured from the bed, rounded up to the millimeter.
-  In a plan, two courses don't overlap once those between them are built, chosen or in the site that's
-  being tried. But a trial's map has to make sense by itself, so a proposed course can't fill a gap in
-  a built dam.
+  if one is further down the other's way, even past a junction, and some height lies strictly
+  between the underside and the crest of both. Those are measured from the bed, rounded up to the
+  millimeter. In a plan, two courses don't overlap once those between them are built, chosen or in
+  the site that's being tried. But a trial's map has to make sense by itself, so a proposed course
+  can't fill a gap in a built dam.
 
 ### Debris and clearings
 - Debris that comes to a dam in a minute that ends with its pond empty floats on under it in that
@@ -114,16 +115,17 @@
   5. It costs more than is left, and the harm that it would take off is given.
 - Of the rest, a round chooses the best, then the cheaper, then the earlier in the list. Harm for
   each pound is compared exactly, and the rounds end when there's none to choose. Of the two plans,
-  the one that leaves less harm is kept, or else the cheaper, or else the one by harm for each pound.
+  the one that leaves less harm is kept, or else the cheaper, or else the one by harm for each
+  pound.
 - A plan names sites, storms and houses by their positions in the caller's lists, and lists the
   sites that it passed over in that order.
 
 ### Refusals
 - A doorstep below its stream's bed is refused, as are a dam that's shorter than its stream is wide,
   a storm of more than 10^15 liters, and a plan whose harm is too great for a 64-bit number.
-- Dams that overlap are reported after a map's other faults, and two culverts at one place even after
-  those. If there are several such pairs, any one is named. A clearing with no culvert is refused
-  whatever its minute, and is reported after a storm's other faults.
+- Dams that overlap are reported after a map's other faults, and two culverts at one place even
+  after those. If there are several such pairs, any one is named. A clearing with no culvert is
+  refused whatever its minute, and is reported after a storm's other faults.
 - A plan is refused with the same `Problem` as a rehearsal of one of its storms or a trial of one of
   its sites would be. As in a trial, a site's dams are numbered after the map's own. A fault of the
   map itself names no storm or site.

@@ -2,8 +2,8 @@
 
 This is a library for C programs, written in Stet, that helps a village's flood wardens to decide
 where leaky timber dams would help. Your program keeps the map and the rainfall. The library routes
-the rain through soil, streams, dams and culverts, and says how high the water comes, which doorsteps
-flood in what order, and how much of the peak each tributary brings.
+the rain through soil, streams, dams and culverts, and says how high the water comes, which
+doorsteps flood in what order, and how much of the peak each tributary brings.
 
 Its main job is to *rehearse* a storm on a map. It can also hold a *trial* of some proposed dams,
 which shows when slowing one tributary would bring its peak onto another's. And it can *plan* which
@@ -153,8 +153,8 @@ NOTES.md has the exact rules and the simplifications.
 The model gets some maps wrong, and doesn't warn you of it:
 
 - The same beck in shorter pieces floods deeper, so a house that's barely dry may not be. In the
-  example's hour of 22 mm, Bridge Cottage has 308 mm. That becomes 368 with Moor Beck in 50 m pieces,
-  and 413 with 10 m pieces.
+  example's hour of 22 mm, Bridge Cottage has 308 mm. That becomes 368 with Moor Beck in 50 m
+  pieces, and 413 with 10 m pieces.
 - On a level stretch of about 100 m or more, the water stands too deep, and may flood a house that
   would stay dry. That's so however many streams it's entered as.
 - Hillsides much under a hectare drain too fast in light rain, so don't enter gardens one by one.
@@ -175,33 +175,34 @@ Two things are refused, and have to be entered in another way:
   one dam, which lie directly on one another and have the same span, openness and pond. To try
   raising a built dam, propose a course on top of it. Each of a plan's sites has to fit the map by
   itself, so offer two more courses as one site.
-- Two culverts at one place are to be entered as one pipe of the same total area, since the map can't
-  say which the debris would go to. That's rough, since two pipes don't fill or choke as one does.
+- Two culverts at one place are to be entered as one pipe of the same total area, since the map
+  can't say which the debris would go to. That's rough, since two pipes don't fill or choke as one
+  does.
 
 ## What's proved, and what's only tested
 
-In short, the bookkeeping is proved and the physics is only tested. What's proved holds for every map
-and storm, in every call that returns, and covers just the minutes that were rehearsed. It says that
-the answers follow from the model's own flows and levels, and not that those are right. The claims
-are on the exports in valley.stet, and a few about each minute's work are beside the code in water/.
-To check it all, run `stet prove --thorough` and then `stet test --thorough --scripts`.
+In short, the bookkeeping is proved and the physics is only tested. What's proved holds for every
+map and storm, in every call that returns, and covers just the minutes that were rehearsed. It says
+that the answers follow from the model's own flows and levels, and not that those are right. The
+claims are on the exports in valley.stet, and a few about each minute's work are beside the code in
+water/. To check it all, run `stet prove --thorough` and then `stet test --thorough --scripts`.
 
 ### Where the rain goes
 
 **It's proved** that no liter is made or lost. At every minute, the rain so far is what the gauges
 have measured on the hillsides, and it equals the water stored, evaporated or passed downstream. A
 reach or a pond gains water only from its own hillsides and from what drains into it, and no liter
-reaches a place above where it came in. The tributaries' shares add up to the flow at the village, in
-every minute and at the peak, and none is negative. The village's peak, and each tributary's own, is
-the first minute with the highest flow. A report has every minute of the storm, with an entry for
+reaches a place above where it came in. The tributaries' shares add up to the flow at the village,
+in every minute and at the peak, and none is negative. The village's peak, and each tributary's own,
+is the first minute with the highest flow. A report has every minute of the storm, with an entry for
 every house, dam, culvert and tributary.
 
-**It's only tested** how much soaks in, how much leaves each reach or pond, how deep the water stands,
-how debris moves, and which tributary each liter is credited to. Those are compared with sums worked
-by hand, and with two plain models. One has soil, junctions, dams, culverts and debris. On 60 made-up
-valleys each share agrees with it to 20 liters a minute, and on 30 the level at every meter agrees to
-2.5 mm every ten minutes. The slope that a short stream flows at is only tested too: on up to 40
-nearly level meters, water stands at most a quarter deeper than it does below them.
+**It's only tested** how much soaks in, how much leaves each reach or pond, how deep the water
+stands, how debris moves, and which tributary each liter is credited to. Those are compared with
+sums worked by hand, and with two plain models. One has soil, junctions, dams, culverts and debris.
+On 60 made-up valleys each share agrees with it to 20 liters a minute, and on 30 the level at every
+meter agrees to 2.5 mm every ten minutes. The slope that a short stream flows at is only tested too:
+on up to 40 nearly level meters, water stands at most a quarter deeper than it does below them.
 
 ### Which houses and roads flood
 
@@ -209,11 +210,11 @@ nearly level meters, water stands at most a quarter deeper than it does below th
 doorstep. It's listed once, with the first minute that this happens, and with its depth then and at
 its worst. The list is in order of that minute, then deepest first, and then in the caller's order.
 
-The level at a house or the village is proved to be that of the highest water, in a stream or a pond,
-at any meter from there down its way. So a house is listed as soon as any such water is above its
-doorstep, and a culvert is reported as overtopped whenever any is above its road. Water that backs up
-a dry stream stays level: if no hillside feeds the stretch from a house down to another house or the
-village, the upper house has its bed's level, or at most the lower one's.
+The level at a house or the village is proved to be that of the highest water, in a stream or a
+pond, at any meter from there down its way. So a house is listed as soon as any such water is above
+its doorstep, and a culvert is reported as overtopped whenever any is above its road. Water that
+backs up a dry stream stays level: if no hillside feeds the stretch from a house down to another
+house or the village, the upper house has its bed's level, or at most the lower one's.
 
 **It's only tested** that water which enters below a house never lifts the level there above its own
 when the house's stream has water in it too. So is whether a pond is overtopped, and that a road
@@ -223,9 +224,9 @@ which isn't under water isn't reported so.
 
 **It's proved** that a dam whose pond ends a minute empty has just the debris that it had before. So
 has a culvert that began the minute wholly blocked, and ends it with its own pond over the road.
-Clearing leaves no debris in a pipe that's due, moves no water, changes no debris in a reach or behind
-a dam, and adds none to any culvert. A clearing changes no level, flow or blockage in any earlier
-minute, and the list's order and repeats change none in any minute.
+Clearing leaves no debris in a pipe that's due, moves no water, changes no debris in a reach or
+behind a dam, and adds none to any culvert. A clearing changes no level, flow or blockage in any
+earlier minute, and the list's order and repeats change none in any minute.
 
 **It's only tested,** on generated valleys, that a dam whose timbers the stream never reaches holds
 no water, and that one which never holds water changes no flow, level or blockage. So is that a dam
@@ -235,25 +236,25 @@ minute 0 gives the report of a culvert that's clear on the map.
 
 ### Ending too soon
 
-**It's only tested** that a rehearsal which stops before the worst has `ended_too_soon`, and that the
-clearings' order and repeats don't change that. The tests cut generated rehearsals short, including
-some with clearings still to come.
+**It's only tested** that a rehearsal which stops before the worst has `ended_too_soon`, and that
+the clearings' order and repeats don't change that. The tests cut generated rehearsals short,
+including some with clearings still to come.
 
 ### Trials
 
-**It's proved** that the report without the proposed dams is exactly what a rehearsal gives, and that
-the report with them keeps the rules above for rain, houses and roads. The change in the peak is the
-difference between the two reports' peaks, so it's positive exactly when some minute with the dams has
-more water at the village than any minute without them. Each house's two depths are the furthest that
-the two reports' levels stand over its doorstep, or 0, and a trial says that a house is worse off
-exactly when one is deeper with the dams.
+**It's proved** that the report without the proposed dams is exactly what a rehearsal gives, and
+that the report with them keeps the rules above for rain, houses and roads. The change in the peak
+is the difference between the two reports' peaks, so it's positive exactly when some minute with the
+dams has more water at the village than any minute without them. Each house's two depths are the
+furthest that the two reports' levels stand over its doorstep, or 0, and a trial says that a house
+is worse off exactly when one is deeper with the dams.
 
 The coincidences are proved to be exactly the pairs that the rules in NOTES.md pick out, each listed
-once with the reports' own minute and flows. The dams aren't blamed for an old meeting, since in each
-pair the slowed tributary brings more than it did at the other's peak without them. And if the dams
-raise the village's peak by piling a slowed tributary onto another, the pair is listed. Piling means
-that at the new peak the two bring over a tenth more than they ever did together, while the other is
-at half of its own peak or more and has grown by a tenth at most.
+once with the reports' own minute and flows. The dams aren't blamed for an old meeting, since in
+each pair the slowed tributary brings more than it did at the other's peak without them. And if the
+dams raise the village's peak by piling a slowed tributary onto another, the pair is listed. Piling
+means that at the new peak the two bring over a tenth more than they ever did together, while the
+other is at half of its own peak or more and has grown by a tenth at most.
 
 **It's only tested** that the report with the dams is what a rehearsal with them gives, with the
 storm's clearings made, and that a dam below the village changes no peak and no coincidence.
@@ -261,15 +262,17 @@ storm's clearings made, and that a dam below the village changes no peak and no 
 ### Plans
 
 **It's proved** that the wardens can stop after any stage. A rehearsal of any of the plan's storms
-then floods no house deeper than on the map as it is, and neither rehearsal has `ended_too_soon`. The
-chosen sites cost no more than the budget, and no two dams overlap, counting the map's own. The harm
-today, and each stage's money and harm, are the true sums, and each stage lowers the harm. Every site
-is either chosen once or passed over once. Its reason is the first that applies to it together with
-all the chosen sites, and names the right site, storm, house and amount. Each storm's depths, change
-in the peak and coincidences are exactly those of a trial of the chosen dams, in order.
+then floods no house deeper than on the map as it is, and neither rehearsal has `ended_too_soon`.
+The chosen sites cost no more than the budget, and no two dams overlap, counting the map's own. The
+harm today, and each stage's money and harm, are the true sums, and each stage lowers the harm.
+Every site is either chosen once or passed over once. Its reason is the first that applies to it
+together with all the chosen sites, and names the right site, storm, house and amount. Each storm's
+depths, change in the peak and coincidences are exactly those of a trial of the chosen dams, in
+order.
 
-**It's only tested** that each round chooses the best site, ties included, and that the better of the
-two plans is kept. Plans for 300 made-up valleys are compared with those made by hand from trials.
+**It's only tested** that each round chooses the best site, ties included, and that the better of
+the two plans is kept. Plans for 300 made-up valleys are compared with those made by hand from
+trials.
 
 ### Refusals
 
@@ -281,7 +284,8 @@ map as it is.
 
 Except for a stream that flows in a circle, what a `Problem` or a `PlanProblem` says is proved to be
 true of the thing that it names, so nothing is refused without cause. A pair of dams or culverts is
-named with the lower number first, and of several clearings that have no culvert, the first is named.
+named with the lower number first, and of several clearings that have no culvert, the first is
+named.
 
 **It's only tested** that a circle which is reported is real, on every way to join four streams. So
 are the words that describe some of the problems, and that the C interface passes all of this on.

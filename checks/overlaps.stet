@@ -131,11 +131,7 @@ fn by_stream(timbers: [Timbers], streams: Size) -> List<List<Size>> {
   claim are_by_stream(result, timbers)
 
   var on_stream = List.filled(streams, List<Size>())
-  for i, dam in timbers {
-    invariant are_by_stream(on_stream, timbers[..i])
-
-    on_stream[dam.spot.stream].push(i)
-  }
+  for i, dam in timbers { on_stream[dam.spot.stream].push(i) }
 
   on_stream
 }

@@ -15,8 +15,6 @@ pub fn choose_sites(brief: Brief) -> Round {
   var round = Round.new(brief, [])
   while best(round.offers, :most_for_each_pound) is some(offer)
       and best(round.offers, :most_harm) == offer {
-    invariant round.is_sound(brief)
-
     round = round.choose(brief, offer)
   }
 

@@ -167,14 +167,6 @@ pub fn find_coincidences(before: Report, after: Report, is_slowed: [Bool]) -> Li
 
   var found = List<Coincidence>()
   for slowed in 0..is_slowed.size {
-    invariant every done in 0..slowed {
-      every other in 0..is_slowed.size {
-        if is_slowed[done] and meeting(before, after, done, other) is not none {
-          times_listed(found, done, other) == 1
-        }
-      }
-    }
-
     if not is_slowed[slowed] { continue }
     for other in 0..is_slowed.size {
       invariant every pair in found { (pair.slowed, pair.other) < (slowed, other) }

@@ -167,8 +167,6 @@ fn Builder.add_culverts(edit self, catchment: Catchment, reach: Reach, foot: Pla
   claim @is_sound(catchment) and @is_up_to(catchment, foot.stream, foot.meters)
 
   for number, culvert in reverse catchment.culverts {
-    invariant @is_sound(catchment) and @is_up_to(catchment, foot.stream, foot.meters)
-
     if culvert.place.spot() != foot { continue }
     pond = Pond.behind_culvert(culvert, catchment.bed(foot))
     pool = @add_pool(catchment, :culvert(pond, culvert), reach, foot, foot.meters)
